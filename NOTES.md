@@ -1,0 +1,22 @@
+# Notes
+
+## Open questions about the spec
+- **What is a raw track?** Taken to be PCM with no header: signed integers, little-endian, with the
+  channels interleaved, in one format for the whole album. Floating-point tracks aren't read.
+- **Should the gain ever turn an album up?** Taken as no. It's the highest gain up to 0 dB at which
+  no noise could make a sample clip.
+- **Does a track that fits keep its samples when another track needs headroom?** Taken as no, since
+  the album has one gain. One 24-bit track at full scale turns a 16-bit album down by 0.0004 dB, and
+  then every track is dithered.
+- **How long is a gap?** Taken as 10 ms or more of exact zeros in every channel, or any run of them
+  that starts or ends a track. Shorter runs are part of the music, and are dithered.
+
+## Rules that must always hold
+1. No sample clips.
+2. Every track keeps its exact length.
+3. A track that already fits, and needs no gain or fade, comes out with the very same samples.
+4. My gaps of true silence stay silent.
+5. The same seed gives exactly the plain version's samples, whatever the block size.
+6. Quiet endings aren't distorted: all that rounding leaves is a steady hiss, and the report tells
+   the truth about it.
+7. My recordings are never written over, and I get the whole album or none of it.
