@@ -1,0 +1,43 @@
+// Raw PCM: signed, little-endian samples of one to four bytes.
+//
+// The program works on *words*. A word is a sample that has been moved to the top of an i32, so
+// full scale is the same number at every depth, and a coarser depth just has more zeros at the end.
+
+// The number of bytes that a sample is stored in.
+pub type Width = Int where 1 <= it <= 4
+
+// The samples that pass through all of a job's loops together. Their words fit in the fastest
+// cache.
+pub const tile_size = 4096
+
+pub simd fn unpack(bytes: [u8], width: Width, edit words: [i32]) {
+  require bytes.size == width * words.size
+
+  match width {
+    1 => for i in 0..words.size { words[i] = i32.wrap(u32(bytes[i]) << 24) }
+    2 => for i in 0..words.size { words[i] = i32.wrap(u32(bytes.load_le16(2 * i)) << 16) }
+    3 => for i in 0..words.size {
+      low = u32(bytes[3 * i])
+      middle = u32(bytes[3 * i + 1])
+      high = u32(bytes[3 * i + 2])
+      words[i] = i32.wrap((low << 8) | (middle << 16) | (high << 24))
+    }
+    else => for i in 0..words.size { words[i] = i32.wrap(bytes.load_le32(4 * i)) }
+  }
+}
+
+// Stores the top bytes of each word. The caller has already rounded off the others.
+pub simd fn pack(words: [i32], width: Width, edit bytes: [u8]) {
+  require bytes.size == width * words.size
+
+  match width {
+    1 => for i in 0..words.size { bytes[i] = u8.wrap(words[i] >> 24) }
+    2 => for i in 0..words.size { bytes.store_le16(2 * i, u16.wrap(words[i] >> 16)) }
+    3 => for i in 0..words.size {
+      bytes[3 * i] = u8.wrap(words[i] >> 8)
+      bytes[3 * i + 1] = u8.wrap(words[i] >> 16)
+      bytes[3 * i + 2] = u8.wrap(words[i] >> 24)
+    }
+    else => for i in 0..words.size { bytes.store_le32(4 * i, u32.wrap(words[i])) }
+  }
+}
