@@ -6,6 +6,13 @@
 // The number of bytes that a sample is stored in.
 pub type Width = Int where 1 <= it <= 4
 
+// The bits in a finished sample. One bit has no room for dither, and 24 leave a word eight more, to
+// hold what's rounded off.
+pub type Depth = Int where 2 <= it <= 24
+
+// The distance between one finished sample and the next, as a word.
+pub inline fn step(depth: Depth) -> i32 { i32(1) << (32 - depth) }
+
 // The samples that pass through all of a job's loops together. Their words fit in the fastest
 // cache.
 pub const tile_size = 4096

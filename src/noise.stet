@@ -1,0 +1,44 @@
+// Dither noise that depends only on the seed, the track and a sample's position in it. It has no
+// running state, so any lane, block or core can work out any sample's noise.
+//
+// Users rely on a seed to repeat its noise, so no constant here may change.
+import ./pcm { Depth }
+
+// A track's samples are numbered in pages, each with its own key. That lets the hash of one sample
+// work in 32 bits, however long the track is.
+pub const page_size = 1 << 14
+
+// One track's noise.
+pub data Stream { seed: u64, track_number: Size }
+
+pub type PageKey { start: u32, salt: u32 }
+
+// One step of SplitMix64.
+fn mix(state: u64) -> u64 {
+  var n = state +% 0x9e37_79b9_7f4a_7c15
+  n = (n ^ (n >> 30)) *% 0xbf58_476d_1ce4_e5b9
+  n = (n ^ (n >> 27)) *% 0x94d0_49bb_1331_11eb
+  n ^ (n >> 31)
+}
+
+pub fn Stream.key(self, page: Size) -> PageKey {
+  bits = mix(mix(mix(@seed) ^ u64(@track_number)) ^ u64(page))
+  PageKey { start: u32.wrap(bits), salt: u32(bits >> 32) }
+}
+
+// Returns 32 random bits for the sample at `offset` in the page. Without the salt, every page would
+// be a stretch of one sequence, and two of them could overlap.
+pub inline fn PageKey.hash(self, offset: u32) -> u32 {
+  var n = @start +% offset *% 0x9e37_79b9
+  n = (n ^ (n >> 16)) *% 0x21f0_aaad
+  n = ((n ^ (n >> 15)) +% @salt) *% 0x735a_2d97
+  n ^ (n >> 15)
+}
+
+// Turns a hash into noise, as a word. The difference of two even draws of up to a step has a
+// triangular distribution, which makes the error's mean and power independent of the music.
+pub inline fn triangular(hash: u32, depth: Depth) -> i32 {
+  claim -pcm.step(depth) < result < pcm.step(depth)
+
+  i32((hash & 0xffff_0000) >> depth) - i32((hash <<% 16) >> depth)
+}
