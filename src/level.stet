@@ -1,0 +1,56 @@
+// How loud samples are, and the gain that leaves them room for dither.
+import ./pcm { Depth }
+
+// A gain, or a point on a fade, as a fraction of `unity`.
+pub type Factor = i32 where 0 <= it <= unity
+pub const unity = 1 << 30
+
+// Rounds down. That's at most a 256th of the finest step, and far below the dither.
+pub inline fn scale(word: i32, factor: Factor) -> i32 {
+  claim result * unity <= word * factor < (result + 1) * unity
+
+  i32.wrap((Int(word) * Int(factor)) >> 30)
+}
+
+// The lowest and the highest of some words and zero.
+pub data Extremes { low: i32 = 0, high: i32 = 0 } where low <= 0 <= high
+
+pub simd fn Extremes.of(words: [i32]) -> Extremes {
+  claim every word in words { result.low <= word <= result.high }
+
+  var low: i32 = 0, high: i32 = 0
+  for word in words {
+    low = min(low, word)
+    high = max(high, word)
+  }
+
+  Extremes { low, high }
+}
+
+pub fn Extremes.merged(self, other: Extremes) -> Extremes {
+  Extremes { low: min(@low, other.low), high: max(@high, other.high) }
+}
+
+// Noise moves a word by just under a step either way, and rounding then adds half a step and drops
+// the low bits. These are the words for which that sum stays inside an i32.
+fn lowest_safe_word(depth: Depth) -> Int { -(1 << 31) + Int(pcm.step(depth)) / 2 - 1 }
+fn highest_safe_word(depth: Depth) -> Int { (1 << 31) - 3 * Int(pcm.step(depth)) / 2 }
+
+// Whether these words can be dithered after `gain`, whatever the noise turns out to be.
+pub fn Extremes.has_headroom(self, gain: Factor, depth: Depth) -> Bool {
+  scale(@low, gain) >= lowest_safe_word(depth) and scale(@high, gain) <= highest_safe_word(depth)
+}
+
+// The highest gain that leaves headroom, up to unity.
+pub fn Extremes.safe_gain(self, depth: Depth) -> Factor {
+  claim @has_headroom(result, depth)
+  claim result == unity or not @has_headroom(result + 1, depth)
+
+  var gain = unity
+  if @low < 0 { gain = min(gain, lowest_safe_word(depth) * unity / @low) }
+  if @high > 0 {
+    gain = min(gain, ((highest_safe_word(depth) + 1) * unity - 1) / @high)
+  }
+
+  i32(gain)
+}
