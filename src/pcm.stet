@@ -13,6 +13,9 @@ pub type Depth = Int where 2 <= it <= 24
 // The distance between one finished sample and the next, as a word.
 pub inline fn step(depth: Depth) -> i32 { i32(1) << (32 - depth) }
 
+// The fewest bytes that hold a finished sample.
+pub fn width_for(depth: Depth) -> Width { (depth + 7) / 8 }
+
 // The samples that pass through all of a job's loops together. Their words fit in the fastest
 // cache.
 pub const tile_size = 4096

@@ -16,6 +16,12 @@ pub data Span { start: Size, end: Size } where start <= end
 
 pub fn Span.size(self) -> Size { @end - @start }
 
+pub fn Span.overlap(self, other: Span) -> Span? {
+  start = max(@start, other.start)
+  end = min(@end, other.end)
+  if start < end { Span { start, end } } else { none }
+}
+
 pub fn Track.whole(self) -> Span { Span { start: 0, end: @frames } }
 
 // Passes a block to `handle` as words, a tile of whole frames at a time.

@@ -1,0 +1,20 @@
+import ./tracks { Format }
+
+const track = Track { number: 1, format: Format { width: 3, channels: 2 }, frames: 100 }
+const full_scale = Extremes { low: i32.min_value(), high: 0x7fff_0000 }
+const loud_16_bit = Survey { set_bits: 0xffff_0000, extremes: full_scale }
+const loud_24_bit = Survey { set_bits: 0xffff_ff00, extremes: Extremes { high: 0x7ffe_8100 } }
+const quiet_24_bit = Survey { set_bits: 0xffff_ff00, extremes: Extremes { high: 0x100 } }
+
+test "a track that fits doesn't turn the album down, even at full scale" {
+  expect album_gain([loud_16_bit, quiet_24_bit], 16) == level.unity
+  expect Plan(track, loud_16_bit, level.unity, 16).dithered.is_empty()
+  expect Plan(track, quiet_24_bit, level.unity, 16).dithered == [track.whole()]
+}
+
+test "once the album is turned down, a track that fitted needs headroom too" {
+  gain = album_gain([loud_24_bit, loud_16_bit], 16)
+  expect gain == full_scale.safe_gain(16)
+  expect gain < album_gain([loud_24_bit], 16) < level.unity
+  expect Plan(track, loud_16_bit, gain, 16).dithered == [track.whole()]
+}
