@@ -1,0 +1,43 @@
+// The second pass over a track, which carries out its plan.
+import ./dither { Residue }
+import ./noise
+import ./pcm
+import ./plans { Plan }
+import ./tracks { Span }
+
+pub data Finished { bytes: List<u8>, residue: Residue }
+
+fn dither_tile(plan: Plan, seed: u64, tile: Span, edit words: [i32]) -> Residue {
+  stream = noise.Stream { seed, track_number: plan.track.number }
+  channels = plan.track.format.channels
+  var residue = Residue {}
+  for span in plan.dithered[plan.dithered.partition_point(span => span.end <= tile.start)..] {
+    part = span.overlap(tile) else break
+    edit part_words =
+      words[(part.start - tile.start) * channels..(part.end - tile.start) * channels]
+    left = dither.apply(edit part_words, part.start * channels, stream, plan.gain, plan.depth)
+    residue = residue.merged(left)
+  }
+
+  residue
+}
+
+// Finishes the frames in `block`. They don't depend on any others, so blocks can be of any size,
+// and be finished in any order.
+pub fn finish_block(plan: Plan, seed: u64, block: [u8], first_frame: Size) -> Finished {
+  // There's one finished sample for each raw one.
+  claim if succeeds {
+    result.bytes.size == block.size / plan.track.format.width * pcm.width_for(plan.depth)
+  }
+
+  width = pcm.width_for(plan.depth)
+  var bytes = List.filled(block.size / plan.track.format.width * width, u8(0))
+  var residue = Residue {}, at: Size = 0
+  plan.track.each_tile(block, first_frame, (tile, edit words) => {
+    residue = residue.merged(dither_tile(plan, seed, tile, edit words))
+    pcm.pack(words, width, edit bytes[at..at + words.size * width])
+    at += words.size * width
+  })
+
+  Finished { bytes, residue }
+}

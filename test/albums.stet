@@ -1,0 +1,42 @@
+// Makes up albums that are full of edge cases.
+import random
+import ./plain { Album, Track }
+
+fn one_of(edit rng: random.Rng, choices: [Int]) -> Int { choices[rng.below(choices.size)] }
+
+// Strings together passages of silence, of near silence, and of loud or full-scale music.
+fn make_track(edit rng: random.Rng, album: Album, max_passage_frames: Int) -> Track {
+  some_bits = rng.between(2, 32)
+  bits = min(one_of(edit rng, [album.target_bits, 32, some_bits]), album.source_bits)
+  top = 2.pow(bits - 1)
+  may_be_full_scale = rng.chance(0.3)
+
+  var levels = List<Int>()
+  for _ in 0..rng.below(6) {
+    limit = one_of(edit rng, [0, 0, 1, top / 2, if may_be_full_scale { 2 * top } else { 1 }])
+    for _ in 0..rng.between(1, max_passage_frames) * album.channels {
+      levels.push(rng.between(-limit, limit).clamp(-top, top - 1) * 2.pow(32 - bits))
+    }
+  }
+
+  Track { bytes: plain.encode(levels, album.source_bits) }
+}
+
+pub fn make(seed: u64, max_passage_frames: Int) -> Album {
+  var rng = random.new(seed)
+  some_bits = rng.between(2, 24)
+  var album = Album {
+    tracks: [],
+    source_bits: one_of(edit rng, [8, 16, 24, 24, 32]),
+    channels: one_of(edit rng, [1, 2, 2, 3, 6]),
+    target_bits: one_of(edit rng, [16, some_bits]),
+    seed,
+  }
+
+  for _ in 0..rng.between(1, 3) {
+    track = make_track(edit rng, album, max_passage_frames)
+    album.tracks.push(track)
+  }
+
+  album
+}

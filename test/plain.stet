@@ -1,0 +1,112 @@
+// The plain version: the whole job, one sample at a time, with no blocks, vectors or tricks. It
+// shares no code with the program, which has to give exactly its answers.
+
+pub data Track { bytes: List<u8> }
+
+pub data Album { tracks: List<Track>, source_bits: Int, channels: Int, target_bits: Int, seed: u64 }
+
+// `errors` has one number for each dithered sample: how far off it is, in 256ths of a step.
+pub data FinishedTrack { bytes: List<u8>, errors: List<Int> }
+pub data FinishedAlbum { gain: Int, tracks: List<FinishedTrack> }
+
+// Levels are fractions of full scale, and gains are fractions of unity.
+const full_scale = 1 << 31
+pub const unity = 1 << 30
+
+// Returns each sample's level.
+pub fn decode(bytes: [u8], bits: Int) -> List<Int> {
+  bytes.chunks(bits / 8).map(sample => {
+    var n = 0
+    for byte in reverse sample { n = n * 256 + byte }
+    (if n >= 2.pow(bits - 1) { n - 2.pow(bits) } else { n }) * 2.pow(32 - bits)
+  })
+}
+
+pub fn encode(levels: [Int], bits: Int) -> List<u8> {
+  var bytes = List<u8>()
+  for level in levels {
+    if not (-full_scale <= level < full_scale) { panic("a sample clips") }
+    for i in reverse 1..=bits / 8 {
+      bytes.push(u8(level.floor_div(2.pow(32 - 8 * i)).floor_mod(256)))
+    }
+  }
+
+  bytes
+}
+
+fn split_mix(state: u64) -> u64 {
+  a = state +% 0x9e37_79b9_7f4a_7c15
+  b = (a ^ (a >> 30)) *% 0xbf58_476d_1ce4_e5b9
+  c = (b ^ (b >> 27)) *% 0x94d0_49bb_1331_11eb
+  c ^ (c >> 31)
+}
+
+fn Album.step(self) -> Int { 2.pow(32 - @target_bits) }
+
+fn Album.noise(self, track_number: Int, position: Int) -> Int {
+  key = split_mix(split_mix(split_mix(@seed) ^ u64(track_number)) ^ u64(position / 16_384))
+  a = u32.wrap(key) +% u32(position % 16_384) *% 0x9e37_79b9
+  b = (a ^ (a >> 16)) *% 0x21f0_aaad
+  c = ((b ^ (b >> 15)) +% u32(key >> 32)) *% 0x735a_2d97
+  draws = Int(c ^ (c >> 15))
+  draws / 65_536 * @step() / 65_536 - draws % 65_536 * @step() / 65_536
+}
+
+fn times(level: Int, factor: Int) -> Int { (level * factor).floor_div(unity) }
+
+fn Album.round(self, level: Int) -> Int { (level + @step() / 2).floor_div(@step()) * @step() }
+
+// `is_exact` says that the sample needs no dither if the gain is unity.
+data Sample { level: Int, is_exact: Bool }
+
+fn Sample.is_dithered(self, gain: Int) -> Bool { not (@is_exact and gain == unity) }
+
+fn Album.samples(self, track: Track) -> List<Sample> {
+  levels = decode(track.bytes, @source_bits)
+  fits = levels.all(level => level % @step() == 0)
+  levels.map(level => Sample { level, is_exact: fits })
+}
+
+// Tries the lowest and the highest noise on each sample that would get any.
+fn Album.could_clip(self, samples: [Sample], gain: Int) -> Bool {
+  most_noise = @step() - 1
+  samples.any(sample => {
+    level = times(sample.level, gain)
+    sample.is_dithered(gain)
+      and (@round(level - most_noise) < -full_scale or @round(level + most_noise) >= full_scale)
+  })
+}
+
+fn Album.gain(self) -> Int {
+  samples = @tracks.flat_map(track => @samples(track))
+  if not @could_clip(samples, unity) { return unity }
+
+  var safe = 0, unsafe = unity
+  while safe + 1 < unsafe {
+    middle = (safe + unsafe) / 2
+    if @could_clip(samples, middle) { unsafe = middle } else { safe = middle }
+  }
+
+  safe
+}
+
+fn Album.finish_track(self, number: Int, gain: Int) -> FinishedTrack {
+  var levels = List<Int>(), errors = List<Int>()
+  for position, sample in @samples(@tracks[number - 1]) {
+    if sample.is_dithered(gain) {
+      wanted = times(sample.level, gain)
+      rounded = @round(wanted + @noise(number, position))
+      levels.push(rounded)
+      errors.push(((rounded - wanted).abs() * 256 + @step() / 2) / @step())
+    } else {
+      levels.push(sample.level)
+    }
+  }
+
+  FinishedTrack { bytes: encode(levels, @target_bits.round_up(8)), errors }
+}
+
+pub fn Album.finish(self) -> FinishedAlbum {
+  gain = @gain()
+  FinishedAlbum { gain, tracks: List.filled_by(@tracks.size, i => @finish_track(i + 1, gain)) }
+}
