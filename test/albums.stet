@@ -40,3 +40,18 @@ pub fn make(seed: u64, max_passage_frames: Int) -> Album {
 
   album
 }
+
+pub fn name(index: Int) -> Text { "{index + 1}.raw" }
+
+// The command line that finishes an album, apart from --block and --out.
+pub fn arguments(album: Album) -> List<Text> {
+  var words: List<Text> = [
+    "--from={album.source_bits}",
+    "--bits={album.target_bits}",
+    "--channels={album.channels}",
+    "--seed={album.seed}",
+  ]
+
+  for index in 0..album.tracks.size { words.push(name(index)) }
+  words
+}

@@ -1,0 +1,133 @@
+// Reads an album's files twice, to survey and then to finish them, and saves the finished folder.
+import cores
+import file_trees
+import io
+import system
+import ./dither
+import ./finish
+import ./pcm { Depth }
+import ./plans { Plan }
+import ./survey { Survey }
+import ./tracks { Format, Span, Track }
+
+pub type BlockFrames = Int where it >= 1, "has to be at least 1"
+
+// `name` is the last part of `path`, and the finished track is saved under it.
+pub data Input { path: Path, name: Text }
+
+pub data Job {
+  inputs: List<Input>,
+  out: Path,
+  format: Format,
+  depth: Depth,
+  seed: u64,
+  block_frames: BlockFrames,
+}
+
+// Something about a track that the musician has to put right.
+pub data Refusal { name: Text, problem: Problem }
+
+pub table Problem | message: Str {
+  not_a_file      | "a track has to be an ordinary file, since it's read twice"
+  partial_frame   | "it ends partway through a frame, so check --from and --channels"
+  same_name       | "two tracks have this name, and one folder can't hold both"
+}
+
+// A track's file, as it was before the first pass.
+data Source { input: Input, stat: io.Stat, track: Track }
+
+// Enough blocks to keep the cores busy, between two turns of adding up or writing their results.
+const blocks_per_batch = 32
+
+fn inspect(job: Job, index: Size) -> Source {
+  input = job.inputs[index]
+  if job.inputs[..index].any(earlier => earlier.name == input.name) {
+    fail Refusal { name: input.name, problem: :same_name }
+  }
+
+  // A pipe couldn't be read twice, and opening one might wait forever.
+  stat = io.stat(input.path) else fail io.error(input.path, :missing)
+  if stat.kind is not :file { fail Refusal { name: input.name, problem: :not_a_file } }
+  if stat.size % job.format.frame_bytes() != 0 {
+    fail Refusal { name: input.name, problem: :partial_frame }
+  }
+
+  frames = stat.size / job.format.frame_bytes()
+  Source { input, stat, track: Track { number: index + 1, format: job.format, frames } }
+}
+
+// Runs `work` on each block and its first frame, on all cores, and passes the results to `collect`
+// in order. It fails if the file has changed, since then the survey may no longer be true of it.
+fn Source.each_block<R: Copy + Owned, E>(
+  self,
+  block_frames: BlockFrames,
+  work: concurrent fn([u8], Size) -> R fails io.Error,
+  collect: fn(R) fails E,
+) {
+  file = io.open(@input.path)
+  frame_bytes = @track.format.frame_bytes()
+  var start: Size = 0
+  while start < @track.frames {
+    var batch = List<Span>()
+    while start < @track.frames and batch.size < blocks_per_batch {
+      end = start + min(block_frames, @track.frames - start)
+      batch.push(Span { start, end })
+      start = end
+    }
+
+    results = cores.map(batch, span => {
+      block = file.read_exact(span.start * frame_bytes, span.size() * frame_bytes)
+      work(block else fail file.error(:changed), span.start)
+    })
+
+    for each_result in results { collect(each_result) }
+  }
+
+  if file.stat() != @stat { fail file.error(:changed) }
+}
+
+fn Source.survey(self, job: Job) -> Survey {
+  var found = Survey {}
+  @each_block(
+    job.block_frames,
+    (block, first_frame) => Survey.of_block(@track, block, first_frame),
+    next => found.append(next),
+  )
+
+  found
+}
+
+fn Source.finish<E>(self, job: Job, plan: Plan, write: fn([u8]) fails E) {
+  @each_block(
+    job.block_frames,
+    (block, first_frame) => {
+      // The gain left room for all that the survey saw, so these must be other samples.
+      finish.finish_block(plan, job.seed, block, first_frame) catch dither.NoHeadroom(_) {
+        fail io.error(@input.path, :changed)
+      }
+    },
+    finished => write(finished.bytes),
+  )
+}
+
+// Makes the folder `job.out`, which appears complete or not at all, and never replaces anything.
+pub fn run(job: Job) {
+  sources = List.filled_by(job.inputs.size, index => inspect(job, index))
+  if io.stat_no_follow(job.out) is not none { fail io.error(job.out, :exists) }
+
+  surveys = sources.map(source => source.survey(job))
+  gain = plans.album_gain(surveys, job.depth)
+
+  options = system.TreeOptions {
+    max_total_bytes: Size.largest(),
+    mode: 0o666,
+    allow_control_chars: true,
+  }
+
+  file_trees.save_tree_with(job.out, options, (edit folder) => {
+    for index, source in sources {
+      plan = Plan(source.track, surveys[index], gain, job.depth)
+      folder.add_file(source.input.name, fill: write => source.finish(job, plan, write))
+    }
+  })
+}
