@@ -4,7 +4,7 @@ import ./survey { Survey }
 import ./tracks { Format, Track }
 
 fn track_of(album: plain.Album, index: Size) -> Track {
-  format = Format { width: album.source_bits / 8, channels: album.channels }
+  format = Format { width: album.source_bits / 8, channels: album.channels, rate: album.rate }
   frames = album.tracks[index].bytes.size / format.frame_bytes()
   Track { number: index + 1, format, frames }
 }

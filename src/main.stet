@@ -18,6 +18,7 @@ data Options {
   bits: pcm.Depth,                    // the depth to finish at
   out: cli.File,                      // a new folder for the finished tracks
   channels: tracks.Channels = 2,      // the samples in a frame
+  rate: tracks.Rate = 44_100,         // the frames in a second
   seed: u64 = 0,                      // chooses the noise
   block: album.BlockFrames = 32_768,  // the frames that are read at once, which only affects speed
 }
@@ -27,6 +28,7 @@ Options is cli.Cli {
   from as "--from BITS"
   bits as "--bits BITS"
   out as "-o --out FOLDER"
+  rate as "--rate HZ"
   block as "--block FRAMES"
 }
 
@@ -42,7 +44,11 @@ fn job_of(options: Options) -> album.Job {
       name: file_name(file.text()),
     }),
     out: options.out.path(),
-    format: tracks.Format { width: options.from / 8, channels: options.channels },
+    format: tracks.Format {
+      width: options.from / 8,
+      channels: options.channels,
+      rate: options.rate,
+    },
     depth: options.bits,
     seed: options.seed,
     block_frames: options.block,

@@ -53,6 +53,23 @@ test "a track that fits keeps its samples, beside one that's dithered" with scen
   })
 }
 
+test "silence stays silent, although the album is turned down" with scenarios {
+  with_tracks(() => {
+    music = List.filled(400, 8_388_607)
+    write_file("gap.raw", raw(24, [0, 0] + music + List.filled(2 * 441, 0) + music))
+    write_file("hush.raw", raw(24, List.filled(100, 0)))
+    expect run_command("--from 24 --bits 16 -o out gap.raw hush.raw").exit_code == 0
+
+    levels = plain.decode(read_file_bytes("out/gap.raw") else [], 16)
+    expect levels.size == 1684
+    for i, level in levels {
+      expect if i < 2 or 402 <= i < 1284 { level == 0 } else { level >= 32_765 * 65_536 }
+    }
+
+    expect read_file_bytes("out/hush.raw") == List.filled(200, u8(0))
+  })
+}
+
 test "nothing is ever written over" with scenarios {
   with_tracks(() => {
     target = each("old", ".", "fine.raw")
@@ -79,7 +96,15 @@ test "a track that can't be used stops the whole album" with scenarios {
 
 test "numbers that are out of range are refused" with scenarios {
   with_tracks(() => {
-    option = each("--from 20", "--bits 1", "--bits 25", "--channels 0", "--block 0", "--seed -1")
+    option = each(
+      "--from 20",
+      "--bits 1",
+      "--bits 25",
+      "--channels 0",
+      "--rate 0",
+      "--block 0",
+      "--seed -1",
+    )
     outcome = run_command("--from 24 --bits 16 -o out fine.raw {option}")
     expect outcome.exit_code == 2
     expect outcome.stderr.contains(option.cut(' ').0)

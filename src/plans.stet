@@ -1,11 +1,12 @@
 // Decides what each track gets: the album's gain, and dither where it's needed.
 import ./level { Extremes, Factor }
 import ./pcm { Depth }
+import ./silence
 import ./survey { Survey }
 import ./tracks { Span, Track }
 
 // `dithered` is in order, and its spans don't overlap. The samples outside it already fit `depth`.
-pub data Plan { track: Track, depth: Depth, gain: Factor, dithered: List<Span> }
+pub data Plan { track: Track, depth: Depth, gain: Factor, gaps: List<Span>, dithered: List<Span> }
 
 // The words that would be dithered if the album kept its level.
 fn dithered_at_unity(found: Survey, depth: Depth) -> Extremes {
@@ -29,5 +30,12 @@ pub fn Plan.new(track: Track, found: Survey, gain: Factor, depth: Depth) -> Plan
   claim if found.fits(depth) and gain == level.unity { result.dithered.is_empty() }
 
   is_exact = found.fits(depth) and gain == level.unity
-  Plan { track, depth, gain, dithered: if is_exact { [] } else { [track.whole()] } }
+  gaps = silence.gaps(track, found.silent_runs)
+  Plan {
+    track,
+    depth,
+    gain,
+    gaps,
+    dithered: if is_exact { [] } else { track.whole().without(gaps) },
+  }
 }

@@ -1,6 +1,6 @@
 import ./tracks { Format }
 
-const track = Track { number: 1, format: Format { width: 3, channels: 2 }, frames: 100 }
+const track = Track { number: 1, format: Format { width: 3, channels: 2, rate: 1000 }, frames: 100 }
 const full_scale = Extremes { low: i32.min_value(), high: 0x7fff_0000 }
 const loud_16_bit = Survey { set_bits: 0xffff_0000, extremes: full_scale }
 const loud_24_bit = Survey { set_bits: 0xffff_ff00, extremes: Extremes { high: 0x7ffe_8100 } }
@@ -17,4 +17,14 @@ test "once the album is turned down, a track that fitted needs headroom too" {
   expect gain == full_scale.safe_gain(16)
   expect gain < album_gain([loud_24_bit], 16) < level.unity
   expect Plan(track, loud_16_bit, gain, 16).dithered == [track.whole()]
+}
+
+test "gaps are left out of the dither, whatever the gain" {
+  silent_runs = [
+    Span { start: 0, end: 2 },
+    Span { start: 20, end: 29 },
+    Span { start: 50, end: 60 },
+  ]
+  plan = Plan(track, Survey { ..quiet_24_bit, silent_runs }, each(level.unity, level.unity / 2), 16)
+  expect plan.dithered == [Span { start: 2, end: 50 }, Span { start: 60, end: 100 }]
 }

@@ -1,10 +1,15 @@
 // The first pass over a track, which finds out what it needs.
 import ./level { Extremes }
 import ./pcm { Depth }
-import ./tracks { Track }
+import ./silence
+import ./tracks { Span, Track }
 
-// What was found in some consecutive frames. `set_bits` has each bit that's set in any word.
-pub data Survey { set_bits: u32 = 0, extremes: Extremes = Extremes {} }
+// What was found in some consecutive frames.
+pub data Survey {
+  set_bits: u32 = 0,  // Each bit that's set in any word.
+  extremes: Extremes = Extremes {},
+  silent_runs: List<Span> = [],
+}
 
 simd fn set_bits_of(words: [i32]) -> u32 {
   var bits: u32 = 0
@@ -13,7 +18,7 @@ simd fn set_bits_of(words: [i32]) -> u32 {
 }
 
 pub fn Survey.of_block(track: Track, block: [u8], first_frame: Size) -> Survey {
-  var found = Survey {}
+  var found = Survey { silent_runs: silence.runs_in_block(track, block, first_frame) }
   track.each_tile(block, first_frame, (_, edit words) => {
     found.set_bits |= set_bits_of(words)
     found.extremes = found.extremes.merged(Extremes.of(words))
@@ -26,6 +31,7 @@ pub fn Survey.of_block(track: Track, block: [u8], first_frame: Size) -> Survey {
 pub fn Survey.append(edit self, next: Survey) {
   @set_bits |= next.set_bits
   @extremes = @extremes.merged(next.extremes)
+  @silent_runs.extend(next.silent_runs)
 }
 
 // The smallest depth that holds every sample exactly. It's 0 for a silent track.

@@ -2,12 +2,17 @@ import ./tracks { Format }
 
 // Surveys a mono track of 32-bit samples in two blocks.
 fn surveyed(words: [i32], cut: Size = 0) -> Survey {
-  track = Track { number: 1, format: Format { width: 4, channels: 1 }, frames: words.size }
+  track = Track {
+    number: 1,
+    format: Format { width: 4, channels: 1, rate: 100 },
+    frames: words.size,
+  }
+
   var bytes = List.filled(4 * words.size, u8(0))
   pcm.pack(words, 4, edit bytes)
   var found = Survey.of_block(track, bytes[..4 * cut], 0)
   found.append(Survey.of_block(track, bytes[4 * cut..], cut))
-  found
+  Survey { ..found, silent_runs: silence.gaps(track, found.silent_runs) }
 }
 
 test "the bits that a track uses don't depend on its container or its loudness" {

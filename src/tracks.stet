@@ -3,8 +3,11 @@ import ./pcm
 
 pub type Channels = Int where 1 <= it <= 255
 
+// Frames a second, in the 32 bits that audio formats give them.
+pub type Rate = Int where 1 <= it < 1 << 32
+
 // How samples are laid out. A frame holds one sample of each channel.
-pub data Format { width: pcm.Width, channels: Channels }
+pub data Format { width: pcm.Width, channels: Channels, rate: Rate }
 
 pub fn Format.frame_bytes(self) -> Size { @width * @channels }
 
@@ -20,6 +23,33 @@ pub fn Span.overlap(self, other: Span) -> Span? {
   start = max(@start, other.start)
   end = min(@end, other.end)
   if start < end { Span { start, end } } else { none }
+}
+
+// Takes spans in the order of their starts, and joins those that touch or overlap.
+pub fn joined(spans: [Span]) -> List<Span> {
+  var all = List<Span>()
+  for span in spans {
+    if edit all.last() is some(last) and span.start <= last.end {
+      last.end = max(last.end, span.end)
+    } else {
+      all.push(span)
+    }
+  }
+
+  all
+}
+
+// The parts of this span that are in none of `holes`, which are in order.
+pub fn Span.without(self, holes: [Span]) -> List<Span> {
+  var parts = List<Span>(), start = @start
+  for hole in holes {
+    cut = hole.overlap(self) else continue
+    if start < cut.start { parts.push(Span { start, end: cut.start }) }
+    start = max(start, cut.end)
+  }
+
+  if start < @end { parts.push(Span { start, end: @end }) }
+  parts
 }
 
 pub fn Track.whole(self) -> Span { Span { start: 0, end: @frames } }

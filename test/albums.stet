@@ -29,6 +29,7 @@ pub fn make(seed: u64, max_passage_frames: Int) -> Album {
     tracks: [],
     source_bits: one_of(edit rng, [8, 16, 24, 24, 32]),
     channels: one_of(edit rng, [1, 2, 2, 3, 6]),
+    rate: rng.between(1, 100 * max_passage_frames),
     target_bits: one_of(edit rng, [16, some_bits]),
     seed,
   }
@@ -49,6 +50,7 @@ pub fn arguments(album: Album) -> List<Text> {
     "--from={album.source_bits}",
     "--bits={album.target_bits}",
     "--channels={album.channels}",
+    "--rate={album.rate}",
     "--seed={album.seed}",
   ]
 

@@ -3,7 +3,14 @@
 
 pub data Track { bytes: List<u8> }
 
-pub data Album { tracks: List<Track>, source_bits: Int, channels: Int, target_bits: Int, seed: u64 }
+pub data Album {
+  tracks: List<Track>,
+  source_bits: Int,
+  channels: Int,
+  rate: Int,
+  target_bits: Int,
+  seed: u64,
+}
 
 // `errors` has one number for each dithered sample: how far off it is, in 256ths of a step.
 pub data FinishedTrack { bytes: List<u8>, errors: List<Int> }
@@ -56,15 +63,33 @@ fn times(level: Int, factor: Int) -> Int { (level * factor).floor_div(unity) }
 
 fn Album.round(self, level: Int) -> Int { (level + @step() / 2).floor_div(@step()) * @step() }
 
-// `is_exact` says that the sample needs no dither if the gain is unity.
-data Sample { level: Int, is_exact: Bool }
+// Says, for each frame, whether it's in a gap of true silence.
+fn Album.gap_frames(self, levels: [Int]) -> List<Bool> {
+  is_silent = levels.chunks(@channels).map(frame => frame.all(level => level == 0))
+  var in_gap = List<Bool>()
+  for run in is_silent.chunks_by(silent => silent) {
+    is_at_an_end = in_gap.is_empty() or in_gap.size + run.size == is_silent.size
+    is_long = run.size * 1000 >= 10 * @rate
+    for silent in run { in_gap.push(silent and (is_long or is_at_an_end)) }
+  }
 
-fn Sample.is_dithered(self, gain: Int) -> Bool { not (@is_exact and gain == unity) }
+  in_gap
+}
+
+// `is_exact` says that the sample needs no dither if the gain is unity.
+data Sample { level: Int, is_exact: Bool, is_in_gap: Bool }
+
+fn Sample.is_dithered(self, gain: Int) -> Bool {
+  not @is_in_gap and not (@is_exact and gain == unity)
+}
 
 fn Album.samples(self, track: Track) -> List<Sample> {
   levels = decode(track.bytes, @source_bits)
   fits = levels.all(level => level % @step() == 0)
-  levels.map(level => Sample { level, is_exact: fits })
+  in_gap = @gap_frames(levels)
+  List.filled_by(levels.size, position => {
+    Sample { level: levels[position], is_exact: fits, is_in_gap: in_gap[position / @channels] }
+  })
 }
 
 // Tries the lowest and the highest noise on each sample that would get any.

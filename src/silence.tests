@@ -1,0 +1,43 @@
+import ./tracks { Format }
+
+// Takes a picture of a stereo track, in which a dot is a silent frame, and marks its gaps with
+// underscores. A gap is three frames long, and L and R have sound in only one byte of one channel.
+fn marked(picture: Str, block_frames: Int) -> Text {
+  track = Track {
+    number: 1,
+    format: Format { width: 2, channels: 2, rate: 201 },
+    frames: picture.size,
+  }
+
+  var bytes = List<u8>(), runs = List<Span>()
+  for c in picture.bytes { bytes.extend([u8(Int(c == 'L')), 0, 0, u8(Int(c == 'R'))]) }
+  for i, block in bytes.chunks(4 * block_frames).list() {
+    runs.extend(runs_in_block(track, block, i * block_frames))
+  }
+
+  var marks = copy picture.bytes
+  for gap in gaps(track, runs) { marks[gap.start..gap.end].fill('_') }
+  marks.utf8_lossy()
+}
+
+test "a gap is a long run of silent frames, or one at an end" {
+  block_frames = each(1, 2, 3, 5, 100)
+  expect marked("", block_frames) == ""
+  expect marked(".", block_frames) == "_"
+  expect marked("LLLLRRRR", block_frames) == "LLLLRRRR"
+  expect marked(".L.R..L...R.......LR..", block_frames) == "_L.R..L___R_______LR__"
+  expect marked("R...L...R", block_frames) == "R___L___R"
+}
+
+test "every pattern of eleven frames, in blocks of every size" {
+  for pattern in 0..1 << 11 {
+    picture = pattern.to_radix(2, 11).replace("0", ".").replace("1", "R")
+    runs = picture.split('R').list()
+    expected = List.filled_by(runs.size, i => {
+      is_gap = runs[i].size >= 3 or i == 0 or i == runs.size - 1
+      (if is_gap { "_" } else { "." }).repeat(runs[i].size)
+    })
+
+    for block_frames in 1..=11 { expect marked(picture, block_frames) == expected.join("R") }
+  }
+}
