@@ -11,9 +11,10 @@ import ./survey { Survey }
 import ./tracks { Format, Span, Track }
 
 pub type BlockFrames = Int where it >= 1, "has to be at least 1"
+pub type FadeTime = Duration where it >= 0s
 
 // `name` is the last part of `path`, and the finished track is saved under it.
-pub data Input { path: Path, name: Text }
+pub data Input { path: Path, name: Text, fade_in: FadeTime, fade_out: FadeTime }
 
 pub data Job {
   inputs: List<Input>,
@@ -30,6 +31,9 @@ pub data Refusal { name: Text, problem: Problem }
 pub table Problem | message: Str {
   not_a_file      | "a track has to be an ordinary file, since it's read twice"
   partial_frame   | "it ends partway through a frame, so check --from and --channels"
+  long_fade       | "a fade is longer than the track, so check --rate too"
+  unknown_track   | "it has a fade, but isn't one of the tracks"
+  repeated_fade   | "it has two fades at the same end"
   same_name       | "two tracks have this name, and one folder can't hold both"
 }
 
@@ -38,6 +42,15 @@ data Source { input: Input, stat: io.Stat, track: Track }
 
 // Enough blocks to keep the cores busy, between two turns of adding up or writing their results.
 const blocks_per_batch = 32
+
+fn fade_frames(input: Input, time: FadeTime, format: Format, track_frames: Size) -> Size {
+  if time.micros().mul_div(format.rate, 1_000_000, :half_even) is some(frames)
+      and frames <= track_frames {
+    return frames
+  }
+
+  fail Refusal { name: input.name, problem: :long_fade }
+}
 
 fn inspect(job: Job, index: Size) -> Source {
   input = job.inputs[index]
@@ -53,7 +66,13 @@ fn inspect(job: Job, index: Size) -> Source {
   }
 
   frames = stat.size / job.format.frame_bytes()
-  Source { input, stat, track: Track { number: index + 1, format: job.format, frames } }
+  fade_in = fade_frames(input, input.fade_in, job.format, frames)
+  fade_out = fade_frames(input, input.fade_out, job.format, frames)
+  Source {
+    input,
+    stat,
+    track: Track { number: index + 1, format: job.format, frames, fade_in, fade_out },
+  }
 }
 
 // Runs `work` on each block and its first frame, on all cores, and passes the results to `collect`

@@ -1,5 +1,6 @@
 // The second pass over a track, which carries out its plan.
 import ./dither { Residue }
+import ./fades
 import ./noise
 import ./pcm
 import ./plans { Plan }
@@ -13,9 +14,8 @@ fn dither_tile(plan: Plan, seed: u64, tile: Span, edit words: [i32]) -> Residue 
   var residue = Residue {}
   for span in plan.dithered[plan.dithered.partition_point(span => span.end <= tile.start)..] {
     part = span.overlap(tile) else break
-    edit part_words =
-      words[(part.start - tile.start) * channels..(part.end - tile.start) * channels]
-    left = dither.apply(edit part_words, part.start * channels, stream, plan.gain, plan.depth)
+    (from, to) = plan.track.word_range(part, tile)
+    left = dither.apply(edit words[from..to], part.start * channels, stream, plan.gain, plan.depth)
     residue = residue.merged(left)
   }
 
@@ -34,6 +34,7 @@ pub fn finish_block(plan: Plan, seed: u64, block: [u8], first_frame: Size) -> Fi
   var bytes = List.filled(block.size / plan.track.format.width * width, u8(0))
   var residue = Residue {}, at: Size = 0
   plan.track.each_tile(block, first_frame, (tile, edit words) => {
+    fades.apply(plan.track, tile, edit words)
     residue = residue.merged(dither_tile(plan, seed, tile, edit words))
     pcm.pack(words, width, edit bytes[at..at + words.size * width])
     at += words.size * width

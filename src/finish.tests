@@ -5,8 +5,9 @@ import ./tracks { Format, Track }
 
 fn track_of(album: plain.Album, index: Size) -> Track {
   format = Format { width: album.source_bits / 8, channels: album.channels, rate: album.rate }
-  frames = album.tracks[index].bytes.size / format.frame_bytes()
-  Track { number: index + 1, format, frames }
+  track = album.tracks[index]
+  frames = track.bytes.size / format.frame_bytes()
+  Track { number: index + 1, format, frames, fade_in: track.fade_in, fade_out: track.fade_out }
 }
 
 // Makes both passes in blocks of `block_frames`, and compares all that they give.

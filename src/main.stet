@@ -8,6 +8,7 @@ import ./pcm
 import ./tracks
 
 type Files = List<cli.File> where it.size > 0
+type Fades = List<(Text, album.FadeTime)>
 type StoredBits = Int where it is 8 | 16 | 24 | 32, "has to be 8, 16, 24 or 32"
 
 // Reduces an album's sample depth, with dither where it's needed. Tracks are raw PCM: signed,
@@ -17,6 +18,8 @@ data Options {
   from: StoredBits,                   // the bits that each raw sample is stored in
   bits: pcm.Depth,                    // the depth to finish at
   out: cli.File,                      // a new folder for the finished tracks
+  fade_in: Fades,                     // fade a track in from its start, over a time such as 50ms
+  fade_out: Fades,                    // fade a track out to its end, over a time such as 8s
   channels: tracks.Channels = 2,      // the samples in a frame
   rate: tracks.Rate = 44_100,         // the frames in a second
   seed: u64 = 0,                      // chooses the noise
@@ -28,6 +31,8 @@ Options is cli.Cli {
   from as "--from BITS"
   bits as "--bits BITS"
   out as "-o --out FOLDER"
+  fade_in as "--fade-in TRACK TIME"
+  fade_out as "--fade-out TRACK TIME"
   rate as "--rate HZ"
   block as "--block FRAMES"
 }
@@ -37,12 +42,38 @@ fn file_name(path: Str) -> Str {
   after else before
 }
 
+// Returns each track's fade by its file name, so a fade may name its track with or without a
+// folder.
+fn fades_by_name(fades: Fades, files: Files) -> Map<Text, album.FadeTime> {
+  var times = Map<Text, album.FadeTime>()
+  for (track, time) in fades {
+    name = file_name(track)
+    if not files.any(file => file_name(file.text()) == name) {
+      fail album.Refusal { name, problem: :unknown_track }
+    }
+
+    if times.has(name) { fail album.Refusal { name, problem: :repeated_fade } }
+    times[name] = time
+  }
+
+  times
+}
+
 fn job_of(options: Options) -> album.Job {
-  album.Job {
-    inputs: options.files.map(file => album.Input {
+  fades_in = fades_by_name(options.fade_in, options.files)
+  fades_out = fades_by_name(options.fade_out, options.files)
+  inputs = options.files.map(file => {
+    name = file_name(file.text())
+    album.Input {
       path: file.path(),
-      name: file_name(file.text()),
-    }),
+      name,
+      fade_in: fades_in.get(name) else 0s,
+      fade_out: fades_out.get(name) else 0s,
+    }
+  })
+
+  album.Job {
+    inputs,
     out: options.out.path(),
     format: tracks.Format {
       width: options.from / 8,

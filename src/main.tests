@@ -70,6 +70,38 @@ test "silence stays silent, although the album is turned down" with scenarios {
   })
 }
 
+test "a fade only touches its own frames, in its own track" with scenarios {
+  with_tracks(() => {
+    write_file("old/long.raw", raw(16, List.filled(20, 20_000)))
+    write_file("other.raw", raw(16, [1, 2]))
+    fades = "--rate 10 --fade-in long.raw 200ms --fade-out old/long.raw 0.4s"
+    expect run_command("--from 16 --bits 16 -o out {fades} old/long.raw other.raw").exit_code == 0
+    expect read_file_bytes("out/other.raw") == raw(16, [1, 2])
+
+    wanted = [0, 10_000, 20_000, 20_000, 20_000, 20_000, 15_000, 10_000, 5000, 0]
+    levels = plain.decode(read_file_bytes("out/long.raw") else [], 16)
+    expect levels.size == 20
+    for i, level in levels {
+      expect (level / 65_536 - wanted[i / 2]).abs() <= if 4 <= i < 12 { 0 } else { 1 }
+    }
+  })
+}
+
+test "a fade that can't be meant is refused" with scenarios {
+  with_tracks(() => {
+    command = "--from 24 --bits 16 --rate 1000 -o out fine.raw {each("--fade-in", "--fade-out")}"
+    too_long = refused(2, "fine.raw: a fade is longer than the track, so check --rate too")
+    expect run_command("{command} fine.raw 4ms") == too_long
+    expect run_command("{command} fine.raw 300000000h --rate 4294967295") == too_long
+    expect run_command("{command} fine.raw -1ms").stderr.contains("has to be a length of time")
+    expect run_command("{command} find.raw 1ms")
+      == refused(2, "find.raw: it has a fade, but isn't one of the tracks")
+    expect run_command("{command} fine.raw 1ms --fade-in fine.raw 0s --fade-out fine.raw 0s")
+      == refused(2, "fine.raw: it has two fades at the same end")
+    expect run_command("{command} fine.raw 3ms").exit_code == 0
+  })
+}
+
 test "nothing is ever written over" with scenarios {
   with_tracks(() => {
     target = each("old", ".", "fine.raw")

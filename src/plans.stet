@@ -1,4 +1,5 @@
 // Decides what each track gets: the album's gain, and dither where it's needed.
+import ./fades
 import ./level { Extremes, Factor }
 import ./pcm { Depth }
 import ./silence
@@ -10,7 +11,7 @@ pub data Plan { track: Track, depth: Depth, gain: Factor, gaps: List<Span>, dith
 
 // The words that would be dithered if the album kept its level.
 fn dithered_at_unity(found: Survey, depth: Depth) -> Extremes {
-  if found.fits(depth) { Extremes {} } else { found.extremes }
+  if found.fits(depth) { found.fade_extremes } else { found.extremes }
 }
 
 // A track that's passed through needs no headroom. But any gain below unity means that every track
@@ -26,16 +27,20 @@ pub fn album_gain(surveys: [Survey], depth: Depth) -> Factor {
 }
 
 pub fn Plan.new(track: Track, found: Survey, gain: Factor, depth: Depth) -> Plan {
-  // A track that fits, and needs no gain, gets no noise.
-  claim if found.fits(depth) and gain == level.unity { result.dithered.is_empty() }
-
-  is_exact = found.fits(depth) and gain == level.unity
-  gaps = silence.gaps(track, found.silent_runs)
-  Plan {
-    track,
-    depth,
-    gain,
-    gaps,
-    dithered: if is_exact { [] } else { track.whole().without(gaps) },
+  // A track that fits, and needs no gain or fade, gets no noise.
+  claim if found.fits(depth)
+      and gain == level.unity
+      and track.fade_in == 0
+      and track.fade_out == 0 {
+    result.dithered.is_empty()
   }
+
+  gaps = silence.gaps(track, found.silent_runs)
+  inexact = if found.fits(depth) and gain == level.unity {
+    fades.spans(track)
+  } else {
+    [track.whole()]
+  }
+
+  Plan { track, depth, gain, gaps, dithered: inexact.flat_map(span => span.without(gaps)) }
 }

@@ -28,3 +28,12 @@ test "gaps are left out of the dither, whatever the gain" {
   plan = Plan(track, Survey { ..quiet_24_bit, silent_runs }, each(level.unity, level.unity / 2), 16)
   expect plan.dithered == [Span { start: 2, end: 50 }, Span { start: 60, end: 100 }]
 }
+
+test "a track that fits is only dithered in its fades, and only they need headroom" {
+  fading = Track { ..track, fade_in: 10, fade_out: 30 }
+  expect Plan(fading, loud_16_bit, level.unity, 16).dithered
+    == [Span { start: 0, end: 10 }, Span { start: 70, end: 100 }]
+  expect album_gain([Survey { ..loud_16_bit, fade_extremes: quiet_24_bit.extremes }], 16)
+    == level.unity
+  expect album_gain([Survey { ..loud_16_bit, fade_extremes: full_scale }], 16) < level.unity
+}

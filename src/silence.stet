@@ -20,6 +20,8 @@ simd fn count_leading_zeros(bytes: [u8]) -> Size {
 
 // The run of silent frames that `frame` is in, if it's silent.
 fn run_around(block: [u8], frame_bytes: Size, frame: Size) -> Span? {
+  claim if result is some(run) { run.start <= frame < run.end }
+
   at = frame * frame_bytes
   end = frame + count_leading_zeros(block[at..]) / frame_bytes
   if end == frame { return none }

@@ -1,4 +1,5 @@
 // The first pass over a track, which finds out what it needs.
+import ./fades
 import ./level { Extremes }
 import ./pcm { Depth }
 import ./silence
@@ -6,8 +7,9 @@ import ./tracks { Span, Track }
 
 // What was found in some consecutive frames.
 pub data Survey {
-  set_bits: u32 = 0,  // Each bit that's set in any word.
-  extremes: Extremes = Extremes {},
+  set_bits: u32 = 0,                      // Each bit that's set in any word, before the fades.
+  extremes: Extremes = Extremes {},       // Of all the words, after the fades.
+  fade_extremes: Extremes = Extremes {},  // Of just the faded words.
   silent_runs: List<Span> = [],
 }
 
@@ -19,9 +21,16 @@ simd fn set_bits_of(words: [i32]) -> u32 {
 
 pub fn Survey.of_block(track: Track, block: [u8], first_frame: Size) -> Survey {
   var found = Survey { silent_runs: silence.runs_in_block(track, block, first_frame) }
-  track.each_tile(block, first_frame, (_, edit words) => {
+  fade_spans = fades.spans(track)
+  track.each_tile(block, first_frame, (tile, edit words) => {
     found.set_bits |= set_bits_of(words)
+    fades.apply(track, tile, edit words)
     found.extremes = found.extremes.merged(Extremes.of(words))
+    for span in fade_spans {
+      part = span.overlap(tile) else continue
+      (from, to) = track.word_range(part, tile)
+      found.fade_extremes = found.fade_extremes.merged(Extremes.of(words[from..to]))
+    }
   })
 
   found
@@ -31,6 +40,7 @@ pub fn Survey.of_block(track: Track, block: [u8], first_frame: Size) -> Survey {
 pub fn Survey.append(edit self, next: Survey) {
   @set_bits |= next.set_bits
   @extremes = @extremes.merged(next.extremes)
+  @fade_extremes = @fade_extremes.merged(next.fade_extremes)
   @silent_runs.extend(next.silent_runs)
 }
 

@@ -11,8 +11,9 @@ pub data Format { width: pcm.Width, channels: Channels, rate: Rate }
 
 pub fn Format.frame_bytes(self) -> Size { @width * @channels }
 
-// `number` counts from 1, in the album's order.
-pub data Track { number: Size, format: Format, frames: Size }
+// `number` counts from 1, in the album's order. The fades' lengths are in frames.
+pub data Track { number: Size, format: Format, frames: Size, fade_in: Size = 0, fade_out: Size = 0 }
+  where fade_in <= frames, fade_out <= frames
 
 // The frames from `start` up to, but not including, `end`.
 pub data Span { start: Size, end: Size } where start <= end
@@ -53,6 +54,13 @@ pub fn Span.without(self, holes: [Span]) -> List<Span> {
 }
 
 pub fn Track.whole(self) -> Span { Span { start: 0, end: @frames } }
+
+// Where the words of `part` start and end, among those of `tile`.
+pub fn Track.word_range(self, part: Span, tile: Span) -> (Size, Size) {
+  require tile.start <= part.start, part.end <= tile.end
+
+  ((part.start - tile.start) * @format.channels, (part.end - tile.start) * @format.channels)
+}
 
 // Passes a block to `handle` as words, a tile of whole frames at a time.
 pub inline fn Track.each_tile<E>(

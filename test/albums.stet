@@ -19,7 +19,10 @@ fn make_track(edit rng: random.Rng, album: Album, max_passage_frames: Int) -> Tr
     }
   }
 
-  Track { bytes: plain.encode(levels, album.source_bits) }
+  frames = levels.size / album.channels
+  fade_in = if rng.chance(0.3) { rng.between(0, frames) } else { 0 }
+  fade_out = if rng.chance(0.3) { rng.between(0, frames) } else { 0 }
+  Track { bytes: plain.encode(levels, album.source_bits), fade_in, fade_out }
 }
 
 pub fn make(seed: u64, max_passage_frames: Int) -> Album {
@@ -29,7 +32,7 @@ pub fn make(seed: u64, max_passage_frames: Int) -> Album {
     tracks: [],
     source_bits: one_of(edit rng, [8, 16, 24, 24, 32]),
     channels: one_of(edit rng, [1, 2, 2, 3, 6]),
-    rate: rng.between(1, 100 * max_passage_frames),
+    rate: rng.between(1, min(100 * max_passage_frames, 192_000)),
     target_bits: one_of(edit rng, [16, some_bits]),
     seed,
   }
@@ -54,6 +57,14 @@ pub fn arguments(album: Album) -> List<Text> {
     "--seed={album.seed}",
   ]
 
-  for index in 0..album.tracks.size { words.push(name(index)) }
+  for index, track in album.tracks {
+    words.push(name(index))
+    for (option, frames) in [("--fade-in", track.fade_in), ("--fade-out", track.fade_out)] {
+      if frames > 0 {
+        words.extend([option, name(index), "{frames * 1_000_000 / album.rate}us"])
+      }
+    }
+  }
+
   words
 }

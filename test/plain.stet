@@ -1,7 +1,8 @@
 // The plain version: the whole job, one sample at a time, with no blocks, vectors or tricks. It
 // shares no code with the program, which has to give exactly its answers.
 
-pub data Track { bytes: List<u8> }
+// The fades' lengths are in frames.
+pub data Track { bytes: List<u8>, fade_in: Int, fade_out: Int }
 
 pub data Album {
   tracks: List<Track>,
@@ -61,6 +62,12 @@ fn Album.noise(self, track_number: Int, position: Int) -> Int {
 
 fn times(level: Int, factor: Int) -> Int { (level * factor).floor_div(unity) }
 
+// Fades a sample that's `distance` frames from the silent end of a fade of `length` frames.
+fn fade(level: Int, distance: Int, length: Int) -> Int {
+  if distance >= length { return level }
+  times(level, distance * (2.pow(62) / length) / 2.pow(32))
+}
+
 fn Album.round(self, level: Int) -> Int { (level + @step() / 2).floor_div(@step()) * @step() }
 
 // Says, for each frame, whether it's in a gap of true silence.
@@ -88,7 +95,17 @@ fn Album.samples(self, track: Track) -> List<Sample> {
   fits = levels.all(level => level % @step() == 0)
   in_gap = @gap_frames(levels)
   List.filled_by(levels.size, position => {
-    Sample { level: levels[position], is_exact: fits, is_in_gap: in_gap[position / @channels] }
+    frames_before = position / @channels
+    frames_after = levels.size / @channels - 1 - frames_before
+    Sample {
+      level: fade(
+        fade(levels[position], frames_before, track.fade_in),
+        frames_after,
+        track.fade_out,
+      ),
+      is_exact: fits and frames_before >= track.fade_in and frames_after >= track.fade_out,
+      is_in_gap: in_gap[frames_before],
+    }
   })
 }
 

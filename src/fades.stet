@@ -1,0 +1,57 @@
+// Straight-line fades. A frame's level depends only on its distance from the track's silent end.
+import ./level
+import ./pcm
+import ./tracks { Channels, Span, Track }
+
+// A ramp has 32 more bits than a Factor, so that a long fade still reaches its full level.
+const ramp_top = level.unity << 32
+
+type TileIndex = u32 where it < pcm.tile_size
+
+// Vectors can't divide, so this multiplies by a reciprocal.
+inline fn frame_of(index: TileIndex, channels: Channels) -> u32 {
+  claim result == index / channels
+
+  (index * u32((1 << 20).ceil_div(channels))) >> 20
+}
+
+// Both ends of the ramp are checked, so the wraps and the mask change nothing. They only stand in
+// for guards, which would keep the loop from being vectorized.
+simd fn apply_ramp(edit words: [i32], channels: Channels, first: Int, change_per_frame: Int) {
+  require words.size <= pcm.tile_size
+  require 0 <= first < ramp_top
+  require 0 <= first + (words.size / channels - 1) * change_per_frame < ramp_top
+
+  for i in 0..words.size {
+    ramp = first +% Int(frame_of(u32(i), channels)) *% change_per_frame
+    words[i] = level.scale(words[i], i32((ramp >> 32) & (level.unity - 1)))
+  }
+}
+
+fn fade_in_span(track: Track) -> Span { Span { start: 0, end: track.fade_in } }
+
+fn fade_out_span(track: Track) -> Span {
+  Span { start: track.frames - track.fade_out, end: track.frames }
+}
+
+// The frames that fades change, in order.
+pub fn spans(track: Track) -> List<Span> {
+  tracks.joined([fade_in_span(track), fade_out_span(track)].filter(span => span.size() > 0))
+}
+
+// Fades a tile's words. Where the two fades overlap, both apply.
+pub fn apply(track: Track, tile: Span, edit words: [i32]) {
+  channels = track.format.channels
+  if fade_in_span(track).overlap(tile) is some(part) {
+    slope = ramp_top / track.fade_in
+    (from, to) = track.word_range(part, tile)
+    apply_ramp(edit words[from..to], channels, part.start * slope, slope)
+  }
+
+  if fade_out_span(track).overlap(tile) is some(part) {
+    slope = ramp_top / track.fade_out
+    frames_left = track.frames - 1 - part.start
+    (from, to) = track.word_range(part, tile)
+    apply_ramp(edit words[from..to], channels, frames_left * slope, -slope)
+  }
+}
