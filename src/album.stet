@@ -3,10 +3,11 @@ import cores
 import file_trees
 import io
 import system
-import ./dither
+import ./dither { Residue }
 import ./finish
 import ./pcm { Depth }
 import ./plans { Plan }
+import ./report { Outcome }
 import ./survey { Survey }
 import ./tracks { Format, Span, Track }
 
@@ -116,7 +117,8 @@ fn Source.survey(self, job: Job) -> Survey {
   found
 }
 
-fn Source.finish<E>(self, job: Job, plan: Plan, write: fn([u8]) fails E) {
+fn Source.finish<E>(self, job: Job, plan: Plan, write: fn([u8]) fails E) -> Residue {
+  var residue = Residue {}
   @each_block(
     job.block_frames,
     (block, first_frame) => {
@@ -125,12 +127,18 @@ fn Source.finish<E>(self, job: Job, plan: Plan, write: fn([u8]) fails E) {
         fail io.error(@input.path, :changed)
       }
     },
-    finished => write(finished.bytes),
+    finished => {
+      write(finished.bytes)
+      residue = residue.merged(finished.residue)
+    },
   )
+
+  residue
 }
 
 // Makes the folder `job.out`, which appears complete or not at all, and never replaces anything.
-pub fn run(job: Job) {
+// Returns the report.
+pub fn run(job: Job) -> Text {
   sources = List.filled_by(job.inputs.size, index => inspect(job, index))
   if io.stat_no_follow(job.out) is not none { fail io.error(job.out, :exists) }
 
@@ -143,10 +151,16 @@ pub fn run(job: Job) {
     allow_control_chars: true,
   }
 
+  var outcomes = List<Outcome>()
   file_trees.save_tree_with(job.out, options, (edit folder) => {
     for index, source in sources {
       plan = Plan(source.track, surveys[index], gain, job.depth)
-      folder.add_file(source.input.name, fill: write => source.finish(job, plan, write))
+      folder.add_file(source.input.name, fill: write => {
+        residue = source.finish(job, plan, write)
+        outcomes.push(Outcome { name: source.input.name, found: surveys[index], plan, residue })
+      })
     }
   })
+
+  report.text(gain, outcomes)
 }

@@ -92,12 +92,16 @@ fn stop(exit_code: u8, message: Str) -> u8 {
 
 fn main() -> u8 {
   options = cli.read<Options>("fewerbits") catch e { return cli.report(e) }
-  album.run(job_of(options)) catch e {
+  report = album.run(job_of(options)) catch e {
     return match e {
       album.Refusal(refusal) => stop(2, "{refusal.name}: {refusal.problem.message}")
       io.Error(failure) => stop(1, failure.unquoted())
       error.Error(failure) => stop(1, "{options.out.text()}: {failure.operator_message()}")
     }
+  }
+
+  io.write_stdout(report) catch e {
+    return stop(3, "the album was saved, but its report was lost: {e.unquoted()}")
   }
 
   0

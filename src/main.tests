@@ -102,6 +102,28 @@ test "a fade that can't be meant is refused" with scenarios {
   })
 }
 
+test "the report gives the error that's in the finished track" with scenarios {
+  with_tracks(() => {
+    outcome = run_command("--from 24 --bits 16 -o out fine.raw old/padded.raw")
+    before = plain.decode(fine, 24)
+    after = plain.decode(read_file_bytes("out/fine.raw") else [], 16)
+    var power = 0.0, worst = 0.0
+    for i in 0..6 {
+      steps = F64(after[i] - before[i]).abs() / 65_536.0
+      power += steps * steps / 6.0
+      worst = max(worst, steps)
+    }
+
+    rms = (20.0 * (power.sqrt() / 32_768.0).log10()).to_fixed(1)
+    expect outcome.stdout.lines().map(line => line.words().list().join(" ")) == [
+      "Gain: 0 dB",
+      "track frames bits peak gaps result RMS error worst error",
+      "fine.raw 3 24 -0.41 dBFS none dithered {rms} dBFS {worst.to_fixed(2)} LSB",
+      "padded.raw 2 16 0.00 dBFS none unchanged none none",
+    ]
+  })
+}
+
 test "nothing is ever written over" with scenarios {
   with_tracks(() => {
     target = each("old", ".", "fine.raw")

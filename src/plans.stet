@@ -36,10 +36,10 @@ pub fn Plan.new(track: Track, found: Survey, gain: Factor, depth: Depth) -> Plan
   }
 
   gaps = silence.gaps(track, found.silent_runs)
-  inexact = if found.fits(depth) and gain == level.unity {
-    fades.spans(track)
-  } else {
+  inexact: List<Span> = if found.needs_dither_throughout(gain, depth) {
     [track.whole()]
+  } else {
+    fades.spans(track)
   }
 
   Plan { track, depth, gain, gaps, dithered: inexact.flat_map(span => span.without(gaps)) }

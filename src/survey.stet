@@ -1,6 +1,6 @@
 // The first pass over a track, which finds out what it needs.
 import ./fades
-import ./level { Extremes }
+import ./level { Extremes, Factor }
 import ./pcm { Depth }
 import ./silence
 import ./tracks { Span, Track }
@@ -48,3 +48,8 @@ pub fn Survey.append(edit self, next: Survey) {
 pub fn Survey.bits_used(self) -> Int { 32 - @set_bits.trailing_zeros() }
 
 pub fn Survey.fits(self, depth: Depth) -> Bool { @bits_used() <= depth }
+
+// Any gain below unity moves samples off their steps, just as a fade does.
+pub fn Survey.needs_dither_throughout(self, gain: Factor, depth: Depth) -> Bool {
+  gain < level.unity or not @fits(depth)
+}

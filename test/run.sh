@@ -31,5 +31,12 @@ expect_exit 2 --from 16 --bits 8 --out piped pipe.raw
 expect_text stderr 'pipe.raw: a track has to be an ordinary file'
 [ ! -e piped ]
 
+# A report that can't be written has an exit code of its own, since the album is still there.
+code=0
+"$PROGRAM" --from 16 --bits 8 --out unreported link.raw > /dev/full 2> stderr || code=$?
+[ "$code" = 3 ]
+expect_text stderr 'the album was saved, but its report was lost'
+[ "$(wc -c < unreported/link.raw)" = 200000 ]
+
 expect_exit 0 --help
 expect_text stdout usage

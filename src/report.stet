@@ -1,0 +1,66 @@
+// Says what was done to each track, and what error that left behind.
+import unicode
+import ./dither { Residue }
+import ./level { Factor }
+import ./pcm
+import ./plans { Plan }
+import ./survey { Survey }
+
+pub data Outcome { name: Text, found: Survey, plan: Plan, residue: Residue }
+
+const full_scale = 2_147_483_648.0
+
+fn decibels(ratio: F64, places: Int) -> Text { (20.0 * ratio.log10()).to_fixed(places) }
+
+fn gain_line(gain: Factor) -> Text {
+  if gain == level.unity { return "Gain: 0 dB" }
+  "Gain: {decibels(F64(gain) / F64(level.unity), 6)} dB, to leave room for dither"
+}
+
+// After the fades and the gain, and before the noise.
+fn Outcome.peak(self) -> Text {
+  low = level.scale(@found.extremes.low, @plan.gain)
+  high = level.scale(@found.extremes.high, @plan.gain)
+  peak = max(low.abs(), high.abs())
+  if peak == 0 { "silent" } else { "{decibels(F64(peak) / full_scale, 2)} dBFS" }
+}
+
+fn Outcome.gaps(self) -> Text {
+  if @plan.gaps.is_empty() { return "none" }
+  seconds = F64(@plan.gaps.sum(gap => gap.size())) / F64(@plan.track.format.rate)
+  "{@plan.gaps.size} ({seconds.to_fixed(3)} s)"
+}
+
+// The error is that of the dithered samples, since the others have none.
+fn Outcome.dither_cells(self) -> List<Text> {
+  if @residue.samples == 0 { return ["unchanged", "none", "none"] }
+
+  parts_per_step = F64(dither.parts_per_step)
+  rms_steps = (F64(@residue.sum_of_squares) / F64(@residue.samples)).sqrt() / parts_per_step
+  [
+    if @found.needs_dither_throughout(@plan.gain, @plan.depth) {
+      "dithered"
+    } else {
+      "fades dithered"
+    },
+    "{decibels(rms_steps * F64(pcm.step(@plan.depth)) / full_scale, 1)} dBFS",
+    "{(F64(@residue.largest) / parts_per_step).to_fixed(2)} LSB",
+  ]
+}
+
+fn Outcome.row(self) -> List<Text> {
+  facts: List<Text> = [@name, "{@plan.track.frames}", "{@found.bits_used()}", @peak(), @gaps()]
+  facts + @dither_cells()
+}
+
+const headings: List<Text> = [
+  "track", "frames", "bits", "peak", "gaps", "result", "RMS error", "worst error",
+]
+
+pub fn text(gain: Factor, outcomes: [Outcome]) -> Text {
+  var rows: List<List<Text>> = [headings]
+  for outcome in outcomes { rows.push(outcome.row()) }
+  columns =
+    unicode.format_table(rows, [:left, :right, :right, :right, :right, :left, :right, :right])
+  "{gain_line(gain)}\n{columns}"
+}

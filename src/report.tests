@@ -1,0 +1,43 @@
+import ./level { Extremes }
+import ./tracks { Format, Span, Track }
+
+const track = Track {
+  number: 1,
+  format: Format { width: 3, channels: 2, rate: 1000 },
+  frames: 5000,
+}
+
+fn outcome(name: Str, track_of_it: Track, found: Survey, residue: Residue) -> Outcome {
+  Outcome { name, found, plan: Plan(track_of_it, found, level.unity, 16), residue }
+}
+
+test "each kind of track has its row" {
+  half_a_step = Residue { samples: 100, sum_of_squares: 100 * 128 * 128, largest: 320 }
+  fine = Survey {
+    set_bits: 0x100,
+    extremes: Extremes { low: -(1 << 30), high: 1 << 20 },
+    silent_runs: [Span { start: 0, end: 1500 }, Span { start: 2000, end: 2010 }],
+  }
+
+  coarse = Survey { set_bits: 0x10_0000, extremes: Extremes { high: 1 << 29 } }
+  outcomes = [
+    outcome("fine", track, fine, half_a_step),
+    outcome("faded", Track { ..track, fade_out: 50 }, coarse, half_a_step),
+    outcome("coarse", track, coarse, Residue {}),
+    outcome("hush", track, Survey { silent_runs: [track.whole()] }, Residue {}),
+  ]
+
+  expect text(level.unity, outcomes) == """
+    Gain: 0 dB
+    track   frames  bits         peak         gaps  result           RMS error  worst error
+    fine      5000    24   -6.02 dBFS  2 (1.510 s)  dithered        -96.3 dBFS     1.25 LSB
+    faded     5000    12  -12.04 dBFS         none  fades dithered  -96.3 dBFS     1.25 LSB
+    coarse    5000    12  -12.04 dBFS         none  unchanged             none         none
+    hush      5000     0       silent  1 (5.000 s)  unchanged             none         none
+
+    """
+}
+
+test "a gain says why it's there" {
+  expect gain_line(level.unity / 2) == "Gain: -6.020600 dB, to leave room for dither"
+}
