@@ -5,3 +5,9 @@ limits src/main.stet
   may read args
   may edit $--out
   only src/album may use files
+
+// This script writes made-up albums in its own empty folder, and runs the built program on them.
+limits test/matches_plain.stet
+  may edit .
+  may run $PROGRAM *
+  only test/matches_plain may use files

@@ -1,4 +1,5 @@
 // These tests run the real main on a simulated machine.
+import sim
 import server/scenarios {
   CommandResult, check_all_or_nothing, check_concurrent, read_file_bytes, run_command, write_file,
 }
@@ -162,6 +163,37 @@ test "numbers that are out of range are refused" with scenarios {
     outcome = run_command("--from 24 --bits 16 -o out fine.raw {option}")
     expect outcome.exit_code == 2
     expect outcome.stderr.contains(option.cut(' ').0)
+  })
+}
+
+// A survey of the quiet track would leave the loud one no headroom.
+test "a track that changes meanwhile is finished as one version, or not at all" with scenarios {
+  quiet = raw(24, List.filled(8, 1001))
+  changed = raw(24, List.filled(each(4, 8, 12), each(8_388_607, -2001)))
+  with_tracks(() => {
+    write_file("quiet/take.raw", quiet)
+    write_file("changed/take.raw", changed)
+    command = "--from 24 --bits 16 --block 1"
+    expect run_command("{command} -o before quiet/take.raw").exit_code == 0
+    expect run_command("{command} -o after changed/take.raw").exit_code == 0
+
+    operation = each(1..=120)
+    (outcome, change) = sim.pause_at_file_operation(
+      operation,
+      1m,
+      () => run_command("{command} -o out quiet/take.raw"),
+      _ => write_file("quiet/take.raw", changed),
+    )
+
+    if operation == 120 { expect change is none }  // So no operation was left out.
+    finished = read_file_bytes("out/take.raw")
+    if outcome.exit_code == 0 {
+      expect finished == read_file_bytes("before/take.raw")
+        or finished == read_file_bytes("after/take.raw")
+    } else {
+      expect outcome == refused(1, "quiet/take.raw: it has changed since it was read")
+      expect finished is none
+    }
   })
 }
 
