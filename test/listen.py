@@ -1,0 +1,77 @@
+#!/usr/bin/env python3
+"""Measures what a listener would hear in the built program's output.
+
+The plain version shares the program's idea of dither, so this judges the sound itself.
+"""
+import cmath
+import math
+import os
+import statistics
+import struct
+import subprocess
+
+RATE = 48_000
+WINDOW = 4096
+WINDOWS = 64
+TONE_BIN = 85  # About 1 kHz, with a whole number of cycles in a window.
+
+
+def finish(name, samples, *options):
+    """Takes 24-bit mono samples to 16 bits, and returns them and the report."""
+    with open(name, "wb") as file:
+        file.write(b"".join(n.to_bytes(3, "little", signed=True) for n in samples))
+    command = [os.environ["PROGRAM"], "--from=24", "--bits=16", "--channels=1", f"--rate={RATE}"]
+    report = subprocess.check_output([*command, f"--out={name}.out", name, *options], text=True)
+    with open(f"{name}.out/{name}", "rb") as file:
+        return struct.unpack(f"<{len(samples)}h", file.read()), report
+
+
+def fft(xs):
+    if len(xs) == 1:
+        return xs
+    even, odd = fft(xs[::2]), fft(xs[1::2])
+    odd = [x * cmath.exp(-2j * math.pi * k / len(xs)) for k, x in enumerate(odd)]
+    return [a + b for a, b in zip(even, odd)] + [a - b for a, b in zip(even, odd)]
+
+
+def windows(xs):
+    return [xs[at : at + WINDOW] for at in range(0, len(xs), WINDOW)]
+
+
+def tallest_spike_db(errors):
+    """How far the loudest frequency in the error stands above the usual one."""
+    spectra = [fft(window) for window in windows(errors)]
+    power = [sum(abs(spectrum[k]) ** 2 for spectrum in spectra) for k in range(WINDOW // 2)]
+    return 10 * math.log10(max(power) / statistics.median(power))
+
+
+def rms(xs):
+    return math.sqrt(statistics.fmean(x * x for x in xs))
+
+
+def tone(steps):
+    turn = 2 * math.pi * TONE_BIN / WINDOW
+    return [round(256 * steps * math.sin(turn * i)) for i in range(1, WINDOW * WINDOWS + 1)]
+
+
+# Plain rounding gives a quiet tone loud harmonics. With dither, the error is a flat hiss.
+quiet = tone(1.2)
+assert tallest_spike_db([round(n / 256) - n / 256 for n in quiet]) > 20
+finished, report = finish("quiet", quiet)
+errors = [after - before / 256 for before, after in zip(quiet, finished)]
+assert tallest_spike_db(errors) < 2.5, tallest_spike_db(errors)
+assert f"{20 * math.log10(rms(errors) / 32768):.1f} dBFS" in report, report
+assert abs(float(report.split()[-2]) - max(map(abs, errors))) < 0.01, report
+
+# A tone that plain rounding would erase is still there, at its own level.
+faint = tone(0.25)
+finished, _ = finish("faint", faint)
+level = sum(a * b / 256 for a, b in zip(finished, faint)) / sum((b / 256) ** 2 for b in faint)
+assert abs(level - 1) < 0.03, level
+
+# The hiss stays steady while a fade takes a tone down to nothing.
+ending = tone(4)
+finished, _ = finish("ending", ending, "--fade-out", "ending", f"{len(ending) * 10**6 // RATE}us")
+wanted = [n / 256 * (len(ending) - 1 - i) / len(ending) for i, n in enumerate(ending)]
+for window in windows([after - before for before, after in zip(wanted, finished)]):
+    assert abs(rms(window) - 0.5) < 0.025, rms(window)
