@@ -96,7 +96,7 @@ fn main() -> u8 {
     return match e {
       album.Refusal(refusal) => stop(2, "{refusal.name}: {refusal.problem.message}")
       io.Error(failure) => stop(1, failure.unquoted())
-      error.Error(failure) => stop(1, "{options.out.text()}: {failure.operator_message()}")
+      error.Error(failure) => stop(1, "couldn't save the album: {failure.operator_message()}")
     }
   }
 

@@ -149,6 +149,13 @@ test "a track that can't be used stops the whole album" with scenarios {
   })
 }
 
+test "a folder that can't be made is named once" with scenarios {
+  with_tracks(() => {
+    expect run_command("--from 24 --bits 16 -o lost/out fine.raw")
+      == refused(1, "couldn't save the album: lost/out: no such file or folder")
+  })
+}
+
 test "numbers that are out of range are refused" with scenarios {
   with_tracks(() => {
     option = each(
