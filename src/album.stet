@@ -31,6 +31,7 @@ pub data Refusal { name: Text, problem: Problem }
 
 pub table Problem | message: Str {
   not_a_file      | "a track has to be an ordinary file, since it's read twice"
+  has_header      | "it has a header, so convert it to raw PCM first"
   partial_frame   | "it ends partway through a frame, so check --from and --channels"
   long_fade       | "a fade is longer than the track, so check --rate too"
   unknown_track   | "it has a fade, but isn't one of the tracks"
@@ -62,6 +63,11 @@ fn inspect(job: Job, index: Size) -> Source {
   // A pipe couldn't be read twice, and opening one might wait forever.
   stat = io.stat(input.path) else fail io.error(input.path, :missing)
   if stat.kind is not :file { fail Refusal { name: input.name, problem: :not_a_file } }
+  if io.open(input.path).read_exact(0, pcm.signature_size) is some(start)
+      and pcm.has_header(start) {
+    fail Refusal { name: input.name, problem: :has_header }
+  }
+
   if stat.size % job.format.frame_bytes() != 0 {
     fail Refusal { name: input.name, problem: :partial_frame }
   }

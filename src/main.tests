@@ -143,6 +143,9 @@ test "a track that can't be used stops the whole album" with scenarios {
       == refused(2, "old: a track has to be an ordinary file, since it's read twice")
     expect run_command("{command} old/padded.raw --channels 3")
       == refused(2, "padded.raw: it ends partway through a frame, so check --from and --channels")
+    write_file("take.wav", "RIFF....WAVE")
+    expect run_command("{command} take.wav")
+      == refused(2, "take.wav: it has a header, so convert it to raw PCM first")
     expect run_command("{command} ./fine.raw")
       == refused(2, "fine.raw: two tracks have this name, and one folder can't hold both")
     expect read_file_bytes("out/fine.raw") is none

@@ -51,3 +51,19 @@ pub simd fn pack(words: [i32], width: Width, edit bytes: [u8]) {
     else => for i in 0..words.size { bytes.store_le32(4 * i, u32.wrap(words[i])) }
   }
 }
+
+// How much of a file's start `has_header` needs.
+pub const signature_size = 12
+
+// Whether a file starts as a WAV, an AIFF or a FLAC does. Read as samples, its header would become
+// a click, and could put all the samples after it out of step.
+pub fn has_header(start: [u8]) -> Bool {
+  if start.size < signature_size { return false }
+  match (start[..4].utf8(), start[8..12].utf8()) {
+    (some("RIFF" | "RF64"), some("WAVE")) | (some("FORM"), some("AIFF" | "AIFC")) => true
+
+    // A FLAC's first block is 34 bytes long.
+    (some("fLaC"), _) => start[5..8] == [0, 0, 34]
+    else => false
+  }
+}
