@@ -11,3 +11,4 @@ limits test/matches_plain.stet
   may edit .
   may run $PROGRAM *
   only test/matches_plain may use files
+  only test/matches_plain may use exec.any_program

@@ -27,7 +27,17 @@ spec fn is_nearest_step(rounded: Int, exact: Int, depth: Depth) -> Bool {
   rounded % step == 0 and -step < 2 * (rounded - exact) <= step
 }
 
+// A finished word is on a step, and under a step and a half from what was wanted.
+spec fn is_close(finished: Int, wanted: Int, depth: Depth) -> Bool {
+  step = Int(pcm.step(depth))
+  finished % step == 0 and -3 * step < 2 * (finished - wanted) < 3 * step
+}
+
 inline fn round(word: i32, added: i32, depth: Depth) -> i32 {
+  claim if level.is_safe(word, depth) and -pcm.step(depth) < added < pcm.step(depth) {
+    is_nearest_step(result, word + added, depth)
+  }
+
   step = pcm.step(depth)
   (word +% added +% step / 2) & -step
 }
@@ -51,6 +61,8 @@ simd fn apply_in_page(
   depth: Depth,
 ) -> Residue {
   require first_offset + words.size <= noise.page_size
+  proved require every word in words { level.is_safe(level.scale(word, gain), depth) }
+  claim every i, word in words { is_close(word, level.scale((old words)[i], gain), depth) }
 
   // An error is under 384 parts, so a page of squares fits in 32 bits.
   var sum_of_squares: u32 = 0, largest: u32 = 0
@@ -74,6 +86,13 @@ pub fn apply(
   gain: Factor,
   depth: Depth,
 ) -> Residue {
+  // Nothing wraps around, and words that have headroom are never refused.
+  claim if succeeds {
+    every i, word in words { is_close(word, level.scale((old words)[i], gain), depth) }
+  }
+
+  claim succeeds == Extremes.of(old words).has_headroom(gain, depth)
+
   if not Extremes.of(words).has_headroom(gain, depth) { fail NoHeadroom {} }
 
   var residue = Residue {}, at: Size = 0

@@ -31,20 +31,32 @@ pub fn Extremes.merged(self, other: Extremes) -> Extremes {
   Extremes { low: min(@low, other.low), high: max(@high, other.high) }
 }
 
+pub fn Extremes.covers(self, other: Extremes) -> Bool { @low <= other.low and other.high <= @high }
+
 // Noise moves a word by just under a step either way, and rounding then adds half a step and drops
 // the low bits. These are the words for which that sum stays inside an i32.
 fn lowest_safe_word(depth: Depth) -> Int { -(1 << 31) + Int(pcm.step(depth)) / 2 - 1 }
 fn highest_safe_word(depth: Depth) -> Int { (1 << 31) - 3 * Int(pcm.step(depth)) / 2 }
+
+pub spec fn is_safe(word: Int, depth: Depth) -> Bool {
+  lowest_safe_word(depth) <= word <= highest_safe_word(depth)
+}
 
 // Whether these words can be dithered after `gain`, whatever the noise turns out to be.
 pub fn Extremes.has_headroom(self, gain: Factor, depth: Depth) -> Bool {
   scale(@low, gain) >= lowest_safe_word(depth) and scale(@high, gain) <= highest_safe_word(depth)
 }
 
+pub proof fn quieter_has_headroom(loud: Extremes, quiet: Extremes, gain: Factor, depth: Depth) {
+  require loud.covers(quiet), loud.has_headroom(gain, depth)
+  claim quiet.has_headroom(gain, depth)
+}
+
 // The highest gain that leaves headroom, up to unity.
 pub fn Extremes.safe_gain(self, depth: Depth) -> Factor {
   claim @has_headroom(result, depth)
   claim result == unity or not @has_headroom(result + 1, depth)
+  claim unity - result <= 3 * (unity >> depth)
 
   var gain = unity
   if @low < 0 { gain = min(gain, lowest_safe_word(depth) * unity / @low) }

@@ -17,13 +17,38 @@ fn dithered_at_unity(found: Survey, depth: Depth) -> Extremes {
 // A track that's passed through needs no headroom. But any gain below unity means that every track
 // is dithered, so then all of them count.
 pub fn album_gain(surveys: [Survey], depth: Depth) -> Factor {
+  // Whatever gets dithered has headroom.
+  claim every found in surveys {
+    if found.needs_dither_throughout(result, depth) {
+      found.extremes.has_headroom(result, depth)
+    } else {
+      found.fade_extremes.has_headroom(result, depth)
+    }
+  }
+
+  // The album loses at most three steps' worth of its range.
+  claim level.unity - result <= 3 * (level.unity >> depth)
+
   if surveys.all(found => dithered_at_unity(found, depth).has_headroom(level.unity, depth)) {
     return level.unity
   }
 
   var album = Extremes {}
-  for found in surveys { album = album.merged(found.extremes) }
-  album.safe_gain(depth)
+  for index, found in surveys {
+    invariant every earlier in surveys[..index] { album.covers(earlier.extremes) }
+
+    album = album.merged(found.extremes)
+  }
+
+  gain = album.safe_gain(depth)
+  prove every found in surveys {
+    found.extremes.has_headroom(gain, depth) and found.fade_extremes.has_headroom(gain, depth)
+  } by {
+    level.quieter_has_headroom(album, found.extremes, gain, depth)
+    level.quieter_has_headroom(album, found.fade_extremes, gain, depth)
+  }
+
+  gain
 }
 
 pub fn Plan.new(track: Track, found: Survey, gain: Factor, depth: Depth) -> Plan {

@@ -11,7 +11,7 @@ pub data Survey {
   extremes: Extremes = Extremes {},       // Of all the words, after the fades.
   fade_extremes: Extremes = Extremes {},  // Of just the faded words.
   silent_runs: List<Span> = [],
-}
+} where extremes.covers(fade_extremes)
 
 simd fn set_bits_of(words: [i32]) -> u32 {
   var bits: u32 = 0
