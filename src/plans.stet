@@ -26,7 +26,7 @@ pub fn album_gain(surveys: [Survey], depth: Depth) -> Factor {
     }
   }
 
-  // The album loses at most three steps' worth of its range.
+  // Full scale comes down by a step and a half at most, which at 16 bits is 0.0004 dB.
   claim level.unity - result <= 3 * (level.unity >> depth)
 
   if surveys.all(found => dithered_at_unity(found, depth).has_headroom(level.unity, depth)) {
@@ -59,6 +59,9 @@ pub fn Plan.new(track: Track, found: Survey, gain: Factor, depth: Depth) -> Plan
       and track.fade_out == 0 {
     result.dithered.is_empty()
   }
+
+  // No frame of a gap gets noise.
+  claim every span in result.dithered { tracks.is_clear_of(span, result.gaps) }
 
   gaps = silence.gaps(track, found.silent_runs)
   inexact: List<Span> = if found.needs_dither_throughout(gain, depth) {

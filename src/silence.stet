@@ -53,5 +53,7 @@ pub fn runs_in_block(track: Track, block: [u8], first_frame: Size) -> List<Span>
 
 // Joins the runs from all of a track's blocks, and returns those that are gaps.
 pub fn gaps(track: Track, runs: [Span]) -> List<Span> {
+  claim tracks.is_in_order(result)
+
   tracks.joined(runs).filter(run => is_long_or_at_an_end(run, track.whole(), min_gap_frames(track)))
 }

@@ -26,10 +26,24 @@ pub fn Span.overlap(self, other: Span) -> Span? {
   if start < end { Span { start, end } } else { none }
 }
 
+pub spec fn is_in_order(spans: [Span]) -> Bool {
+  every j in 0..spans.size {
+    every i in 0..j { spans[i].end <= spans[j].start }
+  }
+}
+
+pub spec fn is_clear_of(span: Span, holes: [Span]) -> Bool {
+  every hole in holes { max(span.start, hole.start) >= min(span.end, hole.end) }
+}
+
 // Takes spans in the order of their starts, and joins those that touch or overlap.
 pub fn joined(spans: [Span]) -> List<Span> {
+  claim is_in_order(result)
+
   var all = List<Span>()
   for span in spans {
+    invariant is_in_order(all)
+
     if edit all.last() is some(last) and span.start <= last.end {
       last.end = max(last.end, span.end)
     } else {
@@ -42,8 +56,17 @@ pub fn joined(spans: [Span]) -> List<Span> {
 
 // The parts of this span that are in none of `holes`, which are in order.
 pub fn Span.without(self, holes: [Span]) -> List<Span> {
+  proved require is_in_order(holes)
+  claim every part in result { is_clear_of(part, holes) }
+
   var parts = List<Span>(), start = @start
-  for hole in holes {
+  for index, hole in holes {
+    invariant start >= @start
+    invariant every part in parts { is_clear_of(part, holes) }
+    invariant every earlier in holes[..index] {
+      earlier.overlap(self) is none or min(earlier.end, @end) <= start
+    }
+
     cut = hole.overlap(self) else continue
     if start < cut.start { parts.push(Span { start, end: cut.start }) }
     start = max(start, cut.end)
