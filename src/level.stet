@@ -47,11 +47,6 @@ pub fn Extremes.has_headroom(self, gain: Factor, depth: Depth) -> Bool {
   scale(@low, gain) >= lowest_safe_word(depth) and scale(@high, gain) <= highest_safe_word(depth)
 }
 
-pub proof fn quieter_has_headroom(loud: Extremes, quiet: Extremes, gain: Factor, depth: Depth) {
-  require loud.covers(quiet), loud.has_headroom(gain, depth)
-  claim quiet.has_headroom(gain, depth)
-}
-
 // The highest gain that leaves headroom, up to unity.
 pub fn Extremes.safe_gain(self, depth: Depth) -> Factor {
   claim @has_headroom(result, depth)

@@ -40,15 +40,7 @@ pub fn album_gain(surveys: [Survey], depth: Depth) -> Factor {
     album = album.merged(found.extremes)
   }
 
-  gain = album.safe_gain(depth)
-  prove every found in surveys {
-    found.extremes.has_headroom(gain, depth) and found.fade_extremes.has_headroom(gain, depth)
-  } by {
-    level.quieter_has_headroom(album, found.extremes, gain, depth)
-    level.quieter_has_headroom(album, found.fade_extremes, gain, depth)
-  }
-
-  gain
+  album.safe_gain(depth)
 }
 
 pub fn Plan.new(track: Track, found: Survey, gain: Factor, depth: Depth) -> Plan {

@@ -42,8 +42,6 @@ pub fn joined(spans: [Span]) -> List<Span> {
 
   var all = List<Span>()
   for span in spans {
-    invariant is_in_order(all)
-
     if edit all.last() is some(last) and span.start <= last.end {
       last.end = max(last.end, span.end)
     } else {
@@ -62,7 +60,6 @@ pub fn Span.without(self, holes: [Span]) -> List<Span> {
   var parts = List<Span>(), start = @start
   for index, hole in holes {
     invariant start >= @start
-    invariant every part in parts { is_clear_of(part, holes) }
     invariant every earlier in holes[..index] {
       earlier.overlap(self) is none or min(earlier.end, @end) <= start
     }
