@@ -20,3 +20,20 @@
 6. Quiet endings aren't distorted: all that rounding leaves is a steady hiss, and the report tells
    the truth about it.
 7. My recordings are never written over, and I get the whole album or none of it.
+
+## Other rules
+- A track that fits, in an album that keeps its level, is dithered only inside its fades.
+- "The very same samples" may be stored in fewer or more bytes, as when 16-bit music arrives in a
+  24-bit file. If the width stays the same, so does every byte.
+- Peaks are measured after the fades, so a loud sample that's faded away doesn't lower the gain.
+- A fade's time is rounded to the nearest frame. Its outermost frame is at zero, plus dither. Fades
+  that overlap are multiplied.
+- A fade names its track by the file's name, with or without a folder. It's refused if it's longer
+  than the track, names no track, or is the second at that end.
+- Gaps are found before the fades, and within each track. One silent channel beside one that has
+  sound is dithered.
+- The noise depends on a track's place on the command line, so reordering tracks changes it.
+- The whole album is refused if a track isn't an ordinary file, ends partway through a frame, has a
+  WAV, AIFF or FLAC header, or has the same name as another. An empty track is accepted.
+- The output folder mustn't exist, even empty, and the folder above it has to.
+- A frame has up to 255 channels.
