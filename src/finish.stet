@@ -25,6 +25,8 @@ fn dither_tile(plan: Plan, seed: u64, tile: Span, edit words: [i32]) -> Residue 
 // Finishes the frames in `block`. They don't depend on any others, so blocks can be of any size,
 // and be finished in any order.
 pub fn finish_block(plan: Plan, seed: u64, block: [u8], first_frame: Size) -> Finished {
+  require block.size % plan.track.format.frame_bytes() == 0
+
   // There's one finished sample for each raw one.
   claim if succeeds {
     result.bytes.size == block.size / plan.track.format.width * pcm.width_for(plan.depth)
