@@ -20,6 +20,8 @@ simd fn set_bits_of(words: [i32]) -> u32 {
 }
 
 pub fn Survey.of_block(track: Track, block: [u8], first_frame: Size) -> Survey {
+  require block.size % track.format.frame_bytes() == 0
+
   var found = Survey { silent_runs: silence.runs_in_block(track, block, first_frame) }
   fade_spans = fades.spans(track)
   track.each_tile(block, first_frame, (tile, edit words) => {
