@@ -24,6 +24,7 @@ pub data Job {
   depth: Depth,
   seed: u64,
   block_frames: BlockFrames,
+  stripe_bytes: Size = 24 << 20,  // About how much of a raw track a core takes on at once.
 }
 
 // Something about a track that the musician has to put right.
@@ -41,6 +42,9 @@ pub table Problem | message: Str {
 
 // A track's file, as it was before the first pass.
 data Source { input: Input, stat: io.Stat, track: Track }
+
+// Some whole blocks of the source at `index`, which one core works through.
+data Stripe { index: Size, span: Span }
 
 // Enough blocks to keep the cores busy, between two turns of adding up or writing their results.
 const blocks_per_batch = 32
@@ -112,15 +116,52 @@ fn Source.each_block<R: Copy + Owned, E>(
   if file.stat() != @stat { fail file.error(:changed) }
 }
 
-fn Source.survey(self, job: Job) -> Survey {
+// Every track has at least one stripe, so even an empty one is checked for changes.
+fn stripes_of(job: Job, sources: [Source]) -> List<Stripe> {
+  blocks = max(job.stripe_bytes / job.format.frame_bytes() / job.block_frames, 1)
+  var stripes = List<Stripe>()
+  for index, source in sources {
+    for span in source.track.whole().pieces(blocks * job.block_frames) {
+      stripes.push(Stripe { index, span })
+    }
+  }
+
+  stripes
+}
+
+// Passes each block of `span` to `handle`, with its first frame. It fails if the file has changed,
+// since then the survey may no longer be true of it.
+fn Source.read<E>(self, span: Span, block_frames: BlockFrames, handle: fn([u8], Size) fails E) {
+  file = io.open(@input.path)
+  frame_bytes = @track.format.frame_bytes()
+  var buffer = List.filled(min(block_frames, span.size()) * frame_bytes, u8(0))
+  var start = span.start
+  while start < span.end {
+    frames = min(block_frames, span.end - start)
+    edit block = buffer[..frames * frame_bytes]
+    if file.read_at(start * frame_bytes, edit block) < block.size { fail file.error(:changed) }
+    handle(block, start)
+    start += frames
+  }
+
+  if file.stat() != @stat { fail file.error(:changed) }
+}
+
+fn Source.survey(self, job: Job, span: Span) -> Survey {
   var found = Survey {}
-  @each_block(
-    job.block_frames,
-    (block, first_frame) => Survey.of_block(@track, block, first_frame),
-    next => found.append(next),
-  )
+  @read(span, job.block_frames, (block, first_frame) => {
+    found.append(Survey.of_block(@track, block, first_frame))
+  })
 
   found
+}
+
+fn survey_all(job: Job, sources: [Source]) -> List<Survey> {
+  stripes = stripes_of(job, sources)
+  found = cores.map(stripes, stripe => sources[stripe.index].survey(job, stripe.span))
+  var surveys = List.filled(sources.size, Survey {})
+  for i, stripe in stripes { surveys[stripe.index].append(found[i]) }
+  surveys
 }
 
 fn Source.finish<E>(self, job: Job, plan: Plan, write: fn([u8]) fails E) -> Residue {
@@ -148,7 +189,7 @@ pub fn run(job: Job) -> Text {
   sources = List.filled_by(job.inputs.size, index => inspect(job, index))
   if io.stat_no_follow(job.out) is not none { fail io.error(job.out, :exists) }
 
-  surveys = sources.map(source => source.survey(job))
+  surveys = survey_all(job, sources)
   gain = plans.album_gain(surveys, job.depth)
 
   options = system.TreeOptions {

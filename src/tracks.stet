@@ -26,6 +26,17 @@ pub fn Span.overlap(self, other: Span) -> Span? {
   if start < end { Span { start, end } } else { none }
 }
 
+// Cuts this span into pieces of `frames` frames, the last of which may be shorter. An empty span is
+// one empty piece.
+pub fn Span.pieces(self, frames: Size) -> List<Span> {
+  require frames > 0
+
+  List.filled_by(max(@size().ceil_div(frames), 1), index => {
+    start = @start + index * frames
+    Span { start, end: start + min(frames, @end - start) }
+  })
+}
+
 pub spec fn is_in_order(spans: [Span]) -> Bool {
   every j in 0..spans.size {
     every i in 0..j { spans[i].end <= spans[j].start }

@@ -1,0 +1,47 @@
+// The command's stripes are too long for its own tests to fill, so these run jobs with short ones.
+import system { FakeDisk }
+import unix { FakeProcess }
+import /test/albums
+import /test/plain
+
+with Fs, Disk, FileInfo, FileControl = FakeDisk.new(), Process = FakeProcess.new()
+
+// Puts an album's tracks on the disk, and returns the job that finishes them.
+fn job_for(album: plain.Album, block_frames: BlockFrames, stripe_bytes: Size) -> Job {
+  inputs = List.filled_by(album.tracks.size, index => {
+    track = album.tracks[index]
+    name = albums.name(index)
+    Fs.files[name] = track.bytes
+    Input {
+      path: "./{name}",
+      name,
+      fade_in: 1us * (track.fade_in * 1_000_000 / album.rate),
+      fade_out: 1us * (track.fade_out * 1_000_000 / album.rate),
+    }
+  })
+
+  Job {
+    inputs,
+    out: "out",
+    format: Format { width: album.source_bits / 8, channels: album.channels, rate: album.rate },
+    depth: album.target_bits,
+    seed: album.seed,
+    block_frames,
+    stripe_bytes,
+  }
+}
+
+fn expect_plain_tracks(album: plain.Album, folder: Str) {
+  for index, track in album.finish().tracks {
+    expect Fs.files.get("{folder}/{albums.name(index)}") == track.bytes
+  }
+}
+
+type SmallBlock = Int where 1 <= it <= 10
+
+test "stripes change neither the tracks nor the report" (seed: u64, block: SmallBlock, stripe: u8) {
+  album = albums.make(seed, max_passage_frames: 20)
+  text = run(job_for(album, block, stripe))
+  expect_plain_tracks(album, "out")
+  expect run(Job { ..job_for(album, 1000, 1 << 20), out: "whole" }) == text
+}
