@@ -4,6 +4,7 @@ import file_trees
 import io
 import system
 import ./dither { Residue }
+import ./drafts { Draft }
 import ./finish
 import ./pcm { Depth }
 import ./plans { Plan }
@@ -46,8 +47,8 @@ data Source { input: Input, stat: io.Stat, track: Track }
 // Some whole blocks of the source at `index`, which one core works through.
 data Stripe { index: Size, span: Span }
 
-// Enough blocks to keep the cores busy, between two turns of adding up or writing their results.
-const blocks_per_batch = 32
+// The system takes long writes faster than short ones.
+const write_bytes = 128 << 10
 
 fn fade_frames(input: Input, time: FadeTime, format: Format, track_frames: Size) -> Size {
   if time.micros().mul_div(format.rate, 1_000_000, :half_even) is some(frames)
@@ -84,36 +85,6 @@ fn inspect(job: Job, index: Size) -> Source {
     stat,
     track: Track { number: index + 1, format: job.format, frames, fade_in, fade_out },
   }
-}
-
-// Runs `work` on each block and its first frame, on all cores, and passes the results to `collect`
-// in order. It fails if the file has changed, since then the survey may no longer be true of it.
-fn Source.each_block<R: Copy + Owned, E>(
-  self,
-  block_frames: BlockFrames,
-  work: concurrent fn([u8], Size) -> R fails io.Error,
-  collect: fn(R) fails E,
-) {
-  file = io.open(@input.path)
-  frame_bytes = @track.format.frame_bytes()
-  var start: Size = 0
-  while start < @track.frames {
-    var batch = List<Span>()
-    while start < @track.frames and batch.size < blocks_per_batch {
-      end = start + min(block_frames, @track.frames - start)
-      batch.push(Span { start, end })
-      start = end
-    }
-
-    results = cores.map(batch, span => {
-      block = file.read_exact(span.start * frame_bytes, span.size() * frame_bytes)
-      work(block else fail file.error(:changed), span.start)
-    })
-
-    for each_result in results { collect(each_result) }
-  }
-
-  if file.stat() != @stat { fail file.error(:changed) }
 }
 
 // Every track has at least one stripe, so even an empty one is checked for changes.
@@ -164,23 +135,83 @@ fn survey_all(job: Job, sources: [Source]) -> List<Survey> {
   surveys
 }
 
-fn Source.finish<E>(self, job: Job, plan: Plan, write: fn([u8]) fails E) -> Residue {
-  var residue = Residue {}
-  @each_block(
-    job.block_frames,
-    (block, first_frame) => {
-      // The gain left room for all that the survey saw, so these must be other samples.
-      finish.finish_block(plan, job.seed, block, first_frame) catch dither.NoHeadroom(_) {
-        fail io.error(@input.path, :changed)
-      }
-    },
-    finished => {
-      write(finished.bytes)
-      residue = residue.merged(finished.residue)
-    },
-  )
+fn Job.finished_frame_bytes(self) -> Size { pcm.width_for(@depth) * @format.channels }
 
+// Finishes the frames of `span`, and passes their bytes to `write` in order.
+fn Source.finish<E>(self, job: Job, plan: Plan, span: Span, write: fn([u8]) fails E) -> Residue {
+  frame_bytes = job.finished_frame_bytes()
+  blocks = max(write_bytes / frame_bytes / job.block_frames, 1)
+  var buffer = List.filled(min(blocks * job.block_frames, span.size()) * frame_bytes, u8(0))
+  var residue = Residue {}, used: Size = 0
+  @read(span, job.block_frames, (block, first_frame) => {
+    // The gain left room for all that the survey saw, so these must be other samples.
+    finished = finish.finish_block(
+      plan,
+      job.seed,
+      block,
+      first_frame,
+      edit buffer[used..],
+    ) catch dither.NoHeadroom(_) {
+      fail io.error(@input.path, :changed)
+    }
+
+    residue = residue.merged(finished.residue)
+    used += finished.size
+    if used == buffer.size {
+      write(buffer)
+      used = 0
+    }
+  })
+
+  if used > 0 { write(buffer[..used]) }
   residue
+}
+
+// Fills in the draft's files on all cores, and returns each track's error.
+fn finish_all(job: Job, sources: [Source], track_plans: [Plan], draft: Draft) -> List<Residue> {
+  // A file takes one write at a time, so the cores go through several tracks side by side.
+  side_by_side = cores.count()
+  stripes = stripes_of(job, sources)
+    .sorted_by(stripe => { (stripe.index / side_by_side, stripe.span.start) })
+
+  left = cores.map(stripes, Stripe { index, span } => {
+    source = sources[index]
+    draft.write_from(source.input.name, span.start * job.finished_frame_bytes(), write => {
+      source.finish(job, track_plans[index], span, write)
+    })
+  })
+
+  var residues = List.filled(sources.size, Residue {})
+  for i, stripe in stripes {
+    residues[stripe.index] = residues[stripe.index].merged(left[i])
+  }
+
+  residues
+}
+
+// Adds the finished tracks to the folder that's being saved, and returns each one's error.
+fn add_tracks(
+  edit folder: file_trees.TreeWriter,
+  job: Job,
+  sources: [Source],
+  track_plans: [Plan],
+) -> List<Residue> {
+  if drafts.find(job.out) is some(draft) {
+    for source in sources {
+      folder.add_file(source.input.name, fill: _ => {})
+    }
+
+    return finish_all(job, sources, track_plans, draft)
+  }
+
+  var residues = List<Residue>()
+  for index, source in sources {
+    folder.add_file(source.input.name, fill: write => {
+      residues.push(source.finish(job, track_plans[index], source.track.whole(), write))
+    })
+  }
+
+  residues
 }
 
 // Makes the folder `job.out`, which appears complete or not at all, and never replaces anything.
@@ -191,6 +222,8 @@ pub fn run(job: Job) -> Text {
 
   surveys = survey_all(job, sources)
   gain = plans.album_gain(surveys, job.depth)
+  track_plans =
+    List.filled_by(sources.size, i => { Plan(sources[i].track, surveys[i], gain, job.depth) })
 
   options = system.TreeOptions {
     max_total_bytes: Size.largest(),
@@ -198,15 +231,16 @@ pub fn run(job: Job) -> Text {
     allow_control_chars: true,
   }
 
-  var outcomes = List<Outcome>()
+  var residues = List<Residue>()
   file_trees.save_tree_with(job.out, options, (edit folder) => {
-    for index, source in sources {
-      plan = Plan(source.track, surveys[index], gain, job.depth)
-      folder.add_file(source.input.name, fill: write => {
-        residue = source.finish(job, plan, write)
-        outcomes.push(Outcome { name: source.input.name, found: surveys[index], plan, residue })
-      })
-    }
+    residues = add_tracks(edit folder, job, sources, track_plans)
+  })
+
+  outcomes = List.filled_by(sources.size, i => Outcome {
+    name: sources[i].input.name,
+    found: surveys[i],
+    plan: track_plans[i],
+    residue: residues[i],
   })
 
   report.text(gain, outcomes)

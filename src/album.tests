@@ -45,3 +45,11 @@ test "stripes change neither the tracks nor the report" (seed: u64, block: Small
   expect_plain_tracks(album, "out")
   expect run(Job { ..job_for(album, 1000, 1 << 20), out: "whole" }) == text
 }
+
+test "a folder whose draft can't be found is filled in order" (seed: u64, block: SmallBlock) {
+  album = albums.make(seed, max_passage_frames: 20)
+  name = "x".repeat(250)
+  text = run(Job { ..job_for(album, block, 50), out: "./{name}" })
+  expect_plain_tracks(album, name)
+  expect run(job_for(album, block, 50)) == text
+}

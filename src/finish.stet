@@ -6,7 +6,8 @@ import ./pcm
 import ./plans { Plan }
 import ./tracks { Span }
 
-pub data Finished { bytes: List<u8>, residue: Residue }
+// `size` is the number of bytes that were written.
+pub data Finished { size: Size, residue: Residue }
 
 fn dither_tile(plan: Plan, seed: u64, tile: Span, edit words: [i32]) -> Residue {
   stream = noise.Stream { seed, track_number: plan.track.number }
@@ -22,18 +23,24 @@ fn dither_tile(plan: Plan, seed: u64, tile: Span, edit words: [i32]) -> Residue 
   residue
 }
 
-// Finishes the frames in `block`. They don't depend on any others, so blocks can be of any size,
-// and be finished in any order.
-pub fn finish_block(plan: Plan, seed: u64, block: [u8], first_frame: Size) -> Finished {
+// Finishes the frames in `block`, into the start of `bytes`. They don't depend on any others, so
+// blocks can be of any size, and be finished in any order.
+pub fn finish_block(
+  plan: Plan,
+  seed: u64,
+  block: [u8],
+  first_frame: Size,
+  edit bytes: [u8],
+) -> Finished {
   require block.size % plan.track.format.frame_bytes() == 0
+  require bytes.size >= block.size / plan.track.format.width * pcm.width_for(plan.depth)
 
   // There's one finished sample for each raw one.
-  claim if succeeds {
-    result.bytes.size == block.size / plan.track.format.width * pcm.width_for(plan.depth)
+  tested claim if succeeds {
+    result.size == block.size / plan.track.format.width * pcm.width_for(plan.depth)
   }
 
   width = pcm.width_for(plan.depth)
-  var bytes = List.filled(block.size / plan.track.format.width * width, u8(0))
   var residue = Residue {}, at: Size = 0
   plan.track.each_tile(block, first_frame, (tile, edit words) => {
     fades.apply(plan.track, tile, edit words)
@@ -42,5 +49,5 @@ pub fn finish_block(plan: Plan, seed: u64, block: [u8], first_frame: Size) -> Fi
     at += words.size * width
   })
 
-  Finished { bytes, residue }
+  Finished { size: at, residue }
 }

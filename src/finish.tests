@@ -30,8 +30,9 @@ fn expect_plain_answers(album: plain.Album, block_frames: Int) {
     plan = Plan(track_of(album, index), surveys[index], gain, album.target_bits)
     var bytes = List<u8>(), residue = Residue {}
     for i, block in album.tracks[index].bytes.chunks(block_bytes).list() {
-      finished = finish_block(plan, album.seed, block, i * block_frames)
-      bytes.extend(finished.bytes)
+      var buffer = List.filled(3 * block.size, u8(0xaa))
+      finished = finish_block(plan, album.seed, block, i * block_frames, edit buffer)
+      bytes.extend(buffer[..finished.size])
       residue = residue.merged(finished.residue)
     }
 

@@ -4,6 +4,7 @@ import error
 import io
 import system
 import ./album
+import ./drafts
 import ./pcm
 import ./tracks
 
@@ -96,6 +97,7 @@ fn main() -> u8 {
     return match e {
       album.Refusal(refusal) => stop(2, "{refusal.name}: {refusal.problem.message}")
       io.Error(failure) => stop(1, failure.unquoted())
+      drafts.Unsaved(failure) => stop(1, "couldn't save the album: {failure.cause.unquoted()}")
       error.Error(failure) => stop(1, "couldn't save the album: {failure.operator_message()}")
     }
   }

@@ -159,6 +159,15 @@ test "a folder that can't be made is named once" with scenarios {
   })
 }
 
+test "a full disk is named, and nothing is saved" with scenarios {
+  with_tracks(() => {
+    scenarios.main_host().edit_disk(disk => { disk.free_bytes = 5 })
+    expect run_command("--from 24 --bits 16 -o out fine.raw")
+      == refused(1, "couldn't save the album: fine.raw: the disk is full")
+    expect read_file_bytes("out/fine.raw") is none
+  })
+}
+
 test "numbers that are out of range are refused" with scenarios {
   with_tracks(() => {
     option = each(

@@ -1,0 +1,63 @@
+// The output folder while it's being saved, opened so that all cores can write to it.
+//
+// file_trees makes, locks, syncs and renames the folder, but its writer takes one file at a time,
+// in order. So the tracks are added through it empty, and are then filled in from here.
+import io
+import system { Disk, OpenFile, OpenMode }
+import unix { FileInfo }
+
+pub type Draft { folder: OpenFile }
+
+// A finished track couldn't be written.
+pub data Unsaved { cause: io.Error }
+
+fn open_below(folder: OpenFile, name: [u8], mode: OpenMode) -> OpenFile {
+  match take Disk.open(folder.entry(name), mode, :private) {
+    :ok(file) => file
+    :failed(reason) => fail reason
+  }
+}
+
+// Call this inside the save of `out`, before anything has been added. The draft is then the only
+// folder in .partial-tree-of-NAME, and is empty. It's somewhere else if NAME is very long, or if
+// there's a leftover that file_trees won't remove, and then this returns none.
+pub fn find(out: Path) -> Draft? {
+  name = try out.name()
+  :ok(parent) = take FileInfo.open_parent(out, :manage) else return none
+  stage = open_below(parent, concat([".partial-tree-of-", name.bytes]), :manage) catch _ {
+    return none
+  }
+
+  :ok(entries) = FileInfo.read_folder(stage) else return none
+  [only] = entries.filter(entry => entry.kind is not :file) else return none
+  folder = open_below(stage, only.name, :manage) catch _ { return none }
+  :ok([]) = FileInfo.read_folder(folder) else return none
+  Draft { folder }
+}
+
+// This never creates a file, so it can only open one that the save has added since `find`.
+fn Draft.open(self, name: Str) -> io.File {
+  handle = open_below(@folder, system.raw_name_bytes(name), :write) catch reason {
+    fail Unsaved { cause: io.Error { path: name, reason } }
+  }
+
+  io.File.of(handle, name)
+}
+
+// Passes `fill` a function that writes the next bytes of a file, starting at offset `start`.
+pub fn Draft.write_from<R: Owned, E>(
+  self,
+  name: Str,
+  start: Size,
+  fill: fn(fn([u8]) fails Unsaved) -> R fails E | Unsaved,
+) -> R {
+  file = @open(name)
+  var at = start
+  filled = fill(bytes => {
+    file.write_at(at, bytes) catch cause { fail Unsaved { cause } }
+    at += bytes.size
+  })
+
+  file.close() catch cause { fail Unsaved { cause } }
+  filled
+}

@@ -1,0 +1,31 @@
+import file_trees
+import system { FakeDisk }
+import unix { FakeProcess }
+
+with Fs, Disk, FileInfo, FileControl = FakeDisk.new(), Process = FakeProcess.new()
+
+const options = system.TreeOptions { max_total_bytes: 100 }
+
+test "what's written to the draft, in any order, is saved with the folder" {
+  file_trees.save_tree_with("out", options, (edit tree) => {
+    draft = find("out") else panic("the draft has moved, which makes every save slow")
+    tree.add_file("a", fill: _ => {})
+    draft.write_from("a", 3, write => write("def"))
+    draft.write_from("a", 0, write => {
+      write("a")
+      write("bc")
+    })
+
+    expect draft.write_from("b", 0, _ => {}) fails Unsaved { .. }
+  })
+
+  expect Fs.files.entry_list().map(file => (file.key, file.value)) == [("out/a", "abcdef".bytes)]
+}
+
+test "a folder that someone left is never taken for the draft" {
+  Fs.files[each(".partial-tree-of-out/old/a", ".partial-tree-of-out/a")] = "mine"
+  file_trees.save_tree_with("out", options, (edit tree) => {
+    expect find("out") is none
+    tree.add_file("a", fill: _ => {})
+  })
+}
