@@ -3,8 +3,9 @@ import cores
 import file_trees
 import io
 import system
+import tasks
 import ./dither { Residue }
-import ./drafts { Draft }
+import ./drafts { Draft, Unsynced }
 import ./finish
 import ./pcm { Depth }
 import ./plans { Plan }
@@ -167,6 +168,16 @@ fn Source.finish<E>(self, job: Job, plan: Plan, span: Span, write: fn([u8]) fail
   residue
 }
 
+fn Source.fill_in(self, draft: Draft, job: Job, plan: Plan, stripe: Span) -> Residue {
+  residue = draft.write_from(@input.name, stripe.start * job.finished_frame_bytes(), write => {
+    @finish(job, plan, stripe, write)
+  })
+
+  // Short tracks are quicker to sync all together, at the end.
+  if stripe != @track.whole() { Unsynced.add(@input.name) }
+  residue
+}
+
 // Fills in the draft's files on all cores, and returns each track's error.
 fn finish_all(job: Job, sources: [Source], track_plans: [Plan], draft: Draft) -> List<Residue> {
   // A file takes one write at a time, so the cores go through several tracks side by side.
@@ -174,12 +185,19 @@ fn finish_all(job: Job, sources: [Source], track_plans: [Plan], draft: Draft) ->
   stripes = stripes_of(job, sources)
     .sorted_by(stripe => { (stripe.index / side_by_side, stripe.span.start) })
 
-  left = cores.map(stripes, Stripe { index, span } => {
-    source = sources[index]
-    draft.write_from(source.input.name, span.start * job.finished_frame_bytes(), write => {
-      source.finish(job, track_plans[index], span, write)
-    })
-  })
+  (left, _) = with Unsynced = drafts.Backlog() {
+    tasks.all(
+      () => {
+        all = cores.map(stripes, Stripe { index, span } => {
+          sources[index].fill_in(draft, job, track_plans[index], span)
+        })
+
+        Unsynced.close()
+        all
+      },
+      () => draft.sync_backlog(),
+    )
+  }
 
   var residues = List.filled(sources.size, Residue {})
   for i, stripe in stripes {

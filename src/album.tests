@@ -53,3 +53,20 @@ test "a folder whose draft can't be found is filled in order" (seed: u64, block:
   expect_plain_tracks(album, name)
   expect run(job_for(album, block, 50)) == text
 }
+
+test "a sync that fails on the way stops the save, though the last ones would work" {
+  tone = plain.Track { bytes: List.filled(300, u8(1)), fade_in: 0, fade_out: 0 }
+  album = plain.Album {
+    tracks: [tone, tone],
+    source_bits: 24,
+    channels: 2,
+    rate: 100,
+    target_bits: 16,
+    seed: 0,
+  }
+
+  job = job_for(album, block_frames: 5, stripe_bytes: 60)
+  Disk.failing_syncs = 1
+  expect run(job) fails drafts.Unsaved { .. }
+  expect Fs.files.keys().sorted() == ["1.raw", "2.raw"]
+}

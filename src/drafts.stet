@@ -4,6 +4,7 @@
 // in order. So the tracks are added through it empty, and are then filled in from here.
 import io
 import system { Disk, OpenFile, OpenMode }
+import tasks
 import unix { FileInfo }
 
 pub type Draft { folder: OpenFile }
@@ -60,4 +61,48 @@ pub fn Draft.write_from<R: Owned, E>(
 
   file.close() catch cause { fail Unsaved { cause } }
   filled
+}
+
+// The names of the files that have been written to since their last sync began, oldest first.
+pub locked port Unsynced = Backlog
+
+pub port type Backlog { changed: tasks.Notify, names: List<Text> = [], is_closed: Bool = false }
+
+pub fn Backlog.new() -> Backlog { Backlog { changed: tasks.Notify.new() } }
+
+pub fn Backlog.add(edit self, name: Str) {
+  @names.push_unique(name)
+  @changed.wake_all()
+}
+
+// Says that there will be no more names.
+pub fn Backlog.close(edit self) {
+  @is_closed = true
+  @changed.wake_all()
+}
+
+type Chore = sync(Text) | stop
+
+internal fn Backlog.changes(self) -> tasks.Notify { @changed }
+
+internal fn Backlog.next(edit self) -> Chore? {
+  if not @names.is_empty() { return :sync(@names.remove(0)) }
+  if @is_closed { :stop } else { none }
+}
+
+// With only one, the disk would stand idle between a sync's end and the next one's start.
+const syncs_at_once = 4
+
+// Syncs the files in `Unsynced` until it's closed, so that the disk works while the cores do. The
+// save still syncs every file at its end, but a failure here has to stop it, since the system
+// reports each lost write only once.
+pub fn Draft.sync_backlog(self) {
+  tasks.each_index(syncs_at_once, _ => {
+    while Unsynced.changes().wait_for_item(() => Unsynced.next()) is :ok(:sync(name)) {
+      file = @open(name)
+
+      // A file can't be closed while its sync is still running.
+      tasks.uncanceled(forever, () => file.sync()) catch cause { fail Unsaved { cause } }
+    }
+  })
 }

@@ -224,3 +224,18 @@ test "two runs for one folder never mix their tracks" with scenarios {
   command = "--from 24 -o out fine.raw old/padded.raw"
   with_tracks(() => check_concurrent("{command} --bits 16", "{command} --bits 8", busy: ["busy"]))
 }
+
+// The command, but with stripes so short that these tracks are shared out, and synced on the way.
+fn main_with_short_stripes() -> u8 {
+  options = cli.read<Options>("fewerbits") catch e { return cli.report(e) }
+  _ = album.run(album.Job { ..job_of(options), stripe_bytes: 6 }) catch _ { return 1 }
+  0
+}
+
+test "it's also all or nothing while stripes are being written and synced" with scenarios {
+  scenarios.run(main_with_short_stripes, autostart: false, () => {
+    write_file("fine.raw", fine)
+    write_file("padded.raw", padded)
+    check_all_or_nothing("--from 24 --bits 16 --block 1 -o out fine.raw padded.raw")
+  })
+}
