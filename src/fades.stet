@@ -1,4 +1,5 @@
 // Straight-line fades. A frame's level depends only on its distance from the track's silent end.
+import cpu/simd512
 import ./level
 import ./pcm
 import ./tracks { Channels, Span, Track }
@@ -22,6 +23,7 @@ simd fn apply_ramp(edit words: [i32], channels: Channels, first: Int, change_per
   require 0 <= first < ramp_top
   require 0 <= first + (words.size / channels - 1) * change_per_frame < ramp_top
 
+  simd512.enable()
   for i in 0..words.size {
     ramp = first +% Int(frame_of(u32(i), channels)) *% change_per_frame
     words[i] = level.scale(words[i], i32((ramp >> 32) & (level.unity - 1)))
@@ -37,6 +39,11 @@ fn fade_out_span(track: Track) -> Span {
 // The frames that fades change, in order.
 pub fn spans(track: Track) -> List<Span> {
   tracks.joined([fade_in_span(track), fade_out_span(track)].filter(span => span.size() > 0))
+}
+
+// Whether the fades change any frame of `span`.
+pub fn touch(track: Track, span: Span) -> Bool {
+  fade_in_span(track).overlap(span) is not none or fade_out_span(track).overlap(span) is not none
 }
 
 // Fades a tile's words. Where the two fades overlap, both apply.

@@ -1,4 +1,5 @@
 // How loud samples are, and the gain that leaves them room for dither.
+import cpu/simd512
 import ./pcm { Depth }
 
 // A gain, or a point on a fade, as a fraction of `unity`.
@@ -18,6 +19,7 @@ pub data Extremes { low: i32 = 0, high: i32 = 0 } where low <= 0 <= high
 pub simd fn Extremes.of(words: [i32]) -> Extremes {
   claim every word in words { result.low <= word <= result.high }
 
+  simd512.enable()
   var low: i32 = 0, high: i32 = 0
   for word in words {
     low = min(low, word)

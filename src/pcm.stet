@@ -2,6 +2,7 @@
 //
 // The program works on *words*. A word is a sample that has been moved to the top of an i32, so
 // full scale is the same number at every depth, and a coarser depth just has more zeros at the end.
+import cpu/simd512
 
 // The number of bytes that a sample is stored in.
 pub type Width = Int where 1 <= it <= 4
@@ -20,19 +21,27 @@ pub fn width_for(depth: Depth) -> Width { (depth + 7) / 8 }
 // cache.
 pub const tile_size = 4096
 
+// In a vector loop, `width` has to be a literal.
+pub inline fn word_at(bytes: [u8], width: Width, i: Size) -> i32 {
+  require width * (i + 1) <= bytes.size
+
+  i32.wrap(match width {
+    1 => u32(bytes[i]) << 24
+    2 => u32(bytes.load_le16(2 * i)) << 16
+    3 => (u32(bytes[3 * i]) << 8) | (u32(bytes[3 * i + 1]) << 16) | (u32(bytes[3 * i + 2]) << 24)
+    else => bytes.load_le32(4 * i)
+  })
+}
+
 pub simd fn unpack(bytes: [u8], width: Width, edit words: [i32]) {
   require bytes.size == width * words.size
 
+  simd512.enable()
   match width {
-    1 => for i in 0..words.size { words[i] = i32.wrap(u32(bytes[i]) << 24) }
-    2 => for i in 0..words.size { words[i] = i32.wrap(u32(bytes.load_le16(2 * i)) << 16) }
-    3 => for i in 0..words.size {
-      low = u32(bytes[3 * i])
-      middle = u32(bytes[3 * i + 1])
-      high = u32(bytes[3 * i + 2])
-      words[i] = i32.wrap((low << 8) | (middle << 16) | (high << 24))
-    }
-    else => for i in 0..words.size { words[i] = i32.wrap(bytes.load_le32(4 * i)) }
+    1 => for i in 0..words.size { words[i] = word_at(bytes, 1, i) }
+    2 => for i in 0..words.size { words[i] = word_at(bytes, 2, i) }
+    3 => for i in 0..words.size { words[i] = word_at(bytes, 3, i) }
+    else => for i in 0..words.size { words[i] = word_at(bytes, 4, i) }
   }
 }
 
@@ -40,6 +49,7 @@ pub simd fn unpack(bytes: [u8], width: Width, edit words: [i32]) {
 pub simd fn pack(words: [i32], width: Width, edit bytes: [u8]) {
   require bytes.size == width * words.size
 
+  simd512.enable()
   match width {
     1 => for i in 0..words.size { bytes[i] = u8.wrap(words[i] >> 24) }
     2 => for i in 0..words.size { bytes.store_le16(2 * i, u16.wrap(words[i] >> 16)) }

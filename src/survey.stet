@@ -1,4 +1,5 @@
 // The first pass over a track, which finds out what it needs.
+import cpu/simd512
 import ./fades
 import ./level { Extremes, Factor }
 import ./pcm { Depth }
@@ -13,19 +14,39 @@ pub data Survey {
   silent_runs: List<Span> = [],
 } where extremes.covers(fade_extremes)
 
-simd fn set_bits_of(words: [i32]) -> u32 {
-  var bits: u32 = 0
-  for word in words { bits |= u32.wrap(word) }
-  bits
+inline fn scan_as(bytes: [u8], width: pcm.Width) -> (u32, Extremes) {
+  var set_bits: u32 = 0, low: i32 = 0, high: i32 = 0
+  for i in 0..bytes.size / width {
+    word = pcm.word_at(bytes, width, i)
+    set_bits |= u32.wrap(word)
+    low = min(low, word)
+    high = max(high, word)
+  }
+
+  (set_bits, Extremes { low, high })
+}
+
+// Returns the set bits and the extremes of some raw samples, without storing their words.
+simd fn scan(bytes: [u8], width: pcm.Width) -> (u32, Extremes) {
+  simd512.enable()
+  match width {
+    1 => scan_as(bytes, 1)
+    2 => scan_as(bytes, 2)
+    3 => scan_as(bytes, 3)
+    else => scan_as(bytes, 4)
+  }
 }
 
 pub fn Survey.of_block(track: Track, block: [u8], first_frame: Size) -> Survey {
   require block.size % track.format.frame_bytes() == 0
 
-  var found = Survey { silent_runs: silence.runs_in_block(track, block, first_frame) }
+  (set_bits, unfaded) = scan(block, track.format.width)
+  var found = Survey { set_bits, silent_runs: silence.runs_in_block(track, block, first_frame) }
+  whole = Span { start: first_frame, end: first_frame + block.size / track.format.frame_bytes() }
+  if not fades.touch(track, whole) { return Survey { ..found, extremes: unfaded } }
+
   fade_spans = fades.spans(track)
   track.each_tile(block, first_frame, (tile, edit words) => {
-    found.set_bits |= set_bits_of(words)
     fades.apply(track, tile, edit words)
     found.extremes = found.extremes.merged(Extremes.of(words))
     for span in fade_spans {

@@ -36,3 +36,11 @@ test "one fine sample is noticed, wherever it is" {
 test "a survey doesn't depend on where its blocks are cut" (words: List<i32>, cut: Size) {
   expect surveyed(words, cut % (words.size + 1)) == surveyed(words)
 }
+
+test "a scan finds what the unpacked words have" (bytes: List<u8>, width: pcm.Width) {
+  var words = List.filled(bytes.size / width, i32(0)), set_bits: u32 = 0
+  samples = bytes[..width * words.size]
+  pcm.unpack(samples, width, edit words)
+  for word in words { set_bits |= u32.wrap(word) }
+  expect scan(samples, width) == (set_bits, Extremes.of(words))
+}
