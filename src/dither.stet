@@ -1,4 +1,5 @@
 // Applies the gain, adds noise, rounds to the target depth, and measures the error that's left.
+import cpu/simd512
 import ./level { Extremes, Factor }
 import ./noise
 import ./pcm { Depth }
@@ -51,34 +52,118 @@ pub proof fn no_sample_clips(extremes: Extremes, depth: Depth, word: i32, hash: 
   claim is_nearest_step(round(scaled, added, depth), scaled + added, depth)
 }
 
-// The hot loop. Its sums wrap, since a guard would keep it from being vectorized, and it's the
-// caller that checks for headroom.
-simd fn apply_in_page(
+inline fn parts_between(rounded: i32, scaled: i32, depth: Depth) -> u32 {
+  half_part = u32(pcm.step(depth)) / (2 * parts_per_step)
+  ((rounded -% scaled).abs() +% half_part) >> (24 - depth)
+}
+
+// The words in the widest vector.
+const lanes = 16
+
+// The words that take each step of the hot loop together. One vector's steps would all wait for
+// each other.
+const batch_size = 4 * lanes
+
+// What each lane has met so far: the words that came in, and the error in those that went out. An
+// error is under 384 parts, so a page of squares fits in 32 bits.
+type Tally {
+  lows: [i32; lanes] = [0; lanes],
+  highs: [i32; lanes] = [0; lanes],
+  squares: [u32; lanes] = [0; lanes],
+  largest: [u32; lanes] = [0; lanes],
+}
+
+inline fn Tally.add(edit self, lane: Size, word: i32, parts: u32) {
+  @lows[lane] = min(@lows[lane], word)
+  @highs[lane] = max(@highs[lane], word)
+  @squares[lane] = @squares[lane] +% parts *% parts
+  @largest[lane] = max(@largest[lane], parts)
+}
+
+inline fn Tally.totals(self, samples: Size) -> (Extremes, Residue) {
+  var low: i32 = 0, high: i32 = 0, sum_of_squares: u32 = 0, largest: u32 = 0
+  for lane in 0..lanes {
+    low = min(low, @lows[lane])
+    high = max(high, @highs[lane])
+    sum_of_squares = sum_of_squares +% @squares[lane]
+    largest = max(largest, @largest[lane])
+  }
+
+  (Extremes { low, high }, Residue { samples, sum_of_squares, largest })
+}
+
+inline fn apply_to_batch(
+  edit words: [i32],
+  hashes: [u32; batch_size],
+  gain: Factor,
+  depth: Depth,
+  edit tally: Tally,
+) {
+  require words.size == batch_size
+
+  var raw = [i32(0); batch_size], scaled = [i32(0); batch_size], rounded = [i32(0); batch_size]
+  var parts = [u32(0); batch_size]
+  for k in 0..batch_size { raw[k] = words[k] }
+  for k in 0..batch_size { scaled[k] = level.scale(raw[k], gain) }
+  for k in 0..batch_size {
+    rounded[k] = round(scaled[k], noise.triangular(hashes[k], depth), depth)
+  }
+
+  for k in 0..batch_size { parts[k] = parts_between(rounded[k], scaled[k], depth) }
+  for k in 0..batch_size { words[k] = rounded[k] }
+  for row in 0..batch_size / lanes {
+    for lane in 0..lanes {
+      tally.add(lane, raw[row * lanes + lane], parts[row * lanes + lane])
+    }
+  }
+}
+
+// The hot loop, which takes whole batches. Returns the extremes that the words had.
+simd fn apply_to_batches(
   edit words: [i32],
   key: noise.PageKey,
   first_offset: Size,
   gain: Factor,
   depth: Depth,
-) -> Residue {
-  require first_offset + words.size <= noise.page_size
-  proved require every word in words { level.is_safe(level.scale(word, gain), depth) }
-  claim every i, word in words { is_close(word, level.scale((old words)[i], gain), depth) }
+) -> (Extremes, Residue) {
+  require first_offset + words.size <= noise.page_size, words.size % batch_size == 0
 
-  // An error is under 384 parts, so a page of squares fits in 32 bits.
+  simd512.enable()
+  var tally = Tally {}, at: Size = 0
+  while at + batch_size <= words.size {
+    hashes = key.hashes<batch_size>(u32(first_offset + at))
+    apply_to_batch(edit words[at..at + batch_size], hashes, gain, depth, edit tally)
+    at += batch_size
+  }
+
+  tally.totals(words.size)
+}
+
+// Does the same for any number of words, more slowly.
+simd fn apply_to_rest(
+  edit words: [i32],
+  key: noise.PageKey,
+  first_offset: Size,
+  gain: Factor,
+  depth: Depth,
+) -> (Extremes, Residue) {
+  require first_offset + words.size <= noise.page_size
+
+  extremes = Extremes.of(words)
   var sum_of_squares: u32 = 0, largest: u32 = 0
-  half_part = u32(pcm.step(depth)) / (2 * parts_per_step)
   for i in 0..words.size {
     scaled = level.scale(words[i], gain)
     words[i] = round(scaled, noise.triangular(key.hash(u32(first_offset + i)), depth), depth)
-    parts = ((words[i] -% scaled).abs() +% half_part) >> (24 - depth)
+    parts = parts_between(words[i], scaled, depth)
     sum_of_squares = sum_of_squares +% parts *% parts
     largest = max(largest, parts)
   }
 
-  Residue { samples: words.size, sum_of_squares, largest }
+  (extremes, Residue { samples: words.size, sum_of_squares, largest })
 }
 
-// Dithers the words that start at sample `position` of the stream's track.
+// Dithers the words that start at sample `position` of the stream's track. If it fails, they're of
+// no use.
 pub fn apply(
   edit words: [i32],
   position: Size,
@@ -87,20 +172,27 @@ pub fn apply(
   depth: Depth,
 ) -> Residue {
   // Nothing wraps around, and words that have headroom are never refused.
-  claim if succeeds {
+  tested claim if succeeds {
     every i, word in words { is_close(word, level.scale((old words)[i], gain), depth) }
   }
 
-  claim succeeds == Extremes.of(old words).has_headroom(gain, depth)
-
-  if not Extremes.of(words).has_headroom(gain, depth) { fail NoHeadroom {} }
+  tested claim succeeds == Extremes.of(old words).has_headroom(gain, depth)
 
   var residue = Residue {}, at: Size = 0
   while at < words.size {
     key = stream.key((position + at) / noise.page_size)
     offset = (position + at) % noise.page_size
-    end = min(at + noise.page_size - offset, words.size)
-    residue = residue.merged(apply_in_page(edit words[at..end], key, offset, gain, depth))
+    in_page = min(noise.page_size - offset, words.size - at)
+    end = at + if in_page < batch_size { in_page } else { in_page - in_page % batch_size }
+    (extremes, left) = if in_page < batch_size {
+      apply_to_rest(edit words[at..end], key, offset, gain, depth)
+    } else {
+      apply_to_batches(edit words[at..end], key, offset, gain, depth)
+    }
+
+    // The loops' sums wrap, since a guard would keep them from being vectorized.
+    if not extremes.has_headroom(gain, depth) { fail NoHeadroom {} }
+    residue = residue.merged(left)
     at = end
   }
 

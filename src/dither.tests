@@ -42,3 +42,18 @@ test "a cut changes nothing, even at the end of a page or hours into a track" (c
   expect parts == whole
   expect first.merged(second) == residue
 }
+
+test "one word that might clip is refused, in any lane of a batch or after the last" {
+  var words = List.filled(2 * batch_size + 3, i32(0))
+  words[each(0..words.size)] = each(i32.max_value() - 98_302, i32.min_value() + 32_766)
+  expect apply(edit words, 0, stream, level.unity, 16) fails NoHeadroom {}
+}
+
+test "batches give what the simple loop does" (some_words: List<i32>, gain: Factor, depth: Depth) {
+  padding = List.filled(some_words.size.round_up(batch_size) - some_words.size, i32(-7))
+  var fast = some_words + padding, slow = some_words + padding
+  key = stream.key(3)
+  expect apply_to_batches(edit fast, key, 5, gain, depth)
+    == apply_to_rest(edit slow, key, 5, gain, depth)
+  expect fast == slow
+}

@@ -26,13 +26,27 @@ pub fn Stream.key(self, page: Size) -> PageKey {
   PageKey { start: u32.wrap(bits), salt: u32(bits >> 32) }
 }
 
-// Returns 32 random bits for the sample at `offset` in the page. Without the salt, every page would
-// be a stretch of one sequence, and two of them could overlap.
+// The steps of a sample's hash. Without the salt, every page would be a stretch of one sequence,
+// and two of them could overlap.
+inline fn PageKey.counter(self, offset: u32) -> u32 { @start +% offset *% 0x9e37_79b9 }
+inline fn first_round(n: u32) -> u32 { (n ^ (n >> 16)) *% 0x21f0_aaad }
+inline fn second_round(n: u32, salt: u32) -> u32 { ((n ^ (n >> 15)) +% salt) *% 0x735a_2d97 }
+inline fn last_round(n: u32) -> u32 { n ^ (n >> 15) }
+
+// Returns 32 random bits for the sample at `offset` in the page.
 pub inline fn PageKey.hash(self, offset: u32) -> u32 {
-  var n = @start +% offset *% 0x9e37_79b9
-  n = (n ^ (n >> 16)) *% 0x21f0_aaad
-  n = ((n ^ (n >> 15)) +% @salt) *% 0x735a_2d97
-  n ^ (n >> 15)
+  last_round(second_round(first_round(@counter(offset)), @salt))
+}
+
+// Returns the hashes of `n` samples in a row. Each step is taken for all of them before the next,
+// so that the processor has other vectors to work on while it waits for a product.
+pub inline fn PageKey.hashes<n>(self, first_offset: u32) -> [u32; n] {
+  first = PageKey { start: @counter(first_offset), salt: @salt }
+  var hashes = [u32(0); n]
+  for k in 0..n { hashes[k] = first_round(first.counter(u32(k))) }
+  for k in 0..n { hashes[k] = second_round(hashes[k], @salt) }
+  for k in 0..n { hashes[k] = last_round(hashes[k]) }
+  hashes
 }
 
 // Turns a hash into noise, as a word. The difference of two even draws of up to a step has a
