@@ -168,6 +168,15 @@ test "a full disk is named, and nothing is saved" with scenarios {
   })
 }
 
+test "a block can be of any length" with scenarios {
+  with_tracks(() => {
+    command = "--from 24 --bits 16 fine.raw"
+    expect run_command("{command} -o usual").exit_code == 0
+    expect run_command("{command} -o out --block {Int.max_value()}").exit_code == 0
+    expect read_file_bytes("out/fine.raw") == read_file_bytes("usual/fine.raw")
+  })
+}
+
 test "numbers that are out of range are refused" with scenarios {
   with_tracks(() => {
     option = each(

@@ -28,7 +28,7 @@ pub fn Span.overlap(self, other: Span) -> Span? {
 
 // Cuts this span into pieces of `frames` frames, the last of which may be shorter. An empty span is
 // one empty piece.
-pub fn Span.pieces(self, frames: Size) -> List<Span> {
+pub fn Span.pieces(self, frames: Int) -> List<Span> {
   require frames > 0
 
   List.filled_by(max(@size().ceil_div(frames), 1), index => {
