@@ -180,11 +180,8 @@ fn Source.fill_in(self, draft: Draft, job: Job, plan: Plan, stripe: Span) -> Res
 
 // Fills in the draft's files on all cores, and returns each track's error.
 fn finish_all(job: Job, sources: [Source], track_plans: [Plan], draft: Draft) -> List<Residue> {
-  // A file takes one write at a time, so the cores go through several tracks side by side.
-  side_by_side = cores.count()
-  stripes = stripes_of(job, sources)
-    .sorted_by(stripe => { (stripe.index / side_by_side, stripe.span.start) })
-
+  // A file takes one write at a time, so the tracks take turns.
+  stripes = stripes_of(job, sources).sorted_by(stripe => stripe.span.start)
   (left, _) = with Unsynced = drafts.Backlog() {
     tasks.all(
       () => {

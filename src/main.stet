@@ -24,7 +24,7 @@ data Options {
   channels: tracks.Channels = 2,      // the samples in a frame
   rate: tracks.Rate = 44_100,         // the frames in a second
   seed: u64 = 0,                      // chooses the noise
-  block: album.BlockFrames = 32_768,  // the frames that are read at once, which only affects speed
+  block: album.BlockFrames = 16_384,  // the frames that are read at once, which only affects speed
 }
 
 Options is cli.Cli {
