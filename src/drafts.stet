@@ -6,6 +6,7 @@ import io
 import system { Disk, OpenFile, OpenMode }
 import tasks
 import unix { FileInfo }
+import ./silence
 
 pub type Draft { folder: OpenFile }
 
@@ -45,7 +46,11 @@ fn Draft.open(self, name: Str) -> io.File {
   io.File.of(handle, name)
 }
 
-// Passes `fill` a function that writes the next bytes of a file, starting at offset `start`.
+// This many zeros are left as a hole in the file, as file_trees would leave them.
+const min_hole_bytes = 64 << 10
+
+// Passes `fill` a function that writes the next bytes of a file, starting at offset `start`. No
+// byte may be written twice.
 pub fn Draft.write_from<R: Owned, E>(
   self,
   name: Str,
@@ -53,11 +58,20 @@ pub fn Draft.write_from<R: Owned, E>(
   fill: fn(fn([u8]) fails Unsaved) -> R fails E | Unsaved,
 ) -> R {
   file = @open(name)
-  var at = start
+  var at = start, ends_in_hole = false
   filled = fill(bytes => {
-    file.write_at(at, bytes) catch cause { fail Unsaved { cause } }
+    ends_in_hole = bytes.size >= min_hole_bytes and silence.is_silent(bytes)
+    if not ends_in_hole {
+      file.write_at(at, bytes) catch cause { fail Unsaved { cause } }
+    }
+
     at += bytes.size
   })
+
+  // A hole alone wouldn't make the file any longer.
+  if ends_in_hole {
+    file.write_at(at - 1, [0]) catch cause { fail Unsaved { cause } }
+  }
 
   file.close() catch cause { fail Unsaved { cause } }
   filled

@@ -4,7 +4,7 @@ import unix { FakeProcess }
 
 with Fs, Disk, FileInfo, FileControl = FakeDisk.new(), Process = FakeProcess.new()
 
-const options = system.TreeOptions { max_total_bytes: 100 }
+const options = system.TreeOptions { max_total_bytes: Size.largest() }
 
 test "what's written to the draft, in any order, is saved with the folder" {
   file_trees.save_tree_with("out", options, (edit tree) => {
@@ -20,6 +20,21 @@ test "what's written to the draft, in any order, is saved with the folder" {
   })
 
   expect Fs.files.entry_list().map(file => (file.key, file.value)) == [("out/a", "abcdef".bytes)]
+}
+
+test "long silences take no room, and still count toward the file's length" {
+  zeros = List.filled(min_hole_bytes, u8(0))
+  pieces: List<List<u8>> = each([zeros, [1]], [[1], zeros], [zeros, zeros], [zeros + [1], zeros])
+  file_trees.save_tree_with("out", options, (edit tree) => {
+    draft = find("out") else panic("the draft has moved")
+    tree.add_file("a", fill: _ => {})
+    draft.write_from("a", 0, write => {
+      for piece in pieces { write(piece) }
+    })
+  })
+
+  expect Fs.files.get("out/a") == pieces[0] + pieces[1]
+  expect Disk.write_at.calls.all(call => call.args.data != zeros)
 }
 
 test "a folder that someone left is never taken for the draft" {

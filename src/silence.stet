@@ -18,6 +18,8 @@ simd fn count_leading_zeros(bytes: [u8]) -> Size {
   bytes.size
 }
 
+pub fn is_silent(bytes: [u8]) -> Bool { count_leading_zeros(bytes) == bytes.size }
+
 // The run of silent frames that `frame` is in, if it's silent.
 fn run_around(block: [u8], frame_bytes: Size, frame: Size) -> Span? {
   claim if result is some(run) { run.start <= frame < run.end }
