@@ -34,6 +34,14 @@ spec fn is_close(finished: Int, wanted: Int, depth: Depth) -> Bool {
   finished % step == 0 and -3 * step < 2 * (finished - wanted) < 3 * step
 }
 
+// Each word that had headroom has become one that's close to it, after the gain.
+spec fn are_dithered(after: [i32], before: [i32], gain: Factor, depth: Depth) -> Bool {
+  after.size == before.size and every i in 0..after.size {
+    wanted = level.scale(before[i], gain)
+    not level.is_safe(wanted, depth) or is_close(after[i], wanted, depth)
+  }
+}
+
 inline fn round(word: i32, added: i32, depth: Depth) -> i32 {
   claim if level.is_safe(word, depth) and -pcm.step(depth) < added < pcm.step(depth) {
     is_nearest_step(result, word + added, depth)
@@ -73,6 +81,16 @@ type Tally {
   largest: [u32; lanes] = [0; lanes],
 }
 
+spec fn Tally.covers(self, words: [i32]) -> Bool {
+  every i in 0..words.size { @lows[i % lanes] <= words[i] <= @highs[i % lanes] }
+}
+
+spec fn Tally.has_only(self, words: [i32]) -> Bool {
+  every lane in 0..lanes {
+    level.is_zero_or_among(@lows[lane], words) and level.is_zero_or_among(@highs[lane], words)
+  }
+}
+
 inline fn Tally.add(edit self, lane: Size, word: i32, parts: u32) {
   @lows[lane] = min(@lows[lane], word)
   @highs[lane] = max(@highs[lane], word)
@@ -81,6 +99,12 @@ inline fn Tally.add(edit self, lane: Size, word: i32, parts: u32) {
 }
 
 inline fn Tally.totals(self, samples: Size) -> (Extremes, Residue) {
+  claim every lane in 0..lanes {
+    result.0.low <= @lows[lane] and @highs[lane] <= result.0.high
+  }
+
+  claim level.is_zero_or_among(result.0.low, @lows), level.is_zero_or_among(result.0.high, @highs)
+
   var low: i32 = 0, high: i32 = 0, sum_of_squares: u32 = 0, largest: u32 = 0
   for lane in 0..lanes {
     low = min(low, @lows[lane])
@@ -100,6 +124,19 @@ inline fn apply_to_batch(
   edit tally: Tally,
 ) {
   require words.size == batch_size
+  claim are_dithered(words, old words, gain, depth)
+  claim tally.covers(old words)
+  claim every lane in 0..lanes {
+    low = tally.lows[lane]
+    low_before = (old tally).lows[lane]
+    low == low_before or (low < low_before and (old words).has(low))
+  }
+
+  claim every lane in 0..lanes {
+    high = tally.highs[lane]
+    high_before = (old tally).highs[lane]
+    high == high_before or (high > high_before and (old words).has(high))
+  }
 
   var raw = [i32(0); batch_size], scaled = [i32(0); batch_size], rounded = [i32(0); batch_size]
   var parts = [u32(0); batch_size]
@@ -127,10 +164,18 @@ simd fn apply_to_batches(
   depth: Depth,
 ) -> (Extremes, Residue) {
   require first_offset + words.size <= noise.page_size, words.size % batch_size == 0
+  claim are_dithered(words, old words, gain, depth)
+  claim result.0.are_those_of(old words)
 
   simd512.enable()
   var tally = Tally {}, at: Size = 0
   while at + batch_size <= words.size {
+    invariant at % batch_size == 0, at <= words.size
+    invariant words[at..] == (old words)[at..]
+    invariant are_dithered(words[..at], (old words)[..at], gain, depth)
+    invariant tally.covers((old words)[..at])
+    invariant tally.has_only(old words)
+
     hashes = key.hashes<batch_size>(u32(first_offset + at))
     apply_to_batch(edit words[at..at + batch_size], hashes, gain, depth, edit tally)
     at += batch_size
@@ -148,6 +193,8 @@ simd fn apply_to_rest(
   depth: Depth,
 ) -> (Extremes, Residue) {
   require first_offset + words.size <= noise.page_size
+  claim are_dithered(words, old words, gain, depth)
+  claim result.0.are_those_of(old words)
 
   extremes = Extremes.of(words)
   var sum_of_squares: u32 = 0, largest: u32 = 0
@@ -172,14 +219,19 @@ pub fn apply(
   depth: Depth,
 ) -> Residue {
   // Nothing wraps around, and words that have headroom are never refused.
-  tested claim if succeeds {
+  claim if succeeds {
     every i, word in words { is_close(word, level.scale((old words)[i], gain), depth) }
   }
 
-  tested claim succeeds == Extremes.of(old words).has_headroom(gain, depth)
+  claim succeeds == Extremes.of(old words).has_headroom(gain, depth)
 
   var residue = Residue {}, at: Size = 0
   while at < words.size {
+    invariant at <= words.size
+    invariant words[at..] == (old words)[at..]
+    invariant every i in 0..at { level.is_safe(level.scale((old words)[i], gain), depth) }
+    invariant every i in 0..at { is_close(words[i], level.scale((old words)[i], gain), depth) }
+
     key = stream.key((position + at) / noise.page_size)
     offset = (position + at) % noise.page_size
     in_page = min(noise.page_size - offset, words.size - at)

@@ -36,18 +36,19 @@ pub fn finish_block(
   require bytes.size >= block.size / plan.track.format.width * pcm.width_for(plan.depth)
 
   // There's one finished sample for each raw one.
-  tested claim if succeeds {
+  claim if succeeds {
     result.size == block.size / plan.track.format.width * pcm.width_for(plan.depth)
   }
 
   width = pcm.width_for(plan.depth)
+  edit finished = bytes[..block.size / plan.track.format.width * width]
   var residue = Residue {}, at: Size = 0
   plan.track.each_tile(block, first_frame, (tile, edit words) => {
     fades.apply(plan.track, tile, edit words)
     residue = residue.merged(dither_tile(plan, seed, tile, edit words))
-    pcm.pack(words, width, edit bytes[at..at + words.size * width])
+    pcm.pack(words, width, edit finished[at..at + words.size * width])
     at += words.size * width
   })
 
-  Finished { size: at, residue }
+  Finished { size: finished.size, residue }
 }

@@ -16,8 +16,19 @@ pub inline fn scale(word: i32, factor: Factor) -> i32 {
 // The lowest and the highest of some words and zero.
 pub data Extremes { low: i32 = 0, high: i32 = 0 } where low <= 0 <= high
 
+pub spec fn is_zero_or_among(word: i32, words: [i32]) -> Bool {
+  word == 0 or any i in 0..words.size { words[i] == word }
+}
+
+pub spec fn Extremes.are_those_of(self, words: [i32]) -> Bool {
+  is_zero_or_among(@low, words)
+    and is_zero_or_among(@high, words)
+    and every word in words { @low <= word <= @high }
+}
+
 pub simd fn Extremes.of(words: [i32]) -> Extremes {
   claim every word in words { result.low <= word <= result.high }
+  claim result.are_those_of(words)
 
   simd512.enable()
   var low: i32 = 0, high: i32 = 0
