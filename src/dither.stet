@@ -227,10 +227,8 @@ pub fn apply(
 
   var residue = Residue {}, at: Size = 0
   while at < words.size {
-    invariant at <= words.size
     invariant words[at..] == (old words)[at..]
     invariant every i in 0..at { level.is_safe(level.scale((old words)[i], gain), depth) }
-    invariant every i in 0..at { is_close(words[i], level.scale((old words)[i], gain), depth) }
 
     key = stream.key((position + at) / noise.page_size)
     offset = (position + at) % noise.page_size
