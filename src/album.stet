@@ -101,6 +101,15 @@ fn stripes_of(job: Job, sources: [Source]) -> List<Stripe> {
   stripes
 }
 
+// Unlike `File.read_at`, this blocks. So it needs no helper thread for bytes that aren't cached,
+// and it waits for as long as a slow disk takes.
+fn read_into(edit block: [u8], file: io.File, at: Size) {
+  match system.Disk.read_at(file.handle, at, edit block) {
+    :ok(size) => if size < block.size { fail file.error(:changed) }
+    :failed(reason) => fail file.error(reason)
+  }
+}
+
 // Passes each block of `span` to `handle`, with its first frame. It fails if the file has changed,
 // since then the survey may no longer be true of it.
 fn Source.read<E>(self, span: Span, block_frames: BlockFrames, handle: fn([u8], Size) fails E) {
@@ -111,7 +120,7 @@ fn Source.read<E>(self, span: Span, block_frames: BlockFrames, handle: fn([u8], 
   while start < span.end {
     frames = min(block_frames, span.end - start)
     edit block = buffer[..frames * frame_bytes]
-    if file.read_at(start * frame_bytes, edit block) < block.size { fail file.error(:changed) }
+    read_into(edit block, file, start * frame_bytes)
     handle(block, start)
     start += frames
   }
@@ -170,7 +179,12 @@ fn Source.finish<E>(self, job: Job, plan: Plan, span: Span, write: fn([u8]) fail
 
 fn Source.fill_in(self, draft: Draft, job: Job, plan: Plan, stripe: Span) -> Residue {
   residue = draft.write_from(@input.name, stripe.start * job.finished_frame_bytes(), write => {
-    @finish(job, plan, stripe, write)
+    @finish(job, plan, stripe, bytes => {
+      write(bytes)
+
+      // The tasks that sync share a core with this work, and cancel it if they fail.
+      if not tasks.yield_now() { fail io.error(@input.path, :canceled) }
+    })
   })
 
   // Short tracks are quicker to sync all together, at the end.
@@ -238,7 +252,7 @@ pub fn run(job: Job) -> Text {
   surveys = survey_all(job, sources)
   gain = plans.album_gain(surveys, job.depth)
   track_plans =
-    List.filled_by(sources.size, i => { Plan(sources[i].track, surveys[i], gain, job.depth) })
+    List.filled_by(sources.size, i => Plan(sources[i].track, surveys[i], gain, job.depth))
 
   options = system.TreeOptions {
     max_total_bytes: Size.largest(),
