@@ -45,27 +45,29 @@ Finished tracks are raw PCM too, in the fewest whole bytes. A 20-bit sample is a
 The exit code is 1 if a file couldn't be read or saved, 2 if an option or a track was refused, and 3
 if the album was saved but its report was lost.
 
-On four cores, 80 minutes of 96 kHz, 24-bit stereo (2.8 GB) take about 3 seconds and 14 MB of
-memory. Most of that time goes on reading and writing.
+On four cores, a double album of 96 kHz, 24-bit stereo (160 minutes, or 5.5 GB) takes about a second
+and 4 MB of memory, if its files are in the system's cache. A tenth of that goes on the first pass,
+and the rest is the time that the disk takes to save the result.
 
 ## How sure it is
 
 **Proved**
 - The album's gain leaves room for any noise on the loudest samples that were found to need dither.
   It never turns a 16-bit album down by more than 0.0004 dB.
-- No sample wraps around in the vector loop that dithers. Each comes out at the target depth, and
+- No sample wraps around in the vector loops that dither. Each comes out at the target depth, and
   under 1.5 LSB from the one that was wanted.
 - A finished block has just as many samples as the raw one.
 - A track that was found to fit, with no gain or fade, has no dither in its plan. Nor does any frame
   of a gap that was found.
 
 **Checked on every run**
-- Samples are checked for headroom again just before they're dithered, and each file's size and time
-  are checked after each pass. If either check fails, nothing is saved.
+- Samples are checked for headroom again as they're dithered, and a file's size and time are checked
+  after each stretch of it is read. If either check fails, nothing is saved.
 
 **Only tested**
 - Finding a track's bits, peaks and gaps, the shape of its fades, carrying out its plan, and joining
-  its blocks into a file of the right length. That the gain is no lower than it has to be.
+  its blocks, from several cores, into a file of the right length. That the gain is no lower than it
+  has to be.
 - That a seed gives exactly the samples of the plain version, test/plain.stet, in blocks of any size.
   The built program is compared with it too, so that covers the real vector instructions.
 - That the error is a flat and steady hiss, with no harmonics, and that the report measures it.
