@@ -26,7 +26,7 @@ pub data Job {
   depth: Depth,
   seed: u64,
   block_frames: BlockFrames,
-  stripe_bytes: Size = 24 << 20,  // About how much of a raw track a core takes on at once.
+  stripe_bytes: Size = tracks.usual_stripe_bytes,
 }
 
 // Something about a track that the musician has to put right.

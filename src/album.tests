@@ -46,6 +46,22 @@ test "stripes change neither the tracks nor the report" (seed: u64, block: Small
   expect run(Job { ..job_for(album, 1000, 1 << 20), out: "whole" }) == text
 }
 
+test "a track that takes several writes, the last of them short or not, is whole" {
+  frames = 2 * write_bytes / 128 + each(0, 5)
+  bytes = List.filled_by(frames * 128, i => u8(i % 251))
+  album = plain.Album {
+    tracks: [plain.Track { bytes, fade_in: 0, fade_out: 0 }],
+    source_bits: 16,
+    channels: 64,
+    rate: 100,
+    target_bits: 16,
+    seed: 0,
+  }
+
+  _ = run(job_for(album, block_frames: 256, tracks.usual_stripe_bytes))
+  expect Fs.files.get("out/1.raw") == bytes
+}
+
 test "a folder whose draft can't be found is filled in order" (seed: u64, block: SmallBlock) {
   album = albums.make(seed, max_passage_frames: 20)
   name = "x".repeat(250)

@@ -15,6 +15,9 @@ pub fn Format.frame_bytes(self) -> Size { @width * @channels }
 pub data Track { number: Size, format: Format, frames: Size, fade_in: Size = 0, fade_out: Size = 0 }
   where fade_in <= frames, fade_out <= frames
 
+// About how much of a raw track a core takes on at once.
+pub const usual_stripe_bytes = 24 << 20
+
 // The frames from `start` up to, but not including, `end`.
 pub data Span { start: Size, end: Size } where start <= end
 

@@ -25,13 +25,14 @@ fn make_track(edit rng: random.Rng, album: Album, max_passage_frames: Int) -> Tr
   Track { bytes: plain.encode(levels, album.source_bits), fade_in, fade_out }
 }
 
-pub fn make(seed: u64, max_passage_frames: Int) -> Album {
+// It has one of the usual numbers of channels, unless `channels` says otherwise.
+pub fn make(seed: u64, max_passage_frames: Int, channels: Int? = none) -> Album {
   var rng = random.new(seed)
   some_bits = rng.between(2, 24)
   var album = Album {
     tracks: [],
     source_bits: one_of(edit rng, [8, 16, 24, 24, 32]),
-    channels: one_of(edit rng, [1, 2, 2, 3, 6]),
+    channels: channels else one_of(edit rng, [1, 2, 2, 3, 6]),
     rate: rng.between(1, min(100 * max_passage_frames, 192_000)),
     target_bits: one_of(edit rng, [16, some_bits]),
     seed,
@@ -43,6 +44,38 @@ pub fn make(seed: u64, max_passage_frames: Int) -> Album {
   }
 
   album
+}
+
+// Music at half of full scale, in `bits` bits.
+fn music(edit rng: random.Rng, samples: Int, bits: Int) -> List<Int> {
+  limit = 2.pow(bits - 2)
+  step = 2.pow(32 - bits)
+  List.filled_by(samples, _ => rng.between(-limit, limit) * step)
+}
+
+// A stereo track of three stripes, which only its last stripe shows to need dither and a lower
+// gain. The shortest gap lies across the first seam, and across the second lie a silence that's one
+// frame shorter, and a fade.
+pub fn with_seams(stripe_bytes: Int) -> Album {
+  var rng = random.new(1)
+  stripe = stripe_bytes / 6
+  var levels = music(edit rng, 2 * (2 * stripe + 100_000), bits: 16)
+  levels[2 * (stripe - 240)..2 * (stripe + 240)].fill(0)
+  levels[2 * (2 * stripe - 240)..2 * (2 * stripe + 239)].fill(0)
+  levels[2 * (2 * stripe + 60_000)] = (1 << 31) - 256
+  track = Track { bytes: plain.encode(levels, 24), fade_in: 2 * stripe + 50_000, fade_out: 30_000 }
+  Album { tracks: [track], source_bits: 24, channels: 2, rate: 48_000, target_bits: 16, seed: 1 }
+}
+
+// A track of 255 channels that fits, and is silent from the middle of its first stripe to the end
+// of its second. So its finished file ends in a hole.
+pub fn with_silent_stripe(stripe_bytes: Int) -> Album {
+  var rng = random.new(2)
+  stripe = stripe_bytes / (4 * 255)
+  var levels = music(edit rng, 255 * (stripe / 2), bits: 20)
+  levels.grow_to(255 * (stripe + stripe / 2), 0)
+  track = Track { bytes: plain.encode(levels, 32), fade_in: stripe / 4, fade_out: 0 }
+  Album { tracks: [track], source_bits: 32, channels: 255, rate: 8000, target_bits: 20, seed: 2 }
 }
 
 pub fn name(index: Int) -> Text { "{index + 1}.raw" }

@@ -4,10 +4,11 @@ import error
 import exec
 import io
 import system
+import /src/tracks { usual_stripe_bytes }
 import ./albums
+import ./plain { Album }
 
-fn compare(seed: u64, max_passage_frames: Int) {
-  album = albums.make(seed, max_passage_frames)
+fn compare(name: Str, album: Album) {
   expected = album.finish()
   for index, track in album.tracks {
     io.save("./{albums.name(index)}", track.bytes, durable: false)
@@ -19,7 +20,7 @@ fn compare(seed: u64, max_passage_frames: Int) {
     _ = exec.output(exec.any_program(program, words), timeout: 1m)
     for index, track in expected.tracks {
       if io.read("out/{albums.name(index)}") != track.bytes {
-        fail error.other("track {index + 1} of album {seed} differs, in blocks of {block}")
+        fail error.other("track {index + 1} of {name} differs, in blocks of {block}")
       }
     }
 
@@ -29,6 +30,14 @@ fn compare(seed: u64, max_passage_frames: Int) {
 
 fn main() {
   for seed in 0..200 {
-    compare(u64(seed), max_passage_frames: if seed % 10 == 0 { 10_000 } else { 300 })
+    max_passage_frames = if seed % 10 == 0 { 10_000 } else { 300 }
+    compare("album {seed}", albums.make(u64(seed), max_passage_frames))
   }
+
+  for channels in 1..=255 {
+    compare("{channels} channels", albums.make(u64(channels), max_passage_frames: 100, channels))
+  }
+
+  compare("the album with seams", albums.with_seams(usual_stripe_bytes))
+  compare("the album with a silent stripe", albums.with_silent_stripe(usual_stripe_bytes))
 }
