@@ -3,6 +3,7 @@
 // The program works on *words*. A word is a sample that has been moved to the top of an i32, so
 // full scale is the same number at every depth, and a coarser depth just has more zeros at the end.
 import cpu/simd512
+import ./model
 
 // The number of bytes that a sample is stored in.
 pub type Width = Int where 1 <= it <= 4
@@ -24,6 +25,7 @@ pub const tile_size = 4096
 // In a vector loop, `width` has to be a literal.
 pub inline fn word_at(bytes: [u8], width: Width, i: Size) -> i32 {
   require width * (i + 1) <= bytes.size
+  claim result == model.word(bytes, width, i)
 
   i32.wrap(match width {
     1 => u32(bytes[i]) << 24
@@ -35,6 +37,7 @@ pub inline fn word_at(bytes: [u8], width: Width, i: Size) -> i32 {
 
 pub simd fn unpack(bytes: [u8], width: Width, edit words: [i32]) {
   require bytes.size == width * words.size
+  claim every i in 0..words.size { words[i] == model.word(bytes, width, i) }
 
   simd512.enable()
   match width {
@@ -48,6 +51,9 @@ pub simd fn unpack(bytes: [u8], width: Width, edit words: [i32]) {
 // Stores the top bytes of each word. The caller has already rounded off the others.
 pub simd fn pack(words: [i32], width: Width, edit bytes: [u8]) {
   require bytes.size == width * words.size
+  claim every i in 0..words.size {
+    model.word(bytes, width, i) == model.round_down(words[i], 8 * width)
+  }
 
   simd512.enable()
   match width {
