@@ -1,6 +1,7 @@
 // Applies the gain, adds noise, rounds to the target depth, and measures the error that's left.
 import cpu/simd512
 import ./level { Extremes, Factor }
+import ./model
 import ./noise
 import ./pcm { Depth }
 
@@ -34,11 +35,23 @@ spec fn is_close(finished: Int, wanted: Int, depth: Depth) -> Bool {
   finished % step == 0 and -3 * step < 2 * (finished - wanted) < 3 * step
 }
 
-// Each word that had headroom has become one that's close to it, after the gain.
-spec fn are_dithered(after: [i32], before: [i32], gain: Factor, depth: Depth) -> Bool {
+// What the loops make of one word. It only wraps if the word has no headroom.
+spec fn dithered(word: i32, hash: u32, gain: Factor, depth: Depth) -> i32 {
+  opaque
+
+  i32.wrap(model.dithered(model.times(word, gain), hash, depth))
+}
+
+spec fn are_dithered(
+  after: [i32],
+  before: [i32],
+  key: noise.PageKey,
+  first_offset: Int,
+  gain: Factor,
+  depth: Depth,
+) -> Bool {
   after.size == before.size and every i in 0..after.size {
-    wanted = level.scale(before[i], gain)
-    not level.is_safe(wanted, depth) or is_close(after[i], wanted, depth)
+    after[i] == dithered(before[i], key.hash(u32.wrap(first_offset + i)), gain, depth)
   }
 }
 
@@ -58,6 +71,21 @@ pub proof fn no_sample_clips(extremes: Extremes, depth: Depth, word: i32, hash: 
   spec scaled = level.scale(word, extremes.safe_gain(depth))
   spec added = noise.triangular(hash, depth)
   claim is_nearest_step(round(scaled, added, depth), scaled + added, depth)
+}
+
+proof fn round_is_models(word: i32, hash: u32, gain: Factor, depth: Depth) {
+  claim round(level.scale(word, gain), noise.triangular(hash, depth), depth)
+      == dithered(word, hash, gain, depth) by {
+    cases depth
+  }
+}
+
+proof fn headroom_keeps_in_range(word: i32, hash: u32, gain: Factor, depth: Depth) {
+  require level.is_safe(level.scale(word, gain), depth)
+  claim dithered(word, hash, gain, depth)
+      == model.dithered(model.times(word, gain), hash, depth) by {
+    cases depth
+  }
 }
 
 inline fn parts_between(rounded: i32, scaled: i32, depth: Depth) -> u32 {
@@ -124,7 +152,7 @@ inline fn apply_to_batch(
   edit tally: Tally,
 ) {
   require words.size == batch_size
-  claim are_dithered(words, old words, gain, depth)
+  claim every k in 0..batch_size { words[k] == dithered((old words)[k], hashes[k], gain, depth) }
   claim tally.covers(old words)
   claim every lane in 0..lanes {
     low = tally.lows[lane]
@@ -146,6 +174,10 @@ inline fn apply_to_batch(
     rounded[k] = round(scaled[k], noise.triangular(hashes[k], depth), depth)
   }
 
+  prove every k in 0..batch_size { rounded[k] == dithered(raw[k], hashes[k], gain, depth) } by {
+    round_is_models(raw[k], hashes[k], gain, depth)
+  }
+
   for k in 0..batch_size { parts[k] = parts_between(rounded[k], scaled[k], depth) }
   for k in 0..batch_size { words[k] = rounded[k] }
   for row in 0..batch_size / lanes {
@@ -164,7 +196,7 @@ simd fn apply_to_batches(
   depth: Depth,
 ) -> (Extremes, Residue) {
   require first_offset + words.size <= noise.page_size, words.size % batch_size == 0
-  claim are_dithered(words, old words, gain, depth)
+  claim are_dithered(words, old words, key, first_offset, gain, depth)
   claim result.0.are_those_of(old words)
 
   simd512.enable()
@@ -172,7 +204,7 @@ simd fn apply_to_batches(
   while at + batch_size <= words.size {
     invariant at % batch_size == 0, at <= words.size
     invariant words[at..] == (old words)[at..]
-    invariant are_dithered(words[..at], (old words)[..at], gain, depth)
+    invariant are_dithered(words[..at], (old words)[..at], key, first_offset, gain, depth)
     invariant tally.covers((old words)[..at])
     invariant tally.has_only(old words)
 
@@ -193,12 +225,16 @@ simd fn apply_to_rest(
   depth: Depth,
 ) -> (Extremes, Residue) {
   require first_offset + words.size <= noise.page_size
-  claim are_dithered(words, old words, gain, depth)
+  claim are_dithered(words, old words, key, first_offset, gain, depth)
   claim result.0.are_those_of(old words)
 
   extremes = Extremes.of(words)
   var sum_of_squares: u32 = 0, largest: u32 = 0
   for i in 0..words.size {
+    invariant words[i..] == (old words)[i..]
+    invariant are_dithered(words[..i], (old words)[..i], key, first_offset, gain, depth)
+
+    proof round_is_models(words[i], key.hash(u32(first_offset + i)), gain, depth)
     scaled = level.scale(words[i], gain)
     words[i] = round(scaled, noise.triangular(key.hash(u32(first_offset + i)), depth), depth)
     parts = parts_between(words[i], scaled, depth)
@@ -223,12 +259,23 @@ pub fn apply(
     every i, word in words { is_close(word, level.scale((old words)[i], gain), depth) }
   }
 
+  claim if succeeds {
+    every i in 0..words.size {
+      words[i]
+        == model.dithered(model.times((old words)[i], gain), stream.draws(position + i), depth)
+    }
+  }
+
   claim succeeds == Extremes.of(old words).has_headroom(gain, depth)
 
   var residue = Residue {}, at: Size = 0
   while at < words.size {
     invariant words[at..] == (old words)[at..]
     invariant every i in 0..at { level.is_safe(level.scale((old words)[i], gain), depth) }
+    invariant every i in 0..at {
+      words[i]
+        == model.dithered(model.times((old words)[i], gain), stream.draws(position + i), depth)
+    }
 
     key = stream.key((position + at) / noise.page_size)
     offset = (position + at) % noise.page_size
@@ -242,6 +289,14 @@ pub fn apply(
 
     // The loops' sums wrap, since a guard would keep them from being vectorized.
     if not extremes.has_headroom(gain, depth) { fail NoHeadroom {} }
+    prove every i in at..end {
+      words[i]
+        == model.dithered(model.times((old words)[i], gain), stream.draws(position + i), depth)
+    } by {
+      noise.hash_is_models(stream, position + i)
+      headroom_keeps_in_range((old words)[i], stream.draws(position + i), gain, depth)
+    }
+
     residue = residue.merged(left)
     at = end
   }

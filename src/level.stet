@@ -1,5 +1,6 @@
 // How loud samples are, and the gain that leaves them room for dither.
 import cpu/simd512
+import ./model
 import ./pcm { Depth }
 
 // A gain, or a point on a fade, as a fraction of `unity`.
@@ -9,6 +10,7 @@ pub const unity = 1 << 30
 // Rounds down. That's at most a 256th of the finest step, and far below the dither.
 pub inline fn scale(word: i32, factor: Factor) -> i32 {
   claim result * unity <= word * factor < (result + 1) * unity
+  claim result == model.times(word, factor)
 
   i32.wrap((Int(word) * Int(factor)) >> 30)
 }

@@ -1,5 +1,6 @@
 // What each finished sample has to be. These terms are for claims alone. They're in unlimited
 // numbers, where nothing wraps around, and they call none of the code that they judge.
+import ./pcm { Depth }
 
 // The byte at `at`, or zero if there's none.
 spec fn byte(bytes: [u8], at: Int) -> Int {
@@ -36,3 +37,45 @@ pub spec fn step(bits: Int) -> Int {
 
 // What's left of a word in its top `bits` bits.
 pub spec fn round_down(word: Int, bits: Int) -> Int { word - word.floor_mod(step(bits)) }
+
+// A gain, or a point on a fade, is a fraction of this.
+pub const unity = 1 << 30
+
+pub spec fn times(word: Int, factor: Int) -> Int { (word * factor).floor_div(unity) }
+
+spec fn split_mix(state: u64) -> u64 {
+  a = state +% 0x9e37_79b9_7f4a_7c15
+  b = (a ^ (a >> 30)) *% 0xbf58_476d_1ce4_e5b9
+  c = (b ^ (b >> 27)) *% 0x94d0_49bb_1331_11eb
+  c ^ (c >> 31)
+}
+
+// The random bits for the sample at `position` in a track.
+pub spec fn draws(seed: u64, track_number: Int, position: Int) -> u32 {
+  opaque
+
+  key = split_mix(split_mix(split_mix(seed) ^ u64.wrap(track_number)) ^ u64.wrap(position / 16_384))
+  a = u32.wrap(key) +% u32.wrap(position % 16_384) *% 0x9e37_79b9
+  b = (a ^ (a >> 16)) *% 0x21f0_aaad
+  c = ((b ^ (b >> 15)) +% u32(key >> 32)) *% 0x735a_2d97
+  c ^ (c >> 15)
+}
+
+// The difference of two even draws of up to a step.
+pub spec fn noise(draws: u32, depth: Depth) -> Int {
+  opaque
+
+  claim -step(depth) < result < step(depth)
+
+  Int(draws) / 65_536 * step(depth) / 65_536 - Int(draws) % 65_536 * step(depth) / 65_536
+}
+
+// The step that's nearest to a word with its noise, and the higher one in a tie.
+pub spec fn dithered(word: Int, draws: u32, depth: Depth) -> Int {
+  opaque
+
+  claim result % step(depth) == 0
+  claim -3 * step(depth) < 2 * (result - word) < 3 * step(depth)
+
+  round_down(word + noise(draws, depth) + step(depth) / 2, depth)
+}

@@ -2,6 +2,7 @@
 // running state, so any lane, block or core can work out any sample's noise.
 //
 // Users rely on a seed to repeat its noise, so no constant here may change.
+import ./model
 import ./pcm { Depth }
 
 // A track's samples are numbered in pages, each with its own key. That lets the hash of one sample
@@ -38,9 +39,18 @@ pub inline fn PageKey.hash(self, offset: u32) -> u32 {
   last_round(second_round(first_round(@counter(offset)), @salt))
 }
 
+pub spec fn Stream.draws(self, position: Int) -> u32 { model.draws(@seed, @track_number, position) }
+
+pub proof fn hash_is_models(stream: Stream, position: Int) {
+  require 0 <= position < 1 << 60
+  claim stream.key(position / page_size).hash(u32(position % page_size)) == stream.draws(position)
+}
+
 // Returns the hashes of `n` samples in a row. Each step is taken for all of them before the next,
 // so that the processor has other vectors to work on while it waits for a product.
 pub inline fn PageKey.hashes<n>(self, first_offset: u32) -> [u32; n] {
+  claim every k in 0..n { result[k] == @hash(first_offset +% u32.wrap(k)) }
+
   first = PageKey { start: @counter(first_offset), salt: @salt }
   var hashes = [u32(0); n]
   for k in 0..n { hashes[k] = first_round(first.counter(u32(k))) }
@@ -53,6 +63,7 @@ pub inline fn PageKey.hashes<n>(self, first_offset: u32) -> [u32; n] {
 // triangular distribution, which makes the error's mean and power independent of the music.
 pub inline fn triangular(hash: u32, depth: Depth) -> i32 {
   claim -pcm.step(depth) < result < pcm.step(depth)
+  claim result == model.noise(hash, depth)
 
   i32((hash & 0xffff_0000) >> depth) - i32((hash <<% 16) >> depth)
 }
