@@ -1,4 +1,6 @@
 // Applies the gain, adds noise, rounds to the target depth, and measures the error that's left.
+part proofs/dither
+
 import cpu/simd512
 import ./level { Extremes, Factor }
 import ./model
@@ -10,6 +12,16 @@ pub const parts_per_step = 256
 
 // The error that's left in some dithered samples, in parts of a step.
 pub data Residue { samples: Size = 0, sum_of_squares: Size = 0, largest: Size = 0 }
+
+// It has the number of these errors, the sum of their squares and the largest of them.
+pub spec fn Residue.measures(self, errors: [Int]) -> Bool {
+  opaque
+
+  @samples == errors.size
+    and @sum_of_squares == total_of_squares(errors)
+    and (@largest == 0 or errors.has(@largest))
+    and every parts in errors { parts <= @largest }
+}
 
 pub fn Residue.merged(self, other: Residue) -> Residue {
   Residue {
@@ -35,26 +47,6 @@ spec fn is_close(finished: Int, wanted: Int, depth: Depth) -> Bool {
   finished % step == 0 and -3 * step < 2 * (finished - wanted) < 3 * step
 }
 
-// What the loops make of one word. It only wraps if the word has no headroom.
-spec fn dithered(word: i32, hash: u32, gain: Factor, depth: Depth) -> i32 {
-  opaque
-
-  i32.wrap(model.dithered(model.times(word, gain), hash, depth))
-}
-
-spec fn are_dithered(
-  after: [i32],
-  before: [i32],
-  key: noise.PageKey,
-  first_offset: Int,
-  gain: Factor,
-  depth: Depth,
-) -> Bool {
-  after.size == before.size and every i in 0..after.size {
-    after[i] == dithered(before[i], key.hash(u32.wrap(first_offset + i)), gain, depth)
-  }
-}
-
 inline fn round(word: i32, added: i32, depth: Depth) -> i32 {
   claim if level.is_safe(word, depth) and -pcm.step(depth) < added < pcm.step(depth) {
     is_nearest_step(result, word + added, depth)
@@ -73,24 +65,28 @@ pub proof fn no_sample_clips(extremes: Extremes, depth: Depth, word: i32, hash: 
   claim is_nearest_step(round(scaled, added, depth), scaled + added, depth)
 }
 
-proof fn round_is_models(word: i32, hash: u32, gain: Factor, depth: Depth) {
-  claim round(level.scale(word, gain), noise.triangular(hash, depth), depth)
-      == dithered(word, hash, gain, depth) by {
-    cases depth
-  }
-}
-
-proof fn headroom_keeps_in_range(word: i32, hash: u32, gain: Factor, depth: Depth) {
-  require level.is_safe(level.scale(word, gain), depth)
-  claim dithered(word, hash, gain, depth)
-      == model.dithered(model.times(word, gain), hash, depth) by {
-    cases depth
-  }
-}
-
 inline fn parts_between(rounded: i32, scaled: i32, depth: Depth) -> u32 {
   half_part = u32(pcm.step(depth)) / (2 * parts_per_step)
   ((rounded -% scaled).abs() +% half_part) >> (24 - depth)
+}
+
+// The error that dither leaves in each of the words that start at `position`.
+pub spec fn errors(
+  words: [i32],
+  position: Int,
+  stream: noise.Stream,
+  gain: Factor,
+  depth: Depth,
+) -> [Int] {
+  opaque
+
+  claim result.size == words.size
+  claim every i in 0..words.size {
+    result[i] == model.error(model.times(words[i], gain), stream.draws(position + i), depth)
+  }
+
+  range_list(0, words.size)
+    .map(i => model.error(model.times(words[i], gain), stream.draws(position + i), depth))
 }
 
 // The words in the widest vector.
@@ -101,22 +97,12 @@ const lanes = 16
 const batch_size = 4 * lanes
 
 // What each lane has met so far: the words that came in, and the error in those that went out. An
-// error is under 384 parts, so a page of squares fits in 32 bits.
+// error is at most 384 parts, so a page of squares fits in 32 bits.
 type Tally {
   lows: [i32; lanes] = [0; lanes],
   highs: [i32; lanes] = [0; lanes],
   squares: [u32; lanes] = [0; lanes],
   largest: [u32; lanes] = [0; lanes],
-}
-
-spec fn Tally.covers(self, words: [i32]) -> Bool {
-  every i in 0..words.size { @lows[i % lanes] <= words[i] <= @highs[i % lanes] }
-}
-
-spec fn Tally.has_only(self, words: [i32]) -> Bool {
-  every lane in 0..lanes {
-    level.is_zero_or_among(@lows[lane], words) and level.is_zero_or_among(@highs[lane], words)
-  }
 }
 
 inline fn Tally.add(edit self, lane: Size, word: i32, parts: u32) {
@@ -126,12 +112,40 @@ inline fn Tally.add(edit self, lane: Size, word: i32, parts: u32) {
   @largest[lane] = max(@largest[lane], parts)
 }
 
+inline fn Tally.add_batch(edit self, words: [i32; batch_size], parts: [u32; batch_size]) {
+  proved require every k in 0..batch_size { parts[k] <= 384 }
+  claim @has_added(old self, words, parts)
+
+  spec has_room = @squares.sum() + 384 * 384 * batch_size < 1 << 32
+  for row in 0..batch_size / lanes {
+    invariant if has_room {
+      @squares.sum() == (old @squares).sum() + total_of_squares(parts[..row * lanes])
+    }
+
+    for lane in 0..lanes {
+      invariant if has_room {
+        @squares.sum() == (old @squares).sum() + total_of_squares(parts[..row * lanes + lane])
+      }
+
+      prove total_of_squares(parts[..row * lanes + lane + 1])
+        == total_of_squares(parts[..row * lanes + lane])
+          + parts[row * lanes + lane] * parts[row * lanes + lane]
+      prove total_of_squares(parts[..row * lanes + lane + 1]) <= 384 * 384 * batch_size
+      @add(lane, words[row * lanes + lane], parts[row * lanes + lane])
+    }
+  }
+}
+
 inline fn Tally.totals(self, samples: Size) -> (Extremes, Residue) {
   claim every lane in 0..lanes {
     result.0.low <= @lows[lane] and @highs[lane] <= result.0.high
   }
 
   claim level.is_zero_or_among(result.0.low, @lows), level.is_zero_or_among(result.0.high, @highs)
+  claim result.1.samples == samples
+  claim if @squares.sum() < 1 << 32 { result.1.sum_of_squares == @squares.sum() }
+  claim every lane in 0..lanes { @largest[lane] <= result.1.largest }
+  claim result.1.largest == 0 or any lane in 0..lanes { @largest[lane] == result.1.largest }
 
   var low: i32 = 0, high: i32 = 0, sum_of_squares: u32 = 0, largest: u32 = 0
   for lane in 0..lanes {
@@ -153,18 +167,8 @@ inline fn apply_to_batch(
 ) {
   require words.size == batch_size
   claim every k in 0..batch_size { words[k] == dithered((old words)[k], hashes[k], gain, depth) }
-  claim tally.covers(old words)
-  claim every lane in 0..lanes {
-    low = tally.lows[lane]
-    low_before = (old tally).lows[lane]
-    low == low_before or (low < low_before and (old words).has(low))
-  }
-
-  claim every lane in 0..lanes {
-    high = tally.highs[lane]
-    high_before = (old tally).highs[lane]
-    high == high_before or (high > high_before and (old words).has(high))
-  }
+  spec left = errors_in_batch(old words, hashes, gain, depth)
+  claim tally.has_added(old tally, old words, left)
 
   var raw = [i32(0); batch_size], scaled = [i32(0); batch_size], rounded = [i32(0); batch_size]
   var parts = [u32(0); batch_size]
@@ -179,12 +183,13 @@ inline fn apply_to_batch(
   }
 
   for k in 0..batch_size { parts[k] = parts_between(rounded[k], scaled[k], depth) }
-  for k in 0..batch_size { words[k] = rounded[k] }
-  for row in 0..batch_size / lanes {
-    for lane in 0..lanes {
-      tally.add(lane, raw[row * lanes + lane], parts[row * lanes + lane])
-    }
+  prove every k in 0..batch_size { parts[k] == left[k] } by {
+    parts_are_models(raw[k], hashes[k], gain, depth)
   }
+
+  for k in 0..batch_size { words[k] = rounded[k] }
+  prove parts == left
+  tally.add_batch(raw, parts)
 }
 
 // The hot loop, which takes whole batches. Returns the extremes that the words had.
@@ -198,6 +203,7 @@ simd fn apply_to_batches(
   require first_offset + words.size <= noise.page_size, words.size % batch_size == 0
   claim are_dithered(words, old words, key, first_offset, gain, depth)
   claim result.0.are_those_of(old words)
+  claim result.1.measures(errors_in_page(old words, key, first_offset, gain, depth))
 
   simd512.enable()
   var tally = Tally {}, at: Size = 0
@@ -207,9 +213,19 @@ simd fn apply_to_batches(
     invariant are_dithered(words[..at], (old words)[..at], key, first_offset, gain, depth)
     invariant tally.covers((old words)[..at])
     invariant tally.has_only(old words)
+    invariant tally.measures(errors_in_page(old words, key, first_offset, gain, depth)[..at])
 
     hashes = key.hashes<batch_size>(u32(first_offset + at))
+    spec all = errors_in_page(old words, key, first_offset, gain, depth)
+    spec these = errors_in_batch(words[at..at + batch_size], hashes, gain, depth)
+    prove every k in 0..batch_size { these[k] == all[at + k] }
+    prove all[..at + batch_size] == all[..at] + these
+    prove total_of_squares(all[..at]) <= 384 * 384 * at
     apply_to_batch(edit words[at..at + batch_size], hashes, gain, depth, edit tally)
+    prove every i in at..at + batch_size { all[i] <= tally.largest[i % lanes] } by {
+      prove these[i - at] <= tally.largest[(i - at) % lanes]
+    }
+
     at += batch_size
   }
 
@@ -227,6 +243,7 @@ simd fn apply_to_rest(
   require first_offset + words.size <= noise.page_size
   claim are_dithered(words, old words, key, first_offset, gain, depth)
   claim result.0.are_those_of(old words)
+  claim result.1.measures(errors_in_page(old words, key, first_offset, gain, depth))
 
   extremes = Extremes.of(words)
   var sum_of_squares: u32 = 0, largest: u32 = 0
@@ -234,6 +251,12 @@ simd fn apply_to_rest(
     invariant words[i..] == (old words)[i..]
     invariant are_dithered(words[..i], (old words)[..i], key, first_offset, gain, depth)
 
+    spec left = errors_in_page(old words, key, first_offset, gain, depth)[..i]
+
+    invariant sum_of_squares == total_of_squares(left), sum_of_squares <= 384 * 384 * i
+    invariant largest == 0 or left.has(largest), every earlier in left { earlier <= largest }
+
+    proof parts_are_models(words[i], key.hash(u32(first_offset + i)), gain, depth)
     proof round_is_models(words[i], key.hash(u32(first_offset + i)), gain, depth)
     scaled = level.scale(words[i], gain)
     words[i] = round(scaled, noise.triangular(key.hash(u32(first_offset + i)), depth), depth)
@@ -266,6 +289,10 @@ pub fn apply(
     }
   }
 
+  claim if succeeds {
+    result.measures(errors(old words, position, stream, gain, depth))
+  }
+
   claim succeeds == Extremes.of(old words).has_headroom(gain, depth)
 
   var residue = Residue {}, at: Size = 0
@@ -276,6 +303,8 @@ pub fn apply(
       words[i]
         == model.dithered(model.times((old words)[i], gain), stream.draws(position + i), depth)
     }
+
+    invariant residue.measures(errors(old words, position, stream, gain, depth)[..at])
 
     key = stream.key((position + at) / noise.page_size)
     offset = (position + at) % noise.page_size
@@ -297,7 +326,16 @@ pub fn apply(
       headroom_keeps_in_range((old words)[i], stream.draws(position + i), gain, depth)
     }
 
+    spec all = errors(old words, position, stream, gain, depth)
+    spec these = errors_in_page((old words)[at..end], key, offset, gain, depth)
+    prove every i in 0..end - at { these[i] == all[at + i] } by {
+      noise.hash_is_models(stream, position + at + i)
+    }
+
+    prove all[..end] == all[..at] + these
+    spec before = residue
     residue = residue.merged(left)
+    proof merged_measures_both(residue, before, left, all[..at], these)
     at = end
   }
 

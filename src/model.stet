@@ -79,3 +79,12 @@ pub spec fn dithered(word: Int, draws: u32, depth: Depth) -> Int {
 
   round_down(word + noise(draws, depth) + step(depth) / 2, depth)
 }
+
+// How far dither leaves a word from where it was, to the nearest 256th of a step.
+pub spec fn error(word: Int, draws: u32, depth: Depth) -> Int {
+  opaque
+
+  claim 0 <= result <= 384 by { cases depth }
+
+  ((dithered(word, draws, depth) - word).abs() * 256 + step(depth) / 2) / step(depth)
+}
