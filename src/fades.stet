@@ -1,6 +1,7 @@
 // Straight-line fades. A frame's level depends only on its distance from the track's silent end.
 import cpu/simd512
 import ./level
+import ./model
 import ./pcm
 import ./tracks { Channels, Span, Track }
 
@@ -16,15 +17,32 @@ inline fn frame_of(index: TileIndex, channels: Channels) -> u32 {
   (index * u32((1 << 20).ceil_div(channels))) >> 20
 }
 
+proof fn stays_between_ends(first: Int, change: Int, frame: Int, last: Int) {
+  require 0 <= frame <= last
+  claim min(first, first + last * change)
+    <= first + frame * change
+    <= max(first, first + last * change)
+}
+
 // Both ends of the ramp are checked, so the wraps and the mask change nothing. They only stand in
 // for guards, which would keep the loop from being vectorized.
 simd fn apply_ramp(edit words: [i32], channels: Channels, first: Int, change_per_frame: Int) {
   require words.size <= pcm.tile_size
   require 0 <= first < ramp_top
   require 0 <= first + (words.size / channels - 1) * change_per_frame < ramp_top
+  proved require words.size % channels == 0
+  claim every i in 0..words.size {
+    words[i] == model.times((old words)[i], (first + i / channels * change_per_frame) / (1 << 32))
+  }
 
   simd512.enable()
   for i in 0..words.size {
+    invariant words[i..] == (old words)[i..]
+    invariant every k in 0..i {
+      words[k] == model.times((old words)[k], (first + k / channels * change_per_frame) / (1 << 32))
+    }
+
+    proof stays_between_ends(first, change_per_frame, i / channels, words.size / channels - 1)
     ramp = first +% Int(frame_of(u32(i), channels)) *% change_per_frame
     words[i] = level.scale(words[i], i32((ramp >> 32) & (level.unity - 1)))
   }
@@ -38,21 +56,44 @@ fn fade_out_span(track: Track) -> Span {
 
 // The frames that fades change, in order.
 pub fn spans(track: Track) -> List<Span> {
+  claim tracks.is_in_order(result)
+  claim every frame: Size {
+    tracks.has_frame(result, frame) == model.is_in_fade(track, frame)
+  }
+
   tracks.joined([fade_in_span(track), fade_out_span(track)].filter(span => span.size() > 0))
 }
 
 // Whether the fades change any frame of `span`.
 pub fn touch(track: Track, span: Span) -> Bool {
+  claim result or every frame in span.start..span.end { not model.is_in_fade(track, frame) }
+
   fade_in_span(track).overlap(span) is not none or fade_out_span(track).overlap(span) is not none
 }
 
 // Fades a tile's words. Where the two fades overlap, both apply.
 pub fn apply(track: Track, tile: Span, edit words: [i32]) {
+  require words.size == tile.size() * track.format.channels
+  claim every i in 0..words.size {
+    words[i] == model.faded(track, tile.start + i / track.format.channels, (old words)[i])
+  }
+
   channels = track.format.channels
   if fade_in_span(track).overlap(tile) is some(part) {
     slope = ramp_top / track.fade_in
     (from, to) = track.word_range(part, tile)
     apply_ramp(edit words[from..to], channels, part.start * slope, slope)
+    prove every i in 0..words.size {
+      words[i] == model.fade((old words)[i], tile.start + i / channels, track.fade_in)
+    } by {
+      tracks.word_is_in_part(track, part, tile, i)
+      cases from <= i < to
+    }
+  }
+
+  spec faded_in = words
+  prove every i in 0..words.size {
+    words[i] == model.fade((old words)[i], tile.start + i / channels, track.fade_in)
   }
 
   if fade_out_span(track).overlap(tile) is some(part) {
@@ -60,5 +101,17 @@ pub fn apply(track: Track, tile: Span, edit words: [i32]) {
     frames_left = track.frames - 1 - part.start
     (from, to) = track.word_range(part, tile)
     apply_ramp(edit words[from..to], channels, frames_left * slope, -slope)
+    prove every i in 0..words.size {
+      words[i]
+        == model.fade(faded_in[i], track.frames - 1 - (tile.start + i / channels), track.fade_out)
+    } by {
+      tracks.word_is_in_part(track, part, tile, i)
+      cases from <= i < to
+    }
+  }
+
+  prove every i in 0..words.size {
+    words[i]
+      == model.fade(faded_in[i], track.frames - 1 - (tile.start + i / channels), track.fade_out)
   }
 }

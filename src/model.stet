@@ -1,6 +1,7 @@
 // What each finished sample has to be. These terms are for claims alone. They're in unlimited
 // numbers, where nothing wraps around, and they call none of the code that they judge.
 import ./pcm { Depth }
+import ./tracks { Track }
 
 // The byte at `at`, or zero if there's none.
 spec fn byte(bytes: [u8], at: Int) -> Int {
@@ -42,6 +43,43 @@ pub spec fn round_down(word: Int, bits: Int) -> Int { word - word.floor_mod(step
 pub const unity = 1 << 30
 
 pub spec fn times(word: Int, factor: Int) -> Int { (word * factor).floor_div(unity) }
+
+// The level of a fade of `length` frames, at `distance` frames from its silent end.
+pub spec fn ramp(distance: Int, length: Int) -> Int {
+  opaque
+
+  require 0 <= distance < length
+
+  // It's a straight line. For a fade of under 2^32 frames, it's low by under two parts in 2^30.
+  claim 0 <= result < unity
+  claim result * length <= distance * unity
+  claim if length <= 1 << 32 { distance * unity < (result + 2) * length }
+
+  distance * ((1 << 62) / length) / (1 << 32)
+}
+
+pub spec fn fade(word: Int, distance: Int, length: Int) -> Int {
+  opaque
+
+  // A fade never makes a sample louder, or changes its sign.
+  claim min(word, 0) <= result <= max(word, 0)
+
+  if 0 <= distance < length { times(word, ramp(distance, length)) } else { word }
+}
+
+pub spec fn is_in_fade(track: Track, frame: Int) -> Bool {
+  0 <= frame < track.fade_in or track.frames - track.fade_out <= frame < track.frames
+}
+
+// A word of this frame, after both fades.
+pub spec fn faded(track: Track, frame: Int, word: Int) -> Int {
+  opaque
+
+  claim min(word, 0) <= result <= max(word, 0)
+  claim is_in_fade(track, frame) or result == word
+
+  fade(fade(word, frame, track.fade_in), track.frames - 1 - frame, track.fade_out)
+}
 
 spec fn split_mix(state: u64) -> u64 {
   a = state +% 0x9e37_79b9_7f4a_7c15

@@ -1,4 +1,6 @@
 // What the musician says about a track, before any of it has been read.
+part proofs/tracks
+
 import ./pcm
 
 pub type Channels = Int where 1 <= it <= 255
@@ -46,16 +48,36 @@ pub spec fn is_in_order(spans: [Span]) -> Bool {
   }
 }
 
+pub spec fn has_frame(spans: [Span], frame: Int) -> Bool {
+  any i in 0..spans.size { spans[i].start <= frame < spans[i].end }
+}
+
 pub spec fn is_clear_of(span: Span, holes: [Span]) -> Bool {
   every hole in holes { max(span.start, hole.start) >= min(span.end, hole.end) }
 }
 
 // Takes spans in the order of their starts, and joins those that touch or overlap.
 pub fn joined(spans: [Span]) -> List<Span> {
+  spec are_sorted = every j in 0..spans.size {
+    every i in 0..j { spans[i].start <= spans[j].start }
+  }
+
   claim is_in_order(result)
+  claim every i in 1..result.size { result[i - 1].end < result[i].start }
+  claim if are_sorted {
+    every frame: Size { has_frame(result, frame) == has_frame(spans, frame) }
+  }
 
   var all = List<Span>()
-  for span in spans {
+  for index, span in spans {
+    invariant if are_sorted {
+      every frame: Size { has_frame(all, frame) == has_frame(spans[..index], frame) }
+    }
+
+    invariant not are_sorted
+      or all.is_empty()
+      or (index > 0 and all[all.size - 1].start <= spans[index - 1].start)
+
     if edit all.last() is some(last) and span.start <= last.end {
       last.end = max(last.end, span.end)
     } else {
