@@ -43,7 +43,8 @@ pub fn finish_block(
   width = pcm.width_for(plan.depth)
   edit finished = bytes[..block.size / plan.track.format.width * width]
   var residue = Residue {}, at: Size = 0
-  plan.track.each_tile(block, first_frame, (tile, edit words) => {
+  plan.track.each_tile(block, first_frame, (start, end, edit words) => {
+    tile = Span { start, end }
     fades.apply(plan.track, tile, edit words)
     residue = residue.merged(dither_tile(plan, seed, tile, edit words))
     pcm.pack(words, width, edit finished[at..at + words.size * width])

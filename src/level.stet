@@ -18,11 +18,11 @@ pub inline fn scale(word: i32, factor: Factor) -> i32 {
 // The lowest and the highest of some words and zero.
 pub data Extremes { low: i32 = 0, high: i32 = 0 } where low <= 0 <= high
 
-pub spec fn is_zero_or_among(word: i32, words: [i32]) -> Bool {
+pub spec fn is_zero_or_among(word: Int, words: [Int]) -> Bool {
   word == 0 or any i in 0..words.size { words[i] == word }
 }
 
-pub spec fn Extremes.are_those_of(self, words: [i32]) -> Bool {
+pub spec fn Extremes.are_those_of(self, words: [Int]) -> Bool {
   is_zero_or_among(@low, words)
     and is_zero_or_among(@high, words)
     and every word in words { @low <= word <= @high }
@@ -44,6 +44,11 @@ pub simd fn Extremes.of(words: [i32]) -> Extremes {
 
 pub fn Extremes.merged(self, other: Extremes) -> Extremes {
   Extremes { low: min(@low, other.low), high: max(@high, other.high) }
+}
+
+pub proof fn merged_are_those_of_both(a: Extremes, b: Extremes, first: [Int], second: [Int]) {
+  require a.are_those_of(first), b.are_those_of(second)
+  claim a.merged(b).are_those_of(first + second)
 }
 
 pub fn Extremes.covers(self, other: Extremes) -> Bool { @low <= other.low and other.high <= @high }

@@ -1,6 +1,8 @@
 // What each finished sample has to be. These terms are for claims alone. They're in unlimited
 // numbers, where nothing wraps around, and they call none of the code that they judge.
-import ./pcm { Depth }
+part proofs/model
+
+import ./pcm { Depth, Width }
 import ./tracks { Track }
 
 // The byte at `at`, or zero if there's none.
@@ -29,11 +31,25 @@ pub spec fn word(bytes: [u8], width: Int, i: Int) -> Int {
   if unsigned < 1 << 31 { unsigned } else { unsigned - (1 << 32) }
 }
 
+pub spec fn words(bytes: [u8], width: Width) -> [Int] {
+  opaque
+
+  claim result.size == bytes.size / width
+  claim every i in 0..result.size { result[i] == word(bytes, width, i) }
+
+  range_list(0, bytes.size / width).map(i => word(bytes, width, i))
+}
+
 // The distance between one sample of `bits` bits and the next, as a word.
 pub spec fn step(bits: Int) -> Int {
   claim result >= 1
 
   1 << (32 - bits.clamp(0, 32))
+}
+
+// Whether `bits` bits hold each of these words exactly.
+pub spec fn fit(words: [Int], bits: Int) -> Bool {
+  every level in words { level % step(bits) == 0 }
 }
 
 // What's left of a word in its top `bits` bits.
@@ -79,6 +95,36 @@ pub spec fn faded(track: Track, frame: Int, word: Int) -> Int {
   claim is_in_fade(track, frame) or result == word
 
   fade(fade(word, frame, track.fade_in), track.frames - 1 - frame, track.fade_out)
+}
+
+// The words of the frames that start at `first_frame`, after the fades.
+pub spec fn levels(track: Track, bytes: [u8], first_frame: Int) -> [Int] {
+  opaque
+
+  claim result.size == bytes.size / track.format.width
+  claim every i in 0..result.size {
+    result[i]
+      == faded(track, first_frame + i / track.format.channels, word(bytes, track.format.width, i))
+  }
+
+  range_list(0, bytes.size / track.format.width).map(i => {
+    faded(track, first_frame + i / track.format.channels, word(bytes, track.format.width, i))
+  })
+}
+
+// The same, with zeros outside the fades.
+pub spec fn fading_levels(track: Track, bytes: [u8], first_frame: Int) -> [Int] {
+  opaque
+  spec all = levels(track, bytes, first_frame)
+  claim result.size == all.size
+  claim every i in 0..result.size {
+    result[i] == if is_in_fade(track, first_frame + i / track.format.channels) { all[i] } else { 0 }
+  }
+
+  all_levels = levels(track, bytes, first_frame)
+  range_list(0, all_levels.size).map(i => {
+    if is_in_fade(track, first_frame + i / track.format.channels) { all_levels[i] } else { 0 }
+  })
 }
 
 spec fn split_mix(state: u64) -> u64 {

@@ -1,7 +1,10 @@
 // The first pass over a track, which finds out what it needs.
+part proofs/survey
+
 import cpu/simd512
 import ./fades
 import ./level { Extremes, Factor }
+import ./model
 import ./pcm { Depth }
 import ./silence
 import ./tracks { Span, Track }
@@ -14,10 +17,28 @@ pub data Survey {
   silent_runs: List<Span> = [],
 } where extremes.covers(fade_extremes)
 
+// The survey has the true depth and extremes of `bytes`, which are the frames from `first_frame`
+// on.
+pub spec fn Survey.has_levels_of(self, track: Track, bytes: [u8], first_frame: Int) -> Bool {
+  are_bits_of(@set_bits, model.words(bytes, track.format.width))
+    and @extremes.are_those_of(model.levels(track, bytes, first_frame))
+    and @fade_extremes.are_those_of(model.fading_levels(track, bytes, first_frame))
+}
+
 inline fn scan_as(bytes: [u8], width: pcm.Width) -> (u32, Extremes) {
+  claim are_bits_of(result.0, model.words(bytes, width))
+  claim result.1.are_those_of(model.words(bytes, width))
+
+  spec words = model.words(bytes, width)
   var set_bits: u32 = 0, low: i32 = 0, high: i32 = 0
   for i in 0..bytes.size / width {
+    invariant are_bits_of(set_bits, words[..i])
+    invariant low <= 0 <= high, Extremes { low, high }.are_those_of(words[..i])
+
     word = pcm.word_at(bytes, width, i)
+    proof bits_of_one(word)
+    proof bits_of_both(set_bits, u32.wrap(word), words[..i], [word])
+    prove words[..i + 1] == words[..i] + [word]
     set_bits |= u32.wrap(word)
     low = min(low, word)
     high = max(high, word)
@@ -28,6 +49,9 @@ inline fn scan_as(bytes: [u8], width: pcm.Width) -> (u32, Extremes) {
 
 // Returns the set bits and the extremes of some raw samples, without storing their words.
 simd fn scan(bytes: [u8], width: pcm.Width) -> (u32, Extremes) {
+  claim are_bits_of(result.0, model.words(bytes, width))
+  claim result.1.are_those_of(model.words(bytes, width))
+
   simd512.enable()
   match width {
     1 => scan_as(bytes, 1)
@@ -37,26 +61,89 @@ simd fn scan(bytes: [u8], width: pcm.Width) -> (u32, Extremes) {
   }
 }
 
+// The extremes of those of a tile's words that are in `spans`.
+fn extremes_in(track: Track, spans: [Span], tile: Span, words: [i32]) -> Extremes {
+  proved require words.size == tile.size() * track.format.channels
+  claim every i in 0..words.size {
+    if tracks.has_frame(spans, tile.start + i / track.format.channels) {
+      result.low <= words[i] <= result.high
+    }
+  }
+
+  claim is_zero_or_in(result.low, track, spans, tile, words),
+    is_zero_or_in(result.high, track, spans, tile, words)
+
+  var found = Extremes {}
+  for index, span in spans {
+    invariant every i in 0..words.size {
+      if tracks.has_frame(spans[..index], tile.start + i / track.format.channels) {
+        found.low <= words[i] <= found.high
+      }
+    }
+
+    invariant is_zero_or_in(found.low, track, spans, tile, words),
+      is_zero_or_in(found.high, track, spans, tile, words)
+
+    prove every i in 0..words.size { i / track.format.channels < tile.size() }
+    part = span.overlap(tile) else continue
+    (from, to) = track.word_range(part, tile)
+    prove every i in 0..words.size {
+      (from <= i < to) == (span.start <= tile.start + i / track.format.channels < span.end)
+    } by {
+      tracks.word_is_in_part(track, part, tile, i)
+    }
+
+    found = found.merged(Extremes.of(words[from..to]))
+  }
+
+  found
+}
+
 pub fn Survey.of_block(track: Track, block: [u8], first_frame: Size) -> Survey {
   require block.size % track.format.frame_bytes() == 0
+  claim result.has_levels_of(track, block, first_frame)
 
   (set_bits, unfaded) = scan(block, track.format.width)
   var found = Survey { set_bits, silent_runs: silence.runs_in_block(track, block, first_frame) }
   whole = Span { start: first_frame, end: first_frame + block.size / track.format.frame_bytes() }
-  if not fades.touch(track, whole) { return Survey { ..found, extremes: unfaded } }
-
-  fade_spans = fades.spans(track)
-  track.each_tile(block, first_frame, (tile, edit words) => {
-    fades.apply(track, tile, edit words)
-    found.extremes = found.extremes.merged(Extremes.of(words))
-    for span in fade_spans {
-      part = span.overlap(tile) else continue
-      (from, to) = track.word_range(part, tile)
-      found.fade_extremes = found.fade_extremes.merged(Extremes.of(words[from..to]))
+  spec channels = track.format.channels
+  spec levels = model.levels(track, block, first_frame)
+  spec fading = model.fading_levels(track, block, first_frame)
+  prove levels.size == whole.size() * channels
+  if not fades.touch(track, whole) {
+    prove every i in 0..levels.size { not model.is_in_fade(track, first_frame + i / channels) } by {
+      prove i / channels < whole.size()
     }
+
+    prove levels == model.words(block, track.format.width)
+    return Survey { ..found, extremes: unfaded }
+  }
+
+  var extremes = Extremes {}, fade_extremes = Extremes {}
+  fade_spans = fades.spans(track)
+  track.each_tile(block, first_frame, (start, end, edit words) => {
+    invariant 0 <= (start - first_frame) * channels <= levels.size
+    invariant extremes.are_those_of(levels[..(start - first_frame) * channels])
+    invariant fade_extremes.are_those_of(fading[..(start - first_frame) * channels])
+
+    tile = Span { start, end }
+    spec from = (start - first_frame) * channels
+    spec to = (end - first_frame) * channels
+    fades.apply(track, tile, edit words)
+    prove every i in 0..words.size { first_frame + (from + i) / channels == start + i / channels }
+    prove words == levels[from..to]
+    prove levels[..to] == levels[..from] + words
+    prove fading[..to] == fading[..from] + fading[from..to]
+    all = Extremes.of(words)
+    in_fades = extremes_in(track, fade_spans, tile, words)
+    prove in_fades.are_those_of(fading[from..to])
+    proof level.merged_are_those_of_both(extremes, all, levels[..from], words)
+    proof level.merged_are_those_of_both(fade_extremes, in_fades, fading[..from], fading[from..to])
+    extremes = extremes.merged(all)
+    fade_extremes = fade_extremes.merged(in_fades)
   })
 
-  found
+  Survey { ..found, extremes, fade_extremes }
 }
 
 // Adds the survey of the frames that come next.
@@ -68,7 +155,13 @@ pub fn Survey.append(edit self, next: Survey) {
 }
 
 // The smallest depth that holds every sample exactly. It's 0 for a silent track.
-pub fn Survey.bits_used(self) -> Int { 32 - @set_bits.trailing_zeros() }
+pub fn Survey.bits_used(self) -> Int {
+  claim every bits in 0..33 { (result <= bits) == (@set_bits % model.step(bits) == 0) } by {
+    cases bits
+  }
+
+  32 - @set_bits.trailing_zeros()
+}
 
 pub fn Survey.fits(self, depth: Depth) -> Bool { @bits_used() <= depth }
 

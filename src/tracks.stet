@@ -1,6 +1,7 @@
 // What the musician says about a track, before any of it has been read.
 part proofs/tracks
 
+import ./model
 import ./pcm
 
 pub type Channels = Int where 1 <= it <= 255
@@ -118,22 +119,29 @@ pub fn Track.word_range(self, part: Span, tile: Span) -> (Size, Size) {
   ((part.start - tile.start) * @format.channels, (part.end - tile.start) * @format.channels)
 }
 
-// Passes a block to `handle` as words, a tile of whole frames at a time.
+// Passes a block to `handle` as words, a tile of whole frames at a time, with the tile's first
+// frame and its end.
 pub inline fn Track.each_tile<E>(
   self,
   block: [u8],
   first_frame: Size,
-  handle: fn(Span, edit [i32]) fails E,
+  handle: fn(Int, Int, edit [i32]) fails E,
 ) {
   require block.size % @format.frame_bytes() == 0
 
+  frames = block.size / @format.frame_bytes()
   frames_per_tile = pcm.tile_size / @format.channels
-  var scratch = [i32(0); pcm.tile_size], start = first_frame
-  for bytes in block.chunks(frames_per_tile * @format.frame_bytes()) {
-    samples = bytes.size / @format.width
-    tile = Span { start, end: start + samples / @format.channels }
-    pcm.unpack(bytes, @format.width, edit scratch[..samples])
-    handle(tile, edit scratch[..samples])
-    start = tile.end
+  var scratch = [i32(0); pcm.tile_size], start: Int = first_frame
+  while start < first_frame + frames {
+    invariant first_frame <= start <= first_frame + frames
+
+    end = min(start + frames_per_tile, first_frame + frames)
+    from = (start - first_frame) * @format.channels
+    to = (end - first_frame) * @format.channels
+    edit words = scratch[..to - from]
+    pcm.unpack(block[from * @format.width..to * @format.width], @format.width, edit words)
+    proof model.words_of_slice(block, @format.width, from, to)
+    handle(start, end, edit words)
+    start = end
   }
 }
