@@ -172,3 +172,36 @@ pub spec fn error(word: Int, draws: u32, depth: Depth) -> Int {
 
   ((dithered(word, draws, depth) - word).abs() * 256 + step(depth) / 2) / step(depth)
 }
+
+// Says, for each frame, whether all of its bytes are zero.
+pub spec fn silent_frames(bytes: [u8], frame_bytes: Int) -> [Bool] {
+  opaque
+
+  require frame_bytes >= 1
+  claim result.size == bytes.size / frame_bytes
+  claim every frame in 0..result.size {
+    result[frame] == are_zeros(bytes, frame * frame_bytes, (frame + 1) * frame_bytes)
+  }
+
+  range_list(0, bytes.size / frame_bytes)
+    .map(frame => are_zeros(bytes, frame * frame_bytes, (frame + 1) * frame_bytes))
+}
+
+pub spec fn are_zeros(bytes: [u8], from: Int, to: Int) -> Bool {
+  every at in from..to { byte(bytes, at) == 0 }
+}
+
+// These frames are all silent, and they last 10 ms or are at an end.
+pub spec fn is_gap(silent: [Bool], rate: Int, start: Int, end: Int) -> Bool {
+  0 <= start < end <= silent.size
+    and (100 * (end - start) >= rate or start == 0 or end == silent.size)
+    and every frame in start..end { silent[frame] }
+}
+
+pub spec fn is_in_gap(silent: [Bool], rate: Int, frame: Int) -> Bool {
+  opaque
+
+  any start in 0..frame + 1 {
+    any end in frame + 1..silent.size + 1 { is_gap(silent, rate, start, end) }
+  }
+}

@@ -1,0 +1,116 @@
+// The terms and lemmas that tie runs of silence to the model's gaps.
+part of silence
+
+// No run of silence goes across the start of this frame.
+spec fn is_between_runs(silent: [Bool], frame: Int) -> Bool {
+  frame <= 0 or frame >= silent.size or not silent[frame - 1] or not silent[frame]
+}
+
+spec fn is_whole_run(silent: [Bool], start: Int, end: Int) -> Bool {
+  0 <= start < end <= silent.size
+    and is_between_runs(silent, start)
+    and is_between_runs(silent, end)
+    and every frame in start..end { silent[frame] }
+}
+
+spec fn are_runs_before(
+  runs: [Span],
+  silent: [Bool],
+  rate: Int,
+  first_frame: Int,
+  end: Int,
+) -> Bool {
+  end <= silent.size
+    and tracks.is_in_order(runs)
+    and (every run in runs {
+      first_frame <= run.start < run.end <= first_frame + end
+        and every frame in run.start..run.end { silent[frame - first_frame] }
+    })
+    and every frame in 0..end {
+      if model.is_in_gap(silent, rate, frame) { tracks.has_frame(runs, first_frame + frame) }
+    }
+}
+
+proof fn sound_is_in_frame(bytes: [u8], frame_bytes: Int, at: Int) {
+  require frame_bytes >= 1, 0 <= at < bytes.size, bytes[at] != 0
+  claim at / frame_bytes >= bytes.size / frame_bytes
+    or not model.silent_frames(bytes, frame_bytes)[at / frame_bytes]
+}
+
+proof fn zeros_are_silent(bytes: [u8], frame_bytes: Int, start: Int, end: Int) {
+  require frame_bytes >= 1, 0 <= start, end <= bytes.size / frame_bytes
+  require model.are_zeros(bytes, start * frame_bytes, end * frame_bytes)
+  claim every frame in start..end { model.silent_frames(bytes, frame_bytes)[frame] } by {
+    scaling_keeps_order(start, frame, frame_bytes)
+    scaling_keeps_order(frame + 1, end, frame_bytes)
+  }
+}
+
+proof fn gap_is_silent(silent: [Bool], rate: Int, frame: Int) {
+  claim if model.is_in_gap(silent, rate, frame) { 0 <= frame < silent.size and silent[frame] }
+}
+
+// A short stretch between two runs, and away from the ends, has no room for a gap.
+proof fn no_gap_fits(silent: [Bool], rate: Int, from: Int, to: Int) {
+  require is_between_runs(silent, from), is_between_runs(silent, to)
+  require to <= from or (0 < from and to < silent.size and 100 * (to - from) < rate)
+  claim every frame in from..to { not model.is_in_gap(silent, rate, frame) }
+}
+
+// Frames with no hole among them lie in one span, if no two spans touch.
+proof fn one_span_has_all(spans: [Span], i: Int, from: Int, to: Int) {
+  require tracks.is_in_order(spans), every k in 1..spans.size { spans[k - 1].end < spans[k].start }
+  require every frame in from..to { tracks.has_frame(spans, frame) }
+  require 0 <= i < spans.size, from < spans[i].end, spans[i].start < to
+  claim spans[i].start <= from, to <= spans[i].end
+
+  prove not tracks.has_frame(spans, spans[i].start - 1)
+  prove not tracks.has_frame(spans, spans[i].end)
+}
+
+proof fn kept_runs_are_gaps(runs: [Span], all: [Span], kept: [Span], silent: [Bool], rate: Int) {
+  require are_runs_of(runs, silent, rate, 0), silent.size <= 1 << 56
+  require tracks.is_in_order(all), every k in 1..all.size { all[k - 1].end < all[k].start }
+  require every frame: Size {
+    tracks.has_frame(all, frame) == tracks.has_frame(runs, frame)
+  }
+
+  require every run in kept {
+    all.has(run) and (100 * run.size() >= rate or run.start == 0 or run.end == silent.size)
+  }
+
+  require every run in all {
+    if 100 * run.size() >= rate or run.start == 0 or run.end == silent.size { kept.has(run) }
+  }
+
+  claim every frame in 0..silent.size {
+    tracks.has_frame(kept, frame) == model.is_in_gap(silent, rate, frame)
+  }
+
+  prove every run in all {
+    every frame in run.start..run.end { frame < silent.size and silent[frame] }
+  } by {
+    prove tracks.has_frame(all, frame)
+  }
+
+  prove every run in kept {
+    run.start == run.end or model.is_gap(silent, rate, run.start, run.end)
+  }
+
+  prove every start in 0..silent.size {
+    every end in 0..silent.size + 1 {
+      if model.is_gap(silent, rate, start, end) {
+        every frame in start..end { tracks.has_frame(kept, frame) }
+      }
+    }
+  } by {
+    prove every frame in start..end { model.is_in_gap(silent, rate, frame) }
+    prove every frame in start..end { tracks.has_frame(all, frame) }
+    prove tracks.has_frame(all, start)
+    prove every i in 0..all.size {
+      if all[i].start <= start < all[i].end { end <= all[i].end and kept.has(all[i]) }
+    } by {
+      one_span_has_all(all, i, start, end)
+    }
+  }
+}
