@@ -40,6 +40,12 @@ pub spec fn words(bytes: [u8], width: Width) -> [Int] {
   range_list(0, bytes.size / width).map(i => word(bytes, width, i))
 }
 
+// The bytes of a track's frames from `start` up to `end`.
+pub spec fn cut(track: Track, raw: [u8], start: Int, end: Int) -> [u8] {
+  (from, to) = (start * track.format.frame_bytes(), end * track.format.frame_bytes())
+  if 0 <= from <= to <= raw.size { raw[from..to] } else { [] }
+}
+
 // The distance between one sample of `bits` bits and the next, as a word.
 pub spec fn step(bits: Int) -> Int {
   claim result >= 1

@@ -17,12 +17,20 @@ pub data Survey {
   silent_runs: List<Span> = [],
 } where extremes.covers(fade_extremes)
 
-// The survey has the true depth and extremes of `bytes`, which are the frames from `first_frame`
-// on.
-pub spec fn Survey.has_levels_of(self, track: Track, bytes: [u8], first_frame: Int) -> Bool {
+// The survey has the true depth, extremes and silences of `bytes`, which are the frames from
+// `first_frame` on.
+pub spec fn Survey.describes(self, track: Track, bytes: [u8], first_frame: Int) -> Bool {
+  opaque
+
   are_bits_of(@set_bits, model.words(bytes, track.format.width))
     and @extremes.are_those_of(model.levels(track, bytes, first_frame))
     and @fade_extremes.are_those_of(model.fading_levels(track, bytes, first_frame))
+    and silence.are_runs_of(
+      @silent_runs,
+      model.silent_frames(bytes, track.format.frame_bytes()),
+      track.format.rate,
+      first_frame,
+    )
 }
 
 inline fn scan_as(bytes: [u8], width: pcm.Width) -> (u32, Extremes) {
@@ -101,7 +109,7 @@ fn extremes_in(track: Track, spans: [Span], tile: Span, words: [i32]) -> Extreme
 
 pub fn Survey.of_block(track: Track, block: [u8], first_frame: Size) -> Survey {
   require block.size % track.format.frame_bytes() == 0
-  claim result.has_levels_of(track, block, first_frame)
+  claim result.describes(track, block, first_frame)
 
   (set_bits, unfaded) = scan(block, track.format.width)
   var found = Survey { set_bits, silent_runs: silence.runs_in_block(track, block, first_frame) }
@@ -146,8 +154,17 @@ pub fn Survey.of_block(track: Track, block: [u8], first_frame: Size) -> Survey {
   Survey { ..found, extremes, fade_extremes }
 }
 
+pub spec fn Survey.joins(self, first: Survey, next: Survey) -> Bool {
+  @set_bits == (first.set_bits | next.set_bits)
+    and @extremes == first.extremes.merged(next.extremes)
+    and @fade_extremes == first.fade_extremes.merged(next.fade_extremes)
+    and @silent_runs == first.silent_runs + next.silent_runs
+}
+
 // Adds the survey of the frames that come next.
 pub fn Survey.append(edit self, next: Survey) {
+  claim @joins(old self, next)
+
   @set_bits |= next.set_bits
   @extremes = @extremes.merged(next.extremes)
   @fade_extremes = @fade_extremes.merged(next.fade_extremes)

@@ -48,3 +48,37 @@ pub proof fn frames_join(track: Track, a: [u8], b: [u8], first_frame: Int, next_
     first_frame + i / channels == next_frame + (i - count) / channels
   }
 }
+
+pub proof fn cuts_join(track: Track, raw: [u8], start: Int, middle: Int, end: Int) {
+  require 0 <= start <= middle <= end, end * track.format.frame_bytes() <= raw.size
+  claim cut(track, raw, start, end) == cut(track, raw, start, middle) + cut(track, raw, middle, end)
+  claim cut(track, raw, start, middle).size == (middle - start) * track.format.frame_bytes()
+}
+
+pub proof fn silences_join(a: [u8], b: [u8], frame_bytes: Int, frames: Int) {
+  require frame_bytes >= 1, a.size == frames * frame_bytes
+  claim silent_frames(a, frame_bytes).size == frames
+  claim silent_frames(a + b, frame_bytes)
+    == silent_frames(a, frame_bytes) + silent_frames(b, frame_bytes)
+
+  spec all = silent_frames(a + b, frame_bytes)
+  prove a.size / frame_bytes == frames
+  prove all.size == frames + b.size / frame_bytes
+  prove every frame in 0..frames { all[frame] == silent_frames(a, frame_bytes)[frame] } by {
+    scaling_keeps_order(frame + 1, frames, frame_bytes)
+  }
+
+  prove every frame in 0..b.size / frame_bytes {
+    all[frames + frame] == silent_frames(b, frame_bytes)[frame]
+  } by {
+    zeros_shift(a, b, frame * frame_bytes, (frame + 1) * frame_bytes)
+  }
+}
+
+proof fn zeros_shift(a: [u8], b: [u8], from: Int, to: Int) {
+  require 0 <= from
+  claim are_zeros(a + b, a.size + from, a.size + to) == are_zeros(b, from, to)
+
+  prove every at in from..to { byte(b, at) == byte(a + b, a.size + at) }
+  prove every at in a.size + from..a.size + to { byte(a + b, at) == byte(b, at - a.size) }
+}

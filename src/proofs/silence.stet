@@ -114,3 +114,47 @@ proof fn kept_runs_are_gaps(runs: [Span], all: [Span], kept: [Span], silent: [Bo
     }
   }
 }
+
+// A gap that goes across a cut is at an end of both parts.
+proof fn gap_is_in_a_part(a: [Bool], b: [Bool], rate: Int, frame: Int) {
+  require model.is_in_gap(a + b, rate, frame)
+  claim if frame < a.size {
+    model.is_in_gap(a, rate, frame)
+  } else {
+    model.is_in_gap(b, rate, frame - a.size)
+  }
+
+  prove every start in 0..frame + 1 {
+    every end in frame + 1..a.size + b.size + 1 {
+      if model.is_gap(a + b, rate, start, end) {
+        if frame < a.size {
+          model.is_in_gap(a, rate, frame)
+        } else {
+          model.is_in_gap(b, rate, frame - a.size)
+        }
+      }
+    }
+  } by {
+    prove if frame < a.size { model.is_gap(a, rate, start, min(end, a.size)) }
+    prove if frame >= a.size { model.is_gap(b, rate, max(start - a.size, 0), end - a.size) }
+  }
+}
+
+pub proof fn runs_join(
+  first: [Span],
+  next: [Span],
+  a: [Bool],
+  b: [Bool],
+  rate: Int,
+  first_frame: Int,
+) {
+  require are_runs_of(first, a, rate, first_frame), are_runs_of(next, b, rate, first_frame + a.size)
+  claim are_runs_of(first + next, a + b, rate, first_frame)
+
+  tracks.frames_of_both(first, next)
+  prove every frame in 0..a.size + b.size {
+    if model.is_in_gap(a + b, rate, frame) { tracks.has_frame(first + next, first_frame + frame) }
+  } by {
+    gap_is_in_a_part(a, b, rate, frame)
+  }
+}

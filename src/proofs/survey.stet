@@ -45,6 +45,60 @@ spec fn is_zero_or_in(word: Int, track: Track, spans: [Span], tile: Span, words:
 
 // A track is found to fit just if every one of its samples does.
 pub proof fn fit_is_true(found: Survey, track: Track, raw: [u8], depth: Depth) {
-  require found.has_levels_of(track, raw, 0)
+  require found.describes(track, raw, 0)
   claim found.fits(depth) == model.fit(model.words(raw, track.format.width), depth)
+}
+
+// It makes no difference where a track is cut into blocks or stripes.
+pub proof fn joined_describes_both(
+  all: Survey,
+  first: Survey,
+  next: Survey,
+  track: Track,
+  raw: [u8],
+  start: Int,
+  middle: Int,
+  end: Int,
+) {
+  require 0 <= start <= middle <= end, end * track.format.frame_bytes() <= raw.size
+  require all.joins(first, next)
+  require first.describes(track, model.cut(track, raw, start, middle), start)
+  require next.describes(track, model.cut(track, raw, middle, end), middle)
+  claim all.describes(track, model.cut(track, raw, start, end), start)
+
+  spec (a, b) = (model.cut(track, raw, start, middle), model.cut(track, raw, middle, end))
+  spec frame_bytes = track.format.frame_bytes()
+  model.cuts_join(track, raw, start, middle, end)
+  model.frames_join(track, a, b, start, middle)
+  model.silences_join(a, b, frame_bytes, middle - start)
+  bits_of_both(
+    first.set_bits,
+    next.set_bits,
+    model.words(a, track.format.width),
+    model.words(b, track.format.width),
+  )
+  level.merged_are_those_of_both(
+    first.extremes,
+    next.extremes,
+    model.levels(track, a, start),
+    model.levels(track, b, middle),
+  )
+  level.merged_are_those_of_both(
+    first.fade_extremes,
+    next.fade_extremes,
+    model.fading_levels(track, a, start),
+    model.fading_levels(track, b, middle),
+  )
+  silence.runs_join(
+    first.silent_runs,
+    next.silent_runs,
+    model.silent_frames(a, frame_bytes),
+    model.silent_frames(b, frame_bytes),
+    track.format.rate,
+    start,
+  )
+}
+
+pub proof fn nothing_is_described(track: Track, raw: [u8], start: Int) {
+  claim Survey {}.describes(track, model.cut(track, raw, start, start), start)
 }
