@@ -211,3 +211,30 @@ pub spec fn is_in_gap(silent: [Bool], rate: Int, frame: Int) -> Bool {
     any end in frame + 1..silent.size + 1 { is_gap(silent, rate, start, end) }
   }
 }
+
+// `raw` is a whole track from here on.
+pub spec fn is_dithered(track: Track, raw: [u8], gain: Int, depth: Depth, frame: Int) -> Bool {
+  opaque
+
+  is_exact =
+    gain == unity and fit(words(raw, track.format.width), depth) and not is_in_fade(track, frame)
+  silent = silent_frames(raw, track.format.frame_bytes())
+  not is_exact and not is_in_gap(silent, track.format.rate, frame)
+}
+
+// Whether the highest or the lowest noise would take this word past full scale.
+pub spec fn is_too_loud(word: Int, depth: Depth) -> Bool {
+  most_noise = step(depth) - 1
+  round_down(word - most_noise + step(depth) / 2, depth) < -(1 << 31)
+    or round_down(word + most_noise + step(depth) / 2, depth) >= 1 << 31
+}
+
+pub spec fn could_clip(track: Track, raw: [u8], gain: Int, depth: Depth) -> Bool {
+  opaque
+
+  all = levels(track, raw, 0)
+  any i in 0..all.size {
+    is_dithered(track, raw, gain, depth, i / track.format.channels)
+      and is_too_loud(times(all[i], gain), depth)
+  }
+}

@@ -1,13 +1,43 @@
 // Decides what each track gets: the album's gain, and dither where it's needed.
+part proofs/plans
+
 import ./fades
 import ./level { Extremes, Factor }
+import ./model
 import ./pcm { Depth }
 import ./silence
 import ./survey { Survey }
 import ./tracks { Span, Track }
 
-// `dithered` is in order, and its spans don't overlap. The samples outside it already fit `depth`.
-pub data Plan { track: Track, depth: Depth, gain: Factor, gaps: List<Span>, dithered: List<Span> }
+// The samples outside `dithered` already fit `depth`.
+pub type Plan {
+  pub readonly track: Track,
+  pub readonly depth: Depth,
+  pub readonly gain: Factor,
+  pub readonly gaps: List<Span>,
+  pub readonly dithered: List<Span>,
+}
+  claim tracks.is_in_order(@dithered), every span in @dithered { span.start < span.end }
+
+// The plan has just the gaps that this recording has, and dithers just the frames that need it.
+pub spec fn Plan.is_right_for(self, raw: [u8]) -> Bool {
+  opaque
+
+  silent = model.silent_frames(raw, @track.format.frame_bytes())
+  @track.has_size_of(raw) and every frame in 0..@track.frames {
+    tracks.has_frame(@gaps, frame) == model.is_in_gap(silent, @track.format.rate, frame)
+      and tracks.has_frame(@dithered, frame) == model.is_dithered(@track, raw, @gain, @depth, frame)
+  }
+}
+
+// Whatever would be dithered at this gain has headroom.
+pub spec fn has_headroom(found: Survey, gain: Factor, depth: Depth) -> Bool {
+  if found.needs_dither_throughout(gain, depth) {
+    found.extremes.has_headroom(gain, depth)
+  } else {
+    found.fade_extremes.has_headroom(gain, depth)
+  }
+}
 
 // The words that would be dithered if the album kept its level.
 fn dithered_at_unity(found: Survey, depth: Depth) -> Extremes {
@@ -17,13 +47,11 @@ fn dithered_at_unity(found: Survey, depth: Depth) -> Extremes {
 // A track that's passed through needs no headroom. But any gain below unity means that every track
 // is dithered, so then all of them count.
 pub fn album_gain(surveys: [Survey], depth: Depth) -> Factor {
-  // Whatever gets dithered has headroom.
-  claim every found in surveys {
-    if found.needs_dither_throughout(result, depth) {
-      found.extremes.has_headroom(result, depth)
-    } else {
-      found.fade_extremes.has_headroom(result, depth)
-    }
+  claim every found in surveys { has_headroom(found, result, depth) }
+
+  // No higher gain would do.
+  claim every higher in result + 1..level.unity + 1 {
+    any found in surveys { not has_headroom(found, i32(higher), depth) }
   }
 
   // Full scale comes down by a step and a half at most, which at 16 bits is 0.0004 dB.
@@ -36,14 +64,26 @@ pub fn album_gain(surveys: [Survey], depth: Depth) -> Factor {
   var album = Extremes {}
   for index, found in surveys {
     invariant every earlier in surveys[..index] { album.covers(earlier.extremes) }
+    invariant album.low == 0 or any earlier in surveys { earlier.extremes.low == album.low }
+    invariant album.high == 0 or any earlier in surveys { earlier.extremes.high == album.high }
 
     album = album.merged(found.extremes)
   }
 
-  album.safe_gain(depth)
+  gain = album.safe_gain(depth)
+  prove every higher in gain + 1..level.unity { not album.has_headroom(i32(higher), depth) } by {
+    more_gain_needs_more_room(album, gain + 1, i32(higher), depth)
+  }
+
+  gain
 }
 
 pub fn Plan.new(track: Track, found: Survey, gain: Factor, depth: Depth) -> Plan {
+  claim result.track == track, result.gain == gain, result.depth == depth
+  claim every raw: List<u8> {
+    if track.has_size_of(raw) and found.describes(track, raw, 0) { result.is_right_for(raw) }
+  }
+
   // A track that fits, and needs no gain or fade, gets no noise.
   claim if found.fits(depth)
       and gain == level.unity
@@ -62,5 +102,42 @@ pub fn Plan.new(track: Track, found: Survey, gain: Factor, depth: Depth) -> Plan
     fades.spans(track)
   }
 
-  Plan { track, depth, gain, gaps, dithered: inexact.flat_map(span => span.without(gaps)) }
+  var dithered = List<Span>()
+  for index, span in inexact {
+    invariant tracks.is_in_order(dithered)
+    invariant every part in dithered {
+      part.start < part.end
+        and tracks.is_clear_of(part, gaps)
+        and index > 0
+        and part.end <= inexact[index - 1].end
+    }
+
+    invariant every frame: Size {
+      tracks.has_frame(dithered, frame)
+        == (tracks.has_frame(inexact[..index], frame) and not tracks.has_frame(gaps, frame))
+    }
+
+    parts = span.without(gaps)
+    proof tracks.frames_of_both(dithered, parts)
+    dithered.append(parts)
+  }
+
+  plan = Plan { track, depth, gain, gaps, dithered }
+  prove every raw: List<u8> {
+    if track.has_size_of(raw) and found.describes(track, raw, 0) { plan.is_right_for(raw) }
+  } by {
+    survey.fit_is_true(found, track, raw, depth)
+    spec silent = model.silent_frames(raw, track.format.frame_bytes())
+    prove silent.size == track.frames
+    prove silence.are_runs_of(found.silent_runs, silent, track.format.rate, 0)
+    prove every frame in 0..track.frames {
+      tracks.has_frame(plan.gaps, frame) == model.is_in_gap(silent, track.format.rate, frame)
+    }
+
+    prove every frame in 0..track.frames {
+      tracks.has_frame(plan.dithered, frame) == model.is_dithered(track, raw, gain, depth, frame)
+    }
+  }
+
+  plan
 }

@@ -93,10 +93,16 @@ pub fn joined(spans: [Span]) -> List<Span> {
 pub fn Span.without(self, holes: [Span]) -> List<Span> {
   proved require is_in_order(holes)
   claim every part in result { is_clear_of(part, holes) }
+  claim is_in_order(result), every part in result { @start <= part.start < part.end <= @end }
+  claim every frame: Size {
+    has_frame(result, frame) == (@start <= frame < @end and not has_frame(holes, frame))
+  }
 
   var parts = List<Span>(), start = @start
   for index, hole in holes {
-    invariant start >= @start
+    invariant @start <= start <= @end
+    invariant is_in_order(parts), every part in parts { @start <= part.start < part.end <= start }
+    invariant every frame in @start..start { has_frame(parts, frame) or has_frame(holes, frame) }
     invariant every earlier in holes[..index] {
       earlier.overlap(self) is none or min(earlier.end, @end) <= start
     }
@@ -108,6 +114,10 @@ pub fn Span.without(self, holes: [Span]) -> List<Span> {
 
   if start < @end { parts.push(Span { start, end: @end }) }
   parts
+}
+
+pub spec fn Track.has_size_of(self, raw: [u8]) -> Bool {
+  raw.size == @frames * @format.frame_bytes()
 }
 
 pub fn Track.whole(self) -> Span { Span { start: 0, end: @frames } }

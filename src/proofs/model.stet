@@ -82,3 +82,22 @@ proof fn zeros_shift(a: [u8], b: [u8], from: Int, to: Int) {
   prove every at in from..to { byte(b, at) == byte(a + b, a.size + at) }
   prove every at in a.size + from..a.size + to { byte(a + b, at) == byte(b, at - a.size) }
 }
+
+pub proof fn gap_words_are_zero(track: Track, raw: [u8], i: Int) {
+  spec silent = silent_frames(raw, track.format.frame_bytes())
+
+  require 0 <= i, is_in_gap(silent, track.format.rate, i / track.format.channels)
+
+  claim word(raw, track.format.width, i) == 0
+
+  spec (width, channels) = (track.format.width, track.format.channels)
+  spec frame = i / channels
+  prove are_zeros(raw, frame * (width * channels), (frame + 1) * (width * channels))
+  prove frame * (width * channels) <= width * i,
+      width * (i + 1) <= (frame + 1) * (width * channels) by {
+    cases width
+  }
+
+  prove every at in width * i..width * (i + 1) { byte(raw, at) == 0 }
+  prove word(raw, width, i) == 0 by { cases width }
+}

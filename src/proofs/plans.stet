@@ -1,0 +1,56 @@
+// Lemmas that tie the gain to the model.
+part of plans
+
+proof fn more_gain_needs_more_room(
+  extremes: Extremes,
+  lower: Factor,
+  higher: Factor,
+  depth: Depth,
+) {
+  require lower <= higher
+  claim if extremes.has_headroom(higher, depth) { extremes.has_headroom(lower, depth) }
+}
+
+proof fn safe_is_not_too_loud(word: Int, depth: Depth) {
+  claim level.is_safe(word, depth) == not model.is_too_loud(word, depth) by { cases depth }
+}
+
+proof fn extremes_decide_headroom(extremes: Extremes, words: [Int], gain: Factor, depth: Depth) {
+  require extremes.are_those_of(words)
+  claim extremes.has_headroom(gain, depth)
+    == every word in words { level.is_safe(model.times(word, gain), depth) }
+
+  prove level.is_safe(0, depth) by { cases depth }
+  prove every word in words {
+    model.times(extremes.low, gain) <= model.times(word, gain) <= model.times(extremes.high, gain)
+  }
+}
+
+// A true survey has headroom just if no noise could make any of the track's samples clip.
+pub proof fn headroom_is_true(found: Survey, track: Track, raw: [u8], gain: Factor, depth: Depth) {
+  require found.describes(track, raw, 0)
+  claim has_headroom(found, gain, depth) == not model.could_clip(track, raw, gain, depth)
+
+  spec all = model.levels(track, raw, 0)
+  spec throughout = found.needs_dither_throughout(gain, depth)
+  spec counted = if throughout { all } else { model.fading_levels(track, raw, 0) }
+  spec silent = model.silent_frames(raw, track.format.frame_bytes())
+  survey.fit_is_true(found, track, raw, depth)
+  extremes_decide_headroom(
+    if throughout { found.extremes } else { found.fade_extremes },
+    counted,
+    gain,
+    depth,
+  )
+  prove level.is_safe(0, depth) by { cases depth }
+  prove every i in 0..all.size {
+    level.is_safe(model.times(counted[i], gain), depth)
+      == not (model.is_dithered(track, raw, gain, depth, i / track.format.channels)
+        and model.is_too_loud(model.times(all[i], gain), depth))
+  } by {
+    safe_is_not_too_loud(model.times(all[i], gain), depth)
+    if model.is_in_gap(silent, track.format.rate, i / track.format.channels) {
+      model.gap_words_are_zero(track, raw, i)
+    }
+  }
+}
