@@ -1,6 +1,10 @@
 // The second pass over a track, which carries out its plan.
+part proofs/finish
+
 import ./dither { Residue }
 import ./fades
+import ./level
+import ./model
 import ./noise
 import ./pcm
 import ./plans { Plan }
@@ -9,16 +13,122 @@ import ./tracks { Span }
 // `size` is the number of bytes that were written.
 pub data Finished { size: Size, residue: Residue }
 
+// `block` has the frames of `raw` from `first_frame` on, and the plan is right for `raw`.
+pub spec fn is_block_of(plan: Plan, raw: [u8], block: [u8], first_frame: Int) -> Bool {
+  plan.is_right_for(raw) and appears_at(raw, block, first_frame * plan.track.format.frame_bytes())
+}
+
+// `bytes` are those of the model's finished track, from `first_frame` on.
+pub spec fn are_finished(plan: Plan, seed: u64, raw: [u8], bytes: [u8], first_frame: Int) -> Bool {
+  opaque
+
+  width = pcm.width_for(plan.depth)
+  position = first_frame * plan.track.format.channels
+  every i in 0..bytes.size / width {
+    model.word(bytes, width, i)
+      == model.finished_word(plan.track, raw, plan.gain, plan.depth, seed, position + i)
+  }
+}
+
 fn dither_tile(plan: Plan, seed: u64, tile: Span, edit words: [i32]) -> Residue {
+  proved require words.size == tile.size() * plan.track.format.channels
+  claim if succeeds { words == planned(plan, seed, old words, tile.start) }
+  claim if has_headroom(plan, old words, tile.start) { succeeds }
+
   stream = noise.Stream { seed, track_number: plan.track.number }
   channels = plan.track.format.channels
   var residue = Residue {}
-  for span in plan.dithered[plan.dithered.partition_point(span => span.end <= tile.start)..] {
-    part = span.overlap(tile) else break
+  first = plan.dithered.partition_point(span => span.end <= tile.start)
+  spec wanted = planned(plan, seed, words, tile.start)
+  spec var done = 0
+  prove every i in 0..words.size { tile.start <= tile.start + i / channels < tile.end }
+  prove every k in 0..plan.dithered.size { (k < first) == (plan.dithered[k].end <= tile.start) }
+  for index in first..plan.dithered.size {
+    invariant 0 <= done <= words.size
+    invariant words[..done] == wanted[..done], words[done..] == (old words)[done..]
+    invariant every i in done..words.size {
+      not tracks.has_frame(plan.dithered[..index], tile.start + i / channels)
+    }
+
+    invariant every i in 0..done {
+      index > 0 and tile.start + i / channels < plan.dithered[index - 1].end
+    }
+
+    part = plan.dithered[index].overlap(tile) else break
     (from, to) = plan.track.word_range(part, tile)
+    prove every i in 0..words.size {
+      (from <= i) == (part.start <= tile.start + i / channels)
+        and (i < to) == (tile.start + i / channels < part.end)
+    }
+
+    prove done <= from
+    prove every i in done..from {
+      not tracks.has_frame(plan.dithered, tile.start + i / channels)
+    }
+
+    prove every i in from..to { tracks.has_frame(plan.dithered, tile.start + i / channels) }
+    prove part.start * channels == tile.start * channels + from
+    prove if has_headroom(plan, old words, tile.start) {
+      every word in words[from..to] { level.is_safe(model.times(word, plan.gain), plan.depth) }
+    }
+
     left = dither.apply(edit words[from..to], part.start * channels, stream, plan.gain, plan.depth)
+    prove every i in from..to { words[i] == wanted[i] }
     residue = residue.merged(left)
+    spec done = to
   }
+
+  prove every i in done..words.size {
+    not tracks.has_frame(plan.dithered, tile.start + i / channels)
+  }
+
+  residue
+}
+
+inline fn finish_tiles(
+  plan: Plan,
+  seed: u64,
+  block: [u8],
+  first_frame: Size,
+  edit bytes: [u8],
+) -> Residue {
+  require block.size % plan.track.format.frame_bytes() == 0
+  proved require bytes.size == block.size / plan.track.format.width * pcm.width_for(plan.depth)
+  spec levels = model.levels(plan.track, block, first_frame)
+  claim if succeeds {
+    are_packed(bytes, pcm.width_for(plan.depth), planned(plan, seed, levels, first_frame))
+  }
+
+  claim if has_headroom(plan, levels, first_frame) { succeeds }
+
+  width = pcm.width_for(plan.depth)
+  channels = plan.track.format.channels
+  spec wanted = planned(plan, seed, levels, first_frame)
+  prove levels.size == block.size / plan.track.format.frame_bytes() * channels
+  var residue = Residue {}
+  plan.track.each_tile(block, first_frame, (start, end, edit words) => {
+    invariant 0 <= (start - first_frame) * channels <= levels.size
+    invariant are_packed(
+      bytes[..(start - first_frame) * channels * width],
+      width,
+      wanted[..(start - first_frame) * channels],
+    )
+
+    tile = Span { start, end }
+    from = (start - first_frame) * channels
+    to = from + words.size
+    prove to == (end - first_frame) * channels
+    fades.apply(plan.track, tile, edit words)
+    prove every i in 0..words.size { first_frame + (from + i) / channels == start + i / channels }
+    prove words == levels[from..to]
+    proof plan_of_slice(plan, seed, levels, first_frame, start, from, to)
+    residue = residue.merged(dither_tile(plan, seed, tile, edit words))
+    spec packed = bytes[..from * width]
+    pcm.pack(words, width, edit bytes[from * width..to * width])
+    prove bytes[..to * width] == packed + bytes[from * width..to * width]
+    prove wanted[..to] == wanted[..from] + words
+    proof packed_join(packed, bytes[from * width..to * width], width, wanted[..from], words)
+  })
 
   residue
 }
@@ -40,16 +150,43 @@ pub fn finish_block(
     result.size == block.size / plan.track.format.width * pcm.width_for(plan.depth)
   }
 
-  width = pcm.width_for(plan.depth)
-  edit finished = bytes[..block.size / plan.track.format.width * width]
-  var residue = Residue {}, at: Size = 0
-  plan.track.each_tile(block, first_frame, (start, end, edit words) => {
-    tile = Span { start, end }
-    fades.apply(plan.track, tile, edit words)
-    residue = residue.merged(dither_tile(plan, seed, tile, edit words))
-    pcm.pack(words, width, edit finished[at..at + words.size * width])
-    at += words.size * width
-  })
+  // Each of them is the model's, whatever was in `bytes` before, and the rest is left alone.
+  claim every raw: List<u8> {
+    if succeeds and is_block_of(plan, raw, block, first_frame) {
+      are_finished(plan, seed, raw, bytes[..result.size], first_frame)
+    }
+  }
 
-  Finished { size: finished.size, residue }
+  claim if succeeds { bytes[result.size..] == (old bytes)[result.size..] }
+
+  // The check for headroom can only fail if the track has changed since the gain was chosen.
+  claim every raw: List<u8> {
+    if is_block_of(plan, raw, block, first_frame)
+        and not model.could_clip(plan.track, raw, plan.gain, plan.depth) {
+      succeeds
+    }
+  }
+
+  width = pcm.width_for(plan.depth)
+  size = block.size / plan.track.format.width * width
+  spec levels = model.levels(plan.track, block, first_frame)
+  prove every raw: List<u8> {
+    if is_block_of(plan, raw, block, first_frame)
+        and not model.could_clip(plan.track, raw, plan.gain, plan.depth) {
+      has_headroom(plan, levels, first_frame)
+    }
+  } by {
+    block_has_headroom(plan, raw, block, first_frame)
+  }
+
+  residue = finish_tiles(plan, seed, block, first_frame, edit bytes[..size])
+  prove every raw: List<u8> {
+    if is_block_of(plan, raw, block, first_frame) {
+      are_finished(plan, seed, raw, bytes[..size], first_frame)
+    }
+  } by {
+    planned_is_finished(plan, seed, raw, block, first_frame, bytes[..size])
+  }
+
+  Finished { size, residue }
 }

@@ -238,3 +238,18 @@ pub spec fn could_clip(track: Track, raw: [u8], gain: Int, depth: Depth) -> Bool
       and is_too_loud(times(all[i], gain), depth)
   }
 }
+
+// What sample number `i` of a track has to become.
+pub spec fn finished_word(
+  track: Track,
+  raw: [u8],
+  gain: Int,
+  depth: Depth,
+  seed: u64,
+  i: Int,
+) -> Int {
+  frame = i / track.format.channels
+  sample = word(raw, track.format.width, i)
+  if not is_dithered(track, raw, gain, depth, frame) { return sample }
+  dithered(times(faded(track, frame, sample), gain), draws(seed, track.number, i), depth)
+}

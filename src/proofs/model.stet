@@ -10,7 +10,7 @@ pub proof fn words_of_slice(bytes: [u8], width: Width, from: Int, to: Int) {
   }
 }
 
-proof fn word_of_joined(a: [u8], b: [u8], width: Width, i: Int) {
+pub proof fn word_of_joined(a: [u8], b: [u8], width: Width, i: Int) {
   require a.size % width == 0, 0 <= i
   claim word(a + b, width, i)
       == if i < a.size / width {
@@ -100,4 +100,23 @@ pub proof fn gap_words_are_zero(track: Track, raw: [u8], i: Int) {
 
   prove every at in width * i..width * (i + 1) { byte(raw, at) == 0 }
   prove word(raw, width, i) == 0 by { cases width }
+}
+
+// A sample that gets no dither needs none: no gain or fade would change it, and it's on a step.
+pub proof fn undithered_word_is_exact(track: Track, raw: [u8], gain: Int, depth: Depth, i: Int) {
+  require 0 <= i < raw.size / track.format.width
+
+  spec frame = i / track.format.channels
+  spec sample = word(raw, track.format.width, i)
+  claim if not is_dithered(track, raw, gain, depth, frame) {
+    faded(track, frame, sample) == sample
+      and times(sample, gain) == sample
+      and sample % step(depth) == 0
+  }
+
+  if is_in_gap(silent_frames(raw, track.format.frame_bytes()), track.format.rate, frame) {
+    gap_words_are_zero(track, raw, i)
+  }
+
+  prove sample == words(raw, track.format.width)[i]
 }

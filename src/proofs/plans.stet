@@ -11,7 +11,7 @@ proof fn more_gain_needs_more_room(
   claim if extremes.has_headroom(higher, depth) { extremes.has_headroom(lower, depth) }
 }
 
-proof fn safe_is_not_too_loud(word: Int, depth: Depth) {
+pub proof fn safe_is_not_too_loud(word: Int, depth: Depth) {
   claim level.is_safe(word, depth) == not model.is_too_loud(word, depth) by { cases depth }
 }
 

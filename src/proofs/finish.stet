@@ -1,0 +1,155 @@
+// The terms and lemmas that tie the second pass to the model.
+part of finish
+
+spec fn planned_word(plan: Plan, seed: u64, faded: Int, first_frame: Int, i: Int) -> Int {
+  channels = plan.track.format.channels
+  if not tracks.has_frame(plan.dithered, first_frame + i / channels) { return faded }
+  draws = model.draws(seed, plan.track.number, first_frame * channels + i)
+  model.dithered(model.times(faded, plan.gain), draws, plan.depth)
+}
+
+// What the plan makes of the faded words that start at `first_frame`.
+spec fn planned(plan: Plan, seed: u64, levels: [Int], first_frame: Int) -> [Int] {
+  opaque
+
+  claim result.size == levels.size
+  claim every i in 0..levels.size {
+    result[i] == planned_word(plan, seed, levels[i], first_frame, i)
+  }
+
+  range_list(0, levels.size).map(i => planned_word(plan, seed, levels[i], first_frame, i))
+}
+
+spec fn has_headroom(plan: Plan, levels: [Int], first_frame: Int) -> Bool {
+  every i in 0..levels.size {
+    if tracks.has_frame(plan.dithered, first_frame + i / plan.track.format.channels) {
+      level.is_safe(model.times(levels[i], plan.gain), plan.depth)
+    }
+  }
+}
+
+spec fn are_packed(bytes: [u8], width: pcm.Width, words: [Int]) -> Bool {
+  bytes.size == width * words.size and every i in 0..words.size {
+    model.word(bytes, width, i) == model.round_down(words[i], 8 * width)
+  }
+}
+
+proof fn packed_join(a: [u8], b: [u8], width: pcm.Width, first: [Int], next: [Int]) {
+  require are_packed(a, width, first), are_packed(b, width, next)
+  claim are_packed(a + b, width, first + next)
+
+  prove a.size % width == 0, a.size / width == first.size by { cases width }
+  prove every i in 0..first.size + next.size {
+    model.word(a + b, width, i) == model.round_down((first + next)[i], 8 * width)
+  } by {
+    model.word_of_joined(a, b, width, i)
+  }
+}
+
+proof fn plan_of_slice(
+  plan: Plan,
+  seed: u64,
+  levels: [Int],
+  first_frame: Int,
+  start: Int,
+  from: Int,
+  to: Int,
+) {
+  spec channels = plan.track.format.channels
+
+  require 0 <= from <= to <= levels.size, from == (start - first_frame) * channels
+
+  claim planned(plan, seed, levels[from..to], start)
+    == planned(plan, seed, levels, first_frame)[from..to]
+  claim if has_headroom(plan, levels, first_frame) { has_headroom(plan, levels[from..to], start) }
+
+  prove start * channels == first_frame * channels + from
+  prove every i in 0..to - from { first_frame + (from + i) / channels == start + i / channels }
+  prove every i in 0..to - from { levels[from..to][i] == levels[from + i] }
+}
+
+// Where a block's words lie in their track.
+proof fn block_is_in_track(track: tracks.Track, raw: [u8], block: [u8], first_frame: Int) {
+  spec (width, channels) = (track.format.width, track.format.channels)
+  spec position = first_frame * channels
+
+  require track.has_size_of(raw),
+    0 <= first_frame,
+    appears_at(raw, block, first_frame * track.format.frame_bytes())
+
+  claim 0 <= position, position + block.size / width <= raw.size / width
+  claim every i in 0..block.size / width {
+    (position + i) / channels == first_frame + i / channels < track.frames
+      and model.word(block, width, i) == model.word(raw, width, position + i)
+  }
+
+  spec samples = block.size / width
+  prove first_frame * track.format.frame_bytes() == position * width
+  prove raw.size == track.frames * channels * width
+  prove position + samples <= track.frames * channels,
+      raw.size / width == track.frames * channels by {
+    cases width
+  }
+
+  prove every i in 0..samples {
+    (position + i) / channels == first_frame + i / channels < track.frames
+  }
+
+  prove every i in 0..samples {
+    model.word(block, width, i) == model.word(raw, width, position + i)
+  } by {
+    cases width
+  }
+}
+
+proof fn block_has_headroom(plan: Plan, raw: [u8], block: [u8], first_frame: Size) {
+  require is_block_of(plan, raw, block, first_frame),
+    not model.could_clip(plan.track, raw, plan.gain, plan.depth)
+  claim has_headroom(plan, model.levels(plan.track, block, first_frame), first_frame)
+
+  spec levels = model.levels(plan.track, block, first_frame)
+  spec position = first_frame * plan.track.format.channels
+  block_is_in_track(plan.track, raw, block, first_frame)
+  prove every i in 0..levels.size {
+    if tracks.has_frame(plan.dithered, first_frame + i / plan.track.format.channels) {
+      level.is_safe(model.times(levels[i], plan.gain), plan.depth)
+    }
+  } by {
+    prove levels[i] == model.levels(plan.track, raw, 0)[position + i]
+    plans.safe_is_not_too_loud(model.times(levels[i], plan.gain), plan.depth)
+  }
+}
+
+proof fn packing_keeps_steps(word: Int, depth: pcm.Depth) {
+  require word % model.step(depth) == 0
+  claim model.round_down(word, 8 * pcm.width_for(depth)) == word by { cases depth }
+}
+
+proof fn planned_is_finished(
+  plan: Plan,
+  seed: u64,
+  raw: [u8],
+  block: [u8],
+  first_frame: Size,
+  bytes: [u8],
+) {
+  spec width = pcm.width_for(plan.depth)
+  spec wanted = planned(plan, seed, model.levels(plan.track, block, first_frame), first_frame)
+
+  require is_block_of(plan, raw, block, first_frame), are_packed(bytes, width, wanted)
+
+  claim are_finished(plan, seed, raw, bytes, first_frame)
+
+  spec position = first_frame * plan.track.format.channels
+  block_is_in_track(plan.track, raw, block, first_frame)
+  prove bytes.size / width == wanted.size
+  prove every i in 0..wanted.size {
+    model.word(bytes, width, i)
+      == model.finished_word(plan.track, raw, plan.gain, plan.depth, seed, position + i)
+  } by {
+    model.undithered_word_is_exact(plan.track, raw, plan.gain, plan.depth, position + i)
+    prove wanted[i]
+      == model.finished_word(plan.track, raw, plan.gain, plan.depth, seed, position + i)
+    packing_keeps_steps(wanted[i], plan.depth)
+  }
+}
