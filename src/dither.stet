@@ -23,7 +23,15 @@ pub spec fn Residue.measures(self, errors: [Int]) -> Bool {
     and every parts in errors { parts <= @largest }
 }
 
+pub spec fn Residue.joins(self, a: Residue, b: Residue) -> Bool {
+  @samples == a.samples + b.samples
+    and @sum_of_squares == a.sum_of_squares + b.sum_of_squares
+    and @largest == max(a.largest, b.largest)
+}
+
 pub fn Residue.merged(self, other: Residue) -> Residue {
+  claim result.joins(self, other)
+
   Residue {
     samples: @samples + other.samples,
     sum_of_squares: @sum_of_squares + other.sum_of_squares,

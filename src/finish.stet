@@ -30,9 +30,21 @@ pub spec fn are_finished(plan: Plan, seed: u64, raw: [u8], bytes: [u8], first_fr
   }
 }
 
+// The model's errors in the dithered samples of these frames.
+pub spec fn errors_in(plan: Plan, seed: u64, raw: [u8], start: Int, end: Int) -> [Int] {
+  channels = plan.track.format.channels
+  model.present(
+    model.errors(plan.track, raw, plan.gain, plan.depth, seed, start * channels, end * channels)
+  )
+}
+
 fn dither_tile(plan: Plan, seed: u64, tile: Span, edit words: [i32]) -> Residue {
   proved require words.size == tile.size() * plan.track.format.channels
   claim if succeeds { words == planned(plan, seed, old words, tile.start) }
+  claim if succeeds {
+    result.measures(model.present(planned_errors(plan, seed, old words, tile.start)))
+  }
+
   claim if has_headroom(plan, old words, tile.start) { succeeds }
 
   stream = noise.Stream { seed, track_number: plan.track.number }
@@ -40,11 +52,15 @@ fn dither_tile(plan: Plan, seed: u64, tile: Span, edit words: [i32]) -> Residue 
   var residue = Residue {}
   first = plan.dithered.partition_point(span => span.end <= tile.start)
   spec wanted = planned(plan, seed, words, tile.start)
+  spec errors = planned_errors(plan, seed, words, tile.start)
   spec var done = 0
+  proof dither.nothing_is_measured()
+  proof model.none_is_present(errors[..0])
   prove every i in 0..words.size { tile.start <= tile.start + i / channels < tile.end }
   prove every k in 0..plan.dithered.size { (k < first) == (plan.dithered[k].end <= tile.start) }
   for index in first..plan.dithered.size {
     invariant 0 <= done <= words.size
+    invariant residue.measures(model.present(errors[..done]))
     invariant words[..done] == wanted[..done], words[done..] == (old words)[done..]
     invariant every i in done..words.size {
       not tracks.has_frame(plan.dithered[..index], tile.start + i / channels)
@@ -74,7 +90,13 @@ fn dither_tile(plan: Plan, seed: u64, tile: Span, edit words: [i32]) -> Residue 
 
     left = dither.apply(edit words[from..to], part.start * channels, stream, plan.gain, plan.depth)
     prove every i in from..to { words[i] == wanted[i] }
+    spec these =
+      dither.errors((old words)[from..to], part.start * channels, stream, plan.gain, plan.depth)
+    proof model.all_are_present(errors[from..to], these)
+    proof skips_none(errors, done, from)
+    spec before = residue
     residue = residue.merged(left)
+    proof measures_more(residue, before, left, errors, from, to)
     spec done = to
   }
 
@@ -82,6 +104,7 @@ fn dither_tile(plan: Plan, seed: u64, tile: Span, edit words: [i32]) -> Residue 
     not tracks.has_frame(plan.dithered, tile.start + i / channels)
   }
 
+  proof skips_none(errors, done, errors.size)
   residue
 }
 
@@ -99,15 +122,23 @@ inline fn finish_tiles(
     are_packed(bytes, pcm.width_for(plan.depth), planned(plan, seed, levels, first_frame))
   }
 
+  claim if succeeds {
+    result.measures(model.present(planned_errors(plan, seed, levels, first_frame)))
+  }
+
   claim if has_headroom(plan, levels, first_frame) { succeeds }
 
   width = pcm.width_for(plan.depth)
   channels = plan.track.format.channels
   spec wanted = planned(plan, seed, levels, first_frame)
+  spec errors = planned_errors(plan, seed, levels, first_frame)
+  proof dither.nothing_is_measured()
+  proof model.none_is_present(errors[..0])
   prove levels.size == block.size / plan.track.format.frame_bytes() * channels
   var residue = Residue {}
   plan.track.each_tile(block, first_frame, (start, end, edit words) => {
     invariant 0 <= (start - first_frame) * channels <= levels.size
+    invariant residue.measures(model.present(errors[..(start - first_frame) * channels]))
     invariant are_packed(
       bytes[..(start - first_frame) * channels * width],
       width,
@@ -122,7 +153,10 @@ inline fn finish_tiles(
     prove every i in 0..words.size { first_frame + (from + i) / channels == start + i / channels }
     prove words == levels[from..to]
     proof plan_of_slice(plan, seed, levels, first_frame, start, from, to)
-    residue = residue.merged(dither_tile(plan, seed, tile, edit words))
+    left = dither_tile(plan, seed, tile, edit words)
+    spec before = residue
+    residue = residue.merged(left)
+    proof measures_more(residue, before, left, errors, from, to)
     spec packed = bytes[..from * width]
     pcm.pack(words, width, edit bytes[from * width..to * width])
     prove bytes[..to * width] == packed + bytes[from * width..to * width]
@@ -154,6 +188,15 @@ pub fn finish_block(
   claim every raw: List<u8> {
     if succeeds and is_block_of(plan, raw, block, first_frame) {
       are_finished(plan, seed, raw, bytes[..result.size], first_frame)
+        and result.residue.measures(
+          errors_in(
+            plan,
+            seed,
+            raw,
+            first_frame,
+            first_frame + block.size / plan.track.format.frame_bytes(),
+          )
+        )
     }
   }
 
@@ -183,9 +226,19 @@ pub fn finish_block(
   prove every raw: List<u8> {
     if is_block_of(plan, raw, block, first_frame) {
       are_finished(plan, seed, raw, bytes[..size], first_frame)
+        and residue.measures(
+          errors_in(
+            plan,
+            seed,
+            raw,
+            first_frame,
+            first_frame + block.size / plan.track.format.frame_bytes(),
+          )
+        )
     }
   } by {
     planned_is_finished(plan, seed, raw, block, first_frame, bytes[..size])
+    planned_errors_are_models(plan, seed, raw, block, first_frame)
   }
 
   Finished { size, residue }

@@ -253,3 +253,36 @@ pub spec fn finished_word(
   if not is_dithered(track, raw, gain, depth, frame) { return sample }
   dithered(times(faded(track, frame, sample), gain), draws(seed, track.number, i), depth)
 }
+
+// The error in each of a track's samples from number `from` up to `to`, if it's dithered.
+pub spec fn errors(
+  track: Track,
+  raw: [u8],
+  gain: Int,
+  depth: Depth,
+  seed: u64,
+  from: Int,
+  to: Int,
+) -> [Int?] {
+  opaque
+
+  claim result.size == max(to - from, 0)
+  claim every i in 0..result.size {
+    result[i] == error_at(track, raw, gain, depth, seed, from + i)
+  }
+
+  range_list(0, max(to - from, 0)).map(i => error_at(track, raw, gain, depth, seed, from + i))
+}
+
+pub spec fn error_at(track: Track, raw: [u8], gain: Int, depth: Depth, seed: u64, i: Int) -> Int? {
+  frame = i / track.format.channels
+  if not is_dithered(track, raw, gain, depth, frame) { return none }
+  wanted = times(faded(track, frame, word(raw, track.format.width, i)), gain)
+  error(wanted, draws(seed, track.number, i), depth)
+}
+
+pub spec fn present(errors: [Int?]) -> [Int] {
+  opaque
+
+  errors.flat_map(maybe => if maybe is some(parts) { [parts] } else { [] })
+}

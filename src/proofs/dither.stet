@@ -93,7 +93,6 @@ spec fn total_of_squares(errors: [Int]) -> Int {
 
 pub proof fn nothing_is_measured() { claim Residue {}.measures([]) }
 
-// `all` is `a.merged(b)`, which a proof could only call if it knew that its sums fit.
 pub proof fn merged_measures_both(
   all: Residue,
   a: Residue,
@@ -102,9 +101,7 @@ pub proof fn merged_measures_both(
   second: [Int],
 ) {
   require a.measures(first), b.measures(second)
-  require all.samples == a.samples + b.samples,
-    all.sum_of_squares == a.sum_of_squares + b.sum_of_squares,
-    all.largest == max(a.largest, b.largest)
+  require all.joins(a, b)
   claim all.measures(first + second)
 }
 

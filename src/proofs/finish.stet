@@ -20,6 +20,59 @@ spec fn planned(plan: Plan, seed: u64, levels: [Int], first_frame: Int) -> [Int]
   range_list(0, levels.size).map(i => planned_word(plan, seed, levels[i], first_frame, i))
 }
 
+spec fn planned_error(plan: Plan, seed: u64, faded: Int, first_frame: Int, i: Int) -> Int? {
+  channels = plan.track.format.channels
+  if not tracks.has_frame(plan.dithered, first_frame + i / channels) { return none }
+  draws = model.draws(seed, plan.track.number, first_frame * channels + i)
+  model.error(model.times(faded, plan.gain), draws, plan.depth)
+}
+
+spec fn planned_errors(plan: Plan, seed: u64, levels: [Int], first_frame: Int) -> [Int?] {
+  opaque
+
+  claim result.size == levels.size
+  claim every i in 0..levels.size {
+    result[i] == planned_error(plan, seed, levels[i], first_frame, i)
+  }
+
+  range_list(0, levels.size).map(i => planned_error(plan, seed, levels[i], first_frame, i))
+}
+
+proof fn skips_none(errors: [Int?], from: Int, to: Int) {
+  require 0 <= from <= to <= errors.size, every i in from..to { errors[i] is none }
+  claim model.present(errors[..to]) == model.present(errors[..from])
+
+  prove errors[..to] == errors[..from] + errors[from..to]
+
+  model.none_is_present(errors[from..to])
+  model.present_joins(errors[..from], errors[from..to])
+}
+
+proof fn measures_more(
+  all: Residue,
+  before: Residue,
+  next: Residue,
+  errors: [Int?],
+  from: Int,
+  to: Int,
+) {
+  require 0 <= from <= to <= errors.size, all.joins(before, next)
+  require before.measures(model.present(errors[..from])),
+    next.measures(model.present(errors[from..to]))
+  claim all.measures(model.present(errors[..to]))
+
+  prove errors[..to] == errors[..from] + errors[from..to]
+
+  model.present_joins(errors[..from], errors[from..to])
+  dither.merged_measures_both(
+    all,
+    before,
+    next,
+    model.present(errors[..from]),
+    model.present(errors[from..to]),
+  )
+}
+
 spec fn has_headroom(plan: Plan, levels: [Int], first_frame: Int) -> Bool {
   every i in 0..levels.size {
     if tracks.has_frame(plan.dithered, first_frame + i / plan.track.format.channels) {
@@ -61,6 +114,8 @@ proof fn plan_of_slice(
 
   claim planned(plan, seed, levels[from..to], start)
     == planned(plan, seed, levels, first_frame)[from..to]
+  claim planned_errors(plan, seed, levels[from..to], start)
+    == planned_errors(plan, seed, levels, first_frame)[from..to]
   claim if has_headroom(plan, levels, first_frame) { has_headroom(plan, levels[from..to], start) }
 
   prove start * channels == first_frame * channels + from
@@ -152,4 +207,31 @@ proof fn planned_is_finished(
       == model.finished_word(plan.track, raw, plan.gain, plan.depth, seed, position + i)
     packing_keeps_steps(wanted[i], plan.depth)
   }
+}
+
+proof fn planned_errors_are_models(
+  plan: Plan,
+  seed: u64,
+  raw: [u8],
+  block: [u8],
+  first_frame: Size,
+) {
+  spec format = plan.track.format
+  spec end = first_frame + block.size / format.frame_bytes()
+  spec levels = model.levels(plan.track, block, first_frame)
+
+  require is_block_of(plan, raw, block, first_frame), block.size % format.frame_bytes() == 0
+
+  claim planned_errors(plan, seed, levels, first_frame) == model.errors(
+    plan.track,
+    raw,
+    plan.gain,
+    plan.depth,
+    seed,
+    first_frame * format.channels,
+    end * format.channels,
+  )
+
+  block_is_in_track(plan.track, raw, block, first_frame)
+  prove block.size / format.width == end * format.channels - first_frame * format.channels
 }

@@ -120,3 +120,22 @@ pub proof fn undithered_word_is_exact(track: Track, raw: [u8], gain: Int, depth:
 
   prove sample == words(raw, track.format.width)[i]
 }
+
+pub proof fn present_joins(a: [Int?], b: [Int?]) { claim present(a + b) == present(a) + present(b) }
+
+pub proof fn none_is_present(maybes: [Int?]) {
+  require every maybe in maybes { maybe is none }
+  claim present(maybes) == []
+}
+
+pub proof fn all_are_present(maybes: [Int?], all: [Int]) {
+  require maybes.size == all.size, every i in 0..all.size { maybes[i] == all[i] }
+  claim present(maybes) == all
+
+  if all.size > 0 {
+    spec last = all.size - 1
+    all_are_present(maybes[..last], all[..last])
+    present_joins(maybes[..last], [maybes[last]])
+    prove maybes == maybes[..last] + [maybes[last]]
+  }
+}
