@@ -10,6 +10,7 @@ import ./finish
 import ./pcm { Depth }
 import ./plans { Plan }
 import ./report { Outcome }
+import ./stripes { Stripe }
 import ./survey { Survey }
 import ./tracks { Format, Span, Track }
 
@@ -26,7 +27,7 @@ pub data Job {
   depth: Depth,
   seed: u64,
   block_frames: BlockFrames,
-  stripe_bytes: Size = tracks.usual_stripe_bytes,
+  stripe_bytes: Size = stripes.usual_stripe_bytes,
 }
 
 // Something about a track that the musician has to put right.
@@ -44,9 +45,6 @@ pub table Problem | message: Str {
 
 // A track's file, as it was before the first pass.
 data Source { input: Input, stat: io.Stat, track: Track }
-
-// Some whole blocks of the source at `index`, which one core works through.
-data Stripe { index: Size, span: Span }
 
 // The system takes long writes faster than short ones.
 const write_bytes = 128 << 10
@@ -88,17 +86,11 @@ fn inspect(job: Job, index: Size) -> Source {
   }
 }
 
-// Every track has at least one stripe, so even an empty one is checked for changes.
 fn stripes_of(job: Job, sources: [Source]) -> List<Stripe> {
-  blocks = max(job.stripe_bytes / job.format.frame_bytes() / job.block_frames, 1)
-  var stripes = List<Stripe>()
-  for index, source in sources {
-    for span in source.track.whole().pieces(blocks * job.block_frames) {
-      stripes.push(Stripe { index, span })
-    }
-  }
+  claim stripes.cover(result, sources.map(source => source.track.frames))
 
-  stripes
+  blocks = max(job.stripe_bytes / job.format.frame_bytes() / job.block_frames, 1)
+  stripes.cut(sources.map(source => source.track.frames), blocks * job.block_frames)
 }
 
 // Unlike `File.read_at`, this blocks. So it needs no helper thread for bytes that aren't cached,
@@ -138,10 +130,10 @@ fn Source.survey(self, job: Job, span: Span) -> Survey {
 }
 
 fn survey_all(job: Job, sources: [Source]) -> List<Survey> {
-  stripes = stripes_of(job, sources)
-  found = cores.map(stripes, stripe => sources[stripe.index].survey(job, stripe.span))
+  work = stripes_of(job, sources)
+  found = cores.map(work, stripe => sources[stripe.index].survey(job, stripe.span))
   var surveys = List.filled(sources.size, Survey {})
-  for i, stripe in stripes { surveys[stripe.index].append(found[i]) }
+  for i, stripe in work { surveys[stripe.index].append(found[i]) }
   surveys
 }
 
@@ -194,12 +186,11 @@ fn Source.fill_in(self, draft: Draft, job: Job, plan: Plan, stripe: Span) -> Res
 
 // Fills in the draft's files on all cores, and returns each track's error.
 fn finish_all(job: Job, sources: [Source], track_plans: [Plan], draft: Draft) -> List<Residue> {
-  // A file takes one write at a time, so the tracks take turns.
-  stripes = stripes_of(job, sources).sorted_by(stripe => stripe.span.start)
+  work = stripes.in_turns(stripes_of(job, sources))
   (left, _) = with Unsynced = drafts.Backlog() {
     tasks.all(
       () => {
-        all = cores.map(stripes, Stripe { index, span } => {
+        all = cores.map(work, Stripe { index, span } => {
           sources[index].fill_in(draft, job, track_plans[index], span)
         })
 
@@ -211,7 +202,7 @@ fn finish_all(job: Job, sources: [Source], track_plans: [Plan], draft: Draft) ->
   }
 
   var residues = List.filled(sources.size, Residue {})
-  for i, stripe in stripes {
+  for i, stripe in work {
     residues[stripe.index] = residues[stripe.index].merged(left[i])
   }
 

@@ -58,7 +58,7 @@ test "a track that takes several writes, the last of them short or not, is whole
     seed: 0,
   }
 
-  _ = run(job_for(album, block_frames: 256, tracks.usual_stripe_bytes))
+  _ = run(job_for(album, block_frames: 256, stripes.usual_stripe_bytes))
   expect Fs.files.get("out/1.raw") == bytes
 }
 

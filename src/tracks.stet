@@ -18,9 +18,6 @@ pub fn Format.frame_bytes(self) -> Size { @width * @channels }
 pub data Track { number: Size, format: Format, frames: Size, fade_in: Size = 0, fade_out: Size = 0 }
   where fade_in <= frames, fade_out <= frames
 
-// About how much of a raw track a core takes on at once.
-pub const usual_stripe_bytes = 24 << 20
-
 // The frames from `start` up to, but not including, `end`.
 pub data Span { start: Size, end: Size } where start <= end
 
@@ -36,6 +33,10 @@ pub fn Span.overlap(self, other: Span) -> Span? {
 // one empty piece.
 pub fn Span.pieces(self, frames: Int) -> List<Span> {
   require frames > 0
+  claim result.size > 0, result[0].start == @start, result[result.size - 1].end == @end
+  claim every i in 1..result.size { result[i].start == result[i - 1].end }
+  claim every piece in result { @start <= piece.start and piece.end <= @end }
+  claim result.size == 1 or every piece in result { piece.start < piece.end }
 
   List.filled_by(max(@size().ceil_div(frames), 1), index => {
     start = @start + index * frames

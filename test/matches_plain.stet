@@ -4,7 +4,7 @@ import error
 import exec
 import io
 import system
-import /src/tracks { usual_stripe_bytes }
+import /src/stripes { usual_stripe_bytes }
 import ./albums
 import ./plain { Album }
 
