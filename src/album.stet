@@ -7,6 +7,7 @@ import tasks
 import ./dither { Residue }
 import ./drafts { Draft, Unsynced }
 import ./finish
+import ./model
 import ./pcm { Depth }
 import ./plans { Plan }
 import ./report { Outcome }
@@ -102,38 +103,157 @@ fn read_into(edit block: [u8], file: io.File, at: Size) {
   }
 }
 
-// Passes each block of `span` to `handle`, with its first frame. It fails if the file has changed,
-// since then the survey may no longer be true of it.
-fn Source.read<E>(self, span: Span, block_frames: BlockFrames, handle: fn([u8], Size) fails E) {
-  file = io.open(@input.path)
-  frame_bytes = @track.format.frame_bytes()
-  var buffer = List.filled(min(block_frames, span.size()) * frame_bytes, u8(0))
-  var start = span.start
-  while start < span.end {
-    frames = min(block_frames, span.end - start)
-    edit block = buffer[..frames * frame_bytes]
-    read_into(edit block, file, start * frame_bytes)
-    handle(block, start)
-    start += frames
+// `raw` is as long as the track, and every read of its file so far has agreed with it.
+spec fn Source.holds(self, raw: [u8]) -> Bool {
+  @track.has_size_of(raw) and every read_into(block, file, at) returned _ {
+    file.name != @input.path.display() or appears_at(raw, block, at)
   }
+}
 
+// Room for the longest block of `span`.
+fn Source.block_buffer(self, job: Job, span: Span) -> List<u8> {
+  List.filled(min(job.block_frames, span.size()) * @track.format.frame_bytes(), u8(0))
+}
+
+// If the file has changed, the survey may no longer be true of it.
+fn Source.check_unchanged(self, file: io.File) {
   if file.stat() != @stat { fail file.error(:changed) }
 }
 
 fn Source.survey(self, job: Job, span: Span) -> Survey {
-  var found = Survey {}
-  @read(span, job.block_frames, (block, first_frame) => {
-    found.append(Survey.of_block(@track, block, first_frame))
-  })
+  claim every raw: List<u8> {
+    if succeeds and @holds(raw) and span.end <= @track.frames {
+      result.describes(@track, model.cut(@track, raw, span.start, span.end), span.start)
+    }
+  }
 
+  file = io.open(@input.path)
+  var raw_buffer = @block_buffer(job, span)
+  var found = Survey {}, start = span.start
+  prove every raw: List<u8> {
+    found.describes(@track, model.cut(@track, raw, span.start, span.start), span.start)
+  } by {
+    survey.nothing_is_described(@track, raw, span.start)
+  }
+
+  while start < span.end {
+    invariant span.start <= start <= span.end
+    invariant every raw: List<u8> {
+      if @holds(raw) and span.end <= @track.frames {
+        found.describes(@track, model.cut(@track, raw, span.start, start), span.start)
+      }
+    }
+
+    end = start + min(job.block_frames, span.end - start)
+    edit block = raw_buffer[..(end - start) * @track.format.frame_bytes()]
+    read_into(edit block, file, start * @track.format.frame_bytes())
+    next = Survey.of_block(@track, block, start)
+    spec before = found
+    found.append(next)
+    prove every raw: List<u8> {
+      if @holds(raw) and span.end <= @track.frames {
+        found.describes(@track, model.cut(@track, raw, span.start, end), span.start)
+      }
+    } by {
+      prove appears_at(raw, block, start * @track.format.frame_bytes())
+      prove block == model.cut(@track, raw, start, end)
+      survey.joined_describes_both(found, before, next, @track, raw, span.start, start, end)
+    }
+
+    start = end
+  }
+
+  @check_unchanged(file)
   found
 }
 
 fn survey_all(job: Job, sources: [Source]) -> List<Survey> {
+  claim if succeeds { result.size == sources.size }
+  claim every raw: List<u8> {
+    if succeeds {
+      every index, source in sources {
+        if source.holds(raw) { result[index].describes(source.track, raw, 0) }
+      }
+    }
+  }
+
   work = stripes_of(job, sources)
+  proof stripes.follow_each_other(work, sources.map(source => source.track.frames))
   found = cores.map(work, stripe => sources[stripe.index].survey(job, stripe.span))
+  prove every raw: List<u8> {
+    every stripe_number, stripe in work {
+      source = sources[stripe.index]
+      if source.holds(raw) {
+        found[stripe_number].describes(
+          source.track,
+          model.cut(source.track, raw, stripe.span.start, stripe.span.end),
+          stripe.span.start,
+        )
+      }
+    }
+  }
+
   var surveys = List.filled(sources.size, Survey {})
-  for i, stripe in work { surveys[stripe.index].append(found[i]) }
+  prove every raw: List<u8> {
+    every index, source in sources {
+      surveys[index].describes(source.track, model.cut(source.track, raw, 0, 0), 0)
+    }
+  } by {
+    survey.nothing_is_described(source.track, raw, 0)
+  }
+
+  for i, stripe in work {
+    invariant surveys.size == sources.size
+    invariant every raw: List<u8> {
+      every index, source in sources {
+        if source.holds(raw) {
+          surveys[index].describes(
+            source.track,
+            model.cut(source.track, raw, 0, stripes.frames_done(work[..i], index)),
+            0,
+          )
+        }
+      }
+    }
+
+    spec before = surveys[stripe.index]
+    spec track = sources[stripe.index].track
+    surveys[stripe.index].append(found[i])
+    prove every raw: List<u8> {
+      if sources[stripe.index].holds(raw) {
+        surveys[stripe.index].describes(track, model.cut(track, raw, 0, stripe.span.end), 0)
+      }
+    } by {
+      survey.joined_describes_both(
+        surveys[stripe.index],
+        before,
+        found[i],
+        track,
+        raw,
+        0,
+        stripe.span.start,
+        stripe.span.end,
+      )
+    }
+
+    prove every index in 0..sources.size {
+      stripes.frames_done(work[..i + 1], index)
+        == if index == stripe.index {
+          stripe.span.end
+        } else {
+          stripes.frames_done(work[..i], index)
+        }
+    }
+  }
+
+  prove every raw: List<u8> {
+    every source in sources {
+      if source.track.has_size_of(raw) {
+        model.cut(source.track, raw, 0, source.track.frames) == raw
+      }
+    }
+  }
+
   surveys
 }
 
@@ -144,14 +264,20 @@ fn Source.finish<E>(self, job: Job, plan: Plan, span: Span, write: fn([u8]) fail
   frame_bytes = job.finished_frame_bytes()
   blocks = max(write_bytes / frame_bytes / job.block_frames, 1)
   var buffer = List.filled(min(blocks * job.block_frames, span.size()) * frame_bytes, u8(0))
-  var residue = Residue {}, used: Size = 0
-  @read(span, job.block_frames, (block, first_frame) => {
+  file = io.open(@input.path)
+  var raw_buffer = @block_buffer(job, span)
+  var residue = Residue {}, used: Size = 0, start = span.start
+  while start < span.end {
+    end = start + min(job.block_frames, span.end - start)
+    edit block = raw_buffer[..(end - start) * @track.format.frame_bytes()]
+    read_into(edit block, file, start * @track.format.frame_bytes())
+
     // The gain left room for all that the survey saw, so these must be other samples.
     finished = finish.finish_block(
       plan,
       job.seed,
       block,
-      first_frame,
+      start,
       edit buffer[used..],
     ) catch dither.NoHeadroom(_) {
       fail io.error(@input.path, :changed)
@@ -159,13 +285,15 @@ fn Source.finish<E>(self, job: Job, plan: Plan, span: Span, write: fn([u8]) fail
 
     residue = residue.merged(finished.residue)
     used += finished.size
-    if used == buffer.size {
-      write(buffer)
+    if used == buffer.size or end == span.end {
+      write(buffer[..used])
       used = 0
     }
-  })
 
-  if used > 0 { write(buffer[..used]) }
+    start = end
+  }
+
+  @check_unchanged(file)
   residue
 }
 

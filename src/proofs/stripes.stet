@@ -10,3 +10,47 @@ proof fn pieces_cover(pieces: [Span]) {
 
   if pieces.size > 1 { pieces_cover(pieces[..pieces.size - 1]) }
 }
+
+// How many of a track's frames these stripes have.
+pub spec fn frames_done(stripes: [Stripe], index: Int) -> Int {
+  claim result >= 0
+
+  stripes.sum(stripe => if stripe.index == index { stripe.span.size() } else { 0 })
+}
+
+proof fn done_is_the_start(stripes: [Stripe], lengths: [Size], index: Size, count: Int) {
+  require cover(stripes, lengths), index < lengths.size, 0 <= count <= stripes.size
+
+  spec done = frames_done(stripes[..count], index)
+  claim done <= lengths[index]
+  claim every k in 0..count { stripes[k].index != index or stripes[k].span.end <= done }
+  claim every k in count..stripes.size {
+    stripes[k].index != index or stripes[k].span.start >= done
+  }
+
+  if count > 0 {
+    done_is_the_start(stripes, lengths, index, count - 1)
+    spec before = frames_done(stripes[..count - 1], index)
+    prove before == lengths[index] or any stripe in stripes { stripe.has(index, before) }
+    prove stripes[count - 1].index != index or stripes[count - 1].span.start == before
+  }
+}
+
+// Each stripe starts where its track's earlier ones left off, and together they reach its end.
+pub proof fn follow_each_other(stripes: [Stripe], lengths: [Size]) {
+  require cover(stripes, lengths)
+  claim every k in 0..stripes.size {
+    stripes[k].span.start == frames_done(stripes[..k], stripes[k].index)
+  } by {
+    done_is_the_start(stripes, lengths, stripes[k].index, k)
+    spec done = frames_done(stripes[..k], stripes[k].index)
+    prove done == lengths[stripes[k].index]
+      or any stripe in stripes { stripe.has(stripes[k].index, done) }
+  }
+
+  claim every index in 0..lengths.size { frames_done(stripes, index) == lengths[index] } by {
+    done_is_the_start(stripes, lengths, index, stripes.size)
+    spec done = frames_done(stripes, index)
+    prove done == lengths[index] or any stripe in stripes { stripe.has(index, done) }
+  }
+}
