@@ -5,7 +5,7 @@ import io
 import system
 import tasks
 import ./dither { Residue }
-import ./drafts { Draft, Unsynced }
+import ./drafts { Draft, Unsynced, Writer }
 import ./finish
 import ./model
 import ./pcm { Depth }
@@ -60,6 +60,8 @@ fn fade_frames(input: Input, time: FadeTime, format: Format, track_frames: Size)
 }
 
 fn inspect(job: Job, index: Size) -> Source {
+  claim if succeeds { result.track.format == job.format }
+
   input = job.inputs[index]
   if job.inputs[..index].any(earlier => earlier.name == input.name) {
     fail Refusal { name: input.name, problem: :same_name }
@@ -259,18 +261,52 @@ fn survey_all(job: Job, sources: [Source]) -> List<Survey> {
 
 fn Job.finished_frame_bytes(self) -> Size { pcm.width_for(@depth) * @format.channels }
 
-// Finishes the frames of `span`, and passes their bytes to `write` in order.
-fn Source.finish<E>(self, job: Job, plan: Plan, span: Span, write: fn([u8]) fails E) -> Residue {
-  frame_bytes = job.finished_frame_bytes()
-  blocks = max(write_bytes / frame_bytes / job.block_frames, 1)
-  var buffer = List.filled(min(blocks * job.block_frames, span.size()) * frame_bytes, u8(0))
-  file = io.open(@input.path)
-  var raw_buffer = @block_buffer(job, span)
-  var residue = Residue {}, used: Size = 0, start = span.start
-  while start < span.end {
-    end = start + min(job.block_frames, span.end - start)
+// The plan is for this source, in this job.
+spec fn Source.is_planned(self, job: Job, plan: Plan) -> Bool {
+  plan.track == @track and @track.format == job.format and plan.depth == job.depth
+}
+
+// Fills `bytes` with the finished frames of `piece`, a block at a time.
+fn Source.finish_piece(
+  self,
+  file: io.File,
+  job: Job,
+  plan: Plan,
+  piece: Span,
+  edit raw_buffer: [u8],
+  edit bytes: [u8],
+) -> Residue {
+  proved require @is_planned(job, plan), file.name == @input.path.display()
+  proved require bytes.size == piece.size() * job.finished_frame_bytes()
+  claim every raw: List<u8> {
+    if succeeds and @holds(raw) and plan.is_right_for(raw) {
+      finish.are_finished(plan, job.seed, raw, bytes, piece.start)
+        and result.measures(finish.errors_in(plan, job.seed, raw, piece.start, piece.end))
+    }
+  }
+
+  var residue = Residue {}, start = piece.start
+  prove every raw: List<u8> {
+    finish.is_done(plan, job.seed, raw, bytes[..0], residue, piece.start, start)
+  } by {
+    finish.nothing_is_done(plan, job.seed, raw, start)
+  }
+
+  while start < piece.end {
+    spec used = (start - piece.start) * job.finished_frame_bytes()
+
+    invariant piece.start <= start <= piece.end, 0 <= used <= bytes.size
+    invariant every raw: List<u8> {
+      if @holds(raw) and plan.is_right_for(raw) {
+        finish.is_done(plan, job.seed, raw, bytes[..used], residue, piece.start, start)
+      }
+    }
+
+    end = start + min(job.block_frames, piece.end - start)
     edit block = raw_buffer[..(end - start) * @track.format.frame_bytes()]
     read_into(edit block, file, start * @track.format.frame_bytes())
+    from = (start - piece.start) * job.finished_frame_bytes()
+    spec (earlier, before) = (bytes[..from], residue)
 
     // The gain left room for all that the survey saw, so these must be other samples.
     finished = finish.finish_block(
@@ -278,18 +314,91 @@ fn Source.finish<E>(self, job: Job, plan: Plan, span: Span, write: fn([u8]) fail
       job.seed,
       block,
       start,
-      edit buffer[used..],
+      edit bytes[from..],
     ) catch dither.NoHeadroom(_) {
       fail io.error(@input.path, :changed)
     }
 
     residue = residue.merged(finished.residue)
-    used += finished.size
-    if used == buffer.size or end == span.end {
-      write(buffer[..used])
-      used = 0
+    prove block.size / @track.format.frame_bytes() == end - start
+    prove finished.size == (end - start) * job.finished_frame_bytes()
+    spec added = bytes[from..][..finished.size]
+    prove bytes[..(end - piece.start) * job.finished_frame_bytes()] == earlier + added
+    prove every raw: List<u8> {
+      if @holds(raw) and plan.is_right_for(raw) {
+        finish.is_done(plan, job.seed, raw, earlier + added, residue, piece.start, end)
+      }
+    } by {
+      prove finish.is_block_of(plan, raw, block, start)
+      finish.bytes_join(plan, job.seed, raw, earlier, added, piece.start, start)
+      finish.residues_join(
+        plan, job.seed, raw, residue, before, finished.residue, piece.start, start, end,
+      )
     }
 
+    start = end
+  }
+
+  residue
+}
+
+// Finishes the frames of `span`, and passes their bytes to `write` in order, with the first frame
+// of each piece.
+fn Source.finish<E>(
+  self,
+  job: Job,
+  plan: Plan,
+  span: Span,
+  write: fn(Size, [u8]) fails E,
+) -> Residue {
+  proved require @is_planned(job, plan)
+  claim every raw: List<u8> {
+    if succeeds and @holds(raw) and plan.is_right_for(raw) {
+      result.measures(finish.errors_in(plan, job.seed, raw, span.start, span.end))
+    }
+  }
+
+  frame_bytes = job.finished_frame_bytes()
+  frames_per_write = max(write_bytes / frame_bytes / job.block_frames, 1) * job.block_frames
+  var buffer = List.filled(min(frames_per_write, span.size()) * frame_bytes, u8(0))
+  var raw_buffer = @block_buffer(job, span)
+  file = io.open(@input.path)
+  var residue = Residue {}, start = span.start
+  prove every raw: List<u8> {
+    residue.measures(finish.errors_in(plan, job.seed, raw, start, start))
+  } by {
+    finish.nothing_is_done(plan, job.seed, raw, start)
+  }
+
+  while start < span.end {
+    invariant span.start <= start <= span.end
+    invariant every raw: List<u8> {
+      if @holds(raw) and plan.is_right_for(raw) {
+        residue.measures(finish.errors_in(plan, job.seed, raw, span.start, start))
+      }
+    }
+
+    end = start + min(frames_per_write, span.end - start)
+    edit bytes = buffer[..(end - start) * frame_bytes]
+    left = @finish_piece(file, job, plan, Span { start, end }, edit raw_buffer, edit bytes)
+    spec before = residue
+    residue = residue.merged(left)
+    prove every raw: List<u8> {
+      if @holds(raw) and plan.is_right_for(raw) {
+        residue.measures(finish.errors_in(plan, job.seed, raw, span.start, end))
+      }
+    } by {
+      finish.residues_join(plan, job.seed, raw, residue, before, left, span.start, start, end)
+    }
+
+    prove start * frame_bytes / frame_bytes == start
+    prove every raw: List<u8> {
+      if @holds(raw) and plan.is_right_for(raw) {
+        finish.are_finished(plan, job.seed, raw, bytes, start)
+      }
+    }
+
+    write(start, bytes)
     start = end
   }
 
@@ -298,22 +407,50 @@ fn Source.finish<E>(self, job: Job, plan: Plan, span: Span, write: fn([u8]) fail
 }
 
 fn Source.fill_in(self, draft: Draft, job: Job, plan: Plan, stripe: Span) -> Residue {
-  residue = draft.write_from(@input.name, stripe.start * job.finished_frame_bytes(), write => {
-    @finish(job, plan, stripe, bytes => {
-      write(bytes)
+  proved require @is_planned(job, plan)
 
-      // The tasks that sync share a core with this work, and cancel it if they fail.
-      if not tasks.yield_now() { fail io.error(@input.path, :canceled) }
-    })
+  // All that's written is the model's, in its own place in the track's own file.
+  claim before Writer.add(writer, at, bytes) {
+    first_frame = at / job.finished_frame_bytes()
+    writer.file.name == @input.name
+      and at % job.finished_frame_bytes() == 0
+      and every raw: List<u8> {
+        if @holds(raw) and plan.is_right_for(raw) {
+          finish.are_finished(plan, job.seed, raw, bytes, first_frame)
+        }
+      }
+  }
+
+  // The writes go from the stripe's start to its end.
+  claim before Draft.write_from(_, _, start) { start == stripe.start * job.finished_frame_bytes() }
+  claim before Writer.add(writer, at, _) { writer.end == at }
+  claim before Writer.close(writer) { writer.end == stripe.end * job.finished_frame_bytes() }
+  claim if succeeds { Writer.close returned _ }
+
+  var writer = draft.write_from(@input.name, stripe.start * job.finished_frame_bytes())
+  residue = @finish(job, plan, stripe, (first_frame, bytes) => {
+    writer.add(first_frame * job.finished_frame_bytes(), bytes)
+
+    // The tasks that sync share a core with this work, and cancel it if they fail.
+    if not tasks.yield_now() { fail io.error(@input.path, :canceled) }
   })
+
+  writer.close()
 
   // Short tracks are quicker to sync all together, at the end.
   if stripe != @track.whole() { Unsynced.add(@input.name) }
   residue
 }
 
+spec fn are_planned(job: Job, sources: [Source], track_plans: [Plan]) -> Bool {
+  track_plans.size == sources.size
+    and every i in 0..sources.size { sources[i].is_planned(job, track_plans[i]) }
+}
+
 // Fills in the draft's files on all cores, and returns each track's error.
 fn finish_all(job: Job, sources: [Source], track_plans: [Plan], draft: Draft) -> List<Residue> {
+  proved require are_planned(job, sources, track_plans)
+
   work = stripes.in_turns(stripes_of(job, sources))
   (left, _) = with Unsynced = drafts.Backlog() {
     tasks.all(
@@ -344,6 +481,8 @@ fn add_tracks(
   sources: [Source],
   track_plans: [Plan],
 ) -> List<Residue> {
+  proved require are_planned(job, sources, track_plans)
+
   if drafts.find(job.out) is some(draft) {
     for source in sources {
       folder.add_file(source.input.name, fill: _ => {})
@@ -355,7 +494,9 @@ fn add_tracks(
   var residues = List<Residue>()
   for index, source in sources {
     folder.add_file(source.input.name, fill: write => {
-      residues.push(source.finish(job, track_plans[index], source.track.whole(), write))
+      residues.push(
+        source.finish(job, track_plans[index], source.track.whole(), (_, bytes) => write(bytes))
+      )
     })
   }
 

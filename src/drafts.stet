@@ -49,32 +49,59 @@ fn Draft.open(self, name: Str) -> io.File {
 // This many zeros are left as a hole in the file, as file_trees would leave them.
 const min_hole_bytes = 64 << 10
 
-// Passes `fill` a function that writes the next bytes of a file, starting at offset `start`. No
-// byte may be written twice.
-pub fn Draft.write_from<R: Owned, E>(
-  self,
-  name: Str,
-  start: Size,
-  fill: fn(fn([u8]) fails Unsaved) -> R fails E | Unsaved,
-) -> R {
-  file = @open(name)
-  var at = start, ends_in_hole = false
-  filled = fill(bytes => {
-    ends_in_hole = bytes.size >= min_hole_bytes and silence.is_silent(bytes)
-    if not ends_in_hole {
-      file.write_at(at, bytes) catch cause { fail Unsaved { cause } }
-    }
+// Writes one stretch of a draft's file. No byte may be written twice.
+pub type Writer {
+  pub readonly file: io.File,
+  pub readonly end: Size,  // Where the next bytes go.
+  ends_in_hole: Bool = false,
+}
 
-    at += bytes.size
-  })
+pub fn Draft.write_from(self, name: Str, start: Size) -> Writer {
+  claim if succeeds { result.file.name == name and result.end == start }
 
-  // A hole alone wouldn't make the file any longer.
-  if ends_in_hole {
-    file.write_at(at - 1, [0]) catch cause { fail Unsaved { cause } }
+  Writer { file: @open(name), end: start }
+}
+
+pub fn Writer.add(edit self, start: Size, bytes: [u8]) {
+  // Nothing is skipped, or written twice.
+  require start == @end, bytes.size > 0
+
+  // The bytes go to their own place, unless they're all zeros.
+  claim before io.File.write_at(file, at, data) {
+    file.name == (old @file).name and at == start and data == bytes
   }
 
+  claim if succeeds {
+    if @ends_in_hole {
+      every byte in bytes { byte == 0 }
+    } else {
+      io.File.write_at returned _
+    }
+  }
+
+  claim if succeeds {
+    @end == old @end + bytes.size and @file.name == (old @file).name
+  }
+
+  @ends_in_hole = bytes.size >= min_hole_bytes and silence.is_silent(bytes)
+  if not @ends_in_hole {
+    @file.write_at(start, bytes) catch cause { fail Unsaved { cause } }
+  }
+
+  @end += bytes.size
+}
+
+pub fn Writer.close(take self) {
+  // A hole alone wouldn't make the file any longer, so its last zero is written.
+  claim before io.File.write_at(_, at, data) { @ends_in_hole and at == @end - 1 and data == [0] }
+  claim if succeeds and @ends_in_hole { io.File.write_at returned _ }
+
+  if @ends_in_hole {
+    @file.write_at(@end - 1, [0]) catch cause { fail Unsaved { cause } }
+  }
+
+  file = take @file
   file.close() catch cause { fail Unsaved { cause } }
-  filled
 }
 
 // The names of the files that have been written to since their last sync began, oldest first.

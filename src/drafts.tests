@@ -6,17 +6,19 @@ with Fs, Disk, FileInfo, FileControl = FakeDisk.new(), Process = FakeProcess.new
 
 const options = system.TreeOptions { max_total_bytes: Size.largest() }
 
+fn Draft.write(self, name: Str, start: Size, pieces: [List<u8>]) {
+  var writer = @write_from(name, start)
+  for piece in pieces { writer.add(writer.end, piece) }
+  writer.close()
+}
+
 test "what's written to the draft, in any order, is saved with the folder" {
   file_trees.save_tree_with("out", options, (edit tree) => {
     draft = find("out") else panic("the draft has moved, which makes every save slow")
     tree.add_file("a", fill: _ => {})
-    draft.write_from("a", 3, write => write("def"))
-    draft.write_from("a", 0, write => {
-      write("a")
-      write("bc")
-    })
-
-    expect draft.write_from("b", 0, _ => {}) fails Unsaved { .. }
+    draft.write("a", 3, [copy "def".bytes])
+    draft.write("a", 0, [copy "a".bytes, copy "bc".bytes])
+    expect draft.write("b", 0, []) fails Unsaved { .. }
   })
 
   expect Fs.files.entry_list().map(file => (file.key, file.value)) == [("out/a", "abcdef".bytes)]
@@ -28,9 +30,7 @@ test "long silences take no room, and still count toward the file's length" {
   file_trees.save_tree_with("out", options, (edit tree) => {
     draft = find("out") else panic("the draft has moved")
     tree.add_file("a", fill: _ => {})
-    draft.write_from("a", 0, write => {
-      for piece in pieces { write(piece) }
-    })
+    draft.write("a", 0, pieces)
   })
 
   expect Fs.files.get("out/a") == pieces[0] + pieces[1]

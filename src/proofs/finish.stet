@@ -235,3 +235,88 @@ proof fn planned_errors_are_models(
   block_is_in_track(plan.track, raw, block, first_frame)
   prove block.size / format.width == end * format.channels - first_frame * format.channels
 }
+
+pub spec fn is_done(
+  plan: Plan,
+  seed: u64,
+  raw: [u8],
+  bytes: [u8],
+  residue: Residue,
+  start: Int,
+  end: Int,
+) -> Bool {
+  are_finished(plan, seed, raw, bytes, start)
+    and residue.measures(errors_in(plan, seed, raw, start, end))
+}
+
+pub proof fn nothing_is_done(plan: Plan, seed: u64, raw: [u8], start: Int) {
+  claim is_done(plan, seed, raw, [], Residue {}, start, start)
+
+  spec position = start * plan.track.format.channels
+  dither.nothing_is_measured()
+  model.none_is_present(
+    model.errors(plan.track, raw, plan.gain, plan.depth, seed, position, position)
+  )
+}
+
+pub proof fn bytes_join(
+  plan: Plan,
+  seed: u64,
+  raw: [u8],
+  a: [u8],
+  b: [u8],
+  start: Int,
+  middle: Int,
+) {
+  spec width = pcm.width_for(plan.depth)
+
+  require a.size == (middle - start) * (width * plan.track.format.channels)
+  require are_finished(plan, seed, raw, a, start), are_finished(plan, seed, raw, b, middle)
+
+  claim are_finished(plan, seed, raw, a + b, start)
+
+  spec position = start * plan.track.format.channels
+  spec count = (middle - start) * plan.track.format.channels
+  prove a.size == count * width
+  prove a.size % width == 0,
+      a.size / width == count,
+      (a + b).size / width == count + b.size / width by {
+    cases width
+  }
+
+  prove middle * plan.track.format.channels == position + count
+  prove every i in 0..count + b.size / width {
+    model.word(a + b, width, i)
+      == model.finished_word(plan.track, raw, plan.gain, plan.depth, seed, position + i)
+  } by {
+    model.word_of_joined(a, b, width, i)
+  }
+}
+
+pub proof fn residues_join(
+  plan: Plan,
+  seed: u64,
+  raw: [u8],
+  all: Residue,
+  a: Residue,
+  b: Residue,
+  start: Int,
+  middle: Int,
+  end: Int,
+) {
+  require start <= middle <= end, all.joins(a, b)
+  require a.measures(errors_in(plan, seed, raw, start, middle)),
+    b.measures(errors_in(plan, seed, raw, middle, end))
+  claim all.measures(errors_in(plan, seed, raw, start, end))
+
+  spec channels = plan.track.format.channels
+  spec first =
+    model.errors(plan.track, raw, plan.gain, plan.depth, seed, start * channels, middle * channels)
+  spec next =
+    model.errors(plan.track, raw, plan.gain, plan.depth, seed, middle * channels, end * channels)
+  prove start * channels <= middle * channels <= end * channels
+  prove model.errors(plan.track, raw, plan.gain, plan.depth, seed, start * channels, end * channels)
+    == first + next
+  model.present_joins(first, next)
+  dither.merged_measures_both(all, a, b, model.present(first), model.present(next))
+}
