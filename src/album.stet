@@ -427,6 +427,12 @@ fn Source.fill_in(self, draft: Draft, job: Job, plan: Plan, stripe: Span) -> Res
   claim before Writer.close(writer) { writer.end == stripe.end * job.finished_frame_bytes() }
   claim if succeeds { Writer.close returned _ }
 
+  claim every raw: List<u8> {
+    if succeeds and @holds(raw) and plan.is_right_for(raw) {
+      result.measures(finish.errors_in(plan, job.seed, raw, stripe.start, stripe.end))
+    }
+  }
+
   var writer = draft.write_from(@input.name, stripe.start * job.finished_frame_bytes())
   residue = @finish(job, plan, stripe, (first_frame, bytes) => {
     writer.add(first_frame * job.finished_frame_bytes(), bytes)
@@ -447,28 +453,140 @@ spec fn are_planned(job: Job, sources: [Source], track_plans: [Plan]) -> Bool {
     and every i in 0..sources.size { sources[i].is_planned(job, track_plans[i]) }
 }
 
+// Each residue is the error in all the dithered samples of its track.
+spec fn are_measured(
+  residues: [Residue],
+  job: Job,
+  sources: [Source],
+  track_plans: [Plan],
+) -> Bool {
+  residues.size == sources.size and track_plans.size == sources.size and every raw: List<u8> {
+    every index, source in sources {
+      plan = track_plans[index]
+      if source.holds(raw) and plan.is_right_for(raw) {
+        residues[index].measures(finish.errors_in(plan, job.seed, raw, 0, source.track.frames))
+      }
+    }
+  }
+}
+
 // Fills in the draft's files on all cores, and returns each track's error.
+fn fill_all(job: Job, sources: [Source], track_plans: [Plan], draft: Draft) -> List<Residue> {
+  proved require are_planned(job, sources, track_plans)
+
+  // Every frame of every track is filled in, by that track's plan.
+  claim if succeeds {
+    every index, source in sources {
+      every frame in 0..source.track.frames {
+        any Source.fill_in(filled, _, _, plan, span) returned _ {
+          filled.track == source.track
+            and plan == track_plans[index]
+            and span.start <= frame < span.end
+        }
+      }
+    }
+  }
+
+  claim if succeeds { are_measured(result, job, sources, track_plans) }
+
+  work = stripes.in_turns(stripes_of(job, sources))
+  proof stripes.follow_each_other(work, sources.map(source => source.track.frames))
+  left = cores.map(work, Stripe { index, span } => {
+    sources[index].fill_in(draft, job, track_plans[index], span)
+  })
+
+  prove every stripe in work {
+    any Source.fill_in(filled, _, _, plan, span) returned _ {
+      filled.track == sources[stripe.index].track
+        and plan == track_plans[stripe.index]
+        and span == stripe.span
+    }
+  }
+
+  prove every raw: List<u8> {
+    every number, stripe in work {
+      plan = track_plans[stripe.index]
+      if sources[stripe.index].holds(raw) and plan.is_right_for(raw) {
+        left[number].measures(
+          finish.errors_in(plan, job.seed, raw, stripe.span.start, stripe.span.end)
+        )
+      }
+    }
+  }
+
+  var residues = List.filled(sources.size, Residue {})
+  prove every raw: List<u8> {
+    every plan in track_plans {
+      Residue {}.measures(finish.errors_in(plan, job.seed, raw, 0, 0))
+    }
+  } by {
+    finish.nothing_is_done(plan, job.seed, raw, 0)
+  }
+
+  for i, stripe in work {
+    invariant residues.size == sources.size
+    invariant every raw: List<u8> {
+      every index, source in sources {
+        if source.holds(raw) and track_plans[index].is_right_for(raw) {
+          residues[index].measures(
+            finish.errors_in(
+              track_plans[index],
+              job.seed,
+              raw,
+              0,
+              stripes.frames_done(work[..i], index),
+            )
+          )
+        }
+      }
+    }
+
+    spec (before, plan) = (residues[stripe.index], track_plans[stripe.index])
+    residues[stripe.index] = residues[stripe.index].merged(left[i])
+    prove every raw: List<u8> {
+      if sources[stripe.index].holds(raw) and plan.is_right_for(raw) {
+        residues[stripe.index].measures(finish.errors_in(plan, job.seed, raw, 0, stripe.span.end))
+      }
+    } by {
+      finish.residues_join(
+        plan,
+        job.seed,
+        raw,
+        residues[stripe.index],
+        before,
+        left[i],
+        0,
+        stripe.span.start,
+        stripe.span.end,
+      )
+    }
+
+    prove every index in 0..sources.size {
+      stripes.frames_done(work[..i + 1], index)
+        == if index == stripe.index {
+          stripe.span.end
+        } else {
+          stripes.frames_done(work[..i], index)
+        }
+    }
+  }
+
+  residues
+}
+
+// Does that while other tasks sync what has been written.
 fn finish_all(job: Job, sources: [Source], track_plans: [Plan], draft: Draft) -> List<Residue> {
   proved require are_planned(job, sources, track_plans)
 
-  work = stripes.in_turns(stripes_of(job, sources))
-  (left, _) = with Unsynced = drafts.Backlog() {
+  (residues, _) = with Unsynced = drafts.Backlog() {
     tasks.all(
       () => {
-        all = cores.map(work, Stripe { index, span } => {
-          sources[index].fill_in(draft, job, track_plans[index], span)
-        })
-
+        all = fill_all(job, sources, track_plans, draft)
         Unsynced.close()
         all
       },
       () => draft.sync_backlog(),
     )
-  }
-
-  var residues = List.filled(sources.size, Residue {})
-  for i, stripe in work {
-    residues[stripe.index] = residues[stripe.index].merged(left[i])
   }
 
   residues

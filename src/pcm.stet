@@ -16,7 +16,11 @@ pub type Depth = Int where 2 <= it <= 24
 pub inline fn step(depth: Depth) -> i32 { i32(1) << (32 - depth) }
 
 // The fewest bytes that hold a finished sample.
-pub fn width_for(depth: Depth) -> Width { (depth + 7) / 8 }
+pub fn width_for(depth: Depth) -> Width {
+  claim 8 * (result - 1) < depth <= 8 * result
+
+  (depth + 7) / 8
+}
 
 // The samples that pass through all of a job's loops together. Their words fit in the fastest
 // cache.
