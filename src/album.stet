@@ -51,6 +51,11 @@ data Source { input: Input, stat: io.Stat, track: Track }
 const write_bytes = 128 << 10
 
 fn fade_frames(input: Input, time: FadeTime, format: Format, track_frames: Size) -> Size {
+  // It's the nearest number of frames.
+  claim if succeeds {
+    (1_000_000 * result - time.micros() * format.rate).abs() <= 500_000
+  }
+
   if time.micros().mul_div(format.rate, 1_000_000, :half_even) is some(frames)
       and frames <= track_frames {
     return frames
@@ -60,7 +65,11 @@ fn fade_frames(input: Input, time: FadeTime, format: Format, track_frames: Size)
 }
 
 fn inspect(job: Job, index: Size) -> Source {
-  claim if succeeds { result.track.format == job.format }
+  claim if succeeds {
+    result.track.format == job.format
+      and result.track.number == index + 1
+      and result.track.frames * job.format.frame_bytes() == result.stat.size
+  }
 
   input = job.inputs[index]
   if job.inputs[..index].any(earlier => earlier.name == input.name) {
@@ -119,10 +128,19 @@ fn Source.block_buffer(self, job: Job, span: Span) -> List<u8> {
 
 // If the file has changed, the survey may no longer be true of it.
 fn Source.check_unchanged(self, file: io.File) {
+  claim if succeeds {
+    any io.File.stat(_) returned now { now == @stat }
+  }
+
   if file.stat() != @stat { fail file.error(:changed) }
 }
 
+spec fn was_checked_last() -> Bool {
+  after read_into(_, _, _) returned _ { Source.check_unchanged returned _ }
+}
+
 fn Source.survey(self, job: Job, span: Span) -> Survey {
+  claim if succeeds { was_checked_last() }
   claim every raw: List<u8> {
     if succeeds and @holds(raw) and span.end <= @track.frames {
       result.describes(@track, model.cut(@track, raw, span.start, span.end), span.start)
@@ -262,7 +280,7 @@ fn survey_all(job: Job, sources: [Source]) -> List<Survey> {
 fn Job.finished_frame_bytes(self) -> Size { pcm.width_for(@depth) * @format.channels }
 
 // The plan is for this source, in this job.
-spec fn Source.is_planned(self, job: Job, plan: Plan) -> Bool {
+fn Source.is_planned(self, job: Job, plan: Plan) -> Bool {
   plan.track == @track and @track.format == job.format and plan.depth == job.depth
 }
 
@@ -351,7 +369,7 @@ fn Source.finish<E>(
   span: Span,
   write: fn(Size, [u8]) fails E,
 ) -> Residue {
-  proved require @is_planned(job, plan)
+  require @is_planned(job, plan)
   claim every raw: List<u8> {
     if succeeds and @holds(raw) and plan.is_right_for(raw) {
       result.measures(finish.errors_in(plan, job.seed, raw, span.start, span.end))
@@ -427,6 +445,8 @@ fn Source.fill_in(self, draft: Draft, job: Job, plan: Plan, stripe: Span) -> Res
   claim before Writer.close(writer) { writer.end == stripe.end * job.finished_frame_bytes() }
   claim if succeeds { Writer.close returned _ }
 
+  claim if succeeds { was_checked_last() }
+
   claim every raw: List<u8> {
     if succeeds and @holds(raw) and plan.is_right_for(raw) {
       result.measures(finish.errors_in(plan, job.seed, raw, stripe.start, stripe.end))
@@ -478,8 +498,9 @@ fn fill_all(job: Job, sources: [Source], track_plans: [Plan], draft: Draft) -> L
   claim if succeeds {
     every index, source in sources {
       every frame in 0..source.track.frames {
-        any Source.fill_in(filled, _, _, plan, span) returned _ {
-          filled.track == source.track
+        any Source.fill_in(filled, _, its_job, plan, span) returned _ {
+          identical(its_job, job)
+            and identical(filled, source)
             and plan == track_plans[index]
             and span.start <= frame < span.end
         }
@@ -496,8 +517,9 @@ fn fill_all(job: Job, sources: [Source], track_plans: [Plan], draft: Draft) -> L
   })
 
   prove every stripe in work {
-    any Source.fill_in(filled, _, _, plan, span) returned _ {
-      filled.track == sources[stripe.index].track
+    any Source.fill_in(filled, _, its_job, plan, span) returned _ {
+      identical(its_job, job)
+        and identical(filled, sources[stripe.index])
         and plan == track_plans[stripe.index]
         and span == stripe.span
     }
@@ -574,9 +596,19 @@ fn fill_all(job: Job, sources: [Source], track_plans: [Plan], draft: Draft) -> L
   residues
 }
 
-// Does that while other tasks sync what has been written.
+spec fn were_filled(residues: [Residue], job: Job, sources: [Source], track_plans: [Plan]) -> Bool {
+  any fill_all(its_job, its_sources, its_plans, _) returned left {
+    identical(its_job, job)
+      and identical(its_sources, sources)
+      and its_plans == track_plans
+      and left == residues
+  }
+}
+
+// Fills in the draft while other tasks sync what has been written.
 fn finish_all(job: Job, sources: [Source], track_plans: [Plan], draft: Draft) -> List<Residue> {
   proved require are_planned(job, sources, track_plans)
+  claim if succeeds { were_filled(result, job, sources, track_plans) }
 
   (residues, _) = with Unsynced = drafts.Backlog() {
     tasks.all(
@@ -600,6 +632,9 @@ fn add_tracks(
   track_plans: [Plan],
 ) -> List<Residue> {
   proved require are_planned(job, sources, track_plans)
+  claim if succeeds {
+    drafts.find returned none or were_filled(result, job, sources, track_plans)
+  }
 
   if drafts.find(job.out) is some(draft) {
     for source in sources {
@@ -624,6 +659,43 @@ fn add_tracks(
 // Makes the folder `job.out`, which appears complete or not at all, and never replaces anything.
 // Returns the report.
 pub fn run(job: Job) -> Text {
+  // Nothing is written but the new folder, and the tracks in its draft.
+  claim never uses files except [
+    files.read,
+    file_trees.save_tree_with,
+    file_trees.TreeWriter.add_file,
+    drafts.find,
+    Draft.write_from,
+    Writer.add,
+    Writer.close,
+    Draft.sync_backlog,
+  ]
+
+  // Each track is finished by the plan that's right for its file, at a gain where it can't clip.
+  claim before add_tracks(_, _, sources, track_plans) {
+    sources.size == job.inputs.size and track_plans.size == sources.size and every raw: List<u8> {
+      every index, source in sources {
+        plan = track_plans[index]
+        if source.holds(raw) {
+          plan.is_right_for(raw) and not model.could_clip(source.track, raw, plan.gain, job.depth)
+        }
+      }
+    }
+  }
+
+  // The album has one gain, and at any higher one some track could clip.
+  claim before add_tracks(_, _, sources, track_plans) {
+    every plan in track_plans {
+      plan.gain == track_plans[0].gain and every higher in plan.gain + 1..model.unity + 1 {
+        any source in sources {
+          every raw: List<u8> {
+            if source.holds(raw) { model.could_clip(source.track, raw, higher, job.depth) }
+          }
+        }
+      }
+    }
+  }
+
   sources = List.filled_by(job.inputs.size, index => inspect(job, index))
   if io.stat_no_follow(job.out) is not none { fail io.error(job.out, :exists) }
 
@@ -631,6 +703,19 @@ pub fn run(job: Job) -> Text {
   gain = plans.album_gain(surveys, job.depth)
   track_plans =
     List.filled_by(sources.size, i => Plan(sources[i].track, surveys[i], gain, job.depth))
+
+  prove every raw: List<u8> {
+    every index, source in sources {
+      every other in 0..model.unity + 1 {
+        if source.holds(raw) {
+          plans.has_headroom(surveys[index], i32(other), job.depth)
+            == not model.could_clip(source.track, raw, other, job.depth)
+        }
+      }
+    }
+  } by {
+    plans.headroom_is_true(surveys[index], source.track, raw, i32(other), job.depth)
+  }
 
   options = system.TreeOptions {
     max_total_bytes: Size.largest(),
