@@ -108,6 +108,10 @@ fn stripes_of(job: Job, sources: [Source]) -> List<Stripe> {
 // Unlike `File.read_at`, this blocks. So it needs no helper thread for bytes that aren't cached,
 // and it waits for as long as a slow disk takes.
 fn read_into(edit block: [u8], file: io.File, at: Size) {
+  claim if succeeds {
+    any system.Disk.read_at(_, offset, _) returned :ok(size) { offset == at and size == block.size }
+  }
+
   match system.Disk.read_at(file.handle, at, edit block) {
     :ok(size) => if size < block.size { fail file.error(:changed) }
     :failed(reason) => fail file.error(reason)

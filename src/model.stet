@@ -1,5 +1,6 @@
 // What each finished sample has to be. These terms are for claims alone. They're in unlimited
-// numbers, where nothing wraps around, and they call none of the code that they judge.
+// numbers, where nothing wraps around, and all that they take from the code is its types and a
+// frame's size.
 part proofs/model
 
 import ./pcm { Depth, Width }

@@ -53,7 +53,7 @@ fn run_around(block: [u8], frame_bytes: Size, frame: Size) -> Span? {
   start = if last_sound is some(index) { index / frame_bytes + 1 } else { 0 }
   proof if last_sound is some(index) { sound_is_in_frame(block, frame_bytes, index) }
   prove model.are_zeros(block, start * frame_bytes, end * frame_bytes)
-  proof zeros_are_silent(block, frame_bytes, start, end)
+  proof model.zeros_are_silent(block, frame_bytes, start, end)
   Span { start, end }
 }
 

@@ -139,3 +139,18 @@ pub proof fn all_are_present(maybes: [Int?], all: [Int]) {
     prove maybes == maybes[..last] + [maybes[last]]
   }
 }
+
+pub proof fn zeros_are_silent(bytes: [u8], frame_bytes: Int, start: Int, end: Int) {
+  require frame_bytes >= 1, 0 <= start, end <= bytes.size / frame_bytes
+  require are_zeros(bytes, start * frame_bytes, end * frame_bytes)
+  claim every frame in start..end { silent_frames(bytes, frame_bytes)[frame] } by {
+    scaling_keeps_order(start, frame, frame_bytes)
+    scaling_keeps_order(frame + 1, end, frame_bytes)
+  }
+}
+
+pub proof fn quiet_word_stays_in_range(word: Int, draws: u32, depth: Depth) {
+  claim is_too_loud(word, depth) or -(1 << 31) <= dithered(word, draws, depth) < 1 << 31 by {
+    cases depth
+  }
+}

@@ -37,15 +37,6 @@ proof fn sound_is_in_frame(bytes: [u8], frame_bytes: Int, at: Int) {
     or not model.silent_frames(bytes, frame_bytes)[at / frame_bytes]
 }
 
-proof fn zeros_are_silent(bytes: [u8], frame_bytes: Int, start: Int, end: Int) {
-  require frame_bytes >= 1, 0 <= start, end <= bytes.size / frame_bytes
-  require model.are_zeros(bytes, start * frame_bytes, end * frame_bytes)
-  claim every frame in start..end { model.silent_frames(bytes, frame_bytes)[frame] } by {
-    scaling_keeps_order(start, frame, frame_bytes)
-    scaling_keeps_order(frame + 1, end, frame_bytes)
-  }
-}
-
 proof fn gap_is_silent(silent: [Bool], rate: Int, frame: Int) {
   claim if model.is_in_gap(silent, rate, frame) { 0 <= frame < silent.size and silent[frame] }
 }

@@ -1,0 +1,79 @@
+// The musician's rules, as facts about the model. The finished samples are proved to be the
+// model's, so these hold of them too. They're worded without the model's own reasons, to catch a
+// slip in it.
+import ./model
+import ./pcm { Depth }
+import ./tracks { Track }
+
+// No sample clips, whatever the seed. Each is under a step and a half from what the fades and the
+// gain call for, and that's in unlimited numbers, so it wasn't clamped either.
+pub proof fn nothing_clips(track: Track, raw: [u8], gain: Int, depth: Depth, seed: u64, i: Int) {
+  require 0 <= i < raw.size / track.format.width, not model.could_clip(track, raw, gain, depth)
+
+  spec wanted = model.times(model.levels(track, raw, 0)[i], gain)
+  spec finished = model.finished_word(track, raw, gain, depth, seed, i)
+  claim -(1 << 31) <= finished < 1 << 31, finished % model.step(depth) == 0
+  claim 2 * (finished - wanted).abs() < 3 * model.step(depth)
+
+  model.undithered_word_is_exact(track, raw, gain, depth, i)
+  model.quiet_word_stays_in_range(wanted, model.draws(seed, track.number, i), depth)
+}
+
+// A track that fits keeps every sample outside its fades, if the album keeps its level.
+pub proof fn what_fits_is_unchanged(track: Track, raw: [u8], depth: Depth, seed: u64, i: Int) {
+  spec width = track.format.width
+
+  require every k in 0..raw.size / width { model.word(raw, width, k) % (1 << (32 - depth)) == 0 }
+  require track.fade_in <= i / track.format.channels < track.frames - track.fade_out
+
+  claim model.finished_word(track, raw, model.unity, depth, seed, i) == model.word(raw, width, i)
+}
+
+// Frames of zeros that last 10 ms, or that start or end a track, stay zeros at any gain or fade.
+pub proof fn silence_stays_silent(
+  track: Track,
+  raw: [u8],
+  gain: Int,
+  depth: Depth,
+  seed: u64,
+  start: Int,
+  end: Int,
+) {
+  spec format = track.format
+
+  require track.has_size_of(raw), 0 <= start < end <= track.frames
+  require 1000 * (end - start) >= 10 * format.rate or start == 0 or end == track.frames
+  require model.are_zeros(raw, start * format.frame_bytes(), end * format.frame_bytes())
+
+  claim every i in start * format.channels..end * format.channels {
+    model.finished_word(track, raw, gain, depth, seed, i) == 0
+  } by {
+    spec silent = model.silent_frames(raw, format.frame_bytes())
+    prove silent.size == track.frames
+    model.zeros_are_silent(raw, format.frame_bytes(), start, end)
+    prove model.is_gap(silent, format.rate, start, end)
+    prove start <= i / format.channels < end
+    prove model.is_in_gap(silent, format.rate, i / format.channels)
+    model.gap_words_are_zero(track, raw, i)
+  }
+}
+
+// Nothing is rounded without noise. A sample either gets the seed's noise first, or is already just
+// what the fades and the gain call for.
+pub proof fn rounding_is_always_dithered(
+  track: Track,
+  raw: [u8],
+  gain: Int,
+  depth: Depth,
+  seed: u64,
+  i: Int,
+) {
+  require 0 <= i < raw.size / track.format.width
+
+  spec wanted = model.times(model.levels(track, raw, 0)[i], gain)
+  spec finished = model.finished_word(track, raw, gain, depth, seed, i)
+  claim finished == wanted
+    or finished == model.dithered(wanted, model.draws(seed, track.number, i), depth)
+
+  model.undithered_word_is_exact(track, raw, gain, depth, i)
+}
