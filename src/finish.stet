@@ -119,7 +119,7 @@ inline fn finish_tiles(
   proved require bytes.size == block.size / plan.track.format.width * pcm.width_for(plan.depth)
   spec levels = model.levels(plan.track, block, first_frame)
   claim if succeeds {
-    are_packed(bytes, pcm.width_for(plan.depth), planned(plan, seed, levels, first_frame))
+    model.are_packed(bytes, pcm.width_for(plan.depth), planned(plan, seed, levels, first_frame))
   }
 
   claim if succeeds {
@@ -139,7 +139,7 @@ inline fn finish_tiles(
   plan.track.each_tile(block, first_frame, (start, end, edit words) => {
     invariant 0 <= (start - first_frame) * channels <= levels.size
     invariant residue.measures(model.present(errors[..(start - first_frame) * channels]))
-    invariant are_packed(
+    invariant model.are_packed(
       bytes[..(start - first_frame) * channels * width],
       width,
       wanted[..(start - first_frame) * channels],
@@ -161,7 +161,7 @@ inline fn finish_tiles(
     pcm.pack(words, width, edit bytes[from * width..to * width])
     prove bytes[..to * width] == packed + bytes[from * width..to * width]
     prove wanted[..to] == wanted[..from] + words
-    proof packed_join(packed, bytes[from * width..to * width], width, wanted[..from], words)
+    proof model.packed_join(packed, bytes[from * width..to * width], width, wanted[..from], words)
   })
 
   residue

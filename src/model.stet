@@ -287,3 +287,9 @@ pub spec fn present(errors: [Int?]) -> [Int] {
 
   errors.flat_map(maybe => if maybe is some(parts) { [parts] } else { [] })
 }
+
+// `bytes` hold the top `width` bytes of each word.
+pub spec fn are_packed(bytes: [u8], width: Width, words: [Int]) -> Bool {
+  bytes.size == width * words.size
+    and every i in 0..words.size { word(bytes, width, i) == round_down(words[i], 8 * width) }
+}

@@ -1,5 +1,10 @@
 // The plain version: the whole job, one sample at a time, with no blocks, vectors or tricks. It
-// shares no code with the program, which has to give exactly its answers.
+// shares no code with the program, which has to give exactly its answers. Both are proved to give
+// those of src/model.stet, which only claims use.
+part proofs/plain
+
+import /src/model
+import /src/silence
 
 // The fades' lengths are in frames.
 pub data Track { bytes: List<u8>, fade_in: Int, fade_out: Int }
@@ -21,22 +26,70 @@ pub data FinishedAlbum { gain: Int, tracks: List<FinishedTrack> }
 const full_scale = 1 << 31
 pub const unity = 1 << 30
 
+fn level_of(sample: [u8], bits: Int) -> Int {
+  claim if is_stored_size(bits) and sample.size == bits / 8 {
+    result == model.word(sample, bits / 8, 0)
+  } by {
+    cases bits == 8, bits == 16, bits == 24
+  }
+
+  var n = 0
+  for at, byte in reverse sample {
+    invariant n == little_endian(sample[at..])
+
+    n = n * 256 + byte
+  }
+
+  (if n >= 2.pow(bits - 1) { n - 2.pow(bits) } else { n }) * 2.pow(32 - bits)
+}
+
 // Returns each sample's level.
 pub fn decode(bytes: [u8], bits: Int) -> List<Int> {
-  bytes.chunks(bits / 8).map(sample => {
-    var n = 0
-    for byte in reverse sample { n = n * 256 + byte }
-    (if n >= 2.pow(bits - 1) { n - 2.pow(bits) } else { n }) * 2.pow(32 - bits)
-  })
+  claim if is_stored_size(bits) and bytes.size % (bits / 8) == 0 {
+    result == model.words(bytes, bits / 8)
+  }
+
+  levels = bytes.chunks(bits / 8).map(sample => level_of(sample, bits))
+  prove if is_stored_size(bits) and bytes.size % (bits / 8) == 0 {
+    levels.size == bytes.size / (bits / 8)
+  } by {
+    cases bits == 8, bits == 16, bits == 24
+  }
+
+  prove every i in 0..levels.size {
+    if is_stored_size(bits) and bytes.size % (bits / 8) == 0 {
+      levels[i] == model.word(bytes, bits / 8, i)
+    }
+  } by {
+    model.words_of_slice(bytes, bits / 8, i, i + 1)
+    cases bits == 8, bits == 16, bits == 24
+  }
+
+  levels
+}
+
+fn bytes_of(level: Int, bits: Int) -> List<u8> {
+  claim if is_stored_size(bits) { model.are_packed(result, bits / 8, [level]) } by {
+    cases bits == 8, bits == 16, bits == 24
+  }
+
+  if not (-full_scale <= level < full_scale) { panic("a sample clips") }
+  List.filled_by(bits / 8, i => u8(level.floor_div(2.pow(32 - bits + 8 * i)).floor_mod(256)))
 }
 
 pub fn encode(levels: [Int], bits: Int) -> List<u8> {
+  claim if is_stored_size(bits) { model.are_packed(result, bits / 8, levels) }
+
   var bytes = List<u8>()
-  for level in levels {
-    if not (-full_scale <= level < full_scale) { panic("a sample clips") }
-    for i in reverse 1..=bits / 8 {
-      bytes.push(u8(level.floor_div(2.pow(32 - 8 * i)).floor_mod(256)))
+  for done, level in levels {
+    invariant if is_stored_size(bits) { model.are_packed(bytes, bits / 8, levels[..done]) }
+
+    sample = bytes_of(level, bits)
+    proof if is_stored_size(bits) {
+      model.packed_join(bytes, sample, bits / 8, levels[..done], [level])
     }
+
+    bytes.append(sample)
   }
 
   bytes
@@ -52,6 +105,10 @@ fn split_mix(state: u64) -> u64 {
 fn Album.step(self) -> Int { 2.pow(32 - @target_bits) }
 
 fn Album.noise(self, track_number: Int, position: Int) -> Int {
+  claim if @has_valid_format() and position >= 0 {
+    result == model.noise(model.draws(@seed, track_number, position), @target_bits)
+  }
+
   key = split_mix(split_mix(split_mix(@seed) ^ u64(track_number)) ^ u64(position / 16_384))
   a = u32.wrap(key) +% u32(position % 16_384) *% 0x9e37_79b9
   b = (a ^ (a >> 16)) *% 0x21f0_aaad
@@ -64,6 +121,8 @@ fn times(level: Int, factor: Int) -> Int { (level * factor).floor_div(unity) }
 
 // Fades a sample that's `distance` frames from the silent end of a fade of `length` frames.
 fn fade(level: Int, distance: Int, length: Int) -> Int {
+  claim if distance >= 0 { result == model.fade(level, distance, length) }
+
   if distance >= length { return level }
   times(level, distance * (2.pow(62) / length) / 2.pow(32))
 }
@@ -72,12 +131,44 @@ fn Album.round(self, level: Int) -> Int { (level + @step() / 2).floor_div(@step(
 
 // Says, for each frame, whether it's in a gap of true silence.
 fn Album.gap_frames(self, levels: [Int]) -> List<Bool> {
+  claim if @has_valid_format() and levels.size % @channels == 0 {
+    result.size == levels.size / @channels and every frame in 0..result.size {
+      result[frame] == model.is_in_gap(silent_frames(levels, @channels), @rate, frame)
+    }
+  }
+
   is_silent = levels.chunks(@channels).map(frame => frame.all(level => level == 0))
+  prove if @has_valid_format() and levels.size % @channels == 0 {
+    is_silent.size == levels.size / @channels
+  }
+
+  prove every frame in 0..is_silent.size {
+    if @has_valid_format() and levels.size % @channels == 0 {
+      is_silent[frame] == is_silent_frame(levels, @channels, frame)
+    }
+  } by {
+    frame_is_silent(levels, @channels, frame)
+  }
+
   var in_gap = List<Bool>()
-  for run in is_silent.chunks_by(silent => silent) {
+  runs = is_silent.chunks_by(silent => silent)
+  for index, run in runs {
+    invariant in_gap.size <= is_silent.size, runs[index..] == runs_of(is_silent[in_gap.size..])
+    invariant silence.is_between_runs(is_silent, in_gap.size)
+    invariant every frame in 0..in_gap.size {
+      in_gap[frame] == model.is_in_gap(is_silent, @rate, frame)
+    }
+
+    proof first_run(is_silent, @rate, in_gap.size)
+    spec before = in_gap
     is_at_an_end = in_gap.is_empty() or in_gap.size + run.size == is_silent.size
     is_long = run.size * 1000 >= 10 * @rate
     for silent in run { in_gap.push(silent and (is_long or is_at_an_end)) }
+    prove in_gap.size == before.size + run.size
+  }
+
+  prove if @has_valid_format() and levels.size % @channels == 0 {
+    is_silent == silent_frames(levels, @channels)
   }
 
   in_gap

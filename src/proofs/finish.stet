@@ -81,24 +81,6 @@ spec fn has_headroom(plan: Plan, levels: [Int], first_frame: Int) -> Bool {
   }
 }
 
-spec fn are_packed(bytes: [u8], width: pcm.Width, words: [Int]) -> Bool {
-  bytes.size == width * words.size and every i in 0..words.size {
-    model.word(bytes, width, i) == model.round_down(words[i], 8 * width)
-  }
-}
-
-proof fn packed_join(a: [u8], b: [u8], width: pcm.Width, first: [Int], next: [Int]) {
-  require are_packed(a, width, first), are_packed(b, width, next)
-  claim are_packed(a + b, width, first + next)
-
-  prove a.size % width == 0, a.size / width == first.size by { cases width }
-  prove every i in 0..first.size + next.size {
-    model.word(a + b, width, i) == model.round_down((first + next)[i], 8 * width)
-  } by {
-    model.word_of_joined(a, b, width, i)
-  }
-}
-
 proof fn plan_of_slice(
   plan: Plan,
   seed: u64,
@@ -191,7 +173,7 @@ proof fn planned_is_finished(
   spec width = pcm.width_for(plan.depth)
   spec wanted = planned(plan, seed, model.levels(plan.track, block, first_frame), first_frame)
 
-  require is_block_of(plan, raw, block, first_frame), are_packed(bytes, width, wanted)
+  require is_block_of(plan, raw, block, first_frame), model.are_packed(bytes, width, wanted)
 
   claim are_finished(plan, seed, raw, bytes, first_frame)
 

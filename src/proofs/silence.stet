@@ -2,7 +2,7 @@
 part of silence
 
 // No run of silence goes across the start of this frame.
-spec fn is_between_runs(silent: [Bool], frame: Int) -> Bool {
+pub spec fn is_between_runs(silent: [Bool], frame: Int) -> Bool {
   frame <= 0 or frame >= silent.size or not silent[frame - 1] or not silent[frame]
 }
 
@@ -42,7 +42,7 @@ proof fn gap_is_silent(silent: [Bool], rate: Int, frame: Int) {
 }
 
 // A short stretch between two runs, and away from the ends, has no room for a gap.
-proof fn no_gap_fits(silent: [Bool], rate: Int, from: Int, to: Int) {
+pub proof fn no_gap_fits(silent: [Bool], rate: Int, from: Int, to: Int) {
   require is_between_runs(silent, from), is_between_runs(silent, to)
   require to <= from or (0 < from and to < silent.size and 100 * (to - from) < rate)
   claim every frame in from..to { not model.is_in_gap(silent, rate, frame) }
