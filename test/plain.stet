@@ -4,7 +4,9 @@
 part proofs/plain
 
 import /src/model
+import /src/pcm { Depth }
 import /src/silence
+import /src/tracks
 
 // The fades' lengths are in frames.
 pub data Track { bytes: List<u8>, fade_in: Int, fade_out: Int }
@@ -102,7 +104,11 @@ fn split_mix(state: u64) -> u64 {
   c ^ (c >> 31)
 }
 
-fn Album.step(self) -> Int { 2.pow(32 - @target_bits) }
+fn Album.step(self) -> Int {
+  claim if @has_valid_format() { result == model.step(@target_bits) }
+
+  2.pow(32 - @target_bits)
+}
 
 fn Album.noise(self, track_number: Int, position: Int) -> Int {
   claim if @has_valid_format() and position >= 0 {
@@ -127,7 +133,13 @@ fn fade(level: Int, distance: Int, length: Int) -> Int {
   times(level, distance * (2.pow(62) / length) / 2.pow(32))
 }
 
-fn Album.round(self, level: Int) -> Int { (level + @step() / 2).floor_div(@step()) * @step() }
+fn Album.round(self, level: Int) -> Int {
+  claim if @has_valid_format() {
+    result == model.round_down(level + model.step(@target_bits) / 2, @target_bits)
+  }
+
+  (level + @step() / 2).floor_div(@step()) * @step()
+}
 
 // Says, for each frame, whether it's in a gap of true silence.
 fn Album.gap_frames(self, levels: [Int]) -> List<Bool> {
@@ -182,9 +194,27 @@ fn Sample.is_dithered(self, gain: Int) -> Bool {
 }
 
 fn Album.samples(self, track: Track) -> List<Sample> {
+  claim @has_samples(track, result)
+
   levels = decode(track.bytes, @source_bits)
   fits = levels.all(level => level % @step() == 0)
   in_gap = @gap_frames(levels)
+  proof if @accepts(track) {
+    silent_levels_are_silent_bytes(@in_model(track, 0), track.bytes)
+  }
+
+  prove if @accepts(track) {
+    levels.size % @channels == 0 and levels.size / @channels == @frames_of(track)
+  }
+
+  prove if @accepts(track) {
+    @step() == model.step(@target_bits) and fits == model.fit(levels, @target_bits)
+  }
+
+  prove every i in 0..levels.size {
+    if @accepts(track) { i / @channels < @frames_of(track) }
+  }
+
   List.filled_by(levels.size, position => {
     frames_before = position / @channels
     frames_after = levels.size / @channels - 1 - frames_before
@@ -202,6 +232,8 @@ fn Album.samples(self, track: Track) -> List<Sample> {
 
 // Tries the lowest and the highest noise on each sample that would get any.
 fn Album.could_clip(self, samples: [Sample], gain: Int) -> Bool {
+  claim if @has_valid_format() { result == any_could_clip(samples, gain, @target_bits) }
+
   most_noise = @step() - 1
   samples.any(sample => {
     level = times(sample.level, gain)
@@ -211,21 +243,64 @@ fn Album.could_clip(self, samples: [Sample], gain: Int) -> Bool {
 }
 
 fn Album.gain(self) -> Int {
-  samples = @tracks.flat_map(track => @samples(track))
+  claim if @is_valid() { @has_gain(result) }
+
+  var samples = List<Sample>()
+  for done, track in @tracks {
+    invariant every gain in 0..unity + 1 {
+      if @is_valid() {
+        any_could_clip(samples, gain, @target_bits) == @any_track_could_clip(done, gain)
+      }
+    }
+
+    more = @samples(track)
+    prove every gain in 0..unity + 1 {
+      if @is_valid() {
+        any_could_clip(samples + more, gain, @target_bits) == @any_track_could_clip(done + 1, gain)
+      }
+    } by {
+      samples_clip_with_track(self, done, more, gain)
+      clipping_joins(samples, more, gain, @target_bits)
+    }
+
+    samples.append(more)
+  }
+
   if not @could_clip(samples, unity) { return unity }
 
   var safe = 0, unsafe = unity
+  proof if @is_valid() { nothing_clips_at_zero(samples, @target_bits) }
   while safe + 1 < unsafe {
+    invariant 0 <= safe < unsafe <= unity
+    invariant if @is_valid() {
+      not any_could_clip(samples, safe, @target_bits)
+        and any_could_clip(samples, unsafe, @target_bits)
+    }
+
     middle = (safe + unsafe) / 2
     if @could_clip(samples, middle) { unsafe = middle } else { safe = middle }
+  }
+
+  prove every higher in safe + 1..unity {
+    if @is_valid() { any_could_clip(samples, higher, @target_bits) }
+  } by {
+    more_gain_still_clips(samples, unsafe, higher, @target_bits)
   }
 
   safe
 }
 
 fn Album.finish_track(self, number: Int, gain: Int) -> FinishedTrack {
+  claim if @is_valid() and 1 <= number <= @tracks.size { @has_finished(number - 1, gain, result) }
+
+  samples = @samples(@tracks[number - 1])
   var levels = List<Int>(), errors = List<Int>()
-  for position, sample in @samples(@tracks[number - 1]) {
+  for position, sample in samples {
+    invariant levels.size == position
+    invariant if @is_valid() { @has_levels(number - 1, gain, levels) }
+
+    spec before = levels
+    proof if @is_valid() { sample_is_models(self, number - 1, gain, samples, position) }
     if sample.is_dithered(gain) {
       wanted = times(sample.level, gain)
       rounded = @round(wanted + @noise(number, position))
@@ -236,10 +311,32 @@ fn Album.finish_track(self, number: Int, gain: Int) -> FinishedTrack {
     }
   }
 
+  prove every i in 0..levels.size {
+    if @is_valid() {
+      model.round_down(levels[i], 8 * ((@target_bits + 7) / 8)) == levels[i]
+    }
+  } by {
+    model.undithered_word_is_exact(
+      @in_model(@tracks[number - 1], number),
+      @tracks[number - 1].bytes,
+      gain,
+      @target_bits,
+      i,
+    )
+    model.packing_keeps_steps(levels[i], @target_bits)
+  }
+
   FinishedTrack { bytes: encode(levels, @target_bits.round_up(8)), errors }
 }
 
 pub fn Album.finish(self) -> FinishedAlbum {
+  // It has the model's gain and samples, as the program does.
+  claim if @is_valid() {
+    @has_gain(result.gain)
+      and result.tracks.size == @tracks.size
+      and every index, track in result.tracks { @has_finished(index, result.gain, track) }
+  }
+
   gain = @gain()
   FinishedAlbum { gain, tracks: List.filled_by(@tracks.size, i => @finish_track(i + 1, gain)) }
 }

@@ -157,11 +157,6 @@ proof fn block_has_headroom(plan: Plan, raw: [u8], block: [u8], first_frame: Siz
   }
 }
 
-proof fn packing_keeps_steps(word: Int, depth: pcm.Depth) {
-  require word % model.step(depth) == 0
-  claim model.round_down(word, 8 * pcm.width_for(depth)) == word by { cases depth }
-}
-
 proof fn planned_is_finished(
   plan: Plan,
   seed: u64,
@@ -187,7 +182,7 @@ proof fn planned_is_finished(
     model.undithered_word_is_exact(plan.track, raw, plan.gain, plan.depth, position + i)
     prove wanted[i]
       == model.finished_word(plan.track, raw, plan.gain, plan.depth, seed, position + i)
-    packing_keeps_steps(wanted[i], plan.depth)
+    model.packing_keeps_steps(wanted[i], plan.depth)
   }
 }
 

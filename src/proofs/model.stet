@@ -166,3 +166,27 @@ pub proof fn packed_join(a: [u8], b: [u8], width: Width, first: [Int], next: [In
     word_of_joined(a, b, width, i)
   }
 }
+
+pub proof fn packing_keeps_steps(word: Int, depth: Depth) {
+  require word % step(depth) == 0
+  claim round_down(word, 8 * ((depth + 7) / 8)) == word by { cases depth }
+}
+
+pub proof fn zero_words_are_zero_bytes(bytes: [u8], width: Width, from: Int, to: Int) {
+  claim (every i in from..to { word(bytes, width, i) == 0 })
+    == are_zeros(bytes, from * width, to * width)
+
+  prove every i in from..to {
+    (word(bytes, width, i) == 0) == are_zeros(bytes, i * width, (i + 1) * width)
+  } by {
+    cases width
+  }
+
+  prove every at in from * width..to * width {
+    word(bytes, width, at.floor_div(width)) != 0 or byte(bytes, at) == 0
+  } by {
+    cases width
+  }
+
+  cases width
+}

@@ -58,3 +58,195 @@ proof fn first_run(silent: [Bool], rate: Int, start: Int) {
     silence.no_gap_fits(silent, rate, start, end)
   }
 }
+
+spec fn Album.frames_of(self, track: Track) -> Int {
+  require @has_valid_format()
+
+  track.bytes.size / (@source_bits / 8 * @channels)
+}
+
+// The command would accept this track.
+spec fn Album.accepts(self, track: Track) -> Bool {
+  @has_valid_format()
+    and track.bytes.size == @frames_of(track) * (@source_bits / 8 * @channels)
+    and 0 <= track.fade_in <= @frames_of(track) <= 1 << 56
+    and 0 <= track.fade_out <= @frames_of(track)
+}
+
+spec fn Album.in_model(self, track: Track, number: Size) -> tracks.Track {
+  require @accepts(track)
+
+  tracks.Track {
+    number,
+    format: tracks.Format { width: @source_bits / 8, channels: @channels, rate: @rate },
+    frames: @frames_of(track),
+    fade_in: track.fade_in,
+    fade_out: track.fade_out,
+  }
+}
+
+pub spec fn Album.is_valid(self) -> Bool {
+  @has_valid_format() and every track in @tracks { @accepts(track) }
+}
+
+// It's the highest gain, up to unity, at which no track could clip.
+pub spec fn Album.has_gain(self, gain: Int) -> Bool {
+  require @is_valid()
+
+  0 <= gain <= unity
+    and not @any_track_could_clip(@tracks.size, gain)
+    and every higher in gain + 1..unity + 1 { @any_track_could_clip(@tracks.size, higher) }
+}
+
+spec fn Album.any_track_could_clip(self, count: Int, gain: Int) -> Bool {
+  require @is_valid(), count <= @tracks.size
+
+  any index in 0..count {
+    model.could_clip(@in_model(@tracks[index], index + 1), @tracks[index].bytes, gain, @target_bits)
+  }
+}
+
+// These are the model's first finished words for the track at `index`.
+spec fn Album.has_levels(self, index: Int, gain: Int, levels: [Int]) -> Bool {
+  require @is_valid(), 0 <= index < @tracks.size
+
+  every i in 0..levels.size {
+    levels[i] == model.finished_word(
+      @in_model(@tracks[index], index + 1),
+      @tracks[index].bytes,
+      gain,
+      @target_bits,
+      @seed,
+      i,
+    )
+  }
+}
+
+pub spec fn Album.has_finished(self, index: Int, gain: Int, finished: FinishedTrack) -> Bool {
+  require @is_valid(), 0 <= index < @tracks.size
+
+  width = (@target_bits + 7) / 8
+  finished.bytes.size == @tracks[index].bytes.size / (@source_bits / 8) * width
+    and @has_levels(index, gain, model.words(finished.bytes, width))
+}
+
+spec fn Album.has_samples(self, track: Track, samples: [Sample]) -> Bool {
+  opaque
+
+  if not @accepts(track) { return true }
+  words = model.words(track.bytes, @source_bits / 8)
+  silent = model.silent_frames(track.bytes, @source_bits / 8 * @channels)
+  samples.size == words.size and every i in 0..samples.size {
+    frame = i / @channels
+    after_fade_in = model.fade(words[i], frame, track.fade_in)
+    samples[i].level == model.fade(after_fade_in, @frames_of(track) - 1 - frame, track.fade_out)
+      and samples[i].is_in_gap == model.is_in_gap(silent, @rate, frame)
+      and samples[i].is_exact
+        == (model.fit(words, @target_bits)
+          and track.fade_in <= frame < @frames_of(track) - track.fade_out)
+  }
+}
+
+proof fn sample_is_models(album: Album, index: Int, gain: Int, samples: [Sample], i: Int) {
+  require album.is_valid(), 0 <= index < album.tracks.size, 0 <= i < samples.size
+  require album.has_samples(album.tracks[index], samples)
+
+  spec raw = album.tracks[index].bytes
+  spec track = album.in_model(album.tracks[index], index + 1)
+  spec is_dithered = model.is_dithered(track, raw, gain, album.target_bits, i / album.channels)
+  claim samples.size == raw.size / track.format.width
+  claim samples[i].is_dithered(gain) == is_dithered
+  claim samples[i].level == model.levels(track, raw, 0)[i]
+  claim is_dithered or samples[i].level == model.word(raw, track.format.width, i)
+
+  prove samples.size == track.frames * album.channels
+  prove i / album.channels < track.frames
+  model.undithered_word_is_exact(track, raw, gain, album.target_bits, i)
+}
+
+proof fn silent_levels_are_silent_bytes(track: tracks.Track, raw: [u8]) {
+  spec (width, channels) = (track.format.width, track.format.channels)
+
+  require track.has_size_of(raw)
+
+  claim model.words(raw, width).size == track.frames * channels
+  claim silent_frames(model.words(raw, width), channels)
+    == model.silent_frames(raw, width * channels)
+
+  spec words = model.words(raw, width)
+  prove words.size == track.frames * channels
+  prove words.size / channels == track.frames, raw.size / (width * channels) == track.frames
+  prove every frame in 0..track.frames {
+    is_silent_frame(words, channels, frame)
+      == model.are_zeros(raw, frame * (width * channels), (frame + 1) * (width * channels))
+  } by {
+    prove 0 <= frame * channels, (frame + 1) * channels <= words.size
+    model.zero_words_are_zero_bytes(raw, width, frame * channels, (frame + 1) * channels)
+  }
+}
+
+spec fn any_could_clip(samples: [Sample], gain: Int, depth: Depth) -> Bool {
+  any i in 0..samples.size {
+    not samples[i].is_in_gap
+      and not (samples[i].is_exact and gain == unity)
+      and model.is_too_loud(model.times(samples[i].level, gain), depth)
+  }
+}
+
+proof fn clipping_joins(a: [Sample], b: [Sample], gain: Int, depth: Depth) {
+  claim any_could_clip(a + b, gain, depth)
+    == (any_could_clip(a, gain, depth) or any_could_clip(b, gain, depth))
+
+  prove every i in 0..a.size { (a + b)[i] == a[i] }
+  prove every i in 0..b.size { (a + b)[a.size + i] == b[i] }
+}
+
+proof fn samples_clip_with_track(album: Album, index: Int, samples: [Sample], gain: Int) {
+  require album.is_valid(),
+    0 <= index < album.tracks.size,
+    album.has_samples(album.tracks[index], samples)
+
+  spec raw = album.tracks[index].bytes
+  spec track = album.in_model(album.tracks[index], index + 1)
+  claim any_could_clip(samples, gain, album.target_bits)
+    == model.could_clip(track, raw, gain, album.target_bits)
+
+  prove samples.size == model.levels(track, raw, 0).size
+  prove every i in 0..samples.size {
+    samples[i].level == model.levels(track, raw, 0)[i]
+      and samples[i].is_dithered(gain)
+        == model.is_dithered(track, raw, gain, album.target_bits, i / album.channels)
+  } by {
+    sample_is_models(album, index, gain, samples, i)
+  }
+}
+
+proof fn nothing_clips_at_zero(samples: [Sample], depth: Depth) {
+  claim not any_could_clip(samples, 0, depth)
+
+  prove not model.is_too_loud(0, depth) by { cases depth }
+}
+
+proof fn louder_is_too_loud(word: Int, lower: Int, higher: Int, depth: Depth) {
+  require 0 <= lower <= higher, model.is_too_loud(model.times(word, lower), depth)
+  claim model.is_too_loud(model.times(word, higher), depth) by { cases depth }
+
+  prove if word >= 0 {
+    0 <= model.times(word, lower) <= model.times(word, higher)
+  } else {
+    model.times(word, higher) <= model.times(word, lower) <= 0
+  }
+}
+
+proof fn more_gain_still_clips(samples: [Sample], lower: Int, higher: Int, depth: Depth) {
+  require 0 <= lower <= higher < unity, any_could_clip(samples, lower, depth)
+  claim any_could_clip(samples, higher, depth)
+
+  prove every i in 0..samples.size {
+    if model.is_too_loud(model.times(samples[i].level, lower), depth) {
+      model.is_too_loud(model.times(samples[i].level, higher), depth)
+    }
+  } by {
+    louder_is_too_loud(samples[i].level, lower, higher, depth)
+  }
+}
