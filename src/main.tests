@@ -225,6 +225,33 @@ test "a track that changes meanwhile is finished as one version, or not at all" 
   })
 }
 
+test "something that takes the folder's name meanwhile isn't written over" with scenarios {
+  with_tracks(() => {
+    mine = each("out", "out/fine.raw")
+    operation = each(1..=80)
+    (outcome, was_first) = sim.pause_at_file_operation(
+      operation,
+      1m,
+      () => run_command("--from 24 --bits 16 -o out fine.raw"),
+      _ => {
+        is_free = read_file_bytes("out/fine.raw") is none
+        if is_free { write_file(mine, "mine") }
+        is_free
+      },
+    )
+
+    if operation == 80 { expect was_first is none }  // So no operation was left out.
+    if was_first == true {
+      expect outcome.exit_code == 1
+      expect outcome.stderr.contains("already exists")
+      expect read_file_bytes(mine) == "mine".bytes
+    } else {
+      expect outcome.exit_code == 0
+      expect read_file_bytes("out/fine.raw")?.size == 6 * 2
+    }
+  })
+}
+
 test "whatever fails, the whole album is saved or none of it" with scenarios {
   with_tracks(() => check_all_or_nothing("--from 24 --bits 16 -o out fine.raw old/padded.raw"))
 }
