@@ -156,12 +156,9 @@ fn Source.survey(self, job: Job, span: Span) -> Survey {
   var found = Survey {}, start = span.start
   prove every raw: List<u8> {
     found.describes(@track, model.cut(@track, raw, span.start, span.start), span.start)
-  } by {
-    survey.nothing_is_described(@track, raw, span.start)
   }
 
   while start < span.end {
-    invariant span.start <= start <= span.end
     invariant every raw: List<u8> {
       if @holds(raw) and span.end <= @track.frames {
         found.describes(@track, model.cut(@track, raw, span.start, start), span.start)
@@ -180,7 +177,6 @@ fn Source.survey(self, job: Job, span: Span) -> Survey {
       }
     } by {
       prove appears_at(raw, block, start * @track.format.frame_bytes())
-      prove block == model.cut(@track, raw, start, end)
       survey.joined_describes_both(found, before, next, @track, raw, span.start, start, end)
     }
 
@@ -345,7 +341,6 @@ fn Source.finish_piece(
     prove block.size / @track.format.frame_bytes() == end - start
     prove finished.size == (end - start) * job.finished_frame_bytes()
     spec added = bytes[from..][..finished.size]
-    prove bytes[..(end - piece.start) * job.finished_frame_bytes()] == earlier + added
     prove every raw: List<u8> {
       if @holds(raw) and plan.is_right_for(raw) {
         finish.is_done(plan, job.seed, raw, earlier + added, residue, piece.start, end)
@@ -388,8 +383,6 @@ fn Source.finish<E>(
   var residue = Residue {}, start = span.start
   prove every raw: List<u8> {
     residue.measures(finish.errors_in(plan, job.seed, raw, start, start))
-  } by {
-    finish.nothing_is_done(plan, job.seed, raw, start)
   }
 
   while start < span.end {
@@ -414,12 +407,6 @@ fn Source.finish<E>(
     }
 
     prove start * frame_bytes / frame_bytes == start
-    prove every raw: List<u8> {
-      if @holds(raw) and plan.is_right_for(raw) {
-        finish.are_finished(plan, job.seed, raw, bytes, start)
-      }
-    }
-
     write(start, bytes)
     start = end
   }

@@ -126,19 +126,11 @@ inline fn Tally.add_batch(edit self, words: [i32; batch_size], parts: [u32; batc
 
   spec has_room = @squares.sum() + 384 * 384 * batch_size < 1 << 32
   for row in 0..batch_size / lanes {
-    invariant if has_room {
-      @squares.sum() == (old @squares).sum() + total_of_squares(parts[..row * lanes])
-    }
-
     for lane in 0..lanes {
       invariant if has_room {
         @squares.sum() == (old @squares).sum() + total_of_squares(parts[..row * lanes + lane])
       }
 
-      prove total_of_squares(parts[..row * lanes + lane + 1])
-        == total_of_squares(parts[..row * lanes + lane])
-          + parts[row * lanes + lane] * parts[row * lanes + lane]
-      prove total_of_squares(parts[..row * lanes + lane + 1]) <= 384 * 384 * batch_size
       @add(lane, words[row * lanes + lane], parts[row * lanes + lane])
     }
   }
@@ -196,7 +188,6 @@ inline fn apply_to_batch(
   }
 
   for k in 0..batch_size { words[k] = rounded[k] }
-  prove parts == left
   tally.add_batch(raw, parts)
 }
 
@@ -218,7 +209,6 @@ simd fn apply_to_batches(
   while at + batch_size <= words.size {
     invariant at % batch_size == 0, at <= words.size
     invariant words[at..] == (old words)[at..]
-    invariant are_dithered(words[..at], (old words)[..at], key, first_offset, gain, depth)
     invariant tally.covers((old words)[..at])
     invariant tally.has_only(old words)
     invariant tally.measures(errors_in_page(old words, key, first_offset, gain, depth)[..at])
@@ -226,13 +216,9 @@ simd fn apply_to_batches(
     hashes = key.hashes<batch_size>(u32(first_offset + at))
     spec all = errors_in_page(old words, key, first_offset, gain, depth)
     spec these = errors_in_batch(words[at..at + batch_size], hashes, gain, depth)
-    prove every k in 0..batch_size { these[k] == all[at + k] }
     prove all[..at + batch_size] == all[..at] + these
-    prove total_of_squares(all[..at]) <= 384 * 384 * at
     apply_to_batch(edit words[at..at + batch_size], hashes, gain, depth, edit tally)
-    prove every i in at..at + batch_size { all[i] <= tally.largest[i % lanes] } by {
-      prove these[i - at] <= tally.largest[(i - at) % lanes]
-    }
+    prove every i in at..at + batch_size { all[i] <= tally.largest[i % lanes] }
 
     at += batch_size
   }
@@ -256,9 +242,6 @@ simd fn apply_to_rest(
   extremes = Extremes.of(words)
   var sum_of_squares: u32 = 0, largest: u32 = 0
   for i in 0..words.size {
-    invariant words[i..] == (old words)[i..]
-    invariant are_dithered(words[..i], (old words)[..i], key, first_offset, gain, depth)
-
     spec left = errors_in_page(old words, key, first_offset, gain, depth)[..i]
 
     invariant sum_of_squares == total_of_squares(left), sum_of_squares <= 384 * 384 * i
@@ -307,11 +290,6 @@ pub fn apply(
   while at < words.size {
     invariant words[at..] == (old words)[at..]
     invariant every i in 0..at { level.is_safe(level.scale((old words)[i], gain), depth) }
-    invariant every i in 0..at {
-      words[i]
-        == model.dithered(model.times((old words)[i], gain), stream.draws(position + i), depth)
-    }
-
     invariant residue.measures(errors(old words, position, stream, gain, depth)[..at])
 
     key = stream.key((position + at) / noise.page_size)
@@ -330,7 +308,6 @@ pub fn apply(
       words[i]
         == model.dithered(model.times((old words)[i], gain), stream.draws(position + i), depth)
     } by {
-      noise.hash_is_models(stream, position + i)
       headroom_keeps_in_range((old words)[i], stream.draws(position + i), gain, depth)
     }
 
@@ -341,9 +318,7 @@ pub fn apply(
     }
 
     prove all[..end] == all[..at] + these
-    spec before = residue
     residue = residue.merged(left)
-    proof merged_measures_both(residue, before, left, all[..at], these)
     at = end
   }
 

@@ -37,11 +37,6 @@ simd fn apply_ramp(edit words: [i32], channels: Channels, first: Int, change_per
 
   simd512.enable()
   for i in 0..words.size {
-    invariant words[i..] == (old words)[i..]
-    invariant every k in 0..i {
-      words[k] == model.times((old words)[k], (first + k / channels * change_per_frame) / (1 << 32))
-    }
-
     proof stays_between_ends(first, change_per_frame, i / channels, words.size / channels - 1)
     ramp = first +% Int(frame_of(u32(i), channels)) *% change_per_frame
     words[i] = level.scale(words[i], i32((ramp >> 32) & (level.unity - 1)))
@@ -87,7 +82,6 @@ pub fn apply(track: Track, tile: Span, edit words: [i32]) {
       words[i] == model.fade((old words)[i], tile.start + i / channels, track.fade_in)
     } by {
       tracks.word_is_in_part(track, part, tile, i)
-      cases from <= i < to
     }
   }
 
@@ -106,7 +100,6 @@ pub fn apply(track: Track, tile: Span, edit words: [i32]) {
         == model.fade(faded_in[i], track.frames - 1 - (tile.start + i / channels), track.fade_out)
     } by {
       tracks.word_is_in_part(track, part, tile, i)
-      cases from <= i < to
     }
   }
 

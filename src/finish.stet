@@ -54,28 +54,16 @@ fn dither_tile(plan: Plan, seed: u64, tile: Span, edit words: [i32]) -> Residue 
   spec wanted = planned(plan, seed, words, tile.start)
   spec errors = planned_errors(plan, seed, words, tile.start)
   spec var done = 0
-  proof dither.nothing_is_measured()
   proof model.none_is_present(errors[..0])
-  prove every i in 0..words.size { tile.start <= tile.start + i / channels < tile.end }
-  prove every k in 0..plan.dithered.size { (k < first) == (plan.dithered[k].end <= tile.start) }
   for index in first..plan.dithered.size {
-    invariant 0 <= done <= words.size
     invariant residue.measures(model.present(errors[..done]))
     invariant words[..done] == wanted[..done], words[done..] == (old words)[done..]
     invariant every i in done..words.size {
       not tracks.has_frame(plan.dithered[..index], tile.start + i / channels)
     }
 
-    invariant every i in 0..done {
-      index > 0 and tile.start + i / channels < plan.dithered[index - 1].end
-    }
-
     part = plan.dithered[index].overlap(tile) else break
     (from, to) = plan.track.word_range(part, tile)
-    prove every i in 0..words.size {
-      (from <= i) == (part.start <= tile.start + i / channels)
-        and (i < to) == (tile.start + i / channels < part.end)
-    }
 
     prove done <= from
     prove every i in done..from {
@@ -83,13 +71,11 @@ fn dither_tile(plan: Plan, seed: u64, tile: Span, edit words: [i32]) -> Residue 
     }
 
     prove every i in from..to { tracks.has_frame(plan.dithered, tile.start + i / channels) }
-    prove part.start * channels == tile.start * channels + from
     prove if has_headroom(plan, old words, tile.start) {
       every word in words[from..to] { level.is_safe(model.times(word, plan.gain), plan.depth) }
     }
 
     left = dither.apply(edit words[from..to], part.start * channels, stream, plan.gain, plan.depth)
-    prove every i in from..to { words[i] == wanted[i] }
     spec these =
       dither.errors((old words)[from..to], part.start * channels, stream, plan.gain, plan.depth)
     proof model.all_are_present(errors[from..to], these)
@@ -98,10 +84,6 @@ fn dither_tile(plan: Plan, seed: u64, tile: Span, edit words: [i32]) -> Residue 
     residue = residue.merged(left)
     proof measures_more(residue, before, left, errors, from, to)
     spec done = to
-  }
-
-  prove every i in done..words.size {
-    not tracks.has_frame(plan.dithered, tile.start + i / channels)
   }
 
   proof skips_none(errors, done, errors.size)
@@ -132,12 +114,9 @@ inline fn finish_tiles(
   channels = plan.track.format.channels
   spec wanted = planned(plan, seed, levels, first_frame)
   spec errors = planned_errors(plan, seed, levels, first_frame)
-  proof dither.nothing_is_measured()
-  proof model.none_is_present(errors[..0])
   prove levels.size == block.size / plan.track.format.frame_bytes() * channels
   var residue = Residue {}
   plan.track.each_tile(block, first_frame, (start, end, edit words) => {
-    invariant 0 <= (start - first_frame) * channels <= levels.size
     invariant residue.measures(model.present(errors[..(start - first_frame) * channels]))
     invariant model.are_packed(
       bytes[..(start - first_frame) * channels * width],
@@ -148,7 +127,6 @@ inline fn finish_tiles(
     tile = Span { start, end }
     from = (start - first_frame) * channels
     to = from + words.size
-    prove to == (end - first_frame) * channels
     fades.apply(plan.track, tile, edit words)
     prove every i in 0..words.size { first_frame + (from + i) / channels == start + i / channels }
     prove words == levels[from..to]
@@ -159,8 +137,6 @@ inline fn finish_tiles(
     proof measures_more(residue, before, left, errors, from, to)
     spec packed = bytes[..from * width]
     pcm.pack(words, width, edit bytes[from * width..to * width])
-    prove bytes[..to * width] == packed + bytes[from * width..to * width]
-    prove wanted[..to] == wanted[..from] + words
     proof model.packed_join(packed, bytes[from * width..to * width], width, wanted[..from], words)
   })
 

@@ -46,11 +46,6 @@ pub fn Extremes.merged(self, other: Extremes) -> Extremes {
   Extremes { low: min(@low, other.low), high: max(@high, other.high) }
 }
 
-pub proof fn merged_are_those_of_both(a: Extremes, b: Extremes, first: [Int], second: [Int]) {
-  require a.are_those_of(first), b.are_those_of(second)
-  claim a.merged(b).are_those_of(first + second)
-}
-
 pub fn Extremes.covers(self, other: Extremes) -> Bool { @low <= other.low and other.high <= @high }
 
 // Noise moves a word by just under a step either way, and rounding then adds half a step and drops

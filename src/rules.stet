@@ -49,11 +49,10 @@ pub proof fn silence_stays_silent(
     model.finished_word(track, raw, gain, depth, seed, i) == 0
   } by {
     spec silent = model.silent_frames(raw, format.frame_bytes())
-    prove silent.size == track.frames
-    model.zeros_are_silent(raw, format.frame_bytes(), start, end)
     prove model.is_gap(silent, format.rate, start, end)
     prove start <= i / format.channels < end
-    prove model.is_in_gap(silent, format.rate, i / format.channels)
+
+    // A gap gets no dither, so the sample is passed through, and it was zero.
     model.gap_words_are_zero(track, raw, i)
   }
 }

@@ -44,16 +44,10 @@ fn run_around(block: [u8], frame_bytes: Size, frame: Size) -> Span? {
   at = frame * frame_bytes
   zeros = count_leading_zeros(block[at..])
   end = frame + zeros / frame_bytes
-  prove model.are_zeros(block, at, at + zeros)
-  prove end == (at + zeros) / frame_bytes
-  proof if at + zeros < block.size { sound_is_in_frame(block, frame_bytes, at + zeros) }
   if end == frame { return none }
 
   last_sound = block[..at].find_last_where(byte => byte != 0)
   start = if last_sound is some(index) { index / frame_bytes + 1 } else { 0 }
-  proof if last_sound is some(index) { sound_is_in_frame(block, frame_bytes, index) }
-  prove model.are_zeros(block, start * frame_bytes, end * frame_bytes)
-  proof model.zeros_are_silent(block, frame_bytes, start, end)
   Span { start, end }
 }
 
@@ -83,17 +77,13 @@ pub fn runs_in_block(track: Track, block: [u8], first_frame: Size) -> List<Span>
     invariant checked <= whole.end, is_between_runs(silent, checked)
     invariant are_runs_before(runs, silent, track.format.rate, first_frame, checked)
 
-    spec (from, earlier) = (checked, runs)
+    spec from = checked
     probe = if checked == 0 { 0 } else { min(checked + min_frames, whole.end) - 1 }
     checked = probe + 1
-    run = run_around(block, frame_bytes, probe) else {
-      proof no_gap_fits(silent, track.format.rate, from, probe)
-      proof gap_is_silent(silent, track.format.rate, probe)
-      continue
-    }
-
+    run = run_around(block, frame_bytes, probe) else continue
     checked = run.end
-    prove from <= run.start
+
+    // The frames that the probe skipped are too few to hold a gap of their own.
     proof no_gap_fits(silent, track.format.rate, from, run.start)
     proof if not is_long_or_at_an_end(run, whole, min_frames) {
       no_gap_fits(silent, track.format.rate, run.start, run.end)
@@ -101,7 +91,6 @@ pub fn runs_in_block(track: Track, block: [u8], first_frame: Size) -> List<Span>
 
     if is_long_or_at_an_end(run, whole, min_frames) {
       runs.push(Span { start: first_frame + run.start, end: first_frame + run.end })
-      proof tracks.frames_of_both(earlier, [runs[earlier.size]])
     }
   }
 

@@ -66,13 +66,6 @@ pub fn in_turns(stripes: [Stripe]) -> List<Stripe> {
   }
 
   sorted = stripes.sorted_by(stripe => stripe.span.start)
-  prove every lengths: List<Size> {
-    if cover(stripes, lengths) { cover(sorted, lengths) }
-  } by {
-    prove every j in 0..sorted.size {
-      every i in 0..j { sorted[i].span.start <= sorted[j].span.start }
-    }
-  }
 
   sorted
 }

@@ -40,13 +40,9 @@ inline fn scan_as(bytes: [u8], width: pcm.Width) -> (u32, Extremes) {
   spec words = model.words(bytes, width)
   var set_bits: u32 = 0, low: i32 = 0, high: i32 = 0
   for i in 0..bytes.size / width {
-    invariant are_bits_of(set_bits, words[..i])
-    invariant low <= 0 <= high, Extremes { low, high }.are_those_of(words[..i])
-
     word = pcm.word_at(bytes, width, i)
     proof bits_of_one(word)
     proof bits_of_both(set_bits, u32.wrap(word), words[..i], [word])
-    prove words[..i + 1] == words[..i] + [word]
     set_bits |= u32.wrap(word)
     low = min(low, word)
     high = max(high, word)
@@ -89,18 +85,8 @@ fn extremes_in(track: Track, spans: [Span], tile: Span, words: [i32]) -> Extreme
       }
     }
 
-    invariant is_zero_or_in(found.low, track, spans, tile, words),
-      is_zero_or_in(found.high, track, spans, tile, words)
-
-    prove every i in 0..words.size { i / track.format.channels < tile.size() }
     part = span.overlap(tile) else continue
     (from, to) = track.word_range(part, tile)
-    prove every i in 0..words.size {
-      (from <= i < to) == (span.start <= tile.start + i / track.format.channels < span.end)
-    } by {
-      tracks.word_is_in_part(track, part, tile, i)
-    }
-
     found = found.merged(Extremes.of(words[from..to]))
   }
 
@@ -112,17 +98,13 @@ pub fn Survey.of_block(track: Track, block: [u8], first_frame: Size) -> Survey {
   claim result.describes(track, block, first_frame)
 
   (set_bits, unfaded) = scan(block, track.format.width)
-  var found = Survey { set_bits, silent_runs: silence.runs_in_block(track, block, first_frame) }
+  found = Survey { set_bits, silent_runs: silence.runs_in_block(track, block, first_frame) }
   whole = Span { start: first_frame, end: first_frame + block.size / track.format.frame_bytes() }
   spec channels = track.format.channels
   spec levels = model.levels(track, block, first_frame)
   spec fading = model.fading_levels(track, block, first_frame)
   prove levels.size == whole.size() * channels
   if not fades.touch(track, whole) {
-    prove every i in 0..levels.size { not model.is_in_fade(track, first_frame + i / channels) } by {
-      prove i / channels < whole.size()
-    }
-
     prove levels == model.words(block, track.format.width)
     return Survey { ..found, extremes: unfaded }
   }
@@ -130,7 +112,6 @@ pub fn Survey.of_block(track: Track, block: [u8], first_frame: Size) -> Survey {
   var extremes = Extremes {}, fade_extremes = Extremes {}
   fade_spans = fades.spans(track)
   track.each_tile(block, first_frame, (start, end, edit words) => {
-    invariant 0 <= (start - first_frame) * channels <= levels.size
     invariant extremes.are_those_of(levels[..(start - first_frame) * channels])
     invariant fade_extremes.are_those_of(fading[..(start - first_frame) * channels])
 
@@ -140,13 +121,9 @@ pub fn Survey.of_block(track: Track, block: [u8], first_frame: Size) -> Survey {
     fades.apply(track, tile, edit words)
     prove every i in 0..words.size { first_frame + (from + i) / channels == start + i / channels }
     prove words == levels[from..to]
-    prove levels[..to] == levels[..from] + words
-    prove fading[..to] == fading[..from] + fading[from..to]
     all = Extremes.of(words)
     in_fades = extremes_in(track, fade_spans, tile, words)
     prove in_fades.are_those_of(fading[from..to])
-    proof level.merged_are_those_of_both(extremes, all, levels[..from], words)
-    proof level.merged_are_those_of_both(fade_extremes, in_fades, fading[..from], fading[from..to])
     extremes = extremes.merged(all)
     fade_extremes = fade_extremes.merged(in_fades)
   })

@@ -72,10 +72,6 @@ pub fn joined(spans: [Span]) -> List<Span> {
 
   var all = List<Span>()
   for index, span in spans {
-    invariant if are_sorted {
-      every frame: Size { has_frame(all, frame) == has_frame(spans[..index], frame) }
-    }
-
     invariant not are_sorted
       or all.is_empty()
       or (index > 0 and all[all.size - 1].start <= spans[index - 1].start)
@@ -102,7 +98,6 @@ pub fn Span.without(self, holes: [Span]) -> List<Span> {
   var parts = List<Span>(), start = @start
   for index, hole in holes {
     invariant @start <= start <= @end
-    invariant is_in_order(parts), every part in parts { @start <= part.start < part.end <= start }
     invariant every frame in @start..start { has_frame(parts, frame) or has_frame(holes, frame) }
     invariant every earlier in holes[..index] {
       earlier.overlap(self) is none or min(earlier.end, @end) <= start

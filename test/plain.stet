@@ -52,11 +52,6 @@ pub fn decode(bytes: [u8], bits: Int) -> List<Int> {
   }
 
   levels = bytes.chunks(bits / 8).map(sample => level_of(sample, bits))
-  prove if is_stored_size(bits) and bytes.size % (bits / 8) == 0 {
-    levels.size == bytes.size / (bits / 8)
-  } by {
-    cases bits == 8, bits == 16, bits == 24
-  }
 
   prove every i in 0..levels.size {
     if is_stored_size(bits) and bytes.size % (bits / 8) == 0 {
@@ -84,8 +79,6 @@ pub fn encode(levels: [Int], bits: Int) -> List<u8> {
 
   var bytes = List<u8>()
   for done, level in levels {
-    invariant if is_stored_size(bits) { model.are_packed(bytes, bits / 8, levels[..done]) }
-
     sample = bytes_of(level, bits)
     proof if is_stored_size(bits) {
       model.packed_join(bytes, sample, bits / 8, levels[..done], [level])
@@ -150,9 +143,6 @@ fn Album.gap_frames(self, levels: [Int]) -> List<Bool> {
   }
 
   is_silent = levels.chunks(@channels).map(frame => frame.all(level => level == 0))
-  prove if @has_valid_format() and levels.size % @channels == 0 {
-    is_silent.size == levels.size / @channels
-  }
 
   prove every frame in 0..is_silent.size {
     if @has_valid_format() and levels.size % @channels == 0 {
@@ -166,21 +156,14 @@ fn Album.gap_frames(self, levels: [Int]) -> List<Bool> {
   runs = is_silent.chunks_by(silent => silent)
   for index, run in runs {
     invariant in_gap.size <= is_silent.size, runs[index..] == runs_of(is_silent[in_gap.size..])
-    invariant silence.is_between_runs(is_silent, in_gap.size)
     invariant every frame in 0..in_gap.size {
       in_gap[frame] == model.is_in_gap(is_silent, @rate, frame)
     }
 
     proof first_run(is_silent, @rate, in_gap.size)
-    spec before = in_gap
     is_at_an_end = in_gap.is_empty() or in_gap.size + run.size == is_silent.size
     is_long = run.size * 1000 >= 10 * @rate
     for silent in run { in_gap.push(silent and (is_long or is_at_an_end)) }
-    prove in_gap.size == before.size + run.size
-  }
-
-  prove if @has_valid_format() and levels.size % @channels == 0 {
-    is_silent == silent_frames(levels, @channels)
   }
 
   in_gap
@@ -201,18 +184,6 @@ fn Album.samples(self, track: Track) -> List<Sample> {
   in_gap = @gap_frames(levels)
   proof if @accepts(track) {
     silent_levels_are_silent_bytes(@in_model(track, 0), track.bytes)
-  }
-
-  prove if @accepts(track) {
-    levels.size % @channels == 0 and levels.size / @channels == @frames_of(track)
-  }
-
-  prove if @accepts(track) {
-    @step() == model.step(@target_bits) and fits == model.fit(levels, @target_bits)
-  }
-
-  prove every i in 0..levels.size {
-    if @accepts(track) { i / @channels < @frames_of(track) }
   }
 
   List.filled_by(levels.size, position => {
@@ -269,9 +240,7 @@ fn Album.gain(self) -> Int {
   if not @could_clip(samples, unity) { return unity }
 
   var safe = 0, unsafe = unity
-  proof if @is_valid() { nothing_clips_at_zero(samples, @target_bits) }
   while safe + 1 < unsafe {
-    invariant 0 <= safe < unsafe <= unity
     invariant if @is_valid() {
       not any_could_clip(samples, safe, @target_bits)
         and any_could_clip(samples, unsafe, @target_bits)
@@ -299,8 +268,6 @@ fn Album.finish_track(self, number: Int, gain: Int) -> FinishedTrack {
     invariant levels.size == position
     invariant if @is_valid() { @has_levels(number - 1, gain, levels) }
 
-    spec before = levels
-    proof if @is_valid() { sample_is_models(self, number - 1, gain, samples, position) }
     if sample.is_dithered(gain) {
       wanted = times(sample.level, gain)
       rounded = @round(wanted + @noise(number, position))

@@ -46,9 +46,7 @@ spec fn error(word: i32, hash: u32, gain: Factor, depth: Depth) -> Int {
 
 proof fn parts_are_models(word: i32, hash: u32, gain: Factor, depth: Depth) {
   claim parts_between(dithered(word, hash, gain, depth), level.scale(word, gain), depth)
-      == error(word, hash, gain, depth) by {
-    cases depth
-  }
+    == error(word, hash, gain, depth)
 }
 
 spec fn errors_in_batch(
@@ -89,20 +87,6 @@ spec fn total_of_squares(errors: [Int]) -> Int {
   claim if every parts in errors { 0 <= parts <= 384 } { result <= 384 * 384 * errors.size }
 
   errors.sum(parts => parts * parts)
-}
-
-pub proof fn nothing_is_measured() { claim Residue {}.measures([]) }
-
-pub proof fn merged_measures_both(
-  all: Residue,
-  a: Residue,
-  b: Residue,
-  first: [Int],
-  second: [Int],
-) {
-  require a.measures(first), b.measures(second)
-  require all.joins(a, b)
-  claim all.measures(first + second)
 }
 
 spec fn Tally.covers(self, words: [i32]) -> Bool {

@@ -41,11 +41,6 @@ spec fn planned_errors(plan: Plan, seed: u64, levels: [Int], first_frame: Int) -
 proof fn skips_none(errors: [Int?], from: Int, to: Int) {
   require 0 <= from <= to <= errors.size, every i in from..to { errors[i] is none }
   claim model.present(errors[..to]) == model.present(errors[..from])
-
-  prove errors[..to] == errors[..from] + errors[from..to]
-
-  model.none_is_present(errors[from..to])
-  model.present_joins(errors[..from], errors[from..to])
 }
 
 proof fn measures_more(
@@ -60,17 +55,6 @@ proof fn measures_more(
   require before.measures(model.present(errors[..from])),
     next.measures(model.present(errors[from..to]))
   claim all.measures(model.present(errors[..to]))
-
-  prove errors[..to] == errors[..from] + errors[from..to]
-
-  model.present_joins(errors[..from], errors[from..to])
-  dither.merged_measures_both(
-    all,
-    before,
-    next,
-    model.present(errors[..from]),
-    model.present(errors[from..to]),
-  )
 }
 
 spec fn has_headroom(plan: Plan, levels: [Int], first_frame: Int) -> Bool {
@@ -100,9 +84,7 @@ proof fn plan_of_slice(
     == planned_errors(plan, seed, levels, first_frame)[from..to]
   claim if has_headroom(plan, levels, first_frame) { has_headroom(plan, levels[from..to], start) }
 
-  prove start * channels == first_frame * channels + from
   prove every i in 0..to - from { first_frame + (from + i) / channels == start + i / channels }
-  prove every i in 0..to - from { levels[from..to][i] == levels[from + i] }
 }
 
 // Where a block's words lie in their track.
@@ -119,24 +101,6 @@ proof fn block_is_in_track(track: tracks.Track, raw: [u8], block: [u8], first_fr
     (position + i) / channels == first_frame + i / channels < track.frames
       and model.word(block, width, i) == model.word(raw, width, position + i)
   }
-
-  spec samples = block.size / width
-  prove first_frame * track.format.frame_bytes() == position * width
-  prove raw.size == track.frames * channels * width
-  prove position + samples <= track.frames * channels,
-      raw.size / width == track.frames * channels by {
-    cases width
-  }
-
-  prove every i in 0..samples {
-    (position + i) / channels == first_frame + i / channels < track.frames
-  }
-
-  prove every i in 0..samples {
-    model.word(block, width, i) == model.word(raw, width, position + i)
-  } by {
-    cases width
-  }
 }
 
 proof fn block_has_headroom(plan: Plan, raw: [u8], block: [u8], first_frame: Size) {
@@ -145,14 +109,12 @@ proof fn block_has_headroom(plan: Plan, raw: [u8], block: [u8], first_frame: Siz
   claim has_headroom(plan, model.levels(plan.track, block, first_frame), first_frame)
 
   spec levels = model.levels(plan.track, block, first_frame)
-  spec position = first_frame * plan.track.format.channels
   block_is_in_track(plan.track, raw, block, first_frame)
   prove every i in 0..levels.size {
     if tracks.has_frame(plan.dithered, first_frame + i / plan.track.format.channels) {
       level.is_safe(model.times(levels[i], plan.gain), plan.depth)
     }
   } by {
-    prove levels[i] == model.levels(plan.track, raw, 0)[position + i]
     plans.safe_is_not_too_loud(model.times(levels[i], plan.gain), plan.depth)
   }
 }
@@ -210,7 +172,6 @@ proof fn planned_errors_are_models(
   )
 
   block_is_in_track(plan.track, raw, block, first_frame)
-  prove block.size / format.width == end * format.channels - first_frame * format.channels
 }
 
 pub spec fn is_done(
@@ -228,12 +189,6 @@ pub spec fn is_done(
 
 pub proof fn nothing_is_done(plan: Plan, seed: u64, raw: [u8], start: Int) {
   claim is_done(plan, seed, raw, [], Residue {}, start, start)
-
-  spec position = start * plan.track.format.channels
-  dither.nothing_is_measured()
-  model.none_is_present(
-    model.errors(plan.track, raw, plan.gain, plan.depth, seed, position, position)
-  )
 }
 
 pub proof fn bytes_join(
@@ -254,14 +209,8 @@ pub proof fn bytes_join(
 
   spec position = start * plan.track.format.channels
   spec count = (middle - start) * plan.track.format.channels
-  prove a.size == count * width
-  prove a.size % width == 0,
-      a.size / width == count,
-      (a + b).size / width == count + b.size / width by {
-    cases width
-  }
+  prove a.size % width == 0, a.size / width == count, (a + b).size / width == count + b.size / width
 
-  prove middle * plan.track.format.channels == position + count
   prove every i in 0..count + b.size / width {
     model.word(a + b, width, i)
       == model.finished_word(plan.track, raw, plan.gain, plan.depth, seed, position + i)
@@ -291,9 +240,6 @@ pub proof fn residues_join(
     model.errors(plan.track, raw, plan.gain, plan.depth, seed, start * channels, middle * channels)
   spec next =
     model.errors(plan.track, raw, plan.gain, plan.depth, seed, middle * channels, end * channels)
-  prove start * channels <= middle * channels <= end * channels
   prove model.errors(plan.track, raw, plan.gain, plan.depth, seed, start * channels, end * channels)
     == first + next
-  model.present_joins(first, next)
-  dither.merged_measures_both(all, a, b, model.present(first), model.present(next))
 }

@@ -5,21 +5,13 @@ pub proof fn words_of_slice(bytes: [u8], width: Width, from: Int, to: Int) {
   require 0 <= from <= to, to * width <= bytes.size
   claim every i in 0..to - from {
     word(bytes[from * width..to * width], width, i) == word(bytes, width, from + i)
-  } by {
-    cases width
   }
 }
 
 pub proof fn word_of_joined(a: [u8], b: [u8], width: Width, i: Int) {
   require a.size % width == 0, 0 <= i
   claim word(a + b, width, i)
-      == if i < a.size / width {
-        word(a, width, i)
-      } else {
-        word(b, width, i - a.size / width)
-      } by {
-    cases width
-  }
+    == if i < a.size / width { word(a, width, i) } else { word(b, width, i - a.size / width) }
 }
 
 // Some whole frames, and the ones that follow them.
@@ -36,13 +28,7 @@ pub proof fn frames_join(track: Track, a: [u8], b: [u8], first_frame: Int, next_
     == fading_levels(track, a, first_frame) + fading_levels(track, b, next_frame)
 
   spec count = (next_frame - first_frame) * channels
-  prove a.size / width == count, a.size % width == 0 by { cases width }
-  prove (a + b).size / width == count + b.size / width by { cases width }
-  prove every i in 0..(a + b).size / width {
-    word(a + b, width, i) == if i < count { word(a, width, i) } else { word(b, width, i - count) }
-  } by {
-    word_of_joined(a, b, width, i)
-  }
+  prove a.size / width == count, a.size % width == 0
 
   prove every i in count..(a + b).size / width {
     first_frame + i / channels == next_frame + (i - count) / channels
@@ -62,25 +48,7 @@ pub proof fn silences_join(a: [u8], b: [u8], frame_bytes: Int, frames: Int) {
     == silent_frames(a, frame_bytes) + silent_frames(b, frame_bytes)
 
   spec all = silent_frames(a + b, frame_bytes)
-  prove a.size / frame_bytes == frames
-  prove all.size == frames + b.size / frame_bytes
-  prove every frame in 0..frames { all[frame] == silent_frames(a, frame_bytes)[frame] } by {
-    scaling_keeps_order(frame + 1, frames, frame_bytes)
-  }
-
-  prove every frame in 0..b.size / frame_bytes {
-    all[frames + frame] == silent_frames(b, frame_bytes)[frame]
-  } by {
-    zeros_shift(a, b, frame * frame_bytes, (frame + 1) * frame_bytes)
-  }
-}
-
-proof fn zeros_shift(a: [u8], b: [u8], from: Int, to: Int) {
-  require 0 <= from
-  claim are_zeros(a + b, a.size + from, a.size + to) == are_zeros(b, from, to)
-
-  prove every at in from..to { byte(b, at) == byte(a + b, a.size + at) }
-  prove every at in a.size + from..a.size + to { byte(a + b, at) == byte(b, at - a.size) }
+  prove every frame in 0..frames { all[frame] == silent_frames(a, frame_bytes)[frame] }
 }
 
 pub proof fn gap_words_are_zero(track: Track, raw: [u8], i: Int) {
@@ -93,13 +61,6 @@ pub proof fn gap_words_are_zero(track: Track, raw: [u8], i: Int) {
   spec (width, channels) = (track.format.width, track.format.channels)
   spec frame = i / channels
   prove are_zeros(raw, frame * (width * channels), (frame + 1) * (width * channels))
-  prove frame * (width * channels) <= width * i,
-      width * (i + 1) <= (frame + 1) * (width * channels) by {
-    cases width
-  }
-
-  prove every at in width * i..width * (i + 1) { byte(raw, at) == 0 }
-  prove word(raw, width, i) == 0 by { cases width }
 }
 
 // A sample that gets no dither needs none: no gain or fade would change it, and it's on a step.
@@ -117,11 +78,7 @@ pub proof fn undithered_word_is_exact(track: Track, raw: [u8], gain: Int, depth:
   if is_in_gap(silent_frames(raw, track.format.frame_bytes()), track.format.rate, frame) {
     gap_words_are_zero(track, raw, i)
   }
-
-  prove sample == words(raw, track.format.width)[i]
 }
-
-pub proof fn present_joins(a: [Int?], b: [Int?]) { claim present(a + b) == present(a) + present(b) }
 
 pub proof fn none_is_present(maybes: [Int?]) {
   require every maybe in maybes { maybe is none }
@@ -135,58 +92,23 @@ pub proof fn all_are_present(maybes: [Int?], all: [Int]) {
   if all.size > 0 {
     spec last = all.size - 1
     all_are_present(maybes[..last], all[..last])
-    present_joins(maybes[..last], [maybes[last]])
-    prove maybes == maybes[..last] + [maybes[last]]
-  }
-}
-
-pub proof fn zeros_are_silent(bytes: [u8], frame_bytes: Int, start: Int, end: Int) {
-  require frame_bytes >= 1, 0 <= start, end <= bytes.size / frame_bytes
-  require are_zeros(bytes, start * frame_bytes, end * frame_bytes)
-  claim every frame in start..end { silent_frames(bytes, frame_bytes)[frame] } by {
-    scaling_keeps_order(start, frame, frame_bytes)
-    scaling_keeps_order(frame + 1, end, frame_bytes)
   }
 }
 
 pub proof fn quiet_word_stays_in_range(word: Int, draws: u32, depth: Depth) {
-  claim is_too_loud(word, depth) or -(1 << 31) <= dithered(word, draws, depth) < 1 << 31 by {
-    cases depth
-  }
+  claim is_too_loud(word, depth) or -(1 << 31) <= dithered(word, draws, depth) < 1 << 31
 }
 
 pub proof fn packed_join(a: [u8], b: [u8], width: Width, first: [Int], next: [Int]) {
   require are_packed(a, width, first), are_packed(b, width, next)
   claim are_packed(a + b, width, first + next)
 
-  prove a.size % width == 0, a.size / width == first.size by { cases width }
   prove every i in 0..first.size + next.size {
     word(a + b, width, i) == round_down((first + next)[i], 8 * width)
-  } by {
-    word_of_joined(a, b, width, i)
   }
 }
 
 pub proof fn packing_keeps_steps(word: Int, depth: Depth) {
   require word % step(depth) == 0
-  claim round_down(word, 8 * ((depth + 7) / 8)) == word by { cases depth }
-}
-
-pub proof fn zero_words_are_zero_bytes(bytes: [u8], width: Width, from: Int, to: Int) {
-  claim (every i in from..to { word(bytes, width, i) == 0 })
-    == are_zeros(bytes, from * width, to * width)
-
-  prove every i in from..to {
-    (word(bytes, width, i) == 0) == are_zeros(bytes, i * width, (i + 1) * width)
-  } by {
-    cases width
-  }
-
-  prove every at in from * width..to * width {
-    word(bytes, width, at.floor_div(width)) != 0 or byte(bytes, at) == 0
-  } by {
-    cases width
-  }
-
-  cases width
+  claim round_down(word, 8 * ((depth + 7) / 8)) == word
 }

@@ -12,18 +12,13 @@ proof fn more_gain_needs_more_room(
 }
 
 pub proof fn safe_is_not_too_loud(word: Int, depth: Depth) {
-  claim level.is_safe(word, depth) == not model.is_too_loud(word, depth) by { cases depth }
+  claim level.is_safe(word, depth) == not model.is_too_loud(word, depth)
 }
 
 proof fn extremes_decide_headroom(extremes: Extremes, words: [Int], gain: Factor, depth: Depth) {
   require extremes.are_those_of(words)
   claim extremes.has_headroom(gain, depth)
     == every word in words { level.is_safe(model.times(word, gain), depth) }
-
-  prove level.is_safe(0, depth) by { cases depth }
-  prove every word in words {
-    model.times(extremes.low, gain) <= model.times(word, gain) <= model.times(extremes.high, gain)
-  }
 }
 
 // A true survey has headroom just if no noise could make any of the track's samples clip.
@@ -42,7 +37,6 @@ pub proof fn headroom_is_true(found: Survey, track: Track, raw: [u8], gain: Fact
     gain,
     depth,
   )
-  prove level.is_safe(0, depth) by { cases depth }
   prove every i in 0..all.size {
     level.is_safe(model.times(counted[i], gain), depth)
       == not (model.is_dithered(track, raw, gain, depth, i / track.format.channels)

@@ -31,32 +31,11 @@ spec fn are_runs_before(
     }
 }
 
-proof fn sound_is_in_frame(bytes: [u8], frame_bytes: Int, at: Int) {
-  require frame_bytes >= 1, 0 <= at < bytes.size, bytes[at] != 0
-  claim at / frame_bytes >= bytes.size / frame_bytes
-    or not model.silent_frames(bytes, frame_bytes)[at / frame_bytes]
-}
-
-proof fn gap_is_silent(silent: [Bool], rate: Int, frame: Int) {
-  claim if model.is_in_gap(silent, rate, frame) { 0 <= frame < silent.size and silent[frame] }
-}
-
 // A short stretch between two runs, and away from the ends, has no room for a gap.
 pub proof fn no_gap_fits(silent: [Bool], rate: Int, from: Int, to: Int) {
   require is_between_runs(silent, from), is_between_runs(silent, to)
   require to <= from or (0 < from and to < silent.size and 100 * (to - from) < rate)
   claim every frame in from..to { not model.is_in_gap(silent, rate, frame) }
-}
-
-// Frames with no hole among them lie in one span, if no two spans touch.
-proof fn one_span_has_all(spans: [Span], i: Int, from: Int, to: Int) {
-  require tracks.is_in_order(spans), every k in 1..spans.size { spans[k - 1].end < spans[k].start }
-  require every frame in from..to { tracks.has_frame(spans, frame) }
-  require 0 <= i < spans.size, from < spans[i].end, spans[i].start < to
-  claim spans[i].start <= from, to <= spans[i].end
-
-  prove not tracks.has_frame(spans, spans[i].start - 1)
-  prove not tracks.has_frame(spans, spans[i].end)
 }
 
 proof fn kept_runs_are_gaps(runs: [Span], all: [Span], kept: [Span], silent: [Bool], rate: Int) {
@@ -96,12 +75,8 @@ proof fn kept_runs_are_gaps(runs: [Span], all: [Span], kept: [Span], silent: [Bo
     }
   } by {
     prove every frame in start..end { model.is_in_gap(silent, rate, frame) }
-    prove every frame in start..end { tracks.has_frame(all, frame) }
-    prove tracks.has_frame(all, start)
     prove every i in 0..all.size {
       if all[i].start <= start < all[i].end { end <= all[i].end and kept.has(all[i]) }
-    } by {
-      one_span_has_all(all, i, start, end)
     }
   }
 }
@@ -126,7 +101,6 @@ proof fn gap_is_in_a_part(a: [Bool], b: [Bool], rate: Int, frame: Int) {
       }
     }
   } by {
-    prove if frame < a.size { model.is_gap(a, rate, start, min(end, a.size)) }
     prove if frame >= a.size { model.is_gap(b, rate, max(start - a.size, 0), end - a.size) }
   }
 }
@@ -142,7 +116,6 @@ pub proof fn runs_join(
   require are_runs_of(first, a, rate, first_frame), are_runs_of(next, b, rate, first_frame + a.size)
   claim are_runs_of(first + next, a + b, rate, first_frame)
 
-  tracks.frames_of_both(first, next)
   prove every frame in 0..a.size + b.size {
     if model.is_in_gap(a + b, rate, frame) { tracks.has_frame(first + next, first_frame + frame) }
   } by {

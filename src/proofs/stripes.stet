@@ -28,12 +28,7 @@ proof fn done_is_the_start(stripes: [Stripe], lengths: [Size], index: Size, coun
     stripes[k].index != index or stripes[k].span.start >= done
   }
 
-  if count > 0 {
-    done_is_the_start(stripes, lengths, index, count - 1)
-    spec before = frames_done(stripes[..count - 1], index)
-    prove before == lengths[index] or any stripe in stripes { stripe.has(index, before) }
-    prove stripes[count - 1].index != index or stripes[count - 1].span.start == before
-  }
+  if count > 0 { done_is_the_start(stripes, lengths, index, count - 1) }
 }
 
 // Each stripe starts where its track's earlier ones left off, and together they reach its end.
@@ -43,14 +38,9 @@ pub proof fn follow_each_other(stripes: [Stripe], lengths: [Size]) {
     stripes[k].span.start == frames_done(stripes[..k], stripes[k].index)
   } by {
     done_is_the_start(stripes, lengths, stripes[k].index, k)
-    spec done = frames_done(stripes[..k], stripes[k].index)
-    prove done == lengths[stripes[k].index]
-      or any stripe in stripes { stripe.has(stripes[k].index, done) }
   }
 
   claim every index in 0..lengths.size { frames_done(stripes, index) == lengths[index] } by {
     done_is_the_start(stripes, lengths, index, stripes.size)
-    spec done = frames_done(stripes, index)
-    prove done == lengths[index] or any stripe in stripes { stripe.has(index, done) }
   }
 }

@@ -11,9 +11,7 @@ spec fn are_bits_of(set_bits: u32, words: [Int]) -> Bool {
 proof fn or_fits(a: u32, b: u32, bits: Int) {
   require 0 <= bits <= 32
   claim ((a | b) % model.step(bits) == 0)
-      == (a % model.step(bits) == 0 and b % model.step(bits) == 0) by {
-    cases bits
-  }
+    == (a % model.step(bits) == 0 and b % model.step(bits) == 0)
 }
 
 proof fn bits_of_both(a: u32, b: u32, first: [Int], second: [Int]) {
@@ -27,15 +25,7 @@ proof fn bits_of_both(a: u32, b: u32, first: [Int], second: [Int]) {
   }
 }
 
-proof fn bits_of_one(word: i32) {
-  claim are_bits_of(u32.wrap(word), [word])
-
-  prove every bits in 0..33 {
-    (u32.wrap(word) % model.step(bits) == 0) == (word % model.step(bits) == 0)
-  } by {
-    cases bits
-  }
-}
+proof fn bits_of_one(word: i32) { claim are_bits_of(u32.wrap(word), [word]) }
 
 spec fn is_zero_or_in(word: Int, track: Track, spans: [Span], tile: Span, words: [i32]) -> Bool {
   word == 0 or any i in 0..words.size {
@@ -76,18 +66,6 @@ pub proof fn joined_describes_both(
     next.set_bits,
     model.words(a, track.format.width),
     model.words(b, track.format.width),
-  )
-  level.merged_are_those_of_both(
-    first.extremes,
-    next.extremes,
-    model.levels(track, a, start),
-    model.levels(track, b, middle),
-  )
-  level.merged_are_those_of_both(
-    first.fade_extremes,
-    next.fade_extremes,
-    model.fading_levels(track, a, start),
-    model.fading_levels(track, b, middle),
   )
   silence.runs_join(
     first.silent_runs,

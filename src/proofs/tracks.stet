@@ -20,7 +20,4 @@ pub proof fn frames_of_both(a: [Span], b: [Span]) {
   claim every frame: Size {
     has_frame(a + b, frame) == (has_frame(a, frame) or has_frame(b, frame))
   }
-
-  prove every i in 0..a.size { (a + b)[i] == a[i] }
-  prove every i in 0..b.size { (a + b)[a.size + i] == b[i] }
 }

@@ -50,11 +50,7 @@ proof fn first_run(silent: [Bool], rate: Int, start: Int) {
       == (silent[frame] and (100 * (end - start) >= rate or start == 0 or end == silent.size))
   }
 
-  prove every frame in start..end { silent[frame] == silent[start] }
-  prove end == silent.size or silent[end] != silent[start]
-  if 100 * (end - start) >= rate or start == 0 or end == silent.size {
-    prove not silent[start] or model.is_gap(silent, rate, start, end)
-  } else {
+  if 100 * (end - start) < rate and 0 < start and end < silent.size {
     silence.no_gap_fits(silent, rate, start, end)
   }
 }
@@ -147,23 +143,6 @@ spec fn Album.has_samples(self, track: Track, samples: [Sample]) -> Bool {
   }
 }
 
-proof fn sample_is_models(album: Album, index: Int, gain: Int, samples: [Sample], i: Int) {
-  require album.is_valid(), 0 <= index < album.tracks.size, 0 <= i < samples.size
-  require album.has_samples(album.tracks[index], samples)
-
-  spec raw = album.tracks[index].bytes
-  spec track = album.in_model(album.tracks[index], index + 1)
-  spec is_dithered = model.is_dithered(track, raw, gain, album.target_bits, i / album.channels)
-  claim samples.size == raw.size / track.format.width
-  claim samples[i].is_dithered(gain) == is_dithered
-  claim samples[i].level == model.levels(track, raw, 0)[i]
-  claim is_dithered or samples[i].level == model.word(raw, track.format.width, i)
-
-  prove samples.size == track.frames * album.channels
-  prove i / album.channels < track.frames
-  model.undithered_word_is_exact(track, raw, gain, album.target_bits, i)
-}
-
 proof fn silent_levels_are_silent_bytes(track: tracks.Track, raw: [u8]) {
   spec (width, channels) = (track.format.width, track.format.channels)
 
@@ -172,17 +151,6 @@ proof fn silent_levels_are_silent_bytes(track: tracks.Track, raw: [u8]) {
   claim model.words(raw, width).size == track.frames * channels
   claim silent_frames(model.words(raw, width), channels)
     == model.silent_frames(raw, width * channels)
-
-  spec words = model.words(raw, width)
-  prove words.size == track.frames * channels
-  prove words.size / channels == track.frames, raw.size / (width * channels) == track.frames
-  prove every frame in 0..track.frames {
-    is_silent_frame(words, channels, frame)
-      == model.are_zeros(raw, frame * (width * channels), (frame + 1) * (width * channels))
-  } by {
-    prove 0 <= frame * channels, (frame + 1) * channels <= words.size
-    model.zero_words_are_zero_bytes(raw, width, frame * channels, (frame + 1) * channels)
-  }
 }
 
 spec fn any_could_clip(samples: [Sample], gain: Int, depth: Depth) -> Bool {
@@ -196,9 +164,6 @@ spec fn any_could_clip(samples: [Sample], gain: Int, depth: Depth) -> Bool {
 proof fn clipping_joins(a: [Sample], b: [Sample], gain: Int, depth: Depth) {
   claim any_could_clip(a + b, gain, depth)
     == (any_could_clip(a, gain, depth) or any_could_clip(b, gain, depth))
-
-  prove every i in 0..a.size { (a + b)[i] == a[i] }
-  prove every i in 0..b.size { (a + b)[a.size + i] == b[i] }
 }
 
 proof fn samples_clip_with_track(album: Album, index: Int, samples: [Sample], gain: Int) {
@@ -210,43 +175,9 @@ proof fn samples_clip_with_track(album: Album, index: Int, samples: [Sample], ga
   spec track = album.in_model(album.tracks[index], index + 1)
   claim any_could_clip(samples, gain, album.target_bits)
     == model.could_clip(track, raw, gain, album.target_bits)
-
-  prove samples.size == model.levels(track, raw, 0).size
-  prove every i in 0..samples.size {
-    samples[i].level == model.levels(track, raw, 0)[i]
-      and samples[i].is_dithered(gain)
-        == model.is_dithered(track, raw, gain, album.target_bits, i / album.channels)
-  } by {
-    sample_is_models(album, index, gain, samples, i)
-  }
-}
-
-proof fn nothing_clips_at_zero(samples: [Sample], depth: Depth) {
-  claim not any_could_clip(samples, 0, depth)
-
-  prove not model.is_too_loud(0, depth) by { cases depth }
-}
-
-proof fn louder_is_too_loud(word: Int, lower: Int, higher: Int, depth: Depth) {
-  require 0 <= lower <= higher, model.is_too_loud(model.times(word, lower), depth)
-  claim model.is_too_loud(model.times(word, higher), depth) by { cases depth }
-
-  prove if word >= 0 {
-    0 <= model.times(word, lower) <= model.times(word, higher)
-  } else {
-    model.times(word, higher) <= model.times(word, lower) <= 0
-  }
 }
 
 proof fn more_gain_still_clips(samples: [Sample], lower: Int, higher: Int, depth: Depth) {
   require 0 <= lower <= higher < unity, any_could_clip(samples, lower, depth)
   claim any_could_clip(samples, higher, depth)
-
-  prove every i in 0..samples.size {
-    if model.is_too_loud(model.times(samples[i].level, lower), depth) {
-      model.is_too_loud(model.times(samples[i].level, higher), depth)
-    }
-  } by {
-    louder_is_too_loud(samples[i].level, lower, higher, depth)
-  }
 }
