@@ -50,11 +50,23 @@ data Source { input: Input, stat: io.Stat, track: Track }
 // The system takes long writes faster than short ones.
 const write_bytes = 128 << 10
 
+spec fn is_nearest_to(frames: Int, time: FadeTime, format: Format) -> Bool {
+  (1_000_000 * frames - time.micros() * format.rate).abs() <= 500_000
+}
+
+// It's the job's input at `index`, with all of its file's frames and the fades that it was given.
+spec fn Source.is_asked_for(self, job: Job, index: Int) -> Bool {
+  0 <= index < job.inputs.size
+    and identical(@input, job.inputs[index])
+    and @track.number == index + 1
+    and @track.format == job.format
+    and @track.frames * job.format.frame_bytes() == @stat.size
+    and is_nearest_to(@track.fade_in, @input.fade_in, job.format)
+    and is_nearest_to(@track.fade_out, @input.fade_out, job.format)
+}
+
 fn fade_frames(input: Input, time: FadeTime, format: Format, track_frames: Size) -> Size {
-  // It's the nearest number of frames.
-  claim if succeeds {
-    (1_000_000 * result - time.micros() * format.rate).abs() <= 500_000
-  }
+  claim if succeeds { is_nearest_to(result, time, format) }
 
   if time.micros().mul_div(format.rate, 1_000_000, :half_even) is some(frames)
       and frames <= track_frames {
@@ -65,11 +77,7 @@ fn fade_frames(input: Input, time: FadeTime, format: Format, track_frames: Size)
 }
 
 fn inspect(job: Job, index: Size) -> Source {
-  claim if succeeds {
-    result.track.format == job.format
-      and result.track.number == index + 1
-      and result.track.frames * job.format.frame_bytes() == result.stat.size
-  }
+  claim if succeeds { result.is_asked_for(job, index) }
 
   input = job.inputs[index]
   if job.inputs[..index].any(earlier => earlier.name == input.name) {
@@ -662,9 +670,18 @@ pub fn run(job: Job) -> Text {
     Draft.sync_backlog,
   ]
 
+  // The tracks are the job's, in its order.
+  claim before add_tracks(_, its_job, sources, _) {
+    identical(its_job, job)
+      and sources.size == job.inputs.size
+      and every index, source in sources { source.is_asked_for(job, index) }
+  }
+
+  claim if succeeds { add_tracks returned _ }
+
   // Each track is finished by the plan that's right for its file, at a gain where it can't clip.
   claim before add_tracks(_, _, sources, track_plans) {
-    sources.size == job.inputs.size and track_plans.size == sources.size and every raw: List<u8> {
+    track_plans.size == sources.size and every raw: List<u8> {
       every index, source in sources {
         plan = track_plans[index]
         if source.holds(raw) {
