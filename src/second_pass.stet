@@ -1,0 +1,375 @@
+// Finishes the album's files, a stripe at a time on each core, and writes them to the new folder.
+part of album
+
+// The system takes long writes faster than short ones.
+const write_bytes = 128 << 10
+
+fn Job.finished_frame_bytes(self) -> Size { pcm.width_for(@depth) * @format.channels }
+
+// The plan is for this source, in this job.
+fn Source.is_planned(self, job: Job, plan: Plan) -> Bool {
+  plan.track == @track and @track.format == job.format and plan.depth == job.depth
+}
+
+// Fills `bytes` with the finished frames of `piece`, a block at a time.
+fn Source.finish_piece(
+  self,
+  file: io.File,
+  job: Job,
+  plan: Plan,
+  piece: Span,
+  edit raw_buffer: [u8],
+  edit bytes: [u8],
+) -> Residue {
+  proved require @is_planned(job, plan), file.name == @input.path.display()
+  proved require bytes.size == piece.size() * job.finished_frame_bytes()
+  claim every raw: List<u8> {
+    if succeeds and @holds(raw) and plan.is_right_for(raw) {
+      finish.are_finished(plan, job.seed, raw, bytes, piece.start)
+        and result.measures(finish.errors_in(plan, job.seed, raw, piece.start, piece.end))
+    }
+  }
+
+  var residue = Residue {}, start = piece.start
+  prove every raw: List<u8> {
+    finish.is_done(plan, job.seed, raw, bytes[..0], residue, piece.start, start)
+  } by {
+    finish.nothing_is_done(plan, job.seed, raw, start)
+  }
+
+  while start < piece.end {
+    spec used = (start - piece.start) * job.finished_frame_bytes()
+
+    invariant piece.start <= start <= piece.end, 0 <= used <= bytes.size
+    invariant every raw: List<u8> {
+      if @holds(raw) and plan.is_right_for(raw) {
+        finish.is_done(plan, job.seed, raw, bytes[..used], residue, piece.start, start)
+      }
+    }
+
+    end = start + min(job.block_frames, piece.end - start)
+    edit block = raw_buffer[..(end - start) * @track.format.frame_bytes()]
+    read_into(edit block, file, start * @track.format.frame_bytes())
+    from = (start - piece.start) * job.finished_frame_bytes()
+    spec (earlier, before) = (bytes[..from], residue)
+
+    // The gain left room for all that the survey saw, so these must be other samples.
+    finished = finish.finish_block(
+      plan,
+      job.seed,
+      block,
+      start,
+      edit bytes[from..],
+    ) catch dither.NoHeadroom(_) {
+      fail io.error(@input.path, :changed)
+    }
+
+    residue = residue.merged(finished.residue)
+    prove block.size / @track.format.frame_bytes() == end - start
+    prove finished.size == (end - start) * job.finished_frame_bytes()
+    spec added = bytes[from..][..finished.size]
+    prove every raw: List<u8> {
+      if @holds(raw) and plan.is_right_for(raw) {
+        finish.is_done(plan, job.seed, raw, earlier + added, residue, piece.start, end)
+      }
+    } by {
+      prove finish.is_block_of(plan, raw, block, start)
+      finish.bytes_join(plan, job.seed, raw, earlier, added, piece.start, start)
+      finish.residues_join(
+        plan, job.seed, raw, residue, before, finished.residue, piece.start, start, end,
+      )
+    }
+
+    start = end
+  }
+
+  residue
+}
+
+// Finishes the frames of `span`, and passes their bytes to `write` in order, with the first frame
+// of each piece.
+fn Source.finish<E>(
+  self,
+  job: Job,
+  plan: Plan,
+  span: Span,
+  write: fn(Size, [u8]) fails E,
+) -> Residue {
+  require @is_planned(job, plan)
+  claim every raw: List<u8> {
+    if succeeds and @holds(raw) and plan.is_right_for(raw) {
+      result.measures(finish.errors_in(plan, job.seed, raw, span.start, span.end))
+    }
+  }
+
+  frame_bytes = job.finished_frame_bytes()
+  frames_per_write = max(write_bytes / frame_bytes / job.block_frames, 1) * job.block_frames
+  var buffer = List.filled(min(frames_per_write, span.size()) * frame_bytes, u8(0))
+  var raw_buffer = @block_buffer(job, span)
+  file = io.open(@input.path)
+  var residue = Residue {}, start = span.start
+  prove every raw: List<u8> {
+    residue.measures(finish.errors_in(plan, job.seed, raw, start, start))
+  }
+
+  while start < span.end {
+    invariant span.start <= start <= span.end
+    invariant every raw: List<u8> {
+      if @holds(raw) and plan.is_right_for(raw) {
+        residue.measures(finish.errors_in(plan, job.seed, raw, span.start, start))
+      }
+    }
+
+    end = start + min(frames_per_write, span.end - start)
+    edit bytes = buffer[..(end - start) * frame_bytes]
+    left = @finish_piece(file, job, plan, Span { start, end }, edit raw_buffer, edit bytes)
+    spec before = residue
+    residue = residue.merged(left)
+    prove every raw: List<u8> {
+      if @holds(raw) and plan.is_right_for(raw) {
+        residue.measures(finish.errors_in(plan, job.seed, raw, span.start, end))
+      }
+    } by {
+      finish.residues_join(plan, job.seed, raw, residue, before, left, span.start, start, end)
+    }
+
+    prove start * frame_bytes / frame_bytes == start
+    write(start, bytes)
+    start = end
+  }
+
+  @check_unchanged(file)
+  residue
+}
+
+fn Source.fill_in(self, draft: Draft, job: Job, plan: Plan, stripe: Span) -> Residue {
+  proved require @is_planned(job, plan)
+
+  // All that's written is the model's, in its own place in the track's own file.
+  claim before Writer.add(writer, at, bytes) {
+    first_frame = at / job.finished_frame_bytes()
+    writer.file.name == @input.name
+      and at % job.finished_frame_bytes() == 0
+      and every raw: List<u8> {
+        if @holds(raw) and plan.is_right_for(raw) {
+          finish.are_finished(plan, job.seed, raw, bytes, first_frame)
+        }
+      }
+  }
+
+  // The writes go from the stripe's start to its end.
+  claim before Draft.write_from(_, _, start) { start == stripe.start * job.finished_frame_bytes() }
+  claim before Writer.add(writer, at, _) { writer.end == at }
+  claim before Writer.close(writer) { writer.end == stripe.end * job.finished_frame_bytes() }
+  claim if succeeds { Writer.close returned _ }
+
+  claim if succeeds { was_checked_last() }
+
+  claim every raw: List<u8> {
+    if succeeds and @holds(raw) and plan.is_right_for(raw) {
+      result.measures(finish.errors_in(plan, job.seed, raw, stripe.start, stripe.end))
+    }
+  }
+
+  var writer = draft.write_from(@input.name, stripe.start * job.finished_frame_bytes())
+  residue = @finish(job, plan, stripe, (first_frame, bytes) => {
+    writer.add(first_frame * job.finished_frame_bytes(), bytes)
+
+    // The tasks that sync share a core with this work, and cancel it if they fail.
+    if not tasks.yield_now() { fail io.error(@input.path, :canceled) }
+  })
+
+  writer.close()
+
+  // Short tracks are quicker to sync all together, at the end.
+  if stripe != @track.whole() { Unsynced.add(@input.name) }
+  residue
+}
+
+spec fn are_planned(job: Job, sources: [Source], track_plans: [Plan]) -> Bool {
+  track_plans.size == sources.size
+    and every i in 0..sources.size { sources[i].is_planned(job, track_plans[i]) }
+}
+
+// Each residue is the error in all the dithered samples of its track.
+spec fn are_measured(
+  residues: [Residue],
+  job: Job,
+  sources: [Source],
+  track_plans: [Plan],
+) -> Bool {
+  residues.size == sources.size and track_plans.size == sources.size and every raw: List<u8> {
+    every index, source in sources {
+      plan = track_plans[index]
+      if source.holds(raw) and plan.is_right_for(raw) {
+        residues[index].measures(finish.errors_in(plan, job.seed, raw, 0, source.track.frames))
+      }
+    }
+  }
+}
+
+// Fills in the draft's files on all cores, and returns each track's error.
+fn fill_all(job: Job, sources: [Source], track_plans: [Plan], draft: Draft) -> List<Residue> {
+  proved require are_planned(job, sources, track_plans)
+
+  // Every frame of every track is filled in, by that track's plan.
+  claim if succeeds {
+    every index, source in sources {
+      every frame in 0..source.track.frames {
+        any Source.fill_in(filled, _, its_job, plan, span) returned _ {
+          identical(its_job, job)
+            and identical(filled, source)
+            and plan == track_plans[index]
+            and span.start <= frame < span.end
+        }
+      }
+    }
+  }
+
+  claim if succeeds { are_measured(result, job, sources, track_plans) }
+
+  work = stripes.in_turns(stripes_of(job, sources))
+  proof stripes.follow_each_other(work, sources.map(source => source.track.frames))
+  left = cores.map(work, Stripe { index, span } => {
+    sources[index].fill_in(draft, job, track_plans[index], span)
+  })
+
+  prove every stripe in work {
+    any Source.fill_in(filled, _, its_job, plan, span) returned _ {
+      identical(its_job, job)
+        and identical(filled, sources[stripe.index])
+        and plan == track_plans[stripe.index]
+        and span == stripe.span
+    }
+  }
+
+  prove every raw: List<u8> {
+    every number, stripe in work {
+      plan = track_plans[stripe.index]
+      if sources[stripe.index].holds(raw) and plan.is_right_for(raw) {
+        left[number].measures(
+          finish.errors_in(plan, job.seed, raw, stripe.span.start, stripe.span.end)
+        )
+      }
+    }
+  }
+
+  var residues = List.filled(sources.size, Residue {})
+  prove every raw: List<u8> {
+    every plan in track_plans {
+      Residue {}.measures(finish.errors_in(plan, job.seed, raw, 0, 0))
+    }
+  } by {
+    finish.nothing_is_done(plan, job.seed, raw, 0)
+  }
+
+  for i, stripe in work {
+    invariant residues.size == sources.size
+    invariant every raw: List<u8> {
+      every index, source in sources {
+        if source.holds(raw) and track_plans[index].is_right_for(raw) {
+          residues[index].measures(
+            finish.errors_in(
+              track_plans[index],
+              job.seed,
+              raw,
+              0,
+              stripes.frames_done(work[..i], index),
+            )
+          )
+        }
+      }
+    }
+
+    spec (before, plan) = (residues[stripe.index], track_plans[stripe.index])
+    residues[stripe.index] = residues[stripe.index].merged(left[i])
+    prove every raw: List<u8> {
+      if sources[stripe.index].holds(raw) and plan.is_right_for(raw) {
+        residues[stripe.index].measures(finish.errors_in(plan, job.seed, raw, 0, stripe.span.end))
+      }
+    } by {
+      finish.residues_join(
+        plan,
+        job.seed,
+        raw,
+        residues[stripe.index],
+        before,
+        left[i],
+        0,
+        stripe.span.start,
+        stripe.span.end,
+      )
+    }
+
+    prove every index in 0..sources.size {
+      stripes.frames_done(work[..i + 1], index)
+        == if index == stripe.index {
+          stripe.span.end
+        } else {
+          stripes.frames_done(work[..i], index)
+        }
+    }
+  }
+
+  residues
+}
+
+spec fn were_filled(residues: [Residue], job: Job, sources: [Source], track_plans: [Plan]) -> Bool {
+  any fill_all(its_job, its_sources, its_plans, _) returned left {
+    identical(its_job, job)
+      and identical(its_sources, sources)
+      and its_plans == track_plans
+      and left == residues
+  }
+}
+
+// Fills in the draft while other tasks sync what has been written.
+fn finish_all(job: Job, sources: [Source], track_plans: [Plan], draft: Draft) -> List<Residue> {
+  proved require are_planned(job, sources, track_plans)
+  claim if succeeds { were_filled(result, job, sources, track_plans) }
+
+  (residues, _) = with Unsynced = drafts.Backlog() {
+    tasks.all(
+      () => {
+        all = fill_all(job, sources, track_plans, draft)
+        Unsynced.close()
+        all
+      },
+      () => draft.sync_backlog(),
+    )
+  }
+
+  residues
+}
+
+// Adds the finished tracks to the folder that's being saved, and returns each one's error.
+fn add_tracks(
+  edit folder: file_trees.TreeWriter,
+  job: Job,
+  sources: [Source],
+  track_plans: [Plan],
+) -> List<Residue> {
+  proved require are_planned(job, sources, track_plans)
+  claim if succeeds {
+    drafts.find returned none or were_filled(result, job, sources, track_plans)
+  }
+
+  if drafts.find(job.out) is some(draft) {
+    for source in sources {
+      folder.add_file(source.input.name, fill: _ => {})
+    }
+
+    return finish_all(job, sources, track_plans, draft)
+  }
+
+  var residues = List<Residue>()
+  for index, source in sources {
+    folder.add_file(source.input.name, fill: write => {
+      residues.push(
+        source.finish(job, track_plans[index], source.track.whole(), (_, bytes) => write(bytes))
+      )
+    })
+  }
+
+  residues
+}
