@@ -165,6 +165,9 @@ pub fn run(job: Job) -> Text {
     Draft.sync_backlog,
   ]
 
+  claim never uses Writer.add except [Source.fill_in]
+  claim never uses Source.fill_in except [fill_all]
+
   // The tracks are the job's, in its order.
   claim before add_tracks(_, its_job, sources, _) {
     identical(its_job, job)

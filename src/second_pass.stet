@@ -212,6 +212,13 @@ spec fn are_measured(
 fn fill_all(job: Job, sources: [Source], track_plans: [Plan], draft: Draft) -> List<Residue> {
   proved require are_planned(job, sources, track_plans)
 
+  // Nothing is filled in by another track's plan, or past a track's end.
+  claim before Source.fill_in(filled, _, its_job, plan, span) {
+    identical(its_job, job) and any index, source in sources {
+      identical(filled, source) and plan == track_plans[index] and span.end <= source.track.frames
+    }
+  }
+
   // Every frame of every track is filled in, by that track's plan.
   claim if succeeds {
     every index, source in sources {
