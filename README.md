@@ -51,25 +51,51 @@ and the rest is the time that the disk takes to save the result.
 
 ## How sure it is
 
+src/model.stet says what each finished sample has to be, and src/rules.stet states the rules below
+in its terms. The proofs are about runs that succeed, on files that don't change meanwhile.
+
 **Proved**
-- The album's gain leaves room for any noise on the loudest samples that were found to need dither.
-  It never turns a 16-bit album down by more than 0.0004 dB.
-- No sample wraps around in the vector loops that dither. Each comes out at the target depth, and
-  under 1.5 LSB from the one that was wanted.
-- A finished block has just as many samples as the raw one.
-- A track that was found to fit, with no gain or fade, has no dither in its plan. Nor does any frame
-  of a gap that was found.
+- Every sample that's written is the model's, at any block size and in up to 255 channels. So is
+  every sample of the plain version, test/plain.stet, and both choose the same gain. So a seed gives
+  exactly the plain version's samples.
+- No sample clips. Each is at the target depth, and under 1.5 LSB from what the gain and the fades
+  call for.
+- The gain is the highest, up to 0 dB, at which no noise could make a sample clip. It never turns a
+  16-bit album down by more than 0.0004 dB.
+- Every track keeps its length. Its stripes cover it once each, and each one's writes run from its
+  start to its end with nothing skipped. Only zeros are left as holes, and never a stripe's last
+  byte.
+- A track is found to fit just if all of its samples do. If the album keeps its level, such a track
+  keeps every sample outside its fades.
+- Every silence of 10 ms or more, or at an end of a track, stays silent. Any other sample that isn't
+  kept as it is gets the seed's noise before it's rounded.
+- A fade lasts the nearest whole number of frames, and never makes a sample louder. One of up to
+  2^32 frames is a straight line, to two parts in a billion.
+- The totals behind a track's RMS and worst error are those of all its dithered samples, each
+  measured to a 256th of an LSB.
+
+**Where the proofs stop**
+- They start from the options once they're parsed, and end at the calls that read and write files.
+  They don't cover opening the right file in the new folder, the disk, or the compiler's vector code.
+- If the new folder's name is very long, or someone's leftover is in the way, tracks are saved in
+  order by other code. Their samples are worked out in the same way, but handing them over is only
+  tested.
+- They don't show that a run succeeds, beyond this: a block of a file that hasn't changed is never
+  refused for lack of headroom.
 
 **Checked on every run**
 - Samples are checked for headroom again as they're dithered, and a file's size and time are checked
-  after each stretch of it is read. If either check fails, nothing is saved.
+  after each stretch of it is read. If either check fails, nothing is saved. A change that keeps a
+  file's size and time, and leaves headroom, would go unnoticed.
 
 **Only tested**
-- Finding a track's bits, peaks and gaps, the shape of its fades, carrying out its plan, and joining
-  its blocks, from several cores, into a file of the right length. That the gain is no lower than it
-  has to be.
-- That a seed gives exactly the samples of the plain version, test/plain.stet, in blocks of any size.
-  The built program is compared with it too, so that covers the real vector instructions.
-- That the error is a flat and steady hiss, with no harmonics, and that the report measures it.
+- Reading the command line, matching fades to tracks by name, refusing what can't be used, and
+  turning the totals, peaks and gaps into the report's text.
+- That the built program gives the plain version's files, in 1 to 255 channels and on tracks of
+  several stripes. That's tried with the widest vectors that the machine has, and again without
+  AVX-512. On a machine that has AVX2, the code for older processors isn't run.
+- That the noise is as good as random, so the error is a flat and steady hiss with no harmonics.
 - That the album is saved whole or not at all, through a kill, a power cut, a failing disk or a
   second run, and that nothing is written over.
+
+To read a file without its proofs, run `stet doc FILE --code`.
