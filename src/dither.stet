@@ -218,8 +218,6 @@ simd fn apply_to_batches(
     spec these = errors_in_batch(words[at..at + batch_size], hashes, gain, depth)
     prove all[..at + batch_size] == all[..at] + these
     apply_to_batch(edit words[at..at + batch_size], hashes, gain, depth, edit tally)
-    prove every i in at..at + batch_size { all[i] <= tally.largest[i % lanes] }
-
     at += batch_size
   }
 

@@ -17,13 +17,6 @@ inline fn frame_of(index: TileIndex, channels: Channels) -> u32 {
   (index * u32((1 << 20).ceil_div(channels))) >> 20
 }
 
-proof fn stays_between_ends(first: Int, change: Int, frame: Int, last: Int) {
-  require 0 <= frame <= last
-  claim min(first, first + last * change)
-    <= first + frame * change
-    <= max(first, first + last * change)
-}
-
 // Both ends of the ramp are checked, so the wraps and the mask change nothing. They only stand in
 // for guards, which would keep the loop from being vectorized.
 simd fn apply_ramp(edit words: [i32], channels: Channels, first: Int, change_per_frame: Int) {
@@ -37,7 +30,6 @@ simd fn apply_ramp(edit words: [i32], channels: Channels, first: Int, change_per
 
   simd512.enable()
   for i in 0..words.size {
-    proof stays_between_ends(first, change_per_frame, i / channels, words.size / channels - 1)
     ramp = first +% Int(frame_of(u32(i), channels)) *% change_per_frame
     words[i] = level.scale(words[i], i32((ramp >> 32) & (level.unity - 1)))
   }

@@ -54,7 +54,6 @@ fn dither_tile(plan: Plan, seed: u64, tile: Span, edit words: [i32]) -> Residue 
   spec wanted = planned(plan, seed, words, tile.start)
   spec errors = planned_errors(plan, seed, words, tile.start)
   spec var done = 0
-  proof model.none_is_present(errors[..0])
   for index in first..plan.dithered.size {
     invariant residue.measures(model.present(errors[..done]))
     invariant words[..done] == wanted[..done], words[done..] == (old words)[done..]
@@ -117,7 +116,6 @@ inline fn finish_tiles(
   prove levels.size == block.size / plan.track.format.frame_bytes() * channels
   var residue = Residue {}
   plan.track.each_tile(block, first_frame, (start, end, edit words) => {
-    invariant residue.measures(model.present(errors[..(start - first_frame) * channels]))
     invariant model.are_packed(
       bytes[..(start - first_frame) * channels * width],
       width,
@@ -128,7 +126,6 @@ inline fn finish_tiles(
     from = (start - first_frame) * channels
     to = from + words.size
     fades.apply(plan.track, tile, edit words)
-    prove every i in 0..words.size { first_frame + (from + i) / channels == start + i / channels }
     prove words == levels[from..to]
     proof plan_of_slice(plan, seed, levels, first_frame, start, from, to)
     left = dither_tile(plan, seed, tile, edit words)

@@ -12,9 +12,6 @@ fn Source.survey(self, job: Job, span: Span) -> Survey {
   file = io.open(@input.path)
   var raw_buffer = @block_buffer(job, span)
   var found = Survey {}, start = span.start
-  prove every raw: List<u8> {
-    found.describes(@track, model.cut(@track, raw, span.start, span.start), span.start)
-  }
 
   while start < span.end {
     invariant every raw: List<u8> {

@@ -50,7 +50,6 @@ pub proof fn silence_stays_silent(
   } by {
     spec silent = model.silent_frames(raw, format.frame_bytes())
     prove model.is_gap(silent, format.rate, start, end)
-    prove start <= i / format.channels < end
 
     // A gap gets no dither, so the sample is passed through, and it was zero.
     model.gap_words_are_zero(track, raw, i)

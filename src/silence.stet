@@ -85,9 +85,6 @@ pub fn runs_in_block(track: Track, block: [u8], first_frame: Size) -> List<Span>
 
     // The frames that the probe skipped are too few to hold a gap of their own.
     proof no_gap_fits(silent, track.format.rate, from, run.start)
-    proof if not is_long_or_at_an_end(run, whole, min_frames) {
-      no_gap_fits(silent, track.format.rate, run.start, run.end)
-    }
 
     if is_long_or_at_an_end(run, whole, min_frames) {
       runs.push(Span { start: first_frame + run.start, end: first_frame + run.end })

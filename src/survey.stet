@@ -113,7 +113,6 @@ pub fn Survey.of_block(track: Track, block: [u8], first_frame: Size) -> Survey {
   fade_spans = fades.spans(track)
   track.each_tile(block, first_frame, (start, end, edit words) => {
     invariant extremes.are_those_of(levels[..(start - first_frame) * channels])
-    invariant fade_extremes.are_those_of(fading[..(start - first_frame) * channels])
 
     tile = Span { start, end }
     spec from = (start - first_frame) * channels

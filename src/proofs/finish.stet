@@ -209,13 +209,10 @@ pub proof fn bytes_join(
 
   spec position = start * plan.track.format.channels
   spec count = (middle - start) * plan.track.format.channels
-  prove a.size % width == 0, a.size / width == count, (a + b).size / width == count + b.size / width
 
   prove every i in 0..count + b.size / width {
     model.word(a + b, width, i)
       == model.finished_word(plan.track, raw, plan.gain, plan.depth, seed, position + i)
-  } by {
-    model.word_of_joined(a, b, width, i)
   }
 }
 

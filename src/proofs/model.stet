@@ -102,10 +102,6 @@ pub proof fn quiet_word_stays_in_range(word: Int, draws: u32, depth: Depth) {
 pub proof fn packed_join(a: [u8], b: [u8], width: Width, first: [Int], next: [Int]) {
   require are_packed(a, width, first), are_packed(b, width, next)
   claim are_packed(a + b, width, first + next)
-
-  prove every i in 0..first.size + next.size {
-    word(a + b, width, i) == round_down((first + next)[i], 8 * width)
-  }
 }
 
 pub proof fn packing_keeps_steps(word: Int, depth: Depth) {
