@@ -152,6 +152,17 @@ test "a track that can't be used stops the whole album" with scenarios {
   })
 }
 
+test "a broadcast WAV and a tagged FLAC aren't taken for samples" with scenarios {
+  with_tracks(() => {
+    broadcast_wav = concat(["BW64", [255, 255, 255, 255], "WAVEds64", [28, 0, 0, 0], [0; 28]])
+    tagged_flac =
+      concat(["ID3", [4, 0, 0, 0, 0, 0, 12], [0; 12], "fLaC", [0x80, 0, 0, 34], [0; 36]])
+    write_file("take", each(broadcast_wav, tagged_flac))
+    expect run_command("--from 24 --bits 16 -o out take")
+      == refused(2, "take: it has a header, so convert it to raw PCM first")
+  })
+}
+
 test "a folder that can't be made is named once" with scenarios {
   with_tracks(() => {
     expect run_command("--from 24 --bits 16 -o lost/out fine.raw")
