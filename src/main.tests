@@ -4,6 +4,7 @@ import server/scenarios {
   CommandResult, check_all_or_nothing, check_concurrent, read_file_bytes, run_command, write_file,
 }
 import /test/albums
+import /test/containers { Container, Tag }
 import /test/plain
 
 // Returns samples as they're stored in `bits` bits.
@@ -160,6 +161,32 @@ test "a broadcast WAV and a tagged FLAC aren't taken for samples" with scenarios
     write_file("take", each(broadcast_wav, tagged_flac))
     expect run_command("--from 24 --bits 16 -o out take")
       == refused(2, "take: it has a header, so convert it to raw PCM first")
+  })
+}
+
+test "no audio file is taken for samples" (
+  tag: Tag?,
+  size: u32,
+  extra: u8,
+  sound: List<u8>,
+  from: StoredBits,
+) with scenarios {
+  file = concat([tag?.bytes() else [], each(Container.all).header(size, extra), sound])
+  scenarios.run(main, autostart: false, () => {
+    write_file("take", file)
+    expect run_command("--from {from} --channels 1 --bits 8 -o out take")
+      == refused(2, "take: it has a header, so convert it to raw PCM first")
+  })
+}
+
+test "samples that only begin with an audio file's first letters are finished" with scenarios {
+  header = each(Container.all).header(size: 1000, extra: 0)
+  start = each(copy header[..4], copy "ID3".bytes)
+  samples = start + List.filled(20, each(u8(0), 1, 255))
+  scenarios.run(main, autostart: false, () => {
+    write_file("take", samples)
+    expect run_command("--from 8 --channels 1 --bits 8 -o out take").exit_code == 0
+    expect read_file_bytes("out/take") == samples
   })
 }
 
