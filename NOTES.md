@@ -34,6 +34,8 @@
   sound is dithered.
 - The noise depends on a track's place on the command line, so reordering tracks changes it.
 - The whole album is refused if a track isn't an ordinary file, ends partway through a frame, has a
-  WAV, AIFF or FLAC header, or has the same name as another. An empty track is accepted.
+  header, or has the same name as another. An empty track is accepted.
+- The headers that are known are WAV (with RIFX, RF64, BW64 and Wave64), AIFF, CAF, AU, FLAC, Ogg,
+  M4A and an ID3 tag.
 - The output folder mustn't exist, even empty, and the folder above it has to.
 - A frame has up to 255 channels.
