@@ -104,6 +104,16 @@ test "a fade that can't be meant is refused" with scenarios {
   })
 }
 
+test "a fade for one disc's track isn't given to the other disc's" with scenarios {
+  with_tracks(() => {
+    write_file("disc1/03.raw", fine)
+    write_file("disc2/03.raw", padded)
+    expect run_command(
+      "--from 24 --bits 16 --rate 10 -o out --fade-out disc1/03.raw 0.2s disc2/03.raw"
+    ) == refused(2, "disc1/03.raw: it has a fade, but isn't one of the tracks")
+  })
+}
+
 test "the report gives the error that's in the finished track" with scenarios {
   with_tracks(() => {
     outcome = run_command("--from 24 --bits 16 -o out fine.raw old/padded.raw")
