@@ -114,6 +114,41 @@ test "a fade for one disc's track isn't given to the other disc's" with scenario
   })
 }
 
+// Ways to spell a path, each with the disc whose track it leads to.
+const spellings: List<(Text, Int?)> = [
+  ("disc1/03.raw", 1),
+  ("./disc1//03.raw", 1),
+  ("disc2/../disc1/03.raw", 1),
+  ("disc2/03.raw", 2),
+  ("disc1/../disc2/03.raw", 2),
+  ("spare/disc1/03.raw", 3),
+  ("./03.raw", 4),
+  ("lost/03.raw", none),
+]
+
+test "a fade goes to the very file that it names, or the album is refused" with scenarios {
+  (track, disc) = each(spellings.filter(spelling => spelling.1 is not none))
+  (faded, faded_disc) = each(spellings)
+  option = each("--fade-in", "--fade-out")
+  scenarios.run(main, autostart: false, () => {
+    // They're all alike, so only their identities tell them apart.
+    for folder in ["disc1/", "disc2/", "spare/disc1/", ""] { write_file("{folder}03.raw", padded) }
+
+    command = "--from 24 --bits 16 --rate 10 {track} {option}"
+    by_name = run_command("{command} 03.raw 0.2s -o by_name")
+    expect by_name.stdout.contains("fades dithered")
+
+    outcome = run_command("{command} {faded} 0.2s -o out")
+    if faded_disc == disc {
+      expect outcome == by_name
+      expect read_file_bytes("out/03.raw") == read_file_bytes("by_name/03.raw")
+    } else {
+      expect outcome == refused(2, "{faded}: it has a fade, but isn't one of the tracks")
+      expect read_file_bytes("out/03.raw") is none
+    }
+  })
+}
+
 test "the report gives the error that's in the finished track" with scenarios {
   with_tracks(() => {
     outcome = run_command("--from 24 --bits 16 -o out fine.raw old/padded.raw")

@@ -25,6 +25,16 @@ expect_exit 0 --from 16 --bits 16 --out same/ "$odd_name" link.raw
 cmp "$odd_name" "same/$odd_name"
 cmp "$odd_name" same/link.raw
 
+# A fade may reach its track by a whole path or through a link, but a copy is another file.
+ln -s . here
+mkdir copies
+cp link.raw copies/link.raw
+expect_exit 0 --from 16 --bits 16 --out faded link.raw \
+  --fade-in "$PWD/link.raw" 1s --fade-out here/link.raw 1s
+expect_text stdout dithered
+expect_exit 2 --from 16 --bits 16 --out unfaded link.raw --fade-in copies/link.raw 1s
+expect_text stderr "copies/link.raw: it has a fade, but isn't one of the tracks"
+
 # A pipe is refused at once, although nobody is writing to it.
 mkfifo pipe.raw
 expect_exit 2 --from 16 --bits 8 --out piped pipe.raw
