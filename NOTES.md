@@ -28,8 +28,9 @@
 - Peaks are measured after the fades, so a loud sample that's faded away doesn't lower the gain.
 - A fade's time is rounded to the nearest frame. Its outermost frame is at zero, plus dither. Fades
   that overlap are multiplied.
-- A fade names its track by the file's name, with or without a folder. It's refused if it's longer
-  than the track, names no track, or is the second at that end.
+- A fade names its track by the file's name alone, or by a path that ends in that name and leads to
+  that very file. It's refused if it's longer than the track, names no track, or is the second at
+  that end.
 - Gaps are found before the fades, and within each track. One silent channel beside one that has
   sound is dithered.
 - The noise depends on a track's place on the command line, so reordering tracks changes it.

@@ -20,8 +20,11 @@ import ./tracks { Format, Span, Track }
 pub type BlockFrames = Int where it >= 1, "has to be at least 1"
 pub type FadeTime = Duration where it >= 0s
 
+// `track_path` is how the fade named its track, if that was with a folder.
+pub data Fade { time: FadeTime = 0s, track_path: Path? = none }
+
 // `name` is the last part of `path`, and the finished track is saved under it.
-pub data Input { path: Path, name: Text, fade_in: FadeTime, fade_out: FadeTime }
+pub data Input { path: Path, name: Text, fade_in: Fade, fade_out: Fade }
 
 pub data Job {
   inputs: List<Input>,
@@ -60,8 +63,8 @@ spec fn Source.is_asked_for(self, job: Job, index: Int) -> Bool {
     and @track.number == index + 1
     and @track.format == job.format
     and @track.frames * job.format.frame_bytes() == @stat.size
-    and is_nearest_to(@track.fade_in, @input.fade_in, job.format)
-    and is_nearest_to(@track.fade_out, @input.fade_out, job.format)
+    and is_nearest_to(@track.fade_in, @input.fade_in.time, job.format)
+    and is_nearest_to(@track.fade_out, @input.fade_out.time, job.format)
 }
 
 fn fade_frames(input: Input, time: FadeTime, format: Format, track_frames: Size) -> Size {
@@ -73,6 +76,14 @@ fn fade_frames(input: Input, time: FadeTime, format: Format, track_frames: Size)
   }
 
   fail Refusal { name: input.name, problem: :long_fade }
+}
+
+// Another disc's track may have the same name, and a path can be spelled in many ways.
+fn Fade.check_is_for(self, track: io.Stat) {
+  path = @track_path else return
+  if io.stat(path)?.is_same_file(track) != true {
+    fail Refusal { name: path.display(), problem: :unknown_track }
+  }
 }
 
 fn inspect(job: Job, index: Size) -> Source {
@@ -95,9 +106,11 @@ fn inspect(job: Job, index: Size) -> Source {
     fail Refusal { name: input.name, problem: :partial_frame }
   }
 
+  input.fade_in.check_is_for(stat)
+  input.fade_out.check_is_for(stat)
   frames = stat.size / job.format.frame_bytes()
-  fade_in = fade_frames(input, input.fade_in, job.format, frames)
-  fade_out = fade_frames(input, input.fade_out, job.format, frames)
+  fade_in = fade_frames(input, input.fade_in.time, job.format, frames)
+  fade_out = fade_frames(input, input.fade_out.time, job.format, frames)
   Source {
     input,
     stat,

@@ -15,8 +15,8 @@ fn job_for(album: plain.Album, block_frames: BlockFrames, stripe_bytes: Size) ->
     Input {
       path: "./{name}",
       name,
-      fade_in: 1us * (track.fade_in * 1_000_000 / album.rate),
-      fade_out: 1us * (track.fade_out * 1_000_000 / album.rate),
+      fade_in: Fade { time: 1us * (track.fade_in * 1_000_000 / album.rate) },
+      fade_out: Fade { time: 1us * (track.fade_out * 1_000_000 / album.rate) },
     }
   })
 

@@ -9,7 +9,7 @@ import ./pcm
 import ./tracks
 
 type Files = List<cli.File> where it.size > 0
-type Fades = List<(Text, album.FadeTime)>
+type Fades = List<(cli.File, album.FadeTime)>
 type StoredBits = Int where it is 8 | 16 | 24 | 32, "has to be 8, 16, 24 or 32"
 
 // Reduces an album's sample depth, with dither where it's needed. Tracks are raw PCM: signed,
@@ -44,20 +44,21 @@ fn file_name(path: Str) -> Str {
 }
 
 // Returns each track's fade by its file name, so a fade may name its track with or without a
-// folder.
-fn fades_by_name(fades: Fades, files: Files) -> Map<Text, album.FadeTime> {
-  var times = Map<Text, album.FadeTime>()
+// folder. `album.run` checks that it's the right folder.
+fn fades_by_name(fades: Fades, files: Files) -> Map<Text, album.Fade> {
+  var found = Map<Text, album.Fade>()
   for (track, time) in fades {
-    name = file_name(track)
+    name = file_name(track.text())
     if not files.any(file => file_name(file.text()) == name) {
       fail album.Refusal { name, problem: :unknown_track }
     }
 
-    if times.has(name) { fail album.Refusal { name, problem: :repeated_fade } }
-    times[name] = time
+    if found.has(name) { fail album.Refusal { name, problem: :repeated_fade } }
+    track_path = if track.text().has('/') { some(track.path()) } else { none }
+    found[name] = album.Fade { time, track_path }
   }
 
-  times
+  found
 }
 
 fn job_of(options: Options) -> album.Job {
@@ -68,8 +69,8 @@ fn job_of(options: Options) -> album.Job {
     album.Input {
       path: file.path(),
       name,
-      fade_in: fades_in.get(name) else 0s,
-      fade_out: fades_out.get(name) else 0s,
+      fade_in: fades_in.get(name) else album.Fade {},
+      fade_out: fades_out.get(name) else album.Fade {},
     }
   })
 
