@@ -198,6 +198,13 @@ test "a track that can't be used stops the whole album" with scenarios {
   })
 }
 
+test "a folder with a slash at its end is named when it's refused" with scenarios {
+  with_tracks(() => {
+    expect run_command("--from 24 --bits 16 -o out fine.raw old/")
+      == refused(2, "old/: a track has to be an ordinary file, since it's read twice")
+  })
+}
+
 test "a broadcast WAV and a tagged FLAC aren't taken for samples" with scenarios {
   with_tracks(() => {
     broadcast_wav = concat(["BW64", [255, 255, 255, 255], "WAVEds64", [28, 0, 0, 0], [0; 28]])
