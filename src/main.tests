@@ -205,6 +205,17 @@ test "a folder with a slash at its end is named when it's refused" with scenario
   })
 }
 
+test "whatever is given in place of a track, its refusal quotes it" with scenarios {
+  with_tracks(() => {
+    path = each("old", "./old", "./", "old/..", "lost", "old/lost") + each("", "/", "//", "/.")
+    fade = "--fade-out {path} 0s"
+    words = each("{path}", "{path} {fade}", "{path} {fade} {fade}", "{fade}")
+    outcome = run_command("--from 24 --bits 16 -o out fine.raw {words}")
+    expect outcome.exit_code != 0
+    expect outcome.stderr.starts_with("fewerbits: {path}: ")
+  })
+}
+
 test "a broadcast WAV and a tagged FLAC aren't taken for samples" with scenarios {
   with_tracks(() => {
     broadcast_wav = concat(["BW64", [255, 255, 255, 255], "WAVEds64", [28, 0, 0, 0], [0; 28]])
