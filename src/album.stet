@@ -36,7 +36,8 @@ pub data Job {
   stripe_bytes: Size = stripes.usual_stripe_bytes,
 }
 
-// Something about a track that the musician has to put right.
+// Something about a track that the musician has to put right. `name` is its whole path if it may
+// not be a file, since a folder's path can end in a slash.
 pub data Refusal { name: Text, problem: Problem }
 
 pub table Problem | message: Str {
@@ -96,7 +97,10 @@ fn inspect(job: Job, index: Size) -> Source {
 
   // A pipe couldn't be read twice, and opening one might wait forever.
   stat = io.stat(input.path) else fail io.error(input.path, :missing)
-  if stat.kind is not :file { fail Refusal { name: input.name, problem: :not_a_file } }
+  if stat.kind is not :file {
+    fail Refusal { name: input.path.display(), problem: :not_a_file }
+  }
+
   if io.open(input.path).read_exact(0, pcm.signature_size) is some(start)
       and pcm.has_header(start) {
     fail Refusal { name: input.name, problem: :has_header }

@@ -50,10 +50,13 @@ fn fades_by_name(fades: Fades, files: Files) -> Map<Text, album.Fade> {
   for (track, time) in fades {
     name = file_name(track.text())
     if not files.any(file => file_name(file.text()) == name) {
-      fail album.Refusal { name, problem: :unknown_track }
+      fail album.Refusal { name: track.text(), problem: :unknown_track }
     }
 
-    if found.has(name) { fail album.Refusal { name, problem: :repeated_fade } }
+    if found.has(name) {
+      fail album.Refusal { name: track.text(), problem: :repeated_fade }
+    }
+
     track_path = if track.text().has('/') { some(track.path()) } else { none }
     found[name] = album.Fade { time, track_path }
   }
