@@ -219,6 +219,22 @@ pub fn run(job: Job) -> Text {
     }
   }
 
+  // The report is given the gain that was used, and each track's own survey, plan and error.
+  claim before report.text(its_gain, outcomes) {
+    any add_tracks(_, _, sources, track_plans) returned left {
+      outcomes.size == sources.size and every index, outcome in outcomes {
+        source = sources[index]
+        outcome.name == source.input.name
+          and outcome.plan == track_plans[index]
+          and outcome.plan.gain == its_gain
+          and outcome.residue == left[index]
+          and every raw: List<u8> {
+            if source.holds(raw) { outcome.found.describes(source.track, raw, 0) }
+          }
+      }
+    }
+  }
+
   sources = List.filled_by(job.inputs.size, index => inspect(job, index))
   if io.stat_no_follow(job.out) is not none { fail io.error(job.out, :exists) }
 

@@ -41,3 +41,10 @@ test "each kind of track has its row" {
 test "a gain says why it's there" {
   expect gain_line(level.unity / 2) == "Gain: -6.020600 dB, to leave room for dither"
 }
+
+test "a peak is the louder of the two extremes, after the gain" {
+  extremes = each(Extremes { low: -(1 << 30), high: 5 }, Extremes { low: -5, high: 1 << 30 })
+  found = Survey { extremes }
+  plan = Plan(track, found, level.unity / 2, 16)
+  expect Outcome { name: "loud", found, plan, residue: Residue {} }.peak() == "-12.04 dBFS"
+}
