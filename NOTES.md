@@ -2,7 +2,9 @@
 
 ## Open questions about the spec
 - **What is a raw track?** Taken to be PCM with no header: signed integers, little-endian, with the
-  channels interleaved, in one format for the whole album. Floating-point tracks aren't read.
+  channels interleaved, in one format for the whole album. Floating-point, big-endian or unsigned
+  samples can't be told from those for sure, so they aren't refused, and come out as loud noise.
+  Many editors mean floating point by "32-bit". Should there be an option to read that?
 - **Should the gain ever turn an album up?** Taken as no. It's the highest gain up to 0 dB at which
   no noise could make a sample clip.
 - **Does a track that fits keep its samples when another track needs headroom?** Taken as no, since
@@ -10,6 +12,11 @@
   then every track is dithered.
 - **How long is a gap?** Taken as 10 ms or more of exact zeros in every channel, or any run of them
   that starts or ends a track. Shorter runs are part of the music, and are dithered.
+- **Does a change that keeps a file's size and time have to be noticed?** Taken as no. If one is
+  made during a run, new samples may be cut short without dither, in a track that's reported as
+  unchanged. Comparing a checksum from each pass would catch that, and would slow every run.
+- **Should Ctrl-C clean up?** Taken as no. A run that's stopped leaves its unfinished tracks in the
+  hidden folder .partial-tree-of-NAME, beside the output, until the next run for that same output.
 
 ## Rules that must always hold
 1. No sample clips.

@@ -7,7 +7,8 @@ it rounds. Tracks that already fit keep their samples, and gaps of true silence 
 ## Running it
 
 Build it with `stet build -o tmp/fewerbits`. Tracks are raw PCM: signed, little-endian and
-interleaved, with no header. This makes two 24-bit stereo tracks, and finishes them for a CD:
+interleaved, with no header. They have to be integers, since floating-point samples would come out
+as loud noise. This makes two 24-bit stereo tracks, and finishes them for a CD:
 
 ```sh
 cd tmp
@@ -39,7 +40,7 @@ is one step of the finished depth.
 | `--fade-in TRACK TIME`, `--fade-out TRACK TIME` | A linear fade, such as `50ms` or `8s`. Repeat it for other tracks |
 | `--channels N`, `--rate HZ` | 2 and 44100 by default |
 | `--seed N` | Chooses the noise. It's 0 by default |
-| `--block FRAMES` | How much is read at once. It only affects speed and memory |
+| `--block FRAMES` | How much is read at once. It only affects speed and memory. A very small one takes more of both, above all in long silences |
 
 Finished tracks are raw PCM too, in the fewest whole bytes. A 20-bit sample is at the top of three.
 The exit code is 1 if a file couldn't be read or saved, 2 if an option or a track was refused, and 3
@@ -67,30 +68,33 @@ in its terms. The proofs are about runs that succeed, on files that don't change
   byte.
 - A track is found to fit just if all of its samples do. If the album keeps its level, such a track
   keeps every sample outside its fades.
-- Every silence of 10 ms or more, or at an end of a track, stays silent. Any other sample that isn't
-  kept as it is gets the seed's noise before it's rounded.
+- Silence in all channels stays silent, if it lasts 10 ms or is at an end of a track. Any other
+  sample that isn't kept as it is gets the seed's noise before it's rounded.
 - A fade lasts the nearest whole number of frames, and never makes a sample louder. One of up to
   2^32 frames is a straight line, to two parts in a billion.
 - The totals behind a track's RMS and worst error are those of all its dithered samples, each
-  measured to a 256th of an LSB.
+  measured to a 256th of an LSB. The report is made from the gain that was used, and each row from
+  its own track's totals, peaks and gaps.
 
 **Where the proofs stop**
 - They start from the options once they're parsed, and end at the calls that read and write files.
-  They don't cover opening the right file in the new folder, the disk, or the compiler's vector code.
+  They don't cover opening the right file in the new folder, the disk, or the compiler's vector
+  code.
 - If the new folder's name is very long, or someone's leftover is in the way, tracks are saved in
-  order by other code. Their samples are worked out in the same way, but handing them over is only
-  tested.
+  order by other code. Their samples are worked out in the same way, but handing them and their
+  totals over is only tested.
 - They don't show that a run succeeds, beyond this: a block of a file that hasn't changed is never
   refused for lack of headroom.
 
 **Checked on every run**
 - Samples are checked for headroom again as they're dithered, and a file's size and time are checked
   after each stretch of it is read. If either check fails, nothing is saved. A change that keeps a
-  file's size and time, and leaves headroom, would go unnoticed.
+  file's size and time, and leaves headroom, would go unnoticed, and its samples might get no
+  dither.
 
 **Only tested**
-- Reading the command line, matching fades to tracks by name, refusing what can't be used, and
-  turning the totals, peaks and gaps into the report's text.
+- Reading the command line, matching fades to tracks, refusing headers and whatever else can't be
+  used, and turning the totals, peaks and gaps into the report's text.
 - That the built program gives the plain version's files, in 1 to 255 channels and on tracks of
   several stripes. That's tried with the widest vectors that the machine has, and again without
   AVX-512. On a machine that has AVX2, the code for older processors isn't run.
