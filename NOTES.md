@@ -1,25 +1,15 @@
 # Notes
 
 ## Open questions about the spec
-- **What is a raw track?** Taken to be PCM with no header: signed integers, little-endian, with the
-  channels interleaved, in one format for the whole album. Floating-point, big-endian or unsigned
-  samples can't be told from those for sure, so they aren't refused, and come out as loud noise.
-  Many editors mean floating point by "32-bit". Should there be an option to read that?
-- **Should the gain ever turn an album up?** Taken as no. It's the highest gain up to 0 dB at which
-  no noise could make a sample clip.
-- **Does a track that fits keep its samples when another track needs headroom?** Taken as no, since
-  the album has one gain. One 24-bit track at full scale turns a 16-bit album down by 0.0004 dB, and
-  then every track is dithered.
-- **How long is a gap?** Taken as 10 ms or more of exact zeros in every channel, or any run of them
-  that starts or ends a track. Shorter runs are part of the music, and are dithered.
-- **Does a change that keeps a file's size and time have to be noticed?** Taken as no. If one is
-  made during a run, new samples may be cut short without dither, in a track that's reported as
-  unchanged. Comparing a checksum from each pass would catch that, and would slow every run.
-- **Should Ctrl-C clean up?** Taken as no. A run that's stopped leaves its unfinished tracks in the
-  hidden folder .partial-tree-of-NAME, beside the output, until the next run for that same output.
+- **Is a WAV's count of bytes a second one of its "sizes"?** Taken as yes. If it isn't the rate
+  times a frame's size, the rate itself is in doubt, so the WAV is refused. So is one whose finished
+  count wouldn't fit in the header.
+- **What about a last pad byte that's there, but that the RIFF size leaves out?** Taken as a size
+  that disagrees with the length, like any other byte after the RIFF chunk's end. A last pad byte
+  that's missing is forgiven whether or not the RIFF size counts it.
 
 ## Rules that must always hold
-1. No sample clips.
+1. No sample clips, however hot an accepted mix is.
 2. Every track keeps its exact length.
 3. A track that already fits, and needs no gain or fade, comes out with the very same samples.
 4. My gaps of true silence stay silent.
@@ -27,23 +17,47 @@
 6. Quiet endings aren't distorted: all that rounding leaves is a steady hiss, and the report tells
    the truth about it.
 7. My recordings are never written over, and I get the whole album or none of it.
+8. The container never changes the sound. A WAV gets exactly the samples that the same music would
+   get as a raw track, and no header or tag ever becomes sound.
+9. My tags and markers come through intact.
 
 ## Other rules
+- The gain never turns an album up. It's one gain for all, so if any track needs headroom, even the
+  tracks that fit are turned down and dithered.
 - A track that fits, in an album that keeps its level, is dithered only inside its fades.
 - "The very same samples" may be stored in fewer or more bytes, as when 16-bit music arrives in a
-  24-bit file. If the width stays the same, so does every byte.
+  24-bit file. If they're stored as they were, each of their bytes stays the same.
 - Peaks are measured after the fades, so a loud sample that's faded away doesn't lower the gain.
-- A fade's time is rounded to the nearest frame. Its outermost frame is at zero, plus dither. Fades
-  that overlap are multiplied.
+- A floating-point sample is first taken to the nearest step of a 32-bit integer, ties to even, and
+  is never limited to full scale. Bits, gaps and everything else go by that value.
+- A value of 1.0 or more, or below -1.0, is an over. A track with one never fits, and its `bits` are
+  `over`, even if the over is faded away. If there's such a track and the gain is below 0 dB, the
+  gain line ends "to leave room for overs and dither".
+- A fade's time is rounded to the nearest frame, at its track's own rate. Its outermost frame is at
+  zero, plus dither. Fades that overlap are multiplied.
 - A fade names its track by the file's name alone, or by a path that ends in that name and leads to
   that very file. It's refused if it's longer than the track, names no track, or is the second at
   that end.
-- Gaps are found before the fades, and within each track. One silent channel beside one that has
+- A gap is 10 ms or more of zeros in every channel, or any run of them that starts or ends a track.
+  Gaps are found before the fades, and within each track. One silent channel beside one that has
   sound is dithered.
 - The noise depends on a track's place on the command line, so reordering tracks changes it.
-- The whole album is refused if a track isn't an ordinary file, ends partway through a frame, has a
-  header, or has the same name as another. An empty track is accepted.
-- The headers that are known are WAV (with RIFX, RF64, BW64 and Wave64), AIFF, CAF, AU, FLAC, Ogg,
-  M4A and an ID3 tag.
+- A WAV is known by its contents, and not by its name. It's a RIFF, plain or extensible, of integers
+  of one to four bytes or 32-bit floating point. One-byte samples are unsigned, in and out. All the
+  bits that a sample is stored in are read, even if the header declares fewer.
+- `--from` describes only the raw tracks, and is needed only if there is one. Raw tracks never take
+  their rate or channels from a WAV beside them.
+- A finished WAV holds integers in the fewest whole bytes, and is declared at that size. It keeps
+  its rate, channels, form and speaker layout. Its other chunks keep their bytes and their order,
+  before or after the samples, but `fact`, `PEAK`, `levl` and `MD5 ` are dropped. A chunk of odd
+  size is padded with a zero.
+- The whole album is refused if a track isn't an ordinary file, ends partway through a frame, has
+  over 255 channels, or has the same name as another. An empty track is accepted.
+- It's also refused if a WAV has another encoding, lacks exactly one format chunk and, later,
+  exactly one data chunk, has sizes that disagree, contradicts a typed `--rate` or `--channels`, or
+  would be too large for a WAV once finished. So it is for a sample that isn't a number or is beyond
+  ±16.0, even inside a fade.
+- Other kinds of audio file are refused, with the advice to convert them to WAV. Those that are
+  known are RIFX, RF64, BW64, Wave64, AIFF, CAF, AU, FLAC, Ogg, M4A and any that has an ID3 tag in
+  front. Any other file is taken for raw samples.
 - The output folder mustn't exist, even empty, and the folder above it has to.
-- A frame has up to 255 channels.
