@@ -122,11 +122,20 @@ fn inspect(job: Job, index: Size) -> Source {
   }
 }
 
+// A stripe is a whole number of blocks.
+fn Job.stripe_frames(self, format: Format) -> Int {
+  claim result > 0
+
+  max(@stripe_bytes / format.frame_bytes() / @block_frames, 1) * @block_frames
+}
+
 fn stripes_of(job: Job, sources: [Source]) -> List<Stripe> {
   claim stripes.cover(result, sources.map(source => source.track.frames))
 
-  blocks = max(job.stripe_bytes / job.format.frame_bytes() / job.block_frames, 1)
-  stripes.cut(sources.map(source => source.track.frames), blocks * job.block_frames)
+  stripes.cut(
+    sources.map(source => source.track.frames),
+    sources.map(source => job.stripe_frames(source.track.format)),
+  )
 }
 
 // Unlike `File.read_at`, this blocks. So it needs no helper thread for bytes that aren't cached,

@@ -19,6 +19,8 @@ pub type Plan {
 }
   claim tracks.is_in_order(@dithered), every span in @dithered { span.start < span.end }
 
+pub fn Plan.finished_frame_bytes(self) -> Size { pcm.width_for(@depth) * @track.format.channels }
+
 // The plan has just the gaps that this recording has, and dithers just the frames that need it.
 pub spec fn Plan.is_right_for(self, raw: [u8]) -> Bool {
   opaque

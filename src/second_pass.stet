@@ -4,11 +4,9 @@ part of album
 // The system takes long writes faster than short ones.
 const write_bytes = 128 << 10
 
-fn Job.finished_frame_bytes(self) -> Size { pcm.width_for(@depth) * @format.channels }
-
 // The plan is for this source, in this job.
 fn Source.is_planned(self, job: Job, plan: Plan) -> Bool {
-  plan.track == @track and @track.format == job.format and plan.depth == job.depth
+  plan.track == @track and plan.depth == job.depth
 }
 
 // Fills `bytes` with the finished frames of `piece`, a block at a time.
@@ -22,7 +20,7 @@ fn Source.finish_piece(
   edit bytes: [u8],
 ) -> Residue {
   proved require @is_planned(job, plan), file.name == @input.path.display()
-  proved require bytes.size == piece.size() * job.finished_frame_bytes()
+  proved require bytes.size == piece.size() * plan.finished_frame_bytes()
   claim every raw: List<u8> {
     if succeeds and @holds(raw) and plan.is_right_for(raw) {
       finish.are_finished(plan, job.seed, raw, bytes, piece.start)
@@ -38,7 +36,7 @@ fn Source.finish_piece(
   }
 
   while start < piece.end {
-    spec used = (start - piece.start) * job.finished_frame_bytes()
+    spec used = (start - piece.start) * plan.finished_frame_bytes()
 
     invariant piece.start <= start <= piece.end, 0 <= used <= bytes.size
     invariant every raw: List<u8> {
@@ -50,7 +48,7 @@ fn Source.finish_piece(
     end = start + min(job.block_frames, piece.end - start)
     edit block = raw_buffer[..(end - start) * @track.format.frame_bytes()]
     read_into(edit block, file, start * @track.format.frame_bytes())
-    from = (start - piece.start) * job.finished_frame_bytes()
+    from = (start - piece.start) * plan.finished_frame_bytes()
     spec (earlier, before) = (bytes[..from], residue)
 
     // The gain left room for all that the survey saw, so these must be other samples.
@@ -66,7 +64,7 @@ fn Source.finish_piece(
 
     residue = residue.merged(finished.residue)
     prove block.size / @track.format.frame_bytes() == end - start
-    prove finished.size == (end - start) * job.finished_frame_bytes()
+    prove finished.size == (end - start) * plan.finished_frame_bytes()
     spec added = bytes[from..][..finished.size]
     prove every raw: List<u8> {
       if @holds(raw) and plan.is_right_for(raw) {
@@ -102,7 +100,7 @@ fn Source.finish<E>(
     }
   }
 
-  frame_bytes = job.finished_frame_bytes()
+  frame_bytes = plan.finished_frame_bytes()
   frames_per_write = max(write_bytes / frame_bytes / job.block_frames, 1) * job.block_frames
   var buffer = List.filled(min(frames_per_write, span.size()) * frame_bytes, u8(0))
   var raw_buffer = @block_buffer(job, span)
@@ -147,9 +145,9 @@ fn Source.fill_in(self, draft: Draft, job: Job, plan: Plan, stripe: Span) -> Res
 
   // All that's written is the model's, in its own place in the track's own file.
   claim before Writer.add(writer, at, bytes) {
-    first_frame = at / job.finished_frame_bytes()
+    first_frame = at / plan.finished_frame_bytes()
     writer.file.name == @input.name
-      and at % job.finished_frame_bytes() == 0
+      and at % plan.finished_frame_bytes() == 0
       and every raw: List<u8> {
         if @holds(raw) and plan.is_right_for(raw) {
           finish.are_finished(plan, job.seed, raw, bytes, first_frame)
@@ -158,9 +156,9 @@ fn Source.fill_in(self, draft: Draft, job: Job, plan: Plan, stripe: Span) -> Res
   }
 
   // The writes go from the stripe's start to its end.
-  claim before Draft.write_from(_, _, start) { start == stripe.start * job.finished_frame_bytes() }
+  claim before Draft.write_from(_, _, start) { start == stripe.start * plan.finished_frame_bytes() }
   claim before Writer.add(writer, at, _) { writer.end == at }
-  claim before Writer.close(writer) { writer.end == stripe.end * job.finished_frame_bytes() }
+  claim before Writer.close(writer) { writer.end == stripe.end * plan.finished_frame_bytes() }
   claim if succeeds { Writer.close returned _ }
 
   claim if succeeds { was_checked_last() }
@@ -171,9 +169,9 @@ fn Source.fill_in(self, draft: Draft, job: Job, plan: Plan, stripe: Span) -> Res
     }
   }
 
-  var writer = draft.write_from(@input.name, stripe.start * job.finished_frame_bytes())
+  var writer = draft.write_from(@input.name, stripe.start * plan.finished_frame_bytes())
   residue = @finish(job, plan, stripe, (first_frame, bytes) => {
-    writer.add(first_frame * job.finished_frame_bytes(), bytes)
+    writer.add(first_frame * plan.finished_frame_bytes(), bytes)
 
     // The tasks that sync share a core with this work, and cancel it if they fail.
     if not tasks.yield_now() { fail io.error(@input.path, :canceled) }

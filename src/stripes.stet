@@ -33,17 +33,17 @@ pub spec fn cover(stripes: [Stripe], lengths: [Size]) -> Bool {
     }
 }
 
-// Cuts tracks of these lengths into stripes of up to `frames` frames. Every track has at least one,
-// so even an empty one is checked for changes.
-pub fn cut(lengths: [Size], frames: Int) -> List<Stripe> {
-  require frames > 0
+// Cuts tracks of these lengths into stripes, each of up to its track's `stripe_frames`. Every track
+// has at least one, so even an empty one is checked for changes.
+pub fn cut(lengths: [Size], stripe_frames: [Int]) -> List<Stripe> {
+  require stripe_frames.size == lengths.size, every frames in stripe_frames { frames > 0 }
   claim cover(result, lengths)
 
   var stripes = List<Stripe>()
   for index, length in lengths {
     invariant cover(stripes, lengths[..index])
 
-    pieces = Span { start: 0, end: length }.pieces(frames)
+    pieces = Span { start: 0, end: length }.pieces(stripe_frames[index])
     proof pieces_cover(pieces)
     more = pieces.map(span => Stripe { index, span })
     prove every frame in 0..length {
