@@ -23,7 +23,11 @@ fn job_for(album: plain.Album, block_frames: BlockFrames, stripe_bytes: Size) ->
   Job {
     inputs,
     out: "out",
-    format: Format { width: album.source_bits / 8, channels: album.channels, rate: album.rate },
+    format: Format {
+      encoding: pcm.signed(album.source_bits / 8),
+      channels: album.channels,
+      rate: album.rate,
+    },
     depth: album.target_bits,
     seed: album.seed,
     block_frames,

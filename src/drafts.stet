@@ -83,7 +83,7 @@ pub fn Writer.add(edit self, start: Size, bytes: [u8]) {
     @end == old @end + bytes.size and @file.name == (old @file).name
   }
 
-  @ends_in_hole = bytes.size >= min_hole_bytes and silence.is_silent(bytes)
+  @ends_in_hole = bytes.size >= min_hole_bytes and silence.are_zero_bytes(bytes)
   if not @ends_in_hole {
     @file.write_at(start, bytes) catch cause { fail Unsaved { cause } }
   }

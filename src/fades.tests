@@ -1,7 +1,13 @@
 import ./tracks { Format }
 
 fn track_of(frames: Size, fade_in: Size, fade_out: Size, channels: Channels = 1) -> Track {
-  Track { number: 1, format: Format { width: 4, channels, rate: 100 }, frames, fade_in, fade_out }
+  Track {
+    number: 1,
+    format: Format { encoding: :signed32, channels, rate: 100 },
+    frames,
+    fade_in,
+    fade_out,
+  }
 }
 
 // Fades some frames of a track whose every word is `word`.

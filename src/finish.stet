@@ -22,10 +22,10 @@ pub spec fn is_block_of(plan: Plan, raw: [u8], block: [u8], first_frame: Int) ->
 pub spec fn are_finished(plan: Plan, seed: u64, raw: [u8], bytes: [u8], first_frame: Int) -> Bool {
   opaque
 
-  width = pcm.width_for(plan.depth)
+  encoding = plan.finished_encoding()
   position = first_frame * plan.track.format.channels
-  every i in 0..bytes.size / width {
-    model.word(bytes, width, i)
+  every i in 0..bytes.size / encoding.width {
+    model.word(bytes, encoding, i)
       == model.finished_word(plan.track, raw, plan.gain, plan.depth, seed, position + i)
   }
 }
@@ -97,10 +97,11 @@ inline fn finish_tiles(
   edit bytes: [u8],
 ) -> Residue {
   require block.size % plan.track.format.frame_bytes() == 0
-  proved require bytes.size == block.size / plan.track.format.width * pcm.width_for(plan.depth)
+  proved require bytes.size
+    == block.size / plan.track.format.encoding.width * pcm.width_for(plan.depth)
   spec levels = model.levels(plan.track, block, first_frame)
   claim if succeeds {
-    model.are_packed(bytes, pcm.width_for(plan.depth), planned(plan, seed, levels, first_frame))
+    model.are_packed(bytes, plan.finished_encoding(), planned(plan, seed, levels, first_frame))
   }
 
   claim if succeeds {
@@ -109,7 +110,8 @@ inline fn finish_tiles(
 
   claim if has_headroom(plan, levels, first_frame) { succeeds }
 
-  width = pcm.width_for(plan.depth)
+  encoding = plan.finished_encoding()
+  width = encoding.width
   channels = plan.track.format.channels
   spec wanted = planned(plan, seed, levels, first_frame)
   spec errors = planned_errors(plan, seed, levels, first_frame)
@@ -118,7 +120,7 @@ inline fn finish_tiles(
   plan.track.each_tile(block, first_frame, (start, end, edit words) => {
     invariant model.are_packed(
       bytes[..(start - first_frame) * channels * width],
-      width,
+      encoding,
       wanted[..(start - first_frame) * channels],
     )
 
@@ -133,8 +135,14 @@ inline fn finish_tiles(
     residue = residue.merged(left)
     proof measures_more(residue, before, left, errors, from, to)
     spec packed = bytes[..from * width]
-    pcm.pack(words, width, edit bytes[from * width..to * width])
-    proof model.packed_join(packed, bytes[from * width..to * width], width, wanted[..from], words)
+    pcm.pack(words, encoding, edit bytes[from * width..to * width])
+    proof model.packed_join(
+      packed,
+      bytes[from * width..to * width],
+      encoding,
+      wanted[..from],
+      words,
+    )
   })
 
   residue
@@ -150,11 +158,11 @@ pub fn finish_block(
   edit bytes: [u8],
 ) -> Finished {
   require block.size % plan.track.format.frame_bytes() == 0
-  require bytes.size >= block.size / plan.track.format.width * pcm.width_for(plan.depth)
+  require bytes.size >= block.size / plan.track.format.encoding.width * pcm.width_for(plan.depth)
 
   // There's one finished sample for each raw one.
   claim if succeeds {
-    result.size == block.size / plan.track.format.width * pcm.width_for(plan.depth)
+    result.size == block.size / plan.track.format.encoding.width * pcm.width_for(plan.depth)
   }
 
   // Each of them is the model's, whatever was in `bytes` before, and the rest is left alone.
@@ -184,7 +192,7 @@ pub fn finish_block(
   }
 
   width = pcm.width_for(plan.depth)
-  size = block.size / plan.track.format.width * width
+  size = block.size / plan.track.format.encoding.width * width
   spec levels = model.levels(plan.track, block, first_frame)
   prove every raw: List<u8> {
     if is_block_of(plan, raw, block, first_frame)

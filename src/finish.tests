@@ -4,7 +4,12 @@ import ./survey { Survey }
 import ./tracks { Format, Track }
 
 fn track_of(album: plain.Album, index: Size) -> Track {
-  format = Format { width: album.source_bits / 8, channels: album.channels, rate: album.rate }
+  format = Format {
+    encoding: pcm.signed(album.source_bits / 8),
+    channels: album.channels,
+    rate: album.rate,
+  }
+
   track = album.tracks[index]
   frames = track.bytes.size / format.frame_bytes()
   Track { number: index + 1, format, frames, fade_in: track.fade_in, fade_out: track.fade_out }

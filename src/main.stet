@@ -81,7 +81,7 @@ fn job_of(options: Options) -> album.Job {
     inputs,
     out: options.out.path(),
     format: tracks.Format {
-      width: options.from / 8,
+      encoding: pcm.signed(options.from / 8),
       channels: options.channels,
       rate: options.rate,
     },

@@ -3,8 +3,8 @@
 // frame's size.
 part proofs/model
 
-import ./pcm { Depth, Width }
-import ./tracks { Track }
+import ./pcm { Depth, Encoding }
+import ./tracks { Format, Track }
 
 // The byte at `at`, or zero if there's none.
 spec fn byte(bytes: [u8], at: Int) -> Int {
@@ -13,8 +13,8 @@ spec fn byte(bytes: [u8], at: Int) -> Int {
   if 0 <= at < bytes.size { bytes[at] } else { 0 }
 }
 
-// Sample number `i` of some raw PCM, moved to the top of 32 bits.
-pub spec fn word(bytes: [u8], width: Int, i: Int) -> Int {
+// Number `i` of some signed samples, moved to the top of 32 bits.
+pub spec fn signed_word(bytes: [u8], width: Int, i: Int) -> Int {
   opaque
 
   claim -(1 << 31) <= result < 1 << 31
@@ -32,13 +32,28 @@ pub spec fn word(bytes: [u8], width: Int, i: Int) -> Int {
   if unsigned < 1 << 31 { unsigned } else { unsigned - (1 << 32) }
 }
 
-pub spec fn words(bytes: [u8], width: Width) -> [Int] {
+// The value of sample number `i`, where full scale is 2^31.
+pub spec fn word(bytes: [u8], encoding: Encoding, i: Int) -> Int {
   opaque
 
-  claim result.size == bytes.size / width
-  claim every i in 0..result.size { result[i] == word(bytes, width, i) }
+  claim -(1 << 31) <= result < 1 << 31
 
-  range_list(0, bytes.size / width).map(i => word(bytes, width, i))
+  match encoding {
+    :unsigned8 => (byte(bytes, i) - 128) * (1 << 24)
+    :signed8 => signed_word(bytes, 1, i)
+    :signed16 => signed_word(bytes, 2, i)
+    :signed24 => signed_word(bytes, 3, i)
+    :signed32 => signed_word(bytes, 4, i)
+  }
+}
+
+pub spec fn words(bytes: [u8], encoding: Encoding) -> [Int] {
+  opaque
+
+  claim result.size == bytes.size / encoding.width
+  claim every i in 0..result.size { result[i] == word(bytes, encoding, i) }
+
+  range_list(0, bytes.size / encoding.width).map(i => word(bytes, encoding, i))
 }
 
 // The bytes of a track's frames from `start` up to `end`.
@@ -108,14 +123,17 @@ pub spec fn faded(track: Track, frame: Int, word: Int) -> Int {
 pub spec fn levels(track: Track, bytes: [u8], first_frame: Int) -> [Int] {
   opaque
 
-  claim result.size == bytes.size / track.format.width
+  claim result.size == bytes.size / track.format.encoding.width
   claim every i in 0..result.size {
-    result[i]
-      == faded(track, first_frame + i / track.format.channels, word(bytes, track.format.width, i))
+    result[i] == faded(
+      track,
+      first_frame + i / track.format.channels,
+      word(bytes, track.format.encoding, i),
+    )
   }
 
-  range_list(0, bytes.size / track.format.width).map(i => {
-    faded(track, first_frame + i / track.format.channels, word(bytes, track.format.width, i))
+  range_list(0, bytes.size / track.format.encoding.width).map(i => {
+    faded(track, first_frame + i / track.format.channels, word(bytes, track.format.encoding, i))
   })
 }
 
@@ -180,22 +198,22 @@ pub spec fn error(word: Int, draws: u32, depth: Depth) -> Int {
   ((dithered(word, draws, depth) - word).abs() * 256 + step(depth) / 2) / step(depth)
 }
 
-// Says, for each frame, whether all of its bytes are zero.
-pub spec fn silent_frames(bytes: [u8], frame_bytes: Int) -> [Bool] {
+// Says, for each frame, whether all of its samples are zero.
+pub spec fn silent_frames(bytes: [u8], format: Format) -> [Bool] {
   opaque
-
-  require frame_bytes >= 1
-  claim result.size == bytes.size / frame_bytes
+  spec channels = format.channels
+  claim result.size == bytes.size / format.frame_bytes()
   claim every frame in 0..result.size {
-    result[frame] == are_zeros(bytes, frame * frame_bytes, (frame + 1) * frame_bytes)
+    result[frame] == are_zeros(bytes, format.encoding, frame * channels, (frame + 1) * channels)
   }
 
-  range_list(0, bytes.size / frame_bytes)
-    .map(frame => are_zeros(bytes, frame * frame_bytes, (frame + 1) * frame_bytes))
+  range_list(0, bytes.size / format.frame_bytes()).map(frame => {
+    are_zeros(bytes, format.encoding, frame * format.channels, (frame + 1) * format.channels)
+  })
 }
 
-pub spec fn are_zeros(bytes: [u8], from: Int, to: Int) -> Bool {
-  every at in from..to { byte(bytes, at) == 0 }
+pub spec fn are_zeros(bytes: [u8], encoding: Encoding, from: Int, to: Int) -> Bool {
+  every i in from..to { word(bytes, encoding, i) == 0 }
 }
 
 // These frames are all silent, and they last 10 ms or are at an end.
@@ -218,8 +236,8 @@ pub spec fn is_dithered(track: Track, raw: [u8], gain: Int, depth: Depth, frame:
   opaque
 
   is_exact =
-    gain == unity and fit(words(raw, track.format.width), depth) and not is_in_fade(track, frame)
-  silent = silent_frames(raw, track.format.frame_bytes())
+    gain == unity and fit(words(raw, track.format.encoding), depth) and not is_in_fade(track, frame)
+  silent = silent_frames(raw, track.format)
   not is_exact and not is_in_gap(silent, track.format.rate, frame)
 }
 
@@ -250,7 +268,7 @@ pub spec fn finished_word(
   i: Int,
 ) -> Int {
   frame = i / track.format.channels
-  sample = word(raw, track.format.width, i)
+  sample = word(raw, track.format.encoding, i)
   if not is_dithered(track, raw, gain, depth, frame) { return sample }
   dithered(times(faded(track, frame, sample), gain), draws(seed, track.number, i), depth)
 }
@@ -278,7 +296,7 @@ pub spec fn errors(
 pub spec fn error_at(track: Track, raw: [u8], gain: Int, depth: Depth, seed: u64, i: Int) -> Int? {
   frame = i / track.format.channels
   if not is_dithered(track, raw, gain, depth, frame) { return none }
-  wanted = times(faded(track, frame, word(raw, track.format.width, i)), gain)
+  wanted = times(faded(track, frame, word(raw, track.format.encoding, i)), gain)
   error(wanted, draws(seed, track.number, i), depth)
 }
 
@@ -288,8 +306,9 @@ pub spec fn present(errors: [Int?]) -> [Int] {
   errors.flat_map(maybe => if maybe is some(parts) { [parts] } else { [] })
 }
 
-// `bytes` hold the top `width` bytes of each word.
-pub spec fn are_packed(bytes: [u8], width: Width, words: [Int]) -> Bool {
-  bytes.size == width * words.size
-    and every i in 0..words.size { word(bytes, width, i) == round_down(words[i], 8 * width) }
+// `bytes` hold as much of the top of each word as the encoding has room for.
+pub spec fn are_packed(bytes: [u8], encoding: Encoding, words: [Int]) -> Bool {
+  bytes.size == encoding.width * words.size and every i in 0..words.size {
+    word(bytes, encoding, i) == round_down(words[i], 8 * encoding.width)
+  }
 }

@@ -1,4 +1,4 @@
-// Raw PCM: signed, little-endian samples of one to four bytes.
+// How samples are stored: little-endian, in one to four bytes.
 //
 // The program works on *words*. A word is a sample that has been moved to the top of an i32, so
 // full scale is the same number at every depth, and a coarser depth just has more zeros at the end.
@@ -7,6 +7,22 @@ import ./model
 
 // The number of bytes that a sample is stored in.
 pub type Width = Int where 1 <= it <= 4
+
+// A WAV's one-byte samples are unsigned, so 128 is their zero.
+pub table Encoding | width: Width {
+  unsigned8        | 1
+  signed8          | 1
+  signed16         | 2
+  signed24         | 3
+  signed32         | 4
+}
+
+pub table signed(width: Width) -> Encoding {
+  1    => :signed8
+  2    => :signed16
+  3    => :signed24
+  else => :signed32
+}
 
 // The bits in a finished sample. One bit has no room for dither, and 24 leave a word eight more, to
 // hold what's rounded off.
@@ -26,49 +42,53 @@ pub fn width_for(depth: Depth) -> Width {
 // cache.
 pub const tile_size = 4096
 
-// In a vector loop, `width` has to be a literal.
-pub inline fn word_at(bytes: [u8], width: Width, i: Size) -> i32 {
-  require width * (i + 1) <= bytes.size
-  claim result == model.word(bytes, width, i)
+// In a vector loop, `encoding` has to be a literal.
+pub inline fn word_at(bytes: [u8], encoding: Encoding, i: Size) -> i32 {
+  require encoding.width * (i + 1) <= bytes.size
+  claim result == model.word(bytes, encoding, i)
 
-  i32.wrap(match width {
-    1 => u32(bytes[i]) << 24
-    2 => u32(bytes.load_le16(2 * i)) << 16
-    3 => (u32(bytes[3 * i]) << 8) | (u32(bytes[3 * i + 1]) << 16) | (u32(bytes[3 * i + 2]) << 24)
-    else => bytes.load_le32(4 * i)
+  i32.wrap(match encoding {
+    :unsigned8 => u32(bytes[i] ^ 0x80) << 24
+    :signed8 => u32(bytes[i]) << 24
+    :signed16 => u32(bytes.load_le16(2 * i)) << 16
+    :signed24 =>
+      (u32(bytes[3 * i]) << 8) | (u32(bytes[3 * i + 1]) << 16) | (u32(bytes[3 * i + 2]) << 24)
+    :signed32 => bytes.load_le32(4 * i)
   })
 }
 
-pub simd fn unpack(bytes: [u8], width: Width, edit words: [i32]) {
-  require bytes.size == width * words.size
-  claim every i in 0..words.size { words[i] == model.word(bytes, width, i) }
+pub simd fn unpack(bytes: [u8], encoding: Encoding, edit words: [i32]) {
+  require bytes.size == encoding.width * words.size
+  claim every i in 0..words.size { words[i] == model.word(bytes, encoding, i) }
 
   simd512.enable()
-  match width {
-    1 => for i in 0..words.size { words[i] = word_at(bytes, 1, i) }
-    2 => for i in 0..words.size { words[i] = word_at(bytes, 2, i) }
-    3 => for i in 0..words.size { words[i] = word_at(bytes, 3, i) }
-    else => for i in 0..words.size { words[i] = word_at(bytes, 4, i) }
+  match encoding {
+    :unsigned8 => for i in 0..words.size { words[i] = word_at(bytes, :unsigned8, i) }
+    :signed8 => for i in 0..words.size { words[i] = word_at(bytes, :signed8, i) }
+    :signed16 => for i in 0..words.size { words[i] = word_at(bytes, :signed16, i) }
+    :signed24 => for i in 0..words.size { words[i] = word_at(bytes, :signed24, i) }
+    :signed32 => for i in 0..words.size { words[i] = word_at(bytes, :signed32, i) }
   }
 }
 
 // Stores the top bytes of each word. The caller has already rounded off the others.
-pub simd fn pack(words: [i32], width: Width, edit bytes: [u8]) {
-  require bytes.size == width * words.size
+pub simd fn pack(words: [i32], encoding: Encoding, edit bytes: [u8]) {
+  require bytes.size == encoding.width * words.size
   claim every i in 0..words.size {
-    model.word(bytes, width, i) == model.round_down(words[i], 8 * width)
+    model.word(bytes, encoding, i) == model.round_down(words[i], 8 * encoding.width)
   }
 
   simd512.enable()
-  match width {
-    1 => for i in 0..words.size { bytes[i] = u8.wrap(words[i] >> 24) }
-    2 => for i in 0..words.size { bytes.store_le16(2 * i, u16.wrap(words[i] >> 16)) }
-    3 => for i in 0..words.size {
+  match encoding {
+    :unsigned8 => for i in 0..words.size { bytes[i] = u8.wrap(words[i] >> 24) ^ 0x80 }
+    :signed8 => for i in 0..words.size { bytes[i] = u8.wrap(words[i] >> 24) }
+    :signed16 => for i in 0..words.size { bytes.store_le16(2 * i, u16.wrap(words[i] >> 16)) }
+    :signed24 => for i in 0..words.size {
       bytes[3 * i] = u8.wrap(words[i] >> 8)
       bytes[3 * i + 1] = u8.wrap(words[i] >> 16)
       bytes[3 * i + 2] = u8.wrap(words[i] >> 24)
     }
-    else => for i in 0..words.size { bytes.store_le32(4 * i, u32.wrap(words[i])) }
+    :signed32 => for i in 0..words.size { bytes.store_le32(4 * i, u32.wrap(words[i])) }
   }
 }
 

@@ -4,7 +4,7 @@ part proofs/plans
 import ./fades
 import ./level { Extremes, Factor }
 import ./model
-import ./pcm { Depth }
+import ./pcm { Depth, Encoding }
 import ./silence
 import ./survey { Survey }
 import ./tracks { Span, Track }
@@ -19,13 +19,14 @@ pub type Plan {
 }
   claim tracks.is_in_order(@dithered), every span in @dithered { span.start < span.end }
 
+pub fn Plan.finished_encoding(self) -> Encoding { @track.finished_encoding(@depth) }
 pub fn Plan.finished_frame_bytes(self) -> Size { pcm.width_for(@depth) * @track.format.channels }
 
 // The plan has just the gaps that this recording has, and dithers just the frames that need it.
 pub spec fn Plan.is_right_for(self, raw: [u8]) -> Bool {
   opaque
 
-  silent = model.silent_frames(raw, @track.format.frame_bytes())
+  silent = model.silent_frames(raw, @track.format)
   @track.has_size_of(raw) and every frame in 0..@track.frames {
     tracks.has_frame(@gaps, frame) == model.is_in_gap(silent, @track.format.rate, frame)
       and tracks.has_frame(@dithered, frame) == model.is_dithered(@track, raw, @gain, @depth, frame)
@@ -129,7 +130,7 @@ pub fn Plan.new(track: Track, found: Survey, gain: Factor, depth: Depth) -> Plan
     if track.has_size_of(raw) and found.describes(track, raw, 0) { plan.is_right_for(raw) }
   } by {
     survey.fit_is_true(found, track, raw, depth)
-    spec silent = model.silent_frames(raw, track.format.frame_bytes())
+    spec silent = model.silent_frames(raw, track.format)
     prove silent.size == track.frames
     prove silence.are_runs_of(found.silent_runs, silent, track.format.rate, 0)
     prove every frame in 0..track.frames {

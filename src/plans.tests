@@ -1,6 +1,11 @@
 import ./tracks { Format }
 
-const track = Track { number: 1, format: Format { width: 3, channels: 2, rate: 1000 }, frames: 100 }
+const track = Track {
+  number: 1,
+  format: Format { encoding: :signed24, channels: 2, rate: 1000 },
+  frames: 100,
+}
+
 const full_scale = Extremes { low: i32.min_value(), high: 0x7fff_0000 }
 const loud_16_bit = Survey { set_bits: 0xffff_0000, extremes: full_scale }
 const loud_24_bit = Survey { set_bits: 0xffff_ff00, extremes: Extremes { high: 0x7ffe_8100 } }

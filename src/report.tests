@@ -3,7 +3,7 @@ import ./tracks { Format, Span, Track }
 
 const track = Track {
   number: 1,
-  format: Format { width: 3, channels: 2, rate: 1000 },
+  format: Format { encoding: :signed24, channels: 2, rate: 1000 },
   frames: 5000,
 }
 

@@ -8,7 +8,8 @@ import ./tracks { Track }
 // No sample clips, whatever the seed. Each is under a step and a half from what the fades and the
 // gain call for, and that's in unlimited numbers, so it wasn't clamped either.
 pub proof fn nothing_clips(track: Track, raw: [u8], gain: Int, depth: Depth, seed: u64, i: Int) {
-  require 0 <= i < raw.size / track.format.width, not model.could_clip(track, raw, gain, depth)
+  require 0 <= i < raw.size / track.format.encoding.width,
+    not model.could_clip(track, raw, gain, depth)
 
   spec wanted = model.times(model.levels(track, raw, 0)[i], gain)
   spec finished = model.finished_word(track, raw, gain, depth, seed, i)
@@ -21,12 +22,15 @@ pub proof fn nothing_clips(track: Track, raw: [u8], gain: Int, depth: Depth, see
 
 // A track that fits keeps every sample outside its fades, if the album keeps its level.
 pub proof fn what_fits_is_unchanged(track: Track, raw: [u8], depth: Depth, seed: u64, i: Int) {
-  spec width = track.format.width
+  spec encoding = track.format.encoding
 
-  require every k in 0..raw.size / width { model.word(raw, width, k) % (1 << (32 - depth)) == 0 }
+  require every k in 0..raw.size / encoding.width {
+    model.word(raw, encoding, k) % (1 << (32 - depth)) == 0
+  }
+
   require track.fade_in <= i / track.format.channels < track.frames - track.fade_out
 
-  claim model.finished_word(track, raw, model.unity, depth, seed, i) == model.word(raw, width, i)
+  claim model.finished_word(track, raw, model.unity, depth, seed, i) == model.word(raw, encoding, i)
 }
 
 // Frames of zeros that last 10 ms, or that start or end a track, stay zeros at any gain or fade.
@@ -43,12 +47,12 @@ pub proof fn silence_stays_silent(
 
   require track.has_size_of(raw), 0 <= start < end <= track.frames
   require 1000 * (end - start) >= 10 * format.rate or start == 0 or end == track.frames
-  require model.are_zeros(raw, start * format.frame_bytes(), end * format.frame_bytes())
+  require model.are_zeros(raw, format.encoding, start * format.channels, end * format.channels)
 
   claim every i in start * format.channels..end * format.channels {
     model.finished_word(track, raw, gain, depth, seed, i) == 0
   } by {
-    spec silent = model.silent_frames(raw, format.frame_bytes())
+    spec silent = model.silent_frames(raw, format)
     prove model.is_gap(silent, format.rate, start, end)
 
     // A gap gets no dither, so the sample is passed through, and it was zero.
@@ -66,7 +70,7 @@ pub proof fn rounding_is_always_dithered(
   seed: u64,
   i: Int,
 ) {
-  require 0 <= i < raw.size / track.format.width
+  require 0 <= i < raw.size / track.format.encoding.width
 
   spec wanted = model.times(model.levels(track, raw, 0)[i], gain)
   spec finished = model.finished_word(track, raw, gain, depth, seed, i)

@@ -2,7 +2,8 @@
 part proofs/silence
 
 import ./model
-import ./tracks { Span, Track }
+import ./pcm { Encoding }
+import ./tracks { Format, Span, Track }
 
 // Quiet music is often zero for a few frames. Those need dither like the frames around them, or the
 // noise would flicker with the music. So a gap lasts a hundredth of a second, unless it's at an
@@ -13,27 +14,54 @@ fn is_long_or_at_an_end(run: Span, whole: Span, min_frames: Int) -> Bool {
   run.size() >= min_frames or run.start == whole.start or run.end == whole.end
 }
 
-simd fn count_leading_zeros(bytes: [u8]) -> Size {
-  claim result <= bytes.size, every i in 0..result { bytes[i] == 0 }
-  claim result == bytes.size or bytes[result] != 0
+simd fn count_leading(bytes: [u8], wanted: u8) -> Size {
+  claim result <= bytes.size, every i in 0..result { bytes[i] == wanted }
+  claim result == bytes.size or bytes[result] != wanted
 
   for i, byte in bytes {
-    if byte != 0 { return i }
+    if byte != wanted { return i }
   }
 
   bytes.size
 }
 
-pub fn is_silent(bytes: [u8]) -> Bool {
+pub fn are_zero_bytes(bytes: [u8]) -> Bool {
   claim result == every byte in bytes { byte == 0 }
 
-  count_leading_zeros(bytes) == bytes.size
+  count_leading(bytes, 0) == bytes.size
+}
+
+// The number of the first sample from `from` on that isn't zero, or else how many there are.
+fn end_of_zeros(bytes: [u8], encoding: Encoding, from: Size) -> Size {
+  spec count = bytes.size / encoding.width
+
+  proved require from <= count
+
+  claim from <= result <= count, model.are_zeros(bytes, encoding, from, result)
+  claim result == count or model.word(bytes, encoding, result) != 0
+
+  rest = bytes[from * encoding.width..]
+  from + match encoding {
+    :unsigned8 => count_leading(rest, 0x80)
+    :signed8 | :signed16 | :signed24 | :signed32 => count_leading(rest, 0) / encoding.width
+  }
+}
+
+// The number of the first of the zeros that come just before sample `to`.
+fn start_of_zeros(bytes: [u8], encoding: Encoding, to: Size) -> Size {
+  proved require to <= bytes.size / encoding.width
+  claim result <= to, model.are_zeros(bytes, encoding, result, to)
+  claim result == 0 or model.word(bytes, encoding, result - 1) != 0
+
+  var start = to
+  while start > 0 and pcm.word_at(bytes, encoding, start - 1) == 0 { start -= 1 }
+  start
 }
 
 // The run of silent frames that `frame` is in, if it's silent.
-fn run_around(block: [u8], frame_bytes: Size, frame: Size) -> Span? {
-  proved require frame_bytes >= 1, frame < block.size / frame_bytes
-  spec silent = model.silent_frames(block, frame_bytes)
+fn run_around(block: [u8], format: Format, frame: Size) -> Span? {
+  proved require frame < block.size / format.frame_bytes()
+  spec silent = model.silent_frames(block, format)
   claim if result is some(run) { run.start <= frame < run.end }
   claim if result is some(run) {
     is_whole_run(silent, run.start, run.end)
@@ -41,13 +69,11 @@ fn run_around(block: [u8], frame_bytes: Size, frame: Size) -> Span? {
     not silent[frame]
   }
 
-  at = frame * frame_bytes
-  zeros = count_leading_zeros(block[at..])
-  end = frame + zeros / frame_bytes
+  first_sample = frame * format.channels
+  end = end_of_zeros(block, format.encoding, first_sample) / format.channels
   if end == frame { return none }
 
-  last_sound = block[..at].find_last_where(byte => byte != 0)
-  start = if last_sound is some(index) { index / frame_bytes + 1 } else { 0 }
+  start = start_of_zeros(block, format.encoding, first_sample).ceil_div(format.channels)
   Span { start, end }
 }
 
@@ -63,14 +89,13 @@ pub spec fn are_runs_of(runs: [Span], silent: [Bool], rate: Int, first_frame: In
 pub fn runs_in_block(track: Track, block: [u8], first_frame: Size) -> List<Span> {
   claim are_runs_of(
     result,
-    model.silent_frames(block, track.format.frame_bytes()),
+    model.silent_frames(block, track.format),
     track.format.rate,
     first_frame,
   )
 
-  frame_bytes = track.format.frame_bytes()
-  spec silent = model.silent_frames(block, frame_bytes)
-  whole = Span { start: 0, end: block.size / frame_bytes }
+  spec silent = model.silent_frames(block, track.format)
+  whole = Span { start: 0, end: block.size / track.format.frame_bytes() }
   min_frames = min_gap_frames(track)
   var runs = List<Span>(), checked: Size = 0
   while checked < whole.end {
@@ -80,7 +105,7 @@ pub fn runs_in_block(track: Track, block: [u8], first_frame: Size) -> List<Span>
     spec from = checked
     probe = if checked == 0 { 0 } else { min(checked + min_frames, whole.end) - 1 }
     checked = probe + 1
-    run = run_around(block, frame_bytes, probe) else continue
+    run = run_around(block, track.format, probe) else continue
     checked = run.end
 
     // The frames that the probe skipped are too few to hold a gap of their own.

@@ -1,17 +1,23 @@
-import ./tracks { Format }
+// L and R have sound in only one byte of one channel, and any other letter is silent.
+fn frame_of(letter: u8, encoding: Encoding) -> List<u8> {
+  var frame = List.filled(2 * encoding.width, if encoding is :unsigned8 { u8(128) } else { 0 })
+  if letter == 'L' { frame[0] ^= 0x80 }
+  if letter == 'R' { frame[frame.size - 1] ^= 0x40 }
+  frame
+}
 
 // Takes a picture of a stereo track, in which a dot is a silent frame, and marks its gaps with
-// underscores. A gap is three frames long, and L and R have sound in only one byte of one channel.
-fn marked(picture: Str, block_frames: Int) -> Text {
+// underscores. A gap is three frames long.
+fn marked(picture: Str, block_frames: Int, encoding: Encoding = :signed16) -> Text {
   track = Track {
     number: 1,
-    format: Format { width: 2, channels: 2, rate: 201 },
+    format: Format { encoding, channels: 2, rate: 201 },
     frames: picture.size,
   }
 
   var bytes = List<u8>(), runs = List<Span>()
-  for c in picture.bytes { bytes.extend([u8(Int(c == 'L')), 0, 0, u8(Int(c == 'R'))]) }
-  for i, block in bytes.chunks(4 * block_frames).list() {
+  for c in picture.bytes { bytes.extend(frame_of(c, encoding)) }
+  for i, block in bytes.chunks(2 * encoding.width * block_frames).list() {
     runs.extend(runs_in_block(track, block, i * block_frames))
   }
 
@@ -22,11 +28,12 @@ fn marked(picture: Str, block_frames: Int) -> Text {
 
 test "a gap is a long run of silent frames, or one at an end" {
   block_frames = each(1, 2, 3, 5, 100)
-  expect marked("", block_frames) == ""
-  expect marked(".", block_frames) == "_"
-  expect marked("LLLLRRRR", block_frames) == "LLLLRRRR"
-  expect marked(".L.R..L...R.......LR..", block_frames) == "_L.R..L___R_______LR__"
-  expect marked("R...L...R", block_frames) == "R___L___R"
+  encoding = each(Encoding.all)
+  expect marked("", block_frames, encoding) == ""
+  expect marked(".", block_frames, encoding) == "_"
+  expect marked("LLLLRRRR", block_frames, encoding) == "LLLLRRRR"
+  expect marked(".L.R..L...R.......LR..", block_frames, encoding) == "_L.R..L___R_______LR__"
+  expect marked("R...L...R", block_frames, encoding) == "R___L___R"
 }
 
 test "every pattern of eleven frames, in blocks of every size" {

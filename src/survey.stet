@@ -5,7 +5,7 @@ import cpu/simd512
 import ./fades
 import ./level { Extremes, Factor }
 import ./model
-import ./pcm { Depth }
+import ./pcm { Depth, Encoding }
 import ./silence
 import ./tracks { Span, Track }
 
@@ -22,25 +22,25 @@ pub data Survey {
 pub spec fn Survey.describes(self, track: Track, bytes: [u8], first_frame: Int) -> Bool {
   opaque
 
-  are_bits_of(@set_bits, model.words(bytes, track.format.width))
+  are_bits_of(@set_bits, model.words(bytes, track.format.encoding))
     and @extremes.are_those_of(model.levels(track, bytes, first_frame))
     and @fade_extremes.are_those_of(model.fading_levels(track, bytes, first_frame))
     and silence.are_runs_of(
       @silent_runs,
-      model.silent_frames(bytes, track.format.frame_bytes()),
+      model.silent_frames(bytes, track.format),
       track.format.rate,
       first_frame,
     )
 }
 
-inline fn scan_as(bytes: [u8], width: pcm.Width) -> (u32, Extremes) {
-  claim are_bits_of(result.0, model.words(bytes, width))
-  claim result.1.are_those_of(model.words(bytes, width))
+inline fn scan_as(bytes: [u8], encoding: Encoding) -> (u32, Extremes) {
+  claim are_bits_of(result.0, model.words(bytes, encoding))
+  claim result.1.are_those_of(model.words(bytes, encoding))
 
-  spec words = model.words(bytes, width)
+  spec words = model.words(bytes, encoding)
   var set_bits: u32 = 0, low: i32 = 0, high: i32 = 0
-  for i in 0..bytes.size / width {
-    word = pcm.word_at(bytes, width, i)
+  for i in 0..bytes.size / encoding.width {
+    word = pcm.word_at(bytes, encoding, i)
     proof bits_of_one(word)
     proof bits_of_both(set_bits, u32.wrap(word), words[..i], [word])
     set_bits |= u32.wrap(word)
@@ -52,16 +52,17 @@ inline fn scan_as(bytes: [u8], width: pcm.Width) -> (u32, Extremes) {
 }
 
 // Returns the set bits and the extremes of some raw samples, without storing their words.
-simd fn scan(bytes: [u8], width: pcm.Width) -> (u32, Extremes) {
-  claim are_bits_of(result.0, model.words(bytes, width))
-  claim result.1.are_those_of(model.words(bytes, width))
+simd fn scan(bytes: [u8], encoding: Encoding) -> (u32, Extremes) {
+  claim are_bits_of(result.0, model.words(bytes, encoding))
+  claim result.1.are_those_of(model.words(bytes, encoding))
 
   simd512.enable()
-  match width {
-    1 => scan_as(bytes, 1)
-    2 => scan_as(bytes, 2)
-    3 => scan_as(bytes, 3)
-    else => scan_as(bytes, 4)
+  match encoding {
+    :unsigned8 => scan_as(bytes, :unsigned8)
+    :signed8 => scan_as(bytes, :signed8)
+    :signed16 => scan_as(bytes, :signed16)
+    :signed24 => scan_as(bytes, :signed24)
+    :signed32 => scan_as(bytes, :signed32)
   }
 }
 
@@ -97,7 +98,7 @@ pub fn Survey.of_block(track: Track, block: [u8], first_frame: Size) -> Survey {
   require block.size % track.format.frame_bytes() == 0
   claim result.describes(track, block, first_frame)
 
-  (set_bits, unfaded) = scan(block, track.format.width)
+  (set_bits, unfaded) = scan(block, track.format.encoding)
   found = Survey { set_bits, silent_runs: silence.runs_in_block(track, block, first_frame) }
   whole = Span { start: first_frame, end: first_frame + block.size / track.format.frame_bytes() }
   spec channels = track.format.channels
@@ -105,7 +106,7 @@ pub fn Survey.of_block(track: Track, block: [u8], first_frame: Size) -> Survey {
   spec fading = model.fading_levels(track, block, first_frame)
   prove levels.size == whole.size() * channels
   if not fades.touch(track, whole) {
-    prove levels == model.words(block, track.format.width)
+    prove levels == model.words(block, track.format.encoding)
     return Survey { ..found, extremes: unfaded }
   }
 

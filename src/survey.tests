@@ -4,12 +4,12 @@ import ./tracks { Format }
 fn surveyed(words: [i32], cut: Size = 0) -> Survey {
   track = Track {
     number: 1,
-    format: Format { width: 4, channels: 1, rate: 100 },
+    format: Format { encoding: :signed32, channels: 1, rate: 100 },
     frames: words.size,
   }
 
   var bytes = List.filled(4 * words.size, u8(0))
-  pcm.pack(words, 4, edit bytes)
+  pcm.pack(words, :signed32, edit bytes)
   var found = Survey.of_block(track, bytes[..4 * cut], 0)
   found.append(Survey.of_block(track, bytes[4 * cut..], cut))
   Survey { ..found, silent_runs: silence.gaps(track, found.silent_runs) }
@@ -37,10 +37,10 @@ test "a survey doesn't depend on where its blocks are cut" (words: List<i32>, cu
   expect surveyed(words, cut % (words.size + 1)) == surveyed(words)
 }
 
-test "a scan finds what the unpacked words have" (bytes: List<u8>, width: pcm.Width) {
-  var words = List.filled(bytes.size / width, i32(0)), set_bits: u32 = 0
-  samples = bytes[..width * words.size]
-  pcm.unpack(samples, width, edit words)
+test "a scan finds what the unpacked words have" (bytes: List<u8>, encoding: Encoding) {
+  var words = List.filled(bytes.size / encoding.width, i32(0)), set_bits: u32 = 0
+  samples = bytes[..encoding.width * words.size]
+  pcm.unpack(samples, encoding, edit words)
   for word in words { set_bits |= u32.wrap(word) }
-  expect scan(samples, width) == (set_bits, Extremes.of(words))
+  expect scan(samples, encoding) == (set_bits, Extremes.of(words))
 }

@@ -2,7 +2,7 @@
 part proofs/tracks
 
 import ./model
-import ./pcm
+import ./pcm { Depth, Encoding }
 
 pub type Channels = Int where 1 <= it <= 255
 
@@ -10,13 +10,29 @@ pub type Channels = Int where 1 <= it <= 255
 pub type Rate = Int where 1 <= it < 1 << 32
 
 // How samples are laid out. A frame holds one sample of each channel.
-pub data Format { width: pcm.Width, channels: Channels, rate: Rate }
+pub data Format { encoding: Encoding, channels: Channels, rate: Rate }
 
-pub fn Format.frame_bytes(self) -> Size { @width * @channels }
+pub fn Format.frame_bytes(self) -> Size { @encoding.width * @channels }
+
+// The kind of file that a track comes in, and is finished in.
+pub type Container = raw | wav
+
+// How a container stores samples of this width.
+pub fn Container.encoding(self, width: pcm.Width) -> Encoding {
+  claim result.width == width, (result is :unsigned8) == (self is :wav and width == 1)
+
+  if self is :wav and width == 1 { :unsigned8 } else { pcm.signed(width) }
+}
 
 // `number` counts from 1, in the album's order. The fades' lengths are in frames.
-pub data Track { number: Size, format: Format, frames: Size, fade_in: Size = 0, fade_out: Size = 0 }
-  where fade_in <= frames, fade_out <= frames
+pub data Track {
+  number: Size,
+  container: Container = :raw,
+  format: Format,
+  frames: Size,
+  fade_in: Size = 0,
+  fade_out: Size = 0,
+} where fade_in <= frames, fade_out <= frames
 
 // The frames from `start` up to, but not including, `end`.
 pub data Span { start: Size, end: Size } where start <= end
@@ -116,6 +132,10 @@ pub spec fn Track.has_size_of(self, raw: [u8]) -> Bool {
   raw.size == @frames * @format.frame_bytes()
 }
 
+pub fn Track.finished_encoding(self, depth: Depth) -> Encoding {
+  @container.encoding(pcm.width_for(depth))
+}
+
 pub fn Track.whole(self) -> Span { Span { start: 0, end: @frames } }
 
 // Where the words of `part` start and end, among those of `tile`.
@@ -145,8 +165,9 @@ pub inline fn Track.each_tile<E>(
     from = (start - first_frame) * @format.channels
     to = (end - first_frame) * @format.channels
     edit words = scratch[..to - from]
-    pcm.unpack(block[from * @format.width..to * @format.width], @format.width, edit words)
-    proof model.words_of_slice(block, @format.width, from, to)
+    encoding = @format.encoding
+    pcm.unpack(block[from * encoding.width..to * encoding.width], encoding, edit words)
+    proof model.words_of_slice(block, encoding, from, to)
     handle(start, end, edit words)
     start = end
   }

@@ -30,7 +30,7 @@ pub const unity = 1 << 30
 
 fn level_of(sample: [u8], bits: Int) -> Int {
   claim if is_stored_size(bits) and sample.size == bits / 8 {
-    result == model.word(sample, bits / 8, 0)
+    result == model.word(sample, signed(bits), 0)
   } by {
     cases bits == 8, bits == 16, bits == 24
   }
@@ -48,17 +48,17 @@ fn level_of(sample: [u8], bits: Int) -> Int {
 // Returns each sample's level.
 pub fn decode(bytes: [u8], bits: Int) -> List<Int> {
   claim if is_stored_size(bits) and bytes.size % (bits / 8) == 0 {
-    result == model.words(bytes, bits / 8)
+    result == model.words(bytes, signed(bits))
   }
 
   levels = bytes.chunks(bits / 8).map(sample => level_of(sample, bits))
 
   prove every i in 0..levels.size {
     if is_stored_size(bits) and bytes.size % (bits / 8) == 0 {
-      levels[i] == model.word(bytes, bits / 8, i)
+      levels[i] == model.word(bytes, signed(bits), i)
     }
   } by {
-    model.words_of_slice(bytes, bits / 8, i, i + 1)
+    model.words_of_slice(bytes, signed(bits), i, i + 1)
     cases bits == 8, bits == 16, bits == 24
   }
 
@@ -66,7 +66,7 @@ pub fn decode(bytes: [u8], bits: Int) -> List<Int> {
 }
 
 fn bytes_of(level: Int, bits: Int) -> List<u8> {
-  claim if is_stored_size(bits) { model.are_packed(result, bits / 8, [level]) } by {
+  claim if is_stored_size(bits) { model.are_packed(result, signed(bits), [level]) } by {
     cases bits == 8, bits == 16, bits == 24
   }
 
@@ -75,13 +75,13 @@ fn bytes_of(level: Int, bits: Int) -> List<u8> {
 }
 
 pub fn encode(levels: [Int], bits: Int) -> List<u8> {
-  claim if is_stored_size(bits) { model.are_packed(result, bits / 8, levels) }
+  claim if is_stored_size(bits) { model.are_packed(result, signed(bits), levels) }
 
   var bytes = List<u8>()
   for done, level in levels {
     sample = bytes_of(level, bits)
     proof if is_stored_size(bits) {
-      model.packed_join(bytes, sample, bits / 8, levels[..done], [level])
+      model.packed_join(bytes, sample, signed(bits), levels[..done], [level])
     }
 
     bytes.append(sample)

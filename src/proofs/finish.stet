@@ -89,7 +89,8 @@ proof fn plan_of_slice(
 
 // Where a block's words lie in their track.
 proof fn block_is_in_track(track: tracks.Track, raw: [u8], block: [u8], first_frame: Int) {
-  spec (width, channels) = (track.format.width, track.format.channels)
+  spec (encoding, channels) = (track.format.encoding, track.format.channels)
+  spec width = encoding.width
   spec position = first_frame * channels
 
   require track.has_size_of(raw),
@@ -99,7 +100,7 @@ proof fn block_is_in_track(track: tracks.Track, raw: [u8], block: [u8], first_fr
   claim 0 <= position, position + block.size / width <= raw.size / width
   claim every i in 0..block.size / width {
     (position + i) / channels == first_frame + i / channels < track.frames
-      and model.word(block, width, i) == model.word(raw, width, position + i)
+      and model.word(block, encoding, i) == model.word(raw, encoding, position + i)
   }
 }
 
@@ -127,10 +128,11 @@ proof fn planned_is_finished(
   first_frame: Size,
   bytes: [u8],
 ) {
-  spec width = pcm.width_for(plan.depth)
+  spec encoding = plan.finished_encoding()
+  spec width = encoding.width
   spec wanted = planned(plan, seed, model.levels(plan.track, block, first_frame), first_frame)
 
-  require is_block_of(plan, raw, block, first_frame), model.are_packed(bytes, width, wanted)
+  require is_block_of(plan, raw, block, first_frame), model.are_packed(bytes, encoding, wanted)
 
   claim are_finished(plan, seed, raw, bytes, first_frame)
 
@@ -138,7 +140,7 @@ proof fn planned_is_finished(
   block_is_in_track(plan.track, raw, block, first_frame)
   prove bytes.size / width == wanted.size
   prove every i in 0..wanted.size {
-    model.word(bytes, width, i)
+    model.word(bytes, encoding, i)
       == model.finished_word(plan.track, raw, plan.gain, plan.depth, seed, position + i)
   } by {
     model.undithered_word_is_exact(plan.track, raw, plan.gain, plan.depth, position + i)
@@ -200,7 +202,8 @@ pub proof fn bytes_join(
   start: Int,
   middle: Int,
 ) {
-  spec width = pcm.width_for(plan.depth)
+  spec encoding = plan.finished_encoding()
+  spec width = encoding.width
 
   require a.size == (middle - start) * (width * plan.track.format.channels)
   require are_finished(plan, seed, raw, a, start), are_finished(plan, seed, raw, b, middle)
@@ -211,7 +214,7 @@ pub proof fn bytes_join(
   spec count = (middle - start) * plan.track.format.channels
 
   prove every i in 0..count + b.size / width {
-    model.word(a + b, width, i)
+    model.word(a + b, encoding, i)
       == model.finished_word(plan.track, raw, plan.gain, plan.depth, seed, position + i)
   }
 }

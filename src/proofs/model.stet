@@ -1,27 +1,34 @@
 // Lemmas about cutting and joining the model's lists.
 part of model
 
-pub proof fn words_of_slice(bytes: [u8], width: Width, from: Int, to: Int) {
+pub proof fn words_of_slice(bytes: [u8], encoding: Encoding, from: Int, to: Int) {
+  spec width = encoding.width
+
   require 0 <= from <= to, to * width <= bytes.size
+
   claim every i in 0..to - from {
-    word(bytes[from * width..to * width], width, i) == word(bytes, width, from + i)
+    word(bytes[from * width..to * width], encoding, i) == word(bytes, encoding, from + i)
   }
 }
 
-pub proof fn word_of_joined(a: [u8], b: [u8], width: Width, i: Int) {
-  require a.size % width == 0, 0 <= i
-  claim word(a + b, width, i)
-    == if i < a.size / width { word(a, width, i) } else { word(b, width, i - a.size / width) }
+pub proof fn word_of_joined(a: [u8], b: [u8], encoding: Encoding, i: Int) {
+  spec count = a.size / encoding.width
+
+  require a.size % encoding.width == 0, 0 <= i
+
+  claim word(a + b, encoding, i)
+    == if i < count { word(a, encoding, i) } else { word(b, encoding, i - count) }
 }
 
 // Some whole frames, and the ones that follow them.
 pub proof fn frames_join(track: Track, a: [u8], b: [u8], first_frame: Int, next_frame: Int) {
-  spec width = track.format.width
+  spec encoding = track.format.encoding
+  spec width = encoding.width
   spec channels = track.format.channels
 
   require a.size == (next_frame - first_frame) * channels * width
 
-  claim words(a + b, width) == words(a, width) + words(b, width)
+  claim words(a + b, encoding) == words(a, encoding) + words(b, encoding)
   claim levels(track, a + b, first_frame)
     == levels(track, a, first_frame) + levels(track, b, next_frame)
   claim fading_levels(track, a + b, first_frame)
@@ -41,41 +48,40 @@ pub proof fn cuts_join(track: Track, raw: [u8], start: Int, middle: Int, end: In
   claim cut(track, raw, start, middle).size == (middle - start) * track.format.frame_bytes()
 }
 
-pub proof fn silences_join(a: [u8], b: [u8], frame_bytes: Int, frames: Int) {
-  require frame_bytes >= 1, a.size == frames * frame_bytes
-  claim silent_frames(a, frame_bytes).size == frames
-  claim silent_frames(a + b, frame_bytes)
-    == silent_frames(a, frame_bytes) + silent_frames(b, frame_bytes)
+pub proof fn silences_join(a: [u8], b: [u8], format: Format, frames: Int) {
+  require a.size == frames * format.frame_bytes()
+  claim silent_frames(a, format).size == frames
+  claim silent_frames(a + b, format) == silent_frames(a, format) + silent_frames(b, format)
 
-  spec all = silent_frames(a + b, frame_bytes)
-  prove every frame in 0..frames { all[frame] == silent_frames(a, frame_bytes)[frame] }
+  spec all = silent_frames(a + b, format)
+  prove every frame in 0..frames { all[frame] == silent_frames(a, format)[frame] }
 }
 
 pub proof fn gap_words_are_zero(track: Track, raw: [u8], i: Int) {
-  spec silent = silent_frames(raw, track.format.frame_bytes())
+  spec silent = silent_frames(raw, track.format)
 
   require 0 <= i, is_in_gap(silent, track.format.rate, i / track.format.channels)
 
-  claim word(raw, track.format.width, i) == 0
+  claim word(raw, track.format.encoding, i) == 0
 
-  spec (width, channels) = (track.format.width, track.format.channels)
+  spec channels = track.format.channels
   spec frame = i / channels
-  prove are_zeros(raw, frame * (width * channels), (frame + 1) * (width * channels))
+  prove are_zeros(raw, track.format.encoding, frame * channels, (frame + 1) * channels)
 }
 
 // A sample that gets no dither needs none: no gain or fade would change it, and it's on a step.
 pub proof fn undithered_word_is_exact(track: Track, raw: [u8], gain: Int, depth: Depth, i: Int) {
-  require 0 <= i < raw.size / track.format.width
+  require 0 <= i < raw.size / track.format.encoding.width
 
   spec frame = i / track.format.channels
-  spec sample = word(raw, track.format.width, i)
+  spec sample = word(raw, track.format.encoding, i)
   claim if not is_dithered(track, raw, gain, depth, frame) {
     faded(track, frame, sample) == sample
       and times(sample, gain) == sample
       and sample % step(depth) == 0
   }
 
-  if is_in_gap(silent_frames(raw, track.format.frame_bytes()), track.format.rate, frame) {
+  if is_in_gap(silent_frames(raw, track.format), track.format.rate, frame) {
     gap_words_are_zero(track, raw, i)
   }
 }
@@ -99,9 +105,9 @@ pub proof fn quiet_word_stays_in_range(word: Int, draws: u32, depth: Depth) {
   claim is_too_loud(word, depth) or -(1 << 31) <= dithered(word, draws, depth) < 1 << 31
 }
 
-pub proof fn packed_join(a: [u8], b: [u8], width: Width, first: [Int], next: [Int]) {
-  require are_packed(a, width, first), are_packed(b, width, next)
-  claim are_packed(a + b, width, first + next)
+pub proof fn packed_join(a: [u8], b: [u8], encoding: Encoding, first: [Int], next: [Int]) {
+  require are_packed(a, encoding, first), are_packed(b, encoding, next)
+  claim are_packed(a + b, encoding, first + next)
 }
 
 pub proof fn packing_keeps_steps(word: Int, depth: Depth) {

@@ -29,7 +29,7 @@ pub proof fn headroom_is_true(found: Survey, track: Track, raw: [u8], gain: Fact
   spec all = model.levels(track, raw, 0)
   spec throughout = found.needs_dither_throughout(gain, depth)
   spec counted = if throughout { all } else { model.fading_levels(track, raw, 0) }
-  spec silent = model.silent_frames(raw, track.format.frame_bytes())
+  spec silent = model.silent_frames(raw, track.format)
   survey.fit_is_true(found, track, raw, depth)
   extremes_decide_headroom(
     if throughout { found.extremes } else { found.fade_extremes },

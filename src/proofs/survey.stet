@@ -36,7 +36,7 @@ spec fn is_zero_or_in(word: Int, track: Track, spans: [Span], tile: Span, words:
 // A track is found to fit just if every one of its samples does.
 pub proof fn fit_is_true(found: Survey, track: Track, raw: [u8], depth: Depth) {
   require found.describes(track, raw, 0)
-  claim found.fits(depth) == model.fit(model.words(raw, track.format.width), depth)
+  claim found.fits(depth) == model.fit(model.words(raw, track.format.encoding), depth)
 }
 
 // It makes no difference where a track is cut into blocks or stripes.
@@ -57,21 +57,20 @@ pub proof fn joined_describes_both(
   claim all.describes(track, model.cut(track, raw, start, end), start)
 
   spec (a, b) = (model.cut(track, raw, start, middle), model.cut(track, raw, middle, end))
-  spec frame_bytes = track.format.frame_bytes()
   model.cuts_join(track, raw, start, middle, end)
   model.frames_join(track, a, b, start, middle)
-  model.silences_join(a, b, frame_bytes, middle - start)
+  model.silences_join(a, b, track.format, middle - start)
   bits_of_both(
     first.set_bits,
     next.set_bits,
-    model.words(a, track.format.width),
-    model.words(b, track.format.width),
+    model.words(a, track.format.encoding),
+    model.words(b, track.format.encoding),
   )
   silence.runs_join(
     first.silent_runs,
     next.silent_runs,
-    model.silent_frames(a, frame_bytes),
-    model.silent_frames(b, frame_bytes),
+    model.silent_frames(a, track.format),
+    model.silent_frames(b, track.format),
     track.format.rate,
     start,
   )

@@ -3,6 +3,8 @@ part of plain
 
 spec fn is_stored_size(bits: Int) -> Bool { bits == 8 or bits == 16 or bits == 24 or bits == 32 }
 
+spec fn signed(bits: Int) -> pcm.Encoding { pcm.signed((bits / 8).clamp(1, 4)) }
+
 // The command would accept these options.
 spec fn Album.has_valid_format(self) -> Bool {
   is_stored_size(@source_bits)
@@ -74,7 +76,7 @@ spec fn Album.in_model(self, track: Track, number: Size) -> tracks.Track {
 
   tracks.Track {
     number,
-    format: tracks.Format { width: @source_bits / 8, channels: @channels, rate: @rate },
+    format: tracks.Format { encoding: signed(@source_bits), channels: @channels, rate: @rate },
     frames: @frames_of(track),
     fade_in: track.fade_in,
     fade_out: track.fade_out,
@@ -123,15 +125,15 @@ pub spec fn Album.has_finished(self, index: Int, gain: Int, finished: FinishedTr
 
   width = (@target_bits + 7) / 8
   finished.bytes.size == @tracks[index].bytes.size / (@source_bits / 8) * width
-    and @has_levels(index, gain, model.words(finished.bytes, width))
+    and @has_levels(index, gain, model.words(finished.bytes, signed(8 * width)))
 }
 
 spec fn Album.has_samples(self, track: Track, samples: [Sample]) -> Bool {
   opaque
 
   if not @accepts(track) { return true }
-  words = model.words(track.bytes, @source_bits / 8)
-  silent = model.silent_frames(track.bytes, @source_bits / 8 * @channels)
+  words = model.words(track.bytes, signed(@source_bits))
+  silent = model.silent_frames(track.bytes, @in_model(track, 0).format)
   samples.size == words.size and every i in 0..samples.size {
     frame = i / @channels
     after_fade_in = model.fade(words[i], frame, track.fade_in)
@@ -144,13 +146,13 @@ spec fn Album.has_samples(self, track: Track, samples: [Sample]) -> Bool {
 }
 
 proof fn silent_levels_are_silent_bytes(track: tracks.Track, raw: [u8]) {
-  spec (width, channels) = (track.format.width, track.format.channels)
+  spec (encoding, channels) = (track.format.encoding, track.format.channels)
 
   require track.has_size_of(raw)
 
-  claim model.words(raw, width).size == track.frames * channels
-  claim silent_frames(model.words(raw, width), channels)
-    == model.silent_frames(raw, width * channels)
+  claim model.words(raw, encoding).size == track.frames * channels
+  claim silent_frames(model.words(raw, encoding), channels)
+    == model.silent_frames(raw, track.format)
 }
 
 spec fn any_could_clip(samples: [Sample], gain: Int, depth: Depth) -> Bool {
