@@ -1,6 +1,6 @@
 // Straight-line fades. A frame's level depends only on its distance from the track's silent end.
 import cpu/simd512
-import ./level
+import ./level { Word }
 import ./model
 import ./pcm
 import ./tracks { Channels, Span, Track }
@@ -19,19 +19,25 @@ inline fn frame_of(index: TileIndex, channels: Channels) -> u32 {
 
 // Both ends of the ramp are checked, so the wraps and the mask change nothing. They only stand in
 // for guards, which would keep the loop from being vectorized.
-simd fn apply_ramp(edit words: [i32], channels: Channels, first: Int, change_per_frame: Int) {
+simd fn apply_ramp<W: Word>(
+  edit words: [W],
+  channels: Channels,
+  first: Int,
+  change_per_frame: Int,
+) {
   require words.size <= pcm.tile_size
   require 0 <= first < ramp_top
   require 0 <= first + (words.size / channels - 1) * change_per_frame < ramp_top
   proved require words.size % channels == 0
   claim every i in 0..words.size {
-    words[i] == model.times((old words)[i], (first + i / channels * change_per_frame) / (1 << 32))
+    words[i].value()
+      == model.times((old words)[i].value(), (first + i / channels * change_per_frame) / (1 << 32))
   }
 
   simd512.enable()
   for i in 0..words.size {
     ramp = first +% Int(frame_of(u32(i), channels)) *% change_per_frame
-    words[i] = level.scale(words[i], i32((ramp >> 32) & (level.unity - 1)))
+    words[i] = words[i].scaled(i32((ramp >> 32) & (level.unity - 1)))
   }
 }
 
@@ -59,10 +65,11 @@ pub fn touch(track: Track, span: Span) -> Bool {
 }
 
 // Fades a tile's words. Where the two fades overlap, both apply.
-pub fn apply(track: Track, tile: Span, edit words: [i32]) {
+pub fn apply<W: Word>(track: Track, tile: Span, edit words: [W]) {
   require words.size == tile.size() * track.format.channels
   claim every i in 0..words.size {
-    words[i] == model.faded(track, tile.start + i / track.format.channels, (old words)[i])
+    words[i].value()
+      == model.faded(track, tile.start + i / track.format.channels, (old words)[i].value())
   }
 
   channels = track.format.channels
@@ -71,7 +78,8 @@ pub fn apply(track: Track, tile: Span, edit words: [i32]) {
     (from, to) = track.word_range(part, tile)
     apply_ramp(edit words[from..to], channels, part.start * slope, slope)
     prove every i in 0..words.size {
-      words[i] == model.fade((old words)[i], tile.start + i / channels, track.fade_in)
+      words[i].value()
+        == model.fade((old words)[i].value(), tile.start + i / channels, track.fade_in)
     } by {
       tracks.word_is_in_part(track, part, tile, i)
     }
@@ -79,7 +87,7 @@ pub fn apply(track: Track, tile: Span, edit words: [i32]) {
 
   spec faded_in = words
   prove every i in 0..words.size {
-    words[i] == model.fade((old words)[i], tile.start + i / channels, track.fade_in)
+    words[i].value() == model.fade((old words)[i].value(), tile.start + i / channels, track.fade_in)
   }
 
   if fade_out_span(track).overlap(tile) is some(part) {
@@ -88,15 +96,21 @@ pub fn apply(track: Track, tile: Span, edit words: [i32]) {
     (from, to) = track.word_range(part, tile)
     apply_ramp(edit words[from..to], channels, frames_left * slope, -slope)
     prove every i in 0..words.size {
-      words[i]
-        == model.fade(faded_in[i], track.frames - 1 - (tile.start + i / channels), track.fade_out)
+      words[i].value() == model.fade(
+        faded_in[i].value(),
+        track.frames - 1 - (tile.start + i / channels),
+        track.fade_out,
+      )
     } by {
       tracks.word_is_in_part(track, part, tile, i)
     }
   }
 
   prove every i in 0..words.size {
-    words[i]
-      == model.fade(faded_in[i], track.frames - 1 - (tile.start + i / channels), track.fade_out)
+    words[i].value() == model.fade(
+      faded_in[i].value(),
+      track.frames - 1 - (tile.start + i / channels),
+      track.fade_out,
+    )
   }
 }

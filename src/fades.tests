@@ -41,3 +41,10 @@ test "a fade of a week doesn't drift, or jump where it ends" {
   expect faded(track, Span { start: week / 2, end: week / 2 + 1 }, 1 << 20) == [(1 << 19) - 1]
   expect faded(track, Span { start: week - 1, end: week + 1 }, 1 << 20) == [(1 << 20) - 1, 1 << 20]
 }
+
+test "an over is faded from its own level" {
+  var words = List.filled(6, pcm.WideWord(-16 << 31))
+  track = track_of(6, 4, 0)
+  apply(track, track.whole(), edit words)
+  expect words == [0, -4 << 31, -8 << 31, -12 << 31, -16 << 31, -16 << 31]
+}

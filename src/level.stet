@@ -1,7 +1,7 @@
 // How loud samples are, and the gain that leaves them room for dither.
 import cpu/simd512
 import ./model
-import ./pcm { Depth }
+import ./pcm { Depth, WideWord }
 
 // A gain, or a point on a fade, as a fraction of `unity`.
 pub type Factor = i32 where 0 <= it <= unity
@@ -15,8 +15,33 @@ pub inline fn scale(word: i32, factor: Factor) -> i32 {
   i32.wrap((Int(word) * Int(factor)) >> 30)
 }
 
+// The whole product wouldn't fit in 64 bits, so the word is taken in two parts.
+pub inline fn scale_wide(word: WideWord, factor: Factor) -> WideWord {
+  claim result * unity <= word * factor < (result + 1) * unity
+  claim result == model.times(word, factor)
+
+  Int(i32(word >> 30)) * Int(factor) + Int(scale(i32(word & (unity - 1)), factor))
+}
+
+// For code that works on either size of word.
+pub trait Word: Plain {
+  value(self) -> Int
+  scaled(self, factor: Factor) -> Self
+    claim result.value() == model.times(@value(), factor)
+}
+
+i32 is Word {
+  inline fn value(self) -> Int { self }
+  inline fn scaled(self, factor: Factor) -> i32 { scale(self, factor) }
+}
+
+WideWord is Word {
+  inline fn value(self) -> Int { self }
+  inline fn scaled(self, factor: Factor) -> WideWord { scale_wide(self, factor) }
+}
+
 // The lowest and the highest of some words and zero.
-pub data Extremes { low: i32 = 0, high: i32 = 0 } where low <= 0 <= high
+pub data Extremes { low: WideWord = 0, high: WideWord = 0 } where low <= 0 <= high
 
 pub spec fn is_zero_or_among(word: Int, words: [Int]) -> Bool {
   word == 0 or any i in 0..words.size { words[i] == word }
@@ -42,6 +67,22 @@ pub simd fn Extremes.of(words: [i32]) -> Extremes {
   Extremes { low, high }
 }
 
+pub simd fn Extremes.of_wide(words: [WideWord]) -> Extremes {
+  claim result.are_those_of(words)
+
+  simd512.enable()
+  var low: WideWord = 0, high: WideWord = 0
+  for word in words {
+    low = min(low, word)
+    high = max(high, word)
+  }
+
+  Extremes { low, high }
+}
+
+// Whether any of the words is past full scale.
+pub fn Extremes.has_over(self) -> Bool { @low < i32.min_value() or @high > i32.max_value() }
+
 pub fn Extremes.merged(self, other: Extremes) -> Extremes {
   Extremes { low: min(@low, other.low), high: max(@high, other.high) }
 }
@@ -59,14 +100,15 @@ pub spec fn is_safe(word: Int, depth: Depth) -> Bool {
 
 // Whether these words can be dithered after `gain`, whatever the noise turns out to be.
 pub fn Extremes.has_headroom(self, gain: Factor, depth: Depth) -> Bool {
-  scale(@low, gain) >= lowest_safe_word(depth) and scale(@high, gain) <= highest_safe_word(depth)
+  scale_wide(@low, gain) >= lowest_safe_word(depth)
+    and scale_wide(@high, gain) <= highest_safe_word(depth)
 }
 
 // The highest gain that leaves headroom, up to unity.
 pub fn Extremes.safe_gain(self, depth: Depth) -> Factor {
   claim @has_headroom(result, depth)
   claim result == unity or not @has_headroom(result + 1, depth)
-  claim unity - result <= 3 * (unity >> depth)
+  claim @has_over() or unity - result <= 3 * (unity >> depth)
 
   var gain = unity
   if @low < 0 { gain = min(gain, lowest_safe_word(depth) * unity / @low) }

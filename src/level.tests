@@ -19,3 +19,21 @@ test "full scale is turned down by just the room that dither needs" {
   expect Extremes { low: i32.min_value() }.safe_gain(16) == unity - unity / 65_536
   expect Extremes { high: i32.max_value() }.safe_gain(2) == unity / 4
 }
+
+test "a wide word is scaled exactly" (word: WideWord, factor: Factor) {
+  product = i128(word) * i128(factor)
+  expect i128(scale_wide(word, factor)) == product >> 30
+}
+
+test "an over is turned down just as far as it must be" {
+  depth: Depth = each(2..25)
+  peak = each(1 << 31, 3 << 31, 16 << 31)
+  hot = each(Extremes { high: peak }, Extremes { low: -peak - 1 })
+  expect hot.has_over()
+  expect hot.has_headroom(hot.safe_gain(depth), depth)
+  expect not hot.has_headroom(hot.safe_gain(depth) + 1, depth)
+}
+
+test "full scale isn't an over" {
+  expect not Extremes { low: i32.min_value(), high: i32.max_value() }.has_over()
+}

@@ -28,6 +28,9 @@ pub table signed(width: Width) -> Encoding {
 // hold what's rounded off.
 pub type Depth = Int where 2 <= it <= 24
 
+// A word with room for floating point, which may go far past full scale.
+pub type WideWord = Int where -(1 << 36) <= it <= 1 << 36
+
 // The distance between one finished sample and the next, as a word.
 pub inline fn step(depth: Depth) -> i32 { i32(1) << (32 - depth) }
 

@@ -57,8 +57,10 @@ pub fn album_gain(surveys: [Survey], depth: Depth) -> Factor {
     any found in surveys { not has_headroom(found, i32(higher), depth) }
   }
 
-  // Full scale comes down by a step and a half at most, which at 16 bits is 0.0004 dB.
+  // Without overs, full scale comes down by a step and a half at most, which at 16 bits is
+  // 0.0004 dB.
   claim level.unity - result <= 3 * (level.unity >> depth)
+    or any found in surveys { found.extremes.has_over() }
 
   if surveys.all(found => dithered_at_unity(found, depth).has_headroom(level.unity, depth)) {
     return level.unity

@@ -19,8 +19,8 @@ fn gain_line(gain: Factor) -> Text {
 
 // After the fades and the gain, and before the noise.
 fn Outcome.peak(self) -> Text {
-  low = level.scale(@found.extremes.low, @plan.gain)
-  high = level.scale(@found.extremes.high, @plan.gain)
+  low = level.scale_wide(@found.extremes.low, @plan.gain)
+  high = level.scale_wide(@found.extremes.high, @plan.gain)
   peak = max(low.abs(), high.abs())
   if peak == 0 { "silent" } else { "{decibels(F64(peak) / full_scale, 2)} dBFS" }
 }
