@@ -40,7 +40,7 @@ pub fn Residue.merged(self, other: Residue) -> Residue {
 }
 
 // The words are too loud for the gain, so one of them might clip.
-pub type NoHeadroom {}
+pub data NoHeadroom {}
 
 // `rounded` is the multiple of a step that's nearest to `exact`, and the higher one in a tie. This
 // is in unlimited numbers, so it's false of a word that was clamped, or that wrapped around.

@@ -3,10 +3,10 @@ part proofs/finish
 
 import ./dither { Residue }
 import ./fades
-import ./level
+import ./level { Factor }
 import ./model
 import ./noise
-import ./pcm
+import ./pcm { WideWord }
 import ./plans { Plan }
 import ./tracks { Span }
 
@@ -38,21 +38,22 @@ pub spec fn errors_in(plan: Plan, seed: u64, raw: [u8], start: Int, end: Int) ->
   )
 }
 
-fn dither_tile(plan: Plan, seed: u64, tile: Span, edit words: [i32]) -> Residue {
+// `gain` is what the words still need of the plan's.
+fn dither_tile(plan: Plan, gain: Factor, seed: u64, tile: Span, edit words: [i32]) -> Residue {
   proved require words.size == tile.size() * plan.track.format.channels
-  claim if succeeds { words == planned(plan, seed, old words, tile.start) }
+  claim if succeeds { words == planned(plan, gain, seed, old words, tile.start) }
   claim if succeeds {
-    result.measures(model.present(planned_errors(plan, seed, old words, tile.start)))
+    result.measures(model.present(planned_errors(plan, gain, seed, old words, tile.start)))
   }
 
-  claim if has_headroom(plan, old words, tile.start) { succeeds }
+  claim if has_headroom(plan, gain, old words, tile.start) { succeeds }
 
   stream = noise.Stream { seed, track_number: plan.track.number }
   channels = plan.track.format.channels
   var residue = Residue {}
   first = plan.dithered.partition_point(span => span.end <= tile.start)
-  spec wanted = planned(plan, seed, words, tile.start)
-  spec errors = planned_errors(plan, seed, words, tile.start)
+  spec wanted = planned(plan, gain, seed, words, tile.start)
+  spec errors = planned_errors(plan, gain, seed, words, tile.start)
   spec var done = 0
   for index in first..plan.dithered.size {
     invariant residue.measures(model.present(errors[..done]))
@@ -70,13 +71,13 @@ fn dither_tile(plan: Plan, seed: u64, tile: Span, edit words: [i32]) -> Residue 
     }
 
     prove every i in from..to { tracks.has_frame(plan.dithered, tile.start + i / channels) }
-    prove if has_headroom(plan, old words, tile.start) {
-      every word in words[from..to] { level.is_safe(model.times(word, plan.gain), plan.depth) }
+    prove if has_headroom(plan, gain, old words, tile.start) {
+      every word in words[from..to] { level.is_safe(model.times(word, gain), plan.depth) }
     }
 
-    left = dither.apply(edit words[from..to], part.start * channels, stream, plan.gain, plan.depth)
+    left = dither.apply(edit words[from..to], part.start * channels, stream, gain, plan.depth)
     spec these =
-      dither.errors((old words)[from..to], part.start * channels, stream, plan.gain, plan.depth)
+      dither.errors((old words)[from..to], part.start * channels, stream, gain, plan.depth)
     proof model.all_are_present(errors[from..to], these)
     proof skips_none(errors, done, from)
     spec before = residue
@@ -87,6 +88,34 @@ fn dither_tile(plan: Plan, seed: u64, tile: Span, edit words: [i32]) -> Residue 
 
   proof skips_none(errors, done, errors.size)
   residue
+}
+
+// Floating point only fits in words once it has had its fades and the gain.
+fn scale_floats(plan: Plan, tile: Span, samples: [u8], edit words: [i32]) {
+  var scratch = [WideWord(0); pcm.tile_size]
+  edit wide = scratch[..words.size]
+  pcm.unpack_floats(samples, edit wide)
+  fades.apply(plan.track, tile, edit wide)
+  if not level.scale_to_fit(wide, plan.gain, edit words) { fail dither.NoHeadroom {} }
+}
+
+// Fills `words` with a tile's finished samples.
+inline fn finish_tile(
+  plan: Plan,
+  seed: u64,
+  tile: Span,
+  samples: [u8],
+  edit words: [i32],
+) -> Residue {
+  encoding = plan.track.format.encoding
+  if encoding is :float32 {
+    scale_floats(plan, tile, samples, edit words)
+    return dither_tile(plan, level.unity, seed, tile, edit words)
+  }
+
+  pcm.unpack(samples, encoding, edit words)
+  fades.apply(plan.track, tile, edit words)
+  dither_tile(plan, plan.gain, seed, tile, edit words)
 }
 
 inline fn finish_tiles(
@@ -101,23 +130,27 @@ inline fn finish_tiles(
     == block.size / plan.track.format.encoding.width * pcm.width_for(plan.depth)
   spec levels = model.levels(plan.track, block, first_frame)
   claim if succeeds {
-    model.are_packed(bytes, plan.finished_encoding(), planned(plan, seed, levels, first_frame))
+    model.are_packed(
+      bytes,
+      plan.finished_encoding(),
+      planned(plan, plan.gain, seed, levels, first_frame),
+    )
   }
 
   claim if succeeds {
-    result.measures(model.present(planned_errors(plan, seed, levels, first_frame)))
+    result.measures(model.present(planned_errors(plan, plan.gain, seed, levels, first_frame)))
   }
 
-  claim if has_headroom(plan, levels, first_frame) { succeeds }
+  claim if has_headroom(plan, plan.gain, levels, first_frame) { succeeds }
 
   encoding = plan.finished_encoding()
   width = encoding.width
   channels = plan.track.format.channels
-  spec wanted = planned(plan, seed, levels, first_frame)
-  spec errors = planned_errors(plan, seed, levels, first_frame)
+  spec wanted = planned(plan, plan.gain, seed, levels, first_frame)
+  spec errors = planned_errors(plan, plan.gain, seed, levels, first_frame)
   prove levels.size == block.size / plan.track.format.frame_bytes() * channels
-  var residue = Residue {}
-  plan.track.each_tile(block, first_frame, (start, end, edit words) => {
+  var residue = Residue {}, scratch = [i32(0); pcm.tile_size]
+  plan.track.each_tile(block, first_frame, (start, end, samples) => {
     invariant model.are_packed(
       bytes[..(start - first_frame) * channels * width],
       encoding,
@@ -126,11 +159,10 @@ inline fn finish_tiles(
 
     tile = Span { start, end }
     from = (start - first_frame) * channels
-    to = from + words.size
-    fades.apply(plan.track, tile, edit words)
-    prove words == levels[from..to]
+    to = (end - first_frame) * channels
+    edit words = scratch[..to - from]
     proof plan_of_slice(plan, seed, levels, first_frame, start, from, to)
-    left = dither_tile(plan, seed, tile, edit words)
+    left = finish_tile(plan, seed, tile, samples, edit words)
     spec before = residue
     residue = residue.merged(left)
     proof measures_more(residue, before, left, errors, from, to)
@@ -197,7 +229,7 @@ pub fn finish_block(
   prove every raw: List<u8> {
     if is_block_of(plan, raw, block, first_frame)
         and not model.could_clip(plan.track, raw, plan.gain, plan.depth) {
-      has_headroom(plan, levels, first_frame)
+      has_headroom(plan, plan.gain, levels, first_frame)
     }
   } by {
     block_has_headroom(plan, raw, block, first_frame)

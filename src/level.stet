@@ -23,21 +23,47 @@ pub inline fn scale_wide(word: WideWord, factor: Factor) -> WideWord {
   Int(i32(word >> 30)) * Int(factor) + Int(scale(i32(word & (unity - 1)), factor))
 }
 
+// Scales wide words into ordinary ones. Returns false if any is still past full scale, and then
+// `words` are of no use.
+pub simd fn scale_to_fit(wide: [WideWord], gain: Factor, edit words: [i32]) -> Bool {
+  require words.size == wide.size
+  claim result == every word in wide { not model.is_over(model.times(word, gain)) }
+  claim if result {
+    every i in 0..words.size { words[i] == model.times(wide[i], gain) }
+  }
+
+  simd512.enable()
+  var lost_bits = 0
+  for i in 0..words.size {
+    scaled = scale_wide(wide[i], gain)
+    words[i] = i32.wrap(scaled)
+    lost_bits |= scaled ^ Int(i32.wrap(scaled))
+  }
+
+  lost_bits == 0
+}
+
 // For code that works on either size of word.
 pub trait Word: Plain {
   value(self) -> Int
+
   scaled(self, factor: Factor) -> Self
     claim result.value() == model.times(@value(), factor)
+
+  extremes(words: [Self]) -> Extremes
+    claim result.are_those_of(words.map(word => word.value()))
 }
 
 i32 is Word {
   inline fn value(self) -> Int { self }
   inline fn scaled(self, factor: Factor) -> i32 { scale(self, factor) }
+  fn extremes(words: [i32]) -> Extremes { Extremes.of(words) }
 }
 
 WideWord is Word {
   inline fn value(self) -> Int { self }
   inline fn scaled(self, factor: Factor) -> WideWord { scale_wide(self, factor) }
+  fn extremes(words: [WideWord]) -> Extremes { Extremes.of_wide(words) }
 }
 
 // The lowest and the highest of some words and zero.
@@ -67,7 +93,7 @@ pub simd fn Extremes.of(words: [i32]) -> Extremes {
   Extremes { low, high }
 }
 
-pub simd fn Extremes.of_wide(words: [WideWord]) -> Extremes {
+simd fn Extremes.of_wide(words: [WideWord]) -> Extremes {
   claim result.are_those_of(words)
 
   simd512.enable()

@@ -37,3 +37,10 @@ test "an over is turned down just as far as it must be" {
 test "full scale isn't an over" {
   expect not Extremes { low: i32.min_value(), high: i32.max_value() }.has_over()
 }
+
+test "a wide word that's still past full scale after the gain is noticed" {
+  var words = [i32(0); 3]
+  expect scale_to_fit([-2 << 31, (2 << 31) - 1, 7], unity / 2, edit words)
+  expect words == [i32.min_value(), i32.max_value(), 3]
+  expect not scale_to_fit([0, each(2 << 31, (-2 << 31) - 1, 16 << 31), 0], unity / 2, edit words)
+}

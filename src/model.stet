@@ -32,11 +32,44 @@ pub spec fn signed_word(bytes: [u8], width: Int, i: Int) -> Int {
   if unsigned < 1 << 31 { unsigned } else { unsigned - (1 << 32) }
 }
 
+// The whole number that's nearest to `n / divisor`, and the even one in a tie.
+spec fn nearest_even(n: Int, divisor: Int) -> Int {
+  require n >= 0, divisor > 0
+
+  (below, twice_rest) = (n / divisor, 2 * (n % divisor))
+  if twice_rest > divisor or (twice_rest == divisor and below % 2 == 1) { below + 1 } else { below }
+}
+
+// The float with these bits, to the nearest 2^31st. One that isn't a number, or is beyond 16.0,
+// counts as the first that's beyond, and has its album refused.
+pub spec fn float_word(bits: Int) -> Int {
+  opaque
+
+  require 0 <= bits < 1 << 32
+  claim result.abs() <= (16 << 31) + (1 << 12)
+
+  (exponent, fraction) = (bits / (1 << 23) % 256, bits % (1 << 23))
+  size = if exponent > 131 or (exponent == 131 and fraction > 0) {
+    (16 << 31) + (1 << 12)
+  } else if exponent >= 119 {
+    ((1 << 23) + fraction) << (exponent - 119)
+  } else if exponent > 0 {
+    nearest_even((1 << 23) + fraction, 1 << (119 - exponent))
+  } else {
+    nearest_even(fraction, 1 << 118)
+  }
+
+  if bits < 1 << 31 { size } else { -size }
+}
+
+// A word that's past full scale.
+pub spec fn is_over(word: Int) -> Bool { word >= 1 << 31 or word < -(1 << 31) }
+
 // The value of sample number `i`, where full scale is 2^31.
 pub spec fn word(bytes: [u8], encoding: Encoding, i: Int) -> Int {
   opaque
 
-  claim -(1 << 31) <= result < 1 << 31
+  claim result.abs() <= 1 << 36, encoding is :float32 or not is_over(result)
 
   match encoding {
     :unsigned8 => (byte(bytes, i) - 128) * (1 << 24)
@@ -44,6 +77,7 @@ pub spec fn word(bytes: [u8], encoding: Encoding, i: Int) -> Int {
     :signed16 => signed_word(bytes, 2, i)
     :signed24 => signed_word(bytes, 3, i)
     :signed32 => signed_word(bytes, 4, i)
+    :float32 => float_word(signed_word(bytes, 4, i).floor_mod(1 << 32))
   }
 }
 
@@ -69,9 +103,13 @@ pub spec fn step(bits: Int) -> Int {
   1 << (32 - bits.clamp(0, 32))
 }
 
+pub spec fn are_on_steps(words: [Int], bits: Int) -> Bool {
+  every level in words { level % step(bits) == 0 }
+}
+
 // Whether `bits` bits hold each of these words exactly.
 pub spec fn fit(words: [Int], bits: Int) -> Bool {
-  every level in words { level % step(bits) == 0 }
+  are_on_steps(words, bits) and every level in words { not is_over(level) }
 }
 
 // What's left of a word in its top `bits` bits.

@@ -15,9 +15,12 @@ pub table Encoding | width: Width {
   signed16         | 2
   signed24         | 3
   signed32         | 4
+  float32          | 4
 }
 
-pub table signed(width: Width) -> Encoding {
+pub type IntegerEncoding = Encoding where it is not :float32
+
+pub table signed(width: Width) -> IntegerEncoding {
   1    => :signed8
   2    => :signed16
   3    => :signed24
@@ -46,7 +49,7 @@ pub fn width_for(depth: Depth) -> Width {
 pub const tile_size = 4096
 
 // In a vector loop, `encoding` has to be a literal.
-pub inline fn word_at(bytes: [u8], encoding: Encoding, i: Size) -> i32 {
+pub inline fn word_at(bytes: [u8], encoding: IntegerEncoding, i: Size) -> i32 {
   require encoding.width * (i + 1) <= bytes.size
   claim result == model.word(bytes, encoding, i)
 
@@ -56,11 +59,43 @@ pub inline fn word_at(bytes: [u8], encoding: Encoding, i: Size) -> i32 {
     :signed16 => u32(bytes.load_le16(2 * i)) << 16
     :signed24 =>
       (u32(bytes[3 * i]) << 8) | (u32(bytes[3 * i + 1]) << 16) | (u32(bytes[3 * i + 2]) << 24)
-    :signed32 => bytes.load_le32(4 * i)
+    else => bytes.load_le32(4 * i)
   })
 }
 
-pub simd fn unpack(bytes: [u8], encoding: Encoding, edit words: [i32]) {
+// A floating-point sample may be up to 16 times full scale.
+pub const loudest_word = 16 << 31
+
+// The bits of the first float that's above 16.0. Those of infinity and of every NaN are higher.
+const first_wild_float: u32 = 0x4180_0001
+
+// The word that's nearest to a float, and the even one in a tie. This is done in integers so that
+// it can be proved. A float that's too loud, or isn't a number, comes out past `loudest_word`.
+pub inline fn float_word(bits: u32) -> WideWord {
+  claim result == model.float_word(bits)
+
+  magnitude = min(bits & 0x7fff_ffff, first_wild_float)
+  mantissa = u64((magnitude & 0x7f_ffff) | 0x80_0000) << 13
+
+  // Any longer shift would leave zero too.
+  shift = u64(min(132 - (magnitude >> 23), 38))
+  is_odd = (mantissa >> shift) & 1
+  size = Int((mantissa + (u64(1) << (shift - 1)) - 1 + is_odd) >> shift)
+  if bits >> 31 == 0 { size } else { -size }
+}
+
+pub inline fn wide_word_at(bytes: [u8], encoding: Encoding, i: Size) -> WideWord {
+  require encoding.width * (i + 1) <= bytes.size
+  claim result == model.word(bytes, encoding, i)
+
+  if encoding is :float32 {
+    float_word(bytes.load_le32(4 * i))
+  } else {
+    word_at(bytes, encoding, i)
+  }
+}
+
+pub simd fn unpack(bytes: [u8], encoding: IntegerEncoding, edit words: [i32]) {
   require bytes.size == encoding.width * words.size
   claim every i in 0..words.size { words[i] == model.word(bytes, encoding, i) }
 
@@ -70,12 +105,20 @@ pub simd fn unpack(bytes: [u8], encoding: Encoding, edit words: [i32]) {
     :signed8 => for i in 0..words.size { words[i] = word_at(bytes, :signed8, i) }
     :signed16 => for i in 0..words.size { words[i] = word_at(bytes, :signed16, i) }
     :signed24 => for i in 0..words.size { words[i] = word_at(bytes, :signed24, i) }
-    :signed32 => for i in 0..words.size { words[i] = word_at(bytes, :signed32, i) }
+    else => for i in 0..words.size { words[i] = word_at(bytes, :signed32, i) }
   }
 }
 
+pub simd fn unpack_floats(bytes: [u8], edit words: [WideWord]) {
+  require bytes.size == 4 * words.size
+  claim every i in 0..words.size { words[i] == model.word(bytes, :float32, i) }
+
+  simd512.enable()
+  for i in 0..words.size { words[i] = wide_word_at(bytes, :float32, i) }
+}
+
 // Stores the top bytes of each word. The caller has already rounded off the others.
-pub simd fn pack(words: [i32], encoding: Encoding, edit bytes: [u8]) {
+pub simd fn pack(words: [i32], encoding: IntegerEncoding, edit bytes: [u8]) {
   require bytes.size == encoding.width * words.size
   claim every i in 0..words.size {
     model.word(bytes, encoding, i) == model.round_down(words[i], 8 * encoding.width)
@@ -91,7 +134,7 @@ pub simd fn pack(words: [i32], encoding: Encoding, edit bytes: [u8]) {
       bytes[3 * i + 1] = u8.wrap(words[i] >> 16)
       bytes[3 * i + 2] = u8.wrap(words[i] >> 24)
     }
-    :signed32 => for i in 0..words.size { bytes.store_le32(4 * i, u32.wrap(words[i])) }
+    else => for i in 0..words.size { bytes.store_le32(4 * i, u32.wrap(words[i])) }
   }
 }
 

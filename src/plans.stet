@@ -4,7 +4,7 @@ part proofs/plans
 import ./fades
 import ./level { Extremes, Factor }
 import ./model
-import ./pcm { Depth, Encoding }
+import ./pcm { Depth, IntegerEncoding }
 import ./silence
 import ./survey { Survey }
 import ./tracks { Span, Track }
@@ -19,7 +19,7 @@ pub type Plan {
 }
   claim tracks.is_in_order(@dithered), every span in @dithered { span.start < span.end }
 
-pub fn Plan.finished_encoding(self) -> Encoding { @track.finished_encoding(@depth) }
+pub fn Plan.finished_encoding(self) -> IntegerEncoding { @track.finished_encoding(@depth) }
 pub fn Plan.finished_frame_bytes(self) -> Size { pcm.width_for(@depth) * @track.format.channels }
 
 // The plan has just the gaps that this recording has, and dithers just the frames that need it.

@@ -25,7 +25,8 @@ pub proof fn what_fits_is_unchanged(track: Track, raw: [u8], depth: Depth, seed:
   spec encoding = track.format.encoding
 
   require every k in 0..raw.size / encoding.width {
-    model.word(raw, encoding, k) % (1 << (32 - depth)) == 0
+    word = model.word(raw, encoding, k)
+    -(1 << 31) <= word < 1 << 31 and word % (1 << (32 - depth)) == 0
   }
 
   require track.fade_in <= i / track.format.channels < track.frames - track.fade_out

@@ -25,6 +25,39 @@ simd fn count_leading(bytes: [u8], wanted: u8) -> Size {
   bytes.size
 }
 
+// The bits of 2^-32.
+const half_step_float: u32 = 0x2f80_0000
+
+const floats_per_row = 32
+
+// The bits of a float, without its sign. They're in the same order as its size.
+inline fn magnitude_at(bytes: [u8], i: Size) -> u32 {
+  require 4 * (i + 1) <= bytes.size
+
+  bytes.load_le32(4 * i) & 0x7fff_ffff
+}
+
+// Negative zero counts, and so does a float of up to half a step, since a tie goes to zero.
+simd fn count_leading_zero_floats(bytes: [u8]) -> Size {
+  claim result <= bytes.size / 4, model.are_zeros(bytes, :float32, 0, result)
+  claim result == bytes.size / 4 or model.word(bytes, :float32, result) != 0
+
+  // A search is only vectorized if it tests a whole row at a time.
+  var row: Size = 0
+  while 4 * (row + floats_per_row) <= bytes.size {
+    var loudest: u32 = 0
+    for k in 0..floats_per_row { loudest = max(loudest, magnitude_at(bytes, row + k)) }
+    if loudest > half_step_float { break }
+    row += floats_per_row
+  }
+
+  for i in row..bytes.size / 4 {
+    if magnitude_at(bytes, i) > half_step_float { return i }
+  }
+
+  bytes.size / 4
+}
+
 pub fn are_zero_bytes(bytes: [u8]) -> Bool {
   claim result == every byte in bytes { byte == 0 }
 
@@ -44,6 +77,7 @@ fn end_of_zeros(bytes: [u8], encoding: Encoding, from: Size) -> Size {
   from + match encoding {
     :unsigned8 => count_leading(rest, 0x80)
     :signed8 | :signed16 | :signed24 | :signed32 => count_leading(rest, 0) / encoding.width
+    :float32 => count_leading_zero_floats(rest)
   }
 }
 
@@ -54,7 +88,7 @@ fn start_of_zeros(bytes: [u8], encoding: Encoding, to: Size) -> Size {
   claim result == 0 or model.word(bytes, encoding, result - 1) != 0
 
   var start = to
-  while start > 0 and pcm.word_at(bytes, encoding, start - 1) == 0 { start -= 1 }
+  while start > 0 and pcm.wide_word_at(bytes, encoding, start - 1) == 0 { start -= 1 }
   start
 }
 

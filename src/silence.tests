@@ -1,7 +1,10 @@
 // L and R have sound in only one byte of one channel, and any other letter is silent.
 fn frame_of(letter: u8, encoding: Encoding) -> List<u8> {
   var frame = List.filled(2 * encoding.width, if encoding is :unsigned8 { u8(128) } else { 0 })
-  if letter == 'L' { frame[0] ^= 0x80 }
+  if letter == 'L' {
+    frame[if encoding is :float32 { 3 } else { 0 }] ^= 0xc0
+  }
+
   if letter == 'R' { frame[frame.size - 1] ^= 0x40 }
   frame
 }
@@ -47,4 +50,12 @@ test "every pattern of eleven frames, in blocks of every size" {
 
     for block_frames in 1..=11 { expect marked(picture, block_frames) == expected.join("R") }
   }
+}
+
+test "a float is silent just if its nearest word is zero" {
+  bits = each(u32(0), 1, half_step_float, half_step_float + 1, 0x7fc0_0000) | each(u32(0), 1 << 31)
+  (at, count) = (each(0, floats_per_row + 1, 2 * floats_per_row), 2 * floats_per_row + 1)
+  var bytes = List.filled(4 * count, u8(0))
+  bytes.store_le32(4 * at, bits)
+  expect count_leading_zero_floats(bytes) == if pcm.float_word(bits) == 0 { count } else { at }
 }

@@ -3,15 +3,16 @@ part proofs/survey
 
 import cpu/simd512
 import ./fades
-import ./level { Extremes, Factor }
+import ./level { Extremes, Factor, Word }
 import ./model
-import ./pcm { Depth, Encoding }
+import ./pcm { Depth, Encoding, IntegerEncoding, WideWord }
 import ./silence
 import ./tracks { Span, Track }
 
 // What was found in some consecutive frames.
 pub data Survey {
   set_bits: u32 = 0,                      // Each bit that's set in any word, before the fades.
+  unfaded: Extremes = Extremes {},        // Of all the words, before the fades.
   extremes: Extremes = Extremes {},       // Of all the words, after the fades.
   fade_extremes: Extremes = Extremes {},  // Of just the faded words.
   silent_runs: List<Span> = [],
@@ -23,6 +24,7 @@ pub spec fn Survey.describes(self, track: Track, bytes: [u8], first_frame: Int) 
   opaque
 
   are_bits_of(@set_bits, model.words(bytes, track.format.encoding))
+    and @unfaded.are_those_of(model.words(bytes, track.format.encoding))
     and @extremes.are_those_of(model.levels(track, bytes, first_frame))
     and @fade_extremes.are_those_of(model.fading_levels(track, bytes, first_frame))
     and silence.are_runs_of(
@@ -33,7 +35,7 @@ pub spec fn Survey.describes(self, track: Track, bytes: [u8], first_frame: Int) 
     )
 }
 
-inline fn scan_as(bytes: [u8], encoding: Encoding) -> (u32, Extremes) {
+inline fn scan_as(bytes: [u8], encoding: IntegerEncoding) -> (u32, Extremes) {
   claim are_bits_of(result.0, model.words(bytes, encoding))
   claim result.1.are_those_of(model.words(bytes, encoding))
 
@@ -41,6 +43,24 @@ inline fn scan_as(bytes: [u8], encoding: Encoding) -> (u32, Extremes) {
   var set_bits: u32 = 0, low: i32 = 0, high: i32 = 0
   for i in 0..bytes.size / encoding.width {
     word = pcm.word_at(bytes, encoding, i)
+    proof bits_of_one(word)
+    proof bits_of_both(set_bits, u32.wrap(word), words[..i], [word])
+    set_bits |= u32.wrap(word)
+    low = min(low, word)
+    high = max(high, word)
+  }
+
+  (set_bits, Extremes { low, high })
+}
+
+inline fn scan_floats(bytes: [u8]) -> (u32, Extremes) {
+  claim are_bits_of(result.0, model.words(bytes, :float32))
+  claim result.1.are_those_of(model.words(bytes, :float32))
+
+  spec words = model.words(bytes, :float32)
+  var set_bits: u32 = 0, low: WideWord = 0, high: WideWord = 0
+  for i in 0..bytes.size / 4 {
+    word = pcm.wide_word_at(bytes, :float32, i)
     proof bits_of_one(word)
     proof bits_of_both(set_bits, u32.wrap(word), words[..i], [word])
     set_bits |= u32.wrap(word)
@@ -63,35 +83,67 @@ simd fn scan(bytes: [u8], encoding: Encoding) -> (u32, Extremes) {
     :signed16 => scan_as(bytes, :signed16)
     :signed24 => scan_as(bytes, :signed24)
     :signed32 => scan_as(bytes, :signed32)
+    :float32 => scan_floats(bytes)
   }
 }
 
 // The extremes of those of a tile's words that are in `spans`.
-fn extremes_in(track: Track, spans: [Span], tile: Span, words: [i32]) -> Extremes {
+fn extremes_in<W: Word>(track: Track, spans: [Span], tile: Span, words: [W]) -> Extremes {
   proved require words.size == tile.size() * track.format.channels
   claim every i in 0..words.size {
     if tracks.has_frame(spans, tile.start + i / track.format.channels) {
-      result.low <= words[i] <= result.high
+      result.low <= words[i].value() <= result.high
     }
   }
 
-  claim is_zero_or_in(result.low, track, spans, tile, words),
-    is_zero_or_in(result.high, track, spans, tile, words)
+  claim is_zero_or_in(result.low, track, spans, tile, words.map(word => word.value())),
+    is_zero_or_in(result.high, track, spans, tile, words.map(word => word.value()))
 
   var found = Extremes {}
   for index, span in spans {
     invariant every i in 0..words.size {
       if tracks.has_frame(spans[..index], tile.start + i / track.format.channels) {
-        found.low <= words[i] <= found.high
+        found.low <= words[i].value() <= found.high
       }
     }
 
     part = span.overlap(tile) else continue
     (from, to) = track.word_range(part, tile)
-    found = found.merged(Extremes.of(words[from..to]))
+    found = found.merged(W.extremes(words[from..to]))
   }
 
   found
+}
+
+// Fades a tile's words. Returns the extremes of them all, and of those in `fade_spans`.
+fn faded_extremes<W: Word>(
+  track: Track,
+  fade_spans: [Span],
+  tile: Span,
+  edit words: [W],
+) -> (Extremes, Extremes) {
+  fades.apply(track, tile, edit words)
+  (W.extremes(words), extremes_in(track, fade_spans, tile, words))
+}
+
+// The same for a tile's samples.
+fn tile_extremes(
+  track: Track,
+  fade_spans: [Span],
+  tile: Span,
+  samples: [u8],
+) -> (Extremes, Extremes) {
+  encoding = track.format.encoding
+  count = tile.size() * track.format.channels
+  if encoding is :float32 {
+    var wide = [WideWord(0); pcm.tile_size]
+    pcm.unpack_floats(samples, edit wide[..count])
+    return faded_extremes(track, fade_spans, tile, edit wide[..count])
+  }
+
+  var words = [i32(0); pcm.tile_size]
+  pcm.unpack(samples, encoding, edit words[..count])
+  faded_extremes(track, fade_spans, tile, edit words[..count])
 }
 
 pub fn Survey.of_block(track: Track, block: [u8], first_frame: Size) -> Survey {
@@ -99,7 +151,12 @@ pub fn Survey.of_block(track: Track, block: [u8], first_frame: Size) -> Survey {
   claim result.describes(track, block, first_frame)
 
   (set_bits, unfaded) = scan(block, track.format.encoding)
-  found = Survey { set_bits, silent_runs: silence.runs_in_block(track, block, first_frame) }
+  found = Survey {
+    set_bits,
+    unfaded,
+    silent_runs: silence.runs_in_block(track, block, first_frame),
+  }
+
   whole = Span { start: first_frame, end: first_frame + block.size / track.format.frame_bytes() }
   spec channels = track.format.channels
   spec levels = model.levels(track, block, first_frame)
@@ -112,17 +169,13 @@ pub fn Survey.of_block(track: Track, block: [u8], first_frame: Size) -> Survey {
 
   var extremes = Extremes {}, fade_extremes = Extremes {}
   fade_spans = fades.spans(track)
-  track.each_tile(block, first_frame, (start, end, edit words) => {
+  track.each_tile(block, first_frame, (start, end, samples) => {
     invariant extremes.are_those_of(levels[..(start - first_frame) * channels])
 
     tile = Span { start, end }
     spec from = (start - first_frame) * channels
     spec to = (end - first_frame) * channels
-    fades.apply(track, tile, edit words)
-    prove every i in 0..words.size { first_frame + (from + i) / channels == start + i / channels }
-    prove words == levels[from..to]
-    all = Extremes.of(words)
-    in_fades = extremes_in(track, fade_spans, tile, words)
+    (all, in_fades) = tile_extremes(track, fade_spans, tile, samples)
     prove in_fades.are_those_of(fading[from..to])
     extremes = extremes.merged(all)
     fade_extremes = fade_extremes.merged(in_fades)
@@ -133,6 +186,7 @@ pub fn Survey.of_block(track: Track, block: [u8], first_frame: Size) -> Survey {
 
 pub spec fn Survey.joins(self, first: Survey, next: Survey) -> Bool {
   @set_bits == (first.set_bits | next.set_bits)
+    and @unfaded == first.unfaded.merged(next.unfaded)
     and @extremes == first.extremes.merged(next.extremes)
     and @fade_extremes == first.fade_extremes.merged(next.fade_extremes)
     and @silent_runs == first.silent_runs + next.silent_runs
@@ -143,12 +197,13 @@ pub fn Survey.append(edit self, next: Survey) {
   claim @joins(old self, next)
 
   @set_bits |= next.set_bits
+  @unfaded = @unfaded.merged(next.unfaded)
   @extremes = @extremes.merged(next.extremes)
   @fade_extremes = @fade_extremes.merged(next.fade_extremes)
   @silent_runs.extend(next.silent_runs)
 }
 
-// The smallest depth that holds every sample exactly. It's 0 for a silent track.
+// The smallest depth whose steps every sample is on. It's 0 for a silent track.
 pub fn Survey.bits_used(self) -> Int {
   claim every bits in 0..33 { (result <= bits) == (@set_bits % model.step(bits) == 0) } by {
     cases bits
@@ -157,7 +212,14 @@ pub fn Survey.bits_used(self) -> Int {
   32 - @set_bits.trailing_zeros()
 }
 
-pub fn Survey.fits(self, depth: Depth) -> Bool { @bits_used() <= depth }
+pub fn Survey.has_over(self) -> Bool { @unfaded.has_over() }
+
+// Whether any sample isn't a number, or is too loud to be accepted.
+pub fn Survey.has_wild_sample(self) -> Bool {
+  @unfaded.low < -pcm.loudest_word or @unfaded.high > pcm.loudest_word
+}
+
+pub fn Survey.fits(self, depth: Depth) -> Bool { @bits_used() <= depth and not @has_over() }
 
 // Any gain below unity moves samples off their steps, just as a fade does.
 pub fn Survey.needs_dither_throughout(self, gain: Factor, depth: Depth) -> Bool {

@@ -37,10 +37,35 @@ test "a survey doesn't depend on where its blocks are cut" (words: List<i32>, cu
   expect surveyed(words, cut % (words.size + 1)) == surveyed(words)
 }
 
-test "a scan finds what the unpacked words have" (bytes: List<u8>, encoding: Encoding) {
+test "a scan finds what the unpacked words have" (bytes: List<u8>, encoding: IntegerEncoding) {
   var words = List.filled(bytes.size / encoding.width, i32(0)), set_bits: u32 = 0
   samples = bytes[..encoding.width * words.size]
   pcm.unpack(samples, encoding, edit words)
   for word in words { set_bits |= u32.wrap(word) }
   expect scan(samples, encoding) == (set_bits, Extremes.of(words))
+}
+
+// Surveys a mono track of floats, whose first sample is faded to nothing.
+fn surveyed_floats(samples: [F32]) -> Survey {
+  format = Format { encoding: :float32, channels: 1, rate: 100 }
+  var bytes = List<u8>()
+  for sample in samples { bytes.put_le32(sample.bits()) }
+  Survey.of_block(Track { number: 1, format, frames: samples.size, fade_in: 1 }, bytes, 0)
+}
+
+test "floats go by their nearest words" {
+  found = surveyed_floats([0.5, 1e-12, -0.0, -1.0, F32(1.0).ldexp(-15)])
+  expect found.bits_used() == 16 and found.fits(16)
+  expect found.silent_runs == [Span { start: 1, end: 3 }]
+}
+
+test "a track with an over never fits, even if it's faded away" {
+  over: F32 = each(1.0, F32(-1.0).nextafter(-2.0), 16.0, -16.0)
+  found = surveyed_floats([over, 0.5])
+  expect found.has_over() and not found.fits(24) and not found.has_wild_sample()
+  expect found.extremes == Extremes { high: 1 << 30 }
+}
+
+test "a wild sample is noticed, even inside a fade" {
+  expect surveyed_floats([each(F32.nan(), -F32.infinity(), 16.00001), 0.5]).has_wild_sample()
 }

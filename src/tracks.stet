@@ -2,7 +2,7 @@
 part proofs/tracks
 
 import ./model
-import ./pcm { Depth, Encoding }
+import ./pcm { Depth, Encoding, IntegerEncoding }
 
 pub type Channels = Int where 1 <= it <= 255
 
@@ -18,7 +18,7 @@ pub fn Format.frame_bytes(self) -> Size { @encoding.width * @channels }
 pub type Container = raw | wav
 
 // How a container stores samples of this width.
-pub fn Container.encoding(self, width: pcm.Width) -> Encoding {
+pub fn Container.encoding(self, width: pcm.Width) -> IntegerEncoding {
   claim result.width == width, (result is :unsigned8) == (self is :wav and width == 1)
 
   if self is :wav and width == 1 { :unsigned8 } else { pcm.signed(width) }
@@ -132,7 +132,7 @@ pub spec fn Track.has_size_of(self, raw: [u8]) -> Bool {
   raw.size == @frames * @format.frame_bytes()
 }
 
-pub fn Track.finished_encoding(self, depth: Depth) -> Encoding {
+pub fn Track.finished_encoding(self, depth: Depth) -> IntegerEncoding {
   @container.encoding(pcm.width_for(depth))
 }
 
@@ -145,30 +145,28 @@ pub fn Track.word_range(self, part: Span, tile: Span) -> (Size, Size) {
   ((part.start - tile.start) * @format.channels, (part.end - tile.start) * @format.channels)
 }
 
-// Passes a block to `handle` as words, a tile of whole frames at a time, with the tile's first
-// frame and its end.
+// Passes a block to `handle` a tile of whole frames at a time, as the tile's first frame, its end
+// and its samples.
 pub inline fn Track.each_tile<E>(
   self,
   block: [u8],
   first_frame: Size,
-  handle: fn(Int, Int, edit [i32]) fails E,
+  handle: fn(Int, Int, [u8]) fails E,
 ) {
   require block.size % @format.frame_bytes() == 0
 
+  encoding = @format.encoding
   frames = block.size / @format.frame_bytes()
   frames_per_tile = pcm.tile_size / @format.channels
-  var scratch = [i32(0); pcm.tile_size], start: Int = first_frame
+  var start: Int = first_frame
   while start < first_frame + frames {
     invariant first_frame <= start <= first_frame + frames
 
     end = min(start + frames_per_tile, first_frame + frames)
     from = (start - first_frame) * @format.channels
     to = (end - first_frame) * @format.channels
-    edit words = scratch[..to - from]
-    encoding = @format.encoding
-    pcm.unpack(block[from * encoding.width..to * encoding.width], encoding, edit words)
     proof model.words_of_slice(block, encoding, from, to)
-    handle(start, end, edit words)
+    handle(start, end, block[from * encoding.width..to * encoding.width])
     start = end
   }
 }

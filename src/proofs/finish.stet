@@ -1,41 +1,61 @@
 // The terms and lemmas that tie the second pass to the model.
 part of finish
 
-spec fn planned_word(plan: Plan, seed: u64, faded: Int, first_frame: Int, i: Int) -> Int {
+spec fn planned_word(
+  plan: Plan,
+  gain: Factor,
+  seed: u64,
+  faded: Int,
+  first_frame: Int,
+  i: Int,
+) -> Int {
   channels = plan.track.format.channels
   if not tracks.has_frame(plan.dithered, first_frame + i / channels) { return faded }
   draws = model.draws(seed, plan.track.number, first_frame * channels + i)
-  model.dithered(model.times(faded, plan.gain), draws, plan.depth)
+  model.dithered(model.times(faded, gain), draws, plan.depth)
 }
 
 // What the plan makes of the faded words that start at `first_frame`.
-spec fn planned(plan: Plan, seed: u64, levels: [Int], first_frame: Int) -> [Int] {
+spec fn planned(plan: Plan, gain: Factor, seed: u64, levels: [Int], first_frame: Int) -> [Int] {
   opaque
 
   claim result.size == levels.size
   claim every i in 0..levels.size {
-    result[i] == planned_word(plan, seed, levels[i], first_frame, i)
+    result[i] == planned_word(plan, gain, seed, levels[i], first_frame, i)
   }
 
-  range_list(0, levels.size).map(i => planned_word(plan, seed, levels[i], first_frame, i))
+  range_list(0, levels.size).map(i => planned_word(plan, gain, seed, levels[i], first_frame, i))
 }
 
-spec fn planned_error(plan: Plan, seed: u64, faded: Int, first_frame: Int, i: Int) -> Int? {
+spec fn planned_error(
+  plan: Plan,
+  gain: Factor,
+  seed: u64,
+  faded: Int,
+  first_frame: Int,
+  i: Int,
+) -> Int? {
   channels = plan.track.format.channels
   if not tracks.has_frame(plan.dithered, first_frame + i / channels) { return none }
   draws = model.draws(seed, plan.track.number, first_frame * channels + i)
-  model.error(model.times(faded, plan.gain), draws, plan.depth)
+  model.error(model.times(faded, gain), draws, plan.depth)
 }
 
-spec fn planned_errors(plan: Plan, seed: u64, levels: [Int], first_frame: Int) -> [Int?] {
+spec fn planned_errors(
+  plan: Plan,
+  gain: Factor,
+  seed: u64,
+  levels: [Int],
+  first_frame: Int,
+) -> [Int?] {
   opaque
 
   claim result.size == levels.size
   claim every i in 0..levels.size {
-    result[i] == planned_error(plan, seed, levels[i], first_frame, i)
+    result[i] == planned_error(plan, gain, seed, levels[i], first_frame, i)
   }
 
-  range_list(0, levels.size).map(i => planned_error(plan, seed, levels[i], first_frame, i))
+  range_list(0, levels.size).map(i => planned_error(plan, gain, seed, levels[i], first_frame, i))
 }
 
 proof fn skips_none(errors: [Int?], from: Int, to: Int) {
@@ -57,10 +77,10 @@ proof fn measures_more(
   claim all.measures(model.present(errors[..to]))
 }
 
-spec fn has_headroom(plan: Plan, levels: [Int], first_frame: Int) -> Bool {
+spec fn has_headroom(plan: Plan, gain: Factor, levels: [Int], first_frame: Int) -> Bool {
   every i in 0..levels.size {
     if tracks.has_frame(plan.dithered, first_frame + i / plan.track.format.channels) {
-      level.is_safe(model.times(levels[i], plan.gain), plan.depth)
+      level.is_safe(model.times(levels[i], gain), plan.depth)
     }
   }
 }
@@ -78,11 +98,13 @@ proof fn plan_of_slice(
 
   require 0 <= from <= to <= levels.size, from == (start - first_frame) * channels
 
-  claim planned(plan, seed, levels[from..to], start)
-    == planned(plan, seed, levels, first_frame)[from..to]
-  claim planned_errors(plan, seed, levels[from..to], start)
-    == planned_errors(plan, seed, levels, first_frame)[from..to]
-  claim if has_headroom(plan, levels, first_frame) { has_headroom(plan, levels[from..to], start) }
+  claim planned(plan, plan.gain, seed, levels[from..to], start)
+    == planned(plan, plan.gain, seed, levels, first_frame)[from..to]
+  claim planned_errors(plan, plan.gain, seed, levels[from..to], start)
+    == planned_errors(plan, plan.gain, seed, levels, first_frame)[from..to]
+  claim if has_headroom(plan, plan.gain, levels, first_frame) {
+    has_headroom(plan, plan.gain, levels[from..to], start)
+  }
 
   prove every i in 0..to - from { first_frame + (from + i) / channels == start + i / channels }
 }
@@ -107,7 +129,7 @@ proof fn block_is_in_track(track: tracks.Track, raw: [u8], block: [u8], first_fr
 proof fn block_has_headroom(plan: Plan, raw: [u8], block: [u8], first_frame: Size) {
   require is_block_of(plan, raw, block, first_frame),
     not model.could_clip(plan.track, raw, plan.gain, plan.depth)
-  claim has_headroom(plan, model.levels(plan.track, block, first_frame), first_frame)
+  claim has_headroom(plan, plan.gain, model.levels(plan.track, block, first_frame), first_frame)
 
   spec levels = model.levels(plan.track, block, first_frame)
   block_is_in_track(plan.track, raw, block, first_frame)
@@ -130,7 +152,8 @@ proof fn planned_is_finished(
 ) {
   spec encoding = plan.finished_encoding()
   spec width = encoding.width
-  spec wanted = planned(plan, seed, model.levels(plan.track, block, first_frame), first_frame)
+  spec wanted =
+    planned(plan, plan.gain, seed, model.levels(plan.track, block, first_frame), first_frame)
 
   require is_block_of(plan, raw, block, first_frame), model.are_packed(bytes, encoding, wanted)
 
@@ -163,7 +186,7 @@ proof fn planned_errors_are_models(
 
   require is_block_of(plan, raw, block, first_frame), block.size % format.frame_bytes() == 0
 
-  claim planned_errors(plan, seed, levels, first_frame) == model.errors(
+  claim planned_errors(plan, plan.gain, seed, levels, first_frame) == model.errors(
     plan.track,
     raw,
     plan.gain,

@@ -79,6 +79,7 @@ pub proof fn undithered_word_is_exact(track: Track, raw: [u8], gain: Int, depth:
     faded(track, frame, sample) == sample
       and times(sample, gain) == sample
       and sample % step(depth) == 0
+      and not is_over(sample)
   }
 
   if is_in_gap(silent_frames(raw, track.format), track.format.rate, frame) {

@@ -5,7 +5,9 @@ part of survey
 spec fn are_bits_of(set_bits: u32, words: [Int]) -> Bool {
   opaque
 
-  every bits in 0..33 { (set_bits % model.step(bits) == 0) == model.fit(words, bits) }
+  every bits in 0..33 {
+    (set_bits % model.step(bits) == 0) == model.are_on_steps(words, bits)
+  }
 }
 
 proof fn or_fits(a: u32, b: u32, bits: Int) {
@@ -19,15 +21,15 @@ proof fn bits_of_both(a: u32, b: u32, first: [Int], second: [Int]) {
   claim are_bits_of(a | b, first + second)
 
   prove every bits in 0..33 {
-    ((a | b) % model.step(bits) == 0) == model.fit(first + second, bits)
+    ((a | b) % model.step(bits) == 0) == model.are_on_steps(first + second, bits)
   } by {
     or_fits(a, b, bits)
   }
 }
 
-proof fn bits_of_one(word: i32) { claim are_bits_of(u32.wrap(word), [word]) }
+proof fn bits_of_one(word: Int) { claim are_bits_of(u32.wrap(word), [word]) }
 
-spec fn is_zero_or_in(word: Int, track: Track, spans: [Span], tile: Span, words: [i32]) -> Bool {
+spec fn is_zero_or_in(word: Int, track: Track, spans: [Span], tile: Span, words: [Int]) -> Bool {
   word == 0 or any i in 0..words.size {
     words[i] == word and tracks.has_frame(spans, tile.start + i / track.format.channels)
   }
