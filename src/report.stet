@@ -12,9 +12,14 @@ const full_scale = 2_147_483_648.0
 
 fn decibels(ratio: F64, places: Int) -> Text { (20.0 * ratio.log10()).to_fixed(places) }
 
-fn gain_line(gain: Factor) -> Text {
+fn gain_line(gain: Factor, has_overs: Bool) -> Text {
   if gain == level.unity { return "Gain: 0 dB" }
-  "Gain: {decibels(F64(gain) / F64(level.unity), 6)} dB, to leave room for dither"
+  reason = if has_overs { "overs and dither" } else { "dither" }
+  "Gain: {decibels(F64(gain) / F64(level.unity), 6)} dB, to leave room for {reason}"
+}
+
+fn Outcome.bits(self) -> Text {
+  if @found.has_over() { "over" } else { "{@found.bits_used()}" }
 }
 
 // After the fades and the gain, and before the noise.
@@ -49,7 +54,7 @@ fn Outcome.dither_cells(self) -> List<Text> {
 }
 
 fn Outcome.row(self) -> List<Text> {
-  facts: List<Text> = [@name, "{@plan.track.frames}", "{@found.bits_used()}", @peak(), @gaps()]
+  facts: List<Text> = [@name, "{@plan.track.frames}", @bits(), @peak(), @gaps()]
   facts + @dither_cells()
 }
 
@@ -62,5 +67,6 @@ pub fn text(gain: Factor, outcomes: [Outcome]) -> Text {
   for outcome in outcomes { rows.push(outcome.row()) }
   columns =
     unicode.format_table(rows, [:left, :right, :right, :right, :right, :left, :right, :right])
-  "{gain_line(gain)}\n{columns}"
+  has_overs = outcomes.any(outcome => outcome.found.has_over())
+  "{gain_line(gain, has_overs)}\n{columns}"
 }

@@ -39,7 +39,8 @@ test "each kind of track has its row" {
 }
 
 test "a gain says why it's there" {
-  expect gain_line(level.unity / 2) == "Gain: -6.020600 dB, to leave room for dither"
+  expect gain_line(level.unity / 2, has_overs: false)
+    == "Gain: -6.020600 dB, to leave room for dither"
 }
 
 test "a peak is the louder of the two extremes, after the gain" {
@@ -47,4 +48,13 @@ test "a peak is the louder of the two extremes, after the gain" {
   found = Survey { extremes }
   plan = Plan(track, found, level.unity / 2, 16)
   expect Outcome { name: "loud", found, plan, residue: Residue {} }.peak() == "-12.04 dBFS"
+}
+
+test "a track with an over says so, and so does a gain beside it" {
+  hot = Survey { unfaded: Extremes { high: 1 << 31 } }
+  outcomes = [outcome("cool", track, Survey {}, Residue {}), outcome("hot", track, hot, Residue {})]
+  expect outcomes.map(outcome => outcome.bits()) == ["0", "over"]
+  expect text(level.unity, outcomes).starts_with("Gain: 0 dB\n")
+  expect text(level.unity / 2, outcomes)
+    .starts_with("Gain: -6.020600 dB, to leave room for overs and dither\n")
 }
