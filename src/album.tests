@@ -15,18 +15,19 @@ fn job_for(album: plain.Album, block_frames: BlockFrames, stripe_bytes: Size) ->
     Input {
       path: "./{name}",
       name,
-      fade_in: Fade { time: 1us * (track.fade_in * 1_000_000 / album.rate) },
-      fade_out: Fade { time: 1us * (track.fade_out * 1_000_000 / album.rate) },
+      fade_in: Fade { time: 1us * (track.fade_in * 1_000_000 / track.format.rate) },
+      fade_out: Fade { time: 1us * (track.fade_out * 1_000_000 / track.format.rate) },
     }
   })
 
+  format = album.tracks[0].format
   Job {
     inputs,
     out: "out",
     format: Format {
-      encoding: pcm.signed(album.source_bits / 8),
-      channels: album.channels,
-      rate: album.rate,
+      encoding: pcm.signed(format.bits / 8),
+      channels: format.channels,
+      rate: format.rate,
     },
     depth: album.target_bits,
     seed: album.seed,
@@ -53,15 +54,9 @@ test "stripes change neither the tracks nor the report" (seed: u64, block: Small
 test "a track that takes several writes, the last of them short or not, is whole" {
   frames = 2 * write_bytes / 128 + each(0, 5)
   bytes = List.filled_by(frames * 128, i => u8(i % 251))
-  album = plain.Album {
-    tracks: [plain.Track { bytes, fade_in: 0, fade_out: 0 }],
-    source_bits: 16,
-    channels: 64,
-    rate: 100,
-    target_bits: 16,
-    seed: 0,
-  }
-
+  format = plain.Format { bits: 16, channels: 64, rate: 100 }
+  track = plain.Track { format, bytes, fade_in: 0, fade_out: 0 }
+  album = plain.Album { tracks: [track], target_bits: 16, seed: 0 }
   _ = run(job_for(album, block_frames: 256, stripes.usual_stripe_bytes))
   expect Fs.files.get("out/1.raw") == bytes
 }
@@ -75,16 +70,9 @@ test "a folder whose draft can't be found is filled in order" (seed: u64, block:
 }
 
 test "a sync that fails on the way stops the save, though the last ones would work" {
-  tone = plain.Track { bytes: List.filled(300, u8(1)), fade_in: 0, fade_out: 0 }
-  album = plain.Album {
-    tracks: [tone, tone],
-    source_bits: 24,
-    channels: 2,
-    rate: 100,
-    target_bits: 16,
-    seed: 0,
-  }
-
+  format = plain.Format { bits: 24, channels: 2, rate: 100 }
+  tone = plain.Track { format, bytes: List.filled(300, u8(1)), fade_in: 0, fade_out: 0 }
+  album = plain.Album { tracks: [tone, tone], target_bits: 16, seed: 0 }
   job = job_for(album, block_frames: 5, stripe_bytes: 60)
   Disk.failing_syncs = 1
   expect run(job) fails drafts.Unsaved { .. }

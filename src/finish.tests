@@ -4,24 +4,29 @@ import ./survey { Survey }
 import ./tracks { Format, Track }
 
 fn track_of(album: plain.Album, index: Size) -> Track {
-  format = Format {
-    encoding: pcm.signed(album.source_bits / 8),
-    channels: album.channels,
-    rate: album.rate,
+  plain.Track { format: stored, bytes, fade_in, fade_out } = album.tracks[index]
+  container: tracks.Container = if stored.is_wav { :wav } else { :raw }
+  encoding: pcm.Encoding = if stored.is_float {
+    :float32
+  } else {
+    container.encoding(stored.bits / 8)
   }
 
-  track = album.tracks[index]
-  frames = track.bytes.size / format.frame_bytes()
-  Track { number: index + 1, format, frames, fade_in: track.fade_in, fade_out: track.fade_out }
+  format = Format { encoding, channels: stored.channels, rate: stored.rate }
+  frames = bytes.size / format.frame_bytes()
+  Track { number: index + 1, container, format, frames, fade_in, fade_out }
+}
+
+fn blocks_of(track: plain.Track, block_frames: Int) -> List<[u8]> {
+  track.bytes.chunks(block_frames * track.format.channels * track.format.bits / 8).list()
 }
 
 // Makes both passes in blocks of `block_frames`, and compares all that they give.
 fn expect_plain_answers(album: plain.Album, block_frames: Int) {
   expected = album.finish()
-  block_bytes = block_frames * album.channels * album.source_bits / 8
   surveys = List.filled_by(album.tracks.size, index => {
     var found = Survey {}
-    for i, block in album.tracks[index].bytes.chunks(block_bytes).list() {
+    for i, block in blocks_of(album.tracks[index], block_frames) {
       found.append(Survey.of_block(track_of(album, index), block, i * block_frames))
     }
 
@@ -34,7 +39,7 @@ fn expect_plain_answers(album: plain.Album, block_frames: Int) {
   for index, wanted in expected.tracks {
     plan = Plan(track_of(album, index), surveys[index], gain, album.target_bits)
     var bytes = List<u8>(), residue = Residue {}
-    for i, block in album.tracks[index].bytes.chunks(block_bytes).list() {
+    for i, block in blocks_of(album.tracks[index], block_frames) {
       var buffer = List.filled(3 * block.size, u8(0xaa))
       finished = finish_block(plan, album.seed, block, i * block_frames, edit buffer)
       bytes.extend(buffer[..finished.size])
@@ -56,4 +61,20 @@ test "any block size gives the plain version's samples" (seed: u64, block_frames
 
 test "so do tracks of many tiles and pages" {
   expect_plain_answers(albums.make(u64(each(0..6)), max_passage_frames: 6000), each(1001, 1 << 20))
+}
+
+test "so do a WAV's samples, however hot" (seed: u64, block_frames: BlockFrames) {
+  expect_plain_answers(albums.make_mixed(seed, max_passage_frames: 20), block_frames)
+}
+
+test "so do a WAV's many tiles" {
+  expect_plain_answers(albums.make_mixed(u64(each(0..6)), max_passage_frames: 2000), 1 << 20)
+}
+
+test "an over that the survey didn't see is refused, even where there's no dither" {
+  format = Format { encoding: :float32, channels: 1, rate: 100 }
+  plan = Plan(Track { number: 1, format, frames: 1 }, Survey {}, level.unity, 16)
+  sample: F32 = each(1.0, -1.5, F32.nan())
+  var bytes = [u8(0); 2]
+  expect finish_block(plan, 0, sample.bits().le_bytes(), 0, edit bytes) fails dither.NoHeadroom {}
 }

@@ -1,49 +1,85 @@
 // Makes up albums that are full of edge cases.
 import random
-import ./plain { Album, Track }
+import ./plain { Album, Format, Track }
 
 fn one_of(edit rng: random.Rng, choices: [Int]) -> Int { choices[rng.below(choices.size)] }
 
-// Strings together passages of silence, of near silence, and of loud or full-scale music.
-fn make_track(edit rng: random.Rng, album: Album, max_passage_frames: Int) -> Track {
+// The nearest floats. A zero may be negative, or be a float that's too small to count.
+fn floats(edit rng: random.Rng, levels: [Int]) -> List<u8> {
+  var bytes = List<u8>()
+  for level in levels {
+    eighths = if level.abs() <= 1 { rng.between(-4, 4) } else { 0 }
+    sample = F32(8 * level + eighths).ldexp(-34)
+    bytes.put_le32((if level == 0 and rng.chance(0.5) { -sample } else { sample }).bits())
+  }
+
+  bytes
+}
+
+// Strings together passages of silence, of near silence, and of loud or full-scale music. Floating
+// point may be up to 16 times as loud.
+fn make_track(
+  edit rng: random.Rng,
+  format: Format,
+  target_bits: Int,
+  max_passage_frames: Int,
+) -> Track {
   some_bits = rng.between(2, 32)
-  bits = min(one_of(edit rng, [album.target_bits, 32, some_bits]), album.source_bits)
-  top = 2.pow(bits - 1)
+  bits = min(one_of(edit rng, [target_bits, 32, some_bits]), format.bits)
+  top = 2.pow(bits - 1) * if format.is_float { one_of(edit rng, [1, 1, 2, 16]) } else { 1 }
   may_be_full_scale = rng.chance(0.3)
 
   var levels = List<Int>()
   for _ in 0..rng.below(6) {
     limit = one_of(edit rng, [0, 0, 1, top / 2, if may_be_full_scale { 2 * top } else { 1 }])
-    for _ in 0..rng.between(1, max_passage_frames) * album.channels {
+    for _ in 0..rng.between(1, max_passage_frames) * format.channels {
       levels.push(rng.between(-limit, limit).clamp(-top, top - 1) * 2.pow(32 - bits))
     }
   }
 
-  frames = levels.size / album.channels
+  frames = levels.size / format.channels
   fade_in = if rng.chance(0.3) { rng.between(0, frames) } else { 0 }
   fade_out = if rng.chance(0.3) { rng.between(0, frames) } else { 0 }
-  Track { bytes: plain.encode(levels, album.source_bits), fade_in, fade_out }
+  bytes = if format.is_float { floats(edit rng, levels) } else { format.encode(levels) }
+  Track { format, bytes, fade_in, fade_out }
 }
 
-// It has one of the usual numbers of channels, unless `channels` says otherwise.
+fn raw_format(edit rng: random.Rng, max_passage_frames: Int, channels: Int?) -> Format {
+  Format {
+    bits: one_of(edit rng, [8, 16, 24, 24, 32]),
+    channels: channels else one_of(edit rng, [1, 2, 2, 3, 6]),
+    rate: rng.between(1, min(100 * max_passage_frames, 192_000)),
+  }
+}
+
+// An album of raw tracks. It has one of the usual numbers of channels, unless `channels` says
+// otherwise.
 pub fn make(seed: u64, max_passage_frames: Int, channels: Int? = none) -> Album {
   var rng = random.new(seed)
   some_bits = rng.between(2, 24)
-  var album = Album {
-    tracks: [],
-    source_bits: one_of(edit rng, [8, 16, 24, 24, 32]),
-    channels: channels else one_of(edit rng, [1, 2, 2, 3, 6]),
-    rate: rng.between(1, min(100 * max_passage_frames, 192_000)),
-    target_bits: one_of(edit rng, [16, some_bits]),
-    seed,
-  }
+  format = raw_format(edit rng, max_passage_frames, channels)
+  target_bits = one_of(edit rng, [16, some_bits])
+  tracks = List.filled_by(rng.between(1, 3), _ => {
+    make_track(edit rng, format, target_bits, max_passage_frames)
+  })
 
-  for _ in 0..rng.between(1, 3) {
-    track = make_track(edit rng, album, max_passage_frames)
-    album.tracks.push(track)
-  }
+  Album { tracks, target_bits, seed }
+}
 
-  album
+// An album of WAVs, each in its own format, and perhaps some raw tracks in the usual one.
+pub fn make_mixed(seed: u64, max_passage_frames: Int, channels: Int? = none) -> Album {
+  var rng = random.new(seed)
+  some_bits = rng.between(2, 24)
+  raw = Format { bits: 8 * rng.between(1, 4), channels: 2, rate: 44_100 }
+  target_bits = one_of(edit rng, [8, 16, some_bits])
+  tracks = List.filled_by(rng.between(1, 4), _ => {
+    wav = Format { ..raw_format(edit rng, max_passage_frames, channels), is_wav: true }
+    float = Format { ..wav, bits: 32, is_float: true }
+    format = [raw, wav, wav, float, float][rng.below(5)]
+    make_track(edit rng, format, target_bits, max_passage_frames)
+  })
+
+  Album { tracks, target_bits, seed }
 }
 
 // Music at half of full scale, in `bits` bits.
@@ -63,8 +99,15 @@ pub fn with_seams(stripe_bytes: Int) -> Album {
   levels[2 * (stripe - 240)..2 * (stripe + 240)].fill(0)
   levels[2 * (2 * stripe - 240)..2 * (2 * stripe + 239)].fill(0)
   levels[2 * (2 * stripe + 60_000)] = (1 << 31) - 256
-  track = Track { bytes: plain.encode(levels, 24), fade_in: 2 * stripe + 50_000, fade_out: 30_000 }
-  Album { tracks: [track], source_bits: 24, channels: 2, rate: 48_000, target_bits: 16, seed: 1 }
+  format = Format { bits: 24, channels: 2, rate: 48_000 }
+  track = Track {
+    format,
+    bytes: format.encode(levels),
+    fade_in: 2 * stripe + 50_000,
+    fade_out: 30_000,
+  }
+
+  Album { tracks: [track], target_bits: 16, seed: 1 }
 }
 
 // A track of 255 channels that fits, and is silent from the middle of its first stripe to the end
@@ -74,27 +117,31 @@ pub fn with_silent_stripe(stripe_bytes: Int) -> Album {
   stripe = stripe_bytes / (4 * 255)
   var levels = music(edit rng, 255 * (stripe / 2), bits: 20)
   levels.grow_to(255 * (stripe + stripe / 2), 0)
-  track = Track { bytes: plain.encode(levels, 32), fade_in: stripe / 4, fade_out: 0 }
-  Album { tracks: [track], source_bits: 32, channels: 255, rate: 8000, target_bits: 20, seed: 2 }
+  format = Format { bits: 32, channels: 255, rate: 8000 }
+  track = Track { format, bytes: format.encode(levels), fade_in: stripe / 4, fade_out: 0 }
+  Album { tracks: [track], target_bits: 20, seed: 2 }
 }
 
 pub fn name(index: Int) -> Text { "{index + 1}.raw" }
 
 // The command line that finishes an album, apart from --block and --out.
 pub fn arguments(album: Album) -> List<Text> {
-  var words: List<Text> = [
-    "--from={album.source_bits}",
-    "--bits={album.target_bits}",
-    "--channels={album.channels}",
-    "--rate={album.rate}",
-    "--seed={album.seed}",
-  ]
+  var words: List<Text> = ["--bits={album.target_bits}", "--seed={album.seed}"]
+  formats = album.tracks.map(track => track.format)
+  if formats.first_where(format => not format.is_wav) is some(raw) {
+    words.push("--from={raw.bits}")
+  }
+
+  // A WAV mustn't contradict these.
+  Format { channels, rate, .. } = formats[0]
+  if formats.all(format => format.channels == channels) { words.push("--channels={channels}") }
+  if formats.all(format => format.rate == rate) { words.push("--rate={rate}") }
 
   for index, track in album.tracks {
     words.push(name(index))
     for (option, frames) in [("--fade-in", track.fade_in), ("--fade-out", track.fade_out)] {
       if frames > 0 {
-        words.extend([option, name(index), "{frames * 1_000_000 / album.rate}us"])
+        words.extend([option, name(index), "{frames * 1_000_000 / track.format.rate}us"])
       }
     }
   }

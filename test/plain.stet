@@ -8,17 +8,19 @@ import /src/pcm { Depth }
 import /src/silence
 import /src/tracks
 
-// The fades' lengths are in frames.
-pub data Track { bytes: List<u8>, fade_in: Int, fade_out: Int }
-
-pub data Album {
-  tracks: List<Track>,
-  source_bits: Int,
+// `bits` is what each sample is stored in.
+pub data Format {
+  bits: Int,
   channels: Int,
   rate: Int,
-  target_bits: Int,
-  seed: u64,
+  is_wav: Bool = false,
+  is_float: Bool = false,
 }
+
+// `bytes` are the samples alone, with no header. The fades' lengths are in frames.
+pub data Track { format: Format, bytes: List<u8>, fade_in: Int, fade_out: Int }
+
+pub data Album { tracks: List<Track>, target_bits: Int, seed: u64 }
 
 // `errors` has one number for each dithered sample: how far off it is, in 256ths of a step.
 pub data FinishedTrack { bytes: List<u8>, errors: List<Int> }
@@ -90,6 +92,52 @@ pub fn encode(levels: [Int], bits: Int) -> List<u8> {
   bytes
 }
 
+// The level that's nearest to a float, and the even one in a tie. `word` has the float's bits.
+fn level_of_float(word: Int) -> Int {
+  claim result == model.float_word(word.floor_mod(1 << 32))
+
+  magnitude = word.floor_mod(1 << 31)
+  if magnitude > 0x4180_0000 { panic("a sample isn't a number, or is beyond 16.0") }
+
+  // It's `mantissa` times two to the power of `scale`, so at -25 it's under a half.
+  mantissa = 2.pow(23) + magnitude % 2.pow(23)
+  scale = magnitude / 2.pow(23) - 127 - 23 + 31
+  var size = 0
+  if scale >= 0 {
+    size = mantissa * 2.pow(scale)
+  } else if scale > -25 {
+    size = mantissa / 2.pow(-scale)
+    twice_rest = 2 * (mantissa % 2.pow(-scale))
+    if twice_rest + size % 2 > 2.pow(-scale) { size += 1 }
+  }
+
+  if word < 0 { -size } else { size }
+}
+
+fn Format.is_unsigned(self) -> Bool { @is_wav and @bits == 8 }
+
+pub fn Format.decode(self, bytes: [u8]) -> List<Int> {
+  claim if @is_valid() and bytes.size % (@bits / 8) == 0 {
+    result == model.words(bytes, @encoding())
+  }
+
+  if @is_unsigned() { return bytes.map(byte => (Int(byte) - 128) * 2.pow(24)) }
+  levels = decode(bytes, @bits)
+  if @is_float { levels.map(word => level_of_float(word)) } else { levels }
+}
+
+// This is only for integers.
+pub fn Format.encode(self, levels: [Int]) -> List<u8> {
+  claim if @is_valid() and not @is_float { model.are_packed(result, @encoding(), levels) }
+
+  if not @is_unsigned() { return encode(levels, @bits) }
+  levels.map(level => u8.of(level.floor_div(2.pow(24)) + 128) else panic("a sample clips"))
+}
+
+pub fn Album.finished_format(self, track: Track) -> Format {
+  Format { ..track.format, bits: @target_bits.round_up(8), is_float: false }
+}
+
 fn split_mix(state: u64) -> u64 {
   a = state +% 0x9e37_79b9_7f4a_7c15
   b = (a ^ (a >> 30)) *% 0xbf58_476d_1ce4_e5b9
@@ -98,13 +146,13 @@ fn split_mix(state: u64) -> u64 {
 }
 
 fn Album.step(self) -> Int {
-  claim if @has_valid_format() { result == model.step(@target_bits) }
+  claim if @has_valid_depth() { result == model.step(@target_bits) }
 
   2.pow(32 - @target_bits)
 }
 
 fn Album.noise(self, track_number: Int, position: Int) -> Int {
-  claim if @has_valid_format() and position >= 0 {
+  claim if @has_valid_depth() and position >= 0 {
     result == model.noise(model.draws(@seed, track_number, position), @target_bits)
   }
 
@@ -116,7 +164,11 @@ fn Album.noise(self, track_number: Int, position: Int) -> Int {
   draws / 65_536 * @step() / 65_536 - draws % 65_536 * @step() / 65_536
 }
 
-fn times(level: Int, factor: Int) -> Int { (level * factor).floor_div(unity) }
+fn times(level: Int, factor: Int) -> Int {
+  claim result == model.times(level, factor)
+
+  Int((i128(level) * i128(factor)) >> 30)
+}
 
 // Fades a sample that's `distance` frames from the silent end of a fade of `length` frames.
 fn fade(level: Int, distance: Int, length: Int) -> Int {
@@ -127,7 +179,7 @@ fn fade(level: Int, distance: Int, length: Int) -> Int {
 }
 
 fn Album.round(self, level: Int) -> Int {
-  claim if @has_valid_format() {
+  claim if @has_valid_depth() {
     result == model.round_down(level + model.step(@target_bits) / 2, @target_bits)
   }
 
@@ -135,8 +187,8 @@ fn Album.round(self, level: Int) -> Int {
 }
 
 // Says, for each frame, whether it's in a gap of true silence.
-fn Album.gap_frames(self, levels: [Int]) -> List<Bool> {
-  claim if @has_valid_format() and levels.size % @channels == 0 {
+fn Format.gap_frames(self, levels: [Int]) -> List<Bool> {
+  claim if @is_valid() and levels.size % @channels == 0 {
     result.size == levels.size / @channels and every frame in 0..result.size {
       result[frame] == model.is_in_gap(silent_frames(levels, @channels), @rate, frame)
     }
@@ -145,7 +197,7 @@ fn Album.gap_frames(self, levels: [Int]) -> List<Bool> {
   is_silent = levels.chunks(@channels).map(frame => frame.all(level => level == 0))
 
   prove every frame in 0..is_silent.size {
-    if @has_valid_format() and levels.size % @channels == 0 {
+    if @is_valid() and levels.size % @channels == 0 {
       is_silent[frame] == is_silent_frame(levels, @channels, frame)
     }
   } by {
@@ -179,16 +231,17 @@ fn Sample.is_dithered(self, gain: Int) -> Bool {
 fn Album.samples(self, track: Track) -> List<Sample> {
   claim @has_samples(track, result)
 
-  levels = decode(track.bytes, @source_bits)
-  fits = levels.all(level => level % @step() == 0)
-  in_gap = @gap_frames(levels)
+  channels = track.format.channels
+  levels = track.format.decode(track.bytes)
+  fits = levels.all(level => level % @step() == 0 and -full_scale <= level < full_scale)
+  in_gap = track.format.gap_frames(levels)
   proof if @accepts(track) {
     silent_levels_are_silent_bytes(@in_model(track, 0), track.bytes)
   }
 
   List.filled_by(levels.size, position => {
-    frames_before = position / @channels
-    frames_after = levels.size / @channels - 1 - frames_before
+    frames_before = position / channels
+    frames_after = levels.size / channels - 1 - frames_before
     Sample {
       level: fade(
         fade(levels[position], frames_before, track.fade_in),
@@ -203,7 +256,7 @@ fn Album.samples(self, track: Track) -> List<Sample> {
 
 // Tries the lowest and the highest noise on each sample that would get any.
 fn Album.could_clip(self, samples: [Sample], gain: Int) -> Bool {
-  claim if @has_valid_format() { result == any_could_clip(samples, gain, @target_bits) }
+  claim if @has_valid_depth() { result == any_could_clip(samples, gain, @target_bits) }
 
   most_noise = @step() - 1
   samples.any(sample => {
@@ -293,7 +346,7 @@ fn Album.finish_track(self, number: Int, gain: Int) -> FinishedTrack {
     model.packing_keeps_steps(levels[i], @target_bits)
   }
 
-  FinishedTrack { bytes: encode(levels, @target_bits.round_up(8)), errors }
+  FinishedTrack { bytes: @finished_format(@tracks[number - 1]).encode(levels), errors }
 }
 
 pub fn Album.finish(self) -> FinishedAlbum {

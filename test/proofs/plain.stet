@@ -5,13 +5,19 @@ spec fn is_stored_size(bits: Int) -> Bool { bits == 8 or bits == 16 or bits == 2
 
 spec fn signed(bits: Int) -> pcm.Encoding { pcm.signed((bits / 8).clamp(1, 4)) }
 
-// The command would accept these options.
-spec fn Album.has_valid_format(self) -> Bool {
-  is_stored_size(@source_bits)
+// The command would accept this format.
+spec fn Format.is_valid(self) -> Bool {
+  is_stored_size(@bits)
+    and (not @is_float or (@is_wav and @bits == 32))
     and 1 <= @channels <= 255
     and 1 <= @rate < 1 << 32
-    and 2 <= @target_bits <= 24
 }
+
+spec fn Format.encoding(self) -> pcm.Encoding {
+  if @is_float { :float32 } else if @is_wav and @bits == 8 { :unsigned8 } else { signed(@bits) }
+}
+
+spec fn Album.has_valid_depth(self) -> Bool { 2 <= @target_bits <= 24 }
 
 spec fn silent_frames(levels: [Int], channels: Int) -> [Bool] {
   opaque
@@ -57,34 +63,41 @@ proof fn first_run(silent: [Bool], rate: Int, start: Int) {
   }
 }
 
-spec fn Album.frames_of(self, track: Track) -> Int {
-  require @has_valid_format()
+spec fn Track.frames(self) -> Int {
+  require @format.is_valid()
 
-  track.bytes.size / (@source_bits / 8 * @channels)
+  @bytes.size / (@format.bits / 8 * @format.channels)
 }
 
 // The command would accept this track.
 spec fn Album.accepts(self, track: Track) -> Bool {
-  @has_valid_format()
-    and track.bytes.size == @frames_of(track) * (@source_bits / 8 * @channels)
-    and 0 <= track.fade_in <= @frames_of(track) <= 1 << 56
-    and 0 <= track.fade_out <= @frames_of(track)
+  @has_valid_depth()
+    and track.format.is_valid()
+    and track.bytes.size == track.frames() * (track.format.bits / 8 * track.format.channels)
+    and 0 <= track.fade_in <= track.frames() <= 1 << 56
+    and 0 <= track.fade_out <= track.frames()
 }
 
 spec fn Album.in_model(self, track: Track, number: Size) -> tracks.Track {
   require @accepts(track)
 
+  format = track.format
   tracks.Track {
     number,
-    format: tracks.Format { encoding: signed(@source_bits), channels: @channels, rate: @rate },
-    frames: @frames_of(track),
+    container: if format.is_wav { :wav } else { :raw },
+    format: tracks.Format {
+      encoding: format.encoding(),
+      channels: format.channels,
+      rate: format.rate,
+    },
+    frames: track.frames(),
     fade_in: track.fade_in,
     fade_out: track.fade_out,
   }
 }
 
 pub spec fn Album.is_valid(self) -> Bool {
-  @has_valid_format() and every track in @tracks { @accepts(track) }
+  @has_valid_depth() and every track in @tracks { @accepts(track) }
 }
 
 // It's the highest gain, up to unity, at which no track could clip.
@@ -123,25 +136,26 @@ spec fn Album.has_levels(self, index: Int, gain: Int, levels: [Int]) -> Bool {
 pub spec fn Album.has_finished(self, index: Int, gain: Int, finished: FinishedTrack) -> Bool {
   require @is_valid(), 0 <= index < @tracks.size
 
-  width = (@target_bits + 7) / 8
-  finished.bytes.size == @tracks[index].bytes.size / (@source_bits / 8) * width
-    and @has_levels(index, gain, model.words(finished.bytes, signed(8 * width)))
+  track = @tracks[index]
+  encoding = @in_model(track, index + 1).finished_encoding(@target_bits)
+  finished.bytes.size == track.bytes.size / (track.format.bits / 8) * encoding.width
+    and @has_levels(index, gain, model.words(finished.bytes, encoding))
 }
 
 spec fn Album.has_samples(self, track: Track, samples: [Sample]) -> Bool {
   opaque
 
   if not @accepts(track) { return true }
-  words = model.words(track.bytes, signed(@source_bits))
+  words = model.words(track.bytes, track.format.encoding())
   silent = model.silent_frames(track.bytes, @in_model(track, 0).format)
   samples.size == words.size and every i in 0..samples.size {
-    frame = i / @channels
+    frame = i / track.format.channels
     after_fade_in = model.fade(words[i], frame, track.fade_in)
-    samples[i].level == model.fade(after_fade_in, @frames_of(track) - 1 - frame, track.fade_out)
-      and samples[i].is_in_gap == model.is_in_gap(silent, @rate, frame)
+    samples[i].level == model.fade(after_fade_in, track.frames() - 1 - frame, track.fade_out)
+      and samples[i].is_in_gap == model.is_in_gap(silent, track.format.rate, frame)
       and samples[i].is_exact
         == (model.fit(words, @target_bits)
-          and track.fade_in <= frame < @frames_of(track) - track.fade_out)
+          and track.fade_in <= frame < track.frames() - track.fade_out)
   }
 }
 
