@@ -7,6 +7,7 @@ import ./album
 import ./drafts
 import ./pcm
 import ./tracks
+import ./refusals { Refusal }
 
 type Files = List<cli.File> where it.size > 0
 type Fades = List<(cli.File, album.FadeTime)>
@@ -50,12 +51,10 @@ fn fades_by_name(fades: Fades, files: Files) -> Map<Text, album.Fade> {
   for (track, time) in fades {
     name = file_name(track.text())
     if not files.any(file => file_name(file.text()) == name) {
-      fail album.Refusal { name: track.text(), problem: :unknown_track }
+      fail Refusal { name: track.text(), problem: :unknown_track }
     }
 
-    if found.has(name) {
-      fail album.Refusal { name: track.text(), problem: :repeated_fade }
-    }
+    if found.has(name) { fail Refusal { name: track.text(), problem: :repeated_fade } }
 
     track_path = if track.text().has('/') { some(track.path()) } else { none }
     found[name] = album.Fade { time, track_path }
@@ -99,7 +98,7 @@ fn main() -> u8 {
   options = cli.read<Options>("fewerbits") catch e { return cli.report(e) }
   report = album.run(job_of(options)) catch e {
     return match e {
-      album.Refusal(refusal) => stop(2, "{refusal.name}: {refusal.problem.message}")
+      Refusal(refusal) => stop(2, "{refusal.name}: {refusal.problem.message}")
       io.Error(failure) => stop(1, failure.unquoted())
       drafts.Unsaved(failure) => stop(1, "couldn't save the album: {failure.cause.unquoted()}")
       error.Error(failure) => stop(1, "couldn't save the album: {failure.operator_message()}")

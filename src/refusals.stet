@@ -1,0 +1,15 @@
+// Why an album may be refused.
+
+// Something about a track that the musician has to put right. `name` is its whole path if it may
+// not be a file, since a folder's path can end in a slash.
+pub data Refusal { name: Text, problem: Problem }
+
+pub table Problem | message: Str {
+  not_a_file      | "a track has to be an ordinary file, since it's read twice"
+  has_header      | "it has a header, so convert it to raw PCM first"
+  partial_frame   | "it ends partway through a frame, so check --from and --channels"
+  long_fade       | "a fade is longer than the track, so check --rate too"
+  unknown_track   | "it has a fade, but isn't one of the tracks"
+  repeated_fade   | "it has two fades at the same end"
+  same_name       | "two tracks have this name, and one folder can't hold both"
+}
