@@ -4,7 +4,7 @@ stet 55 sha384:26ddffcae810c9e652173bd82c143449b901fbec22662ef3d37be99e9c436ea6b
 limits src/main.stet
   may read args
   may edit $--out
-  only src/album, src/drafts may use files
+  only src/album, src/chunks, src/drafts may use files
 
 // This script writes made-up albums in its own empty folder, and runs the built program on them.
 limits test/matches_plain.stet

@@ -12,4 +12,5 @@ pub table Problem | message: Str {
   unknown_track   | "it has a fade, but isn't one of the tracks"
   repeated_fade   | "it has two fades at the same end"
   same_name       | "two tracks have this name, and one folder can't hold both"
+  wrong_sizes     | "its sizes disagree with each other or with its length, so export it again"
 }
