@@ -11,6 +11,9 @@ pub data Chunk { id: [u8; 4], start: Size, size: u32 }
 
 pub fn Chunk.end(self) -> Size { @start + @size }
 
+// Where the next chunk starts.
+pub fn Chunk.next(self) -> Size { @end() + @size % 2 }
+
 // What a body of this size takes up, with its header and its pad byte.
 pub fn padded_size(size: Size) -> Size { header_size + size + size % 2 }
 
@@ -59,7 +62,7 @@ pub fn Reader.stretch_from(edit self, start: Size) -> (Stretch, Chunk?) {
     }
 
     if not chunk.is_dropped() { kept_size += padded_size(chunk.size) }
-    at += padded_size(chunk.size)
+    at = chunk.next()
   }
 
   (Stretch { start, end: @end, kept_size }, none)
@@ -96,7 +99,7 @@ pub fn Stretch.write_kept<E>(self, file: io.File, write: fn([u8]) fails E) {
       kept_size += padded_size(chunk.size)
     }
 
-    at += padded_size(chunk.size)
+    at = chunk.next()
   }
 
   // The finished file's sizes were worked out from the first reading.

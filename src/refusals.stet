@@ -4,13 +4,18 @@
 // not be a file, since a folder's path can end in a slash.
 pub data Refusal { name: Text, problem: Problem }
 
-pub table Problem | message: Str {
-  not_a_file      | "a track has to be an ordinary file, since it's read twice"
-  has_header      | "it has a header, so convert it to raw PCM first"
-  partial_frame   | "it ends partway through a frame, so check --from and --channels"
-  long_fade       | "a fade is longer than the track, so check --rate too"
-  unknown_track   | "it has a fade, but isn't one of the tracks"
-  repeated_fade   | "it has two fades at the same end"
-  same_name       | "two tracks have this name, and one folder can't hold both"
-  wrong_sizes     | "its sizes disagree with each other or with its length, so export it again"
+pub table Problem   | message: Str {
+  not_a_file        | "a track has to be an ordinary file, since it's read twice"
+  has_header        | "it has a header, so convert it to raw PCM first"
+  partial_frame     | "it ends partway through a frame, so check --from and --channels"
+  long_fade         | "a fade is longer than the track, so check --rate too"
+  unknown_track     | "it has a fade, but isn't one of the tracks"
+  repeated_fade     | "it has two fades at the same end"
+  same_name         | "two tracks have this name, and one folder can't hold both"
+  wrong_sizes       | "its sizes disagree with each other or with its length, so export it again"
+  wrong_chunks      | "a WAV has to have one format chunk and, later, one data chunk"
+  other_encoding    | "its encoding isn't integers of one to four bytes, or 32-bit floating point"
+  channel_count     | "a track has to have from 1 to 255 channels"
+  no_rate           | "its rate is zero"
+  partial_wav_frame | "it ends partway through a frame, so export it again"
 }

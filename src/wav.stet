@@ -1,0 +1,106 @@
+// Finds a WAV's samples and their format.
+import io
+import ./chunks { Chunk, Stretch }
+import ./pcm { Encoding }
+import ./refusals { Problem }
+import ./tracks { Channels, Format, Rate }
+
+// "RIFF", the size of the rest of the file, and "WAVE".
+const riff_header_size = 12
+
+// Where the fields of a format chunk are. Those from `extra_size_at` on are the extensible form's.
+const tag_at = 0
+const channels_at = 2
+const rate_at = 4
+const bytes_per_second_at = 8
+const frame_bytes_at = 12
+const bits_at = 14
+const extra_size_at = 16
+const valid_bits_at = 18
+const real_tag_at = 24
+
+const plain_size = 16
+const extensible_size = 40
+
+const integer_tag: u16 = 1
+const float_tag: u16 = 3
+const extensible_tag: u16 = 0xfffe
+
+// The extensible form's real tag is the start of a long id, and this is the rest.
+const rest_of_id: List<u8> = [0, 0, 0, 0, 0x10, 0, 0x80, 0, 0, 0xaa, 0, 0x38, 0x9b, 0x71]
+
+// The parts of a file, in their order. `fields` is the start of the format chunk's body.
+pub type Wav {
+  pub readonly format: Format,
+  before_format: Stretch,
+  format_chunk: Chunk,
+  fields: List<u8>,
+  before_data: Stretch,
+  pub readonly data: Chunk,
+  after_data: Stretch,
+}
+
+pub fn starts_one(start: [u8]) -> Bool {
+  start.size >= riff_header_size and start.starts_with("RIFF") and start[8..].starts_with("WAVE")
+}
+
+fn is_extensible(fields: [u8]) -> Bool { fields.le16(tag_at) == extensible_tag }
+
+// Says whether the samples are integers, floating point or something else.
+fn real_tag(fields: [u8], chunk_size: Size) -> u16 {
+  if fields.size < plain_size { fail Problem.wrong_sizes }
+  if not is_extensible(fields) { return fields.load_le16(tag_at) }
+
+  if fields.size < extensible_size
+      or not (extensible_size <= valid_bits_at + Int(fields.load_le16(extra_size_at)) <= chunk_size)
+      or fields.load_le16(valid_bits_at) > fields.load_le16(bits_at) {
+    fail Problem.wrong_sizes
+  }
+
+  if fields[real_tag_at + 2..extensible_size] != rest_of_id { fail Problem.other_encoding }
+  fields.load_le16(real_tag_at)
+}
+
+// Integers of, say, 20 bits are stored at the top of whole bytes.
+fn encoding_of(tag: u16, bits: u16) -> Encoding? {
+  if tag == float_tag and bits == 32 { return :float32 }
+  if tag != integer_tag { return none }
+  tracks.Container.wav.encoding(try pcm.Width.of(Int(bits).ceil_div(8)))
+}
+
+fn format_of(fields: [u8], chunk_size: Size) -> Format {
+  tag = real_tag(fields, chunk_size)
+  format = Format {
+    encoding: encoding_of(tag, fields.load_le16(bits_at)) else fail Problem.other_encoding,
+    channels: Channels.of(fields.load_le16(channels_at)) else fail Problem.channel_count,
+    rate: Rate.of(fields.load_le32(rate_at)) else fail Problem.no_rate,
+  }
+
+  if fields.load_le16(frame_bytes_at) != format.frame_bytes()
+      or fields.load_le32(bytes_per_second_at) != format.frame_bytes() * format.rate {
+    fail Problem.wrong_sizes
+  }
+
+  format
+}
+
+// Reads all but the samples of a file that `starts_one`.
+pub fn Wav.read(file: io.File, file_size: Size) -> Wav {
+  var reader = chunks.Reader(file, file_size)
+
+  // If the last pad byte is missing, the header may or may not count it.
+  declared = chunks.header_size + Int(reader.bytes_at(4, 4).load_le32(0))
+  if declared != file_size and declared != file_size.round_up(2) { fail Problem.wrong_sizes }
+
+  (before_format, some(format_chunk)) =
+    reader.stretch_from(riff_header_size) else fail Problem.wrong_chunks
+  (before_data, some(data)) =
+    reader.stretch_from(format_chunk.next()) else fail Problem.wrong_chunks
+  (after_data, none) = reader.stretch_from(data.next()) else fail Problem.wrong_chunks
+  if format_chunk.id.utf8() != "fmt " or data.id.utf8() != "data" { fail Problem.wrong_chunks }
+
+  fields = copy reader.bytes_at(format_chunk.start, min(Int(format_chunk.size), extensible_size))
+  format = format_of(fields, format_chunk.size)
+  if data.size % format.frame_bytes() != 0 { fail Problem.partial_wav_frame }
+  Wav { format, before_format, format_chunk, fields, before_data, data, after_data }
+}
