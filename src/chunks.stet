@@ -106,3 +106,13 @@ pub fn Stretch.write_kept<E>(self, file: io.File, write: fn([u8]) fails E) {
   if kept_size != @kept_size { fail file.error(:changed) }
   if not pending.is_empty() { write(pending) }
 }
+
+// Writes a chunk with the start of its body replaced. No write is empty.
+pub fn Chunk.write_with<E>(self, new_start: [u8], file: io.File, write: fn([u8]) fails E) {
+  require new_start.size <= @size
+
+  var reader = Reader(file, @end()), pending = concat([@id, @size.le_bytes(), new_start])
+  reader.copy(@start + new_start.size, @end(), edit pending, write)
+  if @size % 2 == 1 { pending.push(0) }
+  if not pending.is_empty() { write(pending) }
+}

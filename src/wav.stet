@@ -1,7 +1,7 @@
-// Finds a WAV's samples and their format.
+// Finds a WAV's samples and their format, and writes what goes around the finished ones.
 import io
 import ./chunks { Chunk, Stretch }
-import ./pcm { Encoding }
+import ./pcm { Depth, Encoding }
 import ./refusals { Problem }
 import ./tracks { Channels, Format, Rate }
 
@@ -68,6 +68,8 @@ fn encoding_of(tag: u16, bits: u16) -> Encoding? {
   tracks.Container.wav.encoding(try pcm.Width.of(Int(bits).ceil_div(8)))
 }
 
+fn bytes_per_second(format: Format) -> Size { format.frame_bytes() * format.rate }
+
 fn format_of(fields: [u8], chunk_size: Size) -> Format {
   tag = real_tag(fields, chunk_size)
   format = Format {
@@ -77,7 +79,7 @@ fn format_of(fields: [u8], chunk_size: Size) -> Format {
   }
 
   if fields.load_le16(frame_bytes_at) != format.frame_bytes()
-      or fields.load_le32(bytes_per_second_at) != format.frame_bytes() * format.rate {
+      or fields.load_le32(bytes_per_second_at) != bytes_per_second(format) {
     fail Problem.wrong_sizes
   }
 
@@ -103,4 +105,64 @@ pub fn Wav.read(file: io.File, file_size: Size) -> Wav {
   format = format_of(fields, format_chunk.size)
   if data.size % format.frame_bytes() != 0 { fail Problem.partial_wav_frame }
   Wav { format, before_format, format_chunk, fields, before_data, data, after_data }
+}
+
+fn Wav.finished_format(self, depth: Depth) -> Format {
+  Format { ..@format, encoding: tracks.Container.wav.encoding(pcm.width_for(depth)) }
+}
+
+// Where the finished samples start.
+pub fn Wav.head_size(self) -> Size {
+  riff_header_size
+    + @before_format.kept_size
+    + chunks.padded_size(@format_chunk.size)
+    + @before_data.kept_size
+    + chunks.header_size
+}
+
+fn Wav.finished_data_size(self, depth: Depth) -> Size {
+  @data.size / @format.frame_bytes() * @finished_format(depth).frame_bytes()
+}
+
+// The finished file's size, without its first eight bytes.
+fn Wav.finished_riff_size(self, depth: Depth) -> Size {
+  @head_size() - chunks.header_size + @finished_data_size(depth).round_up(2) + @after_data.kept_size
+}
+
+// Whether a size in the finished header wouldn't fit in its 32 bits.
+pub fn Wav.would_be_too_large(self, depth: Depth) -> Bool {
+  max(@finished_riff_size(depth), bytes_per_second(@finished_format(depth))) > u32.max_value()
+}
+
+// The fields that don't describe a sample, such as the speakers, stay as they were.
+fn with_format(take fields: List<u8>, format: Format) -> List<u8> {
+  bits = u16(8 * format.encoding.width)
+  fields.store_le32(bytes_per_second_at, u32(bytes_per_second(format)))
+  fields.store_le16(frame_bytes_at, u16(format.frame_bytes()))
+  fields.store_le16(bits_at, bits)
+  if is_extensible(fields) {
+    fields.store_le16(valid_bits_at, bits)
+    fields.store_le16(real_tag_at, integer_tag)
+  } else {
+    fields.store_le16(tag_at, integer_tag)
+  }
+
+  fields
+}
+
+// Writes all that comes before the finished samples.
+pub fn Wav.write_head<E>(self, file: io.File, depth: Depth, write: fn([u8]) fails E) {
+  require not @would_be_too_large(depth)
+
+  write(concat(["RIFF", u32(@finished_riff_size(depth)).le_bytes(), "WAVE"]))
+  @before_format.write_kept(file, write)
+  @format_chunk.write_with(with_format(@fields, @finished_format(depth)), file, write)
+  @before_data.write_kept(file, write)
+  write(concat(["data", u32(@finished_data_size(depth)).le_bytes()]))
+}
+
+// Writes all that comes after them.
+pub fn Wav.write_tail<E>(self, file: io.File, depth: Depth, write: fn([u8]) fails E) {
+  if @finished_data_size(depth) % 2 == 1 { write([0]) }
+  @after_data.write_kept(file, write)
 }

@@ -108,3 +108,51 @@ test "data that ends partway through a frame is refused" {
     Wrapping {}.around(stereo, two_frames.body[..each(1, 3, 11)])
   ) fails Problem.partial_wav_frame
 }
+
+// Returns what's written around these finished samples.
+fn rewrapped(bytes: [u8], depth: Depth, samples: [u8]) -> List<u8> {
+  wav = read(bytes)
+  file = io.open("take")
+  var written = List<u8>()
+  wav.write_head(file, depth, piece => written.extend(piece))
+  expect written.size == wav.head_size()
+  written.extend(samples)
+  wav.write_tail(file, depth, piece => written.extend(piece))
+  written
+}
+
+test "a finished WAV declares whole bytes of integers, and keeps the rest" (
+  seed: u64,
+  depth: Depth,
+) {
+  (channels, frames) = each((1, 0), (1, 3), (6, 2))
+  (bits, is_float) = each((8, false), (24, false), (32, true))
+  format = plain.Format { ..stereo, bits, channels, is_float }
+  finished = plain.Format { ..format, bits: depth.round_up(8), is_float: false }
+  wrapping = Wrapping.made_up(seed)
+  bytes = wrapping.around(format, List.filled(frames * channels * bits / 8, u8(1)))
+  samples = List.filled(frames * channels * finished.bits / 8, u8(2))
+  expect rewrapped(bytes, depth, samples) == wrapping.finished().around(finished, samples)
+}
+
+test "a WAV is too large just if a finished size needs more than 32 bits" {
+  mono = plain.Format { ..stereo, bits: 8, channels: 1 }
+  wav = read(Wrapping {}.around(mono, []))
+  longest = Wav { ..wav, data: Chunk { ..wav.data, size: (1 << 31) - 19 } }
+  expect longest.finished_riff_size(16) == (1 << 32) - 2 and not longest.would_be_too_large(16)
+  expect Wav { ..wav, data: Chunk { ..wav.data, size: (1 << 31) - 18 } }.would_be_too_large(16)
+
+  fastest = read(Wrapping {}.around(plain.Format { ..mono, rate: 1 << 31 }, []))
+  expect fastest.would_be_too_large(9) and not fastest.would_be_too_large(8)
+}
+
+test "a damaged WAV is refused, or is finished as one that can be read" (
+  seed: u64,
+  damage: List<(u8, u8)>,
+) {
+  var bytes = Wrapping.made_up(seed).around(stereo, two_frames.body)
+  for (at, byte) in damage.first_items(2) { bytes[4 + Int(at) % (bytes.size - 4)] = byte }
+  wav = read(bytes) catch Problem(_) { return }
+  samples = List.filled(wav.finished_data_size(16), u8(2))
+  expect read(rewrapped(bytes, 16, samples)).format == wav.finished_format(16)
+}

@@ -80,3 +80,13 @@ pub fn Wrapping.around(self, format: Format, samples: [u8]) -> List<u8> {
   data = Chunk { id: "data", body: copy samples }
   riff(@before_format + [own_format] + @before_data + [data] + @after_data)
 }
+
+// What should be left of it in the finished file.
+pub fn Wrapping.finished(self) -> Wrapping {
+  Wrapping {
+    ..self,
+    before_format: kept(@before_format),
+    before_data: kept(@before_data),
+    after_data: kept(@after_data),
+  }
+}
