@@ -1,5 +1,5 @@
 // Reads an album's files twice, to survey and then to finish them, and saves the finished folder.
-part first_pass, second_pass
+part first_pass, second_pass, wrapping
 
 import cores
 import file_trees
@@ -10,13 +10,14 @@ import ./dither { Residue }
 import ./drafts { Draft, Unsynced, Writer }
 import ./finish
 import ./model
-import ./pcm { Depth }
+import ./pcm { Depth, IntegerEncoding }
 import ./plans { Plan }
 import ./report { Outcome }
 import ./stripes { Stripe }
 import ./survey { Survey }
-import ./tracks { Format, Span, Track }
-import ./refusals { Refusal }
+import ./tracks { Channels, Format, Rate, Span, Track }
+import ./wav { Wav }
+import ./refusals { Problem, Refusal }
 
 pub type BlockFrames = Int where it >= 1, "has to be at least 1"
 pub type FadeTime = Duration where it >= 0s
@@ -27,18 +28,35 @@ pub data Fade { time: FadeTime = 0s, track_path: Path? = none }
 // `name` is the last part of `path`, and the finished track is saved under it.
 pub data Input { path: Path, name: Text, fade_in: Fade, fade_out: Fade }
 
+// `channels` and `rate` are none unless they were typed, and then they hold for every track.
 pub data Job {
   inputs: List<Input>,
   out: Path,
-  format: Format,
+  raw_encoding: IntegerEncoding?,
+  channels: Channels?,
+  rate: Rate?,
   depth: Depth,
   seed: u64,
   block_frames: BlockFrames,
   stripe_bytes: Size = stripes.usual_stripe_bytes,
 }
 
+fn Job.raw_format(self) -> Format? {
+  Format { encoding: try @raw_encoding, channels: @channels else 2, rate: @rate else 44_100 }
+}
+
 // A track's file, as it was before the first pass.
-data Source { input: Input, stat: io.Stat, track: Track }
+data Source { input: Input, stat: io.Stat, wav: Wav?, track: Track }
+
+// Where a frame is in the track's file.
+fn Source.offset_of(self, frame: Size) -> Size {
+  (@wav?.data.start else 0) + frame * @track.format.frame_bytes()
+}
+
+// Where it will be in the finished one.
+fn Source.finished_offset_of(self, plan: Plan, frame: Size) -> Size {
+  (@wav?.head_size() else 0) + frame * plan.finished_frame_bytes()
+}
 
 spec fn is_nearest_to(frames: Int, time: FadeTime, format: Format) -> Bool {
   (1_000_000 * frames - time.micros() * format.rate).abs() <= 500_000
@@ -49,21 +67,25 @@ spec fn Source.is_asked_for(self, job: Job, index: Int) -> Bool {
   0 <= index < job.inputs.size
     and identical(@input, job.inputs[index])
     and @track.number == index + 1
-    and @track.format == job.format
-    and @track.frames * job.format.frame_bytes() == @stat.size
-    and is_nearest_to(@track.fade_in, @input.fade_in.time, job.format)
-    and is_nearest_to(@track.fade_out, @input.fade_out.time, job.format)
+    and (@track.container is :wav) == (@wav is not none)
+    and @track.format == (@wav?.format else job.raw_format())
+    and (job.rate is none or job.rate == @track.format.rate)
+    and (job.channels is none or job.channels == @track.format.channels)
+    and @track.frames * @track.format.frame_bytes()
+      == if @wav is some(found) { Int(found.data.size) } else { @stat.size }
+    and is_nearest_to(@track.fade_in, @input.fade_in.time, @track.format)
+    and is_nearest_to(@track.fade_out, @input.fade_out.time, @track.format)
 }
 
-fn fade_frames(input: Input, time: FadeTime, format: Format, track_frames: Size) -> Size {
-  claim if succeeds { is_nearest_to(result, time, format) }
+fn fade_frames(time: FadeTime, track: Track) -> Size {
+  claim if succeeds { is_nearest_to(result, time, track.format) }
 
-  if time.micros().mul_div(format.rate, 1_000_000, :half_even) is some(frames)
-      and frames <= track_frames {
+  if time.micros().mul_div(track.format.rate, 1_000_000, :half_even) is some(frames)
+      and frames <= track.frames {
     return frames
   }
 
-  fail Refusal { name: input.name, problem: :long_fade }
+  fail if track.container is :wav { Problem.long_wav_fade } else { Problem.long_fade }
 }
 
 // Another disc's track may have the same name, and a path can be spelled in many ways.
@@ -74,13 +96,33 @@ fn Fade.check_is_for(self, track: io.Stat) {
   }
 }
 
+fn wav_track(job: Job, found: Wav, number: Size) -> Track {
+  format = found.format
+  if job.rate is some(rate) and rate != format.rate { fail Problem.other_rate }
+  if job.channels is some(channels) and channels != format.channels { fail Problem.other_channels }
+  if found.would_be_too_large(job.depth) { fail Problem.too_large }
+  Track { number, container: :wav, format, frames: Int(found.data.size) / format.frame_bytes() }
+}
+
+fn raw_track(job: Job, file_size: Size, number: Size) -> Track {
+  format = job.raw_format() else fail Problem.no_from
+  if file_size % format.frame_bytes() != 0 { fail Problem.partial_frame }
+  Track { number, format, frames: file_size / format.frame_bytes() }
+}
+
+// Returns none for a raw track.
+fn wav_in(file: io.File, file_size: Size) -> Wav? {
+  start = try file.read_exact(0, pcm.signature_size)
+  if wav.starts_one(start) { return Wav.read(file, file_size) }
+  if pcm.has_header(start) { fail Problem.has_header }
+  none
+}
+
 fn inspect(job: Job, index: Size) -> Source {
   claim if succeeds { result.is_asked_for(job, index) }
 
   input = job.inputs[index]
-  if job.inputs[..index].any(earlier => earlier.name == input.name) {
-    fail Refusal { name: input.name, problem: :same_name }
-  }
+  if job.inputs[..index].any(earlier => earlier.name == input.name) { fail Problem.same_name }
 
   // A pipe couldn't be read twice, and opening one might wait forever.
   stat = io.stat(input.path) else fail io.error(input.path, :missing)
@@ -88,25 +130,17 @@ fn inspect(job: Job, index: Size) -> Source {
     fail Refusal { name: input.path.display(), problem: :not_a_file }
   }
 
-  if io.open(input.path).read_exact(0, pcm.signature_size) is some(start)
-      and pcm.has_header(start) {
-    fail Refusal { name: input.name, problem: :has_header }
-  }
-
-  if stat.size % job.format.frame_bytes() != 0 {
-    fail Refusal { name: input.name, problem: :partial_frame }
+  found = wav_in(io.open(input.path), stat.size)
+  unfaded = match found {
+    some(parts) => wav_track(job, parts, index + 1)
+    none => raw_track(job, stat.size, index + 1)
   }
 
   input.fade_in.check_is_for(stat)
   input.fade_out.check_is_for(stat)
-  frames = stat.size / job.format.frame_bytes()
-  fade_in = fade_frames(input, input.fade_in.time, job.format, frames)
-  fade_out = fade_frames(input, input.fade_out.time, job.format, frames)
-  Source {
-    input,
-    stat,
-    track: Track { number: index + 1, format: job.format, frames, fade_in, fade_out },
-  }
+  fade_in = fade_frames(input.fade_in.time, unfaded)
+  fade_out = fade_frames(input.fade_out.time, unfaded)
+  Source { input, stat, wav: found, track: Track { ..unfaded, fade_in, fade_out } }
 }
 
 // A stripe is a whole number of blocks.
@@ -138,10 +172,14 @@ fn read_into(edit block: [u8], file: io.File, at: Size) {
   }
 }
 
-// `raw` is as long as the track, and every read of its file so far has agreed with it.
+// `raw` is as long as the track, and every read of its samples so far has agreed with it. That says
+// nothing of a read that strays outside them, so no claim could be proved of what one gave.
 spec fn Source.holds(self, raw: [u8]) -> Bool {
+  start = @wav?.data.start else 0
   @track.has_size_of(raw) and every read_into(block, file, at) returned _ {
-    file.name != @input.path.display() or appears_at(raw, block, at)
+    file.name != @input.path.display()
+      or not (start <= at <= start + raw.size - block.size)
+      or appears_at(raw, block, at - start)
   }
 }
 
@@ -178,7 +216,7 @@ pub fn run(job: Job) -> Text {
     Draft.sync_backlog,
   ]
 
-  claim never uses Writer.add except [Source.fill_in]
+  claim never uses Writer.add except [Source.fill_in, Source.fill_in_tail]
   claim never uses Source.fill_in except [fill_all]
 
   // The tracks are the job's, in its order.
@@ -231,10 +269,19 @@ pub fn run(job: Job) -> Text {
     }
   }
 
-  sources = List.filled_by(job.inputs.size, index => inspect(job, index))
+  sources = List.filled_by(job.inputs.size, index => {
+    inspect(job, index) catch Problem(problem) {
+      fail Refusal { name: job.inputs[index].name, problem }
+    }
+  })
+
   if io.stat_no_follow(job.out) is not none { fail io.error(job.out, :exists) }
 
   surveys = survey_all(job, sources)
+  if surveys.find_where(found => found.has_wild_sample()) is some(index) {
+    fail Refusal { name: sources[index].input.name, problem: :wild_sample }
+  }
+
   gain = plans.album_gain(surveys, job.depth)
   track_plans =
     List.filled_by(sources.size, i => Plan(sources[i].track, surveys[i], gain, job.depth))

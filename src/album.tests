@@ -11,7 +11,7 @@ fn job_for(album: plain.Album, block_frames: BlockFrames, stripe_bytes: Size) ->
   inputs = List.filled_by(album.tracks.size, index => {
     track = album.tracks[index]
     name = albums.name(index)
-    Fs.files[name] = track.bytes
+    Fs.files[name] = albums.file(album, index)
     Input {
       path: "./{name}",
       name,
@@ -21,14 +21,14 @@ fn job_for(album: plain.Album, block_frames: BlockFrames, stripe_bytes: Size) ->
   })
 
   format = album.tracks[0].format
+  raw = album.tracks.first_where(track => not track.format.is_wav)
+  is_all_raw = album.tracks.all(track => not track.format.is_wav)
   Job {
     inputs,
     out: "out",
-    format: Format {
-      encoding: pcm.signed(format.bits / 8),
-      channels: format.channels,
-      rate: format.rate,
-    },
+    raw_encoding: raw.map(track => pcm.signed(track.format.bits / 8)),
+    channels: if is_all_raw { format.channels } else { none },
+    rate: if is_all_raw { format.rate } else { none },
     depth: album.target_bits,
     seed: album.seed,
     block_frames,
@@ -37,15 +37,23 @@ fn job_for(album: plain.Album, block_frames: BlockFrames, stripe_bytes: Size) ->
 }
 
 fn expect_plain_tracks(album: plain.Album, folder: Str) {
-  for index, track in album.finish().tracks {
-    expect Fs.files.get("{folder}/{albums.name(index)}") == track.bytes
+  for index, wanted in albums.finished_files(album) {
+    expect Fs.files.get("{folder}/{albums.name(index)}") == wanted
+  }
+}
+
+fn raw_or_mixed(seed: u64) -> plain.Album {
+  if each(true, false) {
+    albums.make(seed, max_passage_frames: 20)
+  } else {
+    albums.make_mixed(seed, max_passage_frames: 20)
   }
 }
 
 type SmallBlock = Int where 1 <= it <= 10
 
 test "stripes change neither the tracks nor the report" (seed: u64, block: SmallBlock, stripe: u8) {
-  album = albums.make(seed, max_passage_frames: 20)
+  album = raw_or_mixed(seed)
   text = run(job_for(album, block, stripe))
   expect_plain_tracks(album, "out")
   expect run(Job { ..job_for(album, 1000, 1 << 20), out: "whole" }) == text
@@ -62,7 +70,7 @@ test "a track that takes several writes, the last of them short or not, is whole
 }
 
 test "a folder whose draft can't be found is filled in order" (seed: u64, block: SmallBlock) {
-  album = albums.make(seed, max_passage_frames: 20)
+  album = raw_or_mixed(seed)
   name = "x".repeat(250)
   text = run(Job { ..job_for(album, block, 50), out: "./{name}" })
   expect_plain_tracks(album, name)

@@ -1,7 +1,7 @@
 // The output folder while it's being saved, opened so that all cores can write to it.
 //
 // file_trees makes, locks, syncs and renames the folder, but its writer takes one file at a time,
-// in order. So the tracks are added through it empty, and are then filled in from here.
+// in order. So the tracks are added through it with no samples, and are then filled in from here.
 import io
 import system { Disk, OpenFile, OpenMode }
 import tasks

@@ -22,7 +22,7 @@ fn Source.survey(self, job: Job, span: Span) -> Survey {
 
     end = start + min(job.block_frames, span.end - start)
     edit block = raw_buffer[..(end - start) * @track.format.frame_bytes()]
-    read_into(edit block, file, start * @track.format.frame_bytes())
+    read_into(edit block, file, @offset_of(start))
     next = Survey.of_block(@track, block, start)
     spec before = found
     found.append(next)

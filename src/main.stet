@@ -13,17 +13,17 @@ type Files = List<cli.File> where it.size > 0
 type Fades = List<(cli.File, album.FadeTime)>
 type StoredBits = Int where it is 8 | 16 | 24 | 32, "has to be 8, 16, 24 or 32"
 
-// Reduces an album's sample depth, with dither where it's needed. Tracks are raw PCM: signed,
-// little-endian and interleaved, with no header.
+// Reduces an album's sample depth, with dither where it's needed. Tracks are WAVs, or raw PCM:
+// signed, little-endian and interleaved, with no header.
 data Options {
   files: Files,
-  from: StoredBits,                   // the bits that each raw sample is stored in
+  from: StoredBits?,                  // the bits that each sample of a raw track is stored in
   bits: pcm.Depth,                    // the depth to finish at
   out: cli.File,                      // a new folder for the finished tracks
   fade_in: Fades,                     // fade a track in from its start, over a time such as 50ms
   fade_out: Fades,                    // fade a track out to its end, over a time such as 8s
-  channels: tracks.Channels = 2,      // the samples in a frame
-  rate: tracks.Rate = 44_100,         // the frames in a second
+  channels: tracks.Channels?,         // the samples in a frame (default for raw tracks: 2)
+  rate: tracks.Rate?,                 // the frames in a second (default for raw tracks: 44100)
   seed: u64 = 0,                      // chooses the noise
   block: album.BlockFrames = 16_384,  // the frames that are read at once, which only affects speed
 }
@@ -79,11 +79,9 @@ fn job_of(options: Options) -> album.Job {
   album.Job {
     inputs,
     out: options.out.path(),
-    format: tracks.Format {
-      encoding: pcm.signed(options.from / 8),
-      channels: options.channels,
-      rate: options.rate,
-    },
+    raw_encoding: options.from.map(bits => pcm.signed(bits / 8)),
+    channels: options.channels,
+    rate: options.rate,
     depth: options.bits,
     seed: options.seed,
     block_frames: options.block,

@@ -29,16 +29,27 @@ fn refused(exit_code: Int, message: Str) -> CommandResult {
 
 type SmallBlock = Int where 1 <= it <= 40
 
-test "the command writes the plain version's tracks" (seed: u64, block: SmallBlock) with scenarios {
-  made_up = albums.make(seed, max_passage_frames: 12)
+fn expect_plain_files(made_up: plain.Album, block: Int) {
   scenarios.run(main, autostart: false, () => {
-    for index, track in made_up.tracks { write_file(albums.name(index), track.bytes) }
+    for index in 0..made_up.tracks.size {
+      write_file(albums.name(index), albums.file(made_up, index))
+    }
+
     expect run_command("{albums.arguments(made_up).join(" ")} --block {block} -o out").exit_code
       == 0
-    for index, track in made_up.finish().tracks {
-      expect read_file_bytes("out/{albums.name(index)}") == track.bytes
+    for index, wanted in albums.finished_files(made_up) {
+      expect read_file_bytes("out/{albums.name(index)}") == wanted
     }
   })
+}
+
+test "the command writes the plain version's tracks" (seed: u64, block: SmallBlock) with scenarios {
+  expect_plain_files(albums.make(seed, max_passage_frames: 12), block)
+}
+
+test "so it does for WAVs, which keep their other chunks" (seed: u64, block: SmallBlock)
+    with scenarios {
+  expect_plain_files(albums.make_mixed(seed, max_passage_frames: 12), block)
 }
 
 test "a track that fits keeps its samples, beside one that's dithered" with scenarios {
@@ -190,8 +201,10 @@ test "a track that can't be used stops the whole album" with scenarios {
     expect run_command("{command} old/padded.raw --channels 3")
       == refused(2, "padded.raw: it ends partway through a frame, so check --from and --channels")
     write_file("take.wav", "RIFF....WAVE")
-    expect run_command("{command} take.wav")
-      == refused(2, "take.wav: it has a header, so convert it to raw PCM first")
+    expect run_command("{command} take.wav") == refused(
+      2,
+      "take.wav: its sizes disagree with each other or with its length, so export it again",
+    )
     expect run_command("{command} ./fine.raw")
       == refused(2, "fine.raw: two tracks have this name, and one folder can't hold both")
     expect read_file_bytes("out/fine.raw") is none
@@ -223,7 +236,7 @@ test "a broadcast WAV and a tagged FLAC aren't taken for samples" with scenarios
       concat(["ID3", [4, 0, 0, 0, 0, 0, 12], [0; 12], "fLaC", [0x80, 0, 0, 34], [0; 36]])
     write_file("take", each(broadcast_wav, tagged_flac))
     expect run_command("--from 24 --bits 16 -o out take")
-      == refused(2, "take: it has a header, so convert it to raw PCM first")
+      == refused(2, "take: it's another kind of audio file, so convert it to WAV first")
   })
 }
 
@@ -234,11 +247,20 @@ test "no audio file is taken for samples" (
   sound: List<u8>,
   from: StoredBits,
 ) with scenarios {
-  file = concat([tag?.bytes() else [], each(Container.all).header(size, extra), sound])
+  container = each(Container.all)
+  file = concat([tag?.bytes() else [], container.header(size, extra), sound])
   scenarios.run(main, autostart: false, () => {
     write_file("take", file)
+
+    // A WAV is read, unless it's behind a tag, but this one's sizes are made up.
+    problem: refusals.Problem = if container is :wav and tag is none {
+      :wrong_sizes
+    } else {
+      :has_header
+    }
+
     expect run_command("--from {from} --channels 1 --bits 8 -o out take")
-      == refused(2, "take: it has a header, so convert it to raw PCM first")
+      == refused(2, "take: {problem.message}")
   })
 }
 

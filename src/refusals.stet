@@ -6,7 +6,7 @@ pub data Refusal { name: Text, problem: Problem }
 
 pub table Problem   | message: Str {
   not_a_file        | "a track has to be an ordinary file, since it's read twice"
-  has_header        | "it has a header, so convert it to raw PCM first"
+  has_header        | "it's another kind of audio file, so convert it to WAV first"
   partial_frame     | "it ends partway through a frame, so check --from and --channels"
   long_fade         | "a fade is longer than the track, so check --rate too"
   unknown_track     | "it has a fade, but isn't one of the tracks"
@@ -18,4 +18,10 @@ pub table Problem   | message: Str {
   channel_count     | "a track has to have from 1 to 255 channels"
   no_rate           | "its rate is zero"
   partial_wav_frame | "it ends partway through a frame, so export it again"
+  long_wav_fade     | "a fade is longer than the track"
+  no_from           | "it isn't a WAV, so --from has to say how its raw samples are stored"
+  other_rate        | "its rate isn't the one that --rate gives, and nothing is resampled"
+  other_channels    | "its channels aren't those that --channels gives, and nothing is remixed"
+  too_large         | "once finished, it would be too large for a WAV"
+  wild_sample       | "it has a sample that isn't a number, or is beyond ±16.0"
 }

@@ -47,7 +47,7 @@ fn Source.finish_piece(
 
     end = start + min(job.block_frames, piece.end - start)
     edit block = raw_buffer[..(end - start) * @track.format.frame_bytes()]
-    read_into(edit block, file, start * @track.format.frame_bytes())
+    read_into(edit block, file, @offset_of(start))
     from = (start - piece.start) * plan.finished_frame_bytes()
     spec (earlier, before) = (bytes[..from], residue)
 
@@ -145,9 +145,10 @@ fn Source.fill_in(self, draft: Draft, job: Job, plan: Plan, stripe: Span) -> Res
 
   // All that's written is the model's, in its own place in the track's own file.
   claim before Writer.add(writer, at, bytes) {
-    first_frame = at / plan.finished_frame_bytes()
+    past_head = at - @finished_offset_of(plan, 0)
+    first_frame = past_head / plan.finished_frame_bytes()
     writer.file.name == @input.name
-      and at % plan.finished_frame_bytes() == 0
+      and past_head % plan.finished_frame_bytes() == 0
       and every raw: List<u8> {
         if @holds(raw) and plan.is_right_for(raw) {
           finish.are_finished(plan, job.seed, raw, bytes, first_frame)
@@ -156,9 +157,9 @@ fn Source.fill_in(self, draft: Draft, job: Job, plan: Plan, stripe: Span) -> Res
   }
 
   // The writes go from the stripe's start to its end.
-  claim before Draft.write_from(_, _, start) { start == stripe.start * plan.finished_frame_bytes() }
+  claim before Draft.write_from(_, _, start) { start == @finished_offset_of(plan, stripe.start) }
   claim before Writer.add(writer, at, _) { writer.end == at }
-  claim before Writer.close(writer) { writer.end == stripe.end * plan.finished_frame_bytes() }
+  claim before Writer.close(writer) { writer.end == @finished_offset_of(plan, stripe.end) }
   claim if succeeds { Writer.close returned _ }
 
   claim if succeeds { was_checked_last() }
@@ -169,9 +170,9 @@ fn Source.fill_in(self, draft: Draft, job: Job, plan: Plan, stripe: Span) -> Res
     }
   }
 
-  var writer = draft.write_from(@input.name, stripe.start * plan.finished_frame_bytes())
+  var writer = draft.write_from(@input.name, @finished_offset_of(plan, stripe.start))
   residue = @finish(job, plan, stripe, (first_frame, bytes) => {
-    writer.add(first_frame * plan.finished_frame_bytes(), bytes)
+    writer.add(@finished_offset_of(plan, first_frame), bytes)
 
     // The tasks that sync share a core with this work, and cancel it if they fail.
     if not tasks.yield_now() { fail io.error(@input.path, :canceled) }
@@ -361,18 +362,22 @@ fn add_tracks(
 
   if drafts.find(job.out) is some(draft) {
     for source in sources {
-      folder.add_file(source.input.name, fill: _ => {})
+      folder.add_file(source.input.name, fill: write => source.write_head(job.depth, write))
     }
 
-    return finish_all(job, sources, track_plans, draft)
+    filled = finish_all(job, sources, track_plans, draft)
+    for index, source in sources { source.fill_in_tail(draft, track_plans[index]) }
+    return filled
   }
 
   var residues = List<Residue>()
   for index, source in sources {
     folder.add_file(source.input.name, fill: write => {
+      source.write_head(job.depth, write)
       residues.push(
         source.finish(job, track_plans[index], source.track.whole(), (_, bytes) => write(bytes))
       )
+      source.write_tail(job.depth, write)
     })
   }
 

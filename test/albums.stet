@@ -1,6 +1,7 @@
 // Makes up albums that are full of edge cases.
 import random
 import ./plain { Album, Format, Track }
+import ./wavs { Wrapping }
 
 fn one_of(edit rng: random.Rng, choices: [Int]) -> Int { choices[rng.below(choices.size)] }
 
@@ -122,7 +123,27 @@ pub fn with_silent_stripe(stripe_bytes: Int) -> Album {
   Album { tracks: [track], target_bits: 20, seed: 2 }
 }
 
+// A WAV is known by its contents, so every track has the same kind of name.
 pub fn name(index: Int) -> Text { "{index + 1}.raw" }
+
+fn wrapping(album: Album, index: Int) -> Wrapping { Wrapping.made_up(album.seed +% u64(index)) }
+
+// What a track's file holds.
+pub fn file(album: Album, index: Int) -> List<u8> {
+  track = album.tracks[index]
+  if not track.format.is_wav { return track.bytes }
+  wrapping(album, index).around(track.format, track.bytes)
+}
+
+// What each of the finished files has to hold.
+pub fn finished_files(album: Album) -> List<List<u8>> {
+  finished = album.finish().tracks
+  List.filled_by(finished.size, index => {
+    format = album.finished_format(album.tracks[index])
+    if not format.is_wav { return finished[index].bytes }
+    wrapping(album, index).finished().around(format, finished[index].bytes)
+  })
+}
 
 // The command line that finishes an album, apart from --block and --out.
 pub fn arguments(album: Album) -> List<Text> {

@@ -9,17 +9,17 @@ import ./albums
 import ./plain { Album }
 
 fn compare(name: Str, album: Album) {
-  expected = album.finish()
-  for index, track in album.tracks {
-    io.save("./{albums.name(index)}", track.bytes, durable: false)
+  expected = albums.finished_files(album)
+  for index in 0..album.tracks.size {
+    io.save("./{albums.name(index)}", albums.file(album, index), durable: false)
   }
 
   program = Env.get("PROGRAM") else fail error.other("PROGRAM isn't set")
   for block in [7, 1000, 32_768] {
     words = albums.arguments(album) + ["--block={block}", "--out=out"]
     _ = exec.output(exec.any_program(program, words), timeout: 1m)
-    for index, track in expected.tracks {
-      if io.read("out/{albums.name(index)}") != track.bytes {
+    for index, wanted in expected {
+      if io.read("out/{albums.name(index)}") != wanted {
         fail error.other("track {index + 1} of {name} differs, in blocks of {block}")
       }
     }
@@ -32,10 +32,15 @@ fn main() {
   for seed in 0..200 {
     max_passage_frames = if seed % 10 == 0 { 10_000 } else { 300 }
     compare("album {seed}", albums.make(u64(seed), max_passage_frames))
+    compare("mixed album {seed}", albums.make_mixed(u64(seed), max_passage_frames))
   }
 
   for channels in 1..=255 {
     compare("{channels} channels", albums.make(u64(channels), max_passage_frames: 100, channels))
+    compare(
+      "WAVs of {channels} channels",
+      albums.make_mixed(u64(channels), max_passage_frames: 30, channels),
+    )
   }
 
   compare("the album with seams", albums.with_seams(usual_stripe_bytes))
