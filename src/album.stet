@@ -111,11 +111,18 @@ fn raw_track(job: Job, file_size: Size, number: Size) -> Track {
 }
 
 // Returns none for a raw track.
-fn wav_in(file: io.File, file_size: Size) -> Wav? {
+fn wav_in(file: io.File, stat: io.Stat) -> Wav? {
   start = try file.read_exact(0, pcm.signature_size)
-  if wav.starts_one(start) { return Wav.read(file, file_size) }
-  if pcm.has_header(start) { fail Problem.has_header }
-  none
+  if not wav.starts_one(start) {
+    if pcm.has_header(start) { fail Problem.has_header }
+    return none
+  }
+
+  Wav.read(file, stat.size) catch Problem(problem) {
+    // There may be nothing wrong with a WAV that was saved again while it was being read.
+    if file.stat() != stat { fail file.error(:changed) }
+    fail problem
+  }
 }
 
 fn inspect(job: Job, index: Size) -> Source {
@@ -130,7 +137,7 @@ fn inspect(job: Job, index: Size) -> Source {
     fail Refusal { name: input.path.display(), problem: :not_a_file }
   }
 
-  found = wav_in(io.open(input.path), stat.size)
+  found = wav_in(io.open(input.path), stat)
   unfaded = match found {
     some(parts) => wav_track(job, parts, index + 1)
     none => raw_track(job, stat.size, index + 1)

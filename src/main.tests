@@ -6,6 +6,7 @@ import server/scenarios {
 import /test/albums
 import /test/containers { Container, Tag }
 import /test/plain
+import /test/wavs { Chunk, Wrapping }
 
 // Returns samples as they're stored in `bits` bits.
 fn raw(bits: Int, samples: [Int]) -> List<u8> {
@@ -248,16 +249,14 @@ test "no audio file is taken for samples" (
   from: StoredBits,
 ) with scenarios {
   container = each(Container.all)
-  file = concat([tag?.bytes() else [], container.header(size, extra), sound])
+
+  // A WAV is read, unless it's behind a tag. So this one says that it's longer than it is.
+  is_read = container is :wav and tag is none
+  declared = if is_read { size | 1 << 31 } else { size }
+  problem: refusals.Problem = if is_read { :wrong_sizes } else { :has_header }
+  file = concat([tag?.bytes() else [], container.header(declared, extra), sound])
   scenarios.run(main, autostart: false, () => {
     write_file("take", file)
-
-    // A WAV is read, unless it's behind a tag, but this one's sizes are made up.
-    problem: refusals.Problem = if container is :wav and tag is none {
-      :wrong_sizes
-    } else {
-      :has_header
-    }
 
     expect run_command("--from {from} --channels 1 --bits 8 -o out take")
       == refused(2, "take: {problem.message}")
@@ -397,4 +396,205 @@ test "it's also all or nothing while stripes are being written and synced" with 
     write_file("padded.raw", padded)
     check_all_or_nothing("--from 24 --bits 16 --block 1 -o out fine.raw padded.raw")
   })
+}
+
+fn wav_format(bits: Int, channels: Int, rate: Int) -> plain.Format {
+  plain.Format { bits, channels, rate, is_wav: true }
+}
+
+fn float_wav(rate: Int, samples: [F32], wrapping: Wrapping = Wrapping {}) -> List<u8> {
+  format = plain.Format { ..wav_format(32, 1, rate), is_float: true }
+  wrapping.around(format, samples.flat_map(sample => sample.bits().le_bytes().list()))
+}
+
+const song_wrapping = Wrapping {
+  before_data: [
+    Chunk { id: "LIST", body: concat(["INFOINAM", [4, 0, 0, 0], "Rain"]) },
+    Chunk { id: "note", body: copy "odd".bytes },
+  ],
+  after_data: [Chunk { id: "iXML", body: copy "<BWFXML/>".pad_end(104).bytes }],
+}
+
+const song_samples = concat(["1!07# Aq#e<(", [0; 66], "k5$9G,Zb!3p%SS'1x "])
+const song_wav = song_wrapping.around(wav_format(24, 2, 1024), song_samples)
+const old_wav = Wrapping {}.around(wav_format(16, 1, 256), raw(16, [8241, 8503, 0, 0, 0, 4161]))
+
+fn with_wavs(scene: fn()) {
+  with_tracks(() => {
+    write_file("1-song.wav", song_wav)
+    write_file("2-old.wav", old_wav)
+    scene()
+  })
+}
+
+test "WAVs are finished at their own rates, keep their tags, and then fit" with scenarios {
+  with_wavs(() => {
+    expect run_command("--bits 16 --fade-out 1-song.wav 3ms --out cd 1-song.wav 2-old.wav")
+      == CommandResult {
+        stdout: """
+          Gain: 0 dB
+          track       frames  bits         peak         gaps  result      RMS error  worst error
+          1-song.wav      16    24   -8.50 dBFS  1 (0.011 s)  dithered   -99.2 dBFS     0.73 LSB
+          2-old.wav        6    16  -11.72 dBFS  1 (0.012 s)  unchanged        none         none
+
+          """,
+      }
+
+    song = read_file_bytes("cd/1-song.wav") else []
+    expect song == song_wrapping.around(wav_format(16, 2, 1024), song[80..80 + 16 * 4])
+    expect read_file_bytes("cd/2-old.wav") == old_wav
+
+    expect run_command("--bits 16 --out again cd/1-song.wav cd/2-old.wav") == CommandResult {
+      stdout: """
+        Gain: 0 dB
+        track       frames  bits         peak         gaps  result     RMS error  worst error
+        1-song.wav      16    16   -8.50 dBFS  2 (0.012 s)  unchanged       none         none
+        2-old.wav        6    16  -11.72 dBFS  1 (0.012 s)  unchanged       none         none
+
+        """,
+    }
+
+    expect read_file_bytes("again/1-song.wav") == song
+  })
+}
+
+test "an over turns the whole album down" with scenarios {
+  with_wavs(() => {
+    wrapping = Wrapping { before_data: [Chunk { id: "fact", body: [4, 0, 0, 0] }] }
+    write_file("hot.wav", float_wav(8000, [0.5, 2.0, 0.75, 0.125], wrapping))
+    expect run_command("--bits 16 --out cd hot.wav 2-old.wav") == CommandResult {
+      stdout: """
+        Gain: -6.020998 dB, to leave room for overs and dither
+        track      frames  bits         peak         gaps  result     RMS error  worst error
+        hot.wav         4  over   -0.00 dBFS         none  dithered  -97.1 dBFS     0.63 LSB
+        2-old.wav       6    16  -17.74 dBFS  1 (0.012 s)  dithered  -94.6 dBFS     0.70 LSB
+
+        """,
+    }
+  })
+}
+
+test "floating point, unsigned bytes and raw samples fit side by side" with scenarios {
+  with_wavs(() => {
+    tiny = [F32(1.0).ldexp(-41), 0.0, F32(1.0).ldexp(-33)]
+    write_file("float.wav", float_wav(256, [F32(0.5)] + tiny + [0.1875, F32(1.0).ldexp(-15)]))
+    write_file("eight.wav", Wrapping {}.around(wav_format(8, 1, 8000), [0x60, 0x7f, 0x70]))
+    write_file("bare.raw", raw(24, [0x20_3100, 0x21_3700, 0x10_4100, 0x11_2300]))
+    expect run_command("--from 24 --bits 16 --out cd float.wav eight.wav bare.raw")
+      == CommandResult {
+        stdout: """
+          Gain: 0 dB
+          track      frames  bits         peak         gaps  result     RMS error  worst error
+          float.wav       6    16   -6.02 dBFS  1 (0.012 s)  unchanged       none         none
+          eight.wav       3     8  -12.04 dBFS         none  unchanged       none         none
+          bare.raw        2    16  -11.72 dBFS         none  unchanged       none         none
+
+          """,
+      }
+
+    expect read_file_bytes("cd/float.wav")
+      == Wrapping {}.around(wav_format(16, 1, 256), raw(16, [16_384, 0, 0, 0, 6144, 1]))
+    expect read_file_bytes("cd/eight.wav")
+      == Wrapping {}.around(wav_format(16, 1, 8000), raw(16, [-8192, -256, -4096]))
+  })
+}
+
+test "a sample that isn't a number, or is beyond 16.0, is refused even in a fade" with scenarios {
+  with_wavs(() => {
+    sample = each(F32.from_bits(0x7f80_c200), 32.0, F32(-16.0).nextafter(-17.0), F32.infinity())
+    write_file("wild.wav", float_wav(8000, each([0.5, sample, 0.5], [0.5, 0.5, sample])))
+    fade = each("", "--fade-out wild.wav 375us")
+    expect run_command("--bits 16 --out cd 2-old.wav wild.wav {fade}")
+      == refused(2, "wild.wav: it has a sample that isn't a number, or is beyond ±16.0")
+    expect read_file_bytes("cd/2-old.wav") is none
+  })
+}
+
+test "a WAV that can't be used stops the whole album" with scenarios {
+  with_wavs(() => {
+    write_file("short.wav", old_wav[..old_wav.size - 2])
+    write_file("fast.wav", Wrapping {}.around(wav_format(8, 1, 1 << 31), []))
+    (words, message) = each(
+      (
+        "short.wav",
+        "short.wav: its sizes disagree with each other or with its length, so export it again",
+      ),
+      (
+        "--rate 256 1-song.wav",
+        "1-song.wav: its rate isn't the one that --rate gives, and nothing is resampled",
+      ),
+      (
+        "--channels 2",
+        "2-old.wav: its channels aren't those that --channels gives, and nothing is remixed",
+      ),
+      ("fast.wav", "fast.wav: once finished, it would be too large for a WAV"),
+      ("--fade-in 2-old.wav 26ms", "2-old.wav: a fade is longer than the track"),
+      ("fine.raw", "fine.raw: it isn't a WAV, so --from has to say how its raw samples are stored"),
+    )
+    expect run_command("--bits 16 --out cd 2-old.wav {words}") == refused(2, message)
+    expect read_file_bytes("cd/2-old.wav") is none
+  })
+}
+
+test "--from says nothing about a WAV" (from: StoredBits) with scenarios {
+  with_wavs(() => {
+    expect run_command("--from {from} --bits 16 --out cd 2-old.wav").exit_code == 0
+    expect read_file_bytes("cd/2-old.wav") == old_wav
+  })
+}
+
+// This compares two runs, so it doesn't rely on the plain version's idea of a WAV's samples.
+test "the same music gets the same samples and report, raw or in any WAV" (seed: u64)
+    with scenarios {
+  bare = albums.make(seed, max_passage_frames: 12)
+  is_float = each(false, true) and bare.tracks[0].format.bits <= 24
+  wrapped = plain.Album { ..bare, tracks: bare.tracks.map(track => albums.as_wav(track, is_float)) }
+  scenarios.run(main, autostart: false, () => {
+    for index, track in bare.tracks { write_file(albums.name(index), track.bytes) }
+    outcome = run_command("{albums.arguments(bare).join(" ")} -o bare")
+    for index in 0..bare.tracks.size { write_file(albums.name(index), albums.file(wrapped, index)) }
+    expect run_command("{albums.arguments(wrapped).join(" ")} -o wrapped") == outcome
+
+    for index, track in wrapped.tracks {
+      format = wrapped.finished_format(track)
+      levels = plain.decode(read_file_bytes("bare/{albums.name(index)}") else [], format.bits)
+      expect read_file_bytes("wrapped/{albums.name(index)}")
+        == albums.wrapping(wrapped, index).finished().around(format, format.encode(levels))
+    }
+  })
+}
+
+test "a WAV that's retagged meanwhile is finished as one version, or not at all" with scenarios {
+  tag = Chunk { id: "LIST", body: List.filled(each(2, 16, 300), u8(9)) }
+  retagged = Wrapping { ..song_wrapping, before_data: [tag, song_wrapping.before_data[1]] }.around(
+    wav_format(24, 2, 1024),
+    song_samples,
+  )
+  with_wavs(() => {
+    write_file("retagged/1-song.wav", retagged)
+    expect run_command("--bits 16 -o before 1-song.wav").exit_code == 0
+    expect run_command("--bits 16 -o after retagged/1-song.wav").exit_code == 0
+
+    operation = each(1..=140)
+    (outcome, change) = sim.pause_at_file_operation(
+      operation,
+      1m,
+      () => run_command("--bits 16 -o out 1-song.wav"),
+      _ => write_file("1-song.wav", retagged),
+    )
+
+    if operation == 140 { expect change is none }  // So no operation was left out.
+    finished = read_file_bytes("out/1-song.wav")
+    if outcome.exit_code == 0 {
+      expect finished == read_file_bytes("before/1-song.wav")
+        or finished == read_file_bytes("after/1-song.wav")
+    } else {
+      expect outcome == refused(1, "1-song.wav: it has changed since it was read")
+      expect finished is none
+    }
+  })
+}
+
+test "whatever fails, WAVs are saved whole too, or not at all" with scenarios {
+  with_wavs(() => check_all_or_nothing("--bits 16 -o out 1-song.wav 2-old.wav"))
 }

@@ -83,6 +83,18 @@ pub fn make_mixed(seed: u64, max_passage_frames: Int, channels: Int? = none) -> 
   Album { tracks, target_bits, seed }
 }
 
+// The same music as a raw track's. Floating point holds up to 24 bits exactly.
+pub fn as_wav(track: Track, is_float: Bool) -> Track {
+  levels = track.format.decode(track.bytes)
+  format = Format { ..track.format, is_wav: true }
+  if not is_float {
+    return Track { ..track, format, bytes: format.encode(levels) }
+  }
+
+  bytes = levels.flat_map(level => F32(level).ldexp(-31).bits().le_bytes().list())
+  Track { ..track, format: Format { ..format, bits: 32, is_float }, bytes }
+}
+
 // Music at half of full scale, in `bits` bits.
 fn music(edit rng: random.Rng, samples: Int, bits: Int) -> List<Int> {
   limit = 2.pow(bits - 2)
@@ -126,7 +138,7 @@ pub fn with_silent_stripe(stripe_bytes: Int) -> Album {
 // A WAV is known by its contents, so every track has the same kind of name.
 pub fn name(index: Int) -> Text { "{index + 1}.raw" }
 
-fn wrapping(album: Album, index: Int) -> Wrapping { Wrapping.made_up(album.seed +% u64(index)) }
+pub fn wrapping(album: Album, index: Int) -> Wrapping { Wrapping.made_up(album.seed +% u64(index)) }
 
 // What a track's file holds.
 pub fn file(album: Album, index: Int) -> List<u8> {
