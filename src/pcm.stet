@@ -69,19 +69,24 @@ pub const loudest_word = 16 << 31
 // The bits of the first float that's above 16.0. Those of infinity and of every NaN are higher.
 const first_wild_float: u32 = 0x4180_0001
 
+// With this exponent, a float's mantissa is its word.
+const whole_exponent: u32 = 119
+
 // The word that's nearest to a float, and the even one in a tie. This is done in integers so that
 // it can be proved. A float that's too loud, or isn't a number, comes out past `loudest_word`.
 pub inline fn float_word(bits: u32) -> WideWord {
   claim result == model.float_word(bits)
 
   magnitude = min(bits & 0x7fff_ffff, first_wild_float)
-  mantissa = u64((magnitude & 0x7f_ffff) | 0x80_0000) << 13
+  exponent = magnitude >> 23
+  mantissa = (magnitude & 0x7f_ffff) | 0x80_0000
 
-  // Any longer shift would leave zero too.
-  shift = u64(min(132 - (magnitude >> 23), 38))
-  is_odd = (mantissa >> shift) & 1
-  size = Int((mantissa + (u64(1) << (shift - 1)) - 1 + is_odd) >> shift)
-  if bits >> 31 == 0 { size } else { -size }
+  // Only the last shift needs 64-bit lanes. Any longer one to the right would leave zero too.
+  right = whole_exponent - exponent.clamp(whole_exponent - 25, whole_exponent)
+  left = max(exponent, whole_exponent) - whole_exponent
+  is_odd = (mantissa >> right) & 1
+  rounded = i32((2 * mantissa + (u32(1) << right) - 1 + is_odd) >> (right + 1))
+  Int(if bits >> 31 == 0 { rounded } else { -rounded }) << left
 }
 
 pub inline fn wide_word_at(bytes: [u8], encoding: Encoding, i: Size) -> WideWord {

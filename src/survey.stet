@@ -53,22 +53,25 @@ inline fn scan_as(bytes: [u8], encoding: IntegerEncoding) -> (u32, Extremes) {
   (set_bits, Extremes { low, high })
 }
 
+// Floats of one sign are in the same order as their bits, so this finds the extremes in 32-bit
+// lanes, and only widens those two.
 inline fn scan_floats(bytes: [u8]) -> (u32, Extremes) {
   claim are_bits_of(result.0, model.words(bytes, :float32))
   claim result.1.are_those_of(model.words(bytes, :float32))
 
   spec words = model.words(bytes, :float32)
-  var set_bits: u32 = 0, low: WideWord = 0, high: WideWord = 0
+  var set_bits: u32 = 0, lowest: u32 = 1 << 31, highest: i32 = 0
   for i in 0..bytes.size / 4 {
-    word = pcm.wide_word_at(bytes, :float32, i)
+    bits = bytes.load_le32(4 * i)
+    word = pcm.float_word(bits)
     proof bits_of_one(word)
     proof bits_of_both(set_bits, u32.wrap(word), words[..i], [word])
     set_bits |= u32.wrap(word)
-    low = min(low, word)
-    high = max(high, word)
+    lowest = max(lowest, bits)
+    highest = max(highest, i32.wrap(bits))
   }
 
-  (set_bits, Extremes { low, high })
+  (set_bits, Extremes { low: pcm.float_word(lowest), high: pcm.float_word(u32(highest)) })
 }
 
 // Returns the set bits and the extremes of some raw samples, without storing their words.

@@ -69,3 +69,11 @@ test "a track with an over never fits, even if it's faded away" {
 test "a wild sample is noticed, even inside a fade" {
   expect surveyed_floats([each(F32.nan(), -F32.infinity(), 16.00001), 0.5]).has_wild_sample()
 }
+
+test "a scan of floats finds what their unpacked words have" (bytes: List<u8>) {
+  var words = List.filled(bytes.size / 4, WideWord(0)), set_bits: u32 = 0
+  samples = bytes[..4 * words.size]
+  pcm.unpack_floats(samples, edit words)
+  for word in words { set_bits |= u32.wrap(word) }
+  expect scan(samples, :float32) == (set_bits, WideWord.extremes(words))
+}
