@@ -92,29 +92,46 @@ fn dither_tile(plan: Plan, gain: Factor, seed: u64, tile: Span, edit words: [i32
 
 // Floating point only fits in words once it has had its fades and the gain.
 fn scale_floats(plan: Plan, tile: Span, samples: [u8], edit words: [i32]) {
+  proved require plan.track.format.encoding is :float32
+  spec levels = model.levels(plan.track, samples, tile.start)
+  claim if succeeds { are_scaled(words, levels, plan.gain) }
+  claim if every word in levels { not model.is_over(model.times(word, plan.gain)) } { succeeds }
+
   var scratch = [WideWord(0); pcm.tile_size]
   edit wide = scratch[..words.size]
   pcm.unpack_floats(samples, edit wide)
   fades.apply(plan.track, tile, edit wide)
+  prove wide == levels
   if not level.scale_to_fit(wide, plan.gain, edit words) { fail dither.NoHeadroom {} }
 }
 
 // Fills `words` with a tile's finished samples.
-inline fn finish_tile(
-  plan: Plan,
-  seed: u64,
-  tile: Span,
-  samples: [u8],
-  edit words: [i32],
-) -> Residue {
+fn finish_tile(plan: Plan, seed: u64, tile: Span, samples: [u8], edit words: [i32]) -> Residue {
+  proved require words.size == tile.size() * plan.track.format.channels
+  spec levels = model.levels(plan.track, samples, tile.start)
+  claim if succeeds and rest_is_exact(plan, levels, tile.start) {
+    words == planned(plan, plan.gain, seed, levels, tile.start)
+  }
+
+  claim if succeeds {
+    result.measures(model.present(planned_errors(plan, plan.gain, seed, levels, tile.start)))
+  }
+
+  claim if has_headroom(plan, plan.gain, levels, tile.start)
+      and rest_is_exact(plan, levels, tile.start) {
+    succeeds
+  }
+
   encoding = plan.track.format.encoding
   if encoding is :float32 {
     scale_floats(plan, tile, samples, edit words)
+    proof gain_may_come_first(plan, seed, levels, words, tile.start)
     return dither_tile(plan, level.unity, seed, tile, edit words)
   }
 
   pcm.unpack(samples, encoding, edit words)
   fades.apply(plan.track, tile, edit words)
+  prove words == levels
   dither_tile(plan, plan.gain, seed, tile, edit words)
 }
 
@@ -129,7 +146,8 @@ inline fn finish_tiles(
   proved require bytes.size
     == block.size / plan.track.format.encoding.width * pcm.width_for(plan.depth)
   spec levels = model.levels(plan.track, block, first_frame)
-  claim if succeeds {
+  spec is_exact = rest_is_exact(plan, levels, first_frame)
+  claim if succeeds and is_exact {
     model.are_packed(
       bytes,
       plan.finished_encoding(),
@@ -141,7 +159,7 @@ inline fn finish_tiles(
     result.measures(model.present(planned_errors(plan, plan.gain, seed, levels, first_frame)))
   }
 
-  claim if has_headroom(plan, plan.gain, levels, first_frame) { succeeds }
+  claim if has_headroom(plan, plan.gain, levels, first_frame) and is_exact { succeeds }
 
   encoding = plan.finished_encoding()
   width = encoding.width
@@ -151,16 +169,18 @@ inline fn finish_tiles(
   prove levels.size == block.size / plan.track.format.frame_bytes() * channels
   var residue = Residue {}, scratch = [i32(0); pcm.tile_size]
   plan.track.each_tile(block, first_frame, (start, end, samples) => {
-    invariant model.are_packed(
-      bytes[..(start - first_frame) * channels * width],
-      encoding,
-      wanted[..(start - first_frame) * channels],
-    )
+    invariant not is_exact
+      or model.are_packed(
+        bytes[..(start - first_frame) * channels * width],
+        encoding,
+        wanted[..(start - first_frame) * channels],
+      )
 
     tile = Span { start, end }
     from = (start - first_frame) * channels
     to = (end - first_frame) * channels
     edit words = scratch[..to - from]
+    proof model.levels_of_slice(plan.track, block, first_frame, start, from, to)
     proof plan_of_slice(plan, seed, levels, first_frame, start, from, to)
     left = finish_tile(plan, seed, tile, samples, edit words)
     spec before = residue
@@ -168,13 +188,9 @@ inline fn finish_tiles(
     proof measures_more(residue, before, left, errors, from, to)
     spec packed = bytes[..from * width]
     pcm.pack(words, encoding, edit bytes[from * width..to * width])
-    proof model.packed_join(
-      packed,
-      bytes[from * width..to * width],
-      encoding,
-      wanted[..from],
-      words,
-    )
+    proof if is_exact {
+      model.packed_join(packed, bytes[from * width..to * width], encoding, wanted[..from], words)
+    }
   })
 
   residue
@@ -233,6 +249,12 @@ pub fn finish_block(
     }
   } by {
     block_has_headroom(plan, raw, block, first_frame)
+  }
+
+  prove every raw: List<u8> {
+    if is_block_of(plan, raw, block, first_frame) { rest_is_exact(plan, levels, first_frame) }
+  } by {
+    rest_of_block_is_exact(plan, raw, block, first_frame)
   }
 
   residue = finish_tiles(plan, seed, block, first_frame, edit bytes[..size])

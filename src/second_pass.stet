@@ -21,6 +21,7 @@ fn Source.finish_piece(
 ) -> Residue {
   proved require @is_planned(job, plan), file.name == @input.path.display()
   proved require bytes.size == piece.size() * plan.finished_frame_bytes()
+  proved require piece.end <= @track.frames
   claim every raw: List<u8> {
     if succeeds and @holds(raw) and plan.is_right_for(raw) {
       finish.are_finished(plan, job.seed, raw, bytes, piece.start)
@@ -93,7 +94,7 @@ fn Source.finish<E>(
   span: Span,
   write: fn(Size, [u8]) fails E,
 ) -> Residue {
-  require @is_planned(job, plan)
+  require @is_planned(job, plan), span.end <= @track.frames
   claim every raw: List<u8> {
     if succeeds and @holds(raw) and plan.is_right_for(raw) {
       result.measures(finish.errors_in(plan, job.seed, raw, span.start, span.end))

@@ -42,11 +42,24 @@ simd fn count_leading_zero_floats(bytes: [u8]) -> Size {
   claim result <= bytes.size / 4, model.are_zeros(bytes, :float32, 0, result)
   claim result == bytes.size / 4 or model.word(bytes, :float32, result) != 0
 
+  prove every i in 0..bytes.size / 4 {
+    (model.word(bytes, :float32, i) == 0) == (magnitude_at(bytes, i) <= half_step_float)
+  } by {
+    prove model.word(bytes, :float32, i) == pcm.wide_word_at(bytes, :float32, i)
+  }
+
   // A search is only vectorized if it tests a whole row at a time.
   var row: Size = 0
   while 4 * (row + floats_per_row) <= bytes.size {
+    invariant every i in 0..row { magnitude_at(bytes, i) <= half_step_float }
+
     var loudest: u32 = 0
-    for k in 0..floats_per_row { loudest = max(loudest, magnitude_at(bytes, row + k)) }
+    for k in 0..floats_per_row {
+      invariant every i in row..row + k { magnitude_at(bytes, i) <= loudest }
+
+      loudest = max(loudest, magnitude_at(bytes, row + k))
+    }
+
     if loudest > half_step_float { break }
     row += floats_per_row
   }

@@ -62,8 +62,21 @@ inline fn scan_floats(bytes: [u8]) -> (u32, Extremes) {
   spec words = model.words(bytes, :float32)
   var set_bits: u32 = 0, lowest: u32 = 1 << 31, highest: i32 = 0
   for i in 0..bytes.size / 4 {
+    invariant lowest >= 1 << 31, highest >= 0
+    invariant are_bits_of(set_bits, words[..i])
+    invariant level.is_zero_or_among(model.float_word(lowest), words[..i])
+    invariant level.is_zero_or_among(model.float_word(highest), words[..i])
+    invariant every word in words[..i] {
+      model.float_word(lowest) <= word <= model.float_word(highest)
+    }
+
     bits = bytes.load_le32(4 * i)
     word = pcm.float_word(bits)
+    prove word == words[i]
+    proof floats_are_in_order(bits, lowest)
+    proof floats_are_in_order(lowest, bits)
+    proof floats_are_in_order(bits, u32(highest))
+    proof floats_are_in_order(u32(highest), bits)
     proof bits_of_one(word)
     proof bits_of_both(set_bits, u32.wrap(word), words[..i], [word])
     set_bits |= u32.wrap(word)
@@ -125,6 +138,14 @@ fn faded_extremes<W: Word>(
   tile: Span,
   edit words: [W],
 ) -> (Extremes, Extremes) {
+  proved require words.size == tile.size() * track.format.channels
+  claim every i in 0..words.size {
+    words[i].value()
+      == model.faded(track, tile.start + i / track.format.channels, (old words)[i].value())
+  }
+
+  claim are_extremes_of(result, track, fade_spans, tile, words.map(word => word.value()))
+
   fades.apply(track, tile, edit words)
   (W.extremes(words), extremes_in(track, fade_spans, tile, words))
 }
@@ -136,17 +157,23 @@ fn tile_extremes(
   tile: Span,
   samples: [u8],
 ) -> (Extremes, Extremes) {
+  claim are_extremes_of(result, track, fade_spans, tile, model.levels(track, samples, tile.start))
+
   encoding = track.format.encoding
   count = tile.size() * track.format.channels
   if encoding is :float32 {
     var wide = [WideWord(0); pcm.tile_size]
     pcm.unpack_floats(samples, edit wide[..count])
-    return faded_extremes(track, fade_spans, tile, edit wide[..count])
+    found = faded_extremes(track, fade_spans, tile, edit wide[..count])
+    prove wide[..count].map(word => word.value()) == model.levels(track, samples, tile.start)
+    return found
   }
 
   var words = [i32(0); pcm.tile_size]
   pcm.unpack(samples, encoding, edit words[..count])
-  faded_extremes(track, fade_spans, tile, edit words[..count])
+  found = faded_extremes(track, fade_spans, tile, edit words[..count])
+  prove words[..count].map(word => word.value()) == model.levels(track, samples, tile.start)
+  found
 }
 
 pub fn Survey.of_block(track: Track, block: [u8], first_frame: Size) -> Survey {
@@ -179,6 +206,8 @@ pub fn Survey.of_block(track: Track, block: [u8], first_frame: Size) -> Survey {
     spec from = (start - first_frame) * channels
     spec to = (end - first_frame) * channels
     (all, in_fades) = tile_extremes(track, fade_spans, tile, samples)
+    proof model.levels_of_slice(track, block, first_frame, start, from, to)
+    prove all.are_those_of(levels[from..to])
     prove in_fades.are_those_of(fading[from..to])
     extremes = extremes.merged(all)
     fade_extremes = fade_extremes.merged(in_fades)

@@ -1,7 +1,6 @@
 // What the musician says about a track, before any of it has been read.
 part proofs/tracks
 
-import ./model
 import ./pcm { Depth, Encoding, IntegerEncoding }
 
 pub type Channels = Int where 1 <= it <= 255
@@ -165,7 +164,6 @@ pub inline fn Track.each_tile<E>(
     end = min(start + frames_per_tile, first_frame + frames)
     from = (start - first_frame) * @format.channels
     to = (end - first_frame) * @format.channels
-    proof model.words_of_slice(block, encoding, from, to)
     handle(start, end, block[from * encoding.width..to * encoding.width])
     start = end
   }

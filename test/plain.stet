@@ -60,7 +60,10 @@ pub fn decode(bytes: [u8], bits: Int) -> List<Int> {
       levels[i] == model.word(bytes, signed(bits), i)
     }
   } by {
+    spec width = bits / 8
+    prove signed(bits).width == width, (i + 1) * width <= bytes.size
     model.words_of_slice(bytes, signed(bits), i, i + 1)
+    prove levels[i] == model.word(bytes[i * width..(i + 1) * width], signed(bits), 0)
     cases bits == 8, bits == 16, bits == 24
   }
 
@@ -68,12 +71,13 @@ pub fn decode(bytes: [u8], bits: Int) -> List<Int> {
 }
 
 fn bytes_of(level: Int, bits: Int) -> List<u8> {
-  claim if is_stored_size(bits) { model.are_packed(result, signed(bits), [level]) } by {
-    cases bits == 8, bits == 16, bits == 24
-  }
+  claim if is_stored_size(bits) { model.are_packed(result, signed(bits), [level]) }
 
   if not (-full_scale <= level < full_scale) { panic("a sample clips") }
-  List.filled_by(bits / 8, i => u8(level.floor_div(2.pow(32 - bits + 8 * i)).floor_mod(256)))
+  bytes =
+    List.filled_by(bits / 8, i => u8(level.floor_div(2.pow(32 - bits + 8 * i)).floor_mod(256)))
+  proof if is_stored_size(bits) { top_bytes_are_packed(level, bits, bytes) }
+  bytes
 }
 
 pub fn encode(levels: [Int], bits: Int) -> List<u8> {
@@ -94,6 +98,7 @@ pub fn encode(levels: [Int], bits: Int) -> List<u8> {
 
 // The level that's nearest to a float, and the even one in a tie. `word` has the float's bits.
 fn level_of_float(word: Int) -> Int {
+  require -full_scale <= word < full_scale
   claim result == model.float_word(word.floor_mod(1 << 32))
 
   magnitude = word.floor_mod(1 << 31)

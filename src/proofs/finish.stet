@@ -85,6 +85,39 @@ spec fn has_headroom(plan: Plan, gain: Factor, levels: [Int], first_frame: Int) 
   }
 }
 
+// The words that get no dither are within full scale, and the gain wouldn't change them.
+spec fn rest_is_exact(plan: Plan, levels: [Int], first_frame: Int) -> Bool {
+  every i in 0..levels.size {
+    tracks.has_frame(plan.dithered, first_frame + i / plan.track.format.channels)
+      or (model.times(levels[i], plan.gain) == levels[i] and not model.is_over(levels[i]))
+  }
+}
+
+spec fn are_scaled(scaled: [Int], levels: [Int], gain: Factor) -> Bool {
+  scaled.size == levels.size
+    and every i in 0..levels.size { scaled[i] == model.times(levels[i], gain) }
+}
+
+// It makes no difference if a whole tile gets the gain, and is then dithered at unity.
+proof fn gain_may_come_first(
+  plan: Plan,
+  seed: u64,
+  levels: [Int],
+  scaled: [Int],
+  first_frame: Int,
+) {
+  require are_scaled(scaled, levels, plan.gain)
+  claim if rest_is_exact(plan, levels, first_frame) {
+    planned(plan, level.unity, seed, scaled, first_frame)
+      == planned(plan, plan.gain, seed, levels, first_frame)
+  }
+
+  claim planned_errors(plan, level.unity, seed, scaled, first_frame)
+    == planned_errors(plan, plan.gain, seed, levels, first_frame)
+  claim has_headroom(plan, level.unity, scaled, first_frame)
+    == has_headroom(plan, plan.gain, levels, first_frame)
+}
+
 proof fn plan_of_slice(
   plan: Plan,
   seed: u64,
@@ -105,6 +138,8 @@ proof fn plan_of_slice(
   claim if has_headroom(plan, plan.gain, levels, first_frame) {
     has_headroom(plan, plan.gain, levels[from..to], start)
   }
+
+  claim if rest_is_exact(plan, levels, first_frame) { rest_is_exact(plan, levels[from..to], start) }
 
   prove every i in 0..to - from { first_frame + (from + i) / channels == start + i / channels }
 }
@@ -139,6 +174,29 @@ proof fn block_has_headroom(plan: Plan, raw: [u8], block: [u8], first_frame: Siz
     }
   } by {
     plans.safe_is_not_too_loud(model.times(levels[i], plan.gain), plan.depth)
+  }
+}
+
+proof fn rest_of_block_is_exact(plan: Plan, raw: [u8], block: [u8], first_frame: Size) {
+  spec levels = model.levels(plan.track, block, first_frame)
+
+  require is_block_of(plan, raw, block, first_frame)
+
+  claim rest_is_exact(plan, levels, first_frame)
+
+  spec channels = plan.track.format.channels
+  block_is_in_track(plan.track, raw, block, first_frame)
+  prove every i in 0..levels.size {
+    tracks.has_frame(plan.dithered, first_frame + i / channels)
+      or (model.times(levels[i], plan.gain) == levels[i] and not model.is_over(levels[i]))
+  } by {
+    model.undithered_word_is_exact(
+      plan.track,
+      raw,
+      plan.gain,
+      plan.depth,
+      first_frame * channels + i,
+    )
   }
 }
 

@@ -11,6 +11,30 @@ pub proof fn words_of_slice(bytes: [u8], encoding: Encoding, from: Int, to: Int)
   }
 }
 
+// `from` and `to` are numbers of samples, and `from` is the first of frame `start`.
+pub proof fn levels_of_slice(
+  track: Track,
+  bytes: [u8],
+  first_frame: Int,
+  start: Int,
+  from: Int,
+  to: Int,
+) {
+  spec (width, channels) = (track.format.encoding.width, track.format.channels)
+
+  require 0 <= from <= to, to * width <= bytes.size, from == (start - first_frame) * channels
+
+  claim to <= bytes.size / width
+  claim levels(track, bytes[from * width..to * width], start)
+    == levels(track, bytes, first_frame)[from..to]
+  claim fading_levels(track, bytes[from * width..to * width], start)
+    == fading_levels(track, bytes, first_frame)[from..to]
+
+  words_of_slice(bytes, track.format.encoding, from, to)
+  prove (to * width - from * width) / width == to - from
+  prove every i in 0..to - from { first_frame + (from + i) / channels == start + i / channels }
+}
+
 pub proof fn word_of_joined(a: [u8], b: [u8], encoding: Encoding, i: Int) {
   spec count = a.size / encoding.width
 
@@ -48,13 +72,46 @@ pub proof fn cuts_join(track: Track, raw: [u8], start: Int, middle: Int, end: In
   claim cut(track, raw, start, middle).size == (middle - start) * track.format.frame_bytes()
 }
 
+proof fn zeros_of_joined(a: [u8], b: [u8], encoding: Encoding, count: Int, from: Int, to: Int) {
+  require a.size == count * encoding.width, 0 <= from
+  claim are_zeros(a + b, encoding, count + from, count + to) == are_zeros(b, encoding, from, to)
+
+  prove every i in from..to { word(a + b, encoding, count + i) == word(b, encoding, i) } by {
+    word_of_joined(a, b, encoding, count + i)
+  }
+
+  prove every i in count + from..count + to {
+    word(a + b, encoding, i) == word(b, encoding, i - count)
+  }
+}
+
 pub proof fn silences_join(a: [u8], b: [u8], format: Format, frames: Int) {
   require a.size == frames * format.frame_bytes()
   claim silent_frames(a, format).size == frames
   claim silent_frames(a + b, format) == silent_frames(a, format) + silent_frames(b, format)
 
   spec all = silent_frames(a + b, format)
+  spec (encoding, channels) = (format.encoding, format.channels)
+  spec count = frames * channels
+  prove a.size / encoding.width == count, a.size % encoding.width == 0
+  prove all.size == frames + silent_frames(b, format).size
+  prove every i in 0..count { word(a + b, encoding, i) == word(a, encoding, i) } by {
+    word_of_joined(a, b, encoding, i)
+  }
+
   prove every frame in 0..frames { all[frame] == silent_frames(a, format)[frame] }
+  prove every frame in frames..all.size {
+    all[frame] == silent_frames(b, format)[frame - frames]
+  } by {
+    zeros_of_joined(
+      a,
+      b,
+      encoding,
+      count,
+      (frame - frames) * channels,
+      (frame - frames + 1) * channels,
+    )
+  }
 }
 
 pub proof fn gap_words_are_zero(track: Track, raw: [u8], i: Int) {

@@ -35,6 +35,31 @@ spec fn is_zero_or_in(word: Int, track: Track, spans: [Span], tile: Span, words:
   }
 }
 
+// The first are the extremes of a tile's words, and the second of those that are in `spans`.
+spec fn are_extremes_of(
+  found: (Extremes, Extremes),
+  track: Track,
+  spans: [Span],
+  tile: Span,
+  words: [Int],
+) -> Bool {
+  (all, in_spans) = found
+  all.are_those_of(words)
+    and is_zero_or_in(in_spans.low, track, spans, tile, words)
+    and is_zero_or_in(in_spans.high, track, spans, tile, words)
+    and every i in 0..words.size {
+      if tracks.has_frame(spans, tile.start + i / track.format.channels) {
+        in_spans.low <= words[i] <= in_spans.high
+      }
+    }
+}
+
+proof fn floats_are_in_order(a: u32, b: u32) {
+  claim if a < 1 << 31 { pcm.float_word(a) >= 0 } else { pcm.float_word(a) <= 0 }
+  claim if a <= b < 1 << 31 { pcm.float_word(a) <= pcm.float_word(b) } by bits
+  claim if 1 << 31 <= a <= b { pcm.float_word(a) >= pcm.float_word(b) } by bits
+}
+
 // A track is found to fit just if every one of its samples does.
 pub proof fn fit_is_true(found: Survey, track: Track, raw: [u8], depth: Depth) {
   require found.describes(track, raw, 0)

@@ -19,6 +19,34 @@ spec fn Format.encoding(self) -> pcm.Encoding {
 
 spec fn Album.has_valid_depth(self) -> Bool { 2 <= @target_bits <= 24 }
 
+spec fn byte_of(level: Int, place: Int) -> Int {
+  require 0 <= place <= 24
+
+  level.floor_div(1 << place).floor_mod(256)
+}
+
+proof fn top_bytes_are_packed(level: Int, bits: Int, bytes: [u8]) {
+  require is_stored_size(bits), bytes.size == bits / 8, -full_scale <= level < full_scale
+  require every i in 0..bytes.size { bytes[i] == byte_of(level, 32 - bits + 8 * i) }
+  claim model.are_packed(bytes, signed(bits), [level])
+
+  spec last = bytes.size - 1
+  prove bytes[last] == byte_of(level, 24)
+  prove if bits >= 16 { bytes[last - 1] == byte_of(level, 16) }
+  prove if bits >= 24 { bytes[last - 2] == byte_of(level, 8) }
+  prove if bits == 32 { bytes[0] == byte_of(level, 0) }
+  prove if bits == 8 { model.signed_word(bytes, 1, 0) == model.round_down(level, 8) }
+  prove if bits == 16 {
+    model.signed_word(bytes, 2, 0) == model.round_down(level, 16)
+  }
+
+  prove if bits == 24 {
+    model.signed_word(bytes, 3, 0) == model.round_down(level, 24)
+  }
+
+  prove if bits == 32 { model.signed_word(bytes, 4, 0) == level }
+}
+
 spec fn silent_frames(levels: [Int], channels: Int) -> [Bool] {
   opaque
 
