@@ -235,6 +235,17 @@ pub fn run(job: Job) -> Text {
 
   claim if succeeds { add_tracks returned _ }
 
+  // No sample is beyond 16 times full scale. In the model, one that isn't a number is beyond it.
+  claim before add_tracks(_, _, sources, _) {
+    every raw: List<u8> {
+      every source in sources {
+        if source.holds(raw) {
+          every word in model.words(raw, source.track.format.encoding) { word.abs() <= 16 << 31 }
+        }
+      }
+    }
+  }
+
   // Each track is finished by the plan that's right for its file, at a gain where it can't clip.
   claim before add_tracks(_, _, sources, track_plans) {
     track_plans.size == sources.size and every raw: List<u8> {

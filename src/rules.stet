@@ -3,10 +3,10 @@
 // slip in it.
 import ./model
 import ./pcm { Depth }
-import ./tracks { Track }
+import ./tracks { Format, Track }
 
-// No sample clips, whatever the seed. Each is under a step and a half from what the fades and the
-// gain call for, and that's in unlimited numbers, so it wasn't clamped either.
+// No sample clips, whatever the seed and however hot the mix. Each is under a step and a half from
+// what the fades and the gain call for, and that's in unlimited numbers, so no over was cut off.
 pub proof fn nothing_clips(track: Track, raw: [u8], gain: Int, depth: Depth, seed: u64, i: Int) {
   require 0 <= i < raw.size / track.format.encoding.width,
     not model.could_clip(track, raw, gain, depth)
@@ -79,4 +79,41 @@ pub proof fn rounding_is_always_dithered(
     or finished == model.dithered(wanted, model.draws(seed, track.number, i), depth)
 
   model.undithered_word_is_exact(track, raw, gain, depth, i)
+}
+
+// The container never changes the sound. Two tracks with the same music, however each is stored,
+// need the same gain and get the same samples.
+pub proof fn container_never_changes_the_sound(
+  track: Track,
+  raw: [u8],
+  other: Track,
+  other_raw: [u8],
+  gain: Int,
+  depth: Depth,
+  seed: u64,
+) {
+  spec format = Format { ..track.format, encoding: other.format.encoding }
+  spec music = model.words(raw, track.format.encoding)
+
+  require other == Track { ..track, container: other.container, format }
+  require track.has_size_of(raw), other.has_size_of(other_raw)
+  require model.words(other_raw, other.format.encoding) == music
+
+  claim model.could_clip(track, raw, gain, depth) == model.could_clip(other, other_raw, gain, depth)
+  claim every i in 0..music.size {
+    model.finished_word(track, raw, gain, depth, seed, i)
+      == model.finished_word(other, other_raw, gain, depth, seed, i)
+  }
+
+  prove music.size == track.frames * format.channels
+  prove every i in 0..music.size {
+    model.word(raw, track.format.encoding, i) == model.word(other_raw, other.format.encoding, i)
+  }
+
+  prove model.silent_frames(raw, track.format) == model.silent_frames(other_raw, other.format)
+  prove model.levels(track, raw, 0) == model.levels(other, other_raw, 0)
+  prove every frame in 0..track.frames {
+    model.is_dithered(track, raw, gain, depth, frame)
+      == model.is_dithered(other, other_raw, gain, depth, frame)
+  }
 }
