@@ -112,6 +112,15 @@ fn raw_track(job: Job, file_size: Size, number: Size) -> Track {
 
 // Returns none for a raw track.
 fn wav_in(file: io.File, stat: io.Stat) -> Wav? {
+  claim every contents: List<u8> {
+    if succeeds
+        and io.holds(file.name, contents)
+        and contents.size == stat.size
+        and result is some(found) {
+      found.describes(contents)
+    }
+  }
+
   start = try file.read_exact(0, pcm.signature_size)
   if not wav.starts_one(start) {
     if pcm.has_header(start) { fail Problem.has_header }

@@ -15,12 +15,13 @@ fn first_stretch(bytes: [u8]) -> (Stretch, Chunk?) {
 }
 
 fn written(stretch: Stretch, bytes: [u8]) -> List<u8> {
-  var all = List<u8>()
-  stretch.write_kept(file_of(bytes), piece => {
+  var all = List<u8>(), out = Output()
+  stretch.copy_kept(file_of(bytes), edit out, piece => {
     expect 0 < piece.size <= 2 * window_size
     all.extend(piece)
   })
 
+  out.close(piece => all.extend(piece))
   all
 }
 

@@ -7,7 +7,7 @@ import ./pcm { Depth, Encoding }
 import ./tracks { Format, Track }
 
 // The byte at `at`, or zero if there's none.
-spec fn byte(bytes: [u8], at: Int) -> Int {
+pub spec fn byte(bytes: [u8], at: Int) -> Int {
   claim 0 <= result < 256
 
   if 0 <= at < bytes.size { bytes[at] } else { 0 }

@@ -1,6 +1,7 @@
 // Finds a WAV's samples and their format, and writes what goes around the finished ones.
 import io
-import ./chunks { Chunk, Stretch }
+import ./chunk_model
+import ./chunks { Chunk, Output, Stretch }
 import ./pcm { Depth, Encoding }
 import ./refusals { Problem }
 import ./tracks { Channels, Format, Rate }
@@ -38,6 +39,18 @@ pub type Wav {
   before_data: Stretch,
   pub readonly data: Chunk,
   after_data: Stretch,
+}
+
+// These are the file's parts: its one format chunk, its one data chunk, and all the others.
+pub spec fn Wav.describes(self, contents: [u8]) -> Bool {
+  @before_format.is_at(contents, riff_header_size)
+    and @format_chunk.has_id("fmt ")
+    and @format_chunk.is_at(contents, @before_format.end)
+    and @before_data.is_at(contents, chunk_model.next(contents, @before_format.end))
+    and @data.has_id("data")
+    and @data.is_at(contents, @before_data.end)
+    and @after_data.is_at(contents, chunk_model.next(contents, @before_data.end))
+    and @after_data.end == contents.size
 }
 
 pub fn starts_one(start: [u8]) -> Bool {
@@ -88,6 +101,14 @@ fn format_of(fields: [u8], chunk_size: Size) -> Format {
 
 // Reads all but the samples of a file that `starts_one`.
 pub fn Wav.read(file: io.File, file_size: Size) -> Wav {
+  claim every contents: List<u8> {
+    if succeeds and io.holds(file.name, contents) and contents.size == file_size {
+      result.describes(contents)
+    }
+  }
+
+  claim if succeeds { result.data.size % result.format.frame_bytes() == 0 }
+
   var reader = chunks.Reader(file, file_size)
 
   // If the last pad byte is missing, the header may or may not count it.
@@ -99,7 +120,7 @@ pub fn Wav.read(file: io.File, file_size: Size) -> Wav {
   (before_data, some(data)) =
     reader.stretch_from(format_chunk.next()) else fail Problem.wrong_chunks
   (after_data, none) = reader.stretch_from(data.next()) else fail Problem.wrong_chunks
-  if format_chunk.id.utf8() != "fmt " or data.id.utf8() != "data" { fail Problem.wrong_chunks }
+  if not (format_chunk.has_id("fmt ") and data.has_id("data")) { fail Problem.wrong_chunks }
 
   fields = copy reader.bytes_at(format_chunk.start, min(Int(format_chunk.size), extensible_size))
   format = format_of(fields, format_chunk.size)
@@ -154,15 +175,46 @@ fn with_format(take fields: List<u8>, format: Format) -> List<u8> {
 pub fn Wav.write_head<E>(self, file: io.File, depth: Depth, write: fn([u8]) fails E) {
   require not @would_be_too_large(depth)
 
-  write(concat(["RIFF", u32(@finished_riff_size(depth)).le_bytes(), "WAVE"]))
-  @before_format.write_kept(file, write)
-  @format_chunk.write_with(with_format(@fields, @finished_format(depth)), file, write)
-  @before_data.write_kept(file, write)
-  write(concat(["data", u32(@finished_data_size(depth)).le_bytes()]))
+  // The other chunks keep their bytes and their order, and the head ends where the samples start.
+  claim before Output.close(out, _) {
+    every contents: List<u8> {
+      if io.holds(file.name, contents) and @describes(contents) {
+        first = chunk_model.kept(contents, @before_format.start)
+        second = chunk_model.kept(contents, @before_data.start)
+        out.added.size == @head_size()
+          and appears_at(out.added, first, riff_header_size)
+          and appears_at(out.added, second, @head_size() - chunks.header_size - second.size)
+      }
+    }
+  }
+
+  claim if succeeds { Output.close returned _ }
+
+  var out = Output()
+  out.add(concat(["RIFF", u32(@finished_riff_size(depth)).le_bytes(), "WAVE"]), write)
+  @before_format.copy_kept(file, edit out, write)
+  @format_chunk.copy_with(with_format(@fields, @finished_format(depth)), file, edit out, write)
+  @before_data.copy_kept(file, edit out, write)
+  out.add(concat(["data", u32(@finished_data_size(depth)).le_bytes()]), write)
+  out.close(write)
 }
 
 // Writes all that comes after them.
 pub fn Wav.write_tail<E>(self, file: io.File, depth: Depth, write: fn([u8]) fails E) {
-  if @finished_data_size(depth) % 2 == 1 { write([0]) }
-  @after_data.write_kept(file, write)
+  claim before Output.close(out, _) {
+    every contents: List<u8> {
+      if io.holds(file.name, contents) and @describes(contents) {
+        out.added
+          == chunk_model.pad(@finished_data_size(depth))
+            + chunk_model.kept(contents, @after_data.start)
+      }
+    }
+  }
+
+  claim if succeeds { Output.close returned _ }
+
+  var out = Output()
+  if @finished_data_size(depth) % 2 == 1 { out.add([0], write) }
+  @after_data.copy_kept(file, edit out, write)
+  out.close(write)
 }
