@@ -548,7 +548,7 @@ test "the same music gets the same samples and report, raw or in any WAV" (seed:
     with scenarios {
   bare = albums.make(seed, max_passage_frames: 12)
   is_float = each(false, true) and bare.tracks[0].format.bits <= 24
-  wrapped = plain.Album { ..bare, tracks: bare.tracks.map(track => albums.as_wav(track, is_float)) }
+  wrapped = albums.as_wavs(bare, is_float)
   scenarios.run(main, autostart: false, () => {
     for index, track in bare.tracks { write_file(albums.name(index), track.bytes) }
     outcome = run_command("{albums.arguments(bare).join(" ")} -o bare")

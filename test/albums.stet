@@ -84,7 +84,7 @@ pub fn make_mixed(seed: u64, max_passage_frames: Int, channels: Int? = none) -> 
 }
 
 // The same music as a raw track's. Floating point holds up to 24 bits exactly.
-pub fn as_wav(track: Track, is_float: Bool) -> Track {
+fn as_wav(track: Track, is_float: Bool) -> Track {
   levels = track.format.decode(track.bytes)
   format = Format { ..track.format, is_wav: true }
   if not is_float {
@@ -93,6 +93,10 @@ pub fn as_wav(track: Track, is_float: Bool) -> Track {
 
   bytes = levels.flat_map(level => F32(level).ldexp(-31).bits().le_bytes().list())
   Track { ..track, format: Format { ..format, bits: 32, is_float }, bytes }
+}
+
+pub fn as_wavs(album: Album, is_float: Bool) -> Album {
+  Album { ..album, tracks: album.tracks.map(track => as_wav(track, is_float)) }
 }
 
 // Music at half of full scale, in `bits` bits.

@@ -43,6 +43,14 @@ fn main() {
     )
   }
 
-  compare("the album with seams", albums.with_seams(usual_stripe_bytes))
-  compare("the album with a silent stripe", albums.with_silent_stripe(usual_stripe_bytes))
+  seams = albums.with_seams(usual_stripe_bytes)
+  compare("the album with seams", seams)
+  compare("the WAV with seams", albums.as_wavs(seams, is_float: false))
+
+  // Its silence is left as holes, but not in unsigned bytes, where it isn't zeros.
+  silent = albums.with_silent_stripe(usual_stripe_bytes)
+  compare("the album with a silent stripe", silent)
+  floats = albums.as_wavs(silent, is_float: true)
+  compare("the WAV with a silent stripe", floats)
+  compare("the one-byte WAV with a silent stripe", Album { ..floats, target_bits: 8 })
 }
