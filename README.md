@@ -6,9 +6,16 @@ it rounds. Tracks that already fit keep their samples, and gaps of true silence 
 
 ## Running it
 
-Build it with `stet build -o tmp/fewerbits`. Tracks are raw PCM: signed, little-endian and
-interleaved, with no header. They have to be integers, since floating-point samples would come out
-as loud noise. This makes two 24-bit stereo tracks, and finishes them for a CD:
+Build it with `stet build -o tmp/fewerbits`. Tracks are WAVs, of integers or of 32-bit floating
+point, and each comes out as an integer WAV with its tags and markers:
+
+```sh
+tmp/fewerbits --bits 16 --fade-out 1-song.wav 8s --out cd mixes/*.wav
+```
+
+A track may also be raw PCM: signed, little-endian and interleaved, with no header. Those have to be
+integers, since floating-point samples would come out as loud noise. This makes two 24-bit stereo
+tracks, and finishes them for a CD:
 
 ```sh
 cd tmp
@@ -32,42 +39,61 @@ track       frames  bits         peak         gaps  result      RMS error  worst
 error is how far the dithered samples are from those that the gain and the fades called for. An LSB
 is one step of the finished depth.
 
+Floating point may go over full scale, by up to 16 times. Those overs are never cut off. The whole
+album is turned down just enough for them, and a track that has one shows `over` as its `bits`.
+
 | Option | Meaning |
 |-|-|
-| `--from BITS` | What each raw sample is stored in: 8, 16, 24 or 32 |
+| `--from BITS` | What each raw sample is stored in: 8, 16, 24 or 32. It's only needed for raw tracks |
 | `--bits BITS` | The depth to finish at, from 2 to 24 |
 | `--out FOLDER` | A new folder, which gets each track under its own name |
 | `--fade-in TRACK TIME`, `--fade-out TRACK TIME` | A linear fade, such as `50ms` or `8s`. Repeat it for other tracks |
-| `--channels N`, `--rate HZ` | 2 and 44100 by default |
+| `--channels N`, `--rate HZ` | For raw tracks, 2 and 44100 by default. A WAV has its own, and is refused if you type others |
 | `--seed N` | Chooses the noise. It's 0 by default |
 | `--block FRAMES` | How much is read at once. It only affects speed and memory. A very small one takes more of both, above all in long silences |
 
-Finished tracks are raw PCM too, in the fewest whole bytes. A 20-bit sample is at the top of three.
+A finished track is the same kind of file as it was, in the fewest whole bytes. A 20-bit sample is
+at the top of three. A WAV loses only its `fact`, `PEAK`, `levl` and `MD5 ` chunks, which describe
+the old samples. NOTES.md lists what's refused.
+
 The exit code is 1 if a file couldn't be read or saved, 2 if an option or a track was refused, and 3
 if the album was saved but its report was lost.
 
+Ctrl-C doesn't clean up. It leaves the unfinished tracks, which may be as large as the album, in a
+hidden folder beside the output, called `.partial-tree-of-NAME`. The next run for that same output
+removes it, or you can delete it yourself.
+
 On four cores, a double album of 96 kHz, 24-bit stereo (160 minutes, or 5.5 GB) takes about a second
 and 4 MB of memory, if its files are in the system's cache. A tenth of that goes on the first pass,
-and the rest is the time that the disk takes to save the result.
+and the rest is the time that the disk takes to save the result. WAVs take the same memory, and
+up to a third longer.
 
 ## How sure it is
 
 src/model.stet says what each finished sample has to be, and src/rules.stet states the rules below
-in its terms. The proofs are about runs that succeed, on files that don't change meanwhile.
+in its terms. src/chunk_model.stet does the same for a WAV's chunks. The proofs are about runs that
+succeed, on files that don't change meanwhile.
 
 **Proved**
 - Every sample that's written is the model's, at any block size and in up to 255 channels. So is
   every sample of the plain version, test/plain.stet, and both choose the same gain. So a seed gives
   exactly the plain version's samples.
-- No sample clips. Each is at the target depth, and under 1.5 LSB from what the gain and the fades
-  call for.
-- The gain is the highest, up to 0 dB, at which no noise could make a sample clip. It never turns a
-  16-bit album down by more than 0.0004 dB.
+- The same music gets the same samples and the same gain, however it's stored. A WAV's samples come
+  from its data chunk alone, and are written between the finished file's head and its tail.
+- A float is taken to the nearest step of 32 bits, ties to even. No album is finished that has one
+  beyond ±16.0, or one that isn't a number.
+- No sample clips, and no over is cut off. Each is at the target depth, and under 1.5 LSB from what
+  the gain and the fades call for.
+- The gain is the highest, up to 0 dB, at which no noise could make a sample clip. Unless there are
+  overs, it never turns a 16-bit album down by more than 0.0004 dB.
+- The head and the tail that are put together for a WAV have its other chunks, byte for byte, padded
+  and in order, on their own side of the samples. Only the four about the old samples are left out.
+  Getting those bytes into the file is only tested.
 - Every track keeps its length. Its stripes cover it once each, and each one's writes run from its
   start to its end with nothing skipped. Only zeros are left as holes, and never a stripe's last
   byte.
-- A track is found to fit just if all of its samples do. If the album keeps its level, such a track
-  keeps every sample outside its fades.
+- A track is found to fit just if all of its samples do, which an over never does. If the album
+  keeps its level, such a track keeps every sample outside its fades.
 - Silence in all channels stays silent, if it lasts 10 ms or is at an end of a track. Any other
   sample that isn't kept as it is gets the seed's noise before it's rounded.
 - A fade lasts the nearest whole number of frames, and never makes a sample louder. One of up to
@@ -80,6 +106,7 @@ in its terms. The proofs are about runs that succeed, on files that don't change
 - They start from the options once they're parsed, and end at the calls that read and write files.
   They don't cover opening the right file in the new folder, the disk, or the compiler's vector
   code.
+- They take a WAV's encoding, channels and rate as they were read from its format chunk.
 - If the new folder's name is very long, or someone's leftover is in the way, tracks are saved in
   order by other code. Their samples are worked out in the same way, but handing them and their
   totals over is only tested.
@@ -91,10 +118,14 @@ in its terms. The proofs are about runs that succeed, on files that don't change
   after each stretch of it is read. If either check fails, nothing is saved. A change that keeps a
   file's size and time, and leaves headroom, would go unnoticed, and its samples might get no
   dither.
+- A WAV's chunks are measured again as they're copied, and its size and time are checked after that.
 
 **Only tested**
 - Reading the command line, matching fades to tracks, refusing headers and whatever else can't be
   used, and turning the totals, peaks and gaps into the report's text.
+- Reading a WAV's format chunk, and the format and the sizes in the finished header. Python's `wave`
+  reads the plain form back. The extensible form and floating point are only tried on files that
+  were laid out from the format's description, and not on an editor's own.
 - That the built program gives the plain version's files, in 1 to 255 channels and on tracks of
   several stripes. That's tried with the widest vectors that the machine has, and again without
   AVX-512. On a machine that has AVX2, the code for older processors isn't run.
