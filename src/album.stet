@@ -12,12 +12,12 @@ import ./finish
 import ./model
 import ./pcm { Depth, IntegerEncoding }
 import ./plans { Plan }
+import ./refusals { Problem, Refusal }
 import ./report { Outcome }
 import ./stripes { Stripe }
 import ./survey { Survey }
 import ./tracks { Channels, Format, Rate, Span, Track }
 import ./wav { Wav }
-import ./refusals { Problem, Refusal }
 
 pub type BlockFrames = Int where it >= 1, "has to be at least 1"
 pub type FadeTime = Duration where it >= 0s

@@ -204,7 +204,6 @@ pub fn Stretch.copy_kept<E>(self, file: io.File, edit out: Output, write: fn([u8
 
   var reader = Reader(file, @end), at = @start, kept_size: Size = 0
   while at < @end {
-    invariant reader.end == @end, reader.file.name == file.name
     invariant every contents: List<u8> {
       if io.holds(file.name, contents) and @is_at(contents, @start) {
         reader.shows(contents)

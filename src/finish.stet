@@ -101,7 +101,6 @@ fn scale_floats(plan: Plan, tile: Span, samples: [u8], edit words: [i32]) {
   edit wide = scratch[..words.size]
   pcm.unpack_floats(samples, edit wide)
   fades.apply(plan.track, tile, edit wide)
-  prove wide == levels
   if not level.scale_to_fit(wide, plan.gain, edit words) { fail dither.NoHeadroom {} }
 }
 

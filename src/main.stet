@@ -6,8 +6,8 @@ import system
 import ./album
 import ./drafts
 import ./pcm
-import ./tracks
 import ./refusals { Refusal }
+import ./tracks
 
 type Files = List<cli.File> where it.size > 0
 type Fades = List<(cli.File, album.FadeTime)>

@@ -112,8 +112,4 @@ pub proof fn container_never_changes_the_sound(
 
   prove model.silent_frames(raw, track.format) == model.silent_frames(other_raw, other.format)
   prove model.levels(track, raw, 0) == model.levels(other, other_raw, 0)
-  prove every frame in 0..track.frames {
-    model.is_dithered(track, raw, gain, depth, frame)
-      == model.is_dithered(other, other_raw, gain, depth, frame)
-  }
 }

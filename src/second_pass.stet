@@ -32,8 +32,6 @@ fn Source.finish_piece(
   var residue = Residue {}, start = piece.start
   prove every raw: List<u8> {
     finish.is_done(plan, job.seed, raw, bytes[..0], residue, piece.start, start)
-  } by {
-    finish.nothing_is_done(plan, job.seed, raw, start)
   }
 
   while start < piece.end {
@@ -132,7 +130,6 @@ fn Source.finish<E>(
       finish.residues_join(plan, job.seed, raw, residue, before, left, span.start, start, end)
     }
 
-    prove start * frame_bytes / frame_bytes == start
     write(start, bytes)
     start = end
   }

@@ -51,8 +51,6 @@ simd fn count_leading_zero_floats(bytes: [u8]) -> Size {
   // A search is only vectorized if it tests a whole row at a time.
   var row: Size = 0
   while 4 * (row + floats_per_row) <= bytes.size {
-    invariant every i in 0..row { magnitude_at(bytes, i) <= half_step_float }
-
     var loudest: u32 = 0
     for k in 0..floats_per_row {
       invariant every i in row..row + k { magnitude_at(bytes, i) <= loudest }

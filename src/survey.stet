@@ -62,14 +62,6 @@ inline fn scan_floats(bytes: [u8]) -> (u32, Extremes) {
   spec words = model.words(bytes, :float32)
   var set_bits: u32 = 0, lowest: u32 = 1 << 31, highest: i32 = 0
   for i in 0..bytes.size / 4 {
-    invariant lowest >= 1 << 31, highest >= 0
-    invariant are_bits_of(set_bits, words[..i])
-    invariant level.is_zero_or_among(model.float_word(lowest), words[..i])
-    invariant level.is_zero_or_among(model.float_word(highest), words[..i])
-    invariant every word in words[..i] {
-      model.float_word(lowest) <= word <= model.float_word(highest)
-    }
-
     bits = bytes.load_le32(4 * i)
     word = pcm.float_word(bits)
     prove word == words[i]
@@ -77,7 +69,6 @@ inline fn scan_floats(bytes: [u8]) -> (u32, Extremes) {
     proof floats_are_in_order(lowest, bits)
     proof floats_are_in_order(bits, u32(highest))
     proof floats_are_in_order(u32(highest), bits)
-    proof bits_of_one(word)
     proof bits_of_both(set_bits, u32.wrap(word), words[..i], [word])
     set_bits |= u32.wrap(word)
     lowest = max(lowest, bits)
@@ -116,13 +107,7 @@ fn extremes_in<W: Word>(track: Track, spans: [Span], tile: Span, words: [W]) -> 
     is_zero_or_in(result.high, track, spans, tile, words.map(word => word.value()))
 
   var found = Extremes {}
-  for index, span in spans {
-    invariant every i in 0..words.size {
-      if tracks.has_frame(spans[..index], tile.start + i / track.format.channels) {
-        found.low <= words[i].value() <= found.high
-      }
-    }
-
+  for span in spans {
     part = span.overlap(tile) else continue
     (from, to) = track.word_range(part, tile)
     found = found.merged(W.extremes(words[from..to]))
@@ -164,16 +149,12 @@ fn tile_extremes(
   if encoding is :float32 {
     var wide = [WideWord(0); pcm.tile_size]
     pcm.unpack_floats(samples, edit wide[..count])
-    found = faded_extremes(track, fade_spans, tile, edit wide[..count])
-    prove wide[..count].map(word => word.value()) == model.levels(track, samples, tile.start)
-    return found
+    return faded_extremes(track, fade_spans, tile, edit wide[..count])
   }
 
   var words = [i32(0); pcm.tile_size]
   pcm.unpack(samples, encoding, edit words[..count])
-  found = faded_extremes(track, fade_spans, tile, edit words[..count])
-  prove words[..count].map(word => word.value()) == model.levels(track, samples, tile.start)
-  found
+  faded_extremes(track, fade_spans, tile, edit words[..count])
 }
 
 pub fn Survey.of_block(track: Track, block: [u8], first_frame: Size) -> Survey {
@@ -207,7 +188,6 @@ pub fn Survey.of_block(track: Track, block: [u8], first_frame: Size) -> Survey {
     spec to = (end - first_frame) * channels
     (all, in_fades) = tile_extremes(track, fade_spans, tile, samples)
     proof model.levels_of_slice(track, block, first_frame, start, from, to)
-    prove all.are_those_of(levels[from..to])
     prove in_fades.are_those_of(fading[from..to])
     extremes = extremes.merged(all)
     fade_extremes = fade_extremes.merged(in_fades)

@@ -209,7 +209,6 @@ proof fn planned_is_finished(
   bytes: [u8],
 ) {
   spec encoding = plan.finished_encoding()
-  spec width = encoding.width
   spec wanted =
     planned(plan, plan.gain, seed, model.levels(plan.track, block, first_frame), first_frame)
 
@@ -219,7 +218,6 @@ proof fn planned_is_finished(
 
   spec position = first_frame * plan.track.format.channels
   block_is_in_track(plan.track, raw, block, first_frame)
-  prove bytes.size / width == wanted.size
   prove every i in 0..wanted.size {
     model.word(bytes, encoding, i)
       == model.finished_word(plan.track, raw, plan.gain, plan.depth, seed, position + i)

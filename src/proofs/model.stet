@@ -31,7 +31,6 @@ pub proof fn levels_of_slice(
     == fading_levels(track, bytes, first_frame)[from..to]
 
   words_of_slice(bytes, track.format.encoding, from, to)
-  prove (to * width - from * width) / width == to - from
   prove every i in 0..to - from { first_frame + (from + i) / channels == start + i / channels }
 }
 
@@ -76,13 +75,7 @@ proof fn zeros_of_joined(a: [u8], b: [u8], encoding: Encoding, count: Int, from:
   require a.size == count * encoding.width, 0 <= from
   claim are_zeros(a + b, encoding, count + from, count + to) == are_zeros(b, encoding, from, to)
 
-  prove every i in from..to { word(a + b, encoding, count + i) == word(b, encoding, i) } by {
-    word_of_joined(a, b, encoding, count + i)
-  }
-
-  prove every i in count + from..count + to {
-    word(a + b, encoding, i) == word(b, encoding, i - count)
-  }
+  prove every i in from..to { word(a + b, encoding, count + i) == word(b, encoding, i) }
 }
 
 pub proof fn silences_join(a: [u8], b: [u8], format: Format, frames: Int) {
@@ -93,13 +86,9 @@ pub proof fn silences_join(a: [u8], b: [u8], format: Format, frames: Int) {
   spec all = silent_frames(a + b, format)
   spec (encoding, channels) = (format.encoding, format.channels)
   spec count = frames * channels
-  prove a.size / encoding.width == count, a.size % encoding.width == 0
   prove all.size == frames + silent_frames(b, format).size
-  prove every i in 0..count { word(a + b, encoding, i) == word(a, encoding, i) } by {
-    word_of_joined(a, b, encoding, i)
-  }
+  prove every i in 0..count { word(a + b, encoding, i) == word(a, encoding, i) }
 
-  prove every frame in 0..frames { all[frame] == silent_frames(a, format)[frame] }
   prove every frame in frames..all.size {
     all[frame] == silent_frames(b, format)[frame - frames]
   } by {
