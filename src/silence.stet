@@ -98,9 +98,15 @@ fn start_of_zeros(bytes: [u8], encoding: Encoding, to: Size) -> Size {
   claim result <= to, model.are_zeros(bytes, encoding, result, to)
   claim result == 0 or model.word(bytes, encoding, result - 1) != 0
 
-  var start = to
-  while start > 0 and pcm.wide_word_at(bytes, encoding, start - 1) == 0 { start -= 1 }
-  start
+  if encoding is :float32 {
+    var start = to
+    while start > 0 and pcm.wide_word_at(bytes, :float32, start - 1) == 0 { start -= 1 }
+    return start
+  }
+
+  zero: u8 = if encoding is :unsigned8 { 0x80 } else { 0 }
+  last_sound = bytes[..to * encoding.width].find_last_where(byte => byte != zero)
+  if last_sound is some(index) { index / encoding.width + 1 } else { 0 }
 }
 
 // The run of silent frames that `frame` is in, if it's silent.
