@@ -136,6 +136,13 @@ fn wav_in(file: io.File, stat: io.Stat) -> Wav? {
 
 fn inspect(job: Job, index: Size) -> Source {
   claim if succeeds { result.is_asked_for(job, index) }
+  claim if succeeds {
+    any wav_in(file, stat) returned found {
+      file.name == result.input.path.display()
+        and stat == result.stat
+        and identical(found, result.wav)
+    }
+  }
 
   input = job.inputs[index]
   if job.inputs[..index].any(earlier => earlier.name == input.name) { fail Problem.same_name }
