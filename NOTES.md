@@ -1,12 +1,13 @@
 # Notes
 
 ## Open questions about the spec
-- **Is a WAV's count of bytes a second one of its "sizes"?** Taken as yes. If it isn't the rate
-  times a frame's size, the rate itself is in doubt, so the WAV is refused. So is one whose finished
-  count wouldn't fit in the header.
-- **What about a last pad byte that's there, but that the RIFF size leaves out?** Taken as a size
-  that disagrees with the length, like any other byte after the RIFF chunk's end. A last pad byte
-  that's missing is forgiven whether or not the RIFF size counts it.
+- **What if a sample could clip at the gain that `--gain` asks for?** Rule 1 outranks the option,
+  and rule 10 rules out turning the album down further. So the album is refused, with exit 2, and
+  the message names the first such track and the highest gain that the whole album has room for.
+  "Could clip" means with any noise, as when the program chooses, so the seed makes no difference.
+- **Should the figure in an album's report always be accepted as its `--gain`?** It's rounded to the
+  nearest millionth of a decibel, so it may be just above the gain that the album got. Then that
+  album, or a bonus track that's as loud, is refused, and the message gives a millionth less.
 
 ## Rules that must always hold
 1. No sample clips, however hot an accepted mix is.
@@ -20,10 +21,17 @@
 8. The container never changes the sound. A WAV gets exactly the samples that the same music would
    get as a raw track, and no header or tag ever becomes sound.
 9. My tags and markers come through intact.
+10. The gain in the report is the one that every track got.
+11. An album that's finished without `--gain` has the bytes and the report that it had before there
+    was such an option.
 
 ## Other rules
 - The gain never turns an album up. It's one gain for all, so if any track needs headroom, even the
   tracks that fit are turned down and dithered.
+- `--gain` takes a plain decimal from -60 to 0, with at most six places, which may end in `dB`. It
+  may have a sign, so `+0` is zero, and needs a digit on only one side of its point. Its factor is
+  10^(DB/20), to the nearest multiple of 2^-30, and all else goes as if the program had chosen that.
+- With `--gain`, the gain line has that figure to six places, or `0` for zero, and ends "as asked".
 - A track that fits, in an album that keeps its level, is dithered only inside its fades.
 - "The very same samples" may be stored in fewer or more bytes, as when 16-bit music arrives in a
   24-bit file. If they're stored as they were, each of their bytes stays the same.
@@ -31,8 +39,8 @@
 - A floating-point sample is first taken to the nearest step of a 32-bit integer, ties to even, and
   is never limited to full scale. Bits, gaps and everything else go by that value.
 - A value of 1.0 or more, or below -1.0, is an over. A track with one never fits, and its `bits` are
-  `over`, even if the over is faded away. If there's such a track and the gain is below 0 dB, the
-  gain line ends "to leave room for overs and dither".
+  `over`, even if the over is faded away. If there's such a track and the program chooses a gain
+  below 0 dB, the gain line ends "to leave room for overs and dither".
 - A fade's time is rounded to the nearest frame, at its track's own rate. Its outermost frame is at
   zero, plus dither. Fades that overlap are multiplied.
 - A fade names its track by the file's name alone, or by a path that ends in that name and leads to
@@ -57,6 +65,10 @@
   exactly one data chunk, has sizes that disagree, contradicts a typed `--rate` or `--channels`, or
   would be too large for a WAV once finished. So it is for a sample that isn't a number or is beyond
   ±16.0, even inside a fade.
+- A WAV's sizes disagree if its count of bytes a second isn't its rate times a frame's size. It's
+  too large if the finished count wouldn't fit in the header.
+- A WAV's last pad byte may be there or not, and the RIFF size may count it or not. The finished
+  file is the same. Any other byte after the RIFF chunk's end has the album refused.
 - Other kinds of audio file are refused, with the advice to convert them to WAV. Those that are
   known are RIFX, RF64, BW64, Wave64, AIFF, CAF, AU, FLAC, Ogg, M4A and any that has an ID3 tag in
   front. Any other file is taken for raw samples.
