@@ -97,8 +97,8 @@ fn Reader.chunk_at(edit self, at: Size) -> Chunk? {
 }
 
 // Returns the chunks from `start` up to the next format or data chunk, and that one if there is
-// one.
-pub fn Reader.stretch_from(edit self, start: Size) -> (Stretch, Chunk?) {
+// one. Only a pad byte may lie past `riff_end`.
+pub fn Reader.stretch_from(edit self, start: Size, riff_end: Size) -> (Stretch, Chunk?) {
   claim if succeeds { @follows(old self) }
   claim every contents: List<u8> {
     if succeeds
@@ -124,6 +124,7 @@ pub fn Reader.stretch_from(edit self, start: Size) -> (Stretch, Chunk?) {
     }
 
     chunk = @chunk_at(at) else fail Problem.wrong_sizes
+    if chunk.end() > riff_end { fail Problem.wrong_sizes }
     if chunk.has_id("fmt ") or chunk.has_id("data") {
       return (Stretch { start, end: at, kept_size }, chunk)
     }

@@ -11,7 +11,7 @@ fn file_of(bytes: [u8]) -> io.File {
 fn first_stretch(bytes: [u8]) -> (Stretch, Chunk?) {
   file = file_of(bytes)
   var reader = Reader(file, bytes.size)
-  reader.stretch_from(0)
+  reader.stretch_from(0, riff_end: bytes.size)
 }
 
 fn written(stretch: Stretch, bytes: [u8]) -> List<u8> {

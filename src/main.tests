@@ -536,6 +536,25 @@ test "a WAV that can't be used stops the whole album" with scenarios {
   })
 }
 
+test "a last pad byte that the RIFF size leaves out is forgiven" with scenarios {
+  counted = Wrapping {}.around(wav_format(24, 1, 256), "1!07# Aq#")
+  with_wavs(() => {
+    write_file("counted/mono.wav", counted)
+    write_file("mono.wav", concat(["RIFF-", counted[5..]]))
+    expect run_command("--bits 16 --out cd mono.wav") == CommandResult {
+      stdout: """
+        Gain: 0 dB
+        track     frames  bits        peak  gaps  result      RMS error  worst error
+        mono.wav       3    24  -8.50 dBFS  none  dithered  -103.4 dBFS     0.25 LSB
+
+        """,
+    }
+
+    expect run_command("--bits 16 --out wanted counted/mono.wav").exit_code == 0
+    expect read_file_bytes("cd/mono.wav") == read_file_bytes("wanted/mono.wav")
+  })
+}
+
 test "--from says nothing about a WAV" (from: StoredBits) with scenarios {
   with_wavs(() => {
     expect run_command("--from {from} --bits 16 --out cd 2-old.wav").exit_code == 0

@@ -111,15 +111,15 @@ pub fn Wav.read(file: io.File, file_size: Size) -> Wav {
 
   var reader = chunks.Reader(file, file_size)
 
-  // If the last pad byte is missing, the header may or may not count it.
-  declared = chunks.header_size + Int(reader.bytes_at(4, 4).load_le32(0))
-  if declared != file_size and declared != file_size.round_up(2) { fail Problem.wrong_sizes }
+  // The last pad byte may be there or not, and the header may count it or not.
+  riff_end = chunks.header_size + Int(reader.bytes_at(4, 4).load_le32(0))
+  if riff_end.round_up(2) != file_size.round_up(2) { fail Problem.wrong_sizes }
 
   (before_format, some(format_chunk)) =
-    reader.stretch_from(riff_header_size) else fail Problem.wrong_chunks
+    reader.stretch_from(riff_header_size, riff_end) else fail Problem.wrong_chunks
   (before_data, some(data)) =
-    reader.stretch_from(format_chunk.next()) else fail Problem.wrong_chunks
-  (after_data, none) = reader.stretch_from(data.next()) else fail Problem.wrong_chunks
+    reader.stretch_from(format_chunk.next(), riff_end) else fail Problem.wrong_chunks
+  (after_data, none) = reader.stretch_from(data.next(), riff_end) else fail Problem.wrong_chunks
   if not (format_chunk.has_id("fmt ") and data.has_id("data")) { fail Problem.wrong_chunks }
 
   fields = copy reader.bytes_at(format_chunk.start, min(Int(format_chunk.size), extensible_size))

@@ -121,6 +121,34 @@ fn rewrapped(bytes: [u8], depth: Depth, samples: [u8]) -> List<u8> {
   written
 }
 
+test "a last pad byte changes nothing, and no other byte may be past the RIFF chunk's end" {
+  mono = plain.Format { ..stereo, channels: 1 }
+  size = each(0..4)
+  last = each("data", "note", "fact")
+  frames = if last == "data" { size } else { 1 }
+  after_data: List<wavs.Chunk> = if last == "data" {
+    []
+  } else {
+    [wavs.Chunk { id: last, body: List.filled(size, u8(0)) }]
+  }
+
+  proper = Wrapping { after_data }.around(mono, List.filled(3 * frames, u8(0)))
+
+  // The file and its RIFF chunk each end near the end of the last chunk's body.
+  (present, counted) = (each(-2..=3), each(-2..=3))
+  body_end = proper.size - size % 2
+  var bytes = copy proper[..body_end + min(present, 0)]
+  bytes.grow_to(body_end + present, each(0, 0xff))
+  bytes.store_le32(4, u32(body_end + counted - 8))
+
+  samples = List.filled(2 * frames, u8(2))
+  if 0 <= present <= size % 2 and 0 <= counted <= size % 2 {
+    expect rewrapped(bytes, 16, samples) == rewrapped(proper, 16, samples)
+  } else {
+    expect read(bytes) fails Problem.wrong_sizes
+  }
+}
+
 test "a finished WAV declares whole bytes of integers, and keeps the rest" (
   seed: u64,
   depth: Depth,
