@@ -1,0 +1,47 @@
+// A gain as the musician types it, and the factor that it stands for.
+import ./level { Factor }
+
+type SixPlaces = Decimal(6)
+pub type Figure = SixPlaces where -60 <= it <= 0
+pub data Decibels { figure: Figure }
+
+pub Decibels is Shown {
+  fn text(self) -> Text {
+    if @figure == 0 { "0" } else { "{@figure}" }
+  }
+}
+
+pub Decibels is FromText {
+  misfit = "has to be a decimal from -60 to 0 with at most six places, such as -1.5dB"
+
+  fn read(text: Str) -> Decibels? {
+    number = text.trim_suffix("dB")
+
+    // A Decimal would also take an exponent, or zeros past its last place.
+    if number.bytes.any(byte => byte.is_letter()) { return none }
+    if number.cut('.').1 is some(places) and places.size > 6 { return none }
+    Decibels { figure: try Figure.of(try SixPlaces.read(number)) }
+  }
+}
+
+// An F64 is too coarse to tell which way some factors round, so they're worked out to 30 places.
+const one: i128 = 1_000_000_000_000_000_000_000_000_000_000
+const ln_10: i128 = 2_302_585_092_994_045_684_017_991_454_684
+
+fn mul_div(a: i128, b: i128, divisor: i128) -> i128 {
+  a.mul_div(b, divisor, :half_even) else panic("nothing here is much over a thousand")
+}
+
+// 10^(figure/20), to the nearest multiple of 2^-30.
+pub fn Decibels.factor(self) -> Factor {
+  // That's one over e^x, whose series is summed until its terms vanish.
+  x = mul_div(ln_10, -@figure.units, 20_000_000)
+  var sum: i128 = 0, term = one, n = 0
+  while term > 0 {
+    sum += term
+    n += 1
+    term = mul_div(term, x, n * one)
+  }
+
+  Factor(mul_div(level.unity, one, sum))
+}
