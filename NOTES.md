@@ -3,7 +3,7 @@
 ## Open questions about the spec
 - **What if a sample could clip at the gain that `--gain` asks for?** Rule 1 outranks the option,
   and rule 10 rules out turning the album down further. So the album is refused, with exit 2, and
-  the message names the first such track and the highest gain that the whole album has room for.
+  the message names the first such track and the highest lower gain that the album has room for.
   "Could clip" means with any noise, as when the program chooses, so the seed makes no difference.
 - **Should the figure in an album's report always be accepted as its `--gain`?** It's rounded to the
   nearest millionth of a decibel, so it may be just above the gain that the album got. Then that

@@ -6,13 +6,15 @@ import file_trees
 import io
 import system
 import tasks
+import ./decibels { Decibels }
 import ./dither { Residue }
 import ./drafts { Draft, Unsynced, Writer }
 import ./finish
+import ./level { Factor }
 import ./model
 import ./pcm { Depth, IntegerEncoding }
 import ./plans { Plan }
-import ./refusals { Problem, Refusal }
+import ./refusals { Problem, Refusal, TooLoud }
 import ./report { Outcome }
 import ./stripes { Stripe }
 import ./survey { Survey }
@@ -28,7 +30,8 @@ pub data Fade { time: FadeTime = 0s, track_path: Path? = none }
 // `name` is the last part of `path`, and the finished track is saved under it.
 pub data Input { path: Path, name: Text, fade_in: Fade, fade_out: Fade }
 
-// `channels` and `rate` are none unless they were typed, and then they hold for every track.
+// `channels`, `rate` and `gain` are none unless they were typed, and then they hold for every
+// track.
 pub data Job {
   inputs: List<Input>,
   out: Path,
@@ -36,6 +39,7 @@ pub data Job {
   channels: Channels?,
   rate: Rate?,
   depth: Depth,
+  gain: Decibels?,
   seed: u64,
   block_frames: BlockFrames,
   stripe_bytes: Size = stripes.usual_stripe_bytes,
@@ -224,6 +228,18 @@ spec fn was_checked_last() -> Bool {
   after read_into(_, _, _) returned _ { Source.check_unchanged returned _ }
 }
 
+// A gain that's asked for is never lowered, so it's refused if it leaves a track no headroom.
+fn gain_for(job: Job, sources: [Source], surveys: [Survey]) -> Factor {
+  asked = job.gain else return plans.album_gain(surveys, job.depth)
+  gain = asked.factor()
+  if surveys.find_where(found => not plans.has_headroom(found, gain, job.depth)) is some(index) {
+    highest = decibels.highest_within(plans.gain_for_dither(surveys, job.depth))
+    fail TooLoud { name: sources[index].input.name, highest }
+  }
+
+  gain
+}
+
 // Makes the folder `job.out`, which appears complete or not at all, and never replaces anything.
 // Returns the report.
 pub fn run(job: Job) -> Text {
@@ -274,13 +290,17 @@ pub fn run(job: Job) -> Text {
     }
   }
 
-  // The album has one gain, and at any higher one some track could clip.
+  // The album has one gain. It's the one that was asked for, or else at any higher one some track
+  // could clip.
   claim before add_tracks(_, _, sources, track_plans) {
     every plan in track_plans {
-      plan.gain == track_plans[0].gain and every higher in plan.gain + 1..model.unity + 1 {
-        any source in sources {
-          every raw: List<u8> {
-            if source.holds(raw) { model.could_clip(source.track, raw, higher, job.depth) }
+      plan.gain == track_plans[0].gain and match job.gain {
+        some(asked) => plan.gain == asked.factor()
+        none => every higher in plan.gain + 1..model.unity + 1 {
+          any source in sources {
+            every raw: List<u8> {
+              if source.holds(raw) { model.could_clip(source.track, raw, higher, job.depth) }
+            }
           }
         }
       }
@@ -288,8 +308,8 @@ pub fn run(job: Job) -> Text {
   }
 
   // The report is given the gain that was used, and each track's own survey, plan and error.
-  claim before report.text(its_gain, outcomes) {
-    any add_tracks(_, _, sources, track_plans) returned left {
+  claim before report.text(its_gain, asked, outcomes) {
+    asked == job.gain and any add_tracks(_, _, sources, track_plans) returned left {
       outcomes.size == sources.size and every index, outcome in outcomes {
         source = sources[index]
         outcome.name == source.input.name
@@ -316,7 +336,7 @@ pub fn run(job: Job) -> Text {
     fail Refusal { name: sources[index].input.name, problem: :wild_sample }
   }
 
-  gain = plans.album_gain(surveys, job.depth)
+  gain = gain_for(job, sources, surveys)
   track_plans =
     List.filled_by(sources.size, i => Plan(sources[i].track, surveys[i], gain, job.depth))
 
@@ -351,5 +371,5 @@ pub fn run(job: Job) -> Text {
     residue: residues[i],
   })
 
-  report.text(gain, outcomes)
+  report.text(gain, job.gain, outcomes)
 }

@@ -30,6 +30,7 @@ fn job_for(album: plain.Album, block_frames: BlockFrames, stripe_bytes: Size) ->
     channels: if is_all_raw { format.channels } else { none },
     rate: if is_all_raw { format.rate } else { none },
     depth: album.target_bits,
+    gain: none,
     seed: album.seed,
     block_frames,
     stripe_bytes,

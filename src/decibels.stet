@@ -45,3 +45,20 @@ pub fn Decibels.factor(self) -> Factor {
 
   Factor(mul_div(level.unity, one, sum))
 }
+
+const lowest = Decibels { figure: -60 }
+
+// The highest gain that can be typed whose factor is no more than `limit`.
+pub fn highest_within(limit: Factor) -> Decibels {
+  require lowest.factor() <= limit
+
+  var within = lowest.figure.units, beyond = 1
+  while within + 1 < beyond {
+    middle = (within + beyond) / 2
+    if of_millionths(middle).factor() <= limit { within = middle } else { beyond = middle }
+  }
+
+  of_millionths(within)
+}
+
+fn of_millionths(count: Int) -> Decibels { Decibels { figure: SixPlaces.units(count) } }

@@ -43,3 +43,10 @@ test "the figures whose factors are closest to a tie round the right way" {
   expect factor(-26.904693) == 48_491_456
   expect factor(-14.732255) == 196_918_772
 }
+
+test "the highest gain within a limit is, and the next one up isn't" (figure: Figure) {
+  limit = max(factor(figure) - each(0, 1), factor(-60))
+  highest = highest_within(limit).figure
+  expect factor(highest) <= limit
+  expect highest == 0 or factor(highest + 0.000001) > limit
+}

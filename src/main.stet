@@ -4,9 +4,10 @@ import error
 import io
 import system
 import ./album
+import ./decibels { Decibels }
 import ./drafts
 import ./pcm
-import ./refusals { Refusal }
+import ./refusals { Refusal, TooLoud }
 import ./tracks
 
 type Files = List<cli.File> where it.size > 0
@@ -20,6 +21,7 @@ data Options {
   from: StoredBits?,                  // the bits that each sample of a raw track is stored in
   bits: pcm.Depth,                    // the depth to finish at
   out: cli.File,                      // a new folder for the finished tracks
+  gain: Decibels?,                    // the album's gain, -60 to 0 (default: the highest safe one)
   fade_in: Fades,                     // fade a track in from its start, over a time such as 50ms
   fade_out: Fades,                    // fade a track out to its end, over a time such as 8s
   channels: tracks.Channels?,         // the samples in a frame (default for raw tracks: 2)
@@ -33,6 +35,7 @@ Options is cli.Cli {
   from as "--from BITS"
   bits as "--bits BITS"
   out as "-o --out FOLDER"
+  gain as "--gain DB"
   fade_in as "--fade-in TRACK TIME"
   fade_out as "--fade-out TRACK TIME"
   rate as "--rate HZ"
@@ -83,6 +86,7 @@ fn job_of(options: Options) -> album.Job {
     channels: options.channels,
     rate: options.rate,
     depth: options.bits,
+    gain: options.gain,
     seed: options.seed,
     block_frames: options.block,
   }
@@ -97,6 +101,8 @@ fn main() -> u8 {
   report = album.run(job_of(options)) catch e {
     return match e {
       Refusal(refusal) => stop(2, "{refusal.name}: {refusal.problem.message}")
+      TooLoud(loud) =>
+        stop(2, "{loud.name}: it could clip at that --gain, so ask for {loud.highest} dB or lower")
       io.Error(failure) => stop(1, failure.unquoted())
       drafts.Unsaved(failure) => stop(1, "couldn't save the album: {failure.cause.unquoted()}")
       error.Error(failure) => stop(1, "couldn't save the album: {failure.operator_message()}")

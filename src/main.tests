@@ -617,3 +617,112 @@ test "a WAV that's retagged meanwhile is finished as one version, or not at all"
 test "whatever fails, WAVs are saved whole too, or not at all" with scenarios {
   with_wavs(() => check_all_or_nothing("--bits 16 -o out 1-song.wav 2-old.wav"))
 }
+
+test "a gain that's asked for turns down even a track that fits" with scenarios {
+  with_wavs(() => {
+    expect run_command(
+      "--bits 16 --gain -1.5dB --fade-out 1-song.wav 3ms --out web 1-song.wav 2-old.wav"
+    )
+      == CommandResult {
+        stdout: """
+          Gain: -1.500000 dB, as asked
+          track       frames  bits         peak         gaps  result      RMS error  worst error
+          1-song.wav      16    24  -10.00 dBFS  1 (0.011 s)  dithered  -102.8 dBFS     0.50 LSB
+          2-old.wav        6    16  -13.22 dBFS  1 (0.012 s)  dithered   -99.2 dBFS     0.62 LSB
+
+          """,
+      }
+  })
+}
+
+test "a gain of zero, however it's spelled, leaves a track that fits unchanged" with scenarios {
+  with_wavs(() => {
+    zero = each("-0.0", "0", "+0dB")
+    expect run_command("--bits 16 --gain {zero} --out cd 1-song.wav 2-old.wav") == CommandResult {
+      stdout: """
+        Gain: 0 dB, as asked
+        track       frames  bits         peak         gaps  result      RMS error  worst error
+        1-song.wav      16    24   -8.50 dBFS  1 (0.011 s)  dithered   -99.5 dBFS     0.61 LSB
+        2-old.wav        6    16  -11.72 dBFS  1 (0.012 s)  unchanged        none         none
+
+        """,
+    }
+
+    expect read_file_bytes("cd/2-old.wav") == old_wav
+  })
+}
+
+test "overs and raw tracks get the gain that's asked for" with scenarios {
+  with_wavs(() => {
+    write_file("mix.wav", float_wav(8000, [0.5, 2.0, 0.75, 0.125]))
+    expect run_command("--bits 24 --gain -12.345678 --out web mix.wav") == CommandResult {
+      stdout: """
+        Gain: -12.345678 dB, as asked
+        track    frames  bits        peak  gaps  result      RMS error  worst error
+        mix.wav       4  over  -6.33 dBFS  none  dithered  -145.3 dBFS     0.64 LSB
+
+        """,
+    }
+
+    write_file("bare.raw", raw(24, [0x20_3100, 0x21_3700, 0x10_4100, 0x11_2300]))
+    expect run_command("--from 24 --bits 16 --gain=-60 --out quiet bare.raw") == CommandResult {
+      stdout: """
+        Gain: -60.000000 dB, as asked
+        track     frames  bits         peak  gaps  result     RMS error  worst error
+        bare.raw       2    16  -71.72 dBFS  none  dithered  -97.8 dBFS     0.61 LSB
+
+        """,
+    }
+  })
+}
+
+test "a gain that's out of range, too fine or not a plain decimal is refused" with scenarios {
+  with_wavs(() => {
+    gain = each("0.5", "-60.000001", "-1.2345678", "-1e0", "-inf", "loud", "")
+    outcome = run_command("--bits 16 --gain {gain} --out web 2-old.wav")
+    expect outcome.exit_code == 2 and outcome.stdout == "" and outcome.stderr.contains("--gain")
+    expect read_file_bytes("web/2-old.wav") is none
+  })
+}
+
+fn too_loud(name: Str, highest: Str) -> CommandResult {
+  refused(2, "{name}: it could clip at that --gain, so ask for {highest} dB or lower")
+}
+
+test "a gain that could clip is refused, with one that the whole album has room for"
+    with scenarios {
+  with_wavs(() => {
+    write_file("warm.wav", float_wav(8000, [0.5, 1.25]))
+    write_file("hot.wav", float_wav(8000, [0.5, 2.0]))
+    command = "--bits 16 --out cd 2-old.wav warm.wav hot.wav --gain"
+    expect run_command("{command} {each("0", "-1.938597")}") == too_loud("warm.wav", "-6.020998")
+    expect run_command("{command} {each("-1.938598", "-6.020997")}")
+      == too_loud("hot.wav", "-6.020998")
+    expect read_file_bytes("cd/2-old.wav") is none
+    expect run_command("{command} -6.020998").exit_code == 0
+  })
+}
+
+test "full scale that fits has room for a gain of zero, but not for one just below" with scenarios {
+  with_tracks(() => {
+    command = "--from 24 --bits 16 -o out old/padded.raw --gain"
+    expect run_command("{command} -0.000001") == too_loud("padded.raw", "-0.000133")
+    expect run_command("{command} 0").exit_code == 0
+    expect read_file_bytes("out/padded.raw") == raw(16, [32_767, -32_768, 1, 0])
+  })
+}
+
+test "an over that's faded away needs no room" with scenarios {
+  with_tracks(() => {
+    write_file("hot.wav", float_wav(1000, [0.5, 0.5, 16.0]))
+    expect run_command("--bits 16 --gain 0 --fade-out hot.wav 1ms -o out hot.wav").exit_code == 0
+  })
+}
+
+test "even the hottest mix at the lowest depth is told of a gain that will do" with scenarios {
+  with_tracks(() => {
+    write_file("hot.wav", float_wav(1000, [16.0, -16.0]))
+    expect run_command("--bits 2 --gain -36 -o out hot.wav") == too_loud("hot.wav", "-36.123600")
+    expect run_command("--bits 2 --gain -36.1236 -o out hot.wav").exit_code == 0
+  })
+}

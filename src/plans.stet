@@ -34,7 +34,7 @@ pub spec fn Plan.is_right_for(self, raw: [u8]) -> Bool {
 }
 
 // Whatever would be dithered at this gain has headroom.
-pub spec fn has_headroom(found: Survey, gain: Factor, depth: Depth) -> Bool {
+pub fn has_headroom(found: Survey, gain: Factor, depth: Depth) -> Bool {
   if found.needs_dither_throughout(gain, depth) {
     found.extremes.has_headroom(gain, depth)
   } else {
@@ -66,6 +66,11 @@ pub fn album_gain(surveys: [Survey], depth: Depth) -> Factor {
     return level.unity
   }
 
+  gain_for_dither(surveys, depth)
+}
+
+// The highest gain at which every track could be dithered throughout.
+pub fn gain_for_dither(surveys: [Survey], depth: Depth) -> Factor {
   var album = Extremes {}
   for index, found in surveys {
     invariant every earlier in surveys[..index] { album.covers(earlier.extremes) }
