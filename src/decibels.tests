@@ -1,3 +1,5 @@
+import /test/plain
+
 fn factor(figure: Figure) -> Factor { Decibels { figure }.factor() }
 
 test "a plain decimal is read, with or without dB" {
@@ -32,6 +34,10 @@ test "every 20 dB is a tenth, and only zero keeps the level" {
 test "a factor is the nearest, as far as an F64 can tell" (figure: Figure) {
   exact = F64(level.unity) * F64(10.0).pow(F64(figure) / 20.0)
   expect (F64(factor(figure)) - exact).abs() < 0.500001
+}
+
+test "it's the plain version's, which is worked out in another way" (figure: Figure) {
+  expect factor(figure) == plain.gain_of_cut(-figure.units)
 }
 
 // A search of all 60 million, in 113-bit floating point, found these. An F64 gets the first two

@@ -36,8 +36,14 @@ fn expect_plain_files(made_up: plain.Album, block: Int) {
       write_file(albums.name(index), albums.file(made_up, index))
     }
 
-    expect run_command("{albums.arguments(made_up).join(" ")} --block {block} -o out").exit_code
-      == 0
+    outcome = run_command("{albums.arguments(made_up).join(" ")} --block {block} -o out")
+    if made_up.too_loud_track() is some(index) {
+      expect outcome.exit_code == 2 and read_file_bytes("out/{albums.name(0)}") is none
+      expect outcome.stderr.starts_with("fewerbits: {albums.name(index)}: it could clip")
+      return
+    }
+
+    expect outcome.exit_code == 0
     for index, wanted in albums.finished_files(made_up) {
       expect read_file_bytes("out/{albums.name(index)}") == wanted
     }
@@ -51,6 +57,11 @@ test "the command writes the plain version's tracks" (seed: u64, block: SmallBlo
 test "so it does for WAVs, which keep their other chunks" (seed: u64, block: SmallBlock)
     with scenarios {
   expect_plain_files(albums.make_mixed(seed, max_passage_frames: 12), block)
+}
+
+test "so it does at a gain that's asked for, unless that could clip" (seed: u64, block: SmallBlock)
+    with scenarios {
+  expect_plain_files(albums.with_gain(albums.make_mixed(seed, max_passage_frames: 12)), block)
 }
 
 test "a track that fits keeps its samples, beside one that's dithered" with scenarios {

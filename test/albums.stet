@@ -83,6 +83,19 @@ pub fn make_mixed(seed: u64, max_passage_frames: Int, channels: Int? = none) -> 
   Album { tracks, target_bits, seed }
 }
 
+// Asks for a gain, which is often at an end of its range, or within a millionth of a decibel of the
+// highest that the album has room for.
+pub fn with_gain(album: Album) -> Album {
+  var rng = random.new(~album.seed)
+  highest = -20e6 * (F64(album.highest_gain()) / F64(plain.unity)).log10()
+  edge = highest.to_int() else panic("no album is turned down to nothing")
+  anywhere = rng.between(0, 60_000_000)
+  Album {
+    ..album,
+    asked_cut: one_of(edit rng, [0, edge, edge + 1, anywhere, anywhere, 60_000_000]),
+  }
+}
+
 // The same music as a raw track's. Floating point holds up to 24 bits exactly.
 fn as_wav(track: Track, is_float: Bool) -> Track {
   levels = track.format.decode(track.bytes)
@@ -164,6 +177,10 @@ pub fn finished_files(album: Album) -> List<List<u8>> {
 // The command line that finishes an album, apart from --block and --out.
 pub fn arguments(album: Album) -> List<Text> {
   var words: List<Text> = ["--bits={album.target_bits}", "--seed={album.seed}"]
+  if album.asked_cut is some(cut) {
+    words.push("--gain=-{cut / 1_000_000}.{(cut % 1_000_000).zero_pad(6)}")
+  }
+
   formats = album.tracks.map(track => track.format)
   if formats.first_where(format => not format.is_wav) is some(raw) {
     words.push("--from={raw.bits}")

@@ -35,6 +35,12 @@ fn main() {
     compare("mixed album {seed}", albums.make_mixed(u64(seed), max_passage_frames))
   }
 
+  // The command's own tests try the gains that are refused.
+  for seed in 0..200 {
+    album = albums.with_gain(albums.make_mixed(u64(seed), max_passage_frames: 300))
+    if album.too_loud_track() is none { compare("album {seed} with a gain", album) }
+  }
+
   for channels in 1..=255 {
     compare("{channels} channels", albums.make(u64(channels), max_passage_frames: 100, channels))
     compare(
@@ -45,6 +51,7 @@ fn main() {
 
   seams = albums.with_seams(usual_stripe_bytes)
   compare("the album with seams", seams)
+  compare("the album with seams and a gain", Album { ..seams, asked_cut: 1_500_000 })
   compare("the WAV with seams", albums.as_wavs(seams, is_float: false))
 
   // Its silence is left as holes, but not in unsigned bytes, where it isn't zeros.

@@ -20,7 +20,8 @@ pub data Format {
 // `bytes` are the samples alone, with no header. The fades' lengths are in frames.
 pub data Track { format: Format, bytes: List<u8>, fade_in: Int, fade_out: Int }
 
-pub data Album { tracks: List<Track>, target_bits: Int, seed: u64 }
+// `asked_cut` is how far below 0 dB the gain is asked to be, in millionths of a decibel.
+pub data Album { tracks: List<Track>, target_bits: Int, seed: u64, asked_cut: Int? = none }
 
 // `errors` has one number for each dithered sample: how far off it is, in 256ths of a step.
 pub data FinishedTrack { bytes: List<u8>, errors: List<Int> }
@@ -271,8 +272,31 @@ fn Album.could_clip(self, samples: [Sample], gain: Int) -> Bool {
   })
 }
 
-fn Album.gain(self) -> Int {
-  claim if @is_valid() { @has_gain(result) }
+// The gain that's `cut` millionths of a decibel down. The factor for one millionth is raised to
+// that power by squaring, to 36 places.
+pub fn gain_of_cut(cut: Int) -> Int {
+  one: i128 = 1_000_000_000_000_000_000_000_000_000_000_000_000
+  var factor = one, square: i128 = 999_999_884_870_751_977_670_099_562_281_224_128
+  for bit in 0..26 {
+    if (cut >> bit) % 2 == 1 {
+      factor = factor.mul_div(square, one, :half_even) else panic("it's at most one")
+    }
+
+    square = square.mul_div(square, one, :half_even) else panic("it's at most one")
+  }
+
+  Int(factor.mul_div(unity, one, :half_even) else panic("it's at most unity"))
+}
+
+// The first track that could clip at the gain that's asked for. If there's one, the album is
+// refused.
+pub fn Album.too_loud_track(self) -> Int? {
+  gain = gain_of_cut(try @asked_cut)
+  @tracks.find_where(track => @could_clip(@samples(track), gain))
+}
+
+pub fn Album.highest_gain(self) -> Int {
+  claim if @is_valid() { @has_highest_gain(result) }
 
   var samples = List<Sample>()
   for done, track in @tracks {
@@ -362,6 +386,6 @@ pub fn Album.finish(self) -> FinishedAlbum {
       and every index, track in result.tracks { @has_finished(index, result.gain, track) }
   }
 
-  gain = @gain()
+  gain = if @asked_cut is some(cut) { gain_of_cut(cut) } else { @highest_gain() }
   FinishedAlbum { gain, tracks: List.filled_by(@tracks.size, i => @finish_track(i + 1, gain)) }
 }

@@ -128,8 +128,14 @@ pub spec fn Album.is_valid(self) -> Bool {
   @has_valid_depth() and every track in @tracks { @accepts(track) }
 }
 
-// It's the highest gain, up to unity, at which no track could clip.
 pub spec fn Album.has_gain(self, gain: Int) -> Bool {
+  require @is_valid()
+
+  if @asked_cut is some(cut) { gain == gain_of_cut(cut) } else { @has_highest_gain(gain) }
+}
+
+// It's the highest gain, up to unity, at which no track could clip.
+pub spec fn Album.has_highest_gain(self, gain: Int) -> Bool {
   require @is_valid()
 
   0 <= gain <= unity
