@@ -230,6 +230,11 @@ spec fn was_checked_last() -> Bool {
 
 // A gain that's asked for is never lowered, so it's refused if it leaves a track no headroom.
 fn gain_for(job: Job, sources: [Source], surveys: [Survey]) -> Factor {
+  // It's refused for no other reason.
+  claim succeeds
+    or (job.gain is some(wanted)
+      and any found in surveys { not plans.has_headroom(found, wanted.factor(), job.depth) })
+
   asked = job.gain else return plans.album_gain(surveys, job.depth)
   gain = asked.factor()
   if surveys.find_where(found => not plans.has_headroom(found, gain, job.depth)) is some(index) {

@@ -51,6 +51,7 @@ const lowest = Decibels { figure: -60 }
 // The highest gain that can be typed whose factor is no more than `limit`.
 pub fn highest_within(limit: Factor) -> Decibels {
   require lowest.factor() <= limit
+  claim result.factor() <= limit
 
   var within = lowest.figure.units, beyond = 1
   while within + 1 < beyond {

@@ -71,6 +71,11 @@ pub fn album_gain(surveys: [Survey], depth: Depth) -> Factor {
 
 // The highest gain at which every track could be dithered throughout.
 pub fn gain_for_dither(surveys: [Survey], depth: Depth) -> Factor {
+  // Any lower gain would do too.
+  claim every lower in 0..result + 1 {
+    every found in surveys { has_headroom(found, i32(lower), depth) }
+  }
+
   var album = Extremes {}
   for index, found in surveys {
     invariant every earlier in surveys[..index] { album.covers(earlier.extremes) }
