@@ -53,3 +53,8 @@ for name in TRACKS:
 
 shutil.rmtree("usual")
 shutil.rmtree("odd")
+
+report = finish("asked", "--gain", "-1.5dB")
+assert report.startswith("Gain: -1.500000 dB, as asked\n"), report
+assert report.count("-1.50 dBFS  1 (3.000 s)  dithered  -96.3 dBFS") == len(TRACKS), report
+shutil.rmtree("asked")
