@@ -42,11 +42,17 @@ is one step of the finished depth.
 Floating point may go over full scale, by up to 16 times. Those overs are never cut off. The whole
 album is turned down just enough for them, and a track that has one shows `over` as its `bits`.
 
+To choose the gain yourself, add `--gain -1dB`, or the figure from an earlier album's report. Below
+0 dB every track is turned down and dithered, even one that fits. Your gain is never changed, so if
+a sample could clip at it, the album is refused, and you're told the highest lower gain that will
+do. A report's figure is rounded, so music as loud as that album's may need a millionth less.
+
 | Option | Meaning |
 |-|-|
 | `--from BITS` | What each raw sample is stored in: 8, 16, 24 or 32. It's only needed for raw tracks |
 | `--bits BITS` | The depth to finish at, from 2 to 24 |
 | `--out FOLDER` | A new folder, which gets each track under its own name |
+| `--gain DB` | The album's gain, from -60 to 0 with up to six decimal places, such as `-1` or `-1.5dB`. By default it's the highest that can't clip |
 | `--fade-in TRACK TIME`, `--fade-out TRACK TIME` | A linear fade, such as `50ms` or `8s`. Repeat it for other tracks |
 | `--channels N`, `--rate HZ` | For raw tracks, 2 and 44100 by default. A WAV has its own, and is refused if you type others |
 | `--seed N` | Chooses the noise. It's 0 by default |
@@ -77,15 +83,17 @@ succeed, on files that don't change meanwhile.
 **Proved**
 - Every sample that's written is the model's, at any block size and in up to 255 channels. So is
   every sample of the plain version, test/plain.stet, and both choose the same gain. So a seed gives
-  exactly the plain version's samples.
+  exactly the plain version's samples. That both get the same factor from `--gain` is only tested.
 - The same music gets the same samples and the same gain, however it's stored. A WAV's samples come
   from its data chunk alone, and are written between the finished file's head and its tail.
 - A float is taken to the nearest step of 32 bits, ties to even. No album is finished that has one
   beyond ±16.0, or one that isn't a number.
 - No sample clips, and no over is cut off. Each is at the target depth, and under 1.5 LSB from what
   the gain and the fades call for.
-- The gain is the highest, up to 0 dB, at which no noise could make a sample clip. Unless there are
-  overs, it never turns a 16-bit album down by more than 0.0004 dB.
+- Without `--gain`, the gain is the highest, up to 0 dB, at which no noise could make a sample clip.
+  Unless there are overs, it never turns a 16-bit album down by more than 0.0004 dB.
+- With `--gain`, every track gets the factor that's worked out from your figure, and the report is
+  given that figure. It's refused as too loud just if some noise could make a sample clip.
 - The head and the tail that are put together for a WAV have its other chunks, byte for byte, padded
   and in order, on their own side of the samples. Only the four about the old samples are left out.
   Getting those bytes into the file is only tested.
@@ -123,6 +131,9 @@ succeed, on files that don't change meanwhile.
 **Only tested**
 - Reading the command line, matching fades to tracks, refusing headers and whatever else can't be
   used, and turning the totals, peaks and gaps into the report's text.
+- That the factor for `--gain` is the nearest to 10^(DB/20), which is tried on the five figures that
+  are closest to a tie, among others. And that a refusal advises the highest gain that will do.
+- Checking a WAV's RIFF size against its length and its last pad byte.
 - Reading a WAV's format chunk, and the format and the sizes in the finished header. Python's `wave`
   reads the plain form back. The extensible form and floating point are only tried on files that
   were laid out from the format's description, and not on an editor's own.
