@@ -235,6 +235,16 @@ fn gain_for(job: Job, sources: [Source], surveys: [Survey]) -> Factor {
     or (job.gain is some(wanted)
       and any found in surveys { not plans.has_headroom(found, wanted.factor(), job.depth) })
 
+  claim if succeeds {
+    every found in surveys { plans.has_headroom(found, result, job.depth) }
+  }
+
+  claim if succeeds and job.gain is none {
+    every higher in result + 1..level.unity + 1 {
+      any found in surveys { not plans.has_headroom(found, i32(higher), job.depth) }
+    }
+  }
+
   asked = job.gain else return plans.album_gain(surveys, job.depth)
   gain = asked.factor()
   if surveys.find_where(found => not plans.has_headroom(found, gain, job.depth)) is some(index) {
@@ -356,6 +366,14 @@ pub fn run(job: Job) -> Text {
     }
   } by {
     plans.headroom_is_true(surveys[index], source.track, raw, i32(other), job.depth)
+  }
+
+  prove every higher in gain + 1..model.unity + 1 {
+    job.gain is not none or any source in sources {
+      every raw: List<u8> {
+        if source.holds(raw) { model.could_clip(source.track, raw, higher, job.depth) }
+      }
+    }
   }
 
   options = system.TreeOptions {
