@@ -86,6 +86,8 @@ pub fn gain_for_dither(surveys: [Survey], depth: Depth) -> Factor {
   }
 
   gain = album.safe_gain(depth)
+
+  // The next gain up has no headroom, so no higher one has.
   prove every higher in gain + 1..level.unity { not album.has_headroom(i32(higher), depth) } by {
     more_gain_needs_more_room(album, gain + 1, i32(higher), depth)
   }
@@ -119,7 +121,6 @@ pub fn Plan.new(track: Track, found: Survey, gain: Factor, depth: Depth) -> Plan
 
   var dithered = List<Span>()
   for index, span in inexact {
-    invariant tracks.is_in_order(dithered)
     invariant every part in dithered {
       part.start < part.end
         and tracks.is_clear_of(part, gaps)
@@ -133,7 +134,6 @@ pub fn Plan.new(track: Track, found: Survey, gain: Factor, depth: Depth) -> Plan
     }
 
     parts = span.without(gaps)
-    proof tracks.frames_of_both(dithered, parts)
     dithered.append(parts)
   }
 
@@ -143,8 +143,6 @@ pub fn Plan.new(track: Track, found: Survey, gain: Factor, depth: Depth) -> Plan
   } by {
     survey.fit_is_true(found, track, raw, depth)
     spec silent = model.silent_frames(raw, track.format)
-    prove silent.size == track.frames
-    prove silence.are_runs_of(found.silent_runs, silent, track.format.rate, 0)
     prove every frame in 0..track.frames {
       tracks.has_frame(plan.gaps, frame) == model.is_in_gap(silent, track.format.rate, frame)
     }

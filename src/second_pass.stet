@@ -30,10 +30,6 @@ fn Source.finish_piece(
   }
 
   var residue = Residue {}, start = piece.start
-  prove every raw: List<u8> {
-    finish.is_done(plan, job.seed, raw, bytes[..0], residue, piece.start, start)
-  }
-
   while start < piece.end {
     spec used = (start - piece.start) * plan.finished_frame_bytes()
 

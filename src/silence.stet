@@ -44,8 +44,6 @@ simd fn count_leading_zero_floats(bytes: [u8]) -> Size {
 
   prove every i in 0..bytes.size / 4 {
     (model.word(bytes, :float32, i) == 0) == (magnitude_at(bytes, i) <= half_step_float)
-  } by {
-    prove model.word(bytes, :float32, i) == pcm.wide_word_at(bytes, :float32, i)
   }
 
   // A search is only vectorized if it tests a whole row at a time.
