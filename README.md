@@ -81,45 +81,43 @@ in its terms. src/chunk_model.stet does the same for a WAV's chunks. The proofs 
 succeed, on files that don't change meanwhile.
 
 **Proved**
-- Every sample that's written is the model's, at any block size and in up to 255 channels. So is
-  every sample of the plain version, test/plain.stet, and both choose the same gain. So a seed gives
-  exactly the plain version's samples. That both get the same factor from `--gain` is only tested.
-- The same music gets the same samples and the same gain, however it's stored. A WAV's samples come
-  from its data chunk alone, and are written between the finished file's head and its tail.
+- At the same gain, a seed gives exactly the samples of the plain version, test/plain.stet, at any
+  block size and in up to 255 channels. Without `--gain`, the two also choose the same gain.
+- The same music gets the same samples and the same gain, however it's stored. Once a file is known
+  to be a WAV, only its data chunk becomes sound.
 - A float is taken to the nearest step of 32 bits, ties to even. No album is finished that has one
   beyond ±16.0, or one that isn't a number.
 - No sample clips, and no over is cut off. Each is at the target depth, and under 1.5 LSB from what
   the gain and the fades call for.
 - Without `--gain`, the gain is the highest, up to 0 dB, at which no noise could make a sample clip.
-  Unless there are overs, it never turns a 16-bit album down by more than 0.0004 dB.
-- With `--gain`, every track gets the factor that's worked out from your figure, and the report is
-  given that figure. It's refused as too loud just if some noise could make a sample clip.
-- The head and the tail that are put together for a WAV have its other chunks, byte for byte, padded
-  and in order, on their own side of the samples. Only the four about the old samples are left out.
-  Getting those bytes into the file is only tested.
-- Every track keeps its length. Its stripes cover it once each, and each one's writes run from its
-  start to its end with nothing skipped. Only zeros are left as holes, and never a stripe's last
-  byte.
-- A track is found to fit just if all of its samples do, which an over never does. If the album
-  keeps its level, such a track keeps every sample outside its fades.
+  An album with no overs that's finished at 16 bits is turned down by 0.0004 dB at most.
+- With `--gain`, every track is multiplied by the one factor that's worked out from your figure. The
+  check for headroom refuses that gain if some noise could make a sample clip, and never otherwise.
+- A WAV's tags, markers and other chunks are gathered byte for byte and in order, before or after
+  the samples as they were. Only the four about the old samples are left out. Getting those bytes
+  into the file is only tested.
+- Every track keeps its length: each sample is saved in its own place, and none is skipped.
+- A track is found to fit if all of its samples do, and never otherwise. An over never fits. At a
+  gain of 0 dB, a track that fits keeps every sample outside its fades.
 - Silence in all channels stays silent, if it lasts 10 ms or is at an end of a track. Any other
-  sample that isn't kept as it is gets the seed's noise before it's rounded.
+  sample that isn't kept as it is gets the seed's noise before it's rounded. That this leaves no
+  distortion is only tested, and has an exception, below.
 - A fade lasts the nearest whole number of frames, and never makes a sample louder. One of up to
   2^32 frames is a straight line, to two parts in a billion.
-- The totals behind a track's RMS and worst error are those of all its dithered samples, each
-  measured to a 256th of an LSB. The report is made from the gain that was used, and each row from
-  its own track's totals, peaks and gaps.
+- The report starts from the gain that was used, and from each track's own peaks, gaps and errors.
+  The errors are those of all its dithered samples, each measured to a 256th of an LSB. Working out
+  the printed figures from these is only tested.
 
 **Where the proofs stop**
 - They start from the options once they're parsed, and end at the calls that read and write files.
   They don't cover opening the right file in the new folder, the disk, or the compiler's vector
   code.
-- They take a WAV's encoding, channels and rate as they were read from its format chunk.
-- If the new folder's name is very long, or someone's leftover is in the way, tracks are saved in
-  order by other code. Their samples are worked out in the same way, but handing them and their
-  totals over is only tested.
-- They don't show that a run succeeds, beyond this: a block of a file that hasn't changed is never
-  refused for lack of headroom.
+- They take it on trust that a file was rightly found to be a WAV or a raw track, and that a WAV's
+  encoding, channels and rate were read correctly.
+- If the new folder's name is very long, or someone's leftover is in the way, tracks are saved by
+  other code. Their samples are worked out in the same way, but saving them and passing their errors
+  to the report is only tested.
+- They don't show that a run succeeds, only that the checks for headroom never stop one needlessly.
 
 **Checked on every run**
 - Samples are checked for headroom again as they're dithered, and a file's size and time are checked
@@ -129,18 +127,23 @@ succeed, on files that don't change meanwhile.
 - A WAV's chunks are measured again as they're copied, and its size and time are checked after that.
 
 **Only tested**
-- Reading the command line, matching fades to tracks, refusing headers and whatever else can't be
-  used, and turning the totals, peaks and gaps into the report's text.
+- Reading the command line, matching fades to tracks, telling a WAV from a raw track, and refusing
+  other audio files and whatever else can't be used.
+- The figures that the report prints, including the gain in decibels and each peak after the gain.
 - That the factor for `--gain` is the nearest to 10^(DB/20), which is tried on the five figures that
-  are closest to a tie, among others. And that a refusal advises the highest gain that will do.
+  are closest to a tie, among others. Also that the plain version gets the same factor, and that a
+  refusal advises the highest gain that will do.
 - Checking a WAV's RIFF size against its length and its last pad byte.
 - Reading a WAV's format chunk, and the format and the sizes in the finished header. Python's `wave`
   reads the plain form back. The extensible form and floating point are only tried on files that
   were laid out from the format's description, and not on an editor's own.
-- That the built program gives the plain version's files, in 1 to 255 channels and on tracks of
-  several stripes. That's tried with the widest vectors that the machine has, and again without
-  AVX-512. On a machine that has AVX2, the code for older processors isn't run.
+- That the built program gives the plain version's files, in 1 to 255 channels and on tracks long
+  enough for several cores to share. That's tried with the widest vectors that the machine has, and
+  again without AVX-512. On a machine that has AVX2, the code for older processors isn't run.
 - That the noise is as good as random, so the error is a flat and steady hiss with no harmonics.
+  That isn't so if you turn down or fade a track that this program has already dithered, with the
+  same seed: quiet music then gets faint harmonics (see REVIEWS.md). Start from the original mix, or
+  give the second run another `--seed`.
 - That the album is saved whole or not at all, through a kill, a power cut, a failing disk or a
   second run, and that nothing is written over.
 
