@@ -737,3 +737,34 @@ test "even the hottest mix at the lowest depth is told of a gain that will do" w
     expect run_command("--bits 2 --gain -36.1236 -o out hot.wav").exit_code == 0
   })
 }
+
+const quiet_samples = raw(24, List.filled_by(24, i => (7 + 37 * i) % 120 + 256 * (i % 3)))
+const quiet_wav = Wrapping {}.around(wav_format(24, 1, 1024), quiet_samples)
+
+test "a master, and the CD that's made from it, each get the seed of their own samples"
+    with scenarios {
+  with_tracks(() => {
+    write_file("quiet.wav", quiet_wav)
+    master = run_command("--bits 20 --out master quiet.wav")
+    expect master == CommandResult {
+      stdout: """
+        Gain: 0 dB
+        track      frames  bits         peak  gaps  result      RMS error  worst error
+        quiet.wav      24    24  -83.01 dBFS  none  dithered  -120.4 dBFS     1.06 LSB
+
+        """,
+    }
+
+    expect run_command("--bits 16 --out cd master/quiet.wav") == CommandResult {
+      stdout: """
+        Gain: 0 dB
+        track      frames  bits         peak  gaps  result     RMS error  worst error
+        quiet.wav      24    20  -83.03 dBFS  none  dithered  -96.6 dBFS     1.25 LSB
+
+        """,
+    }
+
+    expect run_command("--bits 20 --seed 1956864 --out typed quiet.wav") == master
+    expect read_file_bytes("typed/quiet.wav") == read_file_bytes("master/quiet.wav")
+  })
+}

@@ -9,6 +9,7 @@ import os
 import statistics
 import struct
 import subprocess
+import tempfile
 
 RATE = 48_000
 WINDOW = 4096
@@ -75,3 +76,45 @@ finished, _ = finish("ending", ending, "--fade-out", "ending", f"{len(ending) * 
 wanted = [n / 256 * (len(ending) - 1 - i) / len(ending) for i, n in enumerate(ending)]
 for window in windows([after - before for before, after in zip(wanted, finished)]):
     assert abs(rms(window) - 0.5) < 0.025, rms(window)
+
+
+def finish_in_turn(samples, *runs):
+    """Takes 24-bit mono samples through runs that end at 16 bits. Each is a depth and options."""
+    folder, stored_bits = tempfile.mkdtemp(dir="."), 24
+    with open(f"{folder}/take", "wb") as file:
+        file.write(b"".join(n.to_bytes(3, "little", signed=True) for n in samples))
+    for bits, *options in map(str.split, runs):
+        command = [os.environ["PROGRAM"], f"--from={stored_bits}", f"--bits={bits}", *options]
+        layout = ["--channels=1", f"--rate={RATE}"]
+        subprocess.check_output([*command, *layout, "--out=next", "take"], cwd=folder)
+        folder, stored_bits = f"{folder}/next", 8 * math.ceil(int(bits) / 8)
+    with open(f"{folder}/take", "rb") as file:
+        return struct.unpack(f"<{len(samples)}h", file.read())
+
+
+def loudest_harmonic_dbfs(samples):
+    """The loudest harmonic of 1 kHz, in 16-bit samples."""
+    cycle = [sum(samples[at::48]) for at in range(48)]
+    loudest = max(
+        abs(sum(n * cmath.exp(-2j * math.pi * khz * at / 48) for at, n in enumerate(cycle)))
+        for khz in range(2, 24)
+    )
+    return 20 * math.log10(2 * loudest / len(samples) / 32768)
+
+
+# A finished track can be finished again. Hiss alone measures up to about -143 dBFS here.
+long_tone = [round(256 * math.sin(2 * math.pi * i / 48)) for i in range(48)] * 30_000
+for runs in (
+    ["16", "16 --gain -6"],
+    ["16", "16 --fade-out take 30s"],
+    ["20", "16"],
+    ["20", "16", "16 --gain -1"],
+):
+    harmonic = loudest_harmonic_dbfs(finish_in_turn(long_tone, *runs))
+    assert harmonic < -140, (runs, harmonic)
+
+# The hiss of eight stems adds up as unrelated noise does, though they're finished one at a time.
+stems = [tone(steps) for steps in range(10, 18)]
+mix = map(sum, zip(*(finish_in_turn(stem, "16") for stem in stems)))
+hiss = rms([after - sum(before) / 256 for after, before in zip(mix, zip(*stems))])
+assert abs(20 * math.log10(hiss / 32768) + 87.3) < 0.1, 20 * math.log10(hiss / 32768)
