@@ -1,4 +1,5 @@
 // These tests run the real main on a simulated machine.
+import random
 import sim
 import server/scenarios {
   CommandResult, check_all_or_nothing, check_concurrent, read_file_bytes, run_command, write_file,
@@ -766,5 +767,68 @@ test "a master, and the CD that's made from it, each get the seed of their own s
 
     expect run_command("--bits 20 --seed 1956864 --out typed quiet.wav") == master
     expect read_file_bytes("typed/quiet.wav") == read_file_bytes("master/quiet.wav")
+  })
+}
+
+// A tenth of a second of one channel, as levels, and the bits that they use.
+data Take { levels: List<Int>, bits: Int }
+
+fn made_up_tone(edit rng: random.Rng) -> Take {
+  (peak, turn) = (F64(2.0).pow(22.0 * rng.float()), 0.01 + rng.float())
+  levels = List.filled_by(4800, i => {
+    256 * ((peak * (turn * F64(i)).sin()).round().to_int() else panic("it's under full scale"))
+  })
+
+  Take { levels, bits: 24 }
+}
+
+// Finishes a take with fewer bits, a gain or a fade. Returns the error that's added, in steps.
+fn Take.finish(edit self, edit rng: random.Rng, out: Str) -> List<F64> {
+  bits = max(@bits - rng.below(6), 9)
+  is_faded = rng.chance(0.3)
+  cut = if rng.chance(0.3) or (bits == @bits and not is_faded) { rng.between(1, 12) } else { 0 }
+  fade = if is_faded { "--fade-in take 100ms" } else { "" }
+  write_file("take", plain.encode(@levels, 24))
+  expect run_command(
+    "--from 24 --channels 1 --rate 48000 --bits {bits} --gain -{cut} {fade} -o {out} take"
+  ).exit_code == 0
+
+  levels = plain.decode(read_file_bytes("{out}/take") else [], bits.round_up(8))
+  errors = List.filled_by(4800, i => {
+    factor = F64(10.0).pow(F64(-cut) / 20.0) * if is_faded { F64(i) / 4800.0 } else { 1.0 }
+    (F64(levels[i]) - factor * F64(@levels[i])) / F64(2.pow(32 - bits))
+  })
+
+  self = Take { levels, bits }
+  errors
+}
+
+// Dither's error has a power of a quarter of a step squared, so this is 1 for an error and itself.
+fn correlation(a: [F64], b: [F64]) -> F64 {
+  var sum = 0.0
+  for i in 0..a.size { sum += a[i] * b[i] }
+  4.0 * sum / F64(a.size)
+}
+
+// Each limit is about seven times what chance gives.
+test "each run adds a steady hiss of its own, on a finished track or another stem" (seed: u64)
+    with scenarios {
+  scenarios.run(main, autostart: false, () => {
+    var rng = random.new(seed), earlier = List<(Int, List<F64>)>()
+    for stem in 0..2 {
+      var tone = made_up_tone(edit rng)
+      for turn in 0..3 {
+        sum = tone.levels.sum(level => level.abs())
+        errors = tone.finish(edit rng, "out{stem}{turn}")
+        for part in errors.chunks(1200) { expect (correlation(part, part) - 1.0).abs() < 0.25 }
+
+        // The owner's rule can't tell two takes apart if they have the same sum.
+        for (other_sum, other) in earlier {
+          expect other_sum == sum or correlation(errors, other).abs() < 0.1
+        }
+
+        earlier.push((sum, errors))
+      }
+    }
   })
 }
