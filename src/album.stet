@@ -305,6 +305,10 @@ pub fn run(job: Job) -> Text {
     }
   }
 
+  claim before add_tracks(_, _, _, track_plans) {
+    every plan in track_plans { plan.seed == job.seed }
+  }
+
   // The album has one gain. It's the one that was asked for, or else at any higher one some track
   // could clip.
   claim before add_tracks(_, _, sources, track_plans) {
@@ -353,7 +357,7 @@ pub fn run(job: Job) -> Text {
 
   gain = gain_for(job, sources, surveys)
   track_plans =
-    List.filled_by(sources.size, i => Plan(sources[i].track, surveys[i], gain, job.depth))
+    List.filled_by(sources.size, i => Plan(sources[i].track, surveys[i], gain, job.depth, job.seed))
 
   prove every raw: List<u8> {
     every index, source in sources {

@@ -19,41 +19,43 @@ pub spec fn is_block_of(plan: Plan, raw: [u8], block: [u8], first_frame: Int) ->
 }
 
 // `bytes` are those of the model's finished track, from `first_frame` on.
-pub spec fn are_finished(plan: Plan, seed: u64, raw: [u8], bytes: [u8], first_frame: Int) -> Bool {
+pub spec fn are_finished(plan: Plan, raw: [u8], bytes: [u8], first_frame: Int) -> Bool {
   opaque
 
   encoding = plan.finished_encoding()
   position = first_frame * plan.track.format.channels
   every i in 0..bytes.size / encoding.width {
     model.word(bytes, encoding, i)
-      == model.finished_word(plan.track, raw, plan.gain, plan.depth, seed, position + i)
+      == model.finished_word(plan.track, raw, plan.gain, plan.depth, plan.seed, position + i)
   }
 }
 
+spec fn model_errors(plan: Plan, raw: [u8], start: Int, end: Int) -> [Int?] {
+  (from, to) = (start * plan.track.format.channels, end * plan.track.format.channels)
+  model.errors(plan.track, raw, plan.gain, plan.depth, plan.seed, from, to)
+}
+
 // The model's errors in the dithered samples of these frames.
-pub spec fn errors_in(plan: Plan, seed: u64, raw: [u8], start: Int, end: Int) -> [Int] {
-  channels = plan.track.format.channels
-  model.present(
-    model.errors(plan.track, raw, plan.gain, plan.depth, seed, start * channels, end * channels)
-  )
+pub spec fn errors_in(plan: Plan, raw: [u8], start: Int, end: Int) -> [Int] {
+  model.present(model_errors(plan, raw, start, end))
 }
 
 // `gain` is what the words still need of the plan's.
-fn dither_tile(plan: Plan, gain: Factor, seed: u64, tile: Span, edit words: [i32]) -> Residue {
+fn dither_tile(plan: Plan, gain: Factor, tile: Span, edit words: [i32]) -> Residue {
   proved require words.size == tile.size() * plan.track.format.channels
-  claim if succeeds { words == planned(plan, gain, seed, old words, tile.start) }
+  claim if succeeds { words == planned(plan, gain, old words, tile.start) }
   claim if succeeds {
-    result.measures(model.present(planned_errors(plan, gain, seed, old words, tile.start)))
+    result.measures(model.present(planned_errors(plan, gain, old words, tile.start)))
   }
 
   claim if has_headroom(plan, gain, old words, tile.start) { succeeds }
 
-  stream = noise.Stream { seed, track_number: plan.track.number }
+  stream = noise.Stream { seed: plan.seed, track_number: plan.track.number }
   channels = plan.track.format.channels
   var residue = Residue {}
   first = plan.dithered.partition_point(span => span.end <= tile.start)
-  spec wanted = planned(plan, gain, seed, words, tile.start)
-  spec errors = planned_errors(plan, gain, seed, words, tile.start)
+  spec wanted = planned(plan, gain, words, tile.start)
+  spec errors = planned_errors(plan, gain, words, tile.start)
   spec var done = 0
   for index in first..plan.dithered.size {
     invariant residue.measures(model.present(errors[..done]))
@@ -105,15 +107,15 @@ fn scale_floats(plan: Plan, tile: Span, samples: [u8], edit words: [i32]) {
 }
 
 // Fills `words` with a tile's finished samples.
-fn finish_tile(plan: Plan, seed: u64, tile: Span, samples: [u8], edit words: [i32]) -> Residue {
+fn finish_tile(plan: Plan, tile: Span, samples: [u8], edit words: [i32]) -> Residue {
   proved require words.size == tile.size() * plan.track.format.channels
   spec levels = model.levels(plan.track, samples, tile.start)
   claim if succeeds and rest_is_exact(plan, levels, tile.start) {
-    words == planned(plan, plan.gain, seed, levels, tile.start)
+    words == planned(plan, plan.gain, levels, tile.start)
   }
 
   claim if succeeds {
-    result.measures(model.present(planned_errors(plan, plan.gain, seed, levels, tile.start)))
+    result.measures(model.present(planned_errors(plan, plan.gain, levels, tile.start)))
   }
 
   claim if has_headroom(plan, plan.gain, levels, tile.start)
@@ -124,38 +126,28 @@ fn finish_tile(plan: Plan, seed: u64, tile: Span, samples: [u8], edit words: [i3
   encoding = plan.track.format.encoding
   if encoding is :float32 {
     scale_floats(plan, tile, samples, edit words)
-    proof gain_may_come_first(plan, seed, levels, words, tile.start)
-    return dither_tile(plan, level.unity, seed, tile, edit words)
+    proof gain_may_come_first(plan, levels, words, tile.start)
+    return dither_tile(plan, level.unity, tile, edit words)
   }
 
   pcm.unpack(samples, encoding, edit words)
   fades.apply(plan.track, tile, edit words)
   prove words == levels
-  dither_tile(plan, plan.gain, seed, tile, edit words)
+  dither_tile(plan, plan.gain, tile, edit words)
 }
 
-inline fn finish_tiles(
-  plan: Plan,
-  seed: u64,
-  block: [u8],
-  first_frame: Size,
-  edit bytes: [u8],
-) -> Residue {
+inline fn finish_tiles(plan: Plan, block: [u8], first_frame: Size, edit bytes: [u8]) -> Residue {
   require block.size % plan.track.format.frame_bytes() == 0
   proved require bytes.size
     == block.size / plan.track.format.encoding.width * pcm.width_for(plan.depth)
   spec levels = model.levels(plan.track, block, first_frame)
   spec is_exact = rest_is_exact(plan, levels, first_frame)
   claim if succeeds and is_exact {
-    model.are_packed(
-      bytes,
-      plan.finished_encoding(),
-      planned(plan, plan.gain, seed, levels, first_frame),
-    )
+    model.are_packed(bytes, plan.finished_encoding(), planned(plan, plan.gain, levels, first_frame))
   }
 
   claim if succeeds {
-    result.measures(model.present(planned_errors(plan, plan.gain, seed, levels, first_frame)))
+    result.measures(model.present(planned_errors(plan, plan.gain, levels, first_frame)))
   }
 
   claim if has_headroom(plan, plan.gain, levels, first_frame) and is_exact { succeeds }
@@ -163,8 +155,8 @@ inline fn finish_tiles(
   encoding = plan.finished_encoding()
   width = encoding.width
   channels = plan.track.format.channels
-  spec wanted = planned(plan, plan.gain, seed, levels, first_frame)
-  spec errors = planned_errors(plan, plan.gain, seed, levels, first_frame)
+  spec wanted = planned(plan, plan.gain, levels, first_frame)
+  spec errors = planned_errors(plan, plan.gain, levels, first_frame)
   prove levels.size == block.size / plan.track.format.frame_bytes() * channels
   var residue = Residue {}, scratch = [i32(0); pcm.tile_size]
   plan.track.each_tile(block, first_frame, (start, end, samples) => {
@@ -180,8 +172,8 @@ inline fn finish_tiles(
     to = (end - first_frame) * channels
     edit words = scratch[..to - from]
     proof model.levels_of_slice(plan.track, block, first_frame, start, from, to)
-    proof plan_of_slice(plan, seed, levels, first_frame, start, from, to)
-    left = finish_tile(plan, seed, tile, samples, edit words)
+    proof plan_of_slice(plan, levels, first_frame, start, from, to)
+    left = finish_tile(plan, tile, samples, edit words)
     spec before = residue
     residue = residue.merged(left)
     proof measures_more(residue, before, left, errors, from, to)
@@ -197,13 +189,7 @@ inline fn finish_tiles(
 
 // Finishes the frames in `block`, into the start of `bytes`. They don't depend on any others, so
 // blocks can be of any size, and be finished in any order.
-pub fn finish_block(
-  plan: Plan,
-  seed: u64,
-  block: [u8],
-  first_frame: Size,
-  edit bytes: [u8],
-) -> Finished {
+pub fn finish_block(plan: Plan, block: [u8], first_frame: Size, edit bytes: [u8]) -> Finished {
   require block.size % plan.track.format.frame_bytes() == 0
   require bytes.size >= block.size / plan.track.format.encoding.width * pcm.width_for(plan.depth)
 
@@ -215,11 +201,10 @@ pub fn finish_block(
   // Each of them is the model's, whatever was in `bytes` before, and the rest is left alone.
   claim every raw: List<u8> {
     if succeeds and is_block_of(plan, raw, block, first_frame) {
-      are_finished(plan, seed, raw, bytes[..result.size], first_frame)
+      are_finished(plan, raw, bytes[..result.size], first_frame)
         and result.residue.measures(
           errors_in(
             plan,
-            seed,
             raw,
             first_frame,
             first_frame + block.size / plan.track.format.frame_bytes(),
@@ -256,14 +241,13 @@ pub fn finish_block(
     rest_of_block_is_exact(plan, raw, block, first_frame)
   }
 
-  residue = finish_tiles(plan, seed, block, first_frame, edit bytes[..size])
+  residue = finish_tiles(plan, block, first_frame, edit bytes[..size])
   prove every raw: List<u8> {
     if is_block_of(plan, raw, block, first_frame) {
-      are_finished(plan, seed, raw, bytes[..size], first_frame)
+      are_finished(plan, raw, bytes[..size], first_frame)
         and residue.measures(
           errors_in(
             plan,
-            seed,
             raw,
             first_frame,
             first_frame + block.size / plan.track.format.frame_bytes(),
@@ -271,8 +255,8 @@ pub fn finish_block(
         )
     }
   } by {
-    planned_is_finished(plan, seed, raw, block, first_frame, bytes[..size])
-    planned_errors_are_models(plan, seed, raw, block, first_frame)
+    planned_is_finished(plan, raw, block, first_frame, bytes[..size])
+    planned_errors_are_models(plan, raw, block, first_frame)
   }
 
   Finished { size, residue }

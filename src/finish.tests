@@ -37,11 +37,11 @@ fn expect_plain_answers(album: plain.Album, block_frames: Int) {
   expect gain == expected.gain
 
   for index, wanted in expected.tracks {
-    plan = Plan(track_of(album, index), surveys[index], gain, album.target_bits)
+    plan = Plan(track_of(album, index), surveys[index], gain, album.target_bits, album.seed)
     var bytes = List<u8>(), residue = Residue {}
     for i, block in blocks_of(album.tracks[index], block_frames) {
       var buffer = List.filled(3 * block.size, u8(0xaa))
-      finished = finish_block(plan, album.seed, block, i * block_frames, edit buffer)
+      finished = finish_block(plan, block, i * block_frames, edit buffer)
       bytes.extend(buffer[..finished.size])
       residue = residue.merged(finished.residue)
     }
@@ -73,8 +73,8 @@ test "so do a WAV's many tiles" {
 
 test "an over that the survey didn't see is refused, even where there's no dither" {
   format = Format { encoding: :float32, channels: 1, rate: 100 }
-  plan = Plan(Track { number: 1, format, frames: 1 }, Survey {}, level.unity, 16)
+  plan = Plan(Track { number: 1, format, frames: 1 }, Survey {}, level.unity, 16, seed: 0)
   sample: F32 = each(1.0, -1.5, F32.nan())
   var bytes = [u8(0); 2]
-  expect finish_block(plan, 0, sample.bits().le_bytes(), 0, edit bytes) fails dither.NoHeadroom {}
+  expect finish_block(plan, sample.bits().le_bytes(), 0, edit bytes) fails dither.NoHeadroom {}
 }

@@ -14,6 +14,7 @@ pub type Plan {
   pub readonly track: Track,
   pub readonly depth: Depth,
   pub readonly gain: Factor,
+  pub readonly seed: u64,
   pub readonly gaps: List<Span>,
   pub readonly dithered: List<Span>,
 }
@@ -95,8 +96,8 @@ pub fn gain_for_dither(surveys: [Survey], depth: Depth) -> Factor {
   gain
 }
 
-pub fn Plan.new(track: Track, found: Survey, gain: Factor, depth: Depth) -> Plan {
-  claim result.track == track, result.gain == gain, result.depth == depth
+pub fn Plan.new(track: Track, found: Survey, gain: Factor, depth: Depth, seed: u64) -> Plan {
+  claim result.track == track, result.gain == gain, result.depth == depth, result.seed == seed
   claim every raw: List<u8> {
     if track.has_size_of(raw) and found.describes(track, raw, 0) { result.is_right_for(raw) }
   }
@@ -137,7 +138,7 @@ pub fn Plan.new(track: Track, found: Survey, gain: Factor, depth: Depth) -> Plan
     dithered.append(parts)
   }
 
-  plan = Plan { track, depth, gain, gaps, dithered }
+  plan = Plan { track, depth, gain, seed, gaps, dithered }
   prove every raw: List<u8> {
     if track.has_size_of(raw) and found.describes(track, raw, 0) { plan.is_right_for(raw) }
   } by {

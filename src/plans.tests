@@ -13,15 +13,15 @@ const quiet_24_bit = Survey { set_bits: 0xffff_ff00, extremes: Extremes { high: 
 
 test "a track that fits doesn't turn the album down, even at full scale" {
   expect album_gain([loud_16_bit, quiet_24_bit], 16) == level.unity
-  expect Plan(track, loud_16_bit, level.unity, 16).dithered.is_empty()
-  expect Plan(track, quiet_24_bit, level.unity, 16).dithered == [track.whole()]
+  expect Plan(track, loud_16_bit, level.unity, 16, seed: 0).dithered.is_empty()
+  expect Plan(track, quiet_24_bit, level.unity, 16, seed: 0).dithered == [track.whole()]
 }
 
 test "once the album is turned down, a track that fitted needs headroom too" {
   gain = album_gain([loud_24_bit, loud_16_bit], 16)
   expect gain == full_scale.safe_gain(16)
   expect gain < album_gain([loud_24_bit], 16) < level.unity
-  expect Plan(track, loud_16_bit, gain, 16).dithered == [track.whole()]
+  expect Plan(track, loud_16_bit, gain, 16, seed: 0).dithered == [track.whole()]
 }
 
 test "gaps are left out of the dither, whatever the gain" {
@@ -30,13 +30,19 @@ test "gaps are left out of the dither, whatever the gain" {
     Span { start: 20, end: 29 },
     Span { start: 50, end: 60 },
   ]
-  plan = Plan(track, Survey { ..quiet_24_bit, silent_runs }, each(level.unity, level.unity / 2), 16)
+  plan = Plan(
+    track,
+    Survey { ..quiet_24_bit, silent_runs },
+    each(level.unity, level.unity / 2),
+    16,
+    seed: 0,
+  )
   expect plan.dithered == [Span { start: 2, end: 50 }, Span { start: 60, end: 100 }]
 }
 
 test "a track that fits is only dithered in its fades, and only they need headroom" {
   fading = Track { ..track, fade_in: 10, fade_out: 30 }
-  expect Plan(fading, loud_16_bit, level.unity, 16).dithered
+  expect Plan(fading, loud_16_bit, level.unity, 16, seed: 0).dithered
     == [Span { start: 0, end: 10 }, Span { start: 70, end: 100 }]
   expect album_gain([Survey { ..loud_16_bit, fade_extremes: quiet_24_bit.extremes }], 16)
     == level.unity

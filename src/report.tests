@@ -8,7 +8,7 @@ const track = Track {
 }
 
 fn outcome(name: Str, track_of_it: Track, found: Survey, residue: Residue) -> Outcome {
-  Outcome { name, found, plan: Plan(track_of_it, found, level.unity, 16), residue }
+  Outcome { name, found, plan: Plan(track_of_it, found, level.unity, 16, seed: 0), residue }
 }
 
 test "each kind of track has its row" {
@@ -46,7 +46,7 @@ test "a gain says why it's there" {
 test "a peak is the louder of the two extremes, after the gain" {
   extremes = each(Extremes { low: -(1 << 30), high: 5 }, Extremes { low: -5, high: 1 << 30 })
   found = Survey { extremes }
-  plan = Plan(track, found, level.unity / 2, 16)
+  plan = Plan(track, found, level.unity / 2, 16, seed: 0)
   expect Outcome { name: "loud", found, plan, residue: Residue {} }.peak() == "-12.04 dBFS"
 }
 

@@ -24,8 +24,8 @@ fn Source.finish_piece(
   proved require piece.end <= @track.frames
   claim every raw: List<u8> {
     if succeeds and @holds(raw) and plan.is_right_for(raw) {
-      finish.are_finished(plan, job.seed, raw, bytes, piece.start)
-        and result.measures(finish.errors_in(plan, job.seed, raw, piece.start, piece.end))
+      finish.are_finished(plan, raw, bytes, piece.start)
+        and result.measures(finish.errors_in(plan, raw, piece.start, piece.end))
     }
   }
 
@@ -36,7 +36,7 @@ fn Source.finish_piece(
     invariant piece.start <= start <= piece.end, 0 <= used <= bytes.size
     invariant every raw: List<u8> {
       if @holds(raw) and plan.is_right_for(raw) {
-        finish.is_done(plan, job.seed, raw, bytes[..used], residue, piece.start, start)
+        finish.is_done(plan, raw, bytes[..used], residue, piece.start, start)
       }
     }
 
@@ -49,7 +49,6 @@ fn Source.finish_piece(
     // The gain left room for all that the survey saw, so these must be other samples.
     finished = finish.finish_block(
       plan,
-      job.seed,
       block,
       start,
       edit bytes[from..],
@@ -63,14 +62,12 @@ fn Source.finish_piece(
     spec added = bytes[from..][..finished.size]
     prove every raw: List<u8> {
       if @holds(raw) and plan.is_right_for(raw) {
-        finish.is_done(plan, job.seed, raw, earlier + added, residue, piece.start, end)
+        finish.is_done(plan, raw, earlier + added, residue, piece.start, end)
       }
     } by {
       prove finish.is_block_of(plan, raw, block, start)
-      finish.bytes_join(plan, job.seed, raw, earlier, added, piece.start, start)
-      finish.residues_join(
-        plan, job.seed, raw, residue, before, finished.residue, piece.start, start, end,
-      )
+      finish.bytes_join(plan, raw, earlier, added, piece.start, start)
+      finish.residues_join(plan, raw, residue, before, finished.residue, piece.start, start, end)
     }
 
     start = end
@@ -91,7 +88,7 @@ fn Source.finish<E>(
   require @is_planned(job, plan), span.end <= @track.frames
   claim every raw: List<u8> {
     if succeeds and @holds(raw) and plan.is_right_for(raw) {
-      result.measures(finish.errors_in(plan, job.seed, raw, span.start, span.end))
+      result.measures(finish.errors_in(plan, raw, span.start, span.end))
     }
   }
 
@@ -101,15 +98,13 @@ fn Source.finish<E>(
   var raw_buffer = @block_buffer(job, span)
   file = io.open(@input.path)
   var residue = Residue {}, start = span.start
-  prove every raw: List<u8> {
-    residue.measures(finish.errors_in(plan, job.seed, raw, start, start))
-  }
+  prove every raw: List<u8> { residue.measures(finish.errors_in(plan, raw, start, start)) }
 
   while start < span.end {
     invariant span.start <= start <= span.end
     invariant every raw: List<u8> {
       if @holds(raw) and plan.is_right_for(raw) {
-        residue.measures(finish.errors_in(plan, job.seed, raw, span.start, start))
+        residue.measures(finish.errors_in(plan, raw, span.start, start))
       }
     }
 
@@ -120,10 +115,10 @@ fn Source.finish<E>(
     residue = residue.merged(left)
     prove every raw: List<u8> {
       if @holds(raw) and plan.is_right_for(raw) {
-        residue.measures(finish.errors_in(plan, job.seed, raw, span.start, end))
+        residue.measures(finish.errors_in(plan, raw, span.start, end))
       }
     } by {
-      finish.residues_join(plan, job.seed, raw, residue, before, left, span.start, start, end)
+      finish.residues_join(plan, raw, residue, before, left, span.start, start, end)
     }
 
     write(start, bytes)
@@ -145,7 +140,7 @@ fn Source.fill_in(self, draft: Draft, job: Job, plan: Plan, stripe: Span) -> Res
       and past_head % plan.finished_frame_bytes() == 0
       and every raw: List<u8> {
         if @holds(raw) and plan.is_right_for(raw) {
-          finish.are_finished(plan, job.seed, raw, bytes, first_frame)
+          finish.are_finished(plan, raw, bytes, first_frame)
         }
       }
   }
@@ -160,7 +155,7 @@ fn Source.fill_in(self, draft: Draft, job: Job, plan: Plan, stripe: Span) -> Res
 
   claim every raw: List<u8> {
     if succeeds and @holds(raw) and plan.is_right_for(raw) {
-      result.measures(finish.errors_in(plan, job.seed, raw, stripe.start, stripe.end))
+      result.measures(finish.errors_in(plan, raw, stripe.start, stripe.end))
     }
   }
 
@@ -185,17 +180,12 @@ spec fn are_planned(job: Job, sources: [Source], track_plans: [Plan]) -> Bool {
 }
 
 // Each residue is the error in all the dithered samples of its track.
-spec fn are_measured(
-  residues: [Residue],
-  job: Job,
-  sources: [Source],
-  track_plans: [Plan],
-) -> Bool {
+spec fn are_measured(residues: [Residue], sources: [Source], track_plans: [Plan]) -> Bool {
   residues.size == sources.size and track_plans.size == sources.size and every raw: List<u8> {
     every index, source in sources {
       plan = track_plans[index]
       if source.holds(raw) and plan.is_right_for(raw) {
-        residues[index].measures(finish.errors_in(plan, job.seed, raw, 0, source.track.frames))
+        residues[index].measures(finish.errors_in(plan, raw, 0, source.track.frames))
       }
     }
   }
@@ -226,7 +216,7 @@ fn fill_all(job: Job, sources: [Source], track_plans: [Plan], draft: Draft) -> L
     }
   }
 
-  claim if succeeds { are_measured(result, job, sources, track_plans) }
+  claim if succeeds { are_measured(result, sources, track_plans) }
 
   work = stripes.in_turns(stripes_of(job, sources))
   proof stripes.follow_each_other(work, sources.map(source => source.track.frames))
@@ -247,20 +237,16 @@ fn fill_all(job: Job, sources: [Source], track_plans: [Plan], draft: Draft) -> L
     every number, stripe in work {
       plan = track_plans[stripe.index]
       if sources[stripe.index].holds(raw) and plan.is_right_for(raw) {
-        left[number].measures(
-          finish.errors_in(plan, job.seed, raw, stripe.span.start, stripe.span.end)
-        )
+        left[number].measures(finish.errors_in(plan, raw, stripe.span.start, stripe.span.end))
       }
     }
   }
 
   var residues = List.filled(sources.size, Residue {})
   prove every raw: List<u8> {
-    every plan in track_plans {
-      Residue {}.measures(finish.errors_in(plan, job.seed, raw, 0, 0))
-    }
+    every plan in track_plans { Residue {}.measures(finish.errors_in(plan, raw, 0, 0)) }
   } by {
-    finish.nothing_is_done(plan, job.seed, raw, 0)
+    finish.nothing_is_done(plan, raw, 0)
   }
 
   for i, stripe in work {
@@ -269,13 +255,7 @@ fn fill_all(job: Job, sources: [Source], track_plans: [Plan], draft: Draft) -> L
       every index, source in sources {
         if source.holds(raw) and track_plans[index].is_right_for(raw) {
           residues[index].measures(
-            finish.errors_in(
-              track_plans[index],
-              job.seed,
-              raw,
-              0,
-              stripes.frames_done(work[..i], index),
-            )
+            finish.errors_in(track_plans[index], raw, 0, stripes.frames_done(work[..i], index))
           )
         }
       }
@@ -285,12 +265,11 @@ fn fill_all(job: Job, sources: [Source], track_plans: [Plan], draft: Draft) -> L
     residues[stripe.index] = residues[stripe.index].merged(left[i])
     prove every raw: List<u8> {
       if sources[stripe.index].holds(raw) and plan.is_right_for(raw) {
-        residues[stripe.index].measures(finish.errors_in(plan, job.seed, raw, 0, stripe.span.end))
+        residues[stripe.index].measures(finish.errors_in(plan, raw, 0, stripe.span.end))
       }
     } by {
       finish.residues_join(
         plan,
-        job.seed,
         raw,
         residues[stripe.index],
         before,

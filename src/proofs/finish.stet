@@ -1,61 +1,41 @@
 // The terms and lemmas that tie the second pass to the model.
 part of finish
 
-spec fn planned_word(
-  plan: Plan,
-  gain: Factor,
-  seed: u64,
-  faded: Int,
-  first_frame: Int,
-  i: Int,
-) -> Int {
+spec fn planned_word(plan: Plan, gain: Factor, faded: Int, first_frame: Int, i: Int) -> Int {
   channels = plan.track.format.channels
   if not tracks.has_frame(plan.dithered, first_frame + i / channels) { return faded }
-  draws = model.draws(seed, plan.track.number, first_frame * channels + i)
+  draws = model.draws(plan.seed, plan.track.number, first_frame * channels + i)
   model.dithered(model.times(faded, gain), draws, plan.depth)
 }
 
 // What the plan makes of the faded words that start at `first_frame`.
-spec fn planned(plan: Plan, gain: Factor, seed: u64, levels: [Int], first_frame: Int) -> [Int] {
+spec fn planned(plan: Plan, gain: Factor, levels: [Int], first_frame: Int) -> [Int] {
   opaque
 
   claim result.size == levels.size
   claim every i in 0..levels.size {
-    result[i] == planned_word(plan, gain, seed, levels[i], first_frame, i)
+    result[i] == planned_word(plan, gain, levels[i], first_frame, i)
   }
 
-  range_list(0, levels.size).map(i => planned_word(plan, gain, seed, levels[i], first_frame, i))
+  range_list(0, levels.size).map(i => planned_word(plan, gain, levels[i], first_frame, i))
 }
 
-spec fn planned_error(
-  plan: Plan,
-  gain: Factor,
-  seed: u64,
-  faded: Int,
-  first_frame: Int,
-  i: Int,
-) -> Int? {
+spec fn planned_error(plan: Plan, gain: Factor, faded: Int, first_frame: Int, i: Int) -> Int? {
   channels = plan.track.format.channels
   if not tracks.has_frame(plan.dithered, first_frame + i / channels) { return none }
-  draws = model.draws(seed, plan.track.number, first_frame * channels + i)
+  draws = model.draws(plan.seed, plan.track.number, first_frame * channels + i)
   model.error(model.times(faded, gain), draws, plan.depth)
 }
 
-spec fn planned_errors(
-  plan: Plan,
-  gain: Factor,
-  seed: u64,
-  levels: [Int],
-  first_frame: Int,
-) -> [Int?] {
+spec fn planned_errors(plan: Plan, gain: Factor, levels: [Int], first_frame: Int) -> [Int?] {
   opaque
 
   claim result.size == levels.size
   claim every i in 0..levels.size {
-    result[i] == planned_error(plan, gain, seed, levels[i], first_frame, i)
+    result[i] == planned_error(plan, gain, levels[i], first_frame, i)
   }
 
-  range_list(0, levels.size).map(i => planned_error(plan, gain, seed, levels[i], first_frame, i))
+  range_list(0, levels.size).map(i => planned_error(plan, gain, levels[i], first_frame, i))
 }
 
 proof fn skips_none(errors: [Int?], from: Int, to: Int) {
@@ -99,28 +79,20 @@ spec fn are_scaled(scaled: [Int], levels: [Int], gain: Factor) -> Bool {
 }
 
 // It makes no difference if a whole tile gets the gain, and is then dithered at unity.
-proof fn gain_may_come_first(
-  plan: Plan,
-  seed: u64,
-  levels: [Int],
-  scaled: [Int],
-  first_frame: Int,
-) {
+proof fn gain_may_come_first(plan: Plan, levels: [Int], scaled: [Int], first_frame: Int) {
   require are_scaled(scaled, levels, plan.gain)
   claim if rest_is_exact(plan, levels, first_frame) {
-    planned(plan, level.unity, seed, scaled, first_frame)
-      == planned(plan, plan.gain, seed, levels, first_frame)
+    planned(plan, level.unity, scaled, first_frame) == planned(plan, plan.gain, levels, first_frame)
   }
 
-  claim planned_errors(plan, level.unity, seed, scaled, first_frame)
-    == planned_errors(plan, plan.gain, seed, levels, first_frame)
+  claim planned_errors(plan, level.unity, scaled, first_frame)
+    == planned_errors(plan, plan.gain, levels, first_frame)
   claim has_headroom(plan, level.unity, scaled, first_frame)
     == has_headroom(plan, plan.gain, levels, first_frame)
 }
 
 proof fn plan_of_slice(
   plan: Plan,
-  seed: u64,
   levels: [Int],
   first_frame: Int,
   start: Int,
@@ -131,10 +103,10 @@ proof fn plan_of_slice(
 
   require 0 <= from <= to <= levels.size, from == (start - first_frame) * channels
 
-  claim planned(plan, plan.gain, seed, levels[from..to], start)
-    == planned(plan, plan.gain, seed, levels, first_frame)[from..to]
-  claim planned_errors(plan, plan.gain, seed, levels[from..to], start)
-    == planned_errors(plan, plan.gain, seed, levels, first_frame)[from..to]
+  claim planned(plan, plan.gain, levels[from..to], start)
+    == planned(plan, plan.gain, levels, first_frame)[from..to]
+  claim planned_errors(plan, plan.gain, levels[from..to], start)
+    == planned_errors(plan, plan.gain, levels, first_frame)[from..to]
   claim if has_headroom(plan, plan.gain, levels, first_frame) {
     has_headroom(plan, plan.gain, levels[from..to], start)
   }
@@ -200,107 +172,75 @@ proof fn rest_of_block_is_exact(plan: Plan, raw: [u8], block: [u8], first_frame:
   }
 }
 
-proof fn planned_is_finished(
-  plan: Plan,
-  seed: u64,
-  raw: [u8],
-  block: [u8],
-  first_frame: Size,
-  bytes: [u8],
-) {
+proof fn planned_is_finished(plan: Plan, raw: [u8], block: [u8], first_frame: Size, bytes: [u8]) {
   spec encoding = plan.finished_encoding()
-  spec wanted =
-    planned(plan, plan.gain, seed, model.levels(plan.track, block, first_frame), first_frame)
+  spec wanted = planned(plan, plan.gain, model.levels(plan.track, block, first_frame), first_frame)
 
   require is_block_of(plan, raw, block, first_frame), model.are_packed(bytes, encoding, wanted)
 
-  claim are_finished(plan, seed, raw, bytes, first_frame)
+  claim are_finished(plan, raw, bytes, first_frame)
 
   spec position = first_frame * plan.track.format.channels
   block_is_in_track(plan.track, raw, block, first_frame)
   prove every i in 0..wanted.size {
     model.word(bytes, encoding, i)
-      == model.finished_word(plan.track, raw, plan.gain, plan.depth, seed, position + i)
+      == model.finished_word(plan.track, raw, plan.gain, plan.depth, plan.seed, position + i)
   } by {
     model.undithered_word_is_exact(plan.track, raw, plan.gain, plan.depth, position + i)
     prove wanted[i]
-      == model.finished_word(plan.track, raw, plan.gain, plan.depth, seed, position + i)
+      == model.finished_word(plan.track, raw, plan.gain, plan.depth, plan.seed, position + i)
     model.packing_keeps_steps(wanted[i], plan.depth)
   }
 }
 
-proof fn planned_errors_are_models(
-  plan: Plan,
-  seed: u64,
-  raw: [u8],
-  block: [u8],
-  first_frame: Size,
-) {
+proof fn planned_errors_are_models(plan: Plan, raw: [u8], block: [u8], first_frame: Size) {
   spec format = plan.track.format
   spec end = first_frame + block.size / format.frame_bytes()
   spec levels = model.levels(plan.track, block, first_frame)
 
   require is_block_of(plan, raw, block, first_frame), block.size % format.frame_bytes() == 0
 
-  claim planned_errors(plan, plan.gain, seed, levels, first_frame) == model.errors(
-    plan.track,
-    raw,
-    plan.gain,
-    plan.depth,
-    seed,
-    first_frame * format.channels,
-    end * format.channels,
-  )
+  claim planned_errors(plan, plan.gain, levels, first_frame)
+    == model_errors(plan, raw, first_frame, end)
 
   block_is_in_track(plan.track, raw, block, first_frame)
 }
 
 pub spec fn is_done(
   plan: Plan,
-  seed: u64,
   raw: [u8],
   bytes: [u8],
   residue: Residue,
   start: Int,
   end: Int,
 ) -> Bool {
-  are_finished(plan, seed, raw, bytes, start)
-    and residue.measures(errors_in(plan, seed, raw, start, end))
+  are_finished(plan, raw, bytes, start) and residue.measures(errors_in(plan, raw, start, end))
 }
 
-pub proof fn nothing_is_done(plan: Plan, seed: u64, raw: [u8], start: Int) {
-  claim is_done(plan, seed, raw, [], Residue {}, start, start)
+pub proof fn nothing_is_done(plan: Plan, raw: [u8], start: Int) {
+  claim is_done(plan, raw, [], Residue {}, start, start)
 }
 
-pub proof fn bytes_join(
-  plan: Plan,
-  seed: u64,
-  raw: [u8],
-  a: [u8],
-  b: [u8],
-  start: Int,
-  middle: Int,
-) {
+pub proof fn bytes_join(plan: Plan, raw: [u8], a: [u8], b: [u8], start: Int, middle: Int) {
   spec encoding = plan.finished_encoding()
   spec width = encoding.width
 
   require a.size == (middle - start) * (width * plan.track.format.channels)
-  require are_finished(plan, seed, raw, a, start), are_finished(plan, seed, raw, b, middle)
+  require are_finished(plan, raw, a, start), are_finished(plan, raw, b, middle)
 
-  claim are_finished(plan, seed, raw, a + b, start)
+  claim are_finished(plan, raw, a + b, start)
 
   spec position = start * plan.track.format.channels
   spec count = (middle - start) * plan.track.format.channels
 
   prove every i in 0..count + b.size / width {
     model.word(a + b, encoding, i)
-      == model.finished_word(plan.track, raw, plan.gain, plan.depth, seed, position + i)
+      == model.finished_word(plan.track, raw, plan.gain, plan.depth, plan.seed, position + i)
   }
 }
 
 pub proof fn residues_join(
   plan: Plan,
-  seed: u64,
   raw: [u8],
   all: Residue,
   a: Residue,
@@ -310,15 +250,11 @@ pub proof fn residues_join(
   end: Int,
 ) {
   require start <= middle <= end, all.joins(a, b)
-  require a.measures(errors_in(plan, seed, raw, start, middle)),
-    b.measures(errors_in(plan, seed, raw, middle, end))
-  claim all.measures(errors_in(plan, seed, raw, start, end))
+  require a.measures(errors_in(plan, raw, start, middle)),
+    b.measures(errors_in(plan, raw, middle, end))
+  claim all.measures(errors_in(plan, raw, start, end))
 
-  spec channels = plan.track.format.channels
-  spec first =
-    model.errors(plan.track, raw, plan.gain, plan.depth, seed, start * channels, middle * channels)
-  spec next =
-    model.errors(plan.track, raw, plan.gain, plan.depth, seed, middle * channels, end * channels)
-  prove model.errors(plan.track, raw, plan.gain, plan.depth, seed, start * channels, end * channels)
-    == first + next
+  spec first = model_errors(plan, raw, start, middle)
+  spec next = model_errors(plan, raw, middle, end)
+  prove model_errors(plan, raw, start, end) == first + next
 }
