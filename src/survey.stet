@@ -12,6 +12,7 @@ import ./tracks { Span, Track }
 // What was found in some consecutive frames.
 pub data Survey {
   set_bits: u32 = 0,                      // Each bit that's set in any word, before the fades.
+  absolute_sum: u64 = 0,                  // Of all the words, before the fades, modulo 2^64.
   unfaded: Extremes = Extremes {},        // Of all the words, before the fades.
   extremes: Extremes = Extremes {},       // Of all the words, after the fades.
   fade_extremes: Extremes = Extremes {},  // Of just the faded words.
@@ -35,12 +36,12 @@ pub spec fn Survey.describes(self, track: Track, bytes: [u8], first_frame: Int) 
     )
 }
 
-inline fn scan_as(bytes: [u8], encoding: IntegerEncoding) -> (u32, Extremes) {
+inline fn scan_as(bytes: [u8], encoding: IntegerEncoding) -> (u32, Extremes, u64) {
   claim are_bits_of(result.0, model.words(bytes, encoding))
   claim result.1.are_those_of(model.words(bytes, encoding))
 
   spec words = model.words(bytes, encoding)
-  var set_bits: u32 = 0, low: i32 = 0, high: i32 = 0
+  var set_bits: u32 = 0, low: i32 = 0, high: i32 = 0, absolute_sum: u64 = 0
   for i in 0..bytes.size / encoding.width {
     word = pcm.word_at(bytes, encoding, i)
     proof bits_of_one(word)
@@ -48,19 +49,20 @@ inline fn scan_as(bytes: [u8], encoding: IntegerEncoding) -> (u32, Extremes) {
     set_bits |= u32.wrap(word)
     low = min(low, word)
     high = max(high, word)
+    absolute_sum +%= u64(word.abs())
   }
 
-  (set_bits, Extremes { low, high })
+  (set_bits, Extremes { low, high }, absolute_sum)
 }
 
 // Floats of one sign are in the same order as their bits, so this finds the extremes in 32-bit
 // lanes, and only widens those two.
-inline fn scan_floats(bytes: [u8]) -> (u32, Extremes) {
+inline fn scan_floats(bytes: [u8]) -> (u32, Extremes, u64) {
   claim are_bits_of(result.0, model.words(bytes, :float32))
   claim result.1.are_those_of(model.words(bytes, :float32))
 
   spec words = model.words(bytes, :float32)
-  var set_bits: u32 = 0, lowest: u32 = 1 << 31, highest: i32 = 0
+  var set_bits: u32 = 0, lowest: u32 = 1 << 31, highest: i32 = 0, absolute_sum: u64 = 0
   for i in 0..bytes.size / 4 {
     bits = bytes.load_le32(4 * i)
     word = pcm.float_word(bits)
@@ -73,13 +75,18 @@ inline fn scan_floats(bytes: [u8]) -> (u32, Extremes) {
     set_bits |= u32.wrap(word)
     lowest = max(lowest, bits)
     highest = max(highest, i32.wrap(bits))
+
+    // Dropping the sign bit is quicker than `word.abs()`, which takes 64-bit lanes.
+    absolute_sum +%= u64.wrap(pcm.float_word(bits & 0x7fff_ffff))
   }
 
-  (set_bits, Extremes { low: pcm.float_word(lowest), high: pcm.float_word(u32(highest)) })
+  extremes = Extremes { low: pcm.float_word(lowest), high: pcm.float_word(u32(highest)) }
+  (set_bits, extremes, absolute_sum)
 }
 
-// Returns the set bits and the extremes of some raw samples, without storing their words.
-simd fn scan(bytes: [u8], encoding: Encoding) -> (u32, Extremes) {
+// Returns the set bits, the extremes and the absolute sum of some raw samples, without storing
+// their words.
+simd fn scan(bytes: [u8], encoding: Encoding) -> (u32, Extremes, u64) {
   claim are_bits_of(result.0, model.words(bytes, encoding))
   claim result.1.are_those_of(model.words(bytes, encoding))
 
@@ -161,9 +168,10 @@ pub fn Survey.of_block(track: Track, block: [u8], first_frame: Size) -> Survey {
   require block.size % track.format.frame_bytes() == 0
   claim result.describes(track, block, first_frame)
 
-  (set_bits, unfaded) = scan(block, track.format.encoding)
+  (set_bits, unfaded, absolute_sum) = scan(block, track.format.encoding)
   found = Survey {
     set_bits,
+    absolute_sum,
     unfaded,
     silent_runs: silence.runs_in_block(track, block, first_frame),
   }
@@ -198,6 +206,7 @@ pub fn Survey.of_block(track: Track, block: [u8], first_frame: Size) -> Survey {
 
 pub spec fn Survey.joins(self, first: Survey, next: Survey) -> Bool {
   @set_bits == (first.set_bits | next.set_bits)
+    and @absolute_sum == first.absolute_sum +% next.absolute_sum
     and @unfaded == first.unfaded.merged(next.unfaded)
     and @extremes == first.extremes.merged(next.extremes)
     and @fade_extremes == first.fade_extremes.merged(next.fade_extremes)
@@ -209,6 +218,7 @@ pub fn Survey.append(edit self, next: Survey) {
   claim @joins(old self, next)
 
   @set_bits |= next.set_bits
+  @absolute_sum +%= next.absolute_sum
   @unfaded = @unfaded.merged(next.unfaded)
   @extremes = @extremes.merged(next.extremes)
   @fade_extremes = @fade_extremes.merged(next.fade_extremes)

@@ -42,7 +42,8 @@ test "a scan finds what the unpacked words have" (bytes: List<u8>, encoding: Int
   samples = bytes[..encoding.width * words.size]
   pcm.unpack(samples, encoding, edit words)
   for word in words { set_bits |= u32.wrap(word) }
-  expect scan(samples, encoding) == (set_bits, Extremes.of(words))
+  absolute_sum = u64(words.sum(word => Int(word).abs()))
+  expect scan(samples, encoding) == (set_bits, Extremes.of(words), absolute_sum)
 }
 
 // Surveys a mono track of floats, whose first sample is faded to nothing.
@@ -66,6 +67,15 @@ test "a track with an over never fits, even if it's faded away" {
   expect found.extremes == Extremes { high: 1 << 30 }
 }
 
+test "the absolute sum has overs at their full size, before the fades, and wraps around" {
+  expect surveyed([-3 * 256, i32.min_value(), 5]).absolute_sum == 768 + (1 << 31) + 5
+  expect surveyed_floats([-16.0, 1.5]).absolute_sum == 35 << 30
+
+  var found = Survey { absolute_sum: u64.max_value() }
+  found.append(surveyed([-3]))
+  expect found.absolute_sum == 2
+}
+
 test "a wild sample is noticed, even inside a fade" {
   expect surveyed_floats([each(F32.nan(), -F32.infinity(), 16.00001), 0.5]).has_wild_sample()
 }
@@ -75,5 +85,6 @@ test "a scan of floats finds what their unpacked words have" (bytes: List<u8>) {
   samples = bytes[..4 * words.size]
   pcm.unpack_floats(samples, edit words)
   for word in words { set_bits |= u32.wrap(word) }
-  expect scan(samples, :float32) == (set_bits, WideWord.extremes(words))
+  absolute_sum = u64(words.sum(word => word.abs()))
+  expect scan(samples, :float32) == (set_bits, WideWord.extremes(words), absolute_sum)
 }
