@@ -1,10 +1,10 @@
 # Notes
 
 ## Open questions about the spec
-- **What if a sample could clip at the gain that `--gain` asks for?** Rule 1 outranks the option,
-  and rule 10 rules out turning the album down further. So the album is refused, with exit 2, and
-  the message names the first such track and the highest lower gain that the album has room for.
-  "Could clip" means with any noise, as when the program chooses, so the seed makes no difference.
+- **What if two tracks have the same sum, and so the same seed?** In the same place on their command
+  lines, they get the same noise, as the owner's rule asks, and no run can know of the other. Then
+  rule 12 can't be kept. It's certain for a stem and its copy, even one that's inverted or moved in
+  time. For a track and its finished version it's a rare chance, likeliest if little was changed.
 - **Should the figure in an album's report always be accepted as its `--gain`?** It's rounded to the
   nearest millionth of a decibel, so it may be just above the gain that the album got. Then that
   album, or a bonus track that's as loud, is refused, and the message gives a millionth less.
@@ -22,8 +22,10 @@
    get as a raw track, and no header or tag ever becomes sound.
 9. My tags and markers come through intact.
 10. The gain in the report is the one that every track got.
-11. An album that's finished without `--gain` has the bytes and the report that it had before there
-    was such an option.
+11. With a typed `--seed`, an album keeps the bytes that earlier versions gave it. Their default
+    was `--seed 0`.
+12. Without `--seed`, a second or third run on a finished track leaves only steady hiss, and the same
+    command on the same music always gives the same samples.
 
 ## Other rules
 - The gain never turns an album up. It's one gain for all, so if any track needs headroom, even the
@@ -31,6 +33,9 @@
 - `--gain` takes a plain decimal from -60 to 0, with at most six places, which may end in `dB`. It
   may have a sign, so `+0` is zero, and needs a digit on only one side of its point. Its factor is
   10^(DB/20), to the nearest multiple of 2^-30, and all else goes as if the program had chosen that.
+- A gain that could clip is refused, with exit 2, and never lowered. The message names the first such
+  track and the highest lower gain that the album has room for. "Could clip" means with any noise,
+  so the seed makes no difference.
 - With `--gain`, the gain line has that figure to six places, or `0` for zero, and ends "as asked".
 - A track that fits, in an album that keeps its level, is dithered only inside its fades.
 - "The very same samples" may be stored in fewer or more bytes, as when 16-bit music arrives in a

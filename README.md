@@ -55,8 +55,20 @@ do. A report's figure is rounded, so music as loud as that album's may need a mi
 | `--gain DB` | The album's gain, from -60 to 0 with up to six decimal places, such as `-1` or `-1.5dB`. By default it's the highest that can't clip |
 | `--fade-in TRACK TIME`, `--fade-out TRACK TIME` | A linear fade, such as `50ms` or `8s`. Repeat it for other tracks |
 | `--channels N`, `--rate HZ` | For raw tracks, 2 and 44100 by default. A WAV has its own, and is refused if you type others |
-| `--seed N` | Chooses the noise. It's 0 by default |
+| `--seed N` | Chooses the noise. By default each track has a seed of its own, as below |
 | `--block FRAMES` | How much is read at once. It only affects speed and memory. A very small one takes more of both, above all in long silences |
+
+A track's noise depends on its seed and its place on the command line. Without `--seed`, its seed is
+the sum of the absolute values of all its samples, modulo 2^64. They're counted in steps of a 32-bit
+integer, before any gain or fade, with overs at their full size, so a 24-bit sample of -3 adds 768.
+The same command on the same music always gives the same samples. But a finished track gets new
+noise if you finish it again, and stems that you finish one at a time each get their own.
+
+A typed `--seed` is every track's, and `--seed 0` repeats an album from when that was the default.
+**Typing one seed for two runs still shares their noise.** That distorts quiet music if one run
+finishes the other's output, and adds hiss if you mix their tracks. Two tracks that have the same
+sum also share their noise, if they have the same place. A stem and its inverted copy do, and by a
+rare chance so may a track and its finished version. Type a `--seed` for one of those runs.
 
 A finished track is the same kind of file as it was, in the fewest whole bytes. A 20-bit sample is
 at the top of three. A WAV loses only its `fact`, `PEAK`, `levl` and `MD5 ` chunks, which describe
@@ -101,7 +113,7 @@ succeed, on files that don't change meanwhile.
   gain of 0 dB, a track that fits keeps every sample outside its fades.
 - Silence in all channels stays silent, if it lasts 10 ms or is at an end of a track. Any other
   sample that isn't kept as it is gets the seed's noise before it's rounded. That this leaves no
-  distortion is only tested, and has an exception, below.
+  distortion is only tested, and doesn't hold for a second run with the same seed.
 - A fade lasts the nearest whole number of frames, and never makes a sample louder. One of up to
   2^32 frames is a straight line, to two parts in a billion.
 - The report starts from the gain that was used, and from each track's own peaks, gaps and errors.
@@ -141,9 +153,8 @@ succeed, on files that don't change meanwhile.
   enough for several cores to share. That's tried with the widest vectors that the machine has, and
   again without AVX-512. On a machine that has AVX2, the code for older processors isn't run.
 - That the noise is as good as random, so the error is a flat and steady hiss with no harmonics.
-  That isn't so if you turn down or fade a track that this program has already dithered, with the
-  same seed: quiet music then gets faint harmonics (see REVIEWS.md). Start from the original mix, or
-  give the second run another `--seed`.
+  Without `--seed`, that's also tried on second and third runs, and on stems from separate runs. It
+  isn't so for two runs that share their noise, as described above.
 - That the album is saved whole or not at all, through a kill, a power cut, a failing disk or a
   second run, and that nothing is written over.
 

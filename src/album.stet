@@ -30,8 +30,8 @@ pub data Fade { time: FadeTime = 0s, track_path: Path? = none }
 // `name` is the last part of `path`, and the finished track is saved under it.
 pub data Input { path: Path, name: Text, fade_in: Fade, fade_out: Fade }
 
-// `channels`, `rate` and `gain` are none unless they were typed, and then they hold for every
-// track.
+// `channels`, `rate`, `gain` and `seed` are none unless they were typed, and then they hold for
+// every track.
 pub data Job {
   inputs: List<Input>,
   out: Path,
@@ -40,7 +40,7 @@ pub data Job {
   rate: Rate?,
   depth: Depth,
   gain: Decibels?,
-  seed: u64,
+  seed: u64?,
   block_frames: BlockFrames,
   stripe_bytes: Size = stripes.usual_stripe_bytes,
 }
@@ -306,7 +306,7 @@ pub fn run(job: Job) -> Text {
   }
 
   claim before add_tracks(_, _, _, track_plans) {
-    every plan in track_plans { plan.seed == job.seed }
+    every plan in track_plans { job.seed is none or plan.seed == job.seed }
   }
 
   // The album has one gain. It's the one that was asked for, or else at any higher one some track

@@ -44,11 +44,13 @@ fn expect_plain_tracks(album: plain.Album, folder: Str) {
 }
 
 fn raw_or_mixed(seed: u64) -> plain.Album {
-  if each(true, false) {
+  album = if each(true, false) {
     albums.make(seed, max_passage_frames: 20)
   } else {
     albums.make_mixed(seed, max_passage_frames: 20)
   }
+
+  if each(true, false) { album } else { albums.without_seed(album) }
 }
 
 type SmallBlock = Int where 1 <= it <= 10

@@ -16,6 +16,8 @@ type StoredBits = Int where it is 8 | 16 | 24 | 32, "has to be 8, 16, 24 or 32"
 
 // Reduces an album's sample depth, with dither where it's needed. Tracks are WAVs, or raw PCM:
 // signed, little-endian and interleaved, with no header.
+// Without --seed, each track's seed is the sum of the absolute values of its samples, modulo 2^64,
+// in steps of a 32-bit integer, before any gain or fade, and with overs at their full size.
 data Options {
   files: Files,
   from: StoredBits?,                  // the bits that each sample of a raw track is stored in
@@ -26,7 +28,7 @@ data Options {
   fade_out: Fades,                    // fade a track out to its end, over a time such as 8s
   channels: tracks.Channels?,         // the samples in a frame (default for raw tracks: 2)
   rate: tracks.Rate?,                 // the frames in a second (default for raw tracks: 44100)
-  seed: u64 = 0,                      // chooses the noise
+  seed: u64?,                         // chooses the noise (default: each track's own, as above)
   block: album.BlockFrames = 16_384,  // the frames that are read at once, which only affects speed
 }
 

@@ -65,6 +65,11 @@ test "so it does at a gain that's asked for, unless that could clip" (seed: u64,
   expect_plain_files(albums.with_gain(albums.make_mixed(seed, max_passage_frames: 12)), block)
 }
 
+test "so it does with no seed, whatever the gain" (seed: u64, block: SmallBlock) with scenarios {
+  made_up = albums.without_seed(albums.make_mixed(seed, max_passage_frames: 12))
+  expect_plain_files(if each(false, true) { albums.with_gain(made_up) } else { made_up }, block)
+}
+
 test "a track that fits keeps its samples, beside one that's dithered" with scenarios {
   with_tracks(() => {
     write_file("empty.raw", [])
@@ -446,7 +451,7 @@ test "WAVs are finished at their own rates, keep their tags, and then fit" with 
         stdout: """
           Gain: 0 dB
           track       frames  bits         peak         gaps  result      RMS error  worst error
-          1-song.wav      16    24   -8.50 dBFS  1 (0.011 s)  dithered   -99.2 dBFS     0.73 LSB
+          1-song.wav      16    24   -8.50 dBFS  1 (0.011 s)  dithered   -97.1 dBFS     0.79 LSB
           2-old.wav        6    16  -11.72 dBFS  1 (0.012 s)  unchanged        none         none
 
           """,
@@ -478,8 +483,8 @@ test "an over turns the whole album down" with scenarios {
       stdout: """
         Gain: -6.020998 dB, to leave room for overs and dither
         track      frames  bits         peak         gaps  result     RMS error  worst error
-        hot.wav         4  over   -0.00 dBFS         none  dithered  -97.1 dBFS     0.63 LSB
-        2-old.wav       6    16  -17.74 dBFS  1 (0.012 s)  dithered  -94.6 dBFS     0.70 LSB
+        hot.wav         4  over   -0.00 dBFS         none  dithered  -98.6 dBFS     0.50 LSB
+        2-old.wav       6    16  -17.74 dBFS  1 (0.012 s)  dithered  -95.5 dBFS     0.69 LSB
 
         """,
     }
@@ -577,7 +582,7 @@ test "--from says nothing about a WAV" (from: StoredBits) with scenarios {
 // This compares two runs, so it doesn't rely on the plain version's idea of a WAV's samples.
 test "the same music gets the same samples and report, raw or in any WAV" (seed: u64)
     with scenarios {
-  bare = albums.make(seed, max_passage_frames: 12)
+  bare = plain.Album { ..albums.make(seed, max_passage_frames: 12), seed: each(some(seed), none) }
   is_float = each(false, true) and bare.tracks[0].format.bits <= 24
   wrapped = albums.as_wavs(bare, is_float)
   scenarios.run(main, autostart: false, () => {
@@ -639,8 +644,8 @@ test "a gain that's asked for turns down even a track that fits" with scenarios 
         stdout: """
           Gain: -1.500000 dB, as asked
           track       frames  bits         peak         gaps  result      RMS error  worst error
-          1-song.wav      16    24  -10.00 dBFS  1 (0.011 s)  dithered  -102.8 dBFS     0.50 LSB
-          2-old.wav        6    16  -13.22 dBFS  1 (0.012 s)  dithered   -99.2 dBFS     0.62 LSB
+          1-song.wav      16    24  -10.00 dBFS  1 (0.011 s)  dithered   -96.3 dBFS     1.03 LSB
+          2-old.wav        6    16  -13.22 dBFS  1 (0.012 s)  dithered  -103.2 dBFS     0.38 LSB
 
           """,
       }
@@ -653,9 +658,9 @@ test "a gain of zero, however it's spelled, leaves a track that fits unchanged" 
     expect run_command("--bits 16 --gain {zero} --out cd 1-song.wav 2-old.wav") == CommandResult {
       stdout: """
         Gain: 0 dB, as asked
-        track       frames  bits         peak         gaps  result      RMS error  worst error
-        1-song.wav      16    24   -8.50 dBFS  1 (0.011 s)  dithered   -99.5 dBFS     0.61 LSB
-        2-old.wav        6    16  -11.72 dBFS  1 (0.012 s)  unchanged        none         none
+        track       frames  bits         peak         gaps  result       RMS error  worst error
+        1-song.wav      16    24   -8.50 dBFS  1 (0.011 s)  dithered   -100.1 dBFS     0.61 LSB
+        2-old.wav        6    16  -11.72 dBFS  1 (0.012 s)  unchanged         none         none
 
         """,
     }
@@ -671,7 +676,7 @@ test "overs and raw tracks get the gain that's asked for" with scenarios {
       stdout: """
         Gain: -12.345678 dB, as asked
         track    frames  bits        peak  gaps  result      RMS error  worst error
-        mix.wav       4  over  -6.33 dBFS  none  dithered  -145.3 dBFS     0.64 LSB
+        mix.wav       4  over  -6.33 dBFS  none  dithered  -147.2 dBFS     0.46 LSB
 
         """,
     }
@@ -681,7 +686,7 @@ test "overs and raw tracks get the gain that's asked for" with scenarios {
       stdout: """
         Gain: -60.000000 dB, as asked
         track     frames  bits         peak  gaps  result     RMS error  worst error
-        bare.raw       2    16  -71.72 dBFS  none  dithered  -97.8 dBFS     0.61 LSB
+        bare.raw       2    16  -71.72 dBFS  none  dithered  -96.3 dBFS     0.76 LSB
 
         """,
     }
@@ -820,9 +825,12 @@ test "each run adds a steady hiss of its own, on a finished track or another ste
       for turn in 0..3 {
         sum = tone.levels.sum(level => level.abs())
         errors = tone.finish(edit rng, "out{stem}{turn}")
-        for part in errors.chunks(1200) { expect (correlation(part, part) - 1.0).abs() < 0.25 }
 
-        // The owner's rule can't tell two takes apart if they have the same sum.
+        // The owner's rule gives two takes the same noise if they have the same sum.
+        if not earlier.any(other => other.0 == sum) {
+          for part in errors.chunks(1200) { expect (correlation(part, part) - 1.0).abs() < 0.25 }
+        }
+
         for (other_sum, other) in earlier {
           expect other_sum == sum or correlation(errors, other).abs() < 0.1
         }
@@ -830,5 +838,44 @@ test "each run adds a steady hiss of its own, on a finished track or another ste
         earlier.push((sum, errors))
       }
     }
+  })
+}
+
+test "a stem and its inverted copy get the same seed, as README.md warns" with scenarios {
+  with_tracks(() => {
+    write_file("stem.raw", raw(16, List.filled(200, 1000)))
+    write_file("inverted.raw", raw(16, List.filled(200, -1000)))
+    for name in ["stem", "inverted"] {
+      expect run_command("--from 16 --bits 8 -o {name} {name}.raw").exit_code == 0
+      expect run_command(
+        "--from 16 --bits 8 --seed {200_000 << 16} -o typed_{name} {name}.raw"
+      ).exit_code == 0
+      expect read_file_bytes("{name}/{name}.raw") == read_file_bytes("typed_{name}/{name}.raw")
+    }
+  })
+}
+
+fn error_cells(row: Str) -> Text {
+  cells = row.words().list()
+  cells.last_items(if row.ends_with("none") { 2 } else { 4 }).join(" ")
+}
+
+test "--seed 0 repeats the albums that were finished when it was the default" with scenarios {
+  (words, errors) = each(
+    ("--fade-out 1-song.wav 3ms 1-song.wav 2-old.wav", "-99.2 dBFS 0.73 LSB, none none"),
+    ("hot.wav 2-old.wav", "-97.1 dBFS 0.63 LSB, -94.6 dBFS 0.70 LSB"),
+    (
+      "--gain -1.5dB --fade-out 1-song.wav 3ms 1-song.wav 2-old.wav",
+      "-102.8 dBFS 0.50 LSB, -99.2 dBFS 0.62 LSB",
+    ),
+    ("--gain -0.0 1-song.wav 2-old.wav", "-99.5 dBFS 0.61 LSB, none none"),
+    ("--bits 24 --gain -12.345678 hot.wav", "-145.3 dBFS 0.64 LSB"),
+    ("--from 24 --gain=-60 bare.raw", "-97.8 dBFS 0.61 LSB"),
+  )
+  with_wavs(() => {
+    write_file("hot.wav", float_wav(8000, [0.5, 2.0, 0.75, 0.125]))
+    write_file("bare.raw", raw(24, [0x20_3100, 0x21_3700, 0x10_4100, 0x11_2300]))
+    rows = run_command("--bits 16 --seed 0 --out cd {words}").stdout.lines()
+    expect rows[2..].map(row => error_cells(row)).join(", ") == errors
   })
 }

@@ -96,8 +96,11 @@ pub fn gain_for_dither(surveys: [Survey], depth: Depth) -> Factor {
   gain
 }
 
-pub fn Plan.new(track: Track, found: Survey, gain: Factor, depth: Depth, seed: u64) -> Plan {
-  claim result.track == track, result.gain == gain, result.depth == depth, result.seed == seed
+// Unless a seed was typed, it comes from the track's own samples. So a second run on a finished
+// track doesn't add the first run's noise again, which would distort quiet music.
+pub fn Plan.new(track: Track, found: Survey, gain: Factor, depth: Depth, seed: u64?) -> Plan {
+  claim result.track == track, result.gain == gain, result.depth == depth
+  claim result.seed == (seed else found.absolute_sum)
   claim every raw: List<u8> {
     if track.has_size_of(raw) and found.describes(track, raw, 0) { result.is_right_for(raw) }
   }
@@ -138,7 +141,7 @@ pub fn Plan.new(track: Track, found: Survey, gain: Factor, depth: Depth, seed: u
     dithered.append(parts)
   }
 
-  plan = Plan { track, depth, gain, seed, gaps, dithered }
+  plan = Plan { track, depth, gain, seed: seed else found.absolute_sum, gaps, dithered }
   prove every raw: List<u8> {
     if track.has_size_of(raw) and found.describes(track, raw, 0) { plan.is_right_for(raw) }
   } by {

@@ -86,7 +86,7 @@ pub fn make_mixed(seed: u64, max_passage_frames: Int, channels: Int? = none) -> 
 // Asks for a gain, which is often at an end of its range, or within a millionth of a decibel of the
 // highest that the album has room for.
 pub fn with_gain(album: Album) -> Album {
-  var rng = random.new(~album.seed)
+  var rng = random.new(~album.seed_for(album.tracks[0]))
   highest = -20e6 * (F64(album.highest_gain()) / F64(plain.unity)).log10()
   edge = highest.to_int() else panic("no album is turned down to nothing")
   anywhere = rng.between(0, 60_000_000)
@@ -95,6 +95,8 @@ pub fn with_gain(album: Album) -> Album {
     asked_cut: one_of(edit rng, [0, edge, edge + 1, anywhere, anywhere, 60_000_000]),
   }
 }
+
+pub fn without_seed(album: Album) -> Album { Album { ..album, seed: none } }
 
 // The same music as a raw track's. Floating point holds up to 24 bits exactly.
 fn as_wav(track: Track, is_float: Bool) -> Track {
@@ -155,7 +157,9 @@ pub fn with_silent_stripe(stripe_bytes: Int) -> Album {
 // A WAV is known by its contents, so every track has the same kind of name.
 pub fn name(index: Int) -> Text { "{index + 1}.raw" }
 
-pub fn wrapping(album: Album, index: Int) -> Wrapping { Wrapping.made_up(album.seed +% u64(index)) }
+pub fn wrapping(album: Album, index: Int) -> Wrapping {
+  Wrapping.made_up(album.seed_for(album.tracks[index]) +% u64(index))
+}
 
 // What a track's file holds.
 pub fn file(album: Album, index: Int) -> List<u8> {
@@ -176,7 +180,8 @@ pub fn finished_files(album: Album) -> List<List<u8>> {
 
 // The command line that finishes an album, apart from --block and --out.
 pub fn arguments(album: Album) -> List<Text> {
-  var words: List<Text> = ["--bits={album.target_bits}", "--seed={album.seed}"]
+  var words: List<Text> = ["--bits={album.target_bits}"]
+  if album.seed is some(seed) { words.push("--seed={seed}") }
   if album.asked_cut is some(cut) {
     words.push("--gain=-{cut / 1_000_000}.{(cut % 1_000_000).zero_pad(6)}")
   }

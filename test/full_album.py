@@ -16,7 +16,7 @@ TRACKS = [f"{number:02}.raw" for number in range(1, 13)]
 
 def finish(folder, *options):
     fades = [word for name in TRACKS for word in ("--fade-out", name, "8s")]
-    command = [os.environ["PROGRAM"], "--from=24", "--bits=16", "--seed=5", f"--out={folder}"]
+    command = [os.environ["PROGRAM"], "--from=24", "--bits=16", f"--out={folder}"]
     start = time.monotonic()
     report = subprocess.check_output([*command, *fades, *options, *TRACKS], text=True)
     print(f"{folder}: {time.monotonic() - start:.2f} s")
@@ -54,7 +54,7 @@ for name in TRACKS:
 shutil.rmtree("usual")
 shutil.rmtree("odd")
 
-report = finish("asked", "--gain", "-1.5dB")
+report = finish("asked", "--seed=5", "--gain", "-1.5dB")
 assert report.startswith("Gain: -1.500000 dB, as asked\n"), report
 assert report.count("-1.50 dBFS  1 (3.000 s)  dithered  -96.3 dBFS") == len(TRACKS), report
 shutil.rmtree("asked")

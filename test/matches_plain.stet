@@ -35,6 +35,11 @@ fn main() {
     compare("mixed album {seed}", albums.make_mixed(u64(seed), max_passage_frames))
   }
 
+  for seed in 0..100 {
+    album = albums.make_mixed(u64(seed), max_passage_frames: 300)
+    compare("album {seed} with no seed", albums.without_seed(album))
+  }
+
   // The command's own tests try the gains that are refused.
   for seed in 0..200 {
     album = albums.with_gain(albums.make_mixed(u64(seed), max_passage_frames: 300))
@@ -51,7 +56,9 @@ fn main() {
 
   seams = albums.with_seams(usual_stripe_bytes)
   compare("the album with seams", seams)
-  compare("the album with seams and a gain", Album { ..seams, asked_cut: 1_500_000 })
+  quieter = Album { ..seams, asked_cut: 1_500_000 }
+  compare("the album with seams and a gain", quieter)
+  compare("the album with seams and no seed", albums.without_seed(quieter))
   compare("the WAV with seams", albums.as_wavs(seams, is_float: false))
 
   // Its silence is left as holes, but not in unsigned bytes, where it isn't zeros.

@@ -20,8 +20,9 @@ pub data Format {
 // `bytes` are the samples alone, with no header. The fades' lengths are in frames.
 pub data Track { format: Format, bytes: List<u8>, fade_in: Int, fade_out: Int }
 
-// `asked_cut` is how far below 0 dB the gain is asked to be, in millionths of a decibel.
-pub data Album { tracks: List<Track>, target_bits: Int, seed: u64, asked_cut: Int? = none }
+// `seed` is none unless it's typed. `asked_cut` is how far below 0 dB the gain is asked to be, in
+// millionths of a decibel.
+pub data Album { tracks: List<Track>, target_bits: Int, seed: u64?, asked_cut: Int? = none }
 
 // `errors` has one number for each dithered sample: how far off it is, in 256ths of a step.
 pub data FinishedTrack { bytes: List<u8>, errors: List<Int> }
@@ -157,12 +158,20 @@ fn Album.step(self) -> Int {
   2.pow(32 - @target_bits)
 }
 
-fn Album.noise(self, track_number: Int, position: Int) -> Int {
+pub fn Album.seed_for(self, track: Track) -> u64 {
+  if @seed is some(typed) { return typed }
+
+  var sum: u64 = 0
+  for level in track.format.decode(track.bytes) { sum +%= u64(level.abs()) }
+  sum
+}
+
+fn Album.noise(self, seed: u64, track_number: Int, position: Int) -> Int {
   claim if @has_valid_depth() and position >= 0 {
-    result == model.noise(model.draws(@seed, track_number, position), @target_bits)
+    result == model.noise(model.draws(seed, track_number, position), @target_bits)
   }
 
-  key = split_mix(split_mix(split_mix(@seed) ^ u64(track_number)) ^ u64(position / 16_384))
+  key = split_mix(split_mix(split_mix(seed) ^ u64(track_number)) ^ u64(position / 16_384))
   a = u32.wrap(key) +% u32(position % 16_384) *% 0x9e37_79b9
   b = (a ^ (a >> 16)) *% 0x21f0_aaad
   c = ((b ^ (b >> 15)) +% u32(key >> 32)) *% 0x735a_2d97
@@ -345,6 +354,7 @@ fn Album.finish_track(self, number: Int, gain: Int) -> FinishedTrack {
   claim if @is_valid() and 1 <= number <= @tracks.size { @has_finished(number - 1, gain, result) }
 
   samples = @samples(@tracks[number - 1])
+  seed = @seed_for(@tracks[number - 1])
   var levels = List<Int>(), errors = List<Int>()
   for position, sample in samples {
     invariant levels.size == position
@@ -352,7 +362,7 @@ fn Album.finish_track(self, number: Int, gain: Int) -> FinishedTrack {
 
     if sample.is_dithered(gain) {
       wanted = times(sample.level, gain)
-      rounded = @round(wanted + @noise(number, position))
+      rounded = @round(wanted + @noise(seed, number, position))
       levels.push(rounded)
       errors.push(((rounded - wanted).abs() * 256 + @step() / 2) / @step())
     } else {

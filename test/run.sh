@@ -50,3 +50,4 @@ expect_text stderr 'the album was saved, but its report was lost'
 
 expect_exit 0 --help
 expect_text stdout usage
+expect_text stdout "each track's seed is the sum of the absolute values of its samples"

@@ -161,7 +161,7 @@ spec fn Album.has_levels(self, index: Int, gain: Int, levels: [Int]) -> Bool {
       @tracks[index].bytes,
       gain,
       @target_bits,
-      @seed,
+      @seed_for(@tracks[index]),
       i,
     )
   }
