@@ -95,8 +95,10 @@ succeed, on files that don't change meanwhile.
 **Proved**
 - At the same gain, a seed gives exactly the samples of the plain version, test/plain.stet, at any
   block size and in up to 255 channels. Without `--gain`, the two also choose the same gain.
-- The same music gets the same samples and the same gain, however it's stored. Once a file is known
-  to be a WAV, only its data chunk becomes sound.
+- Each track's seed is the one that you typed, or else the sum that's described above, in the plain
+  version too.
+- The same music gets the same samples and the same gain, however it's stored, with or without
+  `--seed`. Once a file is known to be a WAV, only its data chunk becomes sound.
 - A float is taken to the nearest step of 32 bits, ties to even. No album is finished that has one
   beyond ±16.0, or one that isn't a number.
 - No sample clips, and no over is cut off. Each is at the target depth, and under 1.5 LSB from what

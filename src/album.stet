@@ -305,8 +305,15 @@ pub fn run(job: Job) -> Text {
     }
   }
 
-  claim before add_tracks(_, _, _, track_plans) {
-    every plan in track_plans { job.seed is none or plan.seed == job.seed }
+  // Each track's seed is the one that was typed, or else that of its own samples.
+  claim before add_tracks(_, _, sources, track_plans) {
+    track_plans.size == sources.size and every raw: List<u8> {
+      every index, source in sources {
+        if source.holds(raw) {
+          track_plans[index].seed == model.seed_for(source.track, raw, job.seed)
+        }
+      }
+    }
   }
 
   // The album has one gain. It's the one that was asked for, or else at any higher one some track

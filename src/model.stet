@@ -190,6 +190,16 @@ pub spec fn fading_levels(track: Track, bytes: [u8], first_frame: Int) -> [Int] 
   })
 }
 
+// The sum of the words' absolute values, modulo 2^64.
+pub spec fn absolute_sum(words: [Int]) -> u64 {
+  u64(words.sum(word => word.abs()).floor_mod(1 << 64))
+}
+
+// The seed of a whole track's noise.
+pub spec fn seed_for(track: Track, raw: [u8], typed: u64?) -> u64 {
+  typed else absolute_sum(words(raw, track.format.encoding))
+}
+
 spec fn split_mix(state: u64) -> u64 {
   a = state +% 0x9e37_79b9_7f4a_7c15
   b = (a ^ (a >> 30)) *% 0xbf58_476d_1ce4_e5b9

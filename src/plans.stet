@@ -100,9 +100,10 @@ pub fn gain_for_dither(surveys: [Survey], depth: Depth) -> Factor {
 // track doesn't add the first run's noise again, which would distort quiet music.
 pub fn Plan.new(track: Track, found: Survey, gain: Factor, depth: Depth, seed: u64?) -> Plan {
   claim result.track == track, result.gain == gain, result.depth == depth
-  claim result.seed == (seed else found.absolute_sum)
   claim every raw: List<u8> {
-    if track.has_size_of(raw) and found.describes(track, raw, 0) { result.is_right_for(raw) }
+    if track.has_size_of(raw) and found.describes(track, raw, 0) {
+      result.is_right_for(raw) and result.seed == model.seed_for(track, raw, seed)
+    }
   }
 
   // A track that fits, and needs no gain or fade, gets no noise.

@@ -82,7 +82,7 @@ pub proof fn rounding_is_always_dithered(
 }
 
 // The container never changes the sound. Two tracks with the same music, however each is stored,
-// need the same gain and get the same samples.
+// need the same gain and get the same samples, whether or not a seed is typed.
 pub proof fn container_never_changes_the_sound(
   track: Track,
   raw: [u8],
@@ -90,10 +90,12 @@ pub proof fn container_never_changes_the_sound(
   other_raw: [u8],
   gain: Int,
   depth: Depth,
-  seed: u64,
+  typed_seed: u64?,
 ) {
   spec format = Format { ..track.format, encoding: other.format.encoding }
   spec music = model.words(raw, track.format.encoding)
+  spec seed = model.seed_for(track, raw, typed_seed)
+  spec other_seed = model.seed_for(other, other_raw, typed_seed)
 
   require other == Track { ..track, container: other.container, format }
   require track.has_size_of(raw), other.has_size_of(other_raw)
@@ -102,7 +104,7 @@ pub proof fn container_never_changes_the_sound(
   claim model.could_clip(track, raw, gain, depth) == model.could_clip(other, other_raw, gain, depth)
   claim every i in 0..music.size {
     model.finished_word(track, raw, gain, depth, seed, i)
-      == model.finished_word(other, other_raw, gain, depth, seed, i)
+      == model.finished_word(other, other_raw, gain, depth, other_seed, i)
   }
 
   prove music.size == track.frames * format.channels

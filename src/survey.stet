@@ -19,12 +19,13 @@ pub data Survey {
   silent_runs: List<Span> = [],
 } where extremes.covers(fade_extremes)
 
-// The survey has the true depth, extremes and silences of `bytes`, which are the frames from
+// The survey has the true depth, sum, extremes and silences of `bytes`, which are the frames from
 // `first_frame` on.
 pub spec fn Survey.describes(self, track: Track, bytes: [u8], first_frame: Int) -> Bool {
   opaque
 
   are_bits_of(@set_bits, model.words(bytes, track.format.encoding))
+    and @absolute_sum == model.absolute_sum(model.words(bytes, track.format.encoding))
     and @unfaded.are_those_of(model.words(bytes, track.format.encoding))
     and @extremes.are_those_of(model.levels(track, bytes, first_frame))
     and @fade_extremes.are_those_of(model.fading_levels(track, bytes, first_frame))
@@ -39,6 +40,7 @@ pub spec fn Survey.describes(self, track: Track, bytes: [u8], first_frame: Int) 
 inline fn scan_as(bytes: [u8], encoding: IntegerEncoding) -> (u32, Extremes, u64) {
   claim are_bits_of(result.0, model.words(bytes, encoding))
   claim result.1.are_those_of(model.words(bytes, encoding))
+  claim result.2 == model.absolute_sum(model.words(bytes, encoding))
 
   spec words = model.words(bytes, encoding)
   var set_bits: u32 = 0, low: i32 = 0, high: i32 = 0, absolute_sum: u64 = 0
@@ -60,6 +62,7 @@ inline fn scan_as(bytes: [u8], encoding: IntegerEncoding) -> (u32, Extremes, u64
 inline fn scan_floats(bytes: [u8]) -> (u32, Extremes, u64) {
   claim are_bits_of(result.0, model.words(bytes, :float32))
   claim result.1.are_those_of(model.words(bytes, :float32))
+  claim result.2 == model.absolute_sum(model.words(bytes, :float32))
 
   spec words = model.words(bytes, :float32)
   var set_bits: u32 = 0, lowest: u32 = 1 << 31, highest: i32 = 0, absolute_sum: u64 = 0
@@ -89,6 +92,7 @@ inline fn scan_floats(bytes: [u8]) -> (u32, Extremes, u64) {
 simd fn scan(bytes: [u8], encoding: Encoding) -> (u32, Extremes, u64) {
   claim are_bits_of(result.0, model.words(bytes, encoding))
   claim result.1.are_those_of(model.words(bytes, encoding))
+  claim result.2 == model.absolute_sum(model.words(bytes, encoding))
 
   simd512.enable()
   match encoding {

@@ -159,6 +159,10 @@ fn Album.step(self) -> Int {
 }
 
 pub fn Album.seed_for(self, track: Track) -> u64 {
+  claim if @accepts(track) {
+    result == model.seed_for(@in_model(track, 0), track.bytes, @seed)
+  }
+
   if @seed is some(typed) { return typed }
 
   var sum: u64 = 0

@@ -161,7 +161,7 @@ spec fn Album.has_levels(self, index: Int, gain: Int, levels: [Int]) -> Bool {
       @tracks[index].bytes,
       gain,
       @target_bits,
-      @seed_for(@tracks[index]),
+      model.seed_for(@in_model(@tracks[index], index + 1), @tracks[index].bytes, @seed),
       i,
     )
   }
