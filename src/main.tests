@@ -879,3 +879,34 @@ test "--seed 0 repeats the albums that were finished when it was the default" wi
     expect rows[2..].map(row => error_cells(row)).join(", ") == errors
   })
 }
+
+test "a hot mix's reported gain is accepted for a bonus track that's as loud" with scenarios {
+  with_tracks(() => {
+    write_file("hot.wav", float_wav(8000, [0.5, 2.125, 0.75, 0.125]))
+    expect run_command("--bits 16 --out cd hot.wav") == CommandResult {
+      stdout: """
+        Gain: -6.547577 dB, to leave room for overs and dither
+        track    frames  bits        peak  gaps  result     RMS error  worst error
+        hot.wav       4  over  -0.00 dBFS  none  dithered  -98.4 dBFS     0.50 LSB
+
+        """,
+    }
+
+    expect run_command("--bits 16 --gain -6.547577 --out bonus hot.wav") == CommandResult {
+      stdout: """
+        Gain: -6.547577 dB, as asked
+        track    frames  bits        peak  gaps  result     RMS error  worst error
+        hot.wav       4  over  -0.00 dBFS  none  dithered  -98.3 dBFS     0.50 LSB
+
+        """,
+    }
+  })
+}
+
+test "the tiniest gain isn't reported as zero" with scenarios {
+  with_tracks(() => {
+    write_file("loud.raw", raw(32, [(1 << 31) - 380, 0]))
+    expect run_command("--from 32 --bits 24 --out cd loud.raw").stdout.lines()[0]
+      == "Gain: -0.000001 dB, to leave room for dither"
+  })
+}
