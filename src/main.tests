@@ -910,3 +910,23 @@ test "the tiniest gain isn't reported as zero" with scenarios {
       == "Gain: -0.000001 dB, to leave room for dither"
   })
 }
+
+test "any album's reported gain is the highest that it accepts as its --gain" (seed: u64)
+    with scenarios {
+  made_up = albums.make_mixed(seed, max_passage_frames: 12)
+  command = albums.arguments(made_up).join(" ")
+  scenarios.run(main, autostart: false, () => {
+    for index in 0..made_up.tracks.size {
+      write_file(albums.name(index), albums.file(made_up, index))
+    }
+
+    report = run_command("{command} -o out").stdout
+    shown = report.words().get(1) else ""
+    expect run_command("{command} --gain {shown} -o again").exit_code == 0
+    if shown != "0" {
+      figure = shown.to_float() else panic("it was accepted")
+      expect figure < 0.0
+      expect run_command("{command} --gain {(figure + 1e-6).to_fixed(6)} -o louder").exit_code == 2
+    }
+  })
+}
