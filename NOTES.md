@@ -5,9 +5,6 @@
   lines, they get the same noise, as the owner's rule asks, and no run can know of the other. Then
   rule 12 can't be kept. It's certain for a stem and its copy, even one that's inverted or moved in
   time. For a track and its finished version it's a rare chance, likeliest if little was changed.
-- **Should the figure in an album's report always be accepted as its `--gain`?** It's rounded to the
-  nearest millionth of a decibel, so it may be just above the gain that the album got. Then that
-  album, or a bonus track that's as loud, is refused, and the message gives a millionth less.
 
 ## Rules that must always hold
 1. No sample clips, however hot an accepted mix is.
@@ -21,7 +18,8 @@
 8. The container never changes the sound. A WAV gets exactly the samples that the same music would
    get as a raw track, and no header or tag ever becomes sound.
 9. My tags and markers come through intact.
-10. The gain in the report is the one that every track got.
+10. The gain in the report is the one that every track got, to a millionth of a decibel. It's always
+    accepted as that album's `--gain`.
 11. With a typed `--seed`, an album keeps the bytes that earlier versions gave it. Their default
     was `--seed 0`.
 12. Without `--seed`, a second or third run on a finished track leaves only steady hiss, and the same

@@ -45,7 +45,8 @@ album is turned down just enough for them, and a track that has one shows `over`
 To choose the gain yourself, add `--gain -1dB`, or the figure from an earlier album's report. Below
 0 dB every track is turned down and dithered, even one that fits. Your gain is never changed, so if
 a sample could clip at it, the album is refused, and you're told the highest lower gain that will
-do. A report's figure is rounded, so music as loud as that album's may need a millionth less.
+do. When the program turns an album down, its report gives the highest figure that `--gain` would
+accept for that album. The gain that's applied is within a millionth of a decibel of it.
 
 | Option | Meaning |
 |-|-|
@@ -118,6 +119,8 @@ succeed, on files that don't change meanwhile.
   distortion is only tested, and doesn't hold for a second run with the same seed.
 - A fade lasts the nearest whole number of frames, and never makes a sample louder. One of up to
   2^32 frames is a straight line, to two parts in a billion.
+- The report is given a figure for the gain that passes the album's check for headroom, as a
+  `--gain` has to. That it's the highest, and is printed as `--gain` reads it, is only tested.
 - The report starts from the gain that was used, and from each track's own peaks, gaps and errors.
   The errors are those of all its dithered samples, each measured to a 256th of an LSB. Working out
   the printed figures from these is only tested.

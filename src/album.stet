@@ -239,6 +239,12 @@ fn gain_for(job: Job, sources: [Source], surveys: [Survey]) -> Factor {
     every found in surveys { plans.has_headroom(found, result, job.depth) }
   }
 
+  claim if succeeds and job.gain is none and result < level.unity {
+    every lower in 0..result {
+      every found in surveys { plans.has_headroom(found, i32(lower), job.depth) }
+    }
+  }
+
   claim if succeeds and job.gain is none {
     every higher in result + 1..level.unity + 1 {
       any found in surveys { not plans.has_headroom(found, i32(higher), job.depth) }
@@ -333,20 +339,27 @@ pub fn run(job: Job) -> Text {
     }
   }
 
-  // The report is given the gain that was used, and each track's own survey, plan and error.
-  claim before report.text(its_gain, asked, outcomes) {
-    asked == job.gain and any add_tracks(_, _, sources, track_plans) returned left {
-      outcomes.size == sources.size and every index, outcome in outcomes {
-        source = sources[index]
-        outcome.name == source.input.name
-          and outcome.plan == track_plans[index]
-          and outcome.plan.gain == its_gain
-          and outcome.residue == left[index]
-          and every raw: List<u8> {
-            if source.holds(raw) { outcome.found.describes(source.track, raw, 0) }
-          }
+  // The report's gain is one that `gain_for` would accept, if it were asked for.
+  claim before report.text(shown, _, outcomes) {
+    every outcome in outcomes { plans.has_headroom(outcome.found, shown.factor(), job.depth) }
+  }
+
+  // The report is given a figure for the gain that was used, and each track's own survey, plan and
+  // error.
+  claim before report.text(shown, is_asked, outcomes) {
+    is_asked == (job.gain is not none)
+      and any add_tracks(_, _, sources, track_plans) returned left {
+        outcomes.size == sources.size and every index, outcome in outcomes {
+          source = sources[index]
+          outcome.name == source.input.name
+            and outcome.plan == track_plans[index]
+            and shown == (job.gain else decibels.highest_within(outcome.plan.gain))
+            and outcome.residue == left[index]
+            and every raw: List<u8> {
+              if source.holds(raw) { outcome.found.describes(source.track, raw, 0) }
+            }
+        }
       }
-    }
   }
 
   sources = List.filled_by(job.inputs.size, index => {
@@ -405,5 +418,7 @@ pub fn run(job: Job) -> Text {
     residue: residues[i],
   })
 
-  report.text(gain, job.gain, outcomes)
+  // Near -60 dB several figures share a factor, so one that was asked for isn't worked out from it.
+  shown = job.gain else decibels.highest_within(gain)
+  report.text(shown, is_asked: job.gain is not none, outcomes)
 }

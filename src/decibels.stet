@@ -34,10 +34,14 @@ fn mul_div(a: i128, b: i128, divisor: i128) -> i128 {
 
 // 10^(figure/20), to the nearest multiple of 2^-30.
 pub fn Decibels.factor(self) -> Factor {
+  claim if @figure == 0 { result == level.unity }
+
   // That's one over e^x, whose series is summed until its terms vanish.
   x = mul_div(ln_10, -@figure.units, 20_000_000)
   var sum: i128 = 0, term = one, n = 0
   while term > 0 {
+    invariant if x == 0 { sum + term == one and (term == 0 or term == one) }
+
     sum += term
     n += 1
     term = mul_div(term, x, n * one)
@@ -52,9 +56,12 @@ const lowest = Decibels { figure: -60 }
 pub fn highest_within(limit: Factor) -> Decibels {
   require lowest.factor() <= limit
   claim result.factor() <= limit
+  claim if limit == level.unity { result.factor() == limit }
 
   var within = lowest.figure.units, beyond = 1
   while within + 1 < beyond {
+    invariant within < beyond, beyond == 1 or limit < level.unity
+
     middle = (within + beyond) / 2
     if of_millionths(middle).factor() <= limit { within = middle } else { beyond = middle }
   }

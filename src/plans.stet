@@ -53,6 +53,11 @@ fn dithered_at_unity(found: Survey, depth: Depth) -> Extremes {
 pub fn album_gain(surveys: [Survey], depth: Depth) -> Factor {
   claim every found in surveys { has_headroom(found, result, depth) }
 
+  // If the album is turned down, any lower gain would do too.
+  claim result == level.unity or every lower in 0..result {
+    every found in surveys { has_headroom(found, i32(lower), depth) }
+  }
+
   // No higher gain would do.
   claim every higher in result + 1..level.unity + 1 {
     any found in surveys { not has_headroom(found, i32(higher), depth) }

@@ -2,7 +2,7 @@
 import unicode
 import ./decibels { Decibels }
 import ./dither { Residue }
-import ./level { Factor }
+import ./level
 import ./pcm
 import ./plans { Plan }
 import ./survey { Survey }
@@ -13,12 +13,11 @@ const full_scale = 2_147_483_648.0
 
 fn decibels(ratio: F64, places: Int) -> Text { (20.0 * ratio.log10()).to_fixed(places) }
 
-// Near -60 dB several figures share a factor, so one that was asked for isn't worked out from it.
-fn gain_line(gain: Factor, asked: Decibels?, has_overs: Bool) -> Text {
-  if asked is some(figure) { return "Gain: {figure} dB, as asked" }
-  if gain == level.unity { return "Gain: 0 dB" }
+fn gain_line(gain: Decibels, is_asked: Bool, has_overs: Bool) -> Text {
+  if is_asked { return "Gain: {gain} dB, as asked" }
+  if gain.figure == 0 { return "Gain: 0 dB" }
   reason = if has_overs { "overs and dither" } else { "dither" }
-  "Gain: {decibels(F64(gain) / F64(level.unity), 6)} dB, to leave room for {reason}"
+  "Gain: {gain} dB, to leave room for {reason}"
 }
 
 fn Outcome.bits(self) -> Text {
@@ -65,11 +64,11 @@ const headings: List<Text> = [
   "track", "frames", "bits", "peak", "gaps", "result", "RMS error", "worst error",
 ]
 
-pub fn text(gain: Factor, asked: Decibels?, outcomes: [Outcome]) -> Text {
+pub fn text(gain: Decibels, is_asked: Bool, outcomes: [Outcome]) -> Text {
   var rows: List<List<Text>> = [headings]
   for outcome in outcomes { rows.push(outcome.row()) }
   columns =
     unicode.format_table(rows, [:left, :right, :right, :right, :right, :left, :right, :right])
   has_overs = outcomes.any(outcome => outcome.found.has_over())
-  "{gain_line(gain, asked, has_overs)}\n{columns}"
+  "{gain_line(gain, is_asked, has_overs)}\n{columns}"
 }

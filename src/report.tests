@@ -11,6 +11,8 @@ fn outcome(name: Str, track_of_it: Track, found: Survey, residue: Residue) -> Ou
   Outcome { name, found, plan: Plan(track_of_it, found, level.unity, 16, seed: 0), residue }
 }
 
+fn typed(gain: Str) -> Decibels { Decibels.read(gain) else panic("it isn't a gain") }
+
 test "each kind of track has its row" {
   half_a_step = Residue { samples: 100, sum_of_squares: 100 * 128 * 128, largest: 320 }
   fine = Survey {
@@ -27,7 +29,7 @@ test "each kind of track has its row" {
     outcome("hush", track, Survey { silent_runs: [track.whole()] }, Residue {}),
   ]
 
-  expect text(level.unity, asked: none, outcomes) == """
+  expect text(typed("0"), is_asked: false, outcomes) == """
     Gain: 0 dB
     track   frames  bits         peak         gaps  result           RMS error  worst error
     fine      5000    24   -6.02 dBFS  2 (1.510 s)  dithered        -96.3 dBFS     1.25 LSB
@@ -39,7 +41,7 @@ test "each kind of track has its row" {
 }
 
 test "a gain says why it's there" {
-  expect gain_line(level.unity / 2, asked: none, has_overs: false)
+  expect gain_line(typed("-6.0206"), is_asked: false, has_overs: false)
     == "Gain: -6.020600 dB, to leave room for dither"
 }
 
@@ -54,7 +56,7 @@ test "a track with an over says so, and so does a gain beside it" {
   hot = Survey { unfaded: Extremes { high: 1 << 31 } }
   outcomes = [outcome("cool", track, Survey {}, Residue {}), outcome("hot", track, hot, Residue {})]
   expect outcomes.map(outcome => outcome.bits()) == ["0", "over"]
-  expect text(level.unity, asked: none, outcomes).starts_with("Gain: 0 dB\n")
-  expect text(level.unity / 2, asked: none, outcomes)
+  expect text(typed("0"), is_asked: false, outcomes).starts_with("Gain: 0 dB\n")
+  expect text(typed("-6.0206"), is_asked: false, outcomes)
     .starts_with("Gain: -6.020600 dB, to leave room for overs and dither\n")
 }
