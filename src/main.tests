@@ -930,3 +930,37 @@ test "any album's reported gain is the highest that it accepts as its --gain" (s
     }
   })
 }
+
+test "fade times from a calculator are accepted" with scenarios {
+  with_tracks(() => {
+    write_file("quiet.wav", quiet_wav)
+    fades = "--fade-in quiet.wav 3.3333333333ms --fade-out quiet.wav 0.008571428571428571s"
+    expect run_command("--bits 16 {fades} --out cd quiet.wav") == CommandResult {
+      stdout: """
+        Gain: 0 dB
+        track      frames  bits         peak  gaps  result     RMS error  worst error
+        quiet.wav      24    24  -83.15 dBFS  none  dithered  -94.6 dBFS     1.18 LSB
+
+        """,
+    }
+  })
+}
+
+// Each of these is nearest to 857 frames, at 100 a second, whatever digits go in place of its #.
+const fade_times: List<Text> = [
+  "8.571428571#s", "+8.571#sec", "8571.#ms", "8571428.#us", "8571428571.#ns", ".1428#m",
+  "0.002380#h", "0.00009920#d", "0.100000#m2.571#s", "PT8.571#S", "PT0.1428#M",
+]
+
+test "a fade's time may have any number of places, in any form" (digits: List<u8>) with scenarios {
+  places = digits.map(digit => "{digit}").join("").repeat(each(1, 30))
+  time = each(fade_times).replace("#", places)
+  option = each("--fade-in", "--fade-out")
+  scenarios.run(main, autostart: false, () => {
+    write_file("take", raw(16, List.filled(900, 20_000)))
+    command = "--from 16 --bits 16 --channels 1 --rate 100 take {option} take"
+    expect run_command("{command} {time} -o out").exit_code == 0
+    expect run_command("{command} 8.57s -o wanted").exit_code == 0
+    expect read_file_bytes("out/take") == read_file_bytes("wanted/take")
+  })
+}
