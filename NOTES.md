@@ -44,8 +44,9 @@
 - A value of 1.0 or more, or below -1.0, is an over. A track with one never fits, and its `bits` are
   `over`, even if the over is faded away. If there's such a track and the program chooses a gain
   below 0 dB, the gain line ends "to leave room for overs and dither".
-- A fade's time is rounded to the nearest frame, at its track's own rate. Its outermost frame is at
-  zero, plus dither. Fades that overlap are multiplied.
+- A fade's time may have any number of decimal places. It's rounded down to a microsecond, and then
+  to the nearest frame, at its track's own rate. Its outermost frame is at zero, plus dither. Fades
+  that overlap are multiplied.
 - A fade names its track by the file's name alone, or by a path that ends in that name and leads to
   that very file. It's refused if it's longer than the track, names no track, or is the second at
   that end.

@@ -54,7 +54,7 @@ accept for that album. The gain that's applied is within a millionth of a decibe
 | `--bits BITS` | The depth to finish at, from 2 to 24 |
 | `--out FOLDER` | A new folder, which gets each track under its own name |
 | `--gain DB` | The album's gain, from -60 to 0 with up to six decimal places, such as `-1` or `-1.5dB`. By default it's the highest that can't clip |
-| `--fade-in TRACK TIME`, `--fade-out TRACK TIME` | A linear fade, such as `50ms` or `8s`. Repeat it for other tracks |
+| `--fade-in TRACK TIME`, `--fade-out TRACK TIME` | A linear fade, such as `50ms`, `8s` or `8.571428571s`. Repeat it for other tracks |
 | `--channels N`, `--rate HZ` | For raw tracks, 2 and 44100 by default. A WAV has its own, and is refused if you type others |
 | `--seed N` | Chooses the noise. By default each track has a seed of its own, as below |
 | `--block FRAMES` | How much is read at once. It only affects speed and memory. A very small one takes more of both, above all in long silences |
@@ -117,8 +117,9 @@ succeed, on files that don't change meanwhile.
 - Silence in all channels stays silent, if it lasts 10 ms or is at an end of a track. Any other
   sample that isn't kept as it is gets the seed's noise before it's rounded. That this leaves no
   distortion is only tested, and doesn't hold for a second run with the same seed.
-- A fade lasts the nearest whole number of frames, and never makes a sample louder. One of up to
-  2^32 frames is a straight line, to two parts in a billion.
+- A fade lasts the whole number of frames that's nearest to its time in whole microseconds, and
+  never makes a sample louder. One of up to 2^32 frames is a straight line, to two parts in a
+  billion.
 - The report is given a figure for the gain that passes the album's check for headroom, as a
   `--gain` has to. That it's the highest, and is printed as `--gain` reads it, is only tested.
 - The report starts from the gain that was used, and from each track's own peaks, gaps and errors.

@@ -3,6 +3,7 @@ import cli
 import error
 import io
 import system
+import time { parse_duration }
 import ./album
 import ./decibels { Decibels }
 import ./drafts
@@ -11,8 +12,23 @@ import ./refusals { Refusal, TooLoud }
 import ./tracks
 
 type Files = List<cli.File> where it.size > 0
-type Fades = List<(cli.File, album.FadeTime)>
+type Fades = List<(cli.File, TypedTime)>
 type StoredBits = Int where it is 8 | 16 | 24 | 32, "has to be 8, 16, 24 or 32"
+
+// A Duration option would refuse a time that's finer than a microsecond. This rounds it down.
+data TypedTime { length: album.FadeTime }
+
+TypedTime is Shown {
+  fn text(self) -> Text { "{@length}" }
+}
+
+TypedTime is FromText {
+  misfit = "has to be a length of time, such as 250ms, 30s or 1h30m"
+
+  fn read(text: Str) -> TypedTime? {
+    TypedTime { length: try album.FadeTime.of(try parse_duration(text)) }
+  }
+}
 
 // Reduces an album's sample depth, with dither where it's needed. Tracks are WAVs, or raw PCM:
 // signed, little-endian and interleaved, with no header.
@@ -53,7 +69,7 @@ fn file_name(path: Str) -> Str {
 // folder. `album.run` checks that it's the right folder.
 fn fades_by_name(fades: Fades, files: Files) -> Map<Text, album.Fade> {
   var found = Map<Text, album.Fade>()
-  for (track, time) in fades {
+  for (track, typed) in fades {
     name = file_name(track.text())
     if not files.any(file => file_name(file.text()) == name) {
       fail Refusal { name: track.text(), problem: :unknown_track }
@@ -62,7 +78,7 @@ fn fades_by_name(fades: Fades, files: Files) -> Map<Text, album.Fade> {
     if found.has(name) { fail Refusal { name: track.text(), problem: :repeated_fade } }
 
     track_path = if track.text().has('/') { some(track.path()) } else { none }
-    found[name] = album.Fade { time, track_path }
+    found[name] = album.Fade { time: typed.length, track_path }
   }
 
   found
