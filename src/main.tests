@@ -964,3 +964,25 @@ test "a fade's time may have any number of places, in any form" (digits: List<u8
     expect read_file_bytes("out/take") == read_file_bytes("wanted/take")
   })
 }
+
+test "a very quiet peak is 60 dB lower at --gain -60, and only silence is silent" with scenarios {
+  with_tracks(() => {
+    write_file("ones.raw", raw(24, List.filled(24, 1)))
+    write_file("steps.raw", raw(24, List.filled_by(24, i => [1, 0, 2, 3][i % 4])))
+    write_file("zeros.raw", raw(24, List.filled(882, 0)))
+    write_file("both.raw", raw(24, [1, -1]))
+    command = "--from 24 --bits 16 --gain -60"
+    expect run_command("{command} --out web ones.raw steps.raw zeros.raw") == CommandResult {
+      stdout: """
+        Gain: -60.000000 dB, as asked
+        track      frames  bits          peak         gaps  result      RMS error  worst error
+        ones.raw       12    24  -198.47 dBFS         none  dithered   -95.7 dBFS     1.00 LSB
+        steps.raw      12    24  -188.93 dBFS         none  dithered   -96.3 dBFS     1.00 LSB
+        zeros.raw     441     0        silent  1 (0.010 s)  unchanged        none         none
+
+        """,
+    }
+
+    expect run_command("{command} --out both both.raw").stdout.contains(" -198.47 dBFS ")
+  })
+}
