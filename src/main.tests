@@ -986,3 +986,24 @@ test "a very quiet peak is 60 dB lower at --gain -60, and only silence is silent
     expect run_command("{command} --out both both.raw").stdout.contains(" -198.47 dBFS ")
   })
 }
+
+type Shift = Int where 0 <= it <= 31
+
+test "a peak is the loudest sample's level plus the gain, however quiet" (
+  loud: List<i32>,
+  shift: Shift,
+  gain: Decibels,
+) with scenarios {
+  samples = loud.map(sample => Int(sample) >> (shift + 1))
+  loudest = samples.map(sample => sample.abs()).max() else 0
+  scenarios.run(main, autostart: false, () => {
+    write_file("take", raw(32, samples))
+    report = run_command("--from 32 --channels 1 --bits 16 --gain {gain} -o out take").stdout
+    shown = report.lines()[2].words().list()[3]
+    expect (shown == "silent") == (loudest == 0)
+    if loudest > 0 {
+      wanted = 20.0 * F64(loudest).ldexp(-31).log10() + ("{gain}".to_float() else F64.nan())
+      expect shown.to_float() is some(peak) and (peak - wanted).abs() < 0.00501
+    }
+  })
+}
