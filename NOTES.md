@@ -38,7 +38,9 @@
 - A track that fits, in an album that keeps its level, is dithered only inside its fades.
 - "The very same samples" may be stored in fewer or more bytes, as when 16-bit music arrives in a
   24-bit file. If they're stored as they were, each of their bytes stays the same.
-- Peaks are measured after the fades, so a loud sample that's faded away doesn't lower the gain.
+- Peaks are measured after the fades, so a loud sample that's faded away doesn't lower the gain. A
+  faded sample counts as a whole number of 32-bit steps, rounded down. The gain then lowers the
+  reported peak by just its own decibels, so it never makes a track `silent`.
 - A floating-point sample is first taken to the nearest step of a 32-bit integer, ties to even, and
   is never limited to full scale. Bits, gaps and everything else go by that value.
 - A value of 1.0 or more, or below -1.0, is an over. A track with one never fits, and its `bits` are

@@ -24,12 +24,12 @@ fn Outcome.bits(self) -> Text {
   if @found.has_over() { "over" } else { "{@found.bits_used()}" }
 }
 
-// After the fades and the gain, and before the noise.
+// After the fades and the gain, and before the noise. The gain may leave far less than a word's
+// step, so this isn't rounded as a sample is.
 fn Outcome.peak(self) -> Text {
-  low = level.scale_wide(@found.extremes.low, @plan.gain)
-  high = level.scale_wide(@found.extremes.high, @plan.gain)
-  peak = max(low.abs(), high.abs())
-  if peak == 0 { "silent" } else { "{decibels(F64(peak) / full_scale, 2)} dBFS" }
+  loudest = max(-@found.extremes.low, @found.extremes.high)
+  if loudest == 0 { return "silent" }
+  "{decibels(F64(loudest) / full_scale * F64(@plan.gain) / F64(level.unity), 2)} dBFS"
 }
 
 fn Outcome.gaps(self) -> Text {
