@@ -73,10 +73,15 @@ rare chance so may a track and its finished version. Type a `--seed` for one of 
 
 A finished track is the same kind of file as it was, in the fewest whole bytes. A 20-bit sample is
 at the top of three. A WAV loses only its `fact`, `PEAK`, `levl` and `MD5 ` chunks, which describe
-the old samples. NOTES.md lists what's refused.
+the old samples. Its other tags keep their bytes, so loudness tags aren't updated after a gain.
+NOTES.md lists what's refused.
+
+Gaps get no dither, so the hiss can flicker where an undithered tail breaks into gaps of 10 ms or
+more.
 
 The exit code is 1 if a file couldn't be read or saved, 2 if an option or a track was refused, and 3
-if the album was saved but its report was lost.
+if the album was saved but its report was lost. A disk that fails at the very last moment can leave
+the whole album there with exit 1.
 
 Ctrl-C doesn't clean up. It leaves the unfinished tracks, which may be as large as the album, in a
 hidden folder beside the output, called `.partial-tree-of-NAME`. The next run for that same output
@@ -147,7 +152,7 @@ succeed, on files that don't change meanwhile.
 **Only tested**
 - Reading the command line, matching fades to tracks, telling a WAV from a raw track, and refusing
   other audio files and whatever else can't be used.
-- The figures that the report prints, including the gain in decibels and each peak after the gain.
+- The figures that the report prints, including each peak after the gain.
 - That the factor for `--gain` is the nearest to 10^(DB/20), which is tried on the five figures that
   are closest to a tie, among others. Also that the plain version gets the same factor, and that a
   refusal advises the highest gain that will do.
