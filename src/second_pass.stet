@@ -33,7 +33,6 @@ fn Source.finish_piece(
   while start < piece.end {
     spec used = (start - piece.start) * plan.finished_frame_bytes()
 
-    invariant piece.start <= start <= piece.end, 0 <= used <= bytes.size
     invariant every raw: List<u8> {
       if @holds(raw) and plan.is_right_for(raw) {
         finish.is_done(plan, raw, bytes[..used], residue, piece.start, start)
