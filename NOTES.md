@@ -18,12 +18,12 @@
 8. The container never changes the sound. A WAV gets exactly the samples that the same music would
    get as a raw track, and no header or tag ever becomes sound.
 9. My tags and markers come through intact.
-10. The gain in the report is the one that every track got, to a millionth of a decibel. It's always
-    accepted as that album's `--gain`.
+10. The gain in the report is the one that every track got, shown as a figure that's always accepted
+    as that album's `--gain`.
 11. With a typed `--seed`, an album keeps the bytes that earlier versions gave it. Their default
     was `--seed 0`.
-12. Without `--seed`, a second or third run on a finished track leaves only steady hiss, and the same
-    command on the same music always gives the same samples.
+12. Without `--seed`, a second or third run on a finished track leaves only steady hiss, and the
+    same command on the same music always gives the same samples.
 
 ## Other rules
 - The gain never turns an album up. It's one gain for all, so if any track needs headroom, even the
@@ -31,9 +31,9 @@
 - `--gain` takes a plain decimal from -60 to 0, with at most six places, which may end in `dB`. It
   may have a sign, so `+0` is zero, and needs a digit on only one side of its point. Its factor is
   10^(DB/20), to the nearest multiple of 2^-30, and all else goes as if the program had chosen that.
-- A gain that could clip is refused, with exit 2, and never lowered. The message names the first such
-  track and the highest lower gain that the album has room for. "Could clip" means with any noise,
-  so the seed makes no difference.
+- A gain that could clip is refused, with exit 2, and never lowered. The message names the first
+  such track and the highest lower gain that the album has room for. "Could clip" means with any
+  noise, so the seed makes no difference.
 - With `--gain`, the gain line has that figure to six places, or `0` for zero, and ends "as asked".
 - A track that fits, in an album that keeps its level, is dithered only inside its fades.
 - "The very same samples" may be stored in fewer or more bytes, as when 16-bit music arrives in a
