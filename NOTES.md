@@ -1,29 +1,22 @@
 # Notes
 
-## Open questions about the spec
-- **What if two tracks have the same sum, and so the same seed?** In the same place on their command
-  lines, they get the same noise, as the owner's rule asks, and no run can know of the other. Then
-  rule 12 can't be kept. It's certain for a stem and its copy, even one that's inverted or moved in
-  time. For a track and its finished version it's a rare chance, likeliest if little was changed.
-
 ## Rules that must always hold
 1. No sample clips, however hot an accepted mix is.
 2. Every track keeps its exact length.
 3. A track that already fits, and needs no gain or fade, comes out with the very same samples.
 4. My gaps of true silence stay silent.
-5. The same seed gives exactly the plain version's samples, whatever the block size.
-6. Quiet endings aren't distorted: all that rounding leaves is a steady hiss, and the report tells
-   the truth about it.
-7. My recordings are never written over, and I get the whole album or none of it.
-8. The container never changes the sound. A WAV gets exactly the samples that the same music would
+5. The same command on the same music always gives the same samples. They're exactly the plain
+   version's for that seed, whatever the block size, and a typed `--seed` gives the same bytes in
+   every version of the program.
+6. Quiet endings aren't distorted: all that rounding leaves is a steady hiss. Without `--seed`, that
+   holds for a second or third run on a finished track too. The exception is two tracks that have
+   the same sum and the same place on their command lines, since they share their noise.
+7. The report tells the truth about the error that's left. Its gain is the one that every track got,
+   shown as a figure that's always accepted as that album's `--gain`.
+8. My recordings are never written over, and I get the whole album or none of it.
+9. The container never changes the sound. A WAV gets exactly the samples that the same music would
    get as a raw track, and no header or tag ever becomes sound.
-9. My tags and markers come through intact.
-10. The gain in the report is the one that every track got, shown as a figure that's always accepted
-    as that album's `--gain`.
-11. With a typed `--seed`, an album keeps the bytes that earlier versions gave it. Their default
-    was `--seed 0`.
-12. Without `--seed`, a second or third run on a finished track leaves only steady hiss, and the
-    same command on the same music always gives the same samples.
+10. My tags and markers come through intact.
 
 ## Other rules
 - The gain never turns an album up. It's one gain for all, so if any track needs headroom, even the
