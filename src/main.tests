@@ -9,34 +9,100 @@ import /test/containers { Container, Tag }
 import /test/plain
 import /test/wavs { Chunk, Wrapping }
 
-// Returns samples as they're stored in `bits` bits.
-fn raw(bits: Int, samples: [Int]) -> List<u8> {
-  plain.encode(samples.map(sample => sample * 2.pow(32 - bits)), bits)
-}
+// A file that's on the disk when a test starts.
+pub data File { path: Text, bytes: List<u8> }
 
-const fine = raw(24, [1000, -1000, 77, 3, -8_000_000, 8_000_000])
-const padded = raw(24, [32_767 * 256, -32_768 * 256, 256, 0])
-
-fn with_tracks(scene: fn()) {
+// Runs `scene` on a simulated machine that has the real command, and just these files.
+pub fn with_files(files: [File], scene: fn()) {
   scenarios.run(main, autostart: false, () => {
-    write_file("fine.raw", fine)
-    write_file("old/padded.raw", padded)
+    for file in files { write_file(file.path, file.bytes) }
     scene()
   })
 }
 
-fn refused(exit_code: Int, message: Str) -> CommandResult {
+pub fn refused(exit_code: Int, message: Str) -> CommandResult {
   CommandResult { exit_code, stderr: "fewerbits: {message}\n" }
+}
+
+// The tracks of a made-up album, under the names that its command line gives them.
+pub fn files_of(made_up: plain.Album) -> List<File> {
+  List.filled_by(made_up.tracks.size, index => File {
+    path: albums.name(index),
+    bytes: albums.file(made_up, index),
+  })
+}
+
+// Returns samples as they're stored in `bits` bits.
+pub fn stored(bits: Int, samples: [Int]) -> List<u8> {
+  plain.encode(samples.map(sample => sample * 2.pow(32 - bits)), bits)
+}
+
+pub fn wav_format(bits: Int, channels: Int, rate: Int) -> plain.Format {
+  plain.Format { bits, channels, rate, is_wav: true }
+}
+
+pub fn float_wav(rate: Int, samples: [F32], wrapping: Wrapping = Wrapping {}) -> List<u8> {
+  format = plain.Format { ..wav_format(32, 1, rate), is_float: true }
+  wrapping.around(format, samples.flat_map(sample => sample.bits().le_bytes().list()))
+}
+
+// A raw track that uses all of its 24 bits.
+pub const fine_raw = File {
+  path: "fine.raw",
+  bytes: stored(24, [1000, -1000, 77, 3, -8_000_000, 8_000_000]),
+}
+
+// Full-scale 16-bit music, stored in 24 bits, in a folder of its own.
+pub const padded_raw = File {
+  path: "old/padded.raw",
+  bytes: stored(24, [32_767 * 256, -32_768 * 256, 256, 0]),
+}
+
+// Quieter 16-bit music, stored in 24 bits.
+pub const bare_raw = File {
+  path: "bare.raw",
+  bytes: stored(24, [0x20_3100, 0x21_3700, 0x10_4100, 0x11_2300]),
+}
+
+pub const song_wrapping = Wrapping {
+  before_data: [
+    Chunk { id: "LIST", body: concat(["INFOINAM", [4, 0, 0, 0], "Rain"]) },
+    Chunk { id: "note", body: copy "odd".bytes },
+  ],
+  after_data: [Chunk { id: "iXML", body: copy "<BWFXML/>".pad_end(104).bytes }],
+}
+
+pub const song_samples = concat(["1!07# Aq#e<(", [0; 66], "k5$9G,Zb!3p%SS'1x "])
+
+// A 24-bit WAV with a gap, and with tags on both sides of its samples.
+pub const song_wav = File {
+  path: "1-song.wav",
+  bytes: song_wrapping.around(wav_format(24, 2, 1024), song_samples),
+}
+
+// A 16-bit WAV with a gap.
+pub const old_wav = File {
+  path: "2-old.wav",
+  bytes: Wrapping {}.around(wav_format(16, 1, 256), stored(16, [8241, 8503, 0, 0, 0, 4161])),
+}
+
+pub const hot_samples: List<F32> = [0.5, 2.0, 0.75, 0.125]
+
+// A mix that goes over full scale.
+pub const hot_wav = File { path: "hot.wav", bytes: float_wav(8000, hot_samples) }
+
+const quiet_samples = stored(24, List.filled_by(24, i => (7 + 37 * i) % 120 + 256 * (i % 3)))
+
+// A 24-bit WAV that peaks at -83 dBFS.
+pub const quiet_wav = File {
+  path: "quiet.wav",
+  bytes: Wrapping {}.around(wav_format(24, 1, 1024), quiet_samples),
 }
 
 type SmallBlock = Int where 1 <= it <= 40
 
 fn expect_plain_files(made_up: plain.Album, block: Int) {
-  scenarios.run(main, autostart: false, () => {
-    for index in 0..made_up.tracks.size {
-      write_file(albums.name(index), albums.file(made_up, index))
-    }
-
+  with_files(files_of(made_up), () => {
     outcome = run_command("{albums.arguments(made_up).join(" ")} --block {block} -o out")
     if made_up.too_loud_track() is some(index) {
       expect outcome.exit_code == 2 and read_file_bytes("out/{albums.name(0)}") is none
@@ -71,24 +137,24 @@ test "so it does with no seed, whatever the gain" (seed: u64, block: SmallBlock)
 }
 
 test "a track that fits keeps its samples, beside one that's dithered" with scenarios {
-  with_tracks(() => {
+  with_files([fine_raw, padded_raw], () => {
     write_file("empty.raw", [])
     expect run_command("--from 24 --bits 16 -o out fine.raw old/padded.raw empty.raw").exit_code
       == 0
-    expect read_file_bytes("out/padded.raw") == raw(16, [32_767, -32_768, 1, 0])
+    expect read_file_bytes("out/padded.raw") == stored(16, [32_767, -32_768, 1, 0])
     expect read_file_bytes("out/fine.raw")?.size == 6 * 2
     expect read_file_bytes("out/empty.raw")?.size == 0
 
     expect run_command("--from 24 --bits 24 -o same fine.raw").exit_code == 0
-    expect read_file_bytes("same/fine.raw") == fine
+    expect read_file_bytes("same/fine.raw") == fine_raw.bytes
   })
 }
 
 test "silence stays silent, although the album is turned down" with scenarios {
-  with_tracks(() => {
+  with_files([], () => {
     music = List.filled(400, 8_388_607)
-    write_file("gap.raw", raw(24, [0, 0] + music + List.filled(2 * 441, 0) + music))
-    write_file("hush.raw", raw(24, List.filled(100, 0)))
+    write_file("gap.raw", stored(24, [0, 0] + music + List.filled(2 * 441, 0) + music))
+    write_file("hush.raw", stored(24, List.filled(100, 0)))
     expect run_command("--from 24 --bits 16 -o out gap.raw hush.raw").exit_code == 0
 
     levels = plain.decode(read_file_bytes("out/gap.raw") else [], 16)
@@ -102,12 +168,12 @@ test "silence stays silent, although the album is turned down" with scenarios {
 }
 
 test "a fade only touches its own frames, in its own track" with scenarios {
-  with_tracks(() => {
-    write_file("old/long.raw", raw(16, List.filled(20, 20_000)))
-    write_file("other.raw", raw(16, [1, 2]))
+  with_files([], () => {
+    write_file("old/long.raw", stored(16, List.filled(20, 20_000)))
+    write_file("other.raw", stored(16, [1, 2]))
     fades = "--rate 10 --fade-in long.raw 200ms --fade-out old/long.raw 0.4s"
     expect run_command("--from 16 --bits 16 -o out {fades} old/long.raw other.raw").exit_code == 0
-    expect read_file_bytes("out/other.raw") == raw(16, [1, 2])
+    expect read_file_bytes("out/other.raw") == stored(16, [1, 2])
 
     wanted = [0, 10_000, 20_000, 20_000, 20_000, 20_000, 15_000, 10_000, 5000, 0]
     levels = plain.decode(read_file_bytes("out/long.raw") else [], 16)
@@ -119,7 +185,7 @@ test "a fade only touches its own frames, in its own track" with scenarios {
 }
 
 test "a fade that can't be meant is refused" with scenarios {
-  with_tracks(() => {
+  with_files([fine_raw], () => {
     command = "--from 24 --bits 16 --rate 1000 -o out fine.raw {each("--fade-in", "--fade-out")}"
     too_long = refused(2, "fine.raw: a fade is longer than the track, so check --rate too")
     expect run_command("{command} fine.raw 4ms") == too_long
@@ -134,9 +200,9 @@ test "a fade that can't be meant is refused" with scenarios {
 }
 
 test "a fade for one disc's track isn't given to the other disc's" with scenarios {
-  with_tracks(() => {
-    write_file("disc1/03.raw", fine)
-    write_file("disc2/03.raw", padded)
+  with_files([], () => {
+    write_file("disc1/03.raw", fine_raw.bytes)
+    write_file("disc2/03.raw", padded_raw.bytes)
     expect run_command(
       "--from 24 --bits 16 --rate 10 -o out --fade-out disc1/03.raw 0.2s disc2/03.raw"
     ) == refused(2, "disc1/03.raw: it has a fade, but isn't one of the tracks")
@@ -159,9 +225,11 @@ test "a fade goes to the very file that it names, or the album is refused" with 
   (track, disc) = each(spellings.filter(spelling => spelling.1 is not none))
   (faded, faded_disc) = each(spellings)
   option = each("--fade-in", "--fade-out")
-  scenarios.run(main, autostart: false, () => {
+  with_files([], () => {
     // They're all alike, so only their identities tell them apart.
-    for folder in ["disc1/", "disc2/", "spare/disc1/", ""] { write_file("{folder}03.raw", padded) }
+    for folder in ["disc1/", "disc2/", "spare/disc1/", ""] {
+      write_file("{folder}03.raw", padded_raw.bytes)
+    }
 
     command = "--from 24 --bits 16 --rate 10 {track} {option}"
     by_name = run_command("{command} 03.raw 0.2s -o by_name")
@@ -179,9 +247,9 @@ test "a fade goes to the very file that it names, or the album is refused" with 
 }
 
 test "the report gives the error that's in the finished track" with scenarios {
-  with_tracks(() => {
+  with_files([fine_raw, padded_raw], () => {
     outcome = run_command("--from 24 --bits 16 -o out fine.raw old/padded.raw")
-    before = plain.decode(fine, 24)
+    before = plain.decode(fine_raw.bytes, 24)
     after = plain.decode(read_file_bytes("out/fine.raw") else [], 16)
     var power = 0.0, worst = 0.0
     for i in 0..6 {
@@ -201,17 +269,17 @@ test "the report gives the error that's in the finished track" with scenarios {
 }
 
 test "nothing is ever written over" with scenarios {
-  with_tracks(() => {
+  with_files([fine_raw, padded_raw], () => {
     target = each("old", ".", "fine.raw")
     expect run_command("--from 24 --bits 16 -o {target} fine.raw old/padded.raw")
       == refused(1, "{target}: it already exists")
-    expect read_file_bytes("fine.raw") == fine
-    expect read_file_bytes("old/padded.raw") == padded
+    expect read_file_bytes("fine.raw") == fine_raw.bytes
+    expect read_file_bytes("old/padded.raw") == padded_raw.bytes
   })
 }
 
 test "a track that can't be used stops the whole album" with scenarios {
-  with_tracks(() => {
+  with_files([fine_raw, padded_raw], () => {
     command = "--from 24 --bits 16 -o out fine.raw"
     expect run_command("{command} lost.raw") == refused(1, "lost.raw: no such file or folder")
     expect run_command("{command} old")
@@ -230,14 +298,14 @@ test "a track that can't be used stops the whole album" with scenarios {
 }
 
 test "a folder with a slash at its end is named when it's refused" with scenarios {
-  with_tracks(() => {
+  with_files([fine_raw, padded_raw], () => {
     expect run_command("--from 24 --bits 16 -o out fine.raw old/")
       == refused(2, "old/: a track has to be an ordinary file, since it's read twice")
   })
 }
 
 test "whatever is given in place of a track, its refusal quotes it" with scenarios {
-  with_tracks(() => {
+  with_files([fine_raw, padded_raw], () => {
     path = each("old", "./old", "./", "old/..", "lost", "old/lost") + each("", "/", "//", "/.")
     fade = "--fade-out {path} 0s"
     words = each("{path}", "{path} {fade}", "{path} {fade} {fade}", "{fade}")
@@ -248,7 +316,7 @@ test "whatever is given in place of a track, its refusal quotes it" with scenari
 }
 
 test "a broadcast WAV and a tagged FLAC aren't taken for samples" with scenarios {
-  with_tracks(() => {
+  with_files([], () => {
     broadcast_wav = concat(["BW64", [255, 255, 255, 255], "WAVEds64", [28, 0, 0, 0], [0; 28]])
     tagged_flac =
       concat(["ID3", [4, 0, 0, 0, 0, 0, 12], [0; 12], "fLaC", [0x80, 0, 0, 34], [0; 36]])
@@ -272,7 +340,7 @@ test "no audio file is taken for samples" (
   declared = if is_read { size | 1 << 31 } else { size }
   problem: refusals.Problem = if is_read { :wrong_sizes } else { :has_header }
   file = concat([tag?.bytes() else [], container.header(declared, extra), sound])
-  scenarios.run(main, autostart: false, () => {
+  with_files([], () => {
     write_file("take", file)
 
     expect run_command("--from {from} --channels 1 --bits 8 -o out take")
@@ -284,7 +352,7 @@ test "samples that only begin with an audio file's first letters are finished" w
   header = each(Container.all).header(size: 1000, extra: 0)
   start = each(copy header[..4], copy "ID3".bytes)
   samples = start + List.filled(20, each(u8(0), 1, 255))
-  scenarios.run(main, autostart: false, () => {
+  with_files([], () => {
     write_file("take", samples)
     expect run_command("--from 8 --channels 1 --bits 8 -o out take").exit_code == 0
     expect read_file_bytes("out/take") == samples
@@ -292,14 +360,14 @@ test "samples that only begin with an audio file's first letters are finished" w
 }
 
 test "a folder that can't be made is named once" with scenarios {
-  with_tracks(() => {
+  with_files([fine_raw], () => {
     expect run_command("--from 24 --bits 16 -o lost/out fine.raw")
       == refused(1, "couldn't save the album: lost/out: no such file or folder")
   })
 }
 
 test "a full disk is named, and nothing is saved" with scenarios {
-  with_tracks(() => {
+  with_files([fine_raw], () => {
     scenarios.main_host().edit_disk(disk => { disk.free_bytes = 5 })
     expect run_command("--from 24 --bits 16 -o out fine.raw")
       == refused(1, "couldn't save the album: fine.raw: the disk is full")
@@ -308,7 +376,7 @@ test "a full disk is named, and nothing is saved" with scenarios {
 }
 
 test "a block can be of any length" with scenarios {
-  with_tracks(() => {
+  with_files([fine_raw], () => {
     command = "--from 24 --bits 16 fine.raw"
     expect run_command("{command} -o usual").exit_code == 0
     expect run_command("{command} -o out --block {Int.max_value()}").exit_code == 0
@@ -317,7 +385,7 @@ test "a block can be of any length" with scenarios {
 }
 
 test "numbers that are out of range are refused" with scenarios {
-  with_tracks(() => {
+  with_files([fine_raw], () => {
     option = each(
       "--from 20",
       "--bits 1",
@@ -335,9 +403,9 @@ test "numbers that are out of range are refused" with scenarios {
 
 // A survey of the quiet track would leave the loud one no headroom.
 test "a track that changes meanwhile is finished as one version, or not at all" with scenarios {
-  quiet = raw(24, List.filled(8, 1001))
-  changed = raw(24, List.filled(each(4, 8, 12), each(8_388_607, -2001)))
-  with_tracks(() => {
+  quiet = stored(24, List.filled(8, 1001))
+  changed = stored(24, List.filled(each(4, 8, 12), each(8_388_607, -2001)))
+  with_files([], () => {
     write_file("quiet/take.raw", quiet)
     write_file("changed/take.raw", changed)
     command = "--from 24 --bits 16 --block 1"
@@ -365,7 +433,7 @@ test "a track that changes meanwhile is finished as one version, or not at all" 
 }
 
 test "something that takes the folder's name meanwhile isn't written over" with scenarios {
-  with_tracks(() => {
+  with_files([fine_raw], () => {
     mine = each("out", "out/fine.raw")
     operation = each(1..=80)
     (outcome, was_first) = sim.pause_at_file_operation(
@@ -392,12 +460,18 @@ test "something that takes the folder's name meanwhile isn't written over" with 
 }
 
 test "whatever fails, the whole album is saved or none of it" with scenarios {
-  with_tracks(() => check_all_or_nothing("--from 24 --bits 16 -o out fine.raw old/padded.raw"))
+  with_files(
+    [fine_raw, padded_raw],
+    () => check_all_or_nothing("--from 24 --bits 16 -o out fine.raw old/padded.raw"),
+  )
 }
 
 test "two runs for one folder never mix their tracks" with scenarios {
   command = "--from 24 -o out fine.raw old/padded.raw"
-  with_tracks(() => check_concurrent("{command} --bits 16", "{command} --bits 8", busy: ["busy"]))
+  with_files(
+    [fine_raw, padded_raw],
+    () => check_concurrent("{command} --bits 16", "{command} --bits 8", busy: ["busy"]),
+  )
 }
 
 // The command, but with stripes so short that these tracks are shared out, and synced on the way.
@@ -409,43 +483,14 @@ fn main_with_short_stripes() -> u8 {
 
 test "it's also all or nothing while stripes are being written and synced" with scenarios {
   scenarios.run(main_with_short_stripes, autostart: false, () => {
-    write_file("fine.raw", fine)
-    write_file("padded.raw", padded)
+    write_file("fine.raw", fine_raw.bytes)
+    write_file("padded.raw", padded_raw.bytes)
     check_all_or_nothing("--from 24 --bits 16 --block 1 -o out fine.raw padded.raw")
   })
 }
 
-fn wav_format(bits: Int, channels: Int, rate: Int) -> plain.Format {
-  plain.Format { bits, channels, rate, is_wav: true }
-}
-
-fn float_wav(rate: Int, samples: [F32], wrapping: Wrapping = Wrapping {}) -> List<u8> {
-  format = plain.Format { ..wav_format(32, 1, rate), is_float: true }
-  wrapping.around(format, samples.flat_map(sample => sample.bits().le_bytes().list()))
-}
-
-const song_wrapping = Wrapping {
-  before_data: [
-    Chunk { id: "LIST", body: concat(["INFOINAM", [4, 0, 0, 0], "Rain"]) },
-    Chunk { id: "note", body: copy "odd".bytes },
-  ],
-  after_data: [Chunk { id: "iXML", body: copy "<BWFXML/>".pad_end(104).bytes }],
-}
-
-const song_samples = concat(["1!07# Aq#e<(", [0; 66], "k5$9G,Zb!3p%SS'1x "])
-const song_wav = song_wrapping.around(wav_format(24, 2, 1024), song_samples)
-const old_wav = Wrapping {}.around(wav_format(16, 1, 256), raw(16, [8241, 8503, 0, 0, 0, 4161]))
-
-fn with_wavs(scene: fn()) {
-  with_tracks(() => {
-    write_file("1-song.wav", song_wav)
-    write_file("2-old.wav", old_wav)
-    scene()
-  })
-}
-
 test "WAVs are finished at their own rates, keep their tags, and then fit" with scenarios {
-  with_wavs(() => {
+  with_files([song_wav, old_wav], () => {
     expect run_command("--bits 16 --fade-out 1-song.wav 3ms --out cd 1-song.wav 2-old.wav")
       == CommandResult {
         stdout: """
@@ -459,7 +504,7 @@ test "WAVs are finished at their own rates, keep their tags, and then fit" with 
 
     song = read_file_bytes("cd/1-song.wav") else []
     expect song == song_wrapping.around(wav_format(16, 2, 1024), song[80..80 + 16 * 4])
-    expect read_file_bytes("cd/2-old.wav") == old_wav
+    expect read_file_bytes("cd/2-old.wav") == old_wav.bytes
 
     expect run_command("--bits 16 --out again cd/1-song.wav cd/2-old.wav") == CommandResult {
       stdout: """
@@ -476,9 +521,9 @@ test "WAVs are finished at their own rates, keep their tags, and then fit" with 
 }
 
 test "an over turns the whole album down" with scenarios {
-  with_wavs(() => {
+  with_files([old_wav], () => {
     wrapping = Wrapping { before_data: [Chunk { id: "fact", body: [4, 0, 0, 0] }] }
-    write_file("hot.wav", float_wav(8000, [0.5, 2.0, 0.75, 0.125], wrapping))
+    write_file("hot.wav", float_wav(8000, hot_samples, wrapping))
     expect run_command("--bits 16 --out cd hot.wav 2-old.wav") == CommandResult {
       stdout: """
         Gain: -6.020998 dB, to leave room for overs and dither
@@ -492,11 +537,10 @@ test "an over turns the whole album down" with scenarios {
 }
 
 test "floating point, unsigned bytes and raw samples fit side by side" with scenarios {
-  with_wavs(() => {
+  with_files([bare_raw], () => {
     tiny = [F32(1.0).ldexp(-41), 0.0, F32(1.0).ldexp(-33)]
     write_file("float.wav", float_wav(256, [F32(0.5)] + tiny + [0.1875, F32(1.0).ldexp(-15)]))
     write_file("eight.wav", Wrapping {}.around(wav_format(8, 1, 8000), [0x60, 0x7f, 0x70]))
-    write_file("bare.raw", raw(24, [0x20_3100, 0x21_3700, 0x10_4100, 0x11_2300]))
     expect run_command("--from 24 --bits 16 --out cd float.wav eight.wav bare.raw")
       == CommandResult {
         stdout: """
@@ -510,14 +554,14 @@ test "floating point, unsigned bytes and raw samples fit side by side" with scen
       }
 
     expect read_file_bytes("cd/float.wav")
-      == Wrapping {}.around(wav_format(16, 1, 256), raw(16, [16_384, 0, 0, 0, 6144, 1]))
+      == Wrapping {}.around(wav_format(16, 1, 256), stored(16, [16_384, 0, 0, 0, 6144, 1]))
     expect read_file_bytes("cd/eight.wav")
-      == Wrapping {}.around(wav_format(16, 1, 8000), raw(16, [-8192, -256, -4096]))
+      == Wrapping {}.around(wav_format(16, 1, 8000), stored(16, [-8192, -256, -4096]))
   })
 }
 
 test "a sample that isn't a number, or is beyond 16.0, is refused even in a fade" with scenarios {
-  with_wavs(() => {
+  with_files([old_wav], () => {
     sample = each(F32.from_bits(0x7f80_c200), 32.0, F32(-16.0).nextafter(-17.0), F32.infinity())
     write_file("wild.wav", float_wav(8000, each([0.5, sample, 0.5], [0.5, 0.5, sample])))
     fade = each("", "--fade-out wild.wav 375us")
@@ -528,8 +572,8 @@ test "a sample that isn't a number, or is beyond 16.0, is refused even in a fade
 }
 
 test "a WAV that can't be used stops the whole album" with scenarios {
-  with_wavs(() => {
-    write_file("short.wav", old_wav[..old_wav.size - 2])
+  with_files([fine_raw, song_wav, old_wav], () => {
+    write_file("short.wav", old_wav.bytes[..old_wav.bytes.size - 2])
     write_file("fast.wav", Wrapping {}.around(wav_format(8, 1, 1 << 31), []))
     (words, message) = each(
       (
@@ -555,7 +599,7 @@ test "a WAV that can't be used stops the whole album" with scenarios {
 
 test "a last pad byte that the RIFF size leaves out is forgiven" with scenarios {
   counted = Wrapping {}.around(wav_format(24, 1, 256), "1!07# Aq#")
-  with_wavs(() => {
+  with_files([], () => {
     write_file("counted/mono.wav", counted)
     write_file("mono.wav", concat(["RIFF-", counted[5..]]))
     expect run_command("--bits 16 --out cd mono.wav") == CommandResult {
@@ -573,9 +617,9 @@ test "a last pad byte that the RIFF size leaves out is forgiven" with scenarios 
 }
 
 test "--from says nothing about a WAV" (from: StoredBits) with scenarios {
-  with_wavs(() => {
+  with_files([old_wav], () => {
     expect run_command("--from {from} --bits 16 --out cd 2-old.wav").exit_code == 0
-    expect read_file_bytes("cd/2-old.wav") == old_wav
+    expect read_file_bytes("cd/2-old.wav") == old_wav.bytes
   })
 }
 
@@ -585,10 +629,9 @@ test "the same music gets the same samples and report, raw or in any WAV" (seed:
   bare = plain.Album { ..albums.make(seed, max_passage_frames: 12), seed: each(some(seed), none) }
   is_float = each(false, true) and bare.tracks[0].format.bits <= 24
   wrapped = albums.as_wavs(bare, is_float)
-  scenarios.run(main, autostart: false, () => {
-    for index, track in bare.tracks { write_file(albums.name(index), track.bytes) }
+  with_files(files_of(bare), () => {
     outcome = run_command("{albums.arguments(bare).join(" ")} -o bare")
-    for index in 0..bare.tracks.size { write_file(albums.name(index), albums.file(wrapped, index)) }
+    for file in files_of(wrapped) { write_file(file.path, file.bytes) }
     expect run_command("{albums.arguments(wrapped).join(" ")} -o wrapped") == outcome
 
     for index, track in wrapped.tracks {
@@ -606,7 +649,7 @@ test "a WAV that's retagged meanwhile is finished as one version, or not at all"
     wav_format(24, 2, 1024),
     song_samples,
   )
-  with_wavs(() => {
+  with_files([song_wav], () => {
     write_file("retagged/1-song.wav", retagged)
     expect run_command("--bits 16 -o before 1-song.wav").exit_code == 0
     expect run_command("--bits 16 -o after retagged/1-song.wav").exit_code == 0
@@ -632,11 +675,14 @@ test "a WAV that's retagged meanwhile is finished as one version, or not at all"
 }
 
 test "whatever fails, WAVs are saved whole too, or not at all" with scenarios {
-  with_wavs(() => check_all_or_nothing("--bits 16 -o out 1-song.wav 2-old.wav"))
+  with_files(
+    [song_wav, old_wav],
+    () => check_all_or_nothing("--bits 16 -o out 1-song.wav 2-old.wav"),
+  )
 }
 
 test "a gain that's asked for turns down even a track that fits" with scenarios {
-  with_wavs(() => {
+  with_files([song_wav, old_wav], () => {
     expect run_command(
       "--bits 16 --gain -1.5dB --fade-out 1-song.wav 3ms --out web 1-song.wav 2-old.wav"
     )
@@ -653,7 +699,7 @@ test "a gain that's asked for turns down even a track that fits" with scenarios 
 }
 
 test "a gain of zero, however it's spelled, leaves a track that fits unchanged" with scenarios {
-  with_wavs(() => {
+  with_files([song_wav, old_wav], () => {
     zero = each("-0.0", "0", "+0dB")
     expect run_command("--bits 16 --gain {zero} --out cd 1-song.wav 2-old.wav") == CommandResult {
       stdout: """
@@ -665,13 +711,13 @@ test "a gain of zero, however it's spelled, leaves a track that fits unchanged" 
         """,
     }
 
-    expect read_file_bytes("cd/2-old.wav") == old_wav
+    expect read_file_bytes("cd/2-old.wav") == old_wav.bytes
   })
 }
 
 test "overs and raw tracks get the gain that's asked for" with scenarios {
-  with_wavs(() => {
-    write_file("mix.wav", float_wav(8000, [0.5, 2.0, 0.75, 0.125]))
+  with_files([bare_raw], () => {
+    write_file("mix.wav", hot_wav.bytes)
     expect run_command("--bits 24 --gain -12.345678 --out web mix.wav") == CommandResult {
       stdout: """
         Gain: -12.345678 dB, as asked
@@ -681,7 +727,6 @@ test "overs and raw tracks get the gain that's asked for" with scenarios {
         """,
     }
 
-    write_file("bare.raw", raw(24, [0x20_3100, 0x21_3700, 0x10_4100, 0x11_2300]))
     expect run_command("--from 24 --bits 16 --gain=-60 --out quiet bare.raw") == CommandResult {
       stdout: """
         Gain: -60.000000 dB, as asked
@@ -694,7 +739,7 @@ test "overs and raw tracks get the gain that's asked for" with scenarios {
 }
 
 test "a gain that's out of range, too fine or not a plain decimal is refused" with scenarios {
-  with_wavs(() => {
+  with_files([old_wav], () => {
     gain = each("0.5", "-60.000001", "-1.2345678", "-1e0", "-inf", "loud", "")
     outcome = run_command("--bits 16 --gain {gain} --out web 2-old.wav")
     expect outcome.exit_code == 2 and outcome.stdout == "" and outcome.stderr.contains("--gain")
@@ -708,7 +753,7 @@ fn too_loud(name: Str, highest: Str) -> CommandResult {
 
 test "a gain that could clip is refused, with one that the whole album has room for"
     with scenarios {
-  with_wavs(() => {
+  with_files([old_wav], () => {
     write_file("warm.wav", float_wav(8000, [0.5, 1.25]))
     write_file("hot.wav", float_wav(8000, [0.5, 2.0]))
     command = "--bits 16 --out cd 2-old.wav warm.wav hot.wav --gain"
@@ -721,36 +766,32 @@ test "a gain that could clip is refused, with one that the whole album has room 
 }
 
 test "full scale that fits has room for a gain of zero, but not for one just below" with scenarios {
-  with_tracks(() => {
+  with_files([padded_raw], () => {
     command = "--from 24 --bits 16 -o out old/padded.raw --gain"
     expect run_command("{command} -0.000001") == too_loud("padded.raw", "-0.000133")
     expect run_command("{command} 0").exit_code == 0
-    expect read_file_bytes("out/padded.raw") == raw(16, [32_767, -32_768, 1, 0])
+    expect read_file_bytes("out/padded.raw") == stored(16, [32_767, -32_768, 1, 0])
   })
 }
 
 test "an over that's faded away needs no room" with scenarios {
-  with_tracks(() => {
+  with_files([], () => {
     write_file("hot.wav", float_wav(1000, [0.5, 0.5, 16.0]))
     expect run_command("--bits 16 --gain 0 --fade-out hot.wav 1ms -o out hot.wav").exit_code == 0
   })
 }
 
 test "even the hottest mix at the lowest depth is told of a gain that will do" with scenarios {
-  with_tracks(() => {
+  with_files([], () => {
     write_file("hot.wav", float_wav(1000, [16.0, -16.0]))
     expect run_command("--bits 2 --gain -36 -o out hot.wav") == too_loud("hot.wav", "-36.123600")
     expect run_command("--bits 2 --gain -36.1236 -o out hot.wav").exit_code == 0
   })
 }
 
-const quiet_samples = raw(24, List.filled_by(24, i => (7 + 37 * i) % 120 + 256 * (i % 3)))
-const quiet_wav = Wrapping {}.around(wav_format(24, 1, 1024), quiet_samples)
-
 test "a master, and the CD that's made from it, each get the seed of their own samples"
     with scenarios {
-  with_tracks(() => {
-    write_file("quiet.wav", quiet_wav)
+  with_files([quiet_wav], () => {
     master = run_command("--bits 20 --out master quiet.wav")
     expect master == CommandResult {
       stdout: """
@@ -818,7 +859,7 @@ fn correlation(a: [F64], b: [F64]) -> F64 {
 // Each limit is about seven times what chance gives.
 test "each run adds a steady hiss of its own, on a finished track or another stem" (seed: u64)
     with scenarios {
-  scenarios.run(main, autostart: false, () => {
+  with_files([], () => {
     var rng = random.new(seed), earlier = List<(Int, List<F64>)>()
     for stem in 0..2 {
       var tone = made_up_tone(edit rng)
@@ -842,9 +883,9 @@ test "each run adds a steady hiss of its own, on a finished track or another ste
 }
 
 test "a stem and its inverted copy get the same seed, as README.md warns" with scenarios {
-  with_tracks(() => {
-    write_file("stem.raw", raw(16, List.filled(200, 1000)))
-    write_file("inverted.raw", raw(16, List.filled(200, -1000)))
+  with_files([], () => {
+    write_file("stem.raw", stored(16, List.filled(200, 1000)))
+    write_file("inverted.raw", stored(16, List.filled(200, -1000)))
     for name in ["stem", "inverted"] {
       expect run_command("--from 16 --bits 8 -o {name} {name}.raw").exit_code == 0
       expect run_command(
@@ -872,16 +913,14 @@ test "--seed 0 repeats the albums that were finished when it was the default" wi
     ("--bits 24 --gain -12.345678 hot.wav", "-145.3 dBFS 0.64 LSB"),
     ("--from 24 --gain=-60 bare.raw", "-97.8 dBFS 0.61 LSB"),
   )
-  with_wavs(() => {
-    write_file("hot.wav", float_wav(8000, [0.5, 2.0, 0.75, 0.125]))
-    write_file("bare.raw", raw(24, [0x20_3100, 0x21_3700, 0x10_4100, 0x11_2300]))
+  with_files([song_wav, old_wav, hot_wav, bare_raw], () => {
     rows = run_command("--bits 16 --seed 0 --out cd {words}").stdout.lines()
     expect rows[2..].map(row => error_cells(row)).join(", ") == errors
   })
 }
 
 test "a hot mix's reported gain is accepted for a bonus track that's as loud" with scenarios {
-  with_tracks(() => {
+  with_files([], () => {
     write_file("hot.wav", float_wav(8000, [0.5, 2.125, 0.75, 0.125]))
     expect run_command("--bits 16 --out cd hot.wav") == CommandResult {
       stdout: """
@@ -904,8 +943,8 @@ test "a hot mix's reported gain is accepted for a bonus track that's as loud" wi
 }
 
 test "the tiniest gain isn't reported as zero" with scenarios {
-  with_tracks(() => {
-    write_file("loud.raw", raw(32, [(1 << 31) - 380, 0]))
+  with_files([], () => {
+    write_file("loud.raw", stored(32, [(1 << 31) - 380, 0]))
     expect run_command("--from 32 --bits 24 --out cd loud.raw").stdout.lines()[0]
       == "Gain: -0.000001 dB, to leave room for dither"
   })
@@ -915,11 +954,7 @@ test "any album's reported gain is the highest that it accepts as its --gain" (s
     with scenarios {
   made_up = albums.make_mixed(seed, max_passage_frames: 12)
   command = albums.arguments(made_up).join(" ")
-  scenarios.run(main, autostart: false, () => {
-    for index in 0..made_up.tracks.size {
-      write_file(albums.name(index), albums.file(made_up, index))
-    }
-
+  with_files(files_of(made_up), () => {
     report = run_command("{command} -o out").stdout
     shown = report.words().get(1) else ""
     expect run_command("{command} --gain {shown} -o again").exit_code == 0
@@ -932,8 +967,7 @@ test "any album's reported gain is the highest that it accepts as its --gain" (s
 }
 
 test "fade times from a calculator are accepted" with scenarios {
-  with_tracks(() => {
-    write_file("quiet.wav", quiet_wav)
+  with_files([quiet_wav], () => {
     fades = "--fade-in quiet.wav 3.3333333333ms --fade-out quiet.wav 0.008571428571428571s"
     expect run_command("--bits 16 {fades} --out cd quiet.wav") == CommandResult {
       stdout: """
@@ -956,8 +990,8 @@ test "a fade's time may have any number of places, in any form" (digits: List<u8
   places = digits.map(digit => "{digit}").join("").repeat(each(1, 30))
   time = each(fade_times).replace("#", places)
   option = each("--fade-in", "--fade-out")
-  scenarios.run(main, autostart: false, () => {
-    write_file("take", raw(16, List.filled(900, 20_000)))
+  with_files([], () => {
+    write_file("take", stored(16, List.filled(900, 20_000)))
     command = "--from 16 --bits 16 --channels 1 --rate 100 take {option} take"
     expect run_command("{command} {time} -o out").exit_code == 0
     expect run_command("{command} 8.57s -o wanted").exit_code == 0
@@ -966,11 +1000,11 @@ test "a fade's time may have any number of places, in any form" (digits: List<u8
 }
 
 test "a very quiet peak is 60 dB lower at --gain -60, and only silence is silent" with scenarios {
-  with_tracks(() => {
-    write_file("ones.raw", raw(24, List.filled(24, 1)))
-    write_file("steps.raw", raw(24, List.filled_by(24, i => [1, 0, 2, 3][i % 4])))
-    write_file("zeros.raw", raw(24, List.filled(882, 0)))
-    write_file("both.raw", raw(24, [1, -1]))
+  with_files([], () => {
+    write_file("ones.raw", stored(24, List.filled(24, 1)))
+    write_file("steps.raw", stored(24, List.filled_by(24, i => [1, 0, 2, 3][i % 4])))
+    write_file("zeros.raw", stored(24, List.filled(882, 0)))
+    write_file("both.raw", stored(24, [1, -1]))
     command = "--from 24 --bits 16 --gain -60"
     expect run_command("{command} --out web ones.raw steps.raw zeros.raw") == CommandResult {
       stdout: """
@@ -996,8 +1030,8 @@ test "a peak is the loudest sample's level plus the gain, however quiet" (
 ) with scenarios {
   samples = loud.map(sample => Int(sample) >> (shift + 1))
   loudest = samples.map(sample => sample.abs()).max() else 0
-  scenarios.run(main, autostart: false, () => {
-    write_file("take", raw(32, samples))
+  with_files([], () => {
+    write_file("take", stored(32, samples))
     report = run_command("--from 32 --channels 1 --bits 16 --gain {gain} -o out take").stdout
     shown = report.lines()[2].words().list()[3]
     expect (shown == "silent") == (loudest == 0)
