@@ -46,7 +46,7 @@ test "chunks keep their bytes and their order, unless they describe the old samp
   }))
 }
 
-test "so do those that are longer than a window, or lie across its end" {
+test "a chunk is copied whole even if it's longer than a window, or lies across its end" {
   size = each(window_size - 18, window_size - 13, window_size - 8, window_size, 3 * window_size + 1)
   expect_kept([chunk(each("LIST", "levl"), size), chunk("cue ", 3), chunk("iXML", window_size)])
 }

@@ -16,7 +16,7 @@ test "a plain decimal is read, with or without dB" {
   expect Decibels.read(text + each("", "dB")) is some(gain) and "{gain}" == shown
 }
 
-test "anything else is refused" {
+test "a gain is refused unless it's a plain decimal that's in range" {
   out_of_range = ["1", "+1", "0.000001", "-60.000001", "-18446744073709551616"]
   too_fine = ["-1.2345678", "-1.5000000", "0.0000000"]
   not_plain = ["", "-", ".", "--1", "-1e0", "-1E1", "nan", "-inf", "-1,5", "-1_0", "-1.2.3", "−1"]
@@ -36,7 +36,7 @@ test "a factor is the nearest, as far as an F64 can tell" (figure: Figure) {
   expect (F64(factor(figure)) - exact).abs() < 0.500001
 }
 
-test "it's the plain version's, which is worked out in another way" (figure: Figure) {
+test "a factor is the plain version's, which is worked out in another way" (figure: Figure) {
   expect factor(figure) == plain.gain_of_cut(-figure.units)
 }
 

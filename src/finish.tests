@@ -59,15 +59,18 @@ test "any block size gives the plain version's samples" (seed: u64, block_frames
   expect_plain_answers(albums.make(seed, max_passage_frames: 20), block_frames)
 }
 
-test "so do tracks of many tiles and pages" {
+test "raw tracks of many tiles and pages get the plain version's samples" {
   expect_plain_answers(albums.make(u64(each(0..6)), max_passage_frames: 6000), each(1001, 1 << 20))
 }
 
-test "so do a WAV's samples, however hot" (seed: u64, block_frames: BlockFrames) {
+test "a WAV gets the plain version's samples in any block size, however hot it is" (
+  seed: u64,
+  block_frames: BlockFrames,
+) {
   expect_plain_answers(albums.make_mixed(seed, max_passage_frames: 20), block_frames)
 }
 
-test "so do a WAV's many tiles" {
+test "a WAV of many tiles gets the plain version's samples" {
   expect_plain_answers(albums.make_mixed(u64(each(0..6)), max_passage_frames: 2000), 1 << 20)
 }
 

@@ -117,21 +117,26 @@ fn expect_plain_files(made_up: plain.Album, block: Int) {
   })
 }
 
-test "the command writes the plain version's tracks" (seed: u64, block: SmallBlock) with scenarios {
+test "raw tracks get the plain version's samples" (seed: u64, block: SmallBlock) with scenarios {
   expect_plain_files(albums.make(seed, max_passage_frames: 12), block)
 }
 
-test "so it does for WAVs, which keep their other chunks" (seed: u64, block: SmallBlock)
-    with scenarios {
+test "WAVs get the plain version's samples, and keep their other chunks" (
+  seed: u64,
+  block: SmallBlock,
+) with scenarios {
   expect_plain_files(albums.make_mixed(seed, max_passage_frames: 12), block)
 }
 
-test "so it does at a gain that's asked for, unless that could clip" (seed: u64, block: SmallBlock)
-    with scenarios {
+test "a typed gain gives the plain version's tracks, unless it could clip" (
+  seed: u64,
+  block: SmallBlock,
+) with scenarios {
   expect_plain_files(albums.with_gain(albums.make_mixed(seed, max_passage_frames: 12)), block)
 }
 
-test "so it does with no seed, whatever the gain" (seed: u64, block: SmallBlock) with scenarios {
+test "with no seed, any gain gives the plain version's tracks" (seed: u64, block: SmallBlock)
+    with scenarios {
   made_up = albums.without_seed(albums.make_mixed(seed, max_passage_frames: 12))
   expect_plain_files(if each(false, true) { albums.with_gain(made_up) } else { made_up }, block)
 }
@@ -459,7 +464,7 @@ test "something that takes the folder's name meanwhile isn't written over" with 
   })
 }
 
-test "whatever fails, the whole album is saved or none of it" with scenarios {
+test "whatever fails, an album of raw tracks is saved whole or not at all" with scenarios {
   with_files(
     [fine_raw, padded_raw],
     () => check_all_or_nothing("--from 24 --bits 16 -o out fine.raw old/padded.raw"),
@@ -481,7 +486,8 @@ fn main_with_short_stripes() -> u8 {
   0
 }
 
-test "it's also all or nothing while stripes are being written and synced" with scenarios {
+test "an album is saved whole or not at all while stripes are being written and synced"
+    with scenarios {
   scenarios.run(main_with_short_stripes, autostart: false, () => {
     write_file("fine.raw", fine_raw.bytes)
     write_file("padded.raw", padded_raw.bytes)
@@ -674,7 +680,7 @@ test "a WAV that's retagged meanwhile is finished as one version, or not at all"
   })
 }
 
-test "whatever fails, WAVs are saved whole too, or not at all" with scenarios {
+test "whatever fails, an album of WAVs is saved whole or not at all" with scenarios {
   with_files(
     [song_wav, old_wav],
     () => check_all_or_nothing("--bits 16 -o out 1-song.wav 2-old.wav"),
