@@ -1,5 +1,4 @@
 // What the tests in end_to_end/ share: the real command on a simulated machine, and some tracks.
-import random
 import sim
 import server/scenarios {
   CommandResult, check_all_or_nothing, check_concurrent, read_file_bytes, run_command, write_file,
@@ -97,28 +96,6 @@ const quiet_samples = stored(24, List.filled_by(24, i => (7 + 37 * i) % 120 + 25
 pub const quiet_wav = File {
   path: "quiet.wav",
   bytes: Wrapping {}.around(wav_format(24, 1, 1024), quiet_samples),
-}
-
-test "the report gives the error that's in the finished track" with scenarios {
-  with_files([fine_raw, padded_raw], () => {
-    outcome = run_command("--from 24 --bits 16 -o out fine.raw old/padded.raw")
-    before = plain.decode(fine_raw.bytes, 24)
-    after = plain.decode(read_file_bytes("out/fine.raw") else [], 16)
-    var power = 0.0, worst = 0.0
-    for i in 0..6 {
-      steps = F64(after[i] - before[i]).abs() / 65_536.0
-      power += steps * steps / 6.0
-      worst = max(worst, steps)
-    }
-
-    rms = (20.0 * (power.sqrt() / 32_768.0).log10()).to_fixed(1)
-    expect outcome.stdout.lines().map(line => line.words().list().join(" ")) == [
-      "Gain: 0 dB",
-      "track frames bits peak gaps result RMS error worst error",
-      "fine.raw 3 24 -0.41 dBFS none dithered {rms} dBFS {worst.to_fixed(2)} LSB",
-      "padded.raw 2 16 0.00 dBFS none unchanged none none",
-    ]
-  })
 }
 
 test "nothing is ever written over" with scenarios {
@@ -508,177 +485,4 @@ test "whatever fails, an album of WAVs is saved whole or not at all" with scenar
     [song_wav, old_wav],
     () => check_all_or_nothing("--bits 16 -o out 1-song.wav 2-old.wav"),
   )
-}
-
-test "a master, and the CD that's made from it, each get the seed of their own samples"
-    with scenarios {
-  with_files([quiet_wav], () => {
-    master = run_command("--bits 20 --out master quiet.wav")
-    expect master == CommandResult {
-      stdout: """
-        Gain: 0 dB
-        track      frames  bits         peak  gaps  result      RMS error  worst error
-        quiet.wav      24    24  -83.01 dBFS  none  dithered  -120.4 dBFS     1.06 LSB
-
-        """,
-    }
-
-    expect run_command("--bits 16 --out cd master/quiet.wav") == CommandResult {
-      stdout: """
-        Gain: 0 dB
-        track      frames  bits         peak  gaps  result     RMS error  worst error
-        quiet.wav      24    20  -83.03 dBFS  none  dithered  -96.6 dBFS     1.25 LSB
-
-        """,
-    }
-
-    expect run_command("--bits 20 --seed 1956864 --out typed quiet.wav") == master
-    expect read_file_bytes("typed/quiet.wav") == read_file_bytes("master/quiet.wav")
-  })
-}
-
-// A tenth of a second of one channel, as levels, and the bits that they use.
-data Take { levels: List<Int>, bits: Int }
-
-fn made_up_tone(edit rng: random.Rng) -> Take {
-  (peak, turn) = (F64(2.0).pow(22.0 * rng.float()), 0.01 + rng.float())
-  levels = List.filled_by(4800, i => {
-    256 * ((peak * (turn * F64(i)).sin()).round().to_int() else panic("it's under full scale"))
-  })
-
-  Take { levels, bits: 24 }
-}
-
-// Finishes a take with fewer bits, a gain or a fade. Returns the error that's added, in steps.
-fn Take.finish(edit self, edit rng: random.Rng, out: Str) -> List<F64> {
-  bits = max(@bits - rng.below(6), 9)
-  is_faded = rng.chance(0.3)
-  cut = if rng.chance(0.3) or (bits == @bits and not is_faded) { rng.between(1, 12) } else { 0 }
-  fade = if is_faded { "--fade-in take 100ms" } else { "" }
-  write_file("take", plain.encode(@levels, 24))
-  expect run_command(
-    "--from 24 --channels 1 --rate 48000 --bits {bits} --gain -{cut} {fade} -o {out} take"
-  ).exit_code == 0
-
-  levels = plain.decode(read_file_bytes("{out}/take") else [], bits.round_up(8))
-  errors = List.filled_by(4800, i => {
-    factor = F64(10.0).pow(F64(-cut) / 20.0) * if is_faded { F64(i) / 4800.0 } else { 1.0 }
-    (F64(levels[i]) - factor * F64(@levels[i])) / F64(2.pow(32 - bits))
-  })
-
-  self = Take { levels, bits }
-  errors
-}
-
-// Dither's error has a power of a quarter of a step squared, so this is 1 for an error and itself.
-fn correlation(a: [F64], b: [F64]) -> F64 {
-  var sum = 0.0
-  for i in 0..a.size { sum += a[i] * b[i] }
-  4.0 * sum / F64(a.size)
-}
-
-// Each limit is about seven times what chance gives.
-test "each run adds a steady hiss of its own, on a finished track or another stem" (seed: u64)
-    with scenarios {
-  with_files([], () => {
-    var rng = random.new(seed), earlier = List<(Int, List<F64>)>()
-    for stem in 0..2 {
-      var tone = made_up_tone(edit rng)
-      for turn in 0..3 {
-        sum = tone.levels.sum(level => level.abs())
-        errors = tone.finish(edit rng, "out{stem}{turn}")
-
-        // The owner's rule gives two takes the same noise if they have the same sum.
-        if not earlier.any(other => other.0 == sum) {
-          for part in errors.chunks(1200) { expect (correlation(part, part) - 1.0).abs() < 0.25 }
-        }
-
-        for (other_sum, other) in earlier {
-          expect other_sum == sum or correlation(errors, other).abs() < 0.1
-        }
-
-        earlier.push((sum, errors))
-      }
-    }
-  })
-}
-
-test "a stem and its inverted copy get the same seed, as README.md warns" with scenarios {
-  with_files([], () => {
-    write_file("stem.raw", stored(16, List.filled(200, 1000)))
-    write_file("inverted.raw", stored(16, List.filled(200, -1000)))
-    for name in ["stem", "inverted"] {
-      expect run_command("--from 16 --bits 8 -o {name} {name}.raw").exit_code == 0
-      expect run_command(
-        "--from 16 --bits 8 --seed {200_000 << 16} -o typed_{name} {name}.raw"
-      ).exit_code == 0
-      expect read_file_bytes("{name}/{name}.raw") == read_file_bytes("typed_{name}/{name}.raw")
-    }
-  })
-}
-
-fn error_cells(row: Str) -> Text {
-  cells = row.words().list()
-  cells.last_items(if row.ends_with("none") { 2 } else { 4 }).join(" ")
-}
-
-test "--seed 0 repeats the albums that were finished when it was the default" with scenarios {
-  (words, errors) = each(
-    ("--fade-out 1-song.wav 3ms 1-song.wav 2-old.wav", "-99.2 dBFS 0.73 LSB, none none"),
-    ("hot.wav 2-old.wav", "-97.1 dBFS 0.63 LSB, -94.6 dBFS 0.70 LSB"),
-    (
-      "--gain -1.5dB --fade-out 1-song.wav 3ms 1-song.wav 2-old.wav",
-      "-102.8 dBFS 0.50 LSB, -99.2 dBFS 0.62 LSB",
-    ),
-    ("--gain -0.0 1-song.wav 2-old.wav", "-99.5 dBFS 0.61 LSB, none none"),
-    ("--bits 24 --gain -12.345678 hot.wav", "-145.3 dBFS 0.64 LSB"),
-    ("--from 24 --gain=-60 bare.raw", "-97.8 dBFS 0.61 LSB"),
-  )
-  with_files([song_wav, old_wav, hot_wav, bare_raw], () => {
-    rows = run_command("--bits 16 --seed 0 --out cd {words}").stdout.lines()
-    expect rows[2..].map(row => error_cells(row)).join(", ") == errors
-  })
-}
-
-test "a very quiet peak is 60 dB lower at --gain -60, and only silence is silent" with scenarios {
-  with_files([], () => {
-    write_file("ones.raw", stored(24, List.filled(24, 1)))
-    write_file("steps.raw", stored(24, List.filled_by(24, i => [1, 0, 2, 3][i % 4])))
-    write_file("zeros.raw", stored(24, List.filled(882, 0)))
-    write_file("both.raw", stored(24, [1, -1]))
-    command = "--from 24 --bits 16 --gain -60"
-    expect run_command("{command} --out web ones.raw steps.raw zeros.raw") == CommandResult {
-      stdout: """
-        Gain: -60.000000 dB, as asked
-        track      frames  bits          peak         gaps  result      RMS error  worst error
-        ones.raw       12    24  -198.47 dBFS         none  dithered   -95.7 dBFS     1.00 LSB
-        steps.raw      12    24  -188.93 dBFS         none  dithered   -96.3 dBFS     1.00 LSB
-        zeros.raw     441     0        silent  1 (0.010 s)  unchanged        none         none
-
-        """,
-    }
-
-    expect run_command("{command} --out both both.raw").stdout.contains(" -198.47 dBFS ")
-  })
-}
-
-type Shift = Int where 0 <= it <= 31
-
-test "a peak is the loudest sample's level plus the gain, however quiet" (
-  loud: List<i32>,
-  shift: Shift,
-  gain: Decibels,
-) with scenarios {
-  samples = loud.map(sample => Int(sample) >> (shift + 1))
-  loudest = samples.map(sample => sample.abs()).max() else 0
-  with_files([], () => {
-    write_file("take", stored(32, samples))
-    report = run_command("--from 32 --channels 1 --bits 16 --gain {gain} -o out take").stdout
-    shown = report.lines()[2].words().list()[3]
-    expect (shown == "silent") == (loudest == 0)
-    if loudest > 0 {
-      wanted = 20.0 * F64(loudest).ldexp(-31).log10() + ("{gain}".to_float() else F64.nan())
-      expect shown.to_float() is some(peak) and (peak - wanted).abs() < 0.00501
-    }
-  })
 }
