@@ -4,9 +4,11 @@ import server/scenarios {
   CommandResult, check_all_or_nothing, check_concurrent, read_file_bytes, run_command, write_file,
 }
 import /test/albums
-import /test/containers { Container, Tag }
 import /test/plain
 import /test/wavs { Chunk, Wrapping }
+
+// What --from accepts, for tests that draw it.
+pub type FromBits = StoredBits
 
 // A file that's on the disk when a test starts.
 pub data File { path: Text, bytes: List<u8> }
@@ -108,87 +110,6 @@ test "nothing is ever written over" with scenarios {
   })
 }
 
-test "a track that can't be used stops the whole album" with scenarios {
-  with_files([fine_raw, padded_raw], () => {
-    command = "--from 24 --bits 16 -o out fine.raw"
-    expect run_command("{command} lost.raw") == refused(1, "lost.raw: no such file or folder")
-    expect run_command("{command} old")
-      == refused(2, "old: a track has to be an ordinary file, since it's read twice")
-    expect run_command("{command} old/padded.raw --channels 3")
-      == refused(2, "padded.raw: it ends partway through a frame, so check --from and --channels")
-    write_file("take.wav", "RIFF....WAVE")
-    expect run_command("{command} take.wav") == refused(
-      2,
-      "take.wav: its sizes disagree with each other or with its length, so export it again",
-    )
-    expect run_command("{command} ./fine.raw")
-      == refused(2, "fine.raw: two tracks have this name, and one folder can't hold both")
-    expect read_file_bytes("out/fine.raw") is none
-  })
-}
-
-test "a folder with a slash at its end is named when it's refused" with scenarios {
-  with_files([fine_raw, padded_raw], () => {
-    expect run_command("--from 24 --bits 16 -o out fine.raw old/")
-      == refused(2, "old/: a track has to be an ordinary file, since it's read twice")
-  })
-}
-
-test "whatever is given in place of a track, its refusal quotes it" with scenarios {
-  with_files([fine_raw, padded_raw], () => {
-    path = each("old", "./old", "./", "old/..", "lost", "old/lost") + each("", "/", "//", "/.")
-    fade = "--fade-out {path} 0s"
-    words = each("{path}", "{path} {fade}", "{path} {fade} {fade}", "{fade}")
-    outcome = run_command("--from 24 --bits 16 -o out fine.raw {words}")
-    expect outcome.exit_code != 0
-    expect outcome.stderr.starts_with("fewerbits: {path}: ")
-  })
-}
-
-test "a broadcast WAV and a tagged FLAC aren't taken for samples" with scenarios {
-  with_files([], () => {
-    broadcast_wav = concat(["BW64", [255, 255, 255, 255], "WAVEds64", [28, 0, 0, 0], [0; 28]])
-    tagged_flac =
-      concat(["ID3", [4, 0, 0, 0, 0, 0, 12], [0; 12], "fLaC", [0x80, 0, 0, 34], [0; 36]])
-    write_file("take", each(broadcast_wav, tagged_flac))
-    expect run_command("--from 24 --bits 16 -o out take")
-      == refused(2, "take: it's another kind of audio file, so convert it to WAV first")
-  })
-}
-
-test "no audio file is taken for samples" (
-  tag: Tag?,
-  size: u32,
-  extra: u8,
-  sound: List<u8>,
-  from: StoredBits,
-) with scenarios {
-  container = each(Container.all)
-
-  // A WAV is read, unless it's behind a tag. So this one says that it's longer than it is.
-  is_read = container is :wav and tag is none
-  declared = if is_read { size | 1 << 31 } else { size }
-  problem: refusals.Problem = if is_read { :wrong_sizes } else { :has_header }
-  file = concat([tag?.bytes() else [], container.header(declared, extra), sound])
-  with_files([], () => {
-    write_file("take", file)
-
-    expect run_command("--from {from} --channels 1 --bits 8 -o out take")
-      == refused(2, "take: {problem.message}")
-  })
-}
-
-test "samples that only begin with an audio file's first letters are finished" with scenarios {
-  header = each(Container.all).header(size: 1000, extra: 0)
-  start = each(copy header[..4], copy "ID3".bytes)
-  samples = start + List.filled(20, each(u8(0), 1, 255))
-  with_files([], () => {
-    write_file("take", samples)
-    expect run_command("--from 8 --channels 1 --bits 8 -o out take").exit_code == 0
-    expect read_file_bytes("out/take") == samples
-  })
-}
-
 test "a folder that can't be made is named once" with scenarios {
   with_files([fine_raw], () => {
     expect run_command("--from 24 --bits 16 -o lost/out fine.raw")
@@ -202,23 +123,6 @@ test "a full disk is named, and nothing is saved" with scenarios {
     expect run_command("--from 24 --bits 16 -o out fine.raw")
       == refused(1, "couldn't save the album: fine.raw: the disk is full")
     expect read_file_bytes("out/fine.raw") is none
-  })
-}
-
-test "numbers that are out of range are refused" with scenarios {
-  with_files([fine_raw], () => {
-    option = each(
-      "--from 20",
-      "--bits 1",
-      "--bits 25",
-      "--channels 0",
-      "--rate 0",
-      "--block 0",
-      "--seed -1",
-    )
-    outcome = run_command("--from 24 --bits 16 -o out fine.raw {option}")
-    expect outcome.exit_code == 2
-    expect outcome.stderr.contains(option.cut(' ').0)
   })
 }
 
@@ -308,144 +212,6 @@ test "an album is saved whole or not at all while stripes are being written and 
     write_file("fine.raw", fine_raw.bytes)
     write_file("padded.raw", padded_raw.bytes)
     check_all_or_nothing("--from 24 --bits 16 --block 1 -o out fine.raw padded.raw")
-  })
-}
-
-test "WAVs are finished at their own rates, keep their tags, and then fit" with scenarios {
-  with_files([song_wav, old_wav], () => {
-    expect run_command("--bits 16 --fade-out 1-song.wav 3ms --out cd 1-song.wav 2-old.wav")
-      == CommandResult {
-        stdout: """
-          Gain: 0 dB
-          track       frames  bits         peak         gaps  result      RMS error  worst error
-          1-song.wav      16    24   -8.50 dBFS  1 (0.011 s)  dithered   -97.1 dBFS     0.79 LSB
-          2-old.wav        6    16  -11.72 dBFS  1 (0.012 s)  unchanged        none         none
-
-          """,
-      }
-
-    song = read_file_bytes("cd/1-song.wav") else []
-    expect song == song_wrapping.around(wav_format(16, 2, 1024), song[80..80 + 16 * 4])
-    expect read_file_bytes("cd/2-old.wav") == old_wav.bytes
-
-    expect run_command("--bits 16 --out again cd/1-song.wav cd/2-old.wav") == CommandResult {
-      stdout: """
-        Gain: 0 dB
-        track       frames  bits         peak         gaps  result     RMS error  worst error
-        1-song.wav      16    16   -8.50 dBFS  2 (0.012 s)  unchanged       none         none
-        2-old.wav        6    16  -11.72 dBFS  1 (0.012 s)  unchanged       none         none
-
-        """,
-    }
-
-    expect read_file_bytes("again/1-song.wav") == song
-  })
-}
-
-test "floating point, unsigned bytes and raw samples fit side by side" with scenarios {
-  with_files([bare_raw], () => {
-    tiny = [F32(1.0).ldexp(-41), 0.0, F32(1.0).ldexp(-33)]
-    write_file("float.wav", float_wav(256, [F32(0.5)] + tiny + [0.1875, F32(1.0).ldexp(-15)]))
-    write_file("eight.wav", Wrapping {}.around(wav_format(8, 1, 8000), [0x60, 0x7f, 0x70]))
-    expect run_command("--from 24 --bits 16 --out cd float.wav eight.wav bare.raw")
-      == CommandResult {
-        stdout: """
-          Gain: 0 dB
-          track      frames  bits         peak         gaps  result     RMS error  worst error
-          float.wav       6    16   -6.02 dBFS  1 (0.012 s)  unchanged       none         none
-          eight.wav       3     8  -12.04 dBFS         none  unchanged       none         none
-          bare.raw        2    16  -11.72 dBFS         none  unchanged       none         none
-
-          """,
-      }
-
-    expect read_file_bytes("cd/float.wav")
-      == Wrapping {}.around(wav_format(16, 1, 256), stored(16, [16_384, 0, 0, 0, 6144, 1]))
-    expect read_file_bytes("cd/eight.wav")
-      == Wrapping {}.around(wav_format(16, 1, 8000), stored(16, [-8192, -256, -4096]))
-  })
-}
-
-test "a sample that isn't a number, or is beyond 16.0, is refused even in a fade" with scenarios {
-  with_files([old_wav], () => {
-    sample = each(F32.from_bits(0x7f80_c200), 32.0, F32(-16.0).nextafter(-17.0), F32.infinity())
-    write_file("wild.wav", float_wav(8000, each([0.5, sample, 0.5], [0.5, 0.5, sample])))
-    fade = each("", "--fade-out wild.wav 375us")
-    expect run_command("--bits 16 --out cd 2-old.wav wild.wav {fade}")
-      == refused(2, "wild.wav: it has a sample that isn't a number, or is beyond ±16.0")
-    expect read_file_bytes("cd/2-old.wav") is none
-  })
-}
-
-test "a WAV that can't be used stops the whole album" with scenarios {
-  with_files([fine_raw, song_wav, old_wav], () => {
-    write_file("short.wav", old_wav.bytes[..old_wav.bytes.size - 2])
-    write_file("fast.wav", Wrapping {}.around(wav_format(8, 1, 1 << 31), []))
-    (words, message) = each(
-      (
-        "short.wav",
-        "short.wav: its sizes disagree with each other or with its length, so export it again",
-      ),
-      (
-        "--rate 256 1-song.wav",
-        "1-song.wav: its rate isn't the one that --rate gives, and nothing is resampled",
-      ),
-      (
-        "--channels 2",
-        "2-old.wav: its channels aren't those that --channels gives, and nothing is remixed",
-      ),
-      ("fast.wav", "fast.wav: once finished, it would be too large for a WAV"),
-      ("--fade-in 2-old.wav 26ms", "2-old.wav: a fade is longer than the track"),
-      ("fine.raw", "fine.raw: it isn't a WAV, so --from has to say how its raw samples are stored"),
-    )
-    expect run_command("--bits 16 --out cd 2-old.wav {words}") == refused(2, message)
-    expect read_file_bytes("cd/2-old.wav") is none
-  })
-}
-
-test "a last pad byte that the RIFF size leaves out is forgiven" with scenarios {
-  counted = Wrapping {}.around(wav_format(24, 1, 256), "1!07# Aq#")
-  with_files([], () => {
-    write_file("counted/mono.wav", counted)
-    write_file("mono.wav", concat(["RIFF-", counted[5..]]))
-    expect run_command("--bits 16 --out cd mono.wav") == CommandResult {
-      stdout: """
-        Gain: 0 dB
-        track     frames  bits        peak  gaps  result      RMS error  worst error
-        mono.wav       3    24  -8.50 dBFS  none  dithered  -103.4 dBFS     0.25 LSB
-
-        """,
-    }
-
-    expect run_command("--bits 16 --out wanted counted/mono.wav").exit_code == 0
-    expect read_file_bytes("cd/mono.wav") == read_file_bytes("wanted/mono.wav")
-  })
-}
-
-test "--from says nothing about a WAV" (from: StoredBits) with scenarios {
-  with_files([old_wav], () => {
-    expect run_command("--from {from} --bits 16 --out cd 2-old.wav").exit_code == 0
-    expect read_file_bytes("cd/2-old.wav") == old_wav.bytes
-  })
-}
-
-// This compares two runs, so it doesn't rely on the plain version's idea of a WAV's samples.
-test "the same music gets the same samples and report, raw or in any WAV" (seed: u64)
-    with scenarios {
-  bare = plain.Album { ..albums.make(seed, max_passage_frames: 12), seed: each(some(seed), none) }
-  is_float = each(false, true) and bare.tracks[0].format.bits <= 24
-  wrapped = albums.as_wavs(bare, is_float)
-  with_files(files_of(bare), () => {
-    outcome = run_command("{albums.arguments(bare).join(" ")} -o bare")
-    for file in files_of(wrapped) { write_file(file.path, file.bytes) }
-    expect run_command("{albums.arguments(wrapped).join(" ")} -o wrapped") == outcome
-
-    for index, track in wrapped.tracks {
-      format = wrapped.finished_format(track)
-      levels = plain.decode(read_file_bytes("bare/{albums.name(index)}") else [], format.bits)
-      expect read_file_bytes("wrapped/{albums.name(index)}")
-        == albums.wrapping(wrapped, index).finished().around(format, format.encode(levels))
-    }
   })
 }
 
