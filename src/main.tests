@@ -1,5 +1,5 @@
 // What the tests in end_to_end/ share: the real command on a simulated machine, and some tracks.
-import server/scenarios { CommandResult, write_file }
+import server/scenarios { CommandResult, run_command, write_file }
 import /test/albums
 import /test/plain
 import /test/wavs { Chunk, Wrapping }
@@ -34,6 +34,16 @@ pub fn with_short_stripes(files: [File], scene: fn()) {
 
 pub fn refused(exit_code: Int, message: Str) -> CommandResult {
   CommandResult { exit_code, stderr: "fewerbits: {message}\n" }
+}
+
+fn all_files() -> Map<Text, List<u8>> { scenarios.main_host().edit_disk(disk => disk.files) }
+
+// Runs a command that has to save nothing, and leave every file as it was.
+pub fn run_harmlessly(command: Str) -> CommandResult {
+  before = all_files()
+  outcome = run_command(command)
+  expect all_files() == before
+  outcome
 }
 
 // The tracks of a made-up album, under the names that its command line gives them.
@@ -109,4 +119,18 @@ const quiet_samples = stored(24, List.filled_by(24, i => (7 + 37 * i) % 120 + 25
 pub const quiet_wav = File {
   path: "quiet.wav",
   bytes: Wrapping {}.around(wav_format(24, 1, 1024), quiet_samples),
+}
+
+// 16-bit mono, with silences of 9 and 10 frames. At 1,000 frames a second, only the second is a
+// gap.
+pub const gapped_raw = File {
+  path: "take.raw",
+  bytes: concat(["1 7!", [0; 18], [0x41, 0x10, 0x23, 0x11], [0; 20], "k5$9"]),
+}
+
+pub const short_samples = stored(16, [8241, 8503, 4161, 4387, 13_675, 14_628])
+
+// The third track of a disc. Every disc's has the same name and the same bytes.
+pub fn disc_wav(folder: Str) -> File {
+  File { path: "{folder}/03.wav", bytes: Wrapping {}.around(wav_format(16, 1, 256), short_samples) }
 }

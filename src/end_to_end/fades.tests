@@ -1,7 +1,10 @@
 // --fade-in and --fade-out: what they change, their times, and which track they go to.
 import server/scenarios { CommandResult, read_file_bytes, run_command, write_file }
 import /test/plain
-import ../main { fine_raw, padded_raw, quiet_wav, refused, stored, with_files }
+import ../main {
+  disc_wav, fine_raw, gapped_raw, padded_raw, quiet_wav, refused, run_harmlessly, stored,
+  with_files,
+}
 
 // Ways to spell a path, each with the disc whose track it leads to.
 const spellings: List<(Text, Int?)> = [
@@ -34,6 +37,21 @@ test "a fade only touches its own frames, in its own track" with scenarios {
     expect levels.size == 20
     for i, level in levels {
       expect (level / 65_536 - wanted[i / 2]).abs() <= if 4 <= i < 12 { 0 } else { 1 }
+    }
+  })
+}
+
+test "a track that fits is reported as dithered just in its fade" with scenarios {
+  with_files([gapped_raw], () => {
+    layout = "--from 16 --channels 1 --rate 1000"
+    outcome = run_command("{layout} --bits 16 --fade-in take.raw 2ms --out cd take.raw")
+    expect outcome == CommandResult {
+      stdout: """
+        Gain: 0 dB
+        track     frames  bits        peak         gaps  result           RMS error  worst error
+        take.raw      25    16  -7.01 dBFS  1 (0.010 s)  fades dithered  -92.4 dBFS     1.00 LSB
+
+        """,
     }
   })
 }
@@ -87,6 +105,13 @@ test "a fade for one disc's track isn't given to the other disc's" with scenario
     expect run_command(
       "--from 24 --bits 16 --rate 10 -o out --fade-out disc1/03.raw 0.2s disc2/03.raw"
     ) == refused(2, "disc1/03.raw: it has a fade, but isn't one of the tracks")
+  })
+}
+
+test "a fade for another disc's WAV is refused, though the two are alike" with scenarios {
+  with_files([disc_wav("disc1"), disc_wav("disc2")], () => {
+    expect run_harmlessly("--bits 16 --fade-out disc1/03.wav 8ms --out cd disc2/03.wav")
+      == refused(2, "disc1/03.wav: it has a fade, but isn't one of the tracks")
   })
 }
 

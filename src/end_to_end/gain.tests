@@ -3,8 +3,8 @@ import server/scenarios { CommandResult, read_file_bytes, run_command, write_fil
 import /test/albums
 import /test/wavs { Chunk, Wrapping }
 import ../main {
-  bare_raw, files_of, float_wav, hot_samples, hot_wav, old_wav, padded_raw, refused, song_wav,
-  stored, with_files,
+  bare_raw, files_of, float_wav, hot_samples, hot_wav, old_wav, padded_raw, refused, run_harmlessly,
+  song_wav, stored, wav_format, with_files,
 }
 
 fn too_loud(name: Str, highest: Str) -> CommandResult {
@@ -21,6 +21,23 @@ test "an over turns the whole album down" with scenarios {
         track      frames  bits         peak         gaps  result     RMS error  worst error
         hot.wav         4  over   -0.00 dBFS         none  dithered  -98.6 dBFS     0.50 LSB
         2-old.wav       6    16  -17.74 dBFS  1 (0.012 s)  dithered  -95.5 dBFS     0.69 LSB
+
+        """,
+    }
+  })
+}
+
+test "a track that needs room for dither turns down one that would have fitted" with scenarios {
+  with_files([], () => {
+    loud = concat(["1!0", [0x7f; 3], "7# Aq#"])
+    write_file("loud.wav", Wrapping {}.around(wav_format(24, 2, 1024), loud))
+    write_file("old.wav", Wrapping {}.around(wav_format(8, 1, 8000), [0x60, 0x7f, 0x70]))
+    expect run_command("--bits 8 --out game loud.wav old.wav") == CommandResult {
+      stdout: """
+        Gain: -0.068260 dB, to leave room for dither
+        track     frames  bits         peak  gaps  result     RMS error  worst error
+        loud.wav       2    24   -0.10 dBFS  none  dithered  -52.7 dBFS     0.50 LSB
+        old.wav        3     8  -12.11 dBFS  none  dithered  -58.0 dBFS     0.25 LSB
 
         """,
     }
@@ -138,6 +155,21 @@ test "an over that's faded away needs no room" with scenarios {
   })
 }
 
+test "an over that's faded away is still reported, but isn't the peak" with scenarios {
+  with_files([], () => {
+    write_file("hot.wav", float_wav(8000, [0.5, 3.0]))
+    outcome = run_command("--bits 16 --gain 0 --fade-out hot.wav 0.125ms --out cd hot.wav")
+    expect outcome == CommandResult {
+      stdout: """
+        Gain: 0 dB, as asked
+        track    frames  bits        peak  gaps  result     RMS error  worst error
+        hot.wav       2  over  -6.02 dBFS  none  dithered  -90.3 dBFS     1.00 LSB
+
+        """,
+    }
+  })
+}
+
 test "a gain that's out of range, too fine or not a plain decimal is refused" with scenarios {
   with_files([old_wav], () => {
     gain = each("0.5", "-60.000001", "-1.2345678", "-1e0", "-inf", "loud", "")
@@ -158,6 +190,15 @@ test "a gain that could clip is refused, with one that the whole album has room 
       == too_loud("hot.wav", "-6.020998")
     expect read_file_bytes("cd/2-old.wav") is none
     expect run_command("{command} -6.020998").exit_code == 0
+  })
+}
+
+test "a refused gain names the first track that could clip, and saves nothing" with scenarios {
+  with_files([], () => {
+    write_file("warm.wav", float_wav(8000, [0.5, 2.0]))
+    write_file("hot.wav", float_wav(8000, [0.5, 3.0]))
+    expect run_harmlessly("--bits 16 --gain -1 --out web warm.wav hot.wav")
+      == too_loud("warm.wav", "-9.542823")
   })
 }
 

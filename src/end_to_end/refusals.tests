@@ -4,8 +4,8 @@ import /test/containers { Container, Tag }
 import /test/wavs { Wrapping }
 import ../refusals { Problem }
 import ../main {
-  FromBits, fine_raw, float_wav, old_wav, padded_raw, refused, song_wav, stored, wav_format,
-  with_files,
+  FromBits, fine_raw, float_wav, old_wav, padded_raw, refused, run_harmlessly, short_samples,
+  song_wav, stored, wav_format, with_files,
 }
 
 test "numbers that are out of range are refused" with scenarios {
@@ -107,6 +107,14 @@ test "a broadcast WAV and a tagged FLAC aren't taken for samples" with scenarios
     write_file("take", each(broadcast_wav, tagged_flac))
     expect run_command("--from 24 --bits 16 -o out take")
       == refused(2, "take: it's another kind of audio file, so convert it to WAV first")
+  })
+}
+
+test "an AIFF is refused, although --from could describe its bytes" with scenarios {
+  with_files([], () => {
+    write_file("take.aif", concat(["FORM", [0, 0, 0, 16], "AIFFCOMM", short_samples]))
+    expect run_harmlessly("--from 16 --bits 8 --out cd take.aif")
+      == refused(2, "take.aif: it's another kind of audio file, so convert it to WAV first")
   })
 }
 

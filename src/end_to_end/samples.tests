@@ -1,8 +1,8 @@
 // What the command does to the samples: the plain version's, at any block size.
-import server/scenarios { read_file_bytes, run_command, write_file }
+import server/scenarios { CommandResult, read_file_bytes, run_command, write_file }
 import /test/albums
 import /test/plain
-import ../main { files_of, fine_raw, padded_raw, stored, with_files }
+import ../main { files_of, fine_raw, gapped_raw, padded_raw, stored, with_files }
 
 type SmallBlock = Int where 1 <= it <= 40
 
@@ -83,5 +83,19 @@ test "silence stays silent, although the album is turned down" with scenarios {
     }
 
     expect read_file_bytes("out/hush.raw") == List.filled(200, u8(0))
+  })
+}
+
+test "10 ms of silence is a gap and 9 ms isn't, even in blocks of one frame" with scenarios {
+  with_files([gapped_raw], () => {
+    layout = "--from 16 --channels 1 --rate 1000"
+    expect run_command("{layout} --bits 12 --block 1 --out small take.raw") == CommandResult {
+      stdout: """
+        Gain: 0 dB
+        track     frames  bits        peak         gaps  result     RMS error  worst error
+        take.raw      25    16  -7.01 dBFS  1 (0.010 s)  dithered  -71.4 dBFS     1.06 LSB
+
+        """,
+    }
   })
 }

@@ -5,8 +5,8 @@ import server/scenarios {
 }
 import /test/wavs { Chunk, Wrapping }
 import ../main {
-  File, fine_raw, old_wav, padded_raw, refused, song_samples, song_wav, song_wrapping, stored,
-  wav_format, with_files, with_short_stripes,
+  File, disc_wav, fine_raw, old_wav, padded_raw, refused, run_harmlessly, song_samples, song_wav,
+  song_wrapping, stored, wav_format, with_files, with_short_stripes,
 }
 
 test "nothing is ever written over" with scenarios {
@@ -16,6 +16,13 @@ test "nothing is ever written over" with scenarios {
       == refused(1, "{target}: it already exists")
     expect read_file_bytes("fine.raw") == fine_raw.bytes
     expect read_file_bytes("old/padded.raw") == padded_raw.bytes
+  })
+}
+
+test "another disc's folder isn't taken for the output" with scenarios {
+  with_files([disc_wav("disc1"), disc_wav("disc2")], () => {
+    expect run_harmlessly("--bits 8 --out disc1 disc2/03.wav")
+      == refused(1, "disc1: it already exists")
   })
 }
 
