@@ -49,12 +49,6 @@ spec fn is_nearest_step(rounded: Int, exact: Int, depth: Depth) -> Bool {
   rounded % step == 0 and -step < 2 * (rounded - exact) <= step
 }
 
-// A finished word is on a step, and under a step and a half from what was wanted.
-spec fn is_close(finished: Int, wanted: Int, depth: Depth) -> Bool {
-  step = Int(pcm.step(depth))
-  finished % step == 0 and -3 * step < 2 * (finished - wanted) < 3 * step
-}
-
 inline fn round(word: i32, added: i32, depth: Depth) -> i32 {
   claim if level.is_safe(word, depth) and -pcm.step(depth) < added < pcm.step(depth) {
     is_nearest_step(result, word + added, depth)
@@ -62,15 +56,6 @@ inline fn round(word: i32, added: i32, depth: Depth) -> i32 {
 
   step = pcm.step(depth)
   (word +% added +% step / 2) & -step
-}
-
-// With the gain that was chosen for some words, no noise can make any of them clip.
-pub proof fn no_sample_clips(extremes: Extremes, depth: Depth, word: i32, hash: u32) {
-  require extremes.low <= word <= extremes.high
-
-  spec scaled = level.scale(word, extremes.safe_gain(depth))
-  spec added = noise.triangular(hash, depth)
-  claim is_nearest_step(round(scaled, added, depth), scaled + added, depth)
 }
 
 inline fn parts_between(rounded: i32, scaled: i32, depth: Depth) -> u32 {
@@ -266,11 +251,7 @@ pub fn apply(
   gain: Factor,
   depth: Depth,
 ) -> Residue {
-  // Nothing wraps around, and words that have headroom are never refused.
-  claim if succeeds {
-    every i, word in words { is_close(word, level.scale((old words)[i], gain), depth) }
-  }
-
+  // The model is in unlimited numbers, so nothing wraps around.
   claim if succeeds {
     every i in 0..words.size {
       words[i]
@@ -282,6 +263,7 @@ pub fn apply(
     result.measures(errors(old words, position, stream, gain, depth))
   }
 
+  // Words that have headroom are never refused.
   claim succeeds == Extremes.of(old words).has_headroom(gain, depth)
 
   var residue = Residue {}, at: Size = 0

@@ -65,7 +65,5 @@ pub fn in_turns(stripes: [Stripe]) -> List<Stripe> {
     if cover(stripes, lengths) { cover(result, lengths) }
   }
 
-  sorted = stripes.sorted_by(stripe => stripe.span.start)
-
-  sorted
+  stripes.sorted_by(stripe => stripe.span.start)
 }

@@ -34,15 +34,6 @@ pub proof fn levels_of_slice(
   prove every i in 0..to - from { first_frame + (from + i) / channels == start + i / channels }
 }
 
-pub proof fn word_of_joined(a: [u8], b: [u8], encoding: Encoding, i: Int) {
-  spec count = a.size / encoding.width
-
-  require a.size % encoding.width == 0, 0 <= i
-
-  claim word(a + b, encoding, i)
-    == if i < count { word(a, encoding, i) } else { word(b, encoding, i - count) }
-}
-
 // Some whole frames, and the ones that follow them.
 pub proof fn frames_join(track: Track, a: [u8], b: [u8], first_frame: Int, next_frame: Int) {
   spec encoding = track.format.encoding
@@ -131,11 +122,6 @@ pub proof fn undithered_word_is_exact(track: Track, raw: [u8], gain: Int, depth:
   if is_in_gap(silent_frames(raw, track.format), track.format.rate, frame) {
     gap_words_are_zero(track, raw, i)
   }
-}
-
-pub proof fn none_is_present(maybes: [Int?]) {
-  require every maybe in maybes { maybe is none }
-  claim present(maybes) == []
 }
 
 pub proof fn all_are_present(maybes: [Int?], all: [Int]) {

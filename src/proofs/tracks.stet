@@ -15,9 +15,3 @@ pub proof fn word_is_in_part(track: Track, part: Span, tile: Span, i: Int) {
 
   claim (to - from) % channels == 0
 }
-
-pub proof fn frames_of_both(a: [Span], b: [Span]) {
-  claim every frame: Size {
-    has_frame(a + b, frame) == (has_frame(a, frame) or has_frame(b, frame))
-  }
-}
