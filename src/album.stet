@@ -199,14 +199,14 @@ fn read_into(edit block: [u8], file: io.File, at: Size) {
   }
 }
 
-// `raw` is as long as the track, and every read of its samples so far has agreed with it. That says
-// nothing of a read that strays outside them, so no claim could be proved of what one gave.
-spec fn Source.holds(self, raw: [u8]) -> Bool {
+// `stored` is as long as the track, and every read of its samples so far has agreed with it. That
+// says nothing of a read that strays outside them, so no claim could be proved of what one gave.
+spec fn Source.holds(self, stored: [u8]) -> Bool {
   start = @wav?.data.start else 0
-  @track.has_size_of(raw) and every read_into(block, file, at) returned _ {
+  @track.has_size_of(stored) and every read_into(block, file, at) returned _ {
     file.name != @input.path.display()
-      or not (start <= at <= start + raw.size - block.size)
-      or appears_at(raw, block, at - start)
+      or not (start <= at <= start + stored.size - block.size)
+      or appears_at(stored, block, at - start)
   }
 }
 
@@ -290,10 +290,10 @@ pub fn run(job: Job) -> Text {
 
   // No sample is beyond 16 times full scale. In the model, one that isn't a number is beyond it.
   claim before add_tracks(_, _, sources, _) {
-    every raw: List<u8> {
+    every stored: List<u8> {
       every source in sources {
-        if source.holds(raw) {
-          every word in model.words(raw, source.track.format.encoding) { word.abs() <= 16 << 31 }
+        if source.holds(stored) {
+          every word in model.words(stored, source.track.format.encoding) { word.abs() <= 16 << 31 }
         }
       }
     }
@@ -301,11 +301,12 @@ pub fn run(job: Job) -> Text {
 
   // Each track is finished by the plan that's right for its file, at a gain where it can't clip.
   claim before add_tracks(_, _, sources, track_plans) {
-    track_plans.size == sources.size and every raw: List<u8> {
+    track_plans.size == sources.size and every stored: List<u8> {
       every index, source in sources {
         plan = track_plans[index]
-        if source.holds(raw) {
-          plan.is_right_for(raw) and not model.could_clip(source.track, raw, plan.gain, job.depth)
+        if source.holds(stored) {
+          plan.is_right_for(stored)
+            and not model.could_clip(source.track, stored, plan.gain, job.depth)
         }
       }
     }
@@ -313,10 +314,10 @@ pub fn run(job: Job) -> Text {
 
   // Each track's seed is the one that was typed, or else that of its own samples.
   claim before add_tracks(_, _, sources, track_plans) {
-    track_plans.size == sources.size and every raw: List<u8> {
+    track_plans.size == sources.size and every stored: List<u8> {
       every index, source in sources {
-        if source.holds(raw) {
-          track_plans[index].seed == model.seed_for(source.track, raw, job.seed)
+        if source.holds(stored) {
+          track_plans[index].seed == model.seed_for(source.track, stored, job.seed)
         }
       }
     }
@@ -330,8 +331,8 @@ pub fn run(job: Job) -> Text {
         some(asked) => plan.gain == asked.factor()
         none => every higher in plan.gain + 1..model.unity + 1 {
           any source in sources {
-            every raw: List<u8> {
-              if source.holds(raw) { model.could_clip(source.track, raw, higher, job.depth) }
+            every stored: List<u8> {
+              if source.holds(stored) { model.could_clip(source.track, stored, higher, job.depth) }
             }
           }
         }
@@ -355,8 +356,8 @@ pub fn run(job: Job) -> Text {
             and outcome.plan == track_plans[index]
             and shown == (job.gain else decibels.highest_within(outcome.plan.gain))
             and outcome.residue == left[index]
-            and every raw: List<u8> {
-              if source.holds(raw) { outcome.found.describes(source.track, raw, 0) }
+            and every stored: List<u8> {
+              if source.holds(stored) { outcome.found.describes(source.track, stored, 0) }
             }
         }
       }
@@ -379,23 +380,23 @@ pub fn run(job: Job) -> Text {
   track_plans =
     List.filled_by(sources.size, i => Plan(sources[i].track, surveys[i], gain, job.depth, job.seed))
 
-  prove every raw: List<u8> {
+  prove every stored: List<u8> {
     every index, source in sources {
       every other in 0..model.unity + 1 {
-        if source.holds(raw) {
+        if source.holds(stored) {
           plans.has_headroom(surveys[index], i32(other), job.depth)
-            == not model.could_clip(source.track, raw, other, job.depth)
+            == not model.could_clip(source.track, stored, other, job.depth)
         }
       }
     }
   } by {
-    plans.headroom_is_true(surveys[index], source.track, raw, i32(other), job.depth)
+    plans.headroom_is_true(surveys[index], source.track, stored, i32(other), job.depth)
   }
 
   prove every higher in gain + 1..model.unity + 1 {
     job.gain is not none or any source in sources {
-      every raw: List<u8> {
-        if source.holds(raw) { model.could_clip(source.track, raw, higher, job.depth) }
+      every stored: List<u8> {
+        if source.holds(stored) { model.could_clip(source.track, stored, higher, job.depth) }
       }
     }
   }

@@ -155,25 +155,27 @@ inline fn apply_to_batch(
   spec left = errors_in_batch(old words, hashes, gain, depth)
   claim tally.has_added(old tally, old words, left)
 
-  var raw = [i32(0); batch_size], scaled = [i32(0); batch_size], rounded = [i32(0); batch_size]
+  var original = [i32(0); batch_size], scaled = [i32(0); batch_size], rounded = [i32(0); batch_size]
   var parts = [u32(0); batch_size]
-  for k in 0..batch_size { raw[k] = words[k] }
-  for k in 0..batch_size { scaled[k] = level.scale(raw[k], gain) }
+  for k in 0..batch_size { original[k] = words[k] }
+  for k in 0..batch_size { scaled[k] = level.scale(original[k], gain) }
   for k in 0..batch_size {
     rounded[k] = round(scaled[k], noise.triangular(hashes[k], depth), depth)
   }
 
-  prove every k in 0..batch_size { rounded[k] == dithered(raw[k], hashes[k], gain, depth) } by {
-    round_is_models(raw[k], hashes[k], gain, depth)
+  prove every k in 0..batch_size {
+    rounded[k] == dithered(original[k], hashes[k], gain, depth)
+  } by {
+    round_is_models(original[k], hashes[k], gain, depth)
   }
 
   for k in 0..batch_size { parts[k] = parts_between(rounded[k], scaled[k], depth) }
   prove every k in 0..batch_size { parts[k] == left[k] } by {
-    parts_are_models(raw[k], hashes[k], gain, depth)
+    parts_are_models(original[k], hashes[k], gain, depth)
   }
 
   for k in 0..batch_size { words[k] = rounded[k] }
-  tally.add_batch(raw, parts)
+  tally.add_batch(original, parts)
 }
 
 // The hot loop, which takes whole batches. Returns the extremes that the words had.

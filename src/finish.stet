@@ -13,31 +13,32 @@ import ./tracks { Span }
 // `size` is the number of bytes that were written.
 pub data Finished { size: Size, residue: Residue }
 
-// `block` has the frames of `raw` from `first_frame` on, and the plan is right for `raw`.
-pub spec fn is_block_of(plan: Plan, raw: [u8], block: [u8], first_frame: Int) -> Bool {
-  plan.is_right_for(raw) and appears_at(raw, block, first_frame * plan.track.format.frame_bytes())
+// `block` has the frames of `stored` from `first_frame` on, and the plan is right for `stored`.
+pub spec fn is_block_of(plan: Plan, stored: [u8], block: [u8], first_frame: Int) -> Bool {
+  plan.is_right_for(stored)
+    and appears_at(stored, block, first_frame * plan.track.format.frame_bytes())
 }
 
 // `bytes` are those of the model's finished track, from `first_frame` on.
-pub spec fn are_finished(plan: Plan, raw: [u8], bytes: [u8], first_frame: Int) -> Bool {
+pub spec fn are_finished(plan: Plan, stored: [u8], bytes: [u8], first_frame: Int) -> Bool {
   opaque
 
   encoding = plan.finished_encoding()
   position = first_frame * plan.track.format.channels
   every i in 0..bytes.size / encoding.width {
     model.word(bytes, encoding, i)
-      == model.finished_word(plan.track, raw, plan.gain, plan.depth, plan.seed, position + i)
+      == model.finished_word(plan.track, stored, plan.gain, plan.depth, plan.seed, position + i)
   }
 }
 
-spec fn model_errors(plan: Plan, raw: [u8], start: Int, end: Int) -> [Int?] {
+spec fn model_errors(plan: Plan, stored: [u8], start: Int, end: Int) -> [Int?] {
   (from, to) = (start * plan.track.format.channels, end * plan.track.format.channels)
-  model.errors(plan.track, raw, plan.gain, plan.depth, plan.seed, from, to)
+  model.errors(plan.track, stored, plan.gain, plan.depth, plan.seed, from, to)
 }
 
 // The model's errors in the dithered samples of these frames.
-pub spec fn errors_in(plan: Plan, raw: [u8], start: Int, end: Int) -> [Int] {
-  model.present(model_errors(plan, raw, start, end))
+pub spec fn errors_in(plan: Plan, stored: [u8], start: Int, end: Int) -> [Int] {
+  model.present(model_errors(plan, stored, start, end))
 }
 
 // `gain` is what the words still need of the plan's.
@@ -193,19 +194,19 @@ pub fn finish_block(plan: Plan, block: [u8], first_frame: Size, edit bytes: [u8]
   require block.size % plan.track.format.frame_bytes() == 0
   require bytes.size >= block.size / plan.track.format.encoding.width * pcm.width_for(plan.depth)
 
-  // There's one finished sample for each raw one.
+  // There's one finished sample for each stored one.
   claim if succeeds {
     result.size == block.size / plan.track.format.encoding.width * pcm.width_for(plan.depth)
   }
 
   // Each of them is the model's, whatever was in `bytes` before, and the rest is left alone.
-  claim every raw: List<u8> {
-    if succeeds and is_block_of(plan, raw, block, first_frame) {
-      are_finished(plan, raw, bytes[..result.size], first_frame)
+  claim every stored: List<u8> {
+    if succeeds and is_block_of(plan, stored, block, first_frame) {
+      are_finished(plan, stored, bytes[..result.size], first_frame)
         and result.residue.measures(
           errors_in(
             plan,
-            raw,
+            stored,
             first_frame,
             first_frame + block.size / plan.track.format.frame_bytes(),
           )
@@ -216,9 +217,9 @@ pub fn finish_block(plan: Plan, block: [u8], first_frame: Size, edit bytes: [u8]
   claim if succeeds { bytes[result.size..] == (old bytes)[result.size..] }
 
   // The check for headroom can only fail if the track has changed since the gain was chosen.
-  claim every raw: List<u8> {
-    if is_block_of(plan, raw, block, first_frame)
-        and not model.could_clip(plan.track, raw, plan.gain, plan.depth) {
+  claim every stored: List<u8> {
+    if is_block_of(plan, stored, block, first_frame)
+        and not model.could_clip(plan.track, stored, plan.gain, plan.depth) {
       succeeds
     }
   }
@@ -226,37 +227,37 @@ pub fn finish_block(plan: Plan, block: [u8], first_frame: Size, edit bytes: [u8]
   width = pcm.width_for(plan.depth)
   size = block.size / plan.track.format.encoding.width * width
   spec levels = model.levels(plan.track, block, first_frame)
-  prove every raw: List<u8> {
-    if is_block_of(plan, raw, block, first_frame)
-        and not model.could_clip(plan.track, raw, plan.gain, plan.depth) {
+  prove every stored: List<u8> {
+    if is_block_of(plan, stored, block, first_frame)
+        and not model.could_clip(plan.track, stored, plan.gain, plan.depth) {
       has_headroom(plan, plan.gain, levels, first_frame)
     }
   } by {
-    block_has_headroom(plan, raw, block, first_frame)
+    block_has_headroom(plan, stored, block, first_frame)
   }
 
-  prove every raw: List<u8> {
-    if is_block_of(plan, raw, block, first_frame) { rest_is_exact(plan, levels, first_frame) }
+  prove every stored: List<u8> {
+    if is_block_of(plan, stored, block, first_frame) { rest_is_exact(plan, levels, first_frame) }
   } by {
-    rest_of_block_is_exact(plan, raw, block, first_frame)
+    rest_of_block_is_exact(plan, stored, block, first_frame)
   }
 
   residue = finish_tiles(plan, block, first_frame, edit bytes[..size])
-  prove every raw: List<u8> {
-    if is_block_of(plan, raw, block, first_frame) {
-      are_finished(plan, raw, bytes[..size], first_frame)
+  prove every stored: List<u8> {
+    if is_block_of(plan, stored, block, first_frame) {
+      are_finished(plan, stored, bytes[..size], first_frame)
         and residue.measures(
           errors_in(
             plan,
-            raw,
+            stored,
             first_frame,
             first_frame + block.size / plan.track.format.frame_bytes(),
           )
         )
     }
   } by {
-    planned_is_finished(plan, raw, block, first_frame, bytes[..size])
-    planned_errors_are_models(plan, raw, block, first_frame)
+    planned_is_finished(plan, stored, block, first_frame, bytes[..size])
+    planned_errors_are_models(plan, stored, block, first_frame)
   }
 
   Finished { size, residue }

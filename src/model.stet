@@ -91,9 +91,9 @@ pub spec fn words(bytes: [u8], encoding: Encoding) -> [Int] {
 }
 
 // The bytes of a track's frames from `start` up to `end`.
-pub spec fn cut(track: Track, raw: [u8], start: Int, end: Int) -> [u8] {
+pub spec fn cut(track: Track, stored: [u8], start: Int, end: Int) -> [u8] {
   (from, to) = (start * track.format.frame_bytes(), end * track.format.frame_bytes())
-  if 0 <= from <= to <= raw.size { raw[from..to] } else { [] }
+  if 0 <= from <= to <= stored.size { stored[from..to] } else { [] }
 }
 
 // The distance between one sample of `bits` bits and the next, as a word.
@@ -196,8 +196,8 @@ pub spec fn absolute_sum(words: [Int]) -> u64 {
 }
 
 // The seed of a whole track's noise.
-pub spec fn seed_for(track: Track, raw: [u8], typed: u64?) -> u64 {
-  typed else absolute_sum(words(raw, track.format.encoding))
+pub spec fn seed_for(track: Track, stored: [u8], typed: u64?) -> u64 {
+  typed else absolute_sum(words(stored, track.format.encoding))
 }
 
 spec fn split_mix(state: u64) -> u64 {
@@ -279,13 +279,14 @@ pub spec fn is_in_gap(silent: [Bool], rate: Int, frame: Int) -> Bool {
   }
 }
 
-// `raw` is a whole track from here on.
-pub spec fn is_dithered(track: Track, raw: [u8], gain: Int, depth: Depth, frame: Int) -> Bool {
+// `stored` is all of a track's samples from here on.
+pub spec fn is_dithered(track: Track, stored: [u8], gain: Int, depth: Depth, frame: Int) -> Bool {
   opaque
 
-  is_exact =
-    gain == unity and fit(words(raw, track.format.encoding), depth) and not is_in_fade(track, frame)
-  silent = silent_frames(raw, track.format)
+  is_exact = gain == unity
+    and fit(words(stored, track.format.encoding), depth)
+    and not is_in_fade(track, frame)
+  silent = silent_frames(stored, track.format)
   not is_exact and not is_in_gap(silent, track.format.rate, frame)
 }
 
@@ -296,12 +297,12 @@ pub spec fn is_too_loud(word: Int, depth: Depth) -> Bool {
     or round_down(word + most_noise + step(depth) / 2, depth) >= 1 << 31
 }
 
-pub spec fn could_clip(track: Track, raw: [u8], gain: Int, depth: Depth) -> Bool {
+pub spec fn could_clip(track: Track, stored: [u8], gain: Int, depth: Depth) -> Bool {
   opaque
 
-  all = levels(track, raw, 0)
+  all = levels(track, stored, 0)
   any i in 0..all.size {
-    is_dithered(track, raw, gain, depth, i / track.format.channels)
+    is_dithered(track, stored, gain, depth, i / track.format.channels)
       and is_too_loud(times(all[i], gain), depth)
   }
 }
@@ -309,22 +310,22 @@ pub spec fn could_clip(track: Track, raw: [u8], gain: Int, depth: Depth) -> Bool
 // What sample number `i` of a track has to become.
 pub spec fn finished_word(
   track: Track,
-  raw: [u8],
+  stored: [u8],
   gain: Int,
   depth: Depth,
   seed: u64,
   i: Int,
 ) -> Int {
   frame = i / track.format.channels
-  sample = word(raw, track.format.encoding, i)
-  if not is_dithered(track, raw, gain, depth, frame) { return sample }
+  sample = word(stored, track.format.encoding, i)
+  if not is_dithered(track, stored, gain, depth, frame) { return sample }
   dithered(times(faded(track, frame, sample), gain), draws(seed, track.number, i), depth)
 }
 
 // The error in each of a track's samples from number `from` up to `to`, if it's dithered.
 pub spec fn errors(
   track: Track,
-  raw: [u8],
+  stored: [u8],
   gain: Int,
   depth: Depth,
   seed: u64,
@@ -335,16 +336,23 @@ pub spec fn errors(
 
   claim result.size == max(to - from, 0)
   claim every i in 0..result.size {
-    result[i] == error_at(track, raw, gain, depth, seed, from + i)
+    result[i] == error_at(track, stored, gain, depth, seed, from + i)
   }
 
-  range_list(0, max(to - from, 0)).map(i => error_at(track, raw, gain, depth, seed, from + i))
+  range_list(0, max(to - from, 0)).map(i => error_at(track, stored, gain, depth, seed, from + i))
 }
 
-pub spec fn error_at(track: Track, raw: [u8], gain: Int, depth: Depth, seed: u64, i: Int) -> Int? {
+pub spec fn error_at(
+  track: Track,
+  stored: [u8],
+  gain: Int,
+  depth: Depth,
+  seed: u64,
+  i: Int,
+) -> Int? {
   frame = i / track.format.channels
-  if not is_dithered(track, raw, gain, depth, frame) { return none }
-  wanted = times(faded(track, frame, word(raw, track.format.encoding, i)), gain)
+  if not is_dithered(track, stored, gain, depth, frame) { return none }
+  wanted = times(faded(track, frame, word(stored, track.format.encoding, i)), gain)
   error(wanted, draws(seed, track.number, i), depth)
 }
 

@@ -24,13 +24,14 @@ pub fn Plan.finished_encoding(self) -> IntegerEncoding { @track.finished_encodin
 pub fn Plan.finished_frame_bytes(self) -> Size { pcm.width_for(@depth) * @track.format.channels }
 
 // The plan has just the gaps that this recording has, and dithers just the frames that need it.
-pub spec fn Plan.is_right_for(self, raw: [u8]) -> Bool {
+pub spec fn Plan.is_right_for(self, stored: [u8]) -> Bool {
   opaque
 
-  silent = model.silent_frames(raw, @track.format)
-  @track.has_size_of(raw) and every frame in 0..@track.frames {
+  silent = model.silent_frames(stored, @track.format)
+  @track.has_size_of(stored) and every frame in 0..@track.frames {
     tracks.has_frame(@gaps, frame) == model.is_in_gap(silent, @track.format.rate, frame)
-      and tracks.has_frame(@dithered, frame) == model.is_dithered(@track, raw, @gain, @depth, frame)
+      and tracks.has_frame(@dithered, frame)
+        == model.is_dithered(@track, stored, @gain, @depth, frame)
   }
 }
 
@@ -110,9 +111,9 @@ pub fn gain_for_dither(surveys: [Survey], depth: Depth) -> Factor {
 // track doesn't add the first run's noise again, which would distort quiet music.
 pub fn Plan.new(track: Track, found: Survey, gain: Factor, depth: Depth, seed: u64?) -> Plan {
   claim result.track == track, result.gain == gain, result.depth == depth
-  claim every raw: List<u8> {
-    if track.has_size_of(raw) and found.describes(track, raw, 0) {
-      result.is_right_for(raw) and result.seed == model.seed_for(track, raw, seed)
+  claim every stored: List<u8> {
+    if track.has_size_of(stored) and found.describes(track, stored, 0) {
+      result.is_right_for(stored) and result.seed == model.seed_for(track, stored, seed)
     }
   }
 
@@ -153,17 +154,17 @@ pub fn Plan.new(track: Track, found: Survey, gain: Factor, depth: Depth, seed: u
   }
 
   plan = Plan { track, depth, gain, seed: seed else found.absolute_sum, gaps, dithered }
-  prove every raw: List<u8> {
-    if track.has_size_of(raw) and found.describes(track, raw, 0) { plan.is_right_for(raw) }
+  prove every stored: List<u8> {
+    if track.has_size_of(stored) and found.describes(track, stored, 0) { plan.is_right_for(stored) }
   } by {
-    survey.fit_is_true(found, track, raw, depth)
-    spec silent = model.silent_frames(raw, track.format)
+    survey.fit_is_true(found, track, stored, depth)
+    spec silent = model.silent_frames(stored, track.format)
     prove every frame in 0..track.frames {
       tracks.has_frame(plan.gaps, frame) == model.is_in_gap(silent, track.format.rate, frame)
     }
 
     prove every frame in 0..track.frames {
-      tracks.has_frame(plan.dithered, frame) == model.is_dithered(track, raw, gain, depth, frame)
+      tracks.has_frame(plan.dithered, frame) == model.is_dithered(track, stored, gain, depth, frame)
     }
   }
 

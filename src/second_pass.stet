@@ -16,16 +16,16 @@ fn Source.finish_piece(
   job: Job,
   plan: Plan,
   piece: Span,
-  edit raw_buffer: [u8],
+  edit read_buffer: [u8],
   edit bytes: [u8],
 ) -> Residue {
   proved require @is_planned(job, plan), file.name == @input.path.display()
   proved require bytes.size == piece.size() * plan.finished_frame_bytes()
   proved require piece.end <= @track.frames
-  claim every raw: List<u8> {
-    if succeeds and @holds(raw) and plan.is_right_for(raw) {
-      finish.are_finished(plan, raw, bytes, piece.start)
-        and result.measures(finish.errors_in(plan, raw, piece.start, piece.end))
+  claim every stored: List<u8> {
+    if succeeds and @holds(stored) and plan.is_right_for(stored) {
+      finish.are_finished(plan, stored, bytes, piece.start)
+        and result.measures(finish.errors_in(plan, stored, piece.start, piece.end))
     }
   }
 
@@ -33,14 +33,14 @@ fn Source.finish_piece(
   while start < piece.end {
     spec used = (start - piece.start) * plan.finished_frame_bytes()
 
-    invariant every raw: List<u8> {
-      if @holds(raw) and plan.is_right_for(raw) {
-        finish.is_done(plan, raw, bytes[..used], residue, piece.start, start)
+    invariant every stored: List<u8> {
+      if @holds(stored) and plan.is_right_for(stored) {
+        finish.is_done(plan, stored, bytes[..used], residue, piece.start, start)
       }
     }
 
     end = start + min(job.block_frames, piece.end - start)
-    edit block = raw_buffer[..(end - start) * @track.format.frame_bytes()]
+    edit block = read_buffer[..(end - start) * @track.format.frame_bytes()]
     read_into(edit block, file, @offset_of(start))
     from = (start - piece.start) * plan.finished_frame_bytes()
     spec (earlier, before) = (bytes[..from], residue)
@@ -59,14 +59,14 @@ fn Source.finish_piece(
     prove block.size / @track.format.frame_bytes() == end - start
     prove finished.size == (end - start) * plan.finished_frame_bytes()
     spec added = bytes[from..][..finished.size]
-    prove every raw: List<u8> {
-      if @holds(raw) and plan.is_right_for(raw) {
-        finish.is_done(plan, raw, earlier + added, residue, piece.start, end)
+    prove every stored: List<u8> {
+      if @holds(stored) and plan.is_right_for(stored) {
+        finish.is_done(plan, stored, earlier + added, residue, piece.start, end)
       }
     } by {
-      prove finish.is_block_of(plan, raw, block, start)
-      finish.bytes_join(plan, raw, earlier, added, piece.start, start)
-      finish.residues_join(plan, raw, residue, before, finished.residue, piece.start, start, end)
+      prove finish.is_block_of(plan, stored, block, start)
+      finish.bytes_join(plan, stored, earlier, added, piece.start, start)
+      finish.residues_join(plan, stored, residue, before, finished.residue, piece.start, start, end)
     }
 
     start = end
@@ -85,39 +85,41 @@ fn Source.finish<E>(
   write: fn(Size, [u8]) fails E,
 ) -> Residue {
   require @is_planned(job, plan), span.end <= @track.frames
-  claim every raw: List<u8> {
-    if succeeds and @holds(raw) and plan.is_right_for(raw) {
-      result.measures(finish.errors_in(plan, raw, span.start, span.end))
+  claim every stored: List<u8> {
+    if succeeds and @holds(stored) and plan.is_right_for(stored) {
+      result.measures(finish.errors_in(plan, stored, span.start, span.end))
     }
   }
 
   frame_bytes = plan.finished_frame_bytes()
   frames_per_write = max(write_bytes / frame_bytes / job.block_frames, 1) * job.block_frames
   var buffer = List.filled(min(frames_per_write, span.size()) * frame_bytes, u8(0))
-  var raw_buffer = @block_buffer(job, span)
+  var read_buffer = @block_buffer(job, span)
   file = io.open(@input.path)
   var residue = Residue {}, start = span.start
-  prove every raw: List<u8> { residue.measures(finish.errors_in(plan, raw, start, start)) }
+  prove every stored: List<u8> {
+    residue.measures(finish.errors_in(plan, stored, start, start))
+  }
 
   while start < span.end {
     invariant span.start <= start <= span.end
-    invariant every raw: List<u8> {
-      if @holds(raw) and plan.is_right_for(raw) {
-        residue.measures(finish.errors_in(plan, raw, span.start, start))
+    invariant every stored: List<u8> {
+      if @holds(stored) and plan.is_right_for(stored) {
+        residue.measures(finish.errors_in(plan, stored, span.start, start))
       }
     }
 
     end = start + min(frames_per_write, span.end - start)
     edit bytes = buffer[..(end - start) * frame_bytes]
-    left = @finish_piece(file, job, plan, Span { start, end }, edit raw_buffer, edit bytes)
+    left = @finish_piece(file, job, plan, Span { start, end }, edit read_buffer, edit bytes)
     spec before = residue
     residue = residue.merged(left)
-    prove every raw: List<u8> {
-      if @holds(raw) and plan.is_right_for(raw) {
-        residue.measures(finish.errors_in(plan, raw, span.start, end))
+    prove every stored: List<u8> {
+      if @holds(stored) and plan.is_right_for(stored) {
+        residue.measures(finish.errors_in(plan, stored, span.start, end))
       }
     } by {
-      finish.residues_join(plan, raw, residue, before, left, span.start, start, end)
+      finish.residues_join(plan, stored, residue, before, left, span.start, start, end)
     }
 
     write(start, bytes)
@@ -137,9 +139,9 @@ fn Source.fill_in(self, draft: Draft, job: Job, plan: Plan, stripe: Span) -> Res
     first_frame = past_head / plan.finished_frame_bytes()
     writer.file.name == @input.name
       and past_head % plan.finished_frame_bytes() == 0
-      and every raw: List<u8> {
-        if @holds(raw) and plan.is_right_for(raw) {
-          finish.are_finished(plan, raw, bytes, first_frame)
+      and every stored: List<u8> {
+        if @holds(stored) and plan.is_right_for(stored) {
+          finish.are_finished(plan, stored, bytes, first_frame)
         }
       }
   }
@@ -152,9 +154,9 @@ fn Source.fill_in(self, draft: Draft, job: Job, plan: Plan, stripe: Span) -> Res
 
   claim if succeeds { was_checked_last() }
 
-  claim every raw: List<u8> {
-    if succeeds and @holds(raw) and plan.is_right_for(raw) {
-      result.measures(finish.errors_in(plan, raw, stripe.start, stripe.end))
+  claim every stored: List<u8> {
+    if succeeds and @holds(stored) and plan.is_right_for(stored) {
+      result.measures(finish.errors_in(plan, stored, stripe.start, stripe.end))
     }
   }
 
@@ -180,11 +182,11 @@ spec fn are_planned(job: Job, sources: [Source], track_plans: [Plan]) -> Bool {
 
 // Each residue is the error in all the dithered samples of its track.
 spec fn are_measured(residues: [Residue], sources: [Source], track_plans: [Plan]) -> Bool {
-  residues.size == sources.size and track_plans.size == sources.size and every raw: List<u8> {
+  residues.size == sources.size and track_plans.size == sources.size and every stored: List<u8> {
     every index, source in sources {
       plan = track_plans[index]
-      if source.holds(raw) and plan.is_right_for(raw) {
-        residues[index].measures(finish.errors_in(plan, raw, 0, source.track.frames))
+      if source.holds(stored) and plan.is_right_for(stored) {
+        residues[index].measures(finish.errors_in(plan, stored, 0, source.track.frames))
       }
     }
   }
@@ -232,29 +234,29 @@ fn fill_all(job: Job, sources: [Source], track_plans: [Plan], draft: Draft) -> L
     }
   }
 
-  prove every raw: List<u8> {
+  prove every stored: List<u8> {
     every number, stripe in work {
       plan = track_plans[stripe.index]
-      if sources[stripe.index].holds(raw) and plan.is_right_for(raw) {
-        left[number].measures(finish.errors_in(plan, raw, stripe.span.start, stripe.span.end))
+      if sources[stripe.index].holds(stored) and plan.is_right_for(stored) {
+        left[number].measures(finish.errors_in(plan, stored, stripe.span.start, stripe.span.end))
       }
     }
   }
 
   var residues = List.filled(sources.size, Residue {})
-  prove every raw: List<u8> {
-    every plan in track_plans { Residue {}.measures(finish.errors_in(plan, raw, 0, 0)) }
+  prove every stored: List<u8> {
+    every plan in track_plans { Residue {}.measures(finish.errors_in(plan, stored, 0, 0)) }
   } by {
-    finish.nothing_is_done(plan, raw, 0)
+    finish.nothing_is_done(plan, stored, 0)
   }
 
   for i, stripe in work {
     invariant residues.size == sources.size
-    invariant every raw: List<u8> {
+    invariant every stored: List<u8> {
       every index, source in sources {
-        if source.holds(raw) and track_plans[index].is_right_for(raw) {
+        if source.holds(stored) and track_plans[index].is_right_for(stored) {
           residues[index].measures(
-            finish.errors_in(track_plans[index], raw, 0, stripes.frames_done(work[..i], index))
+            finish.errors_in(track_plans[index], stored, 0, stripes.frames_done(work[..i], index))
           )
         }
       }
@@ -262,14 +264,14 @@ fn fill_all(job: Job, sources: [Source], track_plans: [Plan], draft: Draft) -> L
 
     spec (before, plan) = (residues[stripe.index], track_plans[stripe.index])
     residues[stripe.index] = residues[stripe.index].merged(left[i])
-    prove every raw: List<u8> {
-      if sources[stripe.index].holds(raw) and plan.is_right_for(raw) {
-        residues[stripe.index].measures(finish.errors_in(plan, raw, 0, stripe.span.end))
+    prove every stored: List<u8> {
+      if sources[stripe.index].holds(stored) and plan.is_right_for(stored) {
+        residues[stripe.index].measures(finish.errors_in(plan, stored, 0, stripe.span.end))
       }
     } by {
       finish.residues_join(
         plan,
-        raw,
+        stored,
         residues[stripe.index],
         before,
         left[i],

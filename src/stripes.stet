@@ -3,7 +3,7 @@ part proofs/stripes
 
 import ./tracks { Span }
 
-// About how much of a raw track a core takes on at once.
+// About how many bytes of a track's stored samples a core takes on at once.
 pub const usual_stripe_bytes = 24 << 20
 
 // Some frames of the track at `index`, which one core works through.

@@ -87,8 +87,8 @@ inline fn scan_floats(bytes: [u8]) -> (u32, Extremes, u64) {
   (set_bits, extremes, absolute_sum)
 }
 
-// Returns the set bits, the extremes and the absolute sum of some raw samples, without storing
-// their words.
+// Returns the set bits, the extremes and the absolute sum of some stored samples, without
+// keeping their words.
 simd fn scan(bytes: [u8], encoding: Encoding) -> (u32, Extremes, u64) {
   claim are_bits_of(result.0, model.words(bytes, encoding))
   claim result.1.are_those_of(model.words(bytes, encoding))

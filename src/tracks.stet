@@ -13,7 +13,7 @@ pub data Format { encoding: Encoding, channels: Channels, rate: Rate }
 
 pub fn Format.frame_bytes(self) -> Size { @encoding.width * @channels }
 
-// The kind of file that a track comes in, and is finished in.
+// The kind of file that a track comes in, and is finished in. A raw track has no header.
 pub type Container = raw | wav
 
 // How a container stores samples of this width.
@@ -127,8 +127,9 @@ pub fn Span.without(self, holes: [Span]) -> List<Span> {
   parts
 }
 
-pub spec fn Track.has_size_of(self, raw: [u8]) -> Bool {
-  raw.size == @frames * @format.frame_bytes()
+// `stored` is a track's samples as its file stores them, without a WAV's head or tail.
+pub spec fn Track.has_size_of(self, stored: [u8]) -> Bool {
+  stored.size == @frames * @format.frame_bytes()
 }
 
 pub fn Track.finished_encoding(self, depth: Depth) -> IntegerEncoding {

@@ -117,29 +117,29 @@ proof fn plan_of_slice(
 }
 
 // Where a block's words lie in their track.
-proof fn block_is_in_track(track: tracks.Track, raw: [u8], block: [u8], first_frame: Int) {
+proof fn block_is_in_track(track: tracks.Track, stored: [u8], block: [u8], first_frame: Int) {
   spec (encoding, channels) = (track.format.encoding, track.format.channels)
   spec width = encoding.width
   spec position = first_frame * channels
 
-  require track.has_size_of(raw),
+  require track.has_size_of(stored),
     0 <= first_frame,
-    appears_at(raw, block, first_frame * track.format.frame_bytes())
+    appears_at(stored, block, first_frame * track.format.frame_bytes())
 
-  claim 0 <= position, position + block.size / width <= raw.size / width
+  claim 0 <= position, position + block.size / width <= stored.size / width
   claim every i in 0..block.size / width {
     (position + i) / channels == first_frame + i / channels < track.frames
-      and model.word(block, encoding, i) == model.word(raw, encoding, position + i)
+      and model.word(block, encoding, i) == model.word(stored, encoding, position + i)
   }
 }
 
-proof fn block_has_headroom(plan: Plan, raw: [u8], block: [u8], first_frame: Size) {
-  require is_block_of(plan, raw, block, first_frame),
-    not model.could_clip(plan.track, raw, plan.gain, plan.depth)
+proof fn block_has_headroom(plan: Plan, stored: [u8], block: [u8], first_frame: Size) {
+  require is_block_of(plan, stored, block, first_frame),
+    not model.could_clip(plan.track, stored, plan.gain, plan.depth)
   claim has_headroom(plan, plan.gain, model.levels(plan.track, block, first_frame), first_frame)
 
   spec levels = model.levels(plan.track, block, first_frame)
-  block_is_in_track(plan.track, raw, block, first_frame)
+  block_is_in_track(plan.track, stored, block, first_frame)
   prove every i in 0..levels.size {
     if tracks.has_frame(plan.dithered, first_frame + i / plan.track.format.channels) {
       level.is_safe(model.times(levels[i], plan.gain), plan.depth)
@@ -149,22 +149,22 @@ proof fn block_has_headroom(plan: Plan, raw: [u8], block: [u8], first_frame: Siz
   }
 }
 
-proof fn rest_of_block_is_exact(plan: Plan, raw: [u8], block: [u8], first_frame: Size) {
+proof fn rest_of_block_is_exact(plan: Plan, stored: [u8], block: [u8], first_frame: Size) {
   spec levels = model.levels(plan.track, block, first_frame)
 
-  require is_block_of(plan, raw, block, first_frame)
+  require is_block_of(plan, stored, block, first_frame)
 
   claim rest_is_exact(plan, levels, first_frame)
 
   spec channels = plan.track.format.channels
-  block_is_in_track(plan.track, raw, block, first_frame)
+  block_is_in_track(plan.track, stored, block, first_frame)
   prove every i in 0..levels.size {
     tracks.has_frame(plan.dithered, first_frame + i / channels)
       or (model.times(levels[i], plan.gain) == levels[i] and not model.is_over(levels[i]))
   } by {
     model.undithered_word_is_exact(
       plan.track,
-      raw,
+      stored,
       plan.gain,
       plan.depth,
       first_frame * channels + i,
@@ -172,76 +172,82 @@ proof fn rest_of_block_is_exact(plan: Plan, raw: [u8], block: [u8], first_frame:
   }
 }
 
-proof fn planned_is_finished(plan: Plan, raw: [u8], block: [u8], first_frame: Size, bytes: [u8]) {
+proof fn planned_is_finished(
+  plan: Plan,
+  stored: [u8],
+  block: [u8],
+  first_frame: Size,
+  bytes: [u8],
+) {
   spec encoding = plan.finished_encoding()
   spec wanted = planned(plan, plan.gain, model.levels(plan.track, block, first_frame), first_frame)
 
-  require is_block_of(plan, raw, block, first_frame), model.are_packed(bytes, encoding, wanted)
+  require is_block_of(plan, stored, block, first_frame), model.are_packed(bytes, encoding, wanted)
 
-  claim are_finished(plan, raw, bytes, first_frame)
+  claim are_finished(plan, stored, bytes, first_frame)
 
   spec position = first_frame * plan.track.format.channels
-  block_is_in_track(plan.track, raw, block, first_frame)
+  block_is_in_track(plan.track, stored, block, first_frame)
   prove every i in 0..wanted.size {
     model.word(bytes, encoding, i)
-      == model.finished_word(plan.track, raw, plan.gain, plan.depth, plan.seed, position + i)
+      == model.finished_word(plan.track, stored, plan.gain, plan.depth, plan.seed, position + i)
   } by {
-    model.undithered_word_is_exact(plan.track, raw, plan.gain, plan.depth, position + i)
+    model.undithered_word_is_exact(plan.track, stored, plan.gain, plan.depth, position + i)
     prove wanted[i]
-      == model.finished_word(plan.track, raw, plan.gain, plan.depth, plan.seed, position + i)
+      == model.finished_word(plan.track, stored, plan.gain, plan.depth, plan.seed, position + i)
     model.packing_keeps_steps(wanted[i], plan.depth)
   }
 }
 
-proof fn planned_errors_are_models(plan: Plan, raw: [u8], block: [u8], first_frame: Size) {
+proof fn planned_errors_are_models(plan: Plan, stored: [u8], block: [u8], first_frame: Size) {
   spec format = plan.track.format
   spec end = first_frame + block.size / format.frame_bytes()
   spec levels = model.levels(plan.track, block, first_frame)
 
-  require is_block_of(plan, raw, block, first_frame), block.size % format.frame_bytes() == 0
+  require is_block_of(plan, stored, block, first_frame), block.size % format.frame_bytes() == 0
 
   claim planned_errors(plan, plan.gain, levels, first_frame)
-    == model_errors(plan, raw, first_frame, end)
+    == model_errors(plan, stored, first_frame, end)
 
-  block_is_in_track(plan.track, raw, block, first_frame)
+  block_is_in_track(plan.track, stored, block, first_frame)
 }
 
 pub spec fn is_done(
   plan: Plan,
-  raw: [u8],
+  stored: [u8],
   bytes: [u8],
   residue: Residue,
   start: Int,
   end: Int,
 ) -> Bool {
-  are_finished(plan, raw, bytes, start) and residue.measures(errors_in(plan, raw, start, end))
+  are_finished(plan, stored, bytes, start) and residue.measures(errors_in(plan, stored, start, end))
 }
 
-pub proof fn nothing_is_done(plan: Plan, raw: [u8], start: Int) {
-  claim is_done(plan, raw, [], Residue {}, start, start)
+pub proof fn nothing_is_done(plan: Plan, stored: [u8], start: Int) {
+  claim is_done(plan, stored, [], Residue {}, start, start)
 }
 
-pub proof fn bytes_join(plan: Plan, raw: [u8], a: [u8], b: [u8], start: Int, middle: Int) {
+pub proof fn bytes_join(plan: Plan, stored: [u8], a: [u8], b: [u8], start: Int, middle: Int) {
   spec encoding = plan.finished_encoding()
   spec width = encoding.width
 
   require a.size == (middle - start) * (width * plan.track.format.channels)
-  require are_finished(plan, raw, a, start), are_finished(plan, raw, b, middle)
+  require are_finished(plan, stored, a, start), are_finished(plan, stored, b, middle)
 
-  claim are_finished(plan, raw, a + b, start)
+  claim are_finished(plan, stored, a + b, start)
 
   spec position = start * plan.track.format.channels
   spec count = (middle - start) * plan.track.format.channels
 
   prove every i in 0..count + b.size / width {
     model.word(a + b, encoding, i)
-      == model.finished_word(plan.track, raw, plan.gain, plan.depth, plan.seed, position + i)
+      == model.finished_word(plan.track, stored, plan.gain, plan.depth, plan.seed, position + i)
   }
 }
 
 pub proof fn residues_join(
   plan: Plan,
-  raw: [u8],
+  stored: [u8],
   all: Residue,
   a: Residue,
   b: Residue,
@@ -250,11 +256,11 @@ pub proof fn residues_join(
   end: Int,
 ) {
   require start <= middle <= end, all.joins(a, b)
-  require a.measures(errors_in(plan, raw, start, middle)),
-    b.measures(errors_in(plan, raw, middle, end))
-  claim all.measures(errors_in(plan, raw, start, end))
+  require a.measures(errors_in(plan, stored, start, middle)),
+    b.measures(errors_in(plan, stored, middle, end))
+  claim all.measures(errors_in(plan, stored, start, end))
 
-  spec first = model_errors(plan, raw, start, middle)
-  spec next = model_errors(plan, raw, middle, end)
-  prove model_errors(plan, raw, start, end) == first + next
+  spec first = model_errors(plan, stored, start, middle)
+  spec next = model_errors(plan, stored, middle, end)
+  prove model_errors(plan, stored, start, end) == first + next
 }

@@ -56,10 +56,11 @@ pub proof fn frames_join(track: Track, a: [u8], b: [u8], first_frame: Int, next_
   }
 }
 
-pub proof fn cuts_join(track: Track, raw: [u8], start: Int, middle: Int, end: Int) {
-  require 0 <= start <= middle <= end, end * track.format.frame_bytes() <= raw.size
-  claim cut(track, raw, start, end) == cut(track, raw, start, middle) + cut(track, raw, middle, end)
-  claim cut(track, raw, start, middle).size == (middle - start) * track.format.frame_bytes()
+pub proof fn cuts_join(track: Track, stored: [u8], start: Int, middle: Int, end: Int) {
+  require 0 <= start <= middle <= end, end * track.format.frame_bytes() <= stored.size
+  claim cut(track, stored, start, end)
+    == cut(track, stored, start, middle) + cut(track, stored, middle, end)
+  claim cut(track, stored, start, middle).size == (middle - start) * track.format.frame_bytes()
 }
 
 proof fn zeros_of_joined(a: [u8], b: [u8], encoding: Encoding, count: Int, from: Int, to: Int) {
@@ -94,33 +95,33 @@ pub proof fn silences_join(a: [u8], b: [u8], format: Format, frames: Int) {
   }
 }
 
-pub proof fn gap_words_are_zero(track: Track, raw: [u8], i: Int) {
-  spec silent = silent_frames(raw, track.format)
+pub proof fn gap_words_are_zero(track: Track, stored: [u8], i: Int) {
+  spec silent = silent_frames(stored, track.format)
 
   require 0 <= i, is_in_gap(silent, track.format.rate, i / track.format.channels)
 
-  claim word(raw, track.format.encoding, i) == 0
+  claim word(stored, track.format.encoding, i) == 0
 
   spec channels = track.format.channels
   spec frame = i / channels
-  prove are_zeros(raw, track.format.encoding, frame * channels, (frame + 1) * channels)
+  prove are_zeros(stored, track.format.encoding, frame * channels, (frame + 1) * channels)
 }
 
 // A sample that gets no dither needs none: no gain or fade would change it, and it's on a step.
-pub proof fn undithered_word_is_exact(track: Track, raw: [u8], gain: Int, depth: Depth, i: Int) {
-  require 0 <= i < raw.size / track.format.encoding.width
+pub proof fn undithered_word_is_exact(track: Track, stored: [u8], gain: Int, depth: Depth, i: Int) {
+  require 0 <= i < stored.size / track.format.encoding.width
 
   spec frame = i / track.format.channels
-  spec sample = word(raw, track.format.encoding, i)
-  claim if not is_dithered(track, raw, gain, depth, frame) {
+  spec sample = word(stored, track.format.encoding, i)
+  claim if not is_dithered(track, stored, gain, depth, frame) {
     faded(track, frame, sample) == sample
       and times(sample, gain) == sample
       and sample % step(depth) == 0
       and not is_over(sample)
   }
 
-  if is_in_gap(silent_frames(raw, track.format), track.format.rate, frame) {
-    gap_words_are_zero(track, raw, i)
+  if is_in_gap(silent_frames(stored, track.format), track.format.rate, frame) {
+    gap_words_are_zero(track, stored, i)
   }
 }
 

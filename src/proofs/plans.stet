@@ -22,15 +22,21 @@ proof fn extremes_decide_headroom(extremes: Extremes, words: [Int], gain: Factor
 }
 
 // A true survey has headroom just if no noise could make any of the track's samples clip.
-pub proof fn headroom_is_true(found: Survey, track: Track, raw: [u8], gain: Factor, depth: Depth) {
-  require found.describes(track, raw, 0)
-  claim has_headroom(found, gain, depth) == not model.could_clip(track, raw, gain, depth)
+pub proof fn headroom_is_true(
+  found: Survey,
+  track: Track,
+  stored: [u8],
+  gain: Factor,
+  depth: Depth,
+) {
+  require found.describes(track, stored, 0)
+  claim has_headroom(found, gain, depth) == not model.could_clip(track, stored, gain, depth)
 
-  spec all = model.levels(track, raw, 0)
+  spec all = model.levels(track, stored, 0)
   spec throughout = found.needs_dither_throughout(gain, depth)
-  spec counted = if throughout { all } else { model.fading_levels(track, raw, 0) }
-  spec silent = model.silent_frames(raw, track.format)
-  survey.fit_is_true(found, track, raw, depth)
+  spec counted = if throughout { all } else { model.fading_levels(track, stored, 0) }
+  spec silent = model.silent_frames(stored, track.format)
+  survey.fit_is_true(found, track, stored, depth)
   extremes_decide_headroom(
     if throughout { found.extremes } else { found.fade_extremes },
     counted,
@@ -39,12 +45,12 @@ pub proof fn headroom_is_true(found: Survey, track: Track, raw: [u8], gain: Fact
   )
   prove every i in 0..all.size {
     level.is_safe(model.times(counted[i], gain), depth)
-      == not (model.is_dithered(track, raw, gain, depth, i / track.format.channels)
+      == not (model.is_dithered(track, stored, gain, depth, i / track.format.channels)
         and model.is_too_loud(model.times(all[i], gain), depth))
   } by {
     safe_is_not_too_loud(model.times(all[i], gain), depth)
     if model.is_in_gap(silent, track.format.rate, i / track.format.channels) {
-      model.gap_words_are_zero(track, raw, i)
+      model.gap_words_are_zero(track, stored, i)
     }
   }
 }

@@ -61,9 +61,9 @@ proof fn floats_are_in_order(a: u32, b: u32) {
 }
 
 // A track is found to fit just if every one of its samples does.
-pub proof fn fit_is_true(found: Survey, track: Track, raw: [u8], depth: Depth) {
-  require found.describes(track, raw, 0)
-  claim found.fits(depth) == model.fit(model.words(raw, track.format.encoding), depth)
+pub proof fn fit_is_true(found: Survey, track: Track, stored: [u8], depth: Depth) {
+  require found.describes(track, stored, 0)
+  claim found.fits(depth) == model.fit(model.words(stored, track.format.encoding), depth)
 }
 
 // It makes no difference where a track is cut into blocks or stripes.
@@ -72,19 +72,19 @@ pub proof fn joined_describes_both(
   first: Survey,
   next: Survey,
   track: Track,
-  raw: [u8],
+  stored: [u8],
   start: Int,
   middle: Int,
   end: Int,
 ) {
-  require 0 <= start <= middle <= end, end * track.format.frame_bytes() <= raw.size
+  require 0 <= start <= middle <= end, end * track.format.frame_bytes() <= stored.size
   require all.joins(first, next)
-  require first.describes(track, model.cut(track, raw, start, middle), start)
-  require next.describes(track, model.cut(track, raw, middle, end), middle)
-  claim all.describes(track, model.cut(track, raw, start, end), start)
+  require first.describes(track, model.cut(track, stored, start, middle), start)
+  require next.describes(track, model.cut(track, stored, middle, end), middle)
+  claim all.describes(track, model.cut(track, stored, start, end), start)
 
-  spec (a, b) = (model.cut(track, raw, start, middle), model.cut(track, raw, middle, end))
-  model.cuts_join(track, raw, start, middle, end)
+  spec (a, b) = (model.cut(track, stored, start, middle), model.cut(track, stored, middle, end))
+  model.cuts_join(track, stored, start, middle, end)
   model.frames_join(track, a, b, start, middle)
   model.silences_join(a, b, track.format, middle - start)
   bits_of_both(
@@ -103,6 +103,6 @@ pub proof fn joined_describes_both(
   )
 }
 
-pub proof fn nothing_is_described(track: Track, raw: [u8], start: Int) {
-  claim Survey {}.describes(track, model.cut(track, raw, start, start), start)
+pub proof fn nothing_is_described(track: Track, stored: [u8], start: Int) {
+  claim Survey {}.describes(track, model.cut(track, stored, start, start), start)
 }

@@ -193,14 +193,14 @@ spec fn Album.has_samples(self, track: Track, samples: [Sample]) -> Bool {
   }
 }
 
-proof fn silent_levels_are_silent_bytes(track: tracks.Track, raw: [u8]) {
+proof fn silent_levels_are_silent_bytes(track: tracks.Track, stored: [u8]) {
   spec (encoding, channels) = (track.format.encoding, track.format.channels)
 
-  require track.has_size_of(raw)
+  require track.has_size_of(stored)
 
-  claim model.words(raw, encoding).size == track.frames * channels
-  claim silent_frames(model.words(raw, encoding), channels)
-    == model.silent_frames(raw, track.format)
+  claim model.words(stored, encoding).size == track.frames * channels
+  claim silent_frames(model.words(stored, encoding), channels)
+    == model.silent_frames(stored, track.format)
 }
 
 spec fn any_could_clip(samples: [Sample], gain: Int, depth: Depth) -> Bool {
@@ -221,10 +221,10 @@ proof fn samples_clip_with_track(album: Album, index: Int, samples: [Sample], ga
     0 <= index < album.tracks.size,
     album.has_samples(album.tracks[index], samples)
 
-  spec raw = album.tracks[index].bytes
+  spec stored = album.tracks[index].bytes
   spec track = album.in_model(album.tracks[index], index + 1)
   claim any_could_clip(samples, gain, album.target_bits)
-    == model.could_clip(track, raw, gain, album.target_bits)
+    == model.could_clip(track, stored, gain, album.target_bits)
 }
 
 proof fn more_gain_still_clips(samples: [Sample], lower: Int, higher: Int, depth: Depth) {
