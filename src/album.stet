@@ -1,5 +1,5 @@
 // Reads an album's files twice, to survey and then to finish them, and saves the finished folder.
-part first_pass, second_pass, wrapping
+part first_pass, second_pass, head_and_tail
 
 import cores
 import file_trees
