@@ -20,6 +20,7 @@ import ./stripes { Stripe }
 import ./survey { Survey }
 import ./tracks { Channels, Format, Rate, Span, Track }
 import ./wav { Wav }
+import ./other_formats
 
 pub type BlockFrames = Int where it >= 1, "has to be at least 1"
 pub type FadeTime = Duration where it >= 0s
@@ -125,11 +126,9 @@ fn wav_in(file: io.File, stat: io.Stat) -> Wav? {
     }
   }
 
-  start = try file.read_exact(0, pcm.signature_size)
-  if not wav.starts_one(start) {
-    if pcm.has_header(start) { fail Problem.has_header }
-    return none
-  }
+  start = try file.read_exact(0, other_formats.signature_size)
+  if other_formats.starts_one(start) { fail Problem.other_format }
+  if not wav.starts_one(start) { return none }
 
   Wav.read(file, stat.size) catch Problem(problem) {
     // There may be nothing wrong with a WAV that was saved again while it was being read.

@@ -45,9 +45,3 @@ test "packing undoes unpacking" (bytes: List<u8>, encoding: IntegerEncoding) {
   pack(unpacked(whole_samples, encoding), encoding, edit packed)
   expect packed == whole_samples
 }
-
-test "a header is told from samples that only look a little like one" {
-  expect has_header(each("RIFF....WAVEfmt ", "RF64....WAVE", "FORM....AIFF", "FORM....AIFC"))
-  expect has_header(concat(["fLaC", [0x80, 0, 0, 34, 0x10, 0, 0x10, 0]]))
-  expect not has_header(each("", "RIFF", "RIFF....AIFF", "fLaC........"))
-}

@@ -10,7 +10,7 @@ pub data TooLoud { name: Text, highest: Decibels }
 
 pub table Problem   | message: Str {
   not_a_file        | "a track has to be an ordinary file, since it's read twice"
-  has_header        | "it's another kind of audio file, so convert it to WAV first"
+  other_format      | "it's another kind of audio file, so convert it to WAV first"
   partial_frame     | "it ends partway through a frame, so check --from and --channels"
   long_fade         | "a fade is longer than the track, so check --rate too"
   unknown_track     | "it has a fade, but isn't one of the tracks"

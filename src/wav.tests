@@ -19,6 +19,11 @@ fn with_field(at: Size, value: u16, speakers: u32? = none) -> List<u8> {
   wavs.riff([format, two_frames])
 }
 
+test "a WAV is told from samples that only look a little like one" {
+  expect starts_one("RIFF....WAVEfmt ")
+  expect not starts_one(each("", "RIFF", "RIFF....AIFF", "RIFX....WAVE"))
+}
+
 test "a WAV's format and samples are found, whatever is around them" (seed: u64, frames: u8) {
   encoding: Encoding = each(:unsigned8, :signed16, :signed24, :signed32, :float32)
   stored = plain.Format { ..stereo, bits: 8 * encoding.width, is_float: encoding is :float32 }

@@ -130,7 +130,7 @@ test "no audio file is taken for samples" (
   // A WAV is read, unless it's behind a tag. So this one says that it's longer than it is.
   is_read = container is :wav and tag is none
   declared = if is_read { size | 1 << 31 } else { size }
-  problem: Problem = if is_read { :wrong_sizes } else { :has_header }
+  problem: Problem = if is_read { :wrong_sizes } else { :other_format }
   file = concat([tag?.bytes() else [], container.header(declared, extra), sound])
   with_files([], () => {
     write_file("take", file)
