@@ -16,9 +16,10 @@ import ./pcm { Depth, IntegerEncoding }
 import ./plans { Plan }
 import ./refusals { Problem, Refusal, TooLoud }
 import ./report { Outcome }
+import ./spans { Span }
 import ./stripes { Stripe }
 import ./survey { Survey }
-import ./tracks { Channels, Format, Rate, Span, Track }
+import ./tracks { Channels, Format, Rate, Track }
 import ./wav { Wav }
 import ./other_formats
 

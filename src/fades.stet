@@ -3,7 +3,8 @@ import cpu/simd512
 import ./level { Word }
 import ./model
 import ./pcm
-import ./tracks { Channels, Span, Track }
+import ./spans { Span }
+import ./tracks { Channels, Track }
 
 // A ramp has 32 more bits than a Factor, so that a long fade still reaches its full level.
 const ramp_top = level.unity << 32
@@ -49,12 +50,12 @@ fn fade_out_span(track: Track) -> Span {
 
 // The frames that fades change, in order.
 pub fn spans(track: Track) -> List<Span> {
-  claim tracks.is_in_order(result)
+  claim spans.is_in_order(result)
   claim every frame: Size {
-    tracks.has_frame(result, frame) == model.is_in_fade(track, frame)
+    spans.has_frame(result, frame) == model.is_in_fade(track, frame)
   }
 
-  tracks.joined([fade_in_span(track), fade_out_span(track)].filter(span => span.size() > 0))
+  spans.joined([fade_in_span(track), fade_out_span(track)].filter(span => span.size() > 0))
 }
 
 // Whether the fades change any frame of `span`.

@@ -8,7 +8,8 @@ import ./model
 import ./noise
 import ./pcm { WideWord }
 import ./plans { Plan }
-import ./tracks { Span }
+import ./spans { Span }
+import ./tracks { Track }
 
 // `size` is the number of bytes that were written.
 pub data Finished { size: Size, residue: Residue }
@@ -62,7 +63,7 @@ fn dither_tile(plan: Plan, gain: Factor, tile: Span, edit words: [i32]) -> Resid
     invariant residue.measures(model.present(errors[..done]))
     invariant words[..done] == wanted[..done], words[done..] == (old words)[done..]
     invariant every i in done..words.size {
-      not tracks.has_frame(plan.dithered[..index], tile.start + i / channels)
+      not spans.has_frame(plan.dithered[..index], tile.start + i / channels)
     }
 
     part = plan.dithered[index].overlap(tile) else break
@@ -70,10 +71,10 @@ fn dither_tile(plan: Plan, gain: Factor, tile: Span, edit words: [i32]) -> Resid
 
     prove done <= from
     prove every i in done..from {
-      not tracks.has_frame(plan.dithered, tile.start + i / channels)
+      not spans.has_frame(plan.dithered, tile.start + i / channels)
     }
 
-    prove every i in from..to { tracks.has_frame(plan.dithered, tile.start + i / channels) }
+    prove every i in from..to { spans.has_frame(plan.dithered, tile.start + i / channels) }
     prove if has_headroom(plan, gain, old words, tile.start) {
       every word in words[from..to] { level.is_safe(model.times(word, gain), plan.depth) }
     }

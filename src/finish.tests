@@ -1,7 +1,7 @@
 import /test/albums
 import /test/plain
 import ./survey { Survey }
-import ./tracks { Format, Track }
+import ./tracks { Format }
 
 fn track_of(album: plain.Album, index: Size) -> Track {
   plain.Track { format: stored, bytes, fade_in, fade_out } = album.tracks[index]

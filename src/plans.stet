@@ -6,8 +6,9 @@ import ./level { Extremes, Factor }
 import ./model
 import ./pcm { Depth, IntegerEncoding }
 import ./silence
+import ./spans { Span }
 import ./survey { Survey }
-import ./tracks { Span, Track }
+import ./tracks { Track }
 
 // The samples outside `dithered` already fit `depth`.
 pub type Plan {
@@ -18,7 +19,7 @@ pub type Plan {
   pub readonly gaps: List<Span>,
   pub readonly dithered: List<Span>,
 }
-  claim tracks.is_in_order(@dithered), every span in @dithered { span.start < span.end }
+  claim spans.is_in_order(@dithered), every span in @dithered { span.start < span.end }
 
 pub fn Plan.finished_encoding(self) -> IntegerEncoding { @track.finished_encoding(@depth) }
 pub fn Plan.finished_frame_bytes(self) -> Size { pcm.width_for(@depth) * @track.format.channels }
@@ -29,8 +30,8 @@ pub spec fn Plan.is_right_for(self, stored: [u8]) -> Bool {
 
   silent = model.silent_frames(stored, @track.format)
   @track.has_size_of(stored) and every frame in 0..@track.frames {
-    tracks.has_frame(@gaps, frame) == model.is_in_gap(silent, @track.format.rate, frame)
-      and tracks.has_frame(@dithered, frame)
+    spans.has_frame(@gaps, frame) == model.is_in_gap(silent, @track.format.rate, frame)
+      and spans.has_frame(@dithered, frame)
         == model.is_dithered(@track, stored, @gain, @depth, frame)
   }
 }
@@ -126,7 +127,7 @@ pub fn Plan.new(track: Track, found: Survey, gain: Factor, depth: Depth, seed: u
   }
 
   // No frame of a gap gets noise.
-  claim every span in result.dithered { tracks.is_clear_of(span, result.gaps) }
+  claim every span in result.dithered { spans.is_clear_of(span, result.gaps) }
 
   gaps = silence.gaps(track, found.silent_runs)
   inexact: List<Span> = if found.needs_dither_throughout(gain, depth) {
@@ -139,14 +140,14 @@ pub fn Plan.new(track: Track, found: Survey, gain: Factor, depth: Depth, seed: u
   for index, span in inexact {
     invariant every part in dithered {
       part.start < part.end
-        and tracks.is_clear_of(part, gaps)
+        and spans.is_clear_of(part, gaps)
         and index > 0
         and part.end <= inexact[index - 1].end
     }
 
     invariant every frame: Size {
-      tracks.has_frame(dithered, frame)
-        == (tracks.has_frame(inexact[..index], frame) and not tracks.has_frame(gaps, frame))
+      spans.has_frame(dithered, frame)
+        == (spans.has_frame(inexact[..index], frame) and not spans.has_frame(gaps, frame))
     }
 
     parts = span.without(gaps)
@@ -160,11 +161,11 @@ pub fn Plan.new(track: Track, found: Survey, gain: Factor, depth: Depth, seed: u
     survey.fit_is_true(found, track, stored, depth)
     spec silent = model.silent_frames(stored, track.format)
     prove every frame in 0..track.frames {
-      tracks.has_frame(plan.gaps, frame) == model.is_in_gap(silent, track.format.rate, frame)
+      spans.has_frame(plan.gaps, frame) == model.is_in_gap(silent, track.format.rate, frame)
     }
 
     prove every frame in 0..track.frames {
-      tracks.has_frame(plan.dithered, frame) == model.is_dithered(track, stored, gain, depth, frame)
+      spans.has_frame(plan.dithered, frame) == model.is_dithered(track, stored, gain, depth, frame)
     }
   }
 

@@ -1,5 +1,6 @@
 import ./level { Extremes }
-import ./tracks { Format, Span, Track }
+import ./spans { Span }
+import ./tracks { Format, Track }
 
 const track = Track {
   number: 1,

@@ -3,7 +3,8 @@ part proofs/silence
 
 import ./model
 import ./pcm { Encoding }
-import ./tracks { Format, Span, Track }
+import ./spans { Span }
+import ./tracks { Format, Track }
 
 // Quiet music is often zero for a few frames. Those need dither like the frames around them, or the
 // noise would flicker with the music. So a gap lasts a hundredth of a second, unless it's at an
@@ -170,23 +171,23 @@ pub fn runs_in_block(track: Track, block: [u8], first_frame: Size) -> List<Span>
 
 // Joins the runs from all of a track's blocks, and returns those that are gaps.
 pub fn gaps(track: Track, runs: [Span]) -> List<Span> {
-  claim tracks.is_in_order(result)
+  claim spans.is_in_order(result)
 
   // Every frame of true silence is in a gap, and no other frame is.
   claim every silent: List<Bool> {
     if silent.size == track.frames and are_runs_of(runs, silent, track.format.rate, 0) {
       every frame in 0..track.frames {
-        tracks.has_frame(result, frame) == model.is_in_gap(silent, track.format.rate, frame)
+        spans.has_frame(result, frame) == model.is_in_gap(silent, track.format.rate, frame)
       }
     }
   }
 
-  all = tracks.joined(runs)
+  all = spans.joined(runs)
   found = all.filter(run => is_long_or_at_an_end(run, track.whole(), min_gap_frames(track)))
   prove every silent: List<Bool> {
     if silent.size == track.frames and are_runs_of(runs, silent, track.format.rate, 0) {
       every frame in 0..track.frames {
-        tracks.has_frame(found, frame) == model.is_in_gap(silent, track.format.rate, frame)
+        spans.has_frame(found, frame) == model.is_in_gap(silent, track.format.rate, frame)
       }
     }
   } by {

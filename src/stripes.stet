@@ -1,7 +1,7 @@
 // Shares out an album's frames among the cores.
 part proofs/stripes
 
-import ./tracks { Span }
+import ./spans { Span }
 
 // About how many bytes of a track's stored samples a core takes on at once.
 pub const usual_stripe_bytes = 24 << 20

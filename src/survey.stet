@@ -7,7 +7,8 @@ import ./level { Extremes, Factor, Word }
 import ./model
 import ./pcm { Depth, Encoding, IntegerEncoding, WideWord }
 import ./silence
-import ./tracks { Span, Track }
+import ./spans { Span }
+import ./tracks { Track }
 
 // What was found in some consecutive frames.
 pub data Survey {
@@ -105,20 +106,20 @@ simd fn scan(bytes: [u8], encoding: Encoding) -> (u32, Extremes, u64) {
   }
 }
 
-// The extremes of those of a tile's words that are in `spans`.
-fn extremes_in<W: Word>(track: Track, spans: [Span], tile: Span, words: [W]) -> Extremes {
+// The extremes of those of a tile's words that are in `fade_spans`.
+fn extremes_in<W: Word>(track: Track, fade_spans: [Span], tile: Span, words: [W]) -> Extremes {
   proved require words.size == tile.size() * track.format.channels
   claim every i in 0..words.size {
-    if tracks.has_frame(spans, tile.start + i / track.format.channels) {
+    if spans.has_frame(fade_spans, tile.start + i / track.format.channels) {
       result.low <= words[i].value() <= result.high
     }
   }
 
-  claim is_zero_or_in(result.low, track, spans, tile, words.map(word => word.value())),
-    is_zero_or_in(result.high, track, spans, tile, words.map(word => word.value()))
+  claim is_zero_or_in(result.low, track, fade_spans, tile, words.map(word => word.value())),
+    is_zero_or_in(result.high, track, fade_spans, tile, words.map(word => word.value()))
 
   var found = Extremes {}
-  for span in spans {
+  for span in fade_spans {
     part = span.overlap(tile) else continue
     (from, to) = track.word_range(part, tile)
     found = found.merged(W.extremes(words[from..to]))

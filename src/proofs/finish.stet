@@ -3,7 +3,7 @@ part of finish
 
 spec fn planned_word(plan: Plan, gain: Factor, faded: Int, first_frame: Int, i: Int) -> Int {
   channels = plan.track.format.channels
-  if not tracks.has_frame(plan.dithered, first_frame + i / channels) { return faded }
+  if not spans.has_frame(plan.dithered, first_frame + i / channels) { return faded }
   draws = model.draws(plan.seed, plan.track.number, first_frame * channels + i)
   model.dithered(model.times(faded, gain), draws, plan.depth)
 }
@@ -22,7 +22,7 @@ spec fn planned(plan: Plan, gain: Factor, levels: [Int], first_frame: Int) -> [I
 
 spec fn planned_error(plan: Plan, gain: Factor, faded: Int, first_frame: Int, i: Int) -> Int? {
   channels = plan.track.format.channels
-  if not tracks.has_frame(plan.dithered, first_frame + i / channels) { return none }
+  if not spans.has_frame(plan.dithered, first_frame + i / channels) { return none }
   draws = model.draws(plan.seed, plan.track.number, first_frame * channels + i)
   model.error(model.times(faded, gain), draws, plan.depth)
 }
@@ -59,7 +59,7 @@ proof fn measures_more(
 
 spec fn has_headroom(plan: Plan, gain: Factor, levels: [Int], first_frame: Int) -> Bool {
   every i in 0..levels.size {
-    if tracks.has_frame(plan.dithered, first_frame + i / plan.track.format.channels) {
+    if spans.has_frame(plan.dithered, first_frame + i / plan.track.format.channels) {
       level.is_safe(model.times(levels[i], gain), plan.depth)
     }
   }
@@ -68,7 +68,7 @@ spec fn has_headroom(plan: Plan, gain: Factor, levels: [Int], first_frame: Int) 
 // The words that get no dither are within full scale, and the gain wouldn't change them.
 spec fn rest_is_exact(plan: Plan, levels: [Int], first_frame: Int) -> Bool {
   every i in 0..levels.size {
-    tracks.has_frame(plan.dithered, first_frame + i / plan.track.format.channels)
+    spans.has_frame(plan.dithered, first_frame + i / plan.track.format.channels)
       or (model.times(levels[i], plan.gain) == levels[i] and not model.is_over(levels[i]))
   }
 }
@@ -117,7 +117,7 @@ proof fn plan_of_slice(
 }
 
 // Where a block's words lie in their track.
-proof fn block_is_in_track(track: tracks.Track, stored: [u8], block: [u8], first_frame: Int) {
+proof fn block_is_in_track(track: Track, stored: [u8], block: [u8], first_frame: Int) {
   spec (encoding, channels) = (track.format.encoding, track.format.channels)
   spec width = encoding.width
   spec position = first_frame * channels
@@ -141,7 +141,7 @@ proof fn block_has_headroom(plan: Plan, stored: [u8], block: [u8], first_frame: 
   spec levels = model.levels(plan.track, block, first_frame)
   block_is_in_track(plan.track, stored, block, first_frame)
   prove every i in 0..levels.size {
-    if tracks.has_frame(plan.dithered, first_frame + i / plan.track.format.channels) {
+    if spans.has_frame(plan.dithered, first_frame + i / plan.track.format.channels) {
       level.is_safe(model.times(levels[i], plan.gain), plan.depth)
     }
   } by {
@@ -159,7 +159,7 @@ proof fn rest_of_block_is_exact(plan: Plan, stored: [u8], block: [u8], first_fra
   spec channels = plan.track.format.channels
   block_is_in_track(plan.track, stored, block, first_frame)
   prove every i in 0..levels.size {
-    tracks.has_frame(plan.dithered, first_frame + i / channels)
+    spans.has_frame(plan.dithered, first_frame + i / channels)
       or (model.times(levels[i], plan.gain) == levels[i] and not model.is_over(levels[i]))
   } by {
     model.undithered_word_is_exact(

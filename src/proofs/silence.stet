@@ -21,13 +21,13 @@ spec fn are_runs_before(
   end: Int,
 ) -> Bool {
   end <= silent.size
-    and tracks.is_in_order(runs)
+    and spans.is_in_order(runs)
     and (every run in runs {
       first_frame <= run.start < run.end <= first_frame + end
         and every frame in run.start..run.end { silent[frame - first_frame] }
     })
     and every frame in 0..end {
-      if model.is_in_gap(silent, rate, frame) { tracks.has_frame(runs, first_frame + frame) }
+      if model.is_in_gap(silent, rate, frame) { spans.has_frame(runs, first_frame + frame) }
     }
 }
 
@@ -40,10 +40,8 @@ pub proof fn no_gap_fits(silent: [Bool], rate: Int, from: Int, to: Int) {
 
 proof fn kept_runs_are_gaps(runs: [Span], all: [Span], kept: [Span], silent: [Bool], rate: Int) {
   require are_runs_of(runs, silent, rate, 0), silent.size <= 1 << 56
-  require tracks.is_in_order(all), every k in 1..all.size { all[k - 1].end < all[k].start }
-  require every frame: Size {
-    tracks.has_frame(all, frame) == tracks.has_frame(runs, frame)
-  }
+  require spans.is_in_order(all), every k in 1..all.size { all[k - 1].end < all[k].start }
+  require every frame: Size { spans.has_frame(all, frame) == spans.has_frame(runs, frame) }
 
   require every run in kept {
     all.has(run) and (100 * run.size() >= rate or run.start == 0 or run.end == silent.size)
@@ -54,13 +52,13 @@ proof fn kept_runs_are_gaps(runs: [Span], all: [Span], kept: [Span], silent: [Bo
   }
 
   claim every frame in 0..silent.size {
-    tracks.has_frame(kept, frame) == model.is_in_gap(silent, rate, frame)
+    spans.has_frame(kept, frame) == model.is_in_gap(silent, rate, frame)
   }
 
   prove every run in all {
     every frame in run.start..run.end { frame < silent.size and silent[frame] }
   } by {
-    prove tracks.has_frame(all, frame)
+    prove spans.has_frame(all, frame)
   }
 
   prove every run in kept {
@@ -70,7 +68,7 @@ proof fn kept_runs_are_gaps(runs: [Span], all: [Span], kept: [Span], silent: [Bo
   prove every start in 0..silent.size {
     every end in 0..silent.size + 1 {
       if model.is_gap(silent, rate, start, end) {
-        every frame in start..end { tracks.has_frame(kept, frame) }
+        every frame in start..end { spans.has_frame(kept, frame) }
       }
     }
   } by {
@@ -117,7 +115,7 @@ pub proof fn runs_join(
   claim are_runs_of(first + next, a + b, rate, first_frame)
 
   prove every frame in 0..a.size + b.size {
-    if model.is_in_gap(a + b, rate, frame) { tracks.has_frame(first + next, first_frame + frame) }
+    if model.is_in_gap(a + b, rate, frame) { spans.has_frame(first + next, first_frame + frame) }
   } by {
     gap_is_in_a_part(a, b, rate, frame)
   }

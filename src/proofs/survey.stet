@@ -29,26 +29,32 @@ proof fn bits_of_both(a: u32, b: u32, first: [Int], second: [Int]) {
 
 proof fn bits_of_one(word: Int) { claim are_bits_of(u32.wrap(word), [word]) }
 
-spec fn is_zero_or_in(word: Int, track: Track, spans: [Span], tile: Span, words: [Int]) -> Bool {
+spec fn is_zero_or_in(
+  word: Int,
+  track: Track,
+  fade_spans: [Span],
+  tile: Span,
+  words: [Int],
+) -> Bool {
   word == 0 or any i in 0..words.size {
-    words[i] == word and tracks.has_frame(spans, tile.start + i / track.format.channels)
+    words[i] == word and spans.has_frame(fade_spans, tile.start + i / track.format.channels)
   }
 }
 
-// The first are the extremes of a tile's words, and the second of those that are in `spans`.
+// The first are the extremes of a tile's words, and the second of those that are in `fade_spans`.
 spec fn are_extremes_of(
   found: (Extremes, Extremes),
   track: Track,
-  spans: [Span],
+  fade_spans: [Span],
   tile: Span,
   words: [Int],
 ) -> Bool {
   (all, in_spans) = found
   all.are_those_of(words)
-    and is_zero_or_in(in_spans.low, track, spans, tile, words)
-    and is_zero_or_in(in_spans.high, track, spans, tile, words)
+    and is_zero_or_in(in_spans.low, track, fade_spans, tile, words)
+    and is_zero_or_in(in_spans.high, track, fade_spans, tile, words)
     and every i in 0..words.size {
-      if tracks.has_frame(spans, tile.start + i / track.format.channels) {
+      if spans.has_frame(fade_spans, tile.start + i / track.format.channels) {
         in_spans.low <= words[i] <= in_spans.high
       }
     }
