@@ -39,15 +39,15 @@ pub spec fn Plan.is_right_for(self, stored: [u8]) -> Bool {
 // Whatever would be dithered at this gain has headroom.
 pub fn has_headroom(found: Survey, gain: Factor, depth: Depth) -> Bool {
   if found.needs_dither_throughout(gain, depth) {
-    found.extremes.has_headroom(gain, depth)
+    found.after_fades.has_headroom(gain, depth)
   } else {
-    found.fade_extremes.has_headroom(gain, depth)
+    found.inside_fades.has_headroom(gain, depth)
   }
 }
 
 // The words that would be dithered if the album kept its level.
 fn dithered_at_unity(found: Survey, depth: Depth) -> Extremes {
-  if found.fits(depth) { found.fade_extremes } else { found.extremes }
+  if found.fits(depth) { found.inside_fades } else { found.after_fades }
 }
 
 // A track that's passed through needs no headroom. But any gain below unity means that every track
@@ -68,7 +68,7 @@ pub fn album_gain(surveys: [Survey], depth: Depth) -> Factor {
   // Without overs, full scale comes down by a step and a half at most, which at 16 bits is
   // 0.0004 dB.
   claim level.unity - result <= 3 * (level.unity >> depth)
-    or any found in surveys { found.extremes.has_over() }
+    or any found in surveys { found.after_fades.has_over() }
 
   if surveys.all(found => dithered_at_unity(found, depth).has_headroom(level.unity, depth)) {
     return level.unity
@@ -86,11 +86,11 @@ pub fn gain_for_dither(surveys: [Survey], depth: Depth) -> Factor {
 
   var album = Extremes {}
   for index, found in surveys {
-    invariant every earlier in surveys[..index] { album.covers(earlier.extremes) }
-    invariant album.low == 0 or any earlier in surveys { earlier.extremes.low == album.low }
-    invariant album.high == 0 or any earlier in surveys { earlier.extremes.high == album.high }
+    invariant every earlier in surveys[..index] { album.covers(earlier.after_fades) }
+    invariant album.low == 0 or any earlier in surveys { earlier.after_fades.low == album.low }
+    invariant album.high == 0 or any earlier in surveys { earlier.after_fades.high == album.high }
 
-    album = album.merged(found.extremes)
+    album = album.merged(found.after_fades)
   }
 
   gain = album.safe_gain(depth)

@@ -7,9 +7,9 @@ const track = Track {
 }
 
 const full_scale = Extremes { low: i32.min_value(), high: 0x7fff_0000 }
-const loud_16_bit = Survey { set_bits: 0xffff_0000, extremes: full_scale }
-const loud_24_bit = Survey { set_bits: 0xffff_ff00, extremes: Extremes { high: 0x7ffe_8100 } }
-const quiet_24_bit = Survey { set_bits: 0xffff_ff00, extremes: Extremes { high: 0x100 } }
+const loud_16_bit = Survey { set_bits: 0xffff_0000, after_fades: full_scale }
+const loud_24_bit = Survey { set_bits: 0xffff_ff00, after_fades: Extremes { high: 0x7ffe_8100 } }
+const quiet_24_bit = Survey { set_bits: 0xffff_ff00, after_fades: Extremes { high: 0x100 } }
 
 test "a track that fits doesn't turn the album down, even at full scale" {
   expect album_gain([loud_16_bit, quiet_24_bit], 16) == level.unity
@@ -44,7 +44,7 @@ test "a track that fits is only dithered in its fades, and only they need headro
   fading = Track { ..track, fade_in: 10, fade_out: 30 }
   expect Plan(fading, loud_16_bit, level.unity, 16, seed: 0).dithered
     == [Span { start: 0, end: 10 }, Span { start: 70, end: 100 }]
-  expect album_gain([Survey { ..loud_16_bit, fade_extremes: quiet_24_bit.extremes }], 16)
+  expect album_gain([Survey { ..loud_16_bit, inside_fades: quiet_24_bit.after_fades }], 16)
     == level.unity
-  expect album_gain([Survey { ..loud_16_bit, fade_extremes: full_scale }], 16) < level.unity
+  expect album_gain([Survey { ..loud_16_bit, inside_fades: full_scale }], 16) < level.unity
 }

@@ -27,7 +27,7 @@ fn Outcome.bits(self) -> Text {
 // After the fades and the gain, and before the noise. The gain may leave far less than a word's
 // step, so this isn't rounded as a sample is.
 fn Outcome.peak(self) -> Text {
-  loudest = max(-@found.extremes.low, @found.extremes.high)
+  loudest = max(-@found.after_fades.low, @found.after_fades.high)
   if loudest == 0 { return "silent" }
   "{decibels(F64(loudest) / full_scale * F64(@plan.gain) / F64(level.unity), 2)} dBFS"
 }

@@ -18,11 +18,11 @@ test "each kind of track has its row" {
   half_a_step = Residue { samples: 100, sum_of_squares: 100 * 128 * 128, largest: 320 }
   fine = Survey {
     set_bits: 0x100,
-    extremes: Extremes { low: -(1 << 30), high: 1 << 20 },
+    after_fades: Extremes { low: -(1 << 30), high: 1 << 20 },
     silent_runs: [Span { start: 0, end: 1500 }, Span { start: 2000, end: 2010 }],
   }
 
-  coarse = Survey { set_bits: 0x10_0000, extremes: Extremes { high: 1 << 29 } }
+  coarse = Survey { set_bits: 0x10_0000, after_fades: Extremes { high: 1 << 29 } }
   outcomes = [
     outcome("fine", track, fine, half_a_step),
     outcome("faded", Track { ..track, fade_out: 50 }, coarse, half_a_step),
@@ -48,13 +48,13 @@ test "a gain says why it's there" {
 
 test "a peak is the louder of the two extremes, after the gain" {
   extremes = each(Extremes { low: -(1 << 30), high: 5 }, Extremes { low: -5, high: 1 << 30 })
-  found = Survey { extremes }
+  found = Survey { after_fades: extremes }
   plan = Plan(track, found, level.unity / 2, 16, seed: 0)
   expect Outcome { name: "loud", found, plan, residue: Residue {} }.peak() == "-12.04 dBFS"
 }
 
 test "a track with an over says so, and so does a gain beside it" {
-  hot = Survey { unfaded: Extremes { high: 1 << 31 } }
+  hot = Survey { before_fades: Extremes { high: 1 << 31 } }
   outcomes = [outcome("cool", track, Survey {}, Residue {}), outcome("hot", track, hot, Residue {})]
   expect outcomes.map(outcome => outcome.bits()) == ["0", "over"]
   expect text(typed("0"), is_asked: false, outcomes).starts_with("Gain: 0 dB\n")

@@ -12,13 +12,13 @@ import ./tracks { Track }
 
 // What was found in some consecutive frames.
 pub data Survey {
-  set_bits: u32 = 0,                      // Each bit that's set in any word, before the fades.
-  absolute_sum: u64 = 0,                  // Of all the words, before the fades, modulo 2^64.
-  unfaded: Extremes = Extremes {},        // Of all the words, before the fades.
-  extremes: Extremes = Extremes {},       // Of all the words, after the fades.
-  fade_extremes: Extremes = Extremes {},  // Of just the faded words.
+  set_bits: u32 = 0,                     // Each bit that's set in any word, before the fades.
+  absolute_sum: u64 = 0,                 // Of all the words, before the fades, modulo 2^64.
+  before_fades: Extremes = Extremes {},  // Of all the words, as they were stored.
+  after_fades: Extremes = Extremes {},   // Of all the words, with the fades applied.
+  inside_fades: Extremes = Extremes {},  // Of just the words that were faded.
   silent_runs: List<Span> = [],
-} where extremes.covers(fade_extremes)
+} where after_fades.covers(inside_fades)
 
 // The survey has the true depth, sum, extremes and silences of `bytes`, which are the frames from
 // `first_frame` on.
@@ -27,9 +27,9 @@ pub spec fn Survey.describes(self, track: Track, bytes: [u8], first_frame: Int) 
 
   are_bits_of(@set_bits, model.words(bytes, track.format.encoding))
     and @absolute_sum == model.absolute_sum(model.words(bytes, track.format.encoding))
-    and @unfaded.are_those_of(model.words(bytes, track.format.encoding))
-    and @extremes.are_those_of(model.levels(track, bytes, first_frame))
-    and @fade_extremes.are_those_of(model.fading_levels(track, bytes, first_frame))
+    and @before_fades.are_those_of(model.words(bytes, track.format.encoding))
+    and @after_fades.are_those_of(model.levels(track, bytes, first_frame))
+    and @inside_fades.are_those_of(model.fading_levels(track, bytes, first_frame))
     and silence.are_runs_of(
       @silent_runs,
       model.silent_frames(bytes, track.format),
@@ -173,11 +173,11 @@ pub fn Survey.of_block(track: Track, block: [u8], first_frame: Size) -> Survey {
   require block.size % track.format.frame_bytes() == 0
   claim result.describes(track, block, first_frame)
 
-  (set_bits, unfaded, absolute_sum) = scan(block, track.format.encoding)
+  (set_bits, before_fades, absolute_sum) = scan(block, track.format.encoding)
   found = Survey {
     set_bits,
     absolute_sum,
-    unfaded,
+    before_fades,
     silent_runs: silence.runs_in_block(track, block, first_frame),
   }
 
@@ -188,13 +188,13 @@ pub fn Survey.of_block(track: Track, block: [u8], first_frame: Size) -> Survey {
   prove levels.size == whole.size() * channels
   if not fades.touch(track, whole) {
     prove levels == model.words(block, track.format.encoding)
-    return Survey { ..found, extremes: unfaded }
+    return Survey { ..found, after_fades: before_fades }
   }
 
-  var extremes = Extremes {}, fade_extremes = Extremes {}
+  var after_fades = Extremes {}, inside_fades = Extremes {}
   fade_spans = fades.spans(track)
   track.each_tile(block, first_frame, (start, end, samples) => {
-    invariant extremes.are_those_of(levels[..(start - first_frame) * channels])
+    invariant after_fades.are_those_of(levels[..(start - first_frame) * channels])
 
     tile = Span { start, end }
     spec from = (start - first_frame) * channels
@@ -202,19 +202,19 @@ pub fn Survey.of_block(track: Track, block: [u8], first_frame: Size) -> Survey {
     (all, in_fades) = tile_extremes(track, fade_spans, tile, samples)
     proof model.levels_of_slice(track, block, first_frame, start, from, to)
     prove in_fades.are_those_of(fading[from..to])
-    extremes = extremes.merged(all)
-    fade_extremes = fade_extremes.merged(in_fades)
+    after_fades = after_fades.merged(all)
+    inside_fades = inside_fades.merged(in_fades)
   })
 
-  Survey { ..found, extremes, fade_extremes }
+  Survey { ..found, after_fades, inside_fades }
 }
 
 pub spec fn Survey.joins(self, first: Survey, next: Survey) -> Bool {
   @set_bits == (first.set_bits | next.set_bits)
     and @absolute_sum == first.absolute_sum +% next.absolute_sum
-    and @unfaded == first.unfaded.merged(next.unfaded)
-    and @extremes == first.extremes.merged(next.extremes)
-    and @fade_extremes == first.fade_extremes.merged(next.fade_extremes)
+    and @before_fades == first.before_fades.merged(next.before_fades)
+    and @after_fades == first.after_fades.merged(next.after_fades)
+    and @inside_fades == first.inside_fades.merged(next.inside_fades)
     and @silent_runs == first.silent_runs + next.silent_runs
 }
 
@@ -224,9 +224,9 @@ pub fn Survey.append(edit self, next: Survey) {
 
   @set_bits |= next.set_bits
   @absolute_sum +%= next.absolute_sum
-  @unfaded = @unfaded.merged(next.unfaded)
-  @extremes = @extremes.merged(next.extremes)
-  @fade_extremes = @fade_extremes.merged(next.fade_extremes)
+  @before_fades = @before_fades.merged(next.before_fades)
+  @after_fades = @after_fades.merged(next.after_fades)
+  @inside_fades = @inside_fades.merged(next.inside_fades)
   @silent_runs.extend(next.silent_runs)
 }
 
@@ -239,11 +239,11 @@ pub fn Survey.bits_used(self) -> Int {
   32 - @set_bits.trailing_zeros()
 }
 
-pub fn Survey.has_over(self) -> Bool { @unfaded.has_over() }
+pub fn Survey.has_over(self) -> Bool { @before_fades.has_over() }
 
 // Whether any sample isn't a number, or is too loud to be accepted.
 pub fn Survey.has_wild_sample(self) -> Bool {
-  @unfaded.low < -pcm.loudest_word or @unfaded.high > pcm.loudest_word
+  @before_fades.low < -pcm.loudest_word or @before_fades.high > pcm.loudest_word
 }
 
 pub fn Survey.fits(self, depth: Depth) -> Bool { @bits_used() <= depth and not @has_over() }

@@ -30,7 +30,7 @@ test "one fine sample is noticed, wherever it is" {
   expect surveyed(words).fits(16)
   words[each(0, pcm.tile_size - 1, pcm.tile_size, words.size - 1)] = -0x8000
   expect not surveyed(words).fits(16)
-  expect surveyed(words).extremes == Extremes { low: -0x8000, high: 0x1_0000 }
+  expect surveyed(words).after_fades == Extremes { low: -0x8000, high: 0x1_0000 }
 }
 
 test "a survey doesn't depend on where its blocks are cut" (words: List<i32>, cut: Size) {
@@ -64,7 +64,7 @@ test "a track with an over never fits, even if it's faded away" {
   over: F32 = each(1.0, F32(-1.0).nextafter(-2.0), 16.0, -16.0)
   found = surveyed_floats([over, 0.5])
   expect found.has_over() and not found.fits(24) and not found.has_wild_sample()
-  expect found.extremes == Extremes { high: 1 << 30 }
+  expect found.after_fades == Extremes { high: 1 << 30 }
 }
 
 test "the absolute sum has overs at their full size, before the fades, and wraps around" {

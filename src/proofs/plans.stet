@@ -38,7 +38,7 @@ pub proof fn headroom_is_true(
   spec silent = model.silent_frames(stored, track.format)
   survey.fit_is_true(found, track, stored, depth)
   extremes_decide_headroom(
-    if throughout { found.extremes } else { found.fade_extremes },
+    if throughout { found.after_fades } else { found.inside_fades },
     counted,
     gain,
     depth,
