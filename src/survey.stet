@@ -38,10 +38,17 @@ pub spec fn Survey.describes(self, track: Track, bytes: [u8], first_frame: Int) 
     )
 }
 
-inline fn scan_as(bytes: [u8], encoding: IntegerEncoding) -> (u32, Extremes, u64) {
-  claim are_bits_of(result.0, model.words(bytes, encoding))
-  claim result.1.are_those_of(model.words(bytes, encoding))
-  claim result.2 == model.absolute_sum(model.words(bytes, encoding))
+// What one pass over some stored samples finds, before any fade.
+data Scan { set_bits: u32, absolute_sum: u64, extremes: Extremes }
+
+spec fn Scan.describes(self, words: [Int]) -> Bool {
+  are_bits_of(@set_bits, words)
+    and @absolute_sum == model.absolute_sum(words)
+    and @extremes.are_those_of(words)
+}
+
+inline fn scan_as(bytes: [u8], encoding: IntegerEncoding) -> Scan {
+  claim result.describes(model.words(bytes, encoding))
 
   spec words = model.words(bytes, encoding)
   var set_bits: u32 = 0, low: i32 = 0, high: i32 = 0, absolute_sum: u64 = 0
@@ -55,15 +62,13 @@ inline fn scan_as(bytes: [u8], encoding: IntegerEncoding) -> (u32, Extremes, u64
     absolute_sum +%= u64(word.abs())
   }
 
-  (set_bits, Extremes { low, high }, absolute_sum)
+  Scan { set_bits, absolute_sum, extremes: Extremes { low, high } }
 }
 
 // Floats of one sign are in the same order as their bits, so this finds the extremes in 32-bit
 // lanes, and only widens those two.
-inline fn scan_floats(bytes: [u8]) -> (u32, Extremes, u64) {
-  claim are_bits_of(result.0, model.words(bytes, :float32))
-  claim result.1.are_those_of(model.words(bytes, :float32))
-  claim result.2 == model.absolute_sum(model.words(bytes, :float32))
+inline fn scan_floats(bytes: [u8]) -> Scan {
+  claim result.describes(model.words(bytes, :float32))
 
   spec words = model.words(bytes, :float32)
   var set_bits: u32 = 0, lowest: u32 = 1 << 31, highest: i32 = 0, absolute_sum: u64 = 0
@@ -85,15 +90,12 @@ inline fn scan_floats(bytes: [u8]) -> (u32, Extremes, u64) {
   }
 
   extremes = Extremes { low: pcm.float_word(lowest), high: pcm.float_word(u32(highest)) }
-  (set_bits, extremes, absolute_sum)
+  Scan { set_bits, absolute_sum, extremes }
 }
 
-// Returns the set bits, the extremes and the absolute sum of some stored samples, without
-// keeping their words.
-simd fn scan(bytes: [u8], encoding: Encoding) -> (u32, Extremes, u64) {
-  claim are_bits_of(result.0, model.words(bytes, encoding))
-  claim result.1.are_those_of(model.words(bytes, encoding))
-  claim result.2 == model.absolute_sum(model.words(bytes, encoding))
+// This is quicker than unpacking the samples, since it doesn't keep their words.
+simd fn scan(bytes: [u8], encoding: Encoding) -> Scan {
+  claim result.describes(model.words(bytes, encoding))
 
   simd512.enable()
   match encoding {
@@ -128,33 +130,34 @@ fn extremes_in<W: Word>(track: Track, fade_spans: [Span], tile: Span, words: [W]
   found
 }
 
-// Fades a tile's words. Returns the extremes of them all, and of those in `fade_spans`.
+// The extremes of a tile once it's faded: of all its words, and of just those that were faded.
+data FadedExtremes { after_fades: Extremes, inside_fades: Extremes }
+
+// Fades a tile's words, and returns their extremes.
 fn faded_extremes<W: Word>(
   track: Track,
   fade_spans: [Span],
   tile: Span,
   edit words: [W],
-) -> (Extremes, Extremes) {
+) -> FadedExtremes {
   proved require words.size == tile.size() * track.format.channels
   claim every i in 0..words.size {
     words[i].value()
       == model.faded(track, tile.start + i / track.format.channels, (old words)[i].value())
   }
 
-  claim are_extremes_of(result, track, fade_spans, tile, words.map(word => word.value()))
+  claim result.are_those_of(track, fade_spans, tile, words.map(word => word.value()))
 
   fades.apply(track, tile, edit words)
-  (W.extremes(words), extremes_in(track, fade_spans, tile, words))
+  FadedExtremes {
+    after_fades: W.extremes(words),
+    inside_fades: extremes_in(track, fade_spans, tile, words),
+  }
 }
 
 // The same for a tile's samples.
-fn tile_extremes(
-  track: Track,
-  fade_spans: [Span],
-  tile: Span,
-  samples: [u8],
-) -> (Extremes, Extremes) {
-  claim are_extremes_of(result, track, fade_spans, tile, model.levels(track, samples, tile.start))
+fn tile_extremes(track: Track, fade_spans: [Span], tile: Span, samples: [u8]) -> FadedExtremes {
+  claim result.are_those_of(track, fade_spans, tile, model.levels(track, samples, tile.start))
 
   encoding = track.format.encoding
   count = tile.size() * track.format.channels
@@ -173,7 +176,7 @@ pub fn Survey.of_block(track: Track, block: [u8], first_frame: Size) -> Survey {
   require block.size % track.format.frame_bytes() == 0
   claim result.describes(track, block, first_frame)
 
-  (set_bits, before_fades, absolute_sum) = scan(block, track.format.encoding)
+  Scan { set_bits, absolute_sum, extremes: before_fades } = scan(block, track.format.encoding)
   found = Survey {
     set_bits,
     absolute_sum,
@@ -199,11 +202,11 @@ pub fn Survey.of_block(track: Track, block: [u8], first_frame: Size) -> Survey {
     tile = Span { start, end }
     spec from = (start - first_frame) * channels
     spec to = (end - first_frame) * channels
-    (all, in_fades) = tile_extremes(track, fade_spans, tile, samples)
+    faded = tile_extremes(track, fade_spans, tile, samples)
     proof model.levels_of_slice(track, block, first_frame, start, from, to)
-    prove in_fades.are_those_of(fading[from..to])
-    after_fades = after_fades.merged(all)
-    inside_fades = inside_fades.merged(in_fades)
+    prove faded.inside_fades.are_those_of(fading[from..to])
+    after_fades = after_fades.merged(faded.after_fades)
+    inside_fades = inside_fades.merged(faded.inside_fades)
   })
 
   Survey { ..found, after_fades, inside_fades }

@@ -43,7 +43,7 @@ test "a scan finds what the unpacked words have" (bytes: List<u8>, encoding: Int
   pcm.unpack(samples, encoding, edit words)
   for word in words { set_bits |= u32.wrap(word) }
   absolute_sum = u64(words.sum(word => Int(word).abs()))
-  expect scan(samples, encoding) == (set_bits, Extremes.of(words), absolute_sum)
+  expect scan(samples, encoding) == Scan { set_bits, absolute_sum, extremes: Extremes.of(words) }
 }
 
 // Surveys a mono track of floats, whose first sample is faded to nothing.
@@ -86,5 +86,6 @@ test "a scan of floats finds what their unpacked words have" (bytes: List<u8>) {
   pcm.unpack_floats(samples, edit words)
   for word in words { set_bits |= u32.wrap(word) }
   absolute_sum = u64(words.sum(word => word.abs()))
-  expect scan(samples, :float32) == (set_bits, WideWord.extremes(words), absolute_sum)
+  expect scan(samples, :float32)
+    == Scan { set_bits, absolute_sum, extremes: WideWord.extremes(words) }
 }

@@ -41,21 +41,19 @@ spec fn is_zero_or_in(
   }
 }
 
-// The first are the extremes of a tile's words, and the second of those that are in `fade_spans`.
-spec fn are_extremes_of(
-  found: (Extremes, Extremes),
+spec fn FadedExtremes.are_those_of(
+  self,
   track: Track,
   fade_spans: [Span],
   tile: Span,
   words: [Int],
 ) -> Bool {
-  (all, in_spans) = found
-  all.are_those_of(words)
-    and is_zero_or_in(in_spans.low, track, fade_spans, tile, words)
-    and is_zero_or_in(in_spans.high, track, fade_spans, tile, words)
+  @after_fades.are_those_of(words)
+    and is_zero_or_in(@inside_fades.low, track, fade_spans, tile, words)
+    and is_zero_or_in(@inside_fades.high, track, fade_spans, tile, words)
     and every i in 0..words.size {
       if spans.has_frame(fade_spans, tile.start + i / track.format.channels) {
-        in_spans.low <= words[i] <= in_spans.high
+        @inside_fades.low <= words[i] <= @inside_fades.high
       }
     }
 }
