@@ -6,50 +6,23 @@ import file_trees
 import io
 import system
 import tasks
-import ./decibels { Decibels }
+import ./decibels
 import ./dither { Residue }
 import ./drafts { Draft, Unsynced, Writer }
 import ./finish
+import ./jobs { Fade, FadeTime, Input, Job }
 import ./level { Factor }
 import ./model
-import ./pcm { Depth, IntegerEncoding }
+import ./pcm { Depth }
 import ./plans { Plan }
 import ./refusals { Problem, Refusal, TooLoud }
 import ./report { Outcome }
 import ./spans { Span }
 import ./stripes { Stripe }
 import ./survey { Survey }
-import ./tracks { Channels, Format, Rate, Track }
+import ./tracks { Format, Track }
 import ./wav { Wav }
 import ./other_formats
-
-pub type BlockFrames = Int where it >= 1, "has to be at least 1"
-pub type FadeTime = Duration where it >= 0s
-
-// `track_path` is how the fade named its track, if that was with a folder.
-pub data Fade { time: FadeTime = 0s, track_path: Path? = none }
-
-// `name` is the last part of `path`, and the finished track is saved under it.
-pub data Input { path: Path, name: Text, fade_in: Fade, fade_out: Fade }
-
-// `channels`, `rate`, `gain` and `seed` are none unless they were typed, and then they hold for
-// every track.
-pub data Job {
-  inputs: List<Input>,
-  out: Path,
-  raw_encoding: IntegerEncoding?,
-  channels: Channels?,
-  rate: Rate?,
-  depth: Depth,
-  gain: Decibels?,
-  seed: u64?,
-  block_frames: BlockFrames,
-  stripe_bytes: Size = stripes.usual_stripe_bytes,
-}
-
-fn Job.raw_format(self) -> Format? {
-  Format { encoding: try @raw_encoding, channels: @channels else 2, rate: @rate else 44_100 }
-}
 
 // A track's file, as it was before the first pass.
 data Source { input: Input, stat: io.Stat, wav: Wav?, track: Track }
@@ -95,8 +68,8 @@ fn fade_frames(time: FadeTime, track: Track) -> Size {
 }
 
 // Another disc's track may have the same name, and a path can be spelled in many ways.
-fn Fade.check_is_for(self, track: io.Stat) {
-  path = @track_path else return
+fn check_fade_is_for(fade: Fade, track: io.Stat) {
+  path = fade.track_path else return
   if io.stat(path)?.is_same_file(track) != true {
     fail Refusal { name: path.display(), problem: :unknown_track }
   }
@@ -163,18 +136,11 @@ fn inspect(job: Job, index: Size) -> Source {
     none => raw_track(job, stat.size, index + 1)
   }
 
-  input.fade_in.check_is_for(stat)
-  input.fade_out.check_is_for(stat)
+  check_fade_is_for(input.fade_in, stat)
+  check_fade_is_for(input.fade_out, stat)
   fade_in = fade_frames(input.fade_in.time, unfaded)
   fade_out = fade_frames(input.fade_out.time, unfaded)
   Source { input, stat, wav: found, track: Track { ..unfaded, fade_in, fade_out } }
-}
-
-// A stripe is a whole number of blocks.
-fn Job.stripe_frames(self, format: Format) -> Int {
-  claim result > 0
-
-  max(@stripe_bytes / format.frame_bytes() / @block_frames, 1) * @block_frames
 }
 
 fn stripes_of(job: Job, sources: [Source]) -> List<Stripe> {

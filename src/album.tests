@@ -3,6 +3,7 @@ import system { FakeDisk }
 import unix { FakeProcess }
 import /test/albums
 import /test/plain
+import ./jobs { BlockFrames }
 
 with Fs, Disk, FileInfo, FileControl = FakeDisk.new(), Process = FakeProcess.new()
 

@@ -7,6 +7,7 @@ import time { parse_duration }
 import ./album
 import ./decibels { Decibels }
 import ./drafts
+import ./jobs
 import ./pcm
 import ./refusals { Refusal, TooLoud }
 import ./tracks
@@ -16,7 +17,7 @@ type Fades = List<(cli.File, TypedTime)>
 type StoredBits = Int where it is 8 | 16 | 24 | 32, "has to be 8, 16, 24 or 32"
 
 // A Duration option would refuse a time that's finer than a microsecond. This rounds it down.
-data TypedTime { length: album.FadeTime }
+data TypedTime { length: jobs.FadeTime }
 
 TypedTime is Shown {
   fn text(self) -> Text { "{@length}" }
@@ -26,7 +27,7 @@ TypedTime is FromText {
   misfit = "has to be a length of time, such as 250ms, 30s or 1h30m"
 
   fn read(text: Str) -> TypedTime? {
-    TypedTime { length: try album.FadeTime.of(try parse_duration(text)) }
+    TypedTime { length: try jobs.FadeTime.of(try parse_duration(text)) }
   }
 }
 
@@ -36,16 +37,16 @@ TypedTime is FromText {
 // in steps of a 32-bit integer, before any gain or fade, and with overs at their full size.
 data Options {
   files: Files,
-  from: StoredBits?,                  // the bits that each sample of a raw track is stored in
-  bits: pcm.Depth,                    // the depth to finish at
-  out: cli.File,                      // a new folder for the finished tracks
-  gain: Decibels?,                    // the album's gain, -60 to 0 (default: the highest safe one)
-  fade_in: Fades,                     // fade a track in from its start, over a time such as 50ms
-  fade_out: Fades,                    // fade a track out to its end, over a time such as 8s
-  channels: tracks.Channels?,         // the samples in a frame (default for raw tracks: 2)
-  rate: tracks.Rate?,                 // the frames in a second (default for raw tracks: 44100)
-  seed: u64?,                         // chooses the noise (default: each track's own, as above)
-  block: album.BlockFrames = 16_384,  // the frames that are read at once, which only affects speed
+  from: StoredBits?,                 // the bits that each sample of a raw track is stored in
+  bits: pcm.Depth,                   // the depth to finish at
+  out: cli.File,                     // a new folder for the finished tracks
+  gain: Decibels?,                   // the album's gain, -60 to 0 (default: the highest safe one)
+  fade_in: Fades,                    // fade a track in from its start, over a time such as 50ms
+  fade_out: Fades,                   // fade a track out to its end, over a time such as 8s
+  channels: tracks.Channels?,        // the samples in a frame (default for raw tracks: 2)
+  rate: tracks.Rate?,                // the frames in a second (default for raw tracks: 44100)
+  seed: u64?,                        // chooses the noise (default: each track's own, as above)
+  block: jobs.BlockFrames = 16_384,  // the frames that are read at once, which only affects speed
 }
 
 Options is cli.Cli {
@@ -67,8 +68,8 @@ fn file_name(path: Str) -> Str {
 
 // Returns each track's fade by its file name, so a fade may name its track with or without a
 // folder. `album.run` checks that it's the right folder.
-fn fades_by_name(fades: Fades, files: Files) -> Map<Text, album.Fade> {
-  var found = Map<Text, album.Fade>()
+fn fades_by_name(fades: Fades, files: Files) -> Map<Text, jobs.Fade> {
+  var found = Map<Text, jobs.Fade>()
   for (track, typed) in fades {
     name = file_name(track.text())
     if not files.any(file => file_name(file.text()) == name) {
@@ -78,26 +79,26 @@ fn fades_by_name(fades: Fades, files: Files) -> Map<Text, album.Fade> {
     if found.has(name) { fail Refusal { name: track.text(), problem: :repeated_fade } }
 
     track_path = if track.text().has('/') { some(track.path()) } else { none }
-    found[name] = album.Fade { time: typed.length, track_path }
+    found[name] = jobs.Fade { time: typed.length, track_path }
   }
 
   found
 }
 
-fn job_of(options: Options) -> album.Job {
+fn job_of(options: Options) -> jobs.Job {
   fades_in = fades_by_name(options.fade_in, options.files)
   fades_out = fades_by_name(options.fade_out, options.files)
   inputs = options.files.map(file => {
     name = file_name(file.text())
-    album.Input {
+    jobs.Input {
       path: file.path(),
       name,
-      fade_in: fades_in.get(name) else album.Fade {},
-      fade_out: fades_out.get(name) else album.Fade {},
+      fade_in: fades_in.get(name) else jobs.Fade {},
+      fade_out: fades_out.get(name) else jobs.Fade {},
     }
   })
 
-  album.Job {
+  jobs.Job {
     inputs,
     out: options.out.path(),
     raw_encoding: options.from.map(bits => pcm.signed(bits / 8)),

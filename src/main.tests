@@ -21,7 +21,7 @@ pub fn with_files(files: [File], scene: fn()) {
 // The command, but with stripes so short that small tracks are shared out, and synced on the way.
 fn main_with_short_stripes() -> u8 {
   options = cli.read<Options>("fewerbits") catch e { return cli.report(e) }
-  _ = album.run(album.Job { ..job_of(options), stripe_bytes: 6 }) catch _ { return 1 }
+  _ = album.run(jobs.Job { ..job_of(options), stripe_bytes: 6 }) catch _ { return 1 }
   0
 }
 
