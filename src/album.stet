@@ -10,12 +10,13 @@ import ./decibels
 import ./dither { Residue }
 import ./drafts { Draft, Unsynced, Writer }
 import ./finish
+import ./gains { Gain }
 import ./jobs { Fade, FadeTime, Input, Job }
 import ./level { Factor }
 import ./model
 import ./pcm { Depth }
 import ./plans { Plan }
-import ./refusals { Problem, Refusal, TooLoud }
+import ./refusals { Problem, Refusal }
 import ./report { Outcome }
 import ./spans { Span }
 import ./stripes { Stripe }
@@ -23,39 +24,6 @@ import ./survey { Survey }
 import ./tracks { Format, Track }
 import ./wav { Wav }
 import ./other_formats
-
-// A gain that's asked for is never lowered, so it's refused if it leaves a track no headroom.
-fn gain_for(job: Job, sources: [Source], surveys: [Survey]) -> Factor {
-  // It's refused for no other reason.
-  claim succeeds
-    or (job.gain is some(wanted)
-      and any found in surveys { not plans.has_headroom(found, wanted.factor(), job.depth) })
-
-  claim if succeeds {
-    every found in surveys { plans.has_headroom(found, result, job.depth) }
-  }
-
-  claim if succeeds and job.gain is none and result < level.unity {
-    every lower in 0..result {
-      every found in surveys { plans.has_headroom(found, i32(lower), job.depth) }
-    }
-  }
-
-  claim if succeeds and job.gain is none {
-    every higher in result + 1..level.unity + 1 {
-      any found in surveys { not plans.has_headroom(found, i32(higher), job.depth) }
-    }
-  }
-
-  asked = job.gain else return plans.album_gain(surveys, job.depth)
-  gain = asked.factor()
-  if surveys.find_where(found => not plans.has_headroom(found, gain, job.depth)) is some(index) {
-    highest = decibels.highest_within(plans.gain_for_dither(surveys, job.depth))
-    fail TooLoud { name: sources[index].input.name, highest }
-  }
-
-  gain
-}
 
 // Makes the folder `job.out`, which appears complete or not at all, and never replaces anything.
 // Returns the report.
@@ -136,21 +104,23 @@ pub fn run(job: Job) -> Text {
     }
   }
 
-  // The report's gain is one that `gain_for` would accept, if it were asked for.
-  claim before report.text(shown, _, outcomes) {
-    every outcome in outcomes { plans.has_headroom(outcome.found, shown.factor(), job.depth) }
+  // The report's gain is one that would be accepted, if it were asked for.
+  claim before report.text(gain, outcomes) {
+    every outcome in outcomes {
+      gains.has_headroom(outcome.found, gain.decibels.factor(), job.depth)
+    }
   }
 
   // The report is given a figure for the gain that was used, and each track's own survey, plan and
   // error.
-  claim before report.text(shown, is_asked, outcomes) {
-    is_asked == (job.gain is not none)
+  claim before report.text(gain, outcomes) {
+    (gain.origin is :asked) == (job.gain is not none)
       and any add_tracks(_, _, sources, track_plans) returned left {
         outcomes.size == sources.size and every index, outcome in outcomes {
           source = sources[index]
           outcome.name == source.input.name
             and outcome.plan == track_plans[index]
-            and shown == (job.gain else decibels.highest_within(outcome.plan.gain))
+            and gain.decibels == (job.gain else decibels.highest_within(outcome.plan.gain))
             and outcome.residue == left[index]
             and every stored: List<u8> {
               if source.holds(stored) { outcome.found.describes(source.track, stored, 0) }
@@ -172,24 +142,26 @@ pub fn run(job: Job) -> Text {
     fail Refusal { name: sources[index].input.name, problem: :wild_sample }
   }
 
-  gain = gain_for(job, sources, surveys)
-  track_plans =
-    List.filled_by(sources.size, i => Plan(sources[i].track, surveys[i], gain, job.depth, job.seed))
+  gain = gains.asked_or_highest_safe(job, surveys)
+  track_plans = List.filled_by(
+    sources.size,
+    i => Plan(sources[i].track, surveys[i], gain.factor, job.depth, job.seed),
+  )
 
   prove every stored: List<u8> {
     every index, source in sources {
       every other in 0..model.unity + 1 {
         if source.holds(stored) {
-          plans.has_headroom(surveys[index], i32(other), job.depth)
+          gains.has_headroom(surveys[index], i32(other), job.depth)
             == not model.could_clip(source.track, stored, other, job.depth)
         }
       }
     }
   } by {
-    plans.headroom_is_true(surveys[index], source.track, stored, i32(other), job.depth)
+    gains.headroom_is_true(surveys[index], source.track, stored, i32(other), job.depth)
   }
 
-  prove every higher in gain + 1..model.unity + 1 {
+  prove every higher in gain.factor + 1..model.unity + 1 {
     job.gain is not none or any source in sources {
       every stored: List<u8> {
         if source.holds(stored) { model.could_clip(source.track, stored, higher, job.depth) }
@@ -215,7 +187,5 @@ pub fn run(job: Job) -> Text {
     residue: residues[i],
   })
 
-  // Near -60 dB several figures share a factor, so one that was asked for isn't worked out from it.
-  shown = job.gain else decibels.highest_within(gain)
-  report.text(shown, is_asked: job.gain is not none, outcomes)
+  report.text(gain, outcomes)
 }

@@ -3,6 +3,7 @@ part proofs/finish
 
 import ./dither { Residue }
 import ./fades
+import ./gains
 import ./level { Factor }
 import ./model
 import ./noise

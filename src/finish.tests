@@ -33,7 +33,7 @@ fn expect_plain_answers(album: plain.Album, block_frames: Int) {
     found
   })
 
-  gain = plans.album_gain(surveys, album.target_bits)
+  gain = gains.highest_safe(surveys, album.target_bits)
   expect gain == expected.gain
 
   for index, wanted in expected.tracks {

@@ -1,8 +1,6 @@
-// Decides what each track gets: the album's gain, and dither where it's needed.
-part proofs/plans
-
+// Decides what a track gets at the album's gain: its seed, and dither where it's needed.
 import ./fades
-import ./level { Extremes, Factor }
+import ./level { Factor }
 import ./model
 import ./pcm { Depth, IntegerEncoding }
 import ./silence
@@ -34,78 +32,6 @@ pub spec fn Plan.is_right_for(self, stored: [u8]) -> Bool {
       and spans.has_frame(@dithered, frame)
         == model.is_dithered(@track, stored, @gain, @depth, frame)
   }
-}
-
-// Whatever would be dithered at this gain has headroom.
-pub fn has_headroom(found: Survey, gain: Factor, depth: Depth) -> Bool {
-  if found.needs_dither_throughout(gain, depth) {
-    found.after_fades.has_headroom(gain, depth)
-  } else {
-    found.inside_fades.has_headroom(gain, depth)
-  }
-}
-
-// The words that would be dithered if the album kept its level.
-fn dithered_at_unity(found: Survey, depth: Depth) -> Extremes {
-  if found.fits(depth) { found.inside_fades } else { found.after_fades }
-}
-
-// A track that's passed through needs no headroom. But any gain below unity means that every track
-// is dithered, so then all of them count.
-pub fn album_gain(surveys: [Survey], depth: Depth) -> Factor {
-  claim every found in surveys { has_headroom(found, result, depth) }
-
-  // If the album is turned down, any lower gain would do too.
-  claim result == level.unity or every lower in 0..result {
-    every found in surveys { has_headroom(found, i32(lower), depth) }
-  }
-
-  // No higher gain would do.
-  claim every higher in result + 1..level.unity + 1 {
-    any found in surveys { not has_headroom(found, i32(higher), depth) }
-  }
-
-  // Without overs, full scale comes down by a step and a half at most, which at 16 bits is
-  // 0.0004 dB.
-  claim level.unity - result <= 3 * (level.unity >> depth)
-    or any found in surveys { found.after_fades.has_over() }
-
-  if surveys.all(found => dithered_at_unity(found, depth).has_headroom(level.unity, depth)) {
-    return level.unity
-  }
-
-  gain_for_dither(surveys, depth)
-}
-
-// The highest gain at which every track could be dithered throughout.
-pub fn gain_for_dither(surveys: [Survey], depth: Depth) -> Factor {
-  // Any lower gain would do too.
-  claim every lower in 0..result + 1 {
-    every found in surveys { has_headroom(found, i32(lower), depth) }
-  }
-
-  var album = Extremes {}
-  for index, found in surveys {
-    invariant every earlier in surveys[..index] { album.covers(earlier.after_fades) }
-    invariant album.low == 0 or any earlier in surveys { earlier.after_fades.low == album.low }
-    invariant album.high == 0 or any earlier in surveys { earlier.after_fades.high == album.high }
-
-    album = album.merged(found.after_fades)
-  }
-
-  gain = album.safe_gain(depth)
-
-  // The album's extremes cover every track's, and a lower gain leaves them more room.
-  prove every lower in 0..gain + 1 { album.has_headroom(i32(lower), depth) } by {
-    more_gain_needs_more_room(album, i32(lower), gain, depth)
-  }
-
-  // The next gain up has no headroom, so no higher one has.
-  prove every higher in gain + 1..level.unity { not album.has_headroom(i32(higher), depth) } by {
-    more_gain_needs_more_room(album, gain + 1, i32(higher), depth)
-  }
-
-  gain
 }
 
 // Unless a seed was typed, it comes from the track's own samples. So a second run on a finished

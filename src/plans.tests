@@ -1,3 +1,6 @@
+// These try the choice of gain together with the plans that follow from it.
+import ./gains
+import ./level { Extremes }
 import ./tracks { Format }
 
 const track = Track {
@@ -12,15 +15,15 @@ const loud_24_bit = Survey { set_bits: 0xffff_ff00, after_fades: Extremes { high
 const quiet_24_bit = Survey { set_bits: 0xffff_ff00, after_fades: Extremes { high: 0x100 } }
 
 test "a track that fits doesn't turn the album down, even at full scale" {
-  expect album_gain([loud_16_bit, quiet_24_bit], 16) == level.unity
+  expect gains.highest_safe([loud_16_bit, quiet_24_bit], 16) == level.unity
   expect Plan(track, loud_16_bit, level.unity, 16, seed: 0).dithered.is_empty()
   expect Plan(track, quiet_24_bit, level.unity, 16, seed: 0).dithered == [track.whole()]
 }
 
 test "once the album is turned down, a track that fitted needs headroom too" {
-  gain = album_gain([loud_24_bit, loud_16_bit], 16)
+  gain = gains.highest_safe([loud_24_bit, loud_16_bit], 16)
   expect gain == full_scale.safe_gain(16)
-  expect gain < album_gain([loud_24_bit], 16) < level.unity
+  expect gain < gains.highest_safe([loud_24_bit], 16) < level.unity
   expect Plan(track, loud_16_bit, gain, 16, seed: 0).dithered == [track.whole()]
 }
 
@@ -44,7 +47,7 @@ test "a track that fits is only dithered in its fades, and only they need headro
   fading = Track { ..track, fade_in: 10, fade_out: 30 }
   expect Plan(fading, loud_16_bit, level.unity, 16, seed: 0).dithered
     == [Span { start: 0, end: 10 }, Span { start: 70, end: 100 }]
-  expect album_gain([Survey { ..loud_16_bit, inside_fades: quiet_24_bit.after_fades }], 16)
+  expect gains.highest_safe([Survey { ..loud_16_bit, inside_fades: quiet_24_bit.after_fades }], 16)
     == level.unity
-  expect album_gain([Survey { ..loud_16_bit, inside_fades: full_scale }], 16) < level.unity
+  expect gains.highest_safe([Survey { ..loud_16_bit, inside_fades: full_scale }], 16) < level.unity
 }

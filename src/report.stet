@@ -1,7 +1,7 @@
 // Says what was done to each track, and what error that left behind.
 import unicode
-import ./decibels { Decibels }
 import ./dither { Residue }
+import ./gains { Gain }
 import ./level
 import ./pcm
 import ./plans { Plan }
@@ -13,11 +13,11 @@ const full_scale = 2_147_483_648.0
 
 fn decibels(ratio: F64, places: Int) -> Text { (20.0 * ratio.log10()).to_fixed(places) }
 
-fn gain_line(gain: Decibels, is_asked: Bool, has_overs: Bool) -> Text {
-  if is_asked { return "Gain: {gain} dB, as asked" }
-  if gain.figure == 0 { return "Gain: 0 dB" }
+fn gain_line(gain: Gain, has_overs: Bool) -> Text {
+  if gain.origin is :asked { return "Gain: {gain.decibels} dB, as asked" }
+  if gain.decibels.figure == 0 { return "Gain: 0 dB" }
   reason = if has_overs { "overs and dither" } else { "dither" }
-  "Gain: {gain} dB, to leave room for {reason}"
+  "Gain: {gain.decibels} dB, to leave room for {reason}"
 }
 
 fn Outcome.bits(self) -> Text {
@@ -64,11 +64,11 @@ const headings: List<Text> = [
   "track", "frames", "bits", "peak", "gaps", "result", "RMS error", "worst error",
 ]
 
-pub fn text(gain: Decibels, is_asked: Bool, outcomes: [Outcome]) -> Text {
+pub fn text(gain: Gain, outcomes: [Outcome]) -> Text {
   var rows: List<List<Text>> = [headings]
   for outcome in outcomes { rows.push(outcome.row()) }
   columns =
     unicode.format_table(rows, [:left, :right, :right, :right, :right, :left, :right, :right])
   has_overs = outcomes.any(outcome => outcome.found.has_over())
-  "{gain_line(gain, is_asked, has_overs)}\n{columns}"
+  "{gain_line(gain, has_overs)}\n{columns}"
 }

@@ -1,3 +1,4 @@
+import ./decibels { Decibels }
 import ./level { Extremes }
 import ./spans { Span }
 import ./tracks { Format, Track }
@@ -12,7 +13,10 @@ fn outcome(name: Str, track_of_it: Track, found: Survey, residue: Residue) -> Ou
   Outcome { name, found, plan: Plan(track_of_it, found, level.unity, 16, seed: 0), residue }
 }
 
-fn typed(gain: Str) -> Decibels { Decibels.read(gain) else panic("it isn't a gain") }
+fn chosen(figure: Str) -> Gain {
+  shown = Decibels.read(figure) else panic("it isn't a gain")
+  Gain { factor: shown.factor(), decibels: shown, origin: :chosen }
+}
 
 test "each kind of track has its row" {
   half_a_step = Residue { samples: 100, sum_of_squares: 100 * 128 * 128, largest: 320 }
@@ -30,7 +34,7 @@ test "each kind of track has its row" {
     outcome("hush", track, Survey { silent_runs: [track.whole()] }, Residue {}),
   ]
 
-  expect text(typed("0"), is_asked: false, outcomes) == """
+  expect text(chosen("0"), outcomes) == """
     Gain: 0 dB
     track   frames  bits         peak         gaps  result           RMS error  worst error
     fine      5000    24   -6.02 dBFS  2 (1.510 s)  dithered        -96.3 dBFS     1.25 LSB
@@ -42,7 +46,7 @@ test "each kind of track has its row" {
 }
 
 test "a gain says why it's there" {
-  expect gain_line(typed("-6.0206"), is_asked: false, has_overs: false)
+  expect gain_line(chosen("-6.0206"), has_overs: false)
     == "Gain: -6.020600 dB, to leave room for dither"
 }
 
@@ -57,7 +61,7 @@ test "a track with an over says so, and so does a gain beside it" {
   hot = Survey { before_fades: Extremes { high: 1 << 31 } }
   outcomes = [outcome("cool", track, Survey {}, Residue {}), outcome("hot", track, hot, Residue {})]
   expect outcomes.map(outcome => outcome.bits()) == ["0", "over"]
-  expect text(typed("0"), is_asked: false, outcomes).starts_with("Gain: 0 dB\n")
-  expect text(typed("-6.0206"), is_asked: false, outcomes)
+  expect text(chosen("0"), outcomes).starts_with("Gain: 0 dB\n")
+  expect text(chosen("-6.0206"), outcomes)
     .starts_with("Gain: -6.020600 dB, to leave room for overs and dither\n")
 }

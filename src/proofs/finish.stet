@@ -145,7 +145,7 @@ proof fn block_has_headroom(plan: Plan, stored: [u8], block: [u8], first_frame: 
       level.is_safe(model.times(levels[i], plan.gain), plan.depth)
     }
   } by {
-    plans.safe_is_not_too_loud(model.times(levels[i], plan.gain), plan.depth)
+    gains.safe_is_not_too_loud(model.times(levels[i], plan.gain), plan.depth)
   }
 }
 

@@ -1,5 +1,5 @@
 // Lemmas that tie the gain to the model.
-part of plans
+part of gains
 
 proof fn more_gain_needs_more_room(
   extremes: Extremes,
