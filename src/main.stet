@@ -119,9 +119,8 @@ fn main() -> u8 {
   options = cli.read<Options>("fewerbits") catch e { return cli.report(e) }
   report = album.run(job_of(options)) catch e {
     return match e {
-      Refusal(refusal) => stop(2, "{refusal.name}: {refusal.problem.message}")
-      TooLoud(loud) =>
-        stop(2, "{loud.name}: it could clip at that --gain, so ask for {loud.highest} dB or lower")
+      Refusal(refusal) => stop(2, refusal.message())
+      TooLoud(refusal) => stop(2, refusal.message())
       io.Error(failure) => stop(1, failure.unquoted())
       drafts.Unsaved(failure) => stop(1, "couldn't save the album: {failure.cause.unquoted()}")
       error.Error(failure) => stop(1, "couldn't save the album: {failure.operator_message()}")

@@ -1,12 +1,18 @@
-// Why an album may be refused.
+// Why an album may be refused, and the words for each reason.
 import ./decibels { Decibels }
 
 // Something about a track that the musician has to put right. `name` is its whole path if it may
 // not be a file, since a folder's path can end in a slash.
 pub data Refusal { name: Text, problem: Problem }
 
+pub fn Refusal.message(self) -> Text { "{@name}: {@problem.message}" }
+
 // This track could clip at the gain that was asked for. No track could at `highest`, or below it.
 pub data TooLoud { name: Text, highest: Decibels }
+
+pub fn TooLoud.message(self) -> Text {
+  "{@name}: it could clip at that --gain, so ask for {@highest} dB or lower"
+}
 
 pub table Problem   | message: Str {
   not_a_file        | "a track has to be an ordinary file, since it's read twice"
