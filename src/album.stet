@@ -1,5 +1,5 @@
 // Reads an album's files twice, to survey and then to finish them, and saves the finished folder.
-part sources, inspection, first_pass, second_pass, head_and_tail
+part sources, inspection, first_pass, second_pass, head_and_tail, saving
 
 import cores
 import file_trees
@@ -169,17 +169,7 @@ pub fn run(job: Job) -> Text {
     }
   }
 
-  options = system.TreeOptions {
-    max_total_bytes: Size.largest(),
-    mode: 0o666,
-    allow_control_chars: true,
-  }
-
-  var residues = List<Residue>()
-  file_trees.save_tree_with(job.out, options, (edit folder) => {
-    residues = add_tracks(edit folder, job, sources, track_plans)
-  })
-
+  residues = save_all(job, sources, track_plans)
   outcomes = List.filled_by(sources.size, i => Outcome {
     name: sources[i].input.name,
     found: surveys[i],

@@ -1,4 +1,4 @@
-// Finishes the album's files, a stripe at a time on each core, and writes them to the new folder.
+// Finishes the album's files, a stripe at a time on each core, and fills in their samples.
 part of album
 
 // The system takes long writes faster than short ones.
@@ -317,42 +317,6 @@ fn finish_all(job: Job, sources: [Source], track_plans: [Plan], draft: Draft) ->
       },
       () => draft.sync_backlog(),
     )
-  }
-
-  residues
-}
-
-// Adds the finished tracks to the folder that's being saved, and returns each one's error.
-fn add_tracks(
-  edit folder: file_trees.TreeWriter,
-  job: Job,
-  sources: [Source],
-  track_plans: [Plan],
-) -> List<Residue> {
-  proved require are_planned(job, sources, track_plans)
-  claim if succeeds {
-    drafts.find returned none or were_filled(result, job, sources, track_plans)
-  }
-
-  if drafts.find(job.out) is some(draft) {
-    for source in sources {
-      folder.add_file(source.input.name, fill: write => source.write_head(job.depth, write))
-    }
-
-    filled = finish_all(job, sources, track_plans, draft)
-    for index, source in sources { source.fill_in_tail(draft, track_plans[index]) }
-    return filled
-  }
-
-  var residues = List<Residue>()
-  for index, source in sources {
-    folder.add_file(source.input.name, fill: write => {
-      source.write_head(job.depth, write)
-      residues.push(
-        source.finish(job, track_plans[index], source.track.whole(), (_, bytes) => write(bytes))
-      )
-      source.write_tail(job.depth, write)
-    })
   }
 
   residues
