@@ -1,12 +1,13 @@
 // Reads an album's files twice, to survey and then to finish them, and saves the finished folder.
-part sources, inspection, first_pass, second_pass, head_and_tail, saving
+// This file has the steps, and the parts carry them out.
+part sources, inspection, first_pass, second_pass, head_and_tail, saving, proofs/album
 
 import cores
 import file_trees
 import io
 import system
 import tasks
-import ./decibels
+import ./decibels { Decibels }
 import ./dither { Residue }
 import ./drafts { Draft, Unsynced, Writer }
 import ./finish
@@ -14,6 +15,7 @@ import ./gains { Gain }
 import ./jobs { Fade, FadeTime, Input, Job }
 import ./level { Factor }
 import ./model
+import ./other_formats
 import ./pcm { Depth }
 import ./plans { Plan }
 import ./refusals { Problem, Refusal }
@@ -23,7 +25,6 @@ import ./stripes { Stripe }
 import ./survey { Survey }
 import ./tracks { Format, Track }
 import ./wav { Wav }
-import ./other_formats
 
 // Makes the folder `job.out`, which appears complete or not at all, and never replaces anything.
 // Returns the report.
@@ -43,139 +44,60 @@ pub fn run(job: Job) -> Text {
   claim never uses Writer.add except [Source.fill_in, Source.fill_in_tail]
   claim never uses Source.fill_in except [fill_all]
 
-  // The tracks are the job's, in its order.
-  claim before add_tracks(_, its_job, sources, _) {
-    identical(its_job, job)
-      and sources.size == job.inputs.size
-      and every index, source in sources { source.is_asked_for(job, index) }
-  }
-
+  // The job's own tracks are saved, each by the right plan, at the album's one gain.
+  // proofs/album.stet has these terms in full.
   claim if succeeds { add_tracks returned _ }
-
-  // No sample is beyond 16 times full scale. In the model, one that isn't a number is beyond it.
-  claim before add_tracks(_, _, sources, _) {
-    every stored: List<u8> {
-      every source in sources {
-        if source.holds(stored) {
-          every word in model.words(stored, source.track.format.encoding) { word.abs() <= 16 << 31 }
-        }
-      }
-    }
+  claim before add_tracks(_, its_job, sources, _) {
+    identical(its_job, job) and are_the_jobs_tracks(sources, job)
   }
 
-  // Each track is finished by the plan that's right for its file, at a gain where it can't clip.
-  claim before add_tracks(_, _, sources, track_plans) {
-    track_plans.size == sources.size and every stored: List<u8> {
-      every index, source in sources {
-        plan = track_plans[index]
-        if source.holds(stored) {
-          plan.is_right_for(stored)
-            and not model.could_clip(source.track, stored, plan.gain, job.depth)
-        }
-      }
-    }
+  claim before add_tracks(_, _, sources, _) { have_no_wild_sample(sources) }
+  claim before add_tracks(_, _, sources, planned) {
+    are_right_and_cannot_clip(planned, sources, job)
   }
 
-  // Each track's seed is the one that was typed, or else that of its own samples.
-  claim before add_tracks(_, _, sources, track_plans) {
-    track_plans.size == sources.size and every stored: List<u8> {
-      every index, source in sources {
-        if source.holds(stored) {
-          track_plans[index].seed == model.seed_for(source.track, stored, job.seed)
-        }
-      }
-    }
-  }
+  claim before add_tracks(_, _, sources, planned) { have_their_own_seeds(planned, sources, job) }
+  claim before add_tracks(_, _, sources, planned) { have_one_gain(planned, sources, job) }
 
-  // The album has one gain. It's the one that was asked for, or else at any higher one some track
-  // could clip.
-  claim before add_tracks(_, _, sources, track_plans) {
-    every plan in track_plans {
-      plan.gain == track_plans[0].gain and match job.gain {
-        some(asked) => plan.gain == asked.factor()
-        none => every higher in plan.gain + 1..model.unity + 1 {
-          any source in sources {
-            every stored: List<u8> {
-              if source.holds(stored) { model.could_clip(source.track, stored, higher, job.depth) }
-            }
-          }
-        }
-      }
-    }
-  }
+  // The report is given the truth about them.
+  claim before report.text(gain, outcomes) { would_be_accepted(gain.decibels, outcomes, job) }
+  claim before report.text(gain, outcomes) { are_what_was_saved(gain, outcomes, job) }
 
-  // The report's gain is one that would be accepted, if it were asked for.
-  claim before report.text(gain, outcomes) {
-    every outcome in outcomes {
-      gains.has_headroom(outcome.found, gain.decibels.factor(), job.depth)
-    }
-  }
-
-  // The report is given a figure for the gain that was used, and each track's own survey, plan and
-  // error.
-  claim before report.text(gain, outcomes) {
-    (gain.origin is :asked) == (job.gain is not none)
-      and any add_tracks(_, _, sources, track_plans) returned left {
-        outcomes.size == sources.size and every index, outcome in outcomes {
-          source = sources[index]
-          outcome.name == source.input.name
-            and outcome.plan == track_plans[index]
-            and gain.decibels == (job.gain else decibels.highest_within(outcome.plan.gain))
-            and outcome.residue == left[index]
-            and every stored: List<u8> {
-              if source.holds(stored) { outcome.found.describes(source.track, stored, 0) }
-            }
-        }
-      }
-  }
-
-  sources = List.filled_by(job.inputs.size, index => {
-    inspect(job, index) catch Problem(problem) {
-      fail Refusal { name: job.inputs[index].name, problem }
-    }
-  })
-
+  sources = inspect_all(job)
   if io.stat_no_follow(job.out) is not none { fail io.error(job.out, :exists) }
 
   surveys = survey_all(job, sources)
+  refuse_wild_samples(sources, surveys)
+  gain = gains.asked_or_highest_safe(job, surveys)
+
+  proof surveys_decide_headroom(job, sources, surveys)
+  prove job.gain is not none or could_clip_above(gain.factor, sources, job)
+
+  track_plans = plan_all(job, sources, surveys, gain.factor)
+  residues = save_all(job, sources, track_plans)
+  report.text(gain, outcomes_of(sources, surveys, track_plans, residues))
+}
+
+fn refuse_wild_samples(sources: [Source], surveys: [Survey]) {
   if surveys.find_where(found => found.has_wild_sample()) is some(index) {
     fail Refusal { name: sources[index].input.name, problem: :wild_sample }
   }
+}
 
-  gain = gains.asked_or_highest_safe(job, surveys)
-  track_plans = List.filled_by(
-    sources.size,
-    i => Plan(sources[i].track, surveys[i], gain.factor, job.depth, job.seed),
-  )
+fn plan_all(job: Job, sources: [Source], surveys: [Survey], gain: Factor) -> List<Plan> {
+  List.filled_by(sources.size, i => Plan(sources[i].track, surveys[i], gain, job.depth, job.seed))
+}
 
-  prove every stored: List<u8> {
-    every index, source in sources {
-      every other in 0..model.unity + 1 {
-        if source.holds(stored) {
-          gains.has_headroom(surveys[index], i32(other), job.depth)
-            == not model.could_clip(source.track, stored, other, job.depth)
-        }
-      }
-    }
-  } by {
-    gains.headroom_is_true(surveys[index], source.track, stored, i32(other), job.depth)
-  }
-
-  prove every higher in gain.factor + 1..model.unity + 1 {
-    job.gain is not none or any source in sources {
-      every stored: List<u8> {
-        if source.holds(stored) { model.could_clip(source.track, stored, higher, job.depth) }
-      }
-    }
-  }
-
-  residues = save_all(job, sources, track_plans)
-  outcomes = List.filled_by(sources.size, i => Outcome {
+fn outcomes_of(
+  sources: [Source],
+  surveys: [Survey],
+  track_plans: [Plan],
+  residues: [Residue],
+) -> List<Outcome> {
+  List.filled_by(sources.size, i => Outcome {
     name: sources[i].input.name,
     found: surveys[i],
     plan: track_plans[i],
     residue: residues[i],
   })
-
-  report.text(gain, outcomes)
 }

@@ -106,3 +106,11 @@ fn inspect(job: Job, index: Size) -> Source {
   fade_out = fade_frames(input.fade_out.time, unfaded)
   Source { input, stat, wav: found, track: Track { ..unfaded, fade_in, fade_out } }
 }
+
+fn inspect_all(job: Job) -> List<Source> {
+  List.filled_by(job.inputs.size, index => {
+    inspect(job, index) catch Problem(problem) {
+      fail Refusal { name: job.inputs[index].name, problem }
+    }
+  })
+}
