@@ -19,56 +19,55 @@
 10. My tags and markers come through intact.
 
 ## Other rules
-- The gain never turns an album up. It's one gain for all, so if any track needs headroom, even the
-  tracks that fit are turned down and dithered.
-- `--gain` takes a plain decimal from -60 to 0, with at most six places, which may end in `dB`. It
-  may have a sign, so `+0` is zero, and needs a digit on only one side of its point. Its factor is
-  10^(DB/20), to the nearest multiple of 2^-30, and all else goes as if the program had chosen that.
-- A gain that could clip is refused, with exit 2, and never lowered. The message names the first
-  such track and the highest lower gain that the album has room for. "Could clip" means with any
-  noise, so the seed makes no difference.
+These are the ones that neither SPEC.md nor README.md gives.
+
+### The gain and the report
+- `--gain` takes a plain decimal. It may have a sign, so `+0` is zero, and needs a digit on only one
+  side of its point. Its factor is a whole multiple of 2^-30, and all else goes as if the program
+  had chosen that.
+- A gain that could clip is refused whatever the seed, and the message names the first such track.
 - With `--gain`, the gain line has that figure to six places, or `0` for zero, and ends "as asked".
-- A track that fits, in an album that keeps its level, is dithered only inside its fades.
-- "The very same samples" may be stored in fewer or more bytes, as when 16-bit music arrives in a
-  24-bit file. If they're stored as they were, each of their bytes stays the same.
+  If the program turns down an album that has an over, it ends "to leave room for overs and dither".
 - Peaks are measured after the fades, so a loud sample that's faded away doesn't lower the gain. A
   faded sample counts as a whole number of 32-bit steps, rounded down. The gain then lowers the
   reported peak by just its own decibels, so it never makes a track `silent`.
-- A floating-point sample is first taken to the nearest step of a 32-bit integer, ties to even, and
-  is never limited to full scale. Bits, gaps and everything else go by that value.
-- A value of 1.0 or more, or below -1.0, is an over. A track with one never fits, and its `bits` are
-  `over`, even if the over is faded away. If there's such a track and the program chooses a gain
-  below 0 dB, the gain line ends "to leave room for overs and dither".
-- A fade's time may have any number of decimal places. It's rounded down to a microsecond, and then
-  to the nearest frame, at its track's own rate. Its outermost frame is at zero, plus dither. Fades
-  that overlap are multiplied.
+- The RMS error is `-Infinity dBFS` if no dithered sample has an error that can be measured.
+
+### Samples, fades and gaps
+- "The very same samples" may be stored in fewer or more bytes, as when 16-bit music arrives in a
+  24-bit file. If they're stored as they were, each of their bytes stays the same.
+- Bits, gaps and everything else go by a float's nearest 32-bit step. If that's 1.0 or more, or
+  below -1.0, it's an over, and it still counts as one if it's faded away.
+- A fade's time may have any number of decimal places. It's rounded down to a microsecond, and
+  counted at its track's own rate. Its outermost frame is at zero, plus dither. Fades that overlap
+  are multiplied.
 - A fade names its track by the file's name alone, or by a path that ends in that name and leads to
-  that very file. It's refused if it's longer than the track, names no track, or is the second at
-  that end.
-- A gap is 10 ms or more of zeros in every channel, or any run of them that starts or ends a track.
-  Gaps are found before the fades, and within each track. One silent channel beside one that has
-  sound is dithered.
-- The noise depends on a track's place on the command line, so reordering tracks changes it.
-- A WAV is known by its contents, and not by its name. It's a RIFF, plain or extensible, of integers
-  of one to four bytes or 32-bit floating point. One-byte samples are unsigned, in and out. All the
-  bits that a sample is stored in are read, even if the header declares fewer.
-- `--from` describes only the raw tracks, and is needed only if there is one. Raw tracks never take
-  their rate or channels from a WAV beside them.
-- A finished WAV holds integers in the fewest whole bytes, and is declared at that size. It keeps
-  its rate, channels, form and speaker layout. Its other chunks keep their bytes and their order,
-  before or after the samples, but `fact`, `PEAK`, `levl` and `MD5 ` are dropped. A chunk of odd
-  size is padded with a zero.
-- The whole album is refused if a track isn't an ordinary file, ends partway through a frame, has
-  over 255 channels, or has the same name as another. An empty track is accepted.
-- It's also refused if a WAV has another encoding, lacks exactly one format chunk and, later,
-  exactly one data chunk, has sizes that disagree, contradicts a typed `--rate` or `--channels`, or
-  would be too large for a WAV once finished. So it is for a sample that isn't a number or is beyond
-  ±16.0, even inside a fade.
-- A WAV's sizes disagree if its count of bytes a second isn't its rate times a frame's size. It's
-  too large if the finished count wouldn't fit in the header.
+  that very file.
+- Gaps are found before the fades, and within each track.
+
+### Files
+- A WAV is known by its contents, and not by its name. It's a RIFF, plain or extensible, whose
+  integers may be of one to four bytes. One-byte samples are unsigned, in and out. All the bits that
+  a sample is stored in are read, even if the header declares fewer.
+- A file that's neither a WAV nor one of the kinds below is taken for raw samples. Raw tracks never
+  take their rate or channels from a WAV beside them.
+- A finished WAV is declared at the size that its samples are stored in. It keeps its rate,
+  channels, form and speaker layout. A chunk of odd size is padded with a zero.
 - A WAV's last pad byte may be there or not, and the RIFF size may count it or not. The finished
-  file is the same. Any other byte after the RIFF chunk's end has the album refused.
-- Other kinds of audio file are refused, with the advice to convert them to WAV. Those that are
-  known are RIFX, RF64, BW64, Wave64, AIFF, CAF, AU, FLAC, Ogg, M4A and any that has an ID3 tag in
-  front. Any other file is taken for raw samples.
+  file is the same.
+- An empty track is accepted.
 - The output folder mustn't exist, even empty, and the folder above it has to.
+
+### What else has the whole album refused
+- A track isn't an ordinary file, ends partway through a frame, has over 255 channels, has the same
+  name as another, or is raw when there's no `--from`.
+- A track is another kind of audio file, and the advice is then to convert it to WAV. Those that are
+  known are RIFX, RF64, BW64, Wave64, AIFF, CAF, AU, FLAC, Ogg, M4A and any that has an ID3 tag in
+  front.
+- A WAV has another encoding, or lacks exactly one format chunk and, later, exactly one data chunk.
+- A WAV's sizes disagree. They do if its count of bytes a second isn't its rate times a frame's
+  size, or if any byte but the last pad byte is after the RIFF chunk's end.
+- A WAV would be too large once finished, as it is if its count of bytes a second wouldn't fit in
+  the header.
+- A sample isn't a number or is beyond ±16.0, even inside a fade.
+- A fade is longer than its track, names no track, or is the second at that end.
