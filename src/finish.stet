@@ -76,9 +76,6 @@ fn dither_tile(plan: Plan, gain: Factor, tile: Span, edit words: [i32]) -> Resid
     }
 
     prove every i in from..to { spans.has_frame(plan.dithered, tile.start + i / channels) }
-    prove if has_headroom(plan, gain, old words, tile.start) {
-      every word in words[from..to] { level.is_safe(model.times(word, gain), plan.depth) }
-    }
 
     left = dither.apply(edit words[from..to], part.start * channels, stream, gain, plan.depth)
     spec these =

@@ -118,14 +118,10 @@ fn highest_safe_if_all_dithered(surveys: [Survey], depth: Depth) -> Factor {
   gain = album.safe_gain(depth)
 
   // The album's extremes cover every track's, and a lower gain leaves them more room.
-  prove every lower in 0..gain + 1 { album.has_headroom(i32(lower), depth) } by {
-    more_gain_needs_more_room(album, i32(lower), gain, depth)
-  }
+  prove every lower in 0..gain + 1 { album.has_headroom(i32(lower), depth) }
 
   // The next gain up has no headroom, so no higher one has.
-  prove every higher in gain + 1..level.unity { not album.has_headroom(i32(higher), depth) } by {
-    more_gain_needs_more_room(album, gain + 1, i32(higher), depth)
-  }
+  prove every higher in gain + 1..level.unity { not album.has_headroom(i32(higher), depth) }
 
   gain
 }

@@ -1,16 +1,6 @@
 // Lemmas that tie the gain to the model.
 part of gains
 
-proof fn more_gain_needs_more_room(
-  extremes: Extremes,
-  lower: Factor,
-  higher: Factor,
-  depth: Depth,
-) {
-  require lower <= higher
-  claim if extremes.has_headroom(higher, depth) { extremes.has_headroom(lower, depth) }
-}
-
 pub proof fn safe_is_not_too_loud(word: Int, depth: Depth) {
   claim level.is_safe(word, depth) == not model.is_too_loud(word, depth)
 }
